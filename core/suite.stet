@@ -1,0 +1,91 @@
+// What the user asks to have tested, and the mistakes in it that would let a loss go unseen.
+
+import ./survival { Change, Fields }
+import ./version { Version, updates_field, writable_samples }
+
+pub type UpdateCount = Int where it >= 1
+
+pub data Suite<Stored: Owned> {
+  // Oldest first.
+  versions: List<Version<Stored>>,
+  // Each version writes the part of each sample that it knows. Updates set a field to each value
+  // that it has in a sample, and clear it if a sample leaves it out.
+  samples: List<Fields>,
+  // The most updates in one chain. Each one more multiplies the work by the number of updates that
+  // the samples give.
+  max_updates: UpdateCount = 2,
+}
+
+pub type SetupError =
+  | no_versions
+  | duplicate_version(Text)
+  | unknown_field(Text)
+  | no_fields(Text)
+  | nothing_to_write(Text)
+  | too_few_values(Text)
+
+SetupError is Shown {
+  fn text(self) -> Text {
+    match self {
+      :no_versions => "there are no versions to run"
+      :duplicate_version(name) => "two versions are named {name}"
+      :unknown_field(field) => "the field {field} is missing from a version's list of fields"
+      :no_fields(name) => "the version {name} has no fields"
+      :nothing_to_write(name) => "there's no sample that the version {name} can write"
+      :too_few_values(field) => "the samples need more values of {field} to show it being lost"
+    }
+  }
+}
+
+pub fn validate<Stored: Owned>(suite: Suite<Stored>) fails SetupError {
+  if suite.versions.is_empty() { fail :no_versions }
+
+  var names = Set<Text>()
+  for version in suite.versions {
+    if names.has(version.name) { fail :duplicate_version(version.name) }
+    names.add(version.name)
+    validate_version(version, suite.samples)
+  }
+
+  known = known_fields(suite)
+  for sample in suite.samples {
+    for field, _ in sample {
+      if not known.has(field) { fail :unknown_field(field) }
+    }
+  }
+
+  for field in known {
+    if not has_enough_values(suite, field) { fail :too_few_values(field) }
+  }
+}
+
+fn validate_version<Stored: Owned>(version: Version<Stored>, samples: [Fields]) fails SetupError {
+  if version.fields.is_empty() { fail :no_fields(version.name) }
+  if writable_samples(version, samples).is_empty() { fail :nothing_to_write(version.name) }
+  for field in version.read_only {
+    if not version.fields.has(field) { fail :unknown_field(field) }
+  }
+}
+
+// A field that never has a value can't be seen to vanish. And if it has only one, an update that's
+// ignored looks like one that worked.
+fn has_enough_values<Stored: Owned>(suite: Suite<Stored>, field: Str) -> Bool {
+  changes = changes_to(field, suite.samples)
+  is_updated = suite.versions.any(version => updates_field(version, field))
+  changes.any(change => change.value is not none) and (changes.size >= 2 or not is_updated)
+}
+
+// Every update that the samples give.
+pub fn sample_changes<Stored: Owned>(suite: Suite<Stored>) -> List<Change> {
+  known_fields(suite).flat_map(field => changes_to(field, suite.samples))
+}
+
+fn changes_to(field: Str, samples: [Fields]) -> List<Change> {
+  Set.of(samples.map(sample => Change { field, value: sample.get(field) })).keys()
+}
+
+fn known_fields<Stored: Owned>(suite: Suite<Stored>) -> List<Text> {
+  var fields = Set<Text>()
+  for version in suite.versions { fields.extend(version.fields) }
+  fields.keys()
+}

@@ -1,0 +1,73 @@
+// One version of the user's program, as far as its stored records go.
+
+import ./survival { Change, Fields }
+
+// Why a version couldn't write, read or update a record.
+pub data Refusal { reason: Text }
+
+// Turns a failure of the user's own into a Refusal, as in `catch e { fail Refusal.of(e) }`.
+pub fn Refusal.of(failure: any Shown) -> Refusal { Refusal { reason: "{failure}" } }
+
+// Stored is a record as it's kept, such as its JSON text, its bytes or a row's columns.
+pub data Version<Stored: Owned> {
+  name: Text,
+  // The fields that this version knows. Any others that `read` returns are ignored.
+  fields: List<Text>,
+  // Makes a new record. It's only given fields that this version knows.
+  write: fn(Fields) -> Stored fails Refusal,
+  read: fn(Stored) -> Fields fails Refusal,
+  // Edits a record that any version may have left. It's only asked for fields that it knows.
+  update: fn(Stored, Change) -> Stored fails Refusal,
+  // The fields that it writes once and never updates, such as an id.
+  read_only: List<Text> = [],
+  // Whether it would ever give the named field the value that it has in this record, or leave it
+  // out if it has none. Writes and updates that it wouldn't make aren't tried.
+  can_set: fn(Fields, Str) -> Bool = sets_anything,
+}
+
+fn sets_anything(_record: Fields, _field: Str) -> Bool { true }
+
+// The part of a record that this version knows.
+pub fn known_part<Stored: Owned>(version: Version<Stored>, record: Fields) -> Fields {
+  var part = Fields()
+  for field in version.fields {
+    if record.get(field) is some(value) { part[field] = value }
+  }
+
+  part
+}
+
+// What this version makes of each sample that it could have written.
+pub fn writable_samples<Stored: Owned>(
+  version: Version<Stored>,
+  samples: [Fields],
+) -> List<Fields> {
+  parts = samples.map(sample => known_part(version, sample))
+  parts.filter(part => version.fields.all(field => version.can_set(part, field)))
+}
+
+pub fn updates_field<Stored: Owned>(version: Version<Stored>, field: Str) -> Bool {
+  version.fields.has(field) and not version.read_only.has(field)
+}
+
+// The updates that this version could make to a record that it sees as `view`.
+pub fn possible_changes<Stored: Owned>(
+  version: Version<Stored>,
+  view: Fields,
+  changes: [Change],
+) -> List<Change> {
+  changes.filter(change => {
+    updates_field(version, change.field) and version.can_set(changed(view, change), change.field)
+  })
+}
+
+fn changed(take view: Fields, change: Change) -> Fields {
+  var record = take view
+  if change.value is some(value) {
+    record[change.field] = value
+  } else {
+    _ = record.swap_remove(change.field)
+  }
+
+  record
+}
