@@ -1,0 +1,60 @@
+// A chain is one record's history: a write, some updates, and a read.
+
+import ./survival { Change, Fields, Loss }
+
+pub type Action = write(Fields) | update(Change) | read
+
+pub data Step { version: Text, action: Action }
+
+pub type Problem = lost(Loss) | refused(Text)
+
+// A chain that went wrong. `step` counts from 1, and is the first step at which the value changed,
+// or the one that was refused.
+pub data Finding { chain: List<Step>, step: Size, problem: Problem } where 1 <= step <= chain.size
+
+// The step that `step` names.
+pub fn Finding.culprit(self) -> Step { @chain[@step - 1] }
+
+// The field that was lost, or none if a step was refused.
+pub fn Finding.field(self) -> Text? {
+  match @problem {
+    :lost(loss) => loss.field
+    :refused(_) => none
+  }
+}
+
+// One fault shows in many chains, which differ only in their values and in how they begin.
+fn is_same_fault(a: Finding, b: Finding) -> Bool {
+  a.field() == b.field()
+    and verb(a.chain[a.step - 1].action) == verb(b.chain[b.step - 1].action)
+    and last_two_versions(a.chain) == last_two_versions(b.chain)
+}
+
+fn last_two_versions(chain: [Step]) -> List<Text> { chain.last_items(2).map(step => step.version) }
+
+table verb(action: Action) -> Str {
+  :write(_)  => "write"
+  :update(_) => "update"
+  :read      => "read"
+}
+
+// Adds a finding, unless a chain that's no longer already shows the same fault.
+pub fn keep_shortest(edit findings: List<Finding>, take finding: Finding) {
+  at = findings.find_where(known => is_same_fault(known, finding))
+    else return findings.push(finding)
+  if finding.chain.size < findings[at].chain.size { findings[at] = finding }
+}
+
+// What came of a set of chains: how many were run, and a short one for each fault.
+pub data Outcome { chains: Size = 0, findings: List<Finding> = [] }
+
+pub fn Outcome.passed(self) -> Bool { @chains > 0 and @findings.is_empty() }
+
+// Counts a chain whose last step was refused, and reports it.
+internal fn Outcome.add_refusal(edit self, take chain: List<Step>, reason: Str) {
+  require not chain.is_empty()
+
+  @chains += 1
+  step = chain.size
+  keep_shortest(edit @findings, Finding { chain, step, problem: :refused(reason) })
+}

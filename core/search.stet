@@ -1,0 +1,148 @@
+// Passes records through every chain that a fleet could make, shortest first.
+//
+// After each step, every version that could come next reads the record. So a loss is caught at the
+// step that causes it, and one walk covers the chains that end in each of those reads.
+
+import ./chain { Finding, Outcome, Problem, Step, keep_shortest }
+import ./suite { Suite, sample_changes }
+import ./survival { Change, Fields, Loss, update_losses, write_losses }
+import ./version { Version, possible_changes, writable_samples }
+
+// What each version reads from one record, by its position in the suite.
+type Views = Map<Int, Fields>
+
+// All that decides how a chain can go on. Chains that reach the same state are followed only once.
+// `lost` has the fields that were already reported, since only a value's first change is a finding.
+type State<Stored: Key + Owned> { record: Stored, lost: List<Text> }
+
+// A chain so far, without its read.
+type Trail<Stored: Key + Owned> {
+  steps: List<Step>,
+  updates: Size,
+  state: State<Stored>,
+  views: Views,
+}
+
+type Search<Stored: Key + Owned> {
+  suite: read Suite<Stored>,
+  fleet: List<Int>,
+  changes: List<Change>,
+  waiting: Deque<Trail<Stored>> = Deque(),
+  seen: Set<State<Stored>> = Set(),
+  outcome: Outcome = Outcome {},
+}
+
+// Runs the chains that begin with a write by one of `writers`, and go on among `fleet`. Both are
+// positions in the suite's versions.
+pub fn run_chains<Stored: Key + Owned + Copy>(
+  suite: Suite<Stored>,
+  writers: [Int],
+  fleet: [Int],
+) -> Outcome {
+  var search = Search { suite, fleet, changes: sample_changes(suite) }
+  for writer in writers {
+    for sample in writable_samples(suite.versions[writer], suite.samples) {
+      search.write(writer, sample)
+    }
+  }
+
+  while search.waiting.pop_front() is some(trail) {
+    for updater in fleet {
+      for change in possible_changes(
+        suite.versions[updater],
+        trail.views[updater],
+        search.changes,
+      ) {
+        search.update(trail, updater, change)
+      }
+    }
+  }
+
+  search.outcome
+}
+
+fn Search.write<Stored: Key + Owned + Copy>(edit self, writer: Int, sample: Fields) {
+  version = @suite.versions[writer]
+  steps: List<Step> = [Step { version: version.name, action: :write(sample) }]
+  record = version.write(sample) catch e { return @outcome.add_refusal(steps, e.reason) }
+  targets = version.fields.map(field => Change { field, value: sample.get(field) })
+
+  var trail = Trail { steps, updates: 0, state: State { record, lost: [] }, views: Views() }
+  @read_back(edit trail, writer, targets, (_, known, view) => write_losses(known, targets, view))
+  @follow(trail)
+}
+
+fn Search.update<Stored: Key + Owned + Copy>(
+  edit self,
+  before: Trail<Stored>,
+  updater: Int,
+  change: Change,
+) {
+  version = @suite.versions[updater]
+  steps = before.steps + [Step { version: version.name, action: :update(change) }]
+  record = version.update(before.state.record, change) catch e {
+    return @outcome.add_refusal(steps, e.reason)
+  }
+
+  state = State { ..before.state, record }
+  var trail = Trail { steps, updates: before.updates + 1, state, views: Views() }
+  @read_back(edit trail, updater, [change], (reader, known, view) => {
+    update_losses(known, before.views[reader], change, view)
+  })
+
+  @follow(trail)
+}
+
+// Has each version read the record that `author` just stored, and reports what they get wrong.
+fn Search.read_back<Stored: Key + Owned + Copy>(
+  edit self,
+  edit trail: Trail<Stored>,
+  author: Int,
+  targets: [Change],
+  losses_in: fn(Int, [Text], Fields) -> List<Loss>,
+) {
+  for reader in @fleet {
+    version = @suite.versions[reader]
+    view = version.read(trail.state.record) catch e {
+      @outcome.add_refusal(read_by(trail.steps, version.name), e.reason)
+      continue
+    }
+
+    @outcome.chains += 1
+    trail.views[reader] = view
+  }
+
+  var lost = Set.of(trail.state.lost)
+  for reader, view in trail.views {
+    version = @suite.versions[reader]
+    for loss in losses_in(reader, version.fields, view) {
+      if trail.state.lost.has(loss.field) { continue }
+      chain = read_by(trail.steps, version.name)
+      is_misread = trail.views.get(author) is some(own) and was_stored(loss.field, targets, own)
+      step = if is_misread { chain.size } else { trail.steps.size }
+      keep_shortest(edit @outcome.findings, Finding { chain, step, problem: :lost(loss) })
+      lost.add(loss.field)
+    }
+  }
+
+  trail.state.lost = lost.keys().sorted()
+}
+
+// If a step set a field, and its own version reads that value back, then the value got into the
+// record, and it's the other version's read that changes it.
+fn was_stored(field: Str, targets: [Change], own_view: Fields) -> Bool {
+  targets.any(target => target.field == field and target.value == own_view.get(field))
+}
+
+fn read_by(steps: [Step], reader: Str) -> List<Step> {
+  steps + [Step { version: reader, action: :read }]
+}
+
+// Queues a trail for more updates. It stops at a record that some version couldn't read, since
+// there's then nothing to compare that version's next view with.
+fn Search.follow<Stored: Key + Owned + Copy>(edit self, take trail: Trail<Stored>) {
+  if trail.updates >= @suite.max_updates or trail.views.size < @fleet.size { return }
+  if @seen.has(trail.state) { return }
+  @seen.add(trail.state)
+  @waiting.push_back(trail)
+}

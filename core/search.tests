@@ -1,0 +1,116 @@
+import ./toys { Row, ann, named, narrow, renamed, suite_of, wide }
+import ./version { Refusal }
+
+fn write(version: Str, take fields: Fields) -> Step { Step { version, action: :write(fields) } }
+fn read(version: Str) -> Step { Step { version, action: :read } }
+
+fn update(version: Str, field: Str, value: Str?) -> Step {
+  Step { version, action: :update(Change { field, value }) }
+}
+
+fn lost(field: Str, expected: Str?, found: Str?) -> Problem {
+  :lost(Loss { field, expected, found })
+}
+
+// The chains that begin with the newer of two versions.
+fn from_newer(take older: Version<Row>, take newer: Version<Row>) -> Outcome {
+  run_chains(suite_of([older, newer]), [1], [0, 1])
+}
+
+test "an old version that keeps what it doesn't know passes" {
+  expect from_newer(narrow("old", :keep), wide("new")).passed()
+}
+
+test "written by new, edited by old and read by new loses the new field at the edit" {
+  outcome = from_newer(narrow("old", :drop), wide("new"))
+  expect not outcome.passed()
+  expect outcome.findings == [
+    Finding {
+      chain: [write("new", ann()), update("old", "name", "Ann"), read("new")],
+      step: 2,
+      problem: lost("phone", "555", none),
+    },
+  ]
+}
+
+test "a version that can't read the other's record is reported, with its reason" {
+  expect from_newer(narrow("old", :refuse), wide("new")).findings == [
+    Finding {
+      chain: [write("new", ann()), read("old")],
+      step: 2,
+      problem: :refused("unknown column phone"),
+    },
+  ]
+}
+
+test "a value that was stored but is misread changes at the read" {
+  expect from_newer(narrow("old", :drop), renamed("new", ["title"])).findings == [
+    Finding {
+      chain: [write("new", named("Ann")), read("old")],
+      step: 2,
+      problem: lost("name", "Ann", none),
+    },
+  ]
+}
+
+test "a stale second copy of a field is caught" {
+  outcome = from_newer(narrow("old", :keep), renamed("new", ["title", "name"]))
+  expect outcome.findings == [
+    Finding {
+      chain: [write("new", named("Ann")), update("old", "name", "Bo"), read("new")],
+      step: 3,
+      problem: lost("name", "Bo", "Ann"),
+    },
+  ]
+}
+
+fn write_nothing(_fields: Fields) -> Row { [] }
+fn refuse_write(_fields: Fields) -> Row { fail Refusal { reason: "full" } }
+fn refuse_update(_row: Row, _change: Change) -> Row { fail Refusal { reason: "locked" } }
+
+test "a value that its own writer can't read back changes at the write" {
+  outcome =
+    from_newer(narrow("old", :keep), Version { ..narrow("new", :keep), write: write_nothing })
+  expect outcome.findings.map(finding => (finding.culprit(), finding.chain.size))
+    == [(write("new", named("Ann")), 2), (write("new", named("Ann")), 2)]
+}
+
+test "a refused write or update is a finding" {
+  expect from_newer(wide("old"), Version { ..wide("new"), write: refuse_write }).findings
+    == [Finding { chain: [write("new", ann())], step: 1, problem: :refused("full") }]
+
+  outcome = from_newer(Version { ..wide("old"), update: refuse_update }, wide("new"))
+  chain: List<Step> = [write("new", ann()), update("old", "name", "Ann")]
+  expect outcome.findings == [Finding { chain, step: 2, problem: :refused("locked") }]
+}
+
+// It leaves a mark that nobody reads, and wipes the phone the next time that it finds the mark.
+fn wipe_on_second_update(row: Row, change: Change) -> Row {
+  if row.has(("mark", "")) { return narrow("", :drop).update(row, change) }
+  narrow("", :keep).update(row, change) + [("mark", "")]
+}
+
+test "a loss that takes two updates is named at the second, and needs chains that long" {
+  suite = suite_of([Version { ..narrow("old", :keep), update: wipe_on_second_update }, wide("new")])
+  [finding] = run_chains(suite, [1], [0, 1]).findings else panic("expected one finding")
+  expect finding.chain.size == 4 and finding.step == 3 and finding.field() == "phone"
+  expect run_chains(Suite { ..suite, max_updates: 1 }, [1], [0, 1]).passed()
+}
+
+fn only_ann(record: Fields, _field: Str) -> Bool { record.get("name") == "Ann" }
+
+fn refuse_bo(row: Row, change: Change) -> Row {
+  if change.value == "Bo" { fail Refusal { reason: "not Bo" } }
+  narrow("", :keep).update(row, change)
+}
+
+test "a version isn't asked for an update that it would never make" {
+  picky = Version { ..narrow("old", :keep), update: refuse_bo }
+  expect not from_newer(picky, wide("new")).passed()
+  expect from_newer(Version { ..picky, can_set: only_ann }, wide("new")).passed()
+  expect from_newer(Version { ..picky, read_only: ["name"] }, wide("new")).passed()
+}
+
+test "no chains is not a pass" {
+  expect not run_chains(suite_of([wide("v1")]), [], [0]).passed()
+}
