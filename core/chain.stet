@@ -45,8 +45,9 @@ pub fn keep_shortest(edit findings: List<Finding>, take finding: Finding) {
   if finding.chain.size < findings[at].chain.size { findings[at] = finding }
 }
 
-// What came of a set of chains: how many were run, and a short one for each fault.
-pub data Outcome { chains: Size = 0, findings: List<Finding> = [] }
+// What came of a set of chains: how many were run, and a short one for each fault. The losses
+// that were declared acceptable are in `accepted`, and not in `findings`.
+pub data Outcome { chains: Size = 0, findings: List<Finding> = [], accepted: List<Finding> = [] }
 
 pub fn Outcome.passed(self) -> Bool { @chains > 0 and @findings.is_empty() }
 

@@ -3,6 +3,7 @@
 // After each step, every version that could come next reads the record. So a loss is caught at the
 // step that causes it, and one walk covers the chains that end in each of those reads.
 
+import ./acceptance { is_accepted }
 import ./chain { Finding, Outcome, Problem, Step, keep_shortest }
 import ./suite { Suite, sample_changes }
 import ./survival { Change, Fields, Loss, update_losses, write_losses }
@@ -13,6 +14,7 @@ type Views = Map<Int, Fields>
 
 // All that decides how a chain can go on. Chains that reach the same state are followed only once.
 // `lost` has the fields that were already reported, since only a value's first change is a finding.
+// An accepted loss isn't among them, so that it can't hide a later one.
 type State<Stored: Key + Owned> { record: Stored, lost: List<Text> }
 
 // A chain so far, without its read.
@@ -120,8 +122,13 @@ fn Search.read_back<Stored: Key + Owned + Copy>(
       chain = read_by(trail.steps, version.name)
       is_misread = trail.views.get(author) is some(own) and was_stored(loss.field, targets, own)
       step = if is_misread { chain.size } else { trail.steps.size }
-      keep_shortest(edit @outcome.findings, Finding { chain, step, problem: :lost(loss) })
-      lost.add(loss.field)
+      finding = Finding { chain, step, problem: :lost(loss) }
+      if is_accepted(finding, @suite.acceptable) {
+        keep_shortest(edit @outcome.accepted, finding)
+      } else {
+        keep_shortest(edit @outcome.findings, finding)
+        lost.add(loss.field)
+      }
     }
   }
 

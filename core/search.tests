@@ -1,3 +1,4 @@
+import ./acceptance { AcceptableLoss }
 import ./toys { Row, ann, named, narrow, renamed, suite_of, wide }
 import ./version { Refusal }
 
@@ -113,4 +114,48 @@ test "a version isn't asked for an update that it would never make" {
 
 test "no chains is not a pass" {
   expect not run_chains(suite_of([wide("v1")]), [], [0]).passed()
+}
+
+fn accepting(take loss: AcceptableLoss, take versions: List<Version<Row>>) -> Outcome {
+  everyone = List.filled_by(versions.size, i => i)
+  run_chains(Suite { ..suite_of(versions), acceptable: [loss] }, everyone, everyone)
+}
+
+test "a declared loss passes, and is still listed" {
+  loss = AcceptableLoss { field: "phone", by: each(none, some(Text("old"))) }
+  outcome = accepting(loss, [narrow("old", :drop), wide("new")])
+  expect outcome.passed()
+  expect outcome.accepted.map(finding => finding.problem) == [lost("phone", "555", none)]
+}
+
+test "a declaration covers only its own field, version and kind of step" {
+  loss = each(
+    AcceptableLoss { field: "name", by: "old" },
+    AcceptableLoss { field: "phone", by: "new" },
+    AcceptableLoss { field: "phone", by: "old", during: :reading },
+  )
+
+  expect not accepting(loss, [narrow("old", :drop), wide("new")]).passed()
+}
+
+// Like a version that meets a case that's newer than it is, this one takes Ann for Bo.
+fn read_as_bo(row: Row) -> Fields {
+  var fields = wide("").read(row)
+  fields["name"] = "Bo"
+  fields
+}
+
+fn store_as_read(row: Row, change: Change) -> Row {
+  wide("").update(wide("").write(read_as_bo(row)), change)
+}
+
+fn only_bo(record: Fields, field: Str) -> Bool { field != "name" or record.get(field) == "Bo" }
+
+test "an accepted misreading doesn't excuse storing what was misread" {
+  loss = AcceptableLoss { field: "name", by: "old", during: :reading }
+  careful = Version { ..wide("old"), read: read_as_bo, can_set: only_bo }
+  expect accepting(loss, [careful, wide("new")]).passed()
+
+  outcome = accepting(loss, [Version { ..careful, update: store_as_read }, wide("new")])
+  expect outcome.findings.map(finding => finding.culprit()) == [update("old", "phone", "555")]
 }

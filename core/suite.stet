@@ -1,5 +1,6 @@
 // What the user asks to have tested, and the mistakes in it that would let a loss go unseen.
 
+import ./acceptance { AcceptableLoss }
 import ./survival { Change, Fields }
 import ./version { Version, updates_field, writable_samples }
 
@@ -11,6 +12,7 @@ pub data Suite<Stored: Owned> {
   // Each version writes the part of each sample that it knows. Updates set a field to each value
   // that it has in a sample, and clear it if a sample leaves it out.
   samples: List<Fields>,
+  acceptable: List<AcceptableLoss> = [],
   // The most updates in one chain. Each one more multiplies the work by the number of updates that
   // the samples give.
   max_updates: UpdateCount = 2,
@@ -19,6 +21,7 @@ pub data Suite<Stored: Owned> {
 pub type SetupError =
   | no_versions
   | duplicate_version(Text)
+  | unknown_version(Text)
   | unknown_field(Text)
   | no_fields(Text)
   | nothing_to_write(Text)
@@ -29,6 +32,7 @@ SetupError is Shown {
     match self {
       :no_versions => "there are no versions to run"
       :duplicate_version(name) => "two versions are named {name}"
+      :unknown_version(name) => "no version is named {name}"
       :unknown_field(field) => "the field {field} is missing from a version's list of fields"
       :no_fields(name) => "the version {name} has no fields"
       :nothing_to_write(name) => "there's no sample that the version {name} can write"
@@ -52,6 +56,11 @@ pub fn validate<Stored: Owned>(suite: Suite<Stored>) fails SetupError {
     for field, _ in sample {
       if not known.has(field) { fail :unknown_field(field) }
     }
+  }
+
+  for loss in suite.acceptable {
+    if not known.has(loss.field) { fail :unknown_field(loss.field) }
+    if loss.by is some(name) and not names.has(name) { fail :unknown_version(name) }
   }
 
   for field in known {

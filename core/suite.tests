@@ -32,6 +32,17 @@ test "a slip in a name is refused" {
   misspelled = Version<Row> { ..wide("v1"), read_only: ["fone"] }
   expect validate(suite_of([misspelled])) fails :unknown_field("fone")
 
+  one = suite_of([wide("v1")])
+  expect validate(Suite {
+    ..one,
+    acceptable: [AcceptableLoss { field: "fone" }],
+  }) fails :unknown_field("fone")
+
+  expect validate(Suite {
+    ..one,
+    acceptable: [AcceptableLoss { field: "phone", by: "v2" }],
+  }) fails :unknown_version("v2")
+
   unlisted = Suite { versions: [narrow("v1", :keep)], samples: [ann(), named("Bo")] }
   expect validate(unlisted) fails :unknown_field("phone")
 }

@@ -56,18 +56,16 @@ pub fn possible_changes<Stored: Owned>(
   view: Fields,
   changes: [Change],
 ) -> List<Change> {
+  var record = copy view
   changes.filter(change => {
-    updates_field(version, change.field) and version.can_set(changed(view, change), change.field)
+    if not updates_field(version, change.field) { return false }
+    set(edit record, change.field, change.value)
+    is_possible = version.can_set(record, change.field)
+    set(edit record, change.field, view.get(change.field))
+    is_possible
   })
 }
 
-fn changed(take view: Fields, change: Change) -> Fields {
-  var record = take view
-  if change.value is some(value) {
-    record[change.field] = value
-  } else {
-    _ = record.swap_remove(change.field)
-  }
-
-  record
+fn set(edit record: Fields, field: Str, value: Str?) {
+  if value is some(text) { record[field] = text } else { _ = record.swap_remove(field) }
 }

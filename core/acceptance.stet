@@ -1,0 +1,32 @@
+// The losses that the user has declared acceptable.
+
+import ./chain { Finding }
+
+// Showing a wrong value does less harm than storing one, so accepting one doesn't accept the other.
+pub type Access = storing | reading
+
+// Lets a field be lost at a step of the version `by`, or of any version if that's none.
+pub data AcceptableLoss { field: Text, by: Text? = none, during: Access = :storing }
+
+pub fn is_accepted(finding: Finding, declared: [AcceptableLoss]) -> Bool {
+  spec step = finding.chain[finding.step - 1]
+
+  claim result
+    == (finding.problem is :lost(loss) and any rule in declared {
+      rule.field == loss.field
+        and (rule.by is none or rule.by == step.version)
+        and (rule.during == :reading) == (step.action is :read)
+    })
+
+  // Whatever is declared, a record that can't be read, written or updated is never let through.
+  claim if finding.problem is :refused(_) { not result }
+
+  :lost(loss) = finding.problem else return false
+  culprit = finding.culprit()
+  access: Access = if culprit.action is :read { :reading } else { :storing }
+  declared.any(rule => {
+    rule.field == loss.field
+      and rule.during == access
+      and (rule.by else culprit.version) == culprit.version
+  })
+}
