@@ -1,0 +1,51 @@
+// The compatibility table.
+
+import ./chain { Outcome }
+import ./search { run_chains }
+import ./suite { Suite }
+
+// There's a row and a column for each version. A cell covers the chains that begin with a write by
+// its row's version, after which that version and its column's both update and read.
+pub type Table { pub readonly versions: List<Text>, cells: List<List<Outcome>> }
+  claim @cells.size == @versions.size and every row in @cells { row.size == @versions.size }
+
+internal fn Table.of<Stored: Key + Owned + Copy>(suite: Suite<Stored>) -> Table {
+  count = suite.versions.size
+  cells = List.filled_by(count, writer => {
+    List.filled_by(count, other => {
+      run_chains(
+        suite,
+        [writer],
+        if other == writer { [writer].list() } else { [writer, other].list() },
+      )
+    })
+  })
+
+  Table { versions: suite.versions.map(version => version.name), cells }
+}
+
+// What became of the records that `writer` wrote, in a fleet with `other`.
+pub fn Table.outcome(self, writer: Str, other: Str) -> read Outcome {
+  @cells[@position(writer)][@position(other)]
+}
+
+pub fn Table.is_safe_together(self, a: Str, b: Str) -> Bool {
+  claim result == (@outcome(a, b).passed() and @outcome(b, a).passed())
+
+  // Chains were run each way, and none of them showed anything that the user hadn't accepted.
+  claim if result {
+    @outcome(a, b).chains > 0
+      and @outcome(a, b).findings.is_empty()
+      and @outcome(b, a).chains > 0
+      and @outcome(b, a).findings.is_empty()
+  }
+
+  @outcome(a, b).passed() and @outcome(b, a).passed()
+}
+
+// A misspelled name panics, since "not safe" would pass a test that expects that answer.
+fn Table.position(self, name: Str) -> Int {
+  claim @versions[result] == name
+
+  @versions.find_where(version => version == name) else panic("no version has that name")
+}
