@@ -1,8 +1,9 @@
 // The compatibility table.
 
 import ./chain { Outcome }
+import ./schedule { Schedule }
 import ./search { run_chains }
-import ./suite { Suite }
+import ./suite { Suite, version_names }
 
 // There's a row and a column for each version. A cell covers the chains that begin with a write by
 // its row's version, after which that version and its column's both update and read.
@@ -12,16 +13,10 @@ pub type Table { pub readonly versions: List<Text>, cells: List<List<Outcome>> }
 internal fn Table.of<Stored: Key + Owned + Copy>(suite: Suite<Stored>) -> Table {
   count = suite.versions.size
   cells = List.filled_by(count, writer => {
-    List.filled_by(count, other => {
-      run_chains(
-        suite,
-        [writer],
-        if other == writer { [writer].list() } else { [writer, other].list() },
-      )
-    })
+    List.filled_by(count, other => run_chains(suite, Schedule.together([writer], [writer, other])))
   })
 
-  Table { versions: suite.versions.map(version => version.name), cells }
+  Table { versions: version_names(suite), cells }
 }
 
 // What became of the records that `writer` wrote, in a fleet with `other`.

@@ -5,7 +5,8 @@
 
 import ./acceptance { is_accepted }
 import ./chain { Finding, Outcome, Problem, Step, keep_shortest }
-import ./suite { Suite, sample_changes }
+import ./schedule { Schedule, Stage, Turn }
+import ./suite { Suite, sample_changes, version_names }
 import ./survival { Change, Fields, Loss, update_losses, write_losses }
 import ./version { Version, possible_changes, writable_samples }
 
@@ -15,7 +16,7 @@ type Views = Map<Int, Fields>
 // All that decides how a chain can go on. Chains that reach the same state are followed only once.
 // `lost` has the fields that were already reported, since only a value's first change is a finding.
 // An accepted loss isn't among them, so that it can't hide a later one.
-type State<Stored: Key + Owned> { record: Stored, lost: List<Text> }
+type State<Stored: Key + Owned> { record: Stored, phase: Int, lost: List<Text> }
 
 // A chain so far, without its read.
 type Trail<Stored: Key + Owned> {
@@ -27,35 +28,31 @@ type Trail<Stored: Key + Owned> {
 
 type Search<Stored: Key + Owned> {
   suite: read Suite<Stored>,
-  fleet: List<Int>,
-  changes: List<Change>,
+  schedule: read Schedule,
   waiting: Deque<Trail<Stored>> = Deque(),
   seen: Set<State<Stored>> = Set(),
   outcome: Outcome = Outcome {},
 }
 
-// Runs the chains that begin with a write by one of `writers`, and go on among `fleet`. Both are
-// positions in the suite's versions.
-pub fn run_chains<Stored: Key + Owned + Copy>(
-  suite: Suite<Stored>,
-  writers: [Int],
-  fleet: [Int],
-) -> Outcome {
-  var search = Search { suite, fleet, changes: sample_changes(suite) }
-  for writer in writers {
-    for sample in writable_samples(suite.versions[writer], suite.samples) {
-      search.write(writer, sample)
+// Runs the chains of a rollout, whose stages have been validated.
+pub fn run_rollout<Stored: Key + Owned + Copy>(suite: Suite<Stored>, stages: [Stage]) -> Outcome {
+  run_chains(suite, Schedule.of(stages, version_names(suite)))
+}
+
+pub fn run_chains<Stored: Key + Owned + Copy>(suite: Suite<Stored>, schedule: Schedule) -> Outcome {
+  changes = sample_changes(suite)
+  var search = Search { suite, schedule }
+  for turn in schedule.writers {
+    for sample in writable_samples(suite.versions[turn.version], suite.samples) {
+      search.write(turn, sample)
     }
   }
 
   while search.waiting.pop_front() is some(trail) {
-    for updater in fleet {
-      for change in possible_changes(
-        suite.versions[updater],
-        trail.views[updater],
-        search.changes,
-      ) {
-        search.update(trail, updater, change)
+    for turn in schedule.phases[trail.state.phase].turns {
+      view = trail.views[turn.version]
+      for change in possible_changes(suite.versions[turn.version], view, changes) {
+        search.update(trail, turn, change)
       }
     }
   }
@@ -63,32 +60,38 @@ pub fn run_chains<Stored: Key + Owned + Copy>(
   search.outcome
 }
 
-fn Search.write<Stored: Key + Owned + Copy>(edit self, writer: Int, sample: Fields) {
-  version = @suite.versions[writer]
+fn Search.write<Stored: Key + Owned + Copy>(edit self, turn: Turn, sample: Fields) {
+  version = @suite.versions[turn.version]
   steps: List<Step> = [Step { version: version.name, action: :write(sample) }]
   record = version.write(sample) catch e { return @outcome.add_refusal(steps, e.reason) }
   targets = version.fields.map(field => Change { field, value: sample.get(field) })
 
-  var trail = Trail { steps, updates: 0, state: State { record, lost: [] }, views: Views() }
-  @read_back(edit trail, writer, targets, (_, known, view) => write_losses(known, targets, view))
+  state = State { record, phase: turn.phase, lost: [] }
+  var trail = Trail { steps, updates: 0, state, views: Views() }
+  @read_back(
+    edit trail,
+    turn.version,
+    targets,
+    (_, known, view) => write_losses(known, targets, view),
+  )
   @follow(trail)
 }
 
 fn Search.update<Stored: Key + Owned + Copy>(
   edit self,
   before: Trail<Stored>,
-  updater: Int,
+  turn: Turn,
   change: Change,
 ) {
-  version = @suite.versions[updater]
+  version = @suite.versions[turn.version]
   steps = before.steps + [Step { version: version.name, action: :update(change) }]
   record = version.update(before.state.record, change) catch e {
     return @outcome.add_refusal(steps, e.reason)
   }
 
-  state = State { ..before.state, record }
+  state = State { record, phase: turn.phase, lost: before.state.lost }
   var trail = Trail { steps, updates: before.updates + 1, state, views: Views() }
-  @read_back(edit trail, updater, [change], (reader, known, view) => {
+  @read_back(edit trail, turn.version, [change], (reader, known, view) => {
     update_losses(known, before.views[reader], change, view)
   })
 
@@ -103,15 +106,15 @@ fn Search.read_back<Stored: Key + Owned + Copy>(
   targets: [Change],
   losses_in: fn(Int, [Text], Fields) -> List<Loss>,
 ) {
-  for reader in @fleet {
-    version = @suite.versions[reader]
+  for turn in @schedule.phases[trail.state.phase].turns {
+    version = @suite.versions[turn.version]
     view = version.read(trail.state.record) catch e {
       @outcome.add_refusal(read_by(trail.steps, version.name), e.reason)
       continue
     }
 
     @outcome.chains += 1
-    trail.views[reader] = view
+    trail.views[turn.version] = view
   }
 
   var lost = Set.of(trail.state.lost)
@@ -148,8 +151,8 @@ fn read_by(steps: [Step], reader: Str) -> List<Step> {
 // Queues a trail for more updates. It stops at a record that some version couldn't read, since
 // there's then nothing to compare that version's next view with.
 fn Search.follow<Stored: Key + Owned + Copy>(edit self, take trail: Trail<Stored>) {
-  if trail.updates >= @suite.max_updates or trail.views.size < @fleet.size { return }
-  if @seen.has(trail.state) { return }
+  if trail.views.size < @schedule.phases[trail.state.phase].turns.size { return }
+  if trail.updates >= @suite.max_updates or @seen.has(trail.state) { return }
   @seen.add(trail.state)
   @waiting.push_back(trail)
 }

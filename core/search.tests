@@ -14,8 +14,10 @@ fn lost(field: Str, expected: Str?, found: Str?) -> Problem {
 }
 
 // The chains that begin with the newer of two versions.
+fn newer_first() -> Schedule { Schedule.together([1], [0, 1]) }
+
 fn from_newer(take older: Version<Row>, take newer: Version<Row>) -> Outcome {
-  run_chains(suite_of([older, newer]), [1], [0, 1])
+  run_chains(suite_of([older, newer]), newer_first())
 }
 
 test "an old version that keeps what it doesn't know passes" {
@@ -93,9 +95,9 @@ fn wipe_on_second_update(row: Row, change: Change) -> Row {
 
 test "a loss that takes two updates is named at the second, and needs chains that long" {
   suite = suite_of([Version { ..narrow("old", :keep), update: wipe_on_second_update }, wide("new")])
-  [finding] = run_chains(suite, [1], [0, 1]).findings else panic("expected one finding")
+  [finding] = run_chains(suite, newer_first()).findings else panic("expected one finding")
   expect finding.chain.size == 4 and finding.step == 3 and finding.field() == "phone"
-  expect run_chains(Suite { ..suite, max_updates: 1 }, [1], [0, 1]).passed()
+  expect run_chains(Suite { ..suite, max_updates: 1 }, newer_first()).passed()
 }
 
 fn only_ann(record: Fields, _field: Str) -> Bool { record.get("name") == "Ann" }
@@ -113,12 +115,15 @@ test "a version isn't asked for an update that it would never make" {
 }
 
 test "no chains is not a pass" {
-  expect not run_chains(suite_of([wide("v1")]), [], [0]).passed()
+  expect not run_chains(suite_of([wide("v1")]), Schedule.together([], [0])).passed()
 }
 
 fn accepting(take loss: AcceptableLoss, take versions: List<Version<Row>>) -> Outcome {
   everyone = List.filled_by(versions.size, i => i)
-  run_chains(Suite { ..suite_of(versions), acceptable: [loss] }, everyone, everyone)
+  run_chains(
+    Suite { ..suite_of(versions), acceptable: [loss] },
+    Schedule.together(everyone, everyone),
+  )
 }
 
 test "a declared loss passes, and is still listed" {
@@ -158,4 +163,23 @@ test "an accepted misreading doesn't excuse storing what was misread" {
 
   outcome = accepting(loss, [Version { ..careful, update: store_as_read }, wide("new")])
   expect outcome.findings.map(finding => finding.culprit()) == [update("old", "phone", "555")]
+}
+
+// The three steps of renaming a column: write the old one, write both, and write the new one.
+fn renaming() -> Suite<Row> {
+  suite_of([renamed("v1", ["name"]), renamed("v2", ["title", "name"]), renamed("v3", ["title"])])
+}
+
+test "a record outlives the version that wrote it" {
+  first: Stage = :run(["v1", "v2"])
+  second: Stage = :run(["v2", "v3"])
+  expect run_rollout(renaming(), [first]).passed() and run_rollout(renaming(), [second]).passed()
+  expect run_rollout(renaming(), [first, second]).findings.map(finding => finding.chain)
+    == [[write("v1", named("Ann")), read("v3")]]
+}
+
+test "a version that has stopped meets no more records" {
+  suite = suite_of([narrow("old", :refuse), wide("new")])
+  expect run_rollout(suite, [:run(["old"]), :run(["new"])]).passed()
+  expect not run_rollout(suite, [:run(["old"]), :run(["new"]), :run(["old"])]).passed()
 }

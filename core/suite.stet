@@ -1,6 +1,7 @@
 // What the user asks to have tested, and the mistakes in it that would let a loss go unseen.
 
 import ./acceptance { AcceptableLoss }
+import ./schedule { Stage }
 import ./survival { Change, Fields }
 import ./version { Version, updates_field, writable_samples }
 
@@ -68,6 +69,17 @@ pub fn validate<Stored: Owned>(suite: Suite<Stored>) fails SetupError {
   }
 }
 
+pub fn validate_stages(stages: [Stage], names: [Text]) fails SetupError {
+  if stages.is_empty() { fail :no_versions }
+  for stage in stages {
+    running = stage.running()
+    if running.is_empty() { fail :no_versions }
+    if running.first_where(name => not names.has(name)) is some(name) {
+      fail :unknown_version(name)
+    }
+  }
+}
+
 fn validate_version<Stored: Owned>(version: Version<Stored>, samples: [Fields]) fails SetupError {
   if version.fields.is_empty() { fail :no_fields(version.name) }
   if writable_samples(version, samples).is_empty() { fail :nothing_to_write(version.name) }
@@ -82,6 +94,10 @@ fn has_enough_values<Stored: Owned>(suite: Suite<Stored>, field: Str) -> Bool {
   changes = changes_to(field, suite.samples)
   is_updated = suite.versions.any(version => updates_field(version, field))
   changes.any(change => change.value is not none) and (changes.size >= 2 or not is_updated)
+}
+
+pub fn version_names<Stored: Owned>(suite: Suite<Stored>) -> List<Text> {
+  suite.versions.map(version => version.name)
 }
 
 // Every update that the samples give.

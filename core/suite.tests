@@ -56,3 +56,11 @@ test "a field needs a value, and a second one if it's updated" {
     "phone"
   )
 }
+
+test "each stage of a rollout runs some of the suite's versions" {
+  names: List<Text> = ["v1", "v2"]
+  validate_stages([:run(["v2", "v1"])], names)
+  expect validate_stages([], names) fails :no_versions
+  expect validate_stages([:run(["v1"]), :run([])], names) fails :no_versions
+  expect validate_stages([:run(["v1", "v3"])], names) fails :unknown_version("v3")
+}
