@@ -1,8 +1,9 @@
-// A chain is one record's history: a write, some updates, and a read.
+// A chain is one record's history: a write, some updates or backfills, and a read.
 
 import ./survival { Change, Fields, Loss }
 
-pub type Action = write(Fields) | update(Change) | read
+// In a backfill, a version reads the record, and writes what it read as a new one.
+pub type Action = write(Fields) | update(Change) | backfill | read
 
 pub data Step { version: Text, action: Action }
 
@@ -26,6 +27,7 @@ pub fn Finding.field(self) -> Text? {
 // One fault shows in many chains, which differ only in their values and in how they begin.
 fn is_same_fault(a: Finding, b: Finding) -> Bool {
   a.field() == b.field()
+    and a.chain[a.step - 1].version == b.chain[b.step - 1].version
     and verb(a.chain[a.step - 1].action) == verb(b.chain[b.step - 1].action)
     and last_two_versions(a.chain) == last_two_versions(b.chain)
 }
@@ -35,6 +37,7 @@ fn last_two_versions(chain: [Step]) -> List<Text> { chain.last_items(2).map(step
 table verb(action: Action) -> Str {
   :write(_)  => "write"
   :update(_) => "update"
+  :backfill  => "backfill"
   :read      => "read"
 }
 

@@ -1,14 +1,19 @@
 // Works out which versions can get at a record, and in what order.
 
-// One stage of a rollout: these versions run side by side, on every record that's been left so far.
-pub type Stage = run(List<Text>)
+// One stage of a rollout. It gets every record that the stages before it have left.
+pub type Stage =
+  // These versions run side by side.
+  | run(List<Text>)
+  // This version runs alone, and rewrites every record before the next stage begins.
+  | backfill(Text)
 
 // A version's chance to act. `version` is its position in the suite, and `phase` is the earliest
 // phase in which it can. Acting later would only leave fewer versions to come after it.
 pub data Turn { version: Int, phase: Int }
 
-// Who can next read or update a record that was last stored in this phase.
-pub data Phase { turns: List<Turn> }
+// Who can next read or update a record that was last stored in this phase, and the backfill that
+// it has to go through to get any further.
+pub data Phase { turns: List<Turn>, backfill: Turn? = none }
 
 pub data Schedule { writers: List<Turn>, phases: List<Phase> }
 
@@ -21,16 +26,18 @@ pub fn Schedule.together(writers: [Int], fleet: [Int]) -> Schedule {
   }
 }
 
+// The versions that run in one phase, and the one that rewrites every record as it ends.
+data Fleet { running: List<Int>, backfiller: Int? = none }
+
 // `names` has the suite's versions, which have to include those that the stages name.
 pub fn Schedule.of(stages: [Stage], names: [Text]) -> Schedule {
-  fleets = stages.map(stage => stage.running().map(name => position(name, names)))
-  phases = List.filled_by(fleets.size, from => Phase { turns: turns_from(from, fleets) })
+  fleets = stages.flat_map(stage => fleets_in(stage, names))
+  phases = List.filled_by(fleets.size, from => phase_at(from, fleets))
 
   var writers = List<Turn>()
   for phase, fleet in fleets {
-    for version in fleet {
-      is_joining = phase == 0 or not fleets[phase - 1].has(version)
-      if is_joining { writers.push(Turn { version, phase }) }
+    for version in fleet.running {
+      if is_fresh(version, phase, fleets) { writers.push(Turn { version, phase }) }
     }
   }
 
@@ -40,6 +47,16 @@ pub fn Schedule.of(stages: [Stage], names: [Text]) -> Schedule {
 pub fn Stage.running(self) -> List<Text> {
   match self {
     :run(names) => names
+    :backfill(name) => [name]
+  }
+}
+
+// A backfill is two phases, since its version goes on working before and after each rewrite.
+fn fleets_in(stage: Stage, names: [Text]) -> List<Fleet> {
+  running = stage.running().map(name => position(name, names))
+  match stage {
+    :run(_) => [Fleet { running }]
+    :backfill(name) => [Fleet { running, backfiller: position(name, names) }, Fleet { running }]
   }
 }
 
@@ -47,14 +64,24 @@ fn position(name: Str, names: [Text]) -> Int {
   names.find_where(known => known == name) else panic("the stages were validated")
 }
 
-// Nothing rewrites a record unasked, so it can wait for a version of any later phase.
-fn turns_from(from: Int, fleets: [List<Int>]) -> List<Turn> {
+// Whether a version's new records could go anywhere that those of the phase before couldn't.
+fn is_fresh(version: Int, phase: Int, fleets: [Fleet]) -> Bool {
+  before = fleets.get(phase - 1) else return true
+  before.backfiller is not none or not before.running.has(version)
+}
+
+// Only a backfill rewrites a record unasked, so until then it can wait for any later version.
+fn phase_at(from: Int, fleets: [Fleet]) -> Phase {
   var turns = List<Turn>()
   for phase in from..fleets.size {
-    for version in fleets[phase] {
+    for version in fleets[phase].running {
       if not turns.any(turn => turn.version == version) { turns.push(Turn { version, phase }) }
+    }
+
+    if fleets[phase].backfiller is some(version) {
+      return Phase { turns, backfill: Turn { version, phase: phase + 1 } }
     }
   }
 
-  turns
+  Phase { turns }
 }

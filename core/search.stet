@@ -8,15 +8,23 @@ import ./chain { Finding, Outcome, Problem, Step, keep_shortest }
 import ./schedule { Schedule, Stage, Turn }
 import ./suite { Suite, sample_changes, version_names }
 import ./survival { Change, Fields, Loss, update_losses, write_losses }
-import ./version { Version, possible_changes, writable_samples }
+import ./version { Version, possible_changes, read_known, writable_samples }
 
 // What each version reads from one record, by its position in the suite.
 type Views = Map<Int, Fields>
 
+// A value that the backfill at `step` left out. It's a loss once a version that knows it comes.
+data Unseen { owed: Change, step: Size }
+
 // All that decides how a chain can go on. Chains that reach the same state are followed only once.
-// `lost` has the fields that were already reported, since only a value's first change is a finding.
-// An accepted loss isn't among them, so that it can't hide a later one.
-type State<Stored: Key + Owned> { record: Stored, phase: Int, lost: List<Text> }
+type State<Stored: Key + Owned> {
+  record: Stored,
+  phase: Int,
+  // The fields that were already reported, since only a value's first change is a finding. An
+  // accepted loss isn't among them, so that it can't hide a later one.
+  lost: List<Text> = [],
+  unseen: List<Unseen> = [],
+}
 
 // A chain so far, without its read.
 type Trail<Stored: Key + Owned> {
@@ -64,9 +72,9 @@ fn Search.write<Stored: Key + Owned + Copy>(edit self, turn: Turn, sample: Field
   version = @suite.versions[turn.version]
   steps: List<Step> = [Step { version: version.name, action: :write(sample) }]
   record = version.write(sample) catch e { return @outcome.add_refusal(steps, e.reason) }
-  targets = version.fields.map(field => Change { field, value: sample.get(field) })
+  targets = set_all(version.fields, sample)
 
-  state = State { record, phase: turn.phase, lost: [] }
+  state = State { record, phase: turn.phase }
   var trail = Trail { steps, updates: 0, state, views: Views() }
   @read_back(
     edit trail,
@@ -89,13 +97,61 @@ fn Search.update<Stored: Key + Owned + Copy>(
     return @outcome.add_refusal(steps, e.reason)
   }
 
-  state = State { record, phase: turn.phase, lost: before.state.lost }
+  state = State { ..before.state, record, phase: turn.phase }
   var trail = Trail { steps, updates: before.updates + 1, state, views: Views() }
   @read_back(edit trail, turn.version, [change], (reader, known, view) => {
     update_losses(known, before.views[reader], change, view)
   })
 
   @follow(trail)
+}
+
+fn Search.backfill<Stored: Key + Owned + Copy>(
+  edit self,
+  before: Trail<Stored>,
+  turn: Turn,
+) -> Trail<Stored>? {
+  version = @suite.versions[turn.version]
+  steps = before.steps + [Step { version: version.name, action: :backfill }]
+  record = version.write(before.views[turn.version]) catch e {
+    @outcome.add_refusal(steps, e.reason)
+    return none
+  }
+
+  unseen = before.state.unseen + left_out(before.views, version.fields, steps.size)
+  targets = set_all(version.fields, before.views[turn.version]) + unseen.map(entry => entry.owed)
+  state = State { record, phase: turn.phase, lost: before.state.lost, unseen }
+  var trail = Trail { steps, updates: before.updates, state, views: Views() }
+  @read_back(
+    edit trail,
+    turn.version,
+    targets,
+    (_, known, view) => write_losses(known, targets, view),
+  )
+
+  readers = @schedule.phases[turn.phase].turns
+  trail.state.unseen.retain(entry => {
+    not readers.any(reader => @suite.versions[reader.version].fields.has(entry.owed.field))
+  })
+
+  trail
+}
+
+fn set_all(known: [Text], fields: Fields) -> List<Change> {
+  known.map(field => Change { field, value: fields.get(field) })
+}
+
+// The values that other versions could see, and that a backfill's own version doesn't know.
+fn left_out(views: Views, known: [Text], step: Size) -> List<Unseen> {
+  var unseen = List<Unseen>()
+  for _, view in views {
+    for field, value in view {
+      if known.has(field) or unseen.any(entry => entry.owed.field == field) { continue }
+      unseen.push(Unseen { owed: Change { field, value }, step })
+    }
+  }
+
+  unseen
 }
 
 // Has each version read the record that `author` just stored, and reports what they get wrong.
@@ -108,7 +164,7 @@ fn Search.read_back<Stored: Key + Owned + Copy>(
 ) {
   for turn in @schedule.phases[trail.state.phase].turns {
     version = @suite.versions[turn.version]
-    view = version.read(trail.state.record) catch e {
+    view = read_known(version, trail.state.record) catch e {
       @outcome.add_refusal(read_by(trail.steps, version.name), e.reason)
       continue
     }
@@ -123,8 +179,7 @@ fn Search.read_back<Stored: Key + Owned + Copy>(
     for loss in losses_in(reader, version.fields, view) {
       if trail.state.lost.has(loss.field) { continue }
       chain = read_by(trail.steps, version.name)
-      is_misread = trail.views.get(author) is some(own) and was_stored(loss.field, targets, own)
-      step = if is_misread { chain.size } else { trail.steps.size }
+      step = trail.step_that_changed(loss.field, author, targets)
       finding = Finding { chain, step, problem: :lost(loss) }
       if is_accepted(finding, @suite.acceptable) {
         keep_shortest(edit @outcome.accepted, finding)
@@ -138,21 +193,37 @@ fn Search.read_back<Stored: Key + Owned + Copy>(
   trail.state.lost = lost.keys().sorted()
 }
 
-// If a step set a field, and its own version reads that value back, then the value got into the
-// record, and it's the other version's read that changes it.
-fn was_stored(field: Str, targets: [Change], own_view: Fields) -> Bool {
-  targets.any(target => target.field == field and target.value == own_view.get(field))
+// The step at which a field changed, given that the read after this trail gets it wrong.
+fn Trail.step_that_changed(self, field: Str, author: Int, targets: [Change]) -> Size {
+  if @state.unseen.first_where(entry => entry.owed.field == field) is some(entry) {
+    return entry.step
+  }
+
+  // If the last step set the field, and its own version reads that value back, then the value got
+  // into the record, and it's the other version's read that changes it.
+  was_stored = @views.get(author) is some(own)
+    and targets.any(target => target.field == field and target.value == own.get(field))
+  if was_stored { @steps.size + 1 } else { @steps.size }
 }
 
 fn read_by(steps: [Step], reader: Str) -> List<Step> {
   steps + [Step { version: reader, action: :read }]
 }
 
-// Queues a trail for more updates. It stops at a record that some version couldn't read, since
-// there's then nothing to compare that version's next view with.
-fn Search.follow<Stored: Key + Owned + Copy>(edit self, take trail: Trail<Stored>) {
-  if trail.views.size < @schedule.phases[trail.state.phase].turns.size { return }
-  if trail.updates >= @suite.max_updates or @seen.has(trail.state) { return }
-  @seen.add(trail.state)
-  @waiting.push_back(trail)
+// Takes a trail through each backfill that lies ahead of it, and queues it at each stop for more
+// updates. Most trails have used up their updates, and this way those are never kept.
+fn Search.follow<Stored: Key + Owned + Copy>(edit self, take first: Trail<Stored>) {
+  var trail = take first
+  loop {
+    phase = @schedule.phases[trail.state.phase]
+    can_update = trail.updates < @suite.max_updates
+    if not can_update and phase.backfill is none { return }
+
+    // If some version couldn't read the record, there's nothing to compare its next view with.
+    if trail.views.size < phase.turns.size or @seen.has(trail.state) { return }
+    @seen.add(trail.state)
+    if can_update { @waiting.push_back(trail) }
+    turn = phase.backfill else return
+    trail = @backfill(trail, turn) else return
+  }
 }

@@ -183,3 +183,67 @@ test "a version that has stopped meets no more records" {
   expect run_rollout(suite, [:run(["old"]), :run(["new"])]).passed()
   expect not run_rollout(suite, [:run(["old"]), :run(["new"]), :run(["old"])]).passed()
 }
+
+fn backfill(version: Str) -> Step { Step { version, action: :backfill } }
+
+test "a backfill brings old records up to date" {
+  expect run_rollout(renaming(), [:run(["v1", "v2"]), :backfill("v2"), :run(["v2", "v3"])]).passed()
+}
+
+test "a backfill is undone if the old version runs after it" {
+  stages: List<Stage> = [:backfill("v2"), :run(["v1", "v2"]), :run(["v2", "v3"])]
+  expect not run_rollout(renaming(), stages).passed()
+}
+
+test "a backfill loses the fields that its version doesn't know" {
+  suite = suite_of([wide("v1"), narrow("v2", :keep), wide("v3")])
+  expect run_rollout(suite, [:run(["v1"]), :run(["v2"]), :run(["v3"])]).passed()
+  expect run_rollout(suite, [:run(["v1"]), :backfill("v2")]).passed()
+  expect run_rollout(suite, [:run(["v1"]), :backfill("v2"), :run(["v3"])]).findings == [
+    Finding {
+      chain: [write("v1", ann()), backfill("v2"), read("v3")],
+      step: 2,
+      problem: lost("phone", "555", none),
+    },
+  ]
+}
+
+fn write_with_phone(fields: Fields) -> Row {
+  if not fields.has("phone") { fail Refusal { reason: "no phone" } }
+  wide("").write(fields)
+}
+
+fn needs_phone(record: Fields, field: Str) -> Bool { field != "phone" or record.has(field) }
+
+test "a backfill has to cope with records that its version would never have written" {
+  strict = Version { ..wide("v2"), write: write_with_phone, can_set: needs_phone }
+  suite = suite_of([narrow("v1", :keep), strict])
+  expect run_rollout(suite, [:run(["v1", "v2"])]).passed()
+
+  findings = run_rollout(suite, [:run(["v1"]), :backfill("v2")]).findings
+  expect findings.all(finding => finding.problem == :refused("no phone"))
+  expect findings.map(finding => finding.chain) == [
+    [write("v1", named("Ann")), backfill("v2")],
+    [write("v1", named("Ann")), update("v2", "name", "Ann"), backfill("v2")],
+  ]
+}
+
+test "a loss that only shows after a second backfill is named at the first" {
+  suite = suite_of([wide("v1"), narrow("v2", :keep), narrow("v3", :keep), wide("v4")])
+  stages: List<Stage> = [:run(["v1"]), :backfill("v2"), :backfill("v3"), :run(["v4"])]
+  expect run_rollout(suite, stages).findings == [
+    Finding {
+      chain: [write("v1", ann()), backfill("v2"), backfill("v3"), read("v4")],
+      step: 2,
+      problem: lost("phone", "555", none),
+    },
+  ]
+}
+
+test "a field that's read but not listed is ignored" {
+  leaky = Version { ..narrow("v2", :keep), read: wide("").read }
+  suite = suite_of([wide("v1"), leaky, wide("v3")])
+  [finding] = run_rollout(suite, [:run(["v1"]), :backfill("v2"), :run(["v3"])]).findings
+    else panic("expected one finding")
+  expect finding.culprit() == backfill("v2")
+}

@@ -28,13 +28,19 @@ pub data Version<Stored: Owned> {
 fn sets_anything(_record: Fields, _field: Str) -> Bool { true }
 
 // The part of a record that this version knows.
-pub fn known_part<Stored: Owned>(version: Version<Stored>, record: Fields) -> Fields {
+fn known_part<Stored: Owned>(version: Version<Stored>, record: Fields) -> Fields {
   var part = Fields()
   for field in version.fields {
     if record.get(field) is some(value) { part[field] = value }
   }
 
   part
+}
+
+pub fn read_known<Stored: Owned>(version: Version<Stored>, record: Stored) -> Fields fails Refusal {
+  var view = version.read(record)
+  view.retain((field, _) => version.fields.has(field))
+  view
 }
 
 // What this version makes of each sample that it could have written.
