@@ -81,3 +81,24 @@ fn update_row(row: Row, change: Change, mappings: [Mapping], strangers: Stranger
 fn is_stranger(column: Str, mappings: [Mapping]) -> Bool {
   not mappings.any(mapping => mapping.columns.has(column))
 }
+
+// What generated tests make a version from.
+pub type NameColumns = old | both | new
+pub data Design { name_columns: NameColumns, has_phone: Bool, strangers: Strangers }
+
+// The versions are named v0, v1 and so on.
+pub fn suite_from(designs: [Design]) -> Suite<Row> {
+  suite_of(List.filled_by(designs.size, i => built("v{i}", designs[i])))
+}
+
+fn built(name: Str, design: Design) -> Version<Row> {
+  columns: List<Text> = match design.name_columns {
+    :old => ["name"]
+    :both => ["title", "name"]
+    :new => ["title"]
+  }
+
+  var mappings: List<Mapping> = [Mapping { field: "name", columns }]
+  if design.has_phone { mappings.push(plain("phone")) }
+  toy(name, mappings, design.strangers)
+}
