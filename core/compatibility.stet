@@ -21,10 +21,14 @@ internal fn Table.of<Stored: Key + Owned + Copy>(suite: Suite<Stored>) -> Table 
 
 // What became of the records that `writer` wrote, in a fleet with `other`.
 pub fn Table.outcome(self, writer: Str, other: Str) -> read Outcome {
+  require @versions.has(writer) and @versions.has(other)
+
   @cells[@position(writer)][@position(other)]
 }
 
+// A misspelled name panics, since "not safe" would pass a test that expects that answer.
 pub fn Table.is_safe_together(self, a: Str, b: Str) -> Bool {
+  require @versions.has(a) and @versions.has(b)
   claim result == (@outcome(a, b).passed() and @outcome(b, a).passed())
 
   // Chains were run each way, and none of them showed anything that the user hadn't accepted.
@@ -38,9 +42,8 @@ pub fn Table.is_safe_together(self, a: Str, b: Str) -> Bool {
   @outcome(a, b).passed() and @outcome(b, a).passed()
 }
 
-// A misspelled name panics, since "not safe" would pass a test that expects that answer.
 fn Table.position(self, name: Str) -> Int {
   claim @versions[result] == name
 
-  @versions.find_where(version => version == name) else panic("no version has that name")
+  @versions.find_where(version => version == name) else panic("the caller checked the name")
 }
