@@ -1,0 +1,125 @@
+// Finds a way from the first version to the last.
+
+import ./chain { Finding, Outcome, keep_shortest }
+import ./compatibility { Table }
+import ./schedule { Stage }
+
+// `to` is rolled out beside `from`, which then stops. If the hop needs a backfill, `from` has to
+// rewrite every record before `to` starts.
+pub data Hop { from: Text, to: Text, needs_backfill: Bool = false }
+
+// `findings` says what was wrong with the routes that were tried and rejected.
+pub data Plan { route: List<Hop>?, findings: List<Finding> }
+
+// The start of a route. `at` and `backfilled_at` are positions among the versions: where it has got
+// to, and who made its latest backfill.
+data Candidate { hops: List<Hop>, at: Int, backfilled_at: Int? }
+
+pub fn stages_of(hops: [Hop]) -> List<Stage> {
+  var stages = List<Stage>()
+  for hop in hops {
+    if hop.needs_backfill { stages.push(:backfill(hop.from)) }
+    stages.push(:run([hop.from, hop.to]))
+  }
+
+  stages
+}
+
+// Prefers fewer backfills, and then fewer hops. The table only rules hops out: each route also has
+// to pass `try_rollout` as a whole, since a record can be older than both versions of a hop.
+//
+// The routes double with each version, so of those that reach a version with the same latest
+// backfill, only the best that passes is taken further.
+pub fn plan_route(table: Table, try_rollout: fn([Stage]) -> Outcome) -> Plan {
+  require not table.versions.is_empty()
+  claim if result.route is some(hops) {
+    leads_safely_to(table.versions.size - 1, hops, table)
+      and (hops.is_empty() or try_rollout(stages_of(hops)).passed())
+  }
+
+  last = table.versions.size - 1
+  can_finish = versions_that_can_finish(table)
+  var findings = List<Finding>(), settled = Set<(Int, Int?)>(), waiting = List<Candidate>()
+  if can_finish[0] {
+    waiting.push(Candidate { hops: [], at: 0, backfilled_at: none })
+  }
+
+  while waiting.find_min_by(cost) is some(best) {
+    invariant every route in waiting { leads_safely_to(route.at, route.hops, table) }
+
+    candidate = waiting.swap_remove(best)
+    if settled.has((candidate.at, candidate.backfilled_at)) { continue }
+    if not candidate.hops.is_empty() {
+      outcome = try_rollout(stages_of(candidate.hops))
+      for finding in outcome.findings { keep_shortest(edit findings, finding) }
+      if not outcome.passed() { continue }
+    }
+
+    if candidate.at == last { return Plan { route: candidate.hops, findings } }
+    settled.add((candidate.at, candidate.backfilled_at))
+    waiting.append(continuations(candidate, table, can_finish))
+  }
+
+  Plan { route: none, findings }
+}
+
+// The hops start at the first version and end at this one. Each starts where the one before ended,
+// and mixes two versions that are safe together.
+spec fn leads_safely_to(at: Int, hops: [Hop], table: Table) -> Bool {
+  0 <= at < table.versions.size
+    and (if hops.is_empty() {
+      at == 0
+    } else {
+      hops[0].from == table.versions[0] and hops[hops.size - 1].to == table.versions[at]
+    })
+    and (every i in 1..hops.size { hops[i].from == hops[i - 1].to })
+    and every hop in hops {
+      table.versions.has(hop.from)
+        and table.versions.has(hop.to)
+        and table.is_safe_together(hop.from, hop.to)
+    }
+}
+
+// Of two that cost the same, the one that has got further may end the search sooner.
+fn cost(candidate: Candidate) -> (Int, Int, Int) {
+  (candidate.hops.count(hop => hop.needs_backfill), candidate.hops.size, -candidate.at)
+}
+
+fn continuations(start: Candidate, table: Table, can_finish: [Bool]) -> List<Candidate> {
+  proved require leads_safely_to(start.at, start.hops, table)
+  claim every route in result { leads_safely_to(route.at, route.hops, table) }
+
+  from = table.versions[start.at]
+  var longer = List<Candidate>()
+  for at in start.at + 1..table.versions.size {
+    invariant every route in longer { leads_safely_to(route.at, route.hops, table) }
+
+    to = table.versions[at]
+    if not can_finish[at] or not table.is_safe_together(from, to) { continue }
+    longer.push(Candidate { ..start, hops: start.hops + [Hop { from, to }], at })
+    hops = start.hops + [Hop { from, to, needs_backfill: true }]
+    longer.push(Candidate { hops, at, backfilled_at: start.at })
+  }
+
+  longer
+}
+
+// For each version, whether the table has any way on from it to the last. Without this, a last
+// version that suits no other would have the search try all the routes among the rest.
+fn versions_that_can_finish(table: Table) -> List<Bool> {
+  names = table.versions
+  var can_finish = List.filled(names.size, false)
+  for from in reverse 0..names.size {
+    if from == names.size - 1 {
+      can_finish[from] = table.is_safe_together(names[from], names[from])
+    }
+
+    for to in from + 1..names.size {
+      if can_finish[to] and table.is_safe_together(names[from], names[to]) {
+        can_finish[from] = true
+      }
+    }
+  }
+
+  can_finish
+}

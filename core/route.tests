@@ -1,0 +1,78 @@
+import ./search { run_rollout }
+import ./suite { Suite }
+import ./survival { Fields }
+import ./toys { Design, Row, narrow, renamed, suite_from, suite_of, wide }
+import ./version { Refusal, Version }
+
+fn plan_for(suite: Suite<Row>) -> Plan {
+  plan_route(Table.of(suite), stages => run_rollout(suite, stages))
+}
+
+fn route_for(take versions: List<Version<Row>>) -> List<Hop>? { plan_for(suite_of(versions)).route }
+
+test "versions that aren't needed are skipped" {
+  expect route_for([narrow("v1", :keep), narrow("v2", :drop), wide("v3")])
+    == some([Hop { from: "v1", to: "v3" }])
+}
+
+test "a route goes by way of a version that bridges the gap" {
+  expect route_for([narrow("v1", :drop), narrow("v2", :keep), wide("v3")])
+    == some([Hop { from: "v1", to: "v2" }, Hop { from: "v2", to: "v3" }])
+}
+
+test "a route has a backfill where old records would be misread, and says why" {
+  versions = [renamed("v1", ["name"]), renamed("v2", ["title", "name"]), renamed("v3", ["title"])]
+  plan = plan_for(suite_of(versions))
+  expect plan.route
+    == some([Hop { from: "v1", to: "v2" }, Hop { from: "v2", to: "v3", needs_backfill: true }])
+  expect plan.findings.map(finding => finding.chain.map(step => step.version)) == [["v1", "v3"]]
+}
+
+test "there's no route across a pair that loses data" {
+  expect route_for([narrow("v1", :drop), wide("v2")]) is none
+}
+
+fn write_nothing(_fields: Fields) -> Row { [] }
+
+test "a single version needs no hops, but still has to pass" {
+  expect route_for([wide("v1")]) is some(hops) and hops.is_empty()
+  expect route_for([Version { ..wide("v1"), write: write_nothing }]) is none
+}
+
+test "safe pairs aren't a route if the rollout as a whole fails" {
+  table = Table.of(suite_of(List.filled_by(8, i => narrow("v{i}", :keep))))
+  var trials = 0
+  plan = plan_route(table, stages => {
+    trials += 1
+    reaches_last = stages.any(stage => stage.running().has("v7"))
+    Outcome { chains: if reaches_last { 0 } else { 1 } }
+  })
+
+  // There are 1,458 routes, counting those with backfills.
+  expect plan.route is none and trials < 200
+}
+
+// Every route from the first version to this one, with and without each backfill.
+fn all_routes(at: Int) -> List<List<Hop>> {
+  if at == 0 { return [[]] }
+  var routes = List<List<Hop>>()
+  for from in 0..at {
+    for start in all_routes(from) {
+      for needs_backfill in [false, true] {
+        routes.push(start + [Hop { from: "v{from}", to: "v{at}", needs_backfill }])
+      }
+    }
+  }
+
+  routes
+}
+
+fn price(hops: [Hop]) -> (Int, Int) { (hops.count(hop => hop.needs_backfill), hops.size) }
+
+test "the route is as good as the best of all that pass" (designs: [Design; 4]) {
+  suite = suite_from(designs)
+  passing = all_routes(3).filter(hops => run_rollout(suite, stages_of(hops)).passed())
+  route = plan_for(suite).route
+  expect route.map(hops => price(hops)) == passing.map(hops => price(hops)).min()
+  if route is some(hops) { expect passing.has(hops) }
+}
