@@ -106,22 +106,24 @@ fn Search.update<Stored: Key + Owned + Copy>(
   @follow(trail)
 }
 
+// Extends a trail by a backfill. Returns false if that was refused.
 fn Search.backfill<Stored: Key + Owned + Copy>(
   edit self,
-  before: Trail<Stored>,
+  edit trail: Trail<Stored>,
   turn: Turn,
-) -> Trail<Stored>? {
+) -> Bool {
   version = @suite.versions[turn.version]
-  steps = before.steps + [Step { version: version.name, action: :backfill }]
-  record = version.write(before.views[turn.version]) catch e {
-    @outcome.add_refusal(steps, e.reason)
-    return none
+  before = replace(edit trail.views, Views())
+  trail.steps.push(Step { version: version.name, action: :backfill })
+  trail.state.phase = turn.phase
+  trail.state.record = version.write(before[turn.version]) catch e {
+    @outcome.add_refusal(trail.steps, e.reason)
+    return false
   }
 
-  unseen = before.state.unseen + left_out(before.views, version.fields, steps.size)
-  targets = set_all(version.fields, before.views[turn.version]) + unseen.map(entry => entry.owed)
-  state = State { record, phase: turn.phase, lost: before.state.lost, unseen }
-  var trail = Trail { steps, updates: before.updates, state, views: Views() }
+  trail.state.unseen.append(left_out(before, version.fields, trail.steps.size))
+  owed = trail.state.unseen.map(entry => entry.owed)
+  targets = set_all(version.fields, before[turn.version]) + owed
   @read_back(
     edit trail,
     turn.version,
@@ -134,7 +136,7 @@ fn Search.backfill<Stored: Key + Owned + Copy>(
     not readers.any(reader => @suite.versions[reader.version].fields.has(entry.owed.field))
   })
 
-  trail
+  true
 }
 
 fn set_all(known: [Text], fields: Fields) -> List<Change> {
@@ -224,6 +226,6 @@ fn Search.follow<Stored: Key + Owned + Copy>(edit self, take first: Trail<Stored
     @seen.add(trail.state)
     if can_update { @waiting.push_back(trail) }
     turn = phase.backfill else return
-    trail = @backfill(trail, turn) else return
+    if not @backfill(edit trail, turn) { return }
   }
 }
