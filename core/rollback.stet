@@ -1,0 +1,43 @@
+// Finds the point in an upgrade after which going back is unsafe.
+
+import ./chain { Outcome }
+import ./schedule { Stage }
+
+// Once `stage` has begun, it isn't safe to bring back the version `to`. `outcome` has the chains
+// that show it. `stages_before` counts the stages from which it was still safe.
+pub data RollbackPoint { to: Text, stage: Stage, stages_before: Size, outcome: Outcome }
+
+// Returns the first of an upgrade's stages from which a rollback fails, if there is one.
+pub fn find_rollback_point(
+  to: Str,
+  stages: [Stage],
+  try_rollout: fn([Stage]) -> Outcome,
+) -> RollbackPoint? {
+  spec safe = if result is some(point) { point.stages_before } else { stages.size }
+
+  claim every at in 0..safe { try_rollout(rolled_back(stages, at, to)).passed() }
+  claim if result is some(point) {
+    point.to == to
+      and point.stage == stages[safe]
+      and not try_rollout(rolled_back(stages, safe, to)).passed()
+  }
+
+  for at, stage in stages {
+    outcome = try_rollout(rolled_back(stages, at, to))
+    if not outcome.passed() {
+      return RollbackPoint { to, stage, stages_before: at, outcome }
+    }
+  }
+
+  none
+}
+
+// The upgrade as far as the stage `at`, and then its undoing. That's gradual too, so the old
+// version runs beside the ones that it's replacing.
+fn rolled_back(stages: [Stage], at: Int, to: Str) -> List<Stage> {
+  var fleet = stages[at].running()
+  fleet.push_unique(to)
+  var rollout = copy stages[..=at]
+  rollout.push(:run(fleet))
+  rollout
+}
