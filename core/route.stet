@@ -8,8 +8,9 @@ import ./schedule { Stage }
 // rewrite every record before `to` starts.
 pub data Hop { from: Text, to: Text, needs_backfill: Bool = false }
 
-// `findings` says what was wrong with the routes that were tried and rejected.
-pub data Plan { route: List<Hop>?, findings: List<Finding> }
+// `findings` says what was wrong with the routes that were tried and rejected. `accepted` has the
+// acceptable losses on the one that was chosen.
+pub data Plan { route: List<Hop>?, findings: List<Finding>, accepted: List<Finding> = [] }
 
 // The start of a route. `at` and `backfilled_at` are positions among the versions: where it has got
 // to, and who made its latest backfill.
@@ -49,13 +50,15 @@ pub fn plan_route(table: Table, try_rollout: fn([Stage]) -> Outcome) -> Plan {
 
     candidate = waiting.swap_remove(best)
     if settled.has((candidate.at, candidate.backfilled_at)) { continue }
+    var accepted = List<Finding>()
     if not candidate.hops.is_empty() {
       outcome = try_rollout(stages_of(candidate.hops))
       for finding in outcome.findings { keep_shortest(edit findings, finding) }
       if not outcome.passed() { continue }
+      accepted = outcome.accepted
     }
 
-    if candidate.at == last { return Plan { route: candidate.hops, findings } }
+    if candidate.at == last { return Plan { route: candidate.hops, findings, accepted } }
     settled.add((candidate.at, candidate.backfilled_at))
     waiting.append(continuations(candidate, table, can_finish))
   }

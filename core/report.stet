@@ -1,0 +1,59 @@
+// Puts the table, the route and the rollback point together.
+
+import ./chain { Finding, keep_shortest }
+import ./compatibility { Table }
+import ./rollback { RollbackPoint, find_rollback_point }
+import ./route { Hop, plan_route, stages_of }
+import ./search { run_rollout }
+import ./suite { Suite }
+
+pub data Report {
+  table: Table,
+  // A short chain for each fault that was seen anywhere, shortest first. A fault between two
+  // versions that the route never mixes is here too.
+  findings: List<Finding>,
+  // The same for the losses that were declared acceptable, in the table and on the route.
+  accepted: List<Finding>,
+  // From the first version to the last, or none if no safe way was found.
+  route: List<Hop>?,
+  // Where going back to the first version becomes unsafe, or none if it never does. It's on the
+  // route, or if there's none, on the way through every version in turn.
+  rollback_point: RollbackPoint?,
+}
+
+// The suite has to have been validated.
+pub fn report_on<Stored: Key + Owned + Copy>(suite: Suite<Stored>) -> Report {
+  table = Table.of(suite)
+  plan = plan_route(table, stages => run_rollout(suite, stages))
+  upgrade = stages_of(plan.route else through_each(table.versions))
+  rollback_point =
+    find_rollback_point(table.versions[0], upgrade, stages => run_rollout(suite, stages))
+
+  var findings = copy plan.findings, accepted = copy plan.accepted
+  if rollback_point is some(point) { findings.extend(point.outcome.findings) }
+  for writer in table.versions {
+    for other in table.versions {
+      findings.extend(table.outcome(writer, other).findings)
+      accepted.extend(table.outcome(writer, other).accepted)
+    }
+  }
+
+  Report {
+    table,
+    findings: shortest_of(findings),
+    accepted: shortest_of(accepted),
+    route: plan.route,
+    rollback_point,
+  }
+}
+
+fn through_each(versions: [Text]) -> List<Hop> {
+  List.filled_by(versions.size - 1, i => Hop { from: versions[i], to: versions[i + 1] })
+}
+
+fn shortest_of(findings: [Finding]) -> List<Finding> {
+  var shortest = List<Finding>()
+  for finding in findings { keep_shortest(edit shortest, finding) }
+  shortest.sort_by(finding => finding.chain.size)
+  shortest
+}
