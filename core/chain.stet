@@ -1,5 +1,6 @@
 // A chain is one record's history: a write, some updates or backfills, and a read.
 
+import json
 import ./survival { Change, Fields, Loss }
 
 // In a backfill, a version reads the record, and writes what it read as a new one.
@@ -61,4 +62,59 @@ internal fn Outcome.add_refusal(edit self, take chain: List<Step>, reason: Str) 
   @chains += 1
   step = chain.size
   keep_shortest(edit @findings, Finding { chain, step, problem: :refused(reason) })
+}
+
+Step is Shown {
+  fn text(self) -> Text {
+    match @action {
+      :write(fields) => {
+        pairs = fields.map((field, value) => "{field} = {quoted(value)}")
+        "{@version} writes {if pairs.is_empty() { Text("no fields") } else { pairs.join(", ") }}"
+      }
+      :update(change) => if change.value is none {
+        "{@version} clears {change.field}"
+      } else {
+        "{@version} sets {change.field} to {quoted(change.value)}"
+      }
+      :backfill => "{@version} rewrites it in a backfill"
+      :read => "{@version} reads it"
+    }
+  }
+}
+
+// A line that says what went wrong, and then one for each step.
+Finding is Shown {
+  fn text(self) -> Text {
+    var lines: List<Text> = [@headline()]
+    for at, step in @chain {
+      lines.push("  {at + 1}. {step}{if at + 1 == @step { "  <- here" } else { "" }}")
+    }
+
+    lines.join("\n")
+  }
+}
+
+fn Finding.headline(self) -> Text {
+  culprit = @culprit()
+  match @problem {
+    :lost(loss) => {
+      harm = if culprit.action is :read { "misreads" } else { "loses" }
+      "{culprit.version} {harm} {loss.field}: expected {quoted(loss.expected)}, found {quoted(loss.found)}"
+    }
+    :refused(reason) => "{culprit.version} can't {verb(culprit.action)} the record: {reason}"
+  }
+}
+
+fn quoted(value: Str?) -> Text {
+  if value is some(text) { json.quote(text) } else { "nothing" }
+}
+
+Outcome is Shown {
+  fn text(self) -> Text {
+    verdict = if @passed() { "passed" } else { "failed" }
+    var parts: List<Text> = ["{verdict} after {@chains.with_noun("chain", "chains")}"]
+    for finding in @findings { parts.push("{finding}") }
+    for finding in @accepted { parts.push("Accepted: {finding}") }
+    parts.join("\n\n")
+  }
 }

@@ -1,5 +1,6 @@
 // The compatibility table.
 
+import unicode
 import ./chain { Outcome }
 import ./schedule { Schedule }
 import ./search { run_chains }
@@ -46,4 +47,31 @@ fn Table.position(self, name: Str) -> Int {
   claim @versions[result] == name
 
   @versions.find_where(version => version == name) else panic("the caller checked the name")
+}
+
+Table is Shown {
+  fn text(self) -> Text {
+    var heading: List<Text> = ["written by"]
+    heading.extend(@versions.map(other => "with {other}"))
+    heading.push("safe together with")
+
+    var rows: List<List<Text>> = [heading]
+    for writer in @versions {
+      var row: List<Text> = [writer]
+      for other in @versions { row.push(summary(@outcome(writer, other))) }
+      partners = @versions.filter(other => other != writer and @is_safe_together(writer, other))
+      row.push(if partners.is_empty() { "-" } else { partners.join(", ") })
+      rows.push(row)
+    }
+
+    unicode.format_table(rows, []).trim_end()
+  }
+}
+
+fn summary(outcome: Outcome) -> Str {
+  if outcome.passed() {
+    return if outcome.accepted.is_empty() { "ok" } else { "accepted" }
+  }
+
+  if outcome.findings.any(finding => finding.problem is :refused(_)) { "REFUSED" } else { "LOSS" }
 }

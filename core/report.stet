@@ -57,3 +57,27 @@ fn shortest_of(findings: [Finding]) -> List<Finding> {
   shortest.sort_by(finding => finding.chain.size)
   shortest
 }
+
+Report is Shown {
+  fn text(self) -> Text {
+    var parts: List<Text> = ["{@table}", @route_text()]
+    if @table.versions.size > 1 { parts.push(@rollback_text()) }
+    for finding in @findings { parts.push("{finding}") }
+    for finding in @accepted { parts.push("Accepted: {finding}") }
+    parts.join("\n\n")
+  }
+}
+
+fn Report.route_text(self) -> Text {
+  hops = @route else return "No safe upgrade route was found."
+  if hops.is_empty() { return "There's no other version to upgrade to." }
+
+  var text = "Upgrade route:"
+  for at, stage in stages_of(hops) { text.add("\n  {at + 1}. {stage}") }
+  text
+}
+
+fn Report.rollback_text(self) -> Text {
+  point = @rollback_point else return "Rolling back is safe at every stage."
+  "Rolling back to {point.to} becomes unsafe once you {point.stage}."
+}

@@ -85,3 +85,12 @@ fn phase_at(from: Int, fleets: [Fleet]) -> Phase {
 
   Phase { turns }
 }
+
+Stage is Shown {
+  fn text(self) -> Text {
+    match self {
+      :run(names) => "run {names.join(" beside ")}"
+      :backfill(name) => "backfill every record with {name}"
+    }
+  }
+}
