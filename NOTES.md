@@ -17,3 +17,23 @@
 5. The upgrade route goes from my first version to my last, and only ever mixes versions that passed.
 6. I'm never told that I can roll back from a stage where a tested chain would lose data.
 7. Nothing passes because nothing was tested.
+
+## Other rules
+- A field that a sample leaves out has to read back as absent in every version that knows it, if its
+  writer knows it too. If the writer doesn't, a reader may show a default, which then has to survive.
+- If a step sets a field and its own version reads that value back, another version that sees
+  something else is blamed at its read. Any other change is blamed on the step that stored it.
+- A field that's derived from another, or stamped by each update, changes untargeted. That's a loss
+  until it's declared acceptable.
+- An accepted loss doesn't excuse a later change to the same field.
+- A chain ends at a record that some version in the fleet can't read, so mending that may show more.
+- Findings are merged if they have the same field, the same blamed version and kind of step, and the
+  same versions in their last two steps. The shortest that was found is kept.
+- A backfill is `write` of what `read` returned, so it drops the fields that its version doesn't
+  know. That's a loss only if a version that knows them runs later.
+- A route may skip versions, and never goes back to an older one. It has the fewest backfills, and
+  then the fewest hops, of those that were tried.
+- Of the routes that reach a version with the same latest backfill, only the best that passes is
+  taken further. So a route can be missed, though none is given that didn't pass.
+- With no route, the rollback point is for upgrading through every version in turn. A stage that
+  itself loses data counts as unsafe to roll back from.

@@ -1,3 +1,153 @@
 # mixedfleet
 
-Tests successive versions of a program against each other's stored data.
+During a gradual upgrade, old and new code read and rewrite the same records. This Stet package
+passes sample records through chains of your versions, such as written by new, edited by old and
+read by new again. It returns a compatibility table, short chains that lose data, an upgrade route,
+and the point after which a rollback is unsafe.
+
+Add it with `stet add PATH/TO/THIS/FOLDER me/mixedfleet`. It uses no files, network or clock.
+
+## An example
+
+```stet
+import json { Json }
+import me/mixedfleet { Change, Fields, Refusal, Suite, Version }
+
+data OldContact is Json { name: Text }
+
+fn write_old(fields: Fields) -> Text { json.encode(OldContact { name: fields["name"] }) }
+
+fn read_old(stored: Text) -> Fields {
+  contact = json.decode<OldContact>(stored) catch e { fail Refusal.of(e) }
+  Map.of_pairs([("name", contact.name)])
+}
+
+fn update_old(stored: Text, change: Change) -> Text {
+  var contact = json.decode<OldContact>(stored) catch e { fail Refusal.of(e) }
+  contact.name = change.value else fail Refusal { reason: "a contact needs a name" }
+  json.encode(contact)
+}
+
+fn write_new(fields: Fields) -> Text { json.encode(fields) }
+
+fn read_new(stored: Text) -> Fields {
+  json.decode<Fields>(stored) catch e { fail Refusal.of(e) }
+}
+
+fn update_new(stored: Text, change: Change) -> Text {
+  var fields = read_new(stored)
+  _ = fields.swap_remove(change.field)
+  if change.value is some(value) { fields[change.field] = value }
+  write_new(fields)
+}
+
+test "the old version drops the new version's phone" {
+  v1 = Version {
+    name: "v1",
+    fields: ["name"],
+    write: write_old,
+    read: read_old,
+    update: update_old,
+  }
+
+  v2 = Version {
+    name: "v2",
+    fields: ["name", "phone"],
+    write: write_new,
+    read: read_new,
+    update: update_new,
+  }
+
+  report = mixedfleet.check(Suite {
+    versions: [v1, v2],
+    samples: [Map.of_pairs([("name", "Ann"), ("phone", "555")]), Map.of_pairs([("name", "Bo")])],
+  })
+
+  expect not report.table.is_safe_together("v1", "v2")
+  expect report.route is none
+  expect "{report.findings[0]}" == """
+    v1 loses phone: expected "555", found nothing
+      1. v2 writes name = "Ann", phone = "555"
+      2. v1 sets name to "Ann"  <- here
+      3. v2 reads it
+    """
+}
+```
+
+Once your versions get along, expect `report.findings.is_empty()`, or that there's a route. `"{report}"`
+prints the whole report. `stet run demo/main.stet` prints one for a renamed field, which begins:
+
+```
+written by  with v1  with v2  with v3  safe together with
+v1          ok       ok       REFUSED  v2
+v2          ok       ok       ok       v1, v3
+v3          REFUSED  ok       ok       v2
+
+Upgrade route:
+  1. run v1 beside v2
+  2. backfill every record with v2
+  3. run v2 beside v3
+
+Rolling back to v1 becomes unsafe once you run v2 beside v3.
+```
+
+## What you supply
+
+All versions share one view of a record, `Fields`, which maps each field's name to its value as
+text. Give a field the same name and the same units in every version, however each stores it. The
+stored record can be of any type that can be a Map's key, such as a Text, bytes or a list of columns.
+
+| In a `Version` | |
+|-|-|
+| `name`, `fields` | What it's called, and the fields that it knows. |
+| `write`, `read`, `update` | Named functions, which may fail with a `Refusal`. Have `update` do what your real code does, since that's where fields get lost. A panic in one isn't caught. |
+| `read_only` | Optional: the fields that it never updates. |
+| `can_set(record, field)` | Optional: false if it would never set the field as `record` has it, as for a case that's newer than it is, or a required field that's missing. |
+
+| In a `Suite` | |
+|-|-|
+| `versions` | Oldest first. |
+| `samples` | Records to write. Updates set each field to each of its values here, and clear it if a sample leaves it out. A field that's updated needs two values, and being left out counts as one. |
+| `acceptable` | Optional: losses to let through, such as `AcceptableLoss { field: "phone", by: "v1" }`. Without `by`, any version may lose the field. With `during: :reading`, it may be misread, but not stored wrongly. |
+| `max_updates` | The most updates in a chain, 2 by default. Each one more multiplies the time by up to the number of possible updates. |
+
+## What you get
+
+`check(suite)` returns a `Report`, or fails with a `SetupError` if the suite has a mistake.
+
+| In a `Report` | |
+|-|-|
+| `table` | `outcome(a, b)` covers the records that a wrote, in a fleet of a and b. `is_safe_together(a, b)` needs both directions. A cell prints as `ok`, `accepted`, `LOSS` or `REFUSED`. |
+| `findings` | A short `chain` for each fault, with the `step` at which the value first changed or that was refused, counting from 1. |
+| `accepted` | The same for the losses that you declared. |
+| `route` | The hops from the first version to the last, or none. If a hop `needs_backfill`, its `from` version has to read and rewrite every record first. |
+| `rollback_point` | The first stage of the upgrade from which going back to the first version is unsafe, or none. |
+
+`check_rollout(suite, stages)` tests a plan of your own, such as
+`[:run(["v1", "v2"]), :backfill("v2"), :run(["v2", "v3", "v4"])]`.
+
+A pass covers the chains that your samples and `max_updates` give, with one step at a time on each
+record. Two updates that race aren't tried. Eight versions, with 20 fields of JSON and three samples,
+take about 6 seconds in an optimized build.
+
+## What's proved, and what's tested
+
+Proved:
+- Comparing a reader's views before and after an update finds every field of that reader's that
+  changed untargeted or didn't take its new value, and no others. The same goes for comparing a new
+  record with what was written.
+- A loss counts as accepted just if a declaration matches its field, version and kind of step. A
+  refusal never does.
+- Two versions are safe together just if the table's cells for both directions ran some chains and
+  have no findings.
+- A route goes from the first version to the last, with no gaps. Each hop is safe together in the
+  table, and the trial of its hops as one rollout passed.
+- The trial of a rollback passed at every stage before the rollback point, and failed there.
+
+Only tested, by examples and against a slow model on generated fleets: that every chain is run and
+its views are passed to those comparisons, and that each loss names the first step that changed it.
+That a route is found where one exists is tested against trying all routes of four versions. The
+stages that are tried for a route or a rollback, the checks on a suite and the printed text are
+tested by examples.
+
+Asking the table about a version that it doesn't have is checked at run time, and panics.

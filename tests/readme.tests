@@ -1,0 +1,64 @@
+// The example in README.md.
+
+import json { Json }
+import mixedfleet { Change, Fields, Refusal, Suite, Version }
+
+data OldContact is Json { name: Text }
+
+fn write_old(fields: Fields) -> Text { json.encode(OldContact { name: fields["name"] }) }
+
+fn read_old(stored: Text) -> Fields {
+  contact = json.decode<OldContact>(stored) catch e { fail Refusal.of(e) }
+  Map.of_pairs([("name", contact.name)])
+}
+
+fn update_old(stored: Text, change: Change) -> Text {
+  var contact = json.decode<OldContact>(stored) catch e { fail Refusal.of(e) }
+  contact.name = change.value else fail Refusal { reason: "a contact needs a name" }
+  json.encode(contact)
+}
+
+fn write_new(fields: Fields) -> Text { json.encode(fields) }
+
+fn read_new(stored: Text) -> Fields {
+  json.decode<Fields>(stored) catch e { fail Refusal.of(e) }
+}
+
+fn update_new(stored: Text, change: Change) -> Text {
+  var fields = read_new(stored)
+  _ = fields.swap_remove(change.field)
+  if change.value is some(value) { fields[change.field] = value }
+  write_new(fields)
+}
+
+test "the old version drops the new version's phone" {
+  v1 = Version {
+    name: "v1",
+    fields: ["name"],
+    write: write_old,
+    read: read_old,
+    update: update_old,
+  }
+
+  v2 = Version {
+    name: "v2",
+    fields: ["name", "phone"],
+    write: write_new,
+    read: read_new,
+    update: update_new,
+  }
+
+  report = mixedfleet.check(Suite {
+    versions: [v1, v2],
+    samples: [Map.of_pairs([("name", "Ann"), ("phone", "555")]), Map.of_pairs([("name", "Bo")])],
+  })
+
+  expect not report.table.is_safe_together("v1", "v2")
+  expect report.route is none
+  expect "{report.findings[0]}" == """
+    v1 loses phone: expected "555", found nothing
+      1. v2 writes name = "Ann", phone = "555"
+      2. v1 sets name to "Ann"  <- here
+      3. v2 reads it
+    """
+}
