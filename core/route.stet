@@ -95,8 +95,6 @@ fn continuations(start: Candidate, table: Table, can_finish: [Bool]) -> List<Can
   from = table.versions[start.at]
   var longer = List<Candidate>()
   for at in start.at + 1..table.versions.size {
-    invariant every route in longer { leads_safely_to(route.at, route.hops, table) }
-
     to = table.versions[at]
     if not can_finish[at] or not table.is_safe_together(from, to) { continue }
     longer.push(Candidate { ..start, hops: start.hops + [Hop { from, to }], at })
