@@ -29,8 +29,10 @@ pub fn Schedule.together(writers: [Int], fleet: [Int]) -> Schedule {
 // The versions that run in one phase, and the one that rewrites every record as it ends.
 data Fleet { running: List<Int>, backfiller: Int? = none }
 
-// `names` has the suite's versions, which have to include those that the stages name.
+// `names` has the suite's versions, in order.
 pub fn Schedule.of(stages: [Stage], names: [Text]) -> Schedule {
+  require stages.all(stage => stage.running().all(name => names.has(name)))
+
   fleets = stages.flat_map(stage => fleets_in(stage, names))
   phases = List.filled_by(fleets.size, from => phase_at(from, fleets))
 
@@ -61,7 +63,7 @@ fn fleets_in(stage: Stage, names: [Text]) -> List<Fleet> {
 }
 
 fn position(name: Str, names: [Text]) -> Int {
-  names.find_where(known => known == name) else panic("the stages were validated")
+  names.find_where(known => known == name) else panic("the caller checked the name")
 }
 
 // Whether a version's new records could go anywhere that those of the phase before couldn't.
