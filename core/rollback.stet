@@ -7,12 +7,15 @@ import ./schedule { Stage }
 // that show it. `stages_before` counts the stages from which it was still safe.
 pub data RollbackPoint { to: Text, stage: Stage, stages_before: Size, outcome: Outcome }
 
-// Returns the first of an upgrade's stages from which a rollback fails, if there is one.
+// Returns the first of an upgrade's stages from which a rollback fails, if there is one. `to` is
+// the version that the upgrade starts from.
 pub fn find_rollback_point(
   to: Str,
   stages: [Stage],
   try_rollout: fn([Stage]) -> Outcome,
 ) -> RollbackPoint? {
+  require stages.is_empty() or stages[0].running().has(to)
+
   spec safe = if result is some(point) { point.stages_before } else { stages.size }
 
   claim every at in 0..safe { try_rollout(rolled_back(stages, at, to)).passed() }
