@@ -1,5 +1,6 @@
+import ./acceptance { AcceptableLoss }
 import ./search { run_rollout }
-import ./toys { Row, narrow, renamed, suite_of, wide }
+import ./toys { Habits, Row, narrow, renamed, suite_of, suite_with, wide }
 import ./version { Version }
 
 fn point_in(take versions: List<Version<Row>>, stages: [Stage]) -> RollbackPoint? {
@@ -29,5 +30,16 @@ test "a backfill that keeps both columns can be rolled back, and dropping the ol
 test "a backfill that drops a retired field is the point" {
   stages: List<Stage> = [two_hops[0], :backfill("v2"), two_hops[1]]
   point = point_in([wide("v1"), narrow("v2", :keep), narrow("v3", :keep)], stages)
+  expect point?.stage == stages[1]
+}
+
+test "a backfill that stores what its version misread is the point" {
+  suite = suite_with(
+    [Habits { name_columns: :old }, Habits { name_columns: :both }],
+    [AcceptableLoss { field: "name", during: :reading }],
+  )
+
+  stages: List<Stage> = [two_hops[0], :backfill("v2")]
+  point = find_rollback_point("v1", stages, rollout => run_rollout(suite, rollout))
   expect point?.stage == stages[1]
 }

@@ -1,5 +1,6 @@
 // Small versions for the tests, which keep a contact in a row of named columns.
 
+import ./acceptance { AcceptableLoss }
 import ./suite { Suite }
 import ./survival { Change, Fields }
 import ./version { Refusal, Version }
@@ -92,13 +93,86 @@ pub fn suite_from(designs: [Design]) -> Suite<Row> {
 }
 
 fn built(name: Str, design: Design) -> Version<Row> {
-  columns: List<Text> = match design.name_columns {
+  var mappings: List<Mapping> = [name_in(design.name_columns)]
+  if design.has_phone { mappings.push(plain("phone")) }
+  toy(name, mappings, design.strangers)
+}
+
+fn name_in(name_columns: NameColumns) -> Mapping {
+  columns: List<Text> = match name_columns {
     :old => ["name"]
     :both => ["title", "name"]
     :new => ["title"]
   }
 
-  var mappings: List<Mapping> = [Mapping { field: "name", columns }]
-  if design.has_phone { mappings.push(plain("phone")) }
-  toy(name, mappings, design.strangers)
+  Mapping { field: "name", columns }
+}
+
+// Whether a version knows the tier, and what it reads a stored "gold" as. One that misreads "gold"
+// never sets it, but "other" is stored as "gold".
+pub type Tier = unknown | exact | gold_as_free | gold_as_other
+
+// An update touches only its own field's columns, or writes back all that its version read, and
+// keeps or drops the other columns.
+pub type Updates = in_place | rewriting | dropping
+
+pub data Habits {
+  name_columns: NameColumns = :old,
+  tier: Tier = :unknown,
+  updates: Updates = :in_place,
+}
+
+// The versions are named v1, v2 and so on. Ann's tier is "gold", and Bo's is "free".
+pub fn suite_with(habits: [Habits], take acceptable: List<AcceptableLoss>) -> Suite<Row> {
+  versions = List.filled_by(habits.size, i => with_habits("v{i + 1}", habits[i]))
+  var samples: List<Fields> = [named("Ann"), named("Bo")]
+  if habits.any(own => own.tier != :unknown) {
+    samples[0]["tier"] = "gold"
+    samples[1]["tier"] = "free"
+  }
+
+  Suite { versions, samples, acceptable }
+}
+
+fn with_habits(name: Str, habits: Habits) -> Version<Row> {
+  Version {
+    name,
+    fields: habits.mappings().map(mapping => mapping.field),
+    write: write_with(_, habits),
+    read: read_with(_, habits),
+    update: update_with(_, _, habits),
+    can_set: can_set_with(_, _, habits),
+  }
+}
+
+fn Habits.mappings(self) -> List<Mapping> {
+  if @tier == :unknown { [name_in(@name_columns)] } else { [name_in(@name_columns), plain("tier")] }
+}
+
+fn write_with(fields: Fields, habits: Habits) -> Row {
+  var stored = copy fields
+  if fields.get("tier") == "other" { stored["tier"] = "gold" }
+  write_row(stored, habits.mappings())
+}
+
+fn read_with(row: Row, habits: Habits) -> Fields {
+  var fields = read_row(row, habits.mappings(), :keep)
+  if fields.get("tier") == "gold" {
+    if habits.tier == :gold_as_free { fields["tier"] = "free" }
+    if habits.tier == :gold_as_other { fields["tier"] = "other" }
+  }
+
+  fields
+}
+
+fn update_with(row: Row, change: Change, habits: Habits) -> Row {
+  var fields = if habits.updates == :in_place { Fields() } else { read_with(row, habits) }
+  fields[change.field] = change.value else panic("every sample has every field")
+  written = write_with(fields, habits)
+  if habits.updates == :dropping { return written }
+  (written + row.filter(cell => not written.any(own => own.0 == cell.0))).sorted()
+}
+
+fn can_set_with(record: Fields, field: Str, habits: Habits) -> Bool {
+  habits.tier == :exact or record.get(field) != "gold"
 }

@@ -1,0 +1,122 @@
+// What becomes of a value when a version misreads it, and then stores what it read.
+
+import mixedfleet { AcceptableLoss, Finding, Hop, Stage, Suite, check, check_rollout }
+import ./toys { Habits, Row, Tier, suite_with }
+
+fn may_misread(field: Str, by: Str? = none) -> AcceptableLoss {
+  AcceptableLoss { field, by, during: :reading }
+}
+
+fn may_lose(field: Str, by: Str? = none) -> AcceptableLoss { AcceptableLoss { field, by } }
+
+// The first line of each finding, without repeats.
+fn headlines(findings: [Finding]) -> List<Text> {
+  Set.of(findings.map(finding => Text("{finding}".lines()[0]))).keys()
+}
+
+fn shown(findings: [Finding]) -> List<Text> { findings.map(finding => "{finding}") }
+
+const renaming: List<Habits> = [
+  Habits { name_columns: :old },
+  Habits { name_columns: :both },
+  Habits { name_columns: :new },
+]
+
+const destroyed_edit = """
+  v2 loses name: expected "Bo", found "Ann"
+    1. v2 writes name = "Ann"
+    2. v1 sets name to "Bo"
+    3. v2 rewrites it in a backfill  <- here
+    4. v2 reads it
+  """
+
+test "there's no route through a backfill that destroys an edit" {
+  report = check(suite_with(renaming, [may_misread("name", "v2")]))
+  expect report.route is none
+  expect report.table.is_safe_together("v1", "v2") and report.table.is_safe_together("v2", "v3")
+  expect shown(report.findings).has(destroyed_edit)
+}
+
+test "a backfill's loss that's accepted in storing opens the route, and is listed" {
+  by: Str? = each(some("v2"), none)
+  report = check(suite_with(renaming, [may_misread("name", "v2"), may_lose("name", by)]))
+  expect report.route
+    == some([Hop { from: "v1", to: "v2" }, Hop { from: "v2", to: "v3", needs_backfill: true }])
+  expect headlines(report.accepted).has(`v2 misreads name: expected "Bo", found "Ann"`)
+  expect shown(report.accepted).has(destroyed_edit)
+}
+
+const ends_in_backfill: List<Stage> = [:run(["v1", "v2"]), :backfill("v2")]
+
+test "a plan that ends with the backfill fails, whatever another version may lose" {
+  var suite = suite_with(renaming[..2], [may_misread("name", "v2")])
+  if each(false, true) { suite.acceptable.push(may_lose("name", "v1")) }
+  expect shown(check_rollout(suite, ends_in_backfill).findings) == [destroyed_edit]
+}
+
+test "a misreading that wasn't accepted doesn't hide the backfill's loss" {
+  expect headlines(check_rollout(suite_with(renaming[..2], []), ends_in_backfill).findings)
+    == [`v2 misreads name: expected "Bo", found "Ann"`, `v2 loses name: expected "Bo", found "Ann"`]
+}
+
+fn tiers(tiers: [Tier], take acceptable: List<AcceptableLoss>) -> Suite<Row> {
+  suite_with(tiers.map(tier => Habits { tier }), acceptable)
+}
+
+fn backfilled_by(version: Str) -> List<Stage> {
+  [:run(["v1", "v2"]), :backfill(version), :run(["v2"])]
+}
+
+test "a backfill loses a case that its version doesn't understand" {
+  by: Str? = each(some("v1"), none)
+  suite = tiers([:gold_as_free, :exact], [may_misread("tier", by)])
+  findings = check_rollout(suite, backfilled_by("v1")).findings
+  expect headlines(findings) == [`v1 loses tier: expected "gold", found "free"`]
+  expect shown(findings).has("""
+    v1 loses tier: expected "gold", found "free"
+      1. v2 writes name = "Ann", tier = "gold"
+      2. v1 rewrites it in a backfill  <- here
+      3. v2 reads it
+    """)
+}
+
+test "a backfill by the version that reads the value rightly passes" {
+  suite = tiers([:gold_as_free, :exact], [may_misread("tier", "v1")])
+  outcome = check_rollout(suite, backfilled_by("v2"))
+  expect outcome.passed()
+  expect headlines(outcome.accepted) == [`v1 misreads tier: expected "gold", found "free"`]
+}
+
+test "a backfill of a misread value passes only if a later version still reads it rightly" {
+  suite = tiers([:gold_as_other, :exact], [may_misread("tier", "v1")])
+  outcome = check_rollout(suite, backfilled_by("v1"))
+  expect outcome.passed()
+  expect headlines(outcome.accepted) == [`v1 misreads tier: expected "gold", found "other"`]
+
+  expect headlines(check_rollout(suite, backfilled_by("v1")[..2]).findings)
+    == [`v1 loses tier: expected "gold", found "other"`]
+}
+
+test "of two backfills that misread a value, only one that destroys it is blamed" {
+  stages: List<Stage> = [:run(["v3"]), :backfill("v1"), :backfill("v2"), :run(["v3"])]
+  harmless = tiers([:gold_as_other, :gold_as_other, :exact], [may_misread("tier")])
+  expect check_rollout(harmless, stages).passed()
+
+  second = tiers([:gold_as_other, :gold_as_free, :exact], [may_misread("tier")])
+  expect headlines(check_rollout(second, stages).findings)
+    == [`v2 loses tier: expected "gold", found "free"`]
+
+  first = tiers([:gold_as_free, :gold_as_free, :exact], [may_misread("tier")])
+  expect headlines(check_rollout(first, stages).findings)
+    == [`v1 loses tier: expected "gold", found "free"`]
+}
+
+test "a backfill isn't blamed for a value that an update had already lost" {
+  is_accepted = each(true, false)
+  var suite = suite_with([Habits { updates: :dropping }, Habits { tier: :exact }], [])
+  if is_accepted { suite.acceptable.push(may_lose("tier", "v1")) }
+  outcome = check_rollout(suite, ends_in_backfill)
+  expect outcome.passed() == is_accepted
+  expect headlines(outcome.findings + outcome.accepted)
+    == [`v1 loses tier: expected "gold", found nothing`]
+}
