@@ -1,7 +1,7 @@
 // What becomes of a value when a version misreads it, and then stores what it read.
 
-import mixedfleet { AcceptableLoss, Finding, Hop, Stage, Suite, check, check_rollout }
-import ./toys { Habits, Row, Tier, suite_with }
+import mixedfleet { AcceptableLoss, Change, Finding, Hop, Stage, Suite, check, check_rollout }
+import ./toys { Habits, Row, Tier, Updates, suite_with }
 
 fn may_misread(field: Str, by: Str? = none) -> AcceptableLoss {
   AcceptableLoss { field, by, during: :reading }
@@ -119,4 +119,27 @@ test "a backfill isn't blamed for a value that an update had already lost" {
   expect outcome.passed() == is_accepted
   expect headlines(outcome.findings + outcome.accepted)
     == [`v1 loses tier: expected "gold", found nothing`]
+}
+
+// This knows nothing of how blame is assigned. It only looks at what's left in the row.
+test "whatever may be misread, no step of a plan that passes wipes out a stored value" {
+  updates = each(Updates.all)
+  habits = [Tier.exact, each(Tier.all), each(Tier.all)].map(tier => Habits { tier, updates })
+  suite = suite_with(habits, [may_misread("tier")])
+  stages: List<Stage> = [
+    :run(["v1"]),
+    each(Stage.run(["v2"]), Stage.backfill("v2")),
+    each(Stage.run(["v3"]), Stage.backfill("v3")),
+  ]
+
+  // If the last version doesn't know the tier, the field has been retired, and may be dropped.
+  if habits[2].tier == :unknown or not check_rollout(suite, stages).passed() { return }
+
+  var row = suite.versions[0].write(suite.samples[0])
+  for at in 1..stages.size {
+    version = suite.versions[at]
+    if stages[at] is :backfill(_) { row = version.write(version.read(row)) }
+    row = version.update(row, Change { field: "name", value: "Bo" })
+    expect row.has(("tier", "gold"))
+  }
 }
