@@ -17,6 +17,9 @@
 5. The upgrade route goes from my first version to my last, and only ever mixes versions that passed.
 6. I'm never told that I can roll back from a stage where a tested chain would lose data.
 7. Nothing passes because nothing was tested.
+8. Accepting that a field may be misread never lets any step store it wrongly.
+9. I'm never given a route on which a tested chain destroys a value, unless I accepted that loss in
+   storing.
 
 ## Other rules
 - A field that a sample leaves out has to read back as absent in every version that knows it, if its
@@ -31,6 +34,7 @@
   same versions in their last two steps. The shortest that was found is kept.
 - A backfill is `write` of what `read` returned, so it drops the fields that its version doesn't
   know. That's a loss only if a version that knows them runs later.
+- A backfill that stores what it misread is a finding of its own, even if the misreading is one too.
 - A route may skip versions, and never goes back to an older one. It has the fewest backfills, and
   then the fewest hops, of those that were tried.
 - Of the routes that reach a version with the same latest backfill, only the best that passes is

@@ -126,6 +126,12 @@ stored record can be of any type that can be a Map's key, such as a Text, bytes 
 `check_rollout(suite, stages)` tests a plan of your own, such as
 `[:run(["v1", "v2"]), :backfill("v2"), :run(["v2", "v3", "v4"])]`.
 
+A backfill that rewrites a field which its version misread loses that field in storing, even if the
+plan ends there. The finding names the backfill, and expects the value that should have been read.
+Accepting the misreading doesn't let it through. The backfill isn't blamed if a version that runs at
+any later stage still reads the right value from the rewritten record, or if an earlier step had
+already lost that value in storing.
+
 A pass covers the chains that your samples and `max_updates` give, with one step at a time on each
 record. Two updates that race aren't tried. Eight versions, with 20 fields of JSON and three samples,
 take about 6 seconds in an optimized build.

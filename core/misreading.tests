@@ -1,7 +1,9 @@
 // What becomes of a value when a version misreads it, and then stores what it read.
 
-import mixedfleet { AcceptableLoss, Change, Finding, Hop, Stage, Suite, check, check_rollout }
-import ./toys { Habits, Row, Tier, Updates, suite_with }
+import mixedfleet {
+  AcceptableLoss, Change, Fields, Finding, Hop, Stage, Suite, Version, check, check_rollout,
+}
+import ./toys { Habits, Row, Tier, Updates, named, suite_with }
 
 fn may_misread(field: Str, by: Str? = none) -> AcceptableLoss {
   AcceptableLoss { field, by, during: :reading }
@@ -119,6 +121,25 @@ test "a backfill isn't blamed for a value that an update had already lost" {
   expect outcome.passed() == is_accepted
   expect headlines(outcome.findings + outcome.accepted)
     == [`v1 loses tier: expected "gold", found nothing`]
+}
+
+fn is_gold(record: Fields, _field: Str) -> Bool { record.get("tier") == "gold" }
+fn has_no_tier(record: Fields, _field: Str) -> Bool { not record.has("tier") }
+
+test "a backfill that leaves a field out owes the right value, and not a misread one" {
+  suite = tiers([:gold_as_free, :exact, :unknown], [may_misread("tier")])
+  gold_only = Version { ..suite.versions[1], can_set: is_gold }
+  reader = Version { ..suite.versions[0], can_set: has_no_tier, read_only: ["name", "tier"] }
+  stages: List<Stage> = [:run(["v1", "v2"]), :backfill("v3"), :run(["v2"])]
+  outcome = check_rollout(
+    Suite {
+      ..suite,
+      versions: [reader, gold_only, suite.versions[2]],
+      samples: [suite.samples[0], named("Bo")],
+    },
+    stages,
+  )
+  expect headlines(outcome.findings) == [`v3 loses tier: expected "gold", found nothing`]
 }
 
 // This knows nothing of how blame is assigned. It only looks at what's left in the row.

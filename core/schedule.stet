@@ -46,6 +46,16 @@ pub fn Schedule.of(stages: [Stage], names: [Text]) -> Schedule {
   Schedule { writers, phases }
 }
 
+// The versions that run in this phase or any later one.
+pub fn Schedule.versions_from(self, first: Int) -> List<Int> {
+  var versions = List<Int>()
+  for phase in @phases[first..] {
+    for turn in phase.turns { versions.push_unique(turn.version) }
+  }
+
+  versions
+}
+
 pub fn Stage.running(self) -> List<Text> {
   match self {
     :run(names) => names

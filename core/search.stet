@@ -8,7 +8,7 @@ import ./chain { Finding, Outcome, Problem, Step, keep_shortest }
 import ./schedule { Schedule, Stage, Turn }
 import ./suite { Suite, sample_changes, version_names }
 import ./survival { Change, Fields, Loss, update_losses, write_losses }
-import ./version { Version, possible_changes, read_known, writable_samples }
+import ./version { Version, possible_changes, read_known, reads_as, set_field, writable_samples }
 
 // What each version reads from one record, by its position in the suite.
 type Views = Map<Int, Fields>
@@ -24,6 +24,9 @@ type State<Stored: Key + Owned> {
   // accepted loss isn't among them, so that it can't hide a later one.
   lost: List<Text> = [],
   unseen: List<Unseen> = [],
+  // The right value of each field that some version has misread, since no view can be trusted for
+  // it. It's kept until an update sets the field, or a step loses that value in storing.
+  misread: List<Change> = [],
 }
 
 // A chain so far, without its read.
@@ -97,7 +100,8 @@ fn Search.update<Stored: Key + Owned + Copy>(
     return @outcome.add_refusal(steps, e.reason)
   }
 
-  state = State { ..before.state, record, phase: turn.phase }
+  var state = State { ..before.state, record, phase: turn.phase }
+  state.misread.retain(right => right.field != change.field)
   var trail = Trail { steps, updates: before.updates + 1, state, views: Views() }
   @read_back(edit trail, turn.version, [change], (reader, known, view) => {
     update_losses(known, before.views[reader], change, view)
@@ -113,7 +117,7 @@ fn Search.backfill<Stored: Key + Owned + Copy>(
   turn: Turn,
 ) -> Bool {
   version = @suite.versions[turn.version]
-  before = replace(edit trail.views, Views())
+  var before = replace(edit trail.views, Views())
   trail.steps.push(Step { version: version.name, action: :backfill })
   trail.state.phase = turn.phase
   trail.state.record = version.write(before[turn.version]) catch e {
@@ -121,15 +125,29 @@ fn Search.backfill<Stored: Key + Owned + Copy>(
     return false
   }
 
+  // What its own version misread is lost here, unless a version from here on can still read it.
+  rewritten =
+    trail.state.misread.filter(right => before[turn.version].get(right.field) != right.value)
+  destroyed = @unreadable(rewritten, trail.state.record, turn.phase)
+
+  // The other fields are held to the values that should have been read.
+  for right in trail.state.misread {
+    for _, edit view in before { set_field(edit view, right.field, right.value) }
+  }
+
+  kept = version.fields.filter(field => not destroyed.any(right => right.field == field))
+  trail.state.misread.retain(right => kept.has(right.field))
   trail.state.unseen.append(left_out(before, version.fields, trail.steps.size))
   owed = trail.state.unseen.map(entry => entry.owed)
-  targets = set_all(version.fields, before[turn.version]) + owed
+  targets = set_all(kept, before[turn.version]) + owed
   @read_back(
     edit trail,
     turn.version,
     targets,
     (_, known, view) => write_losses(known, targets, view),
+    intact: rewritten.filter(right => not destroyed.has(right)),
   )
+  @report_destroyed(edit trail, destroyed)
 
   readers = @schedule.phases[turn.phase].turns
   trail.state.unseen.retain(entry => {
@@ -157,12 +175,14 @@ fn left_out(views: Views, known: [Text], step: Size) -> List<Unseen> {
 }
 
 // Has each version read the record that `author` just stored, and reports what they get wrong.
+// The values in `intact` are known to be in the record, even though `author` may misread them.
 fn Search.read_back<Stored: Key + Owned + Copy>(
   edit self,
   edit trail: Trail<Stored>,
   author: Int,
   targets: [Change],
   losses_in: fn(Int, [Text], Fields) -> List<Loss>,
+  intact: [Change] = [],
 ) {
   for turn in @schedule.phases[trail.state.phase].turns {
     version = @suite.versions[turn.version]
@@ -175,24 +195,74 @@ fn Search.read_back<Stored: Key + Owned + Copy>(
     trail.views[turn.version] = view
   }
 
-  var lost = Set.of(trail.state.lost)
+  // In the last phase, no backfill lies ahead and no reader stops, so the views show every loss.
+  is_last_phase = trail.state.phase == @schedule.phases.size - 1
+  already_lost = copy trail.state.lost
   for reader, view in trail.views {
     version = @suite.versions[reader]
     for loss in losses_in(reader, version.fields, view) {
-      if trail.state.lost.has(loss.field) { continue }
-      chain = read_by(trail.steps, version.name)
-      step = trail.step_that_changed(loss.field, author, targets)
-      finding = Finding { chain, step, problem: :lost(loss) }
-      if is_accepted(finding, @suite.acceptable) {
-        keep_shortest(edit @outcome.accepted, finding)
+      right = Change { field: loss.field, value: loss.expected }
+      step = if intact.has(right) {
+        trail.steps.size + 1
       } else {
-        keep_shortest(edit @outcome.findings, finding)
-        lost.add(loss.field)
+        trail.step_that_changed(loss.field, author, targets)
       }
+
+      is_misread = step > trail.steps.size
+      if not is_misread { trail.state.misread.retain(other => other != right) }
+      if already_lost.has(loss.field) { continue }
+
+      if is_misread and not is_last_phase { trail.state.misread.push_unique(right) }
+      chain = read_by(trail.steps, version.name)
+      @report(Finding { chain, step, problem: :lost(loss) }, edit trail.state.lost)
     }
   }
+}
 
-  trail.state.lost = lost.keys().sorted()
+// The values that no version reads from this record, of those that run from this phase on.
+fn Search.unreadable<Stored: Key + Owned + Copy>(
+  self,
+  values: [Change],
+  record: Stored,
+  phase: Int,
+) -> List<Change> {
+  values.filter(right => {
+    not @schedule.versions_from(phase)
+      .any(reader => reads_as(@suite.versions[reader], record, right))
+  })
+}
+
+// Blames a trail's last step for losing these values.
+fn Search.report_destroyed<Stored: Key + Owned + Copy>(
+  edit self,
+  edit trail: Trail<Stored>,
+  destroyed: [Change],
+) {
+  for reader, view in trail.views {
+    version = @suite.versions[reader]
+    for loss in write_losses(version.fields, destroyed, view) {
+      chain = read_by(trail.steps, version.name)
+      @report(
+        Finding { chain, step: trail.steps.size, problem: :lost(loss) },
+        edit trail.state.lost,
+      )
+    }
+  }
+}
+
+// Lists a loss as accepted, or else as a finding, whose field is then added to `lost`.
+fn Search.report<Stored: Key + Owned + Copy>(
+  edit self,
+  take finding: Finding,
+  edit lost: List<Text>,
+) {
+  if is_accepted(finding, @suite.acceptable) {
+    return keep_shortest(edit @outcome.accepted, finding)
+  }
+
+  if finding.field() is some(field) { lost.push_unique(field) }
+  lost.sort()
+  keep_shortest(edit @outcome.findings, finding)
 }
 
 // The step at which a field changed, given that the read after this trail gets it wrong.

@@ -43,6 +43,13 @@ pub fn read_known<Stored: Owned>(version: Version<Stored>, record: Stored) -> Fi
   view
 }
 
+// Whether this version gets the given value from a record. One that refuses the record doesn't.
+pub fn reads_as<Stored: Owned>(version: Version<Stored>, record: Stored, right: Change) -> Bool {
+  if not version.fields.has(right.field) { return false }
+  view = version.read(record) catch _ { return false }
+  view.get(right.field) == right.value
+}
+
 // What this version makes of each sample that it could have written.
 pub fn writable_samples<Stored: Owned>(
   version: Version<Stored>,
@@ -65,13 +72,13 @@ pub fn possible_changes<Stored: Owned>(
   var record = copy view
   changes.filter(change => {
     if not updates_field(version, change.field) { return false }
-    set(edit record, change.field, change.value)
+    set_field(edit record, change.field, change.value)
     is_possible = version.can_set(record, change.field)
-    set(edit record, change.field, view.get(change.field))
+    set_field(edit record, change.field, view.get(change.field))
     is_possible
   })
 }
 
-fn set(edit record: Fields, field: Str, value: Str?) {
+pub fn set_field(edit record: Fields, field: Str, value: Str?) {
   if value is some(text) { record[field] = text } else { _ = record.swap_remove(field) }
 }
