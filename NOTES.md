@@ -8,6 +8,10 @@
 - **What does a safe rollback mean?** Here it's held to the same rules as an upgrade: the first
   version rejoins the fleet, on every record that the upgrade has left so far. So a rollback that
   runs, but drops a newer version's field, is unsafe unless that loss was accepted.
+- **When has an update destroyed a value that every running version misreads?** None of them sees it
+  change, but rules 8 and 9 cover updates too. Here it's lost in storing once no version in the
+  rollout, even one that has stopped, reads the right value. So an update that only moves such a
+  value, or makes its last good reader refuse the record, counts as losing it.
 
 ## Rules that must always hold
 1. If an update changes a field that it didn't target, I'm told.

@@ -130,7 +130,8 @@ A backfill that rewrites a field which its version misread loses that field in s
 plan ends there. The finding names the backfill, and expects the value that should have been read.
 Accepting the misreading doesn't let it through. The backfill isn't blamed if a version that runs at
 any later stage still reads the right value from the rewritten record, or if an earlier step had
-already lost that value in storing.
+already lost that value in storing. An update loses a misread value too, if afterwards no version in
+the plan can read it, counting those that have stopped.
 
 A pass covers the chains that your samples and `max_updates` give, with one step at a time on each
 record. Two updates that race aren't tried. Eight versions, with 20 fields of JSON and three samples,

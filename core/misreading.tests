@@ -142,6 +142,33 @@ test "a backfill that leaves a field out owes the right value, and not a misread
   expect headlines(outcome.findings) == [`v3 loses tier: expected "gold", found nothing`]
 }
 
+test "an update can't store what it misread, even once no version that runs could tell" {
+  stages: List<Stage> = [:run(["v1"]), each(Stage.run(["v2"]), Stage.backfill("v2"))]
+  habits = [Habits { tier: :exact }, Habits { tier: :gold_as_free, updates: :rewriting }]
+  loss = """
+    v2 loses tier: expected "gold", found "free"
+      1. v1 writes name = "Ann", tier = "gold"
+      2. v2 sets name to "Ann"  <- here
+      3. v2 reads it
+    """
+
+  expect shown(check_rollout(suite_with(habits, [may_misread("tier")]), stages).findings).has(loss)
+  outcome = check_rollout(suite_with(habits, [may_misread("tier"), may_lose("tier")]), stages)
+  expect outcome.passed() and shown(outcome.accepted).has(loss)
+}
+
+test "a route may end in versions that misread a value, but not in one whose updates destroy it" {
+  updates = each(Updates.in_place, Updates.rewriting)
+  habits = [
+    Habits { tier: :exact },
+    Habits { tier: :gold_as_free },
+    Habits { tier: :gold_as_free, updates },
+  ]
+  report = check(suite_with(habits, [may_misread("tier")]))
+  expect report.table.is_safe_together("v1", "v2") and report.table.is_safe_together("v2", "v3")
+  expect (report.route is none) == (updates == :rewriting)
+}
+
 // This knows nothing of how blame is assigned. It only looks at what's left in the row.
 test "whatever may be misread, no step of a plan that passes wipes out a stored value" {
   updates = each(Updates.all)

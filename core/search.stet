@@ -107,6 +107,11 @@ fn Search.update<Stored: Key + Owned + Copy>(
     update_losses(known, before.views[reader], change, view)
   })
 
+  // If all who still run misread a value, none of them sees it destroyed. So the versions that have
+  // stopped, or are yet to start, are asked too.
+  destroyed = @unreadable(trail.state.misread, trail.state.record, 0)
+  trail.state.misread.retain(right => not destroyed.has(right))
+  @report_destroyed(edit trail, destroyed.filter(right => not trail.state.lost.has(right.field)))
   @follow(trail)
 }
 
