@@ -3,7 +3,7 @@
 import mixedfleet {
   AcceptableLoss, Change, Fields, Finding, Hop, Stage, Suite, Version, check, check_rollout,
 }
-import ./toys { Habits, Row, Tier, Updates, named, suite_with }
+import ./toys { Habits, Mapping, Row, Tier, Updates, named, plain, suite_with, toy }
 
 fn may_misread(field: Str, by: Str? = none) -> AcceptableLoss {
   AcceptableLoss { field, by, during: :reading }
@@ -111,6 +111,28 @@ test "of two backfills that misread a value, only one that destroys it is blamed
   first = tiers([:gold_as_free, :gold_as_free, :exact], [may_misread("tier")])
   expect headlines(check_rollout(first, stages).findings)
     == [`v1 loses tier: expected "gold", found "free"`]
+}
+
+// v2 and v3 misread "gold" but pass it on. v4 reads it, once the name's old column has gone.
+fn relay() -> Suite<Row> {
+  var suite = suite_with(
+    [
+      Habits { name_columns: :old, tier: :exact, updates: :dropping },
+      Habits { name_columns: :both, tier: :gold_as_other },
+      Habits { name_columns: :new, tier: :gold_as_other },
+    ],
+    [may_misread("tier")],
+  )
+
+  name = Mapping { field: "name", columns: ["title"] }
+  suite.versions.push(toy("v4", [name, plain("tier")], :refuse))
+  suite
+}
+
+test "a backfill isn't blamed if the right value is read only after another backfill" {
+  stages: List<Stage> = [:run(["v1", "v2"]), :backfill("v2"), :backfill("v3"), :run(["v4"])]
+  expect check_rollout(relay(), stages).passed()
+  expect not check_rollout(relay(), stages[..3]).passed()
 }
 
 test "a backfill isn't blamed for a value that an update had already lost" {

@@ -109,7 +109,11 @@ fn Search.update<Stored: Key + Owned + Copy>(
 
   // If all who still run misread a value, none of them sees it destroyed. So the versions that have
   // stopped, or are yet to start, are asked too.
-  destroyed = @unreadable(trail.state.misread, trail.state.record, 0)
+  destroyed = trail.state.misread.filter(right => {
+    not @is_readable(right, trail.state.record, 0)
+      and not @will_be_readable(right, trail.state.record, turn.phase)
+  })
+
   trail.state.misread.retain(right => not destroyed.has(right))
   @report_destroyed(edit trail, destroyed.filter(right => not trail.state.lost.has(right.field)))
   @follow(trail)
@@ -133,7 +137,8 @@ fn Search.backfill<Stored: Key + Owned + Copy>(
   // What its own version misread is lost here, unless a version from here on can still read it.
   rewritten =
     trail.state.misread.filter(right => before[turn.version].get(right.field) != right.value)
-  destroyed = @unreadable(rewritten, trail.state.record, turn.phase)
+  destroyed =
+    rewritten.filter(right => not @will_be_readable(right, trail.state.record, turn.phase))
 
   // The other fields are held to the values that should have been read.
   for right in trail.state.misread {
@@ -224,17 +229,29 @@ fn Search.read_back<Stored: Key + Owned + Copy>(
   }
 }
 
-// The values that no version reads from this record, of those that run from this phase on.
-fn Search.unreadable<Stored: Key + Owned + Copy>(
+// Whether a version that runs in this phase or later reads the right value from this record.
+fn Search.is_readable<Stored: Key + Owned + Copy>(
   self,
-  values: [Change],
+  right: Change,
   record: Stored,
   phase: Int,
-) -> List<Change> {
-  values.filter(right => {
-    not @schedule.versions_from(phase)
-      .any(reader => reads_as(@suite.versions[reader], record, right))
-  })
+) -> Bool {
+  @schedule.versions_from(phase).any(reader => reads_as(@suite.versions[reader], record, right))
+}
+
+// The same, but it may take the backfills ahead to bring the record into a form that can be read.
+fn Search.will_be_readable<Stored: Key + Owned + Copy>(
+  self,
+  right: Change,
+  record: Stored,
+  phase: Int,
+) -> Bool {
+  if @is_readable(right, record, phase) { return true }
+  turn = @schedule.phases[phase].backfill else return false
+  version = @suite.versions[turn.version]
+  if not version.fields.has(right.field) { return false }
+  rewritten = version.write(read_known(version, record)) catch _ { return false }
+  @will_be_readable(right, rewritten, turn.phase)
 }
 
 // Blames a trail's last step for losing these values.
