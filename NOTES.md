@@ -8,6 +8,9 @@
 - **What does a safe rollback mean?** Here it's held to the same rules as an upgrade: the first
   version rejoins the fleet, on every record that the upgrade has left so far. So a rollback that
   runs, but drops a newer version's field, is unsafe unless that loss was accepted.
+- **Which versions can clear a backfill that rewrote what it misread?** Here, any that runs later in
+  the plan. It may read the record as that backfill left it, or as the later backfills do, so long as
+  their versions know the field. In the trial of a rollback, that includes the first version.
 - **When has an update destroyed a value that every running version misreads?** None of them sees it
   change, but rules 8 and 9 cover updates too. Here it's lost in storing once no version in the
   rollout, even one that has stopped, reads the right value. So an update that only moves such a
@@ -42,6 +45,7 @@
 - A route may skip versions, and never goes back to an older one. It has the fewest backfills, and
   then the fewest hops, of those that were tried.
 - Of the routes that reach a version with the same latest backfill, only the best that passes is
-  taken further. So a route can be missed, though none is given that didn't pass.
+  taken further, and before it the best that fails only for storing a misread value, which a later
+  version may still read. So a route can be missed, though none is given that didn't pass.
 - With no route, the rollback point is for upgrading through every version in turn. A stage that
   itself loses data counts as unsafe to roll back from.

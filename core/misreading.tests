@@ -135,6 +135,16 @@ test "a backfill isn't blamed if the right value is read only after another back
   expect not check_rollout(relay(), stages[..3]).passed()
 }
 
+test "a route is found even if the version that clears its backfill starts a hop later" {
+  report = check(relay())
+  expect report.route == some([
+    Hop { from: "v1", to: "v2" },
+    Hop { from: "v2", to: "v3", needs_backfill: true },
+    Hop { from: "v3", to: "v4", needs_backfill: true },
+  ])
+  expect report.accepted.all(finding => finding.culprit().action is :read)
+}
+
 test "a backfill isn't blamed for a value that an update had already lost" {
   is_accepted = each(true, false)
   var suite = suite_with([Habits { updates: :dropping }, Habits { tier: :exact }], [])

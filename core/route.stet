@@ -1,6 +1,6 @@
 // Finds a way from the first version to the last.
 
-import ./chain { Finding, Outcome, keep_shortest }
+import ./chain { Finding, Outcome, Step, keep_shortest }
 import ./compatibility { Table }
 import ./schedule { Stage }
 
@@ -30,7 +30,7 @@ pub fn stages_of(hops: [Hop]) -> List<Stage> {
 // to pass `try_rollout` as a whole, since a record can be older than both versions of a hop.
 //
 // The routes double with each version, so of those that reach a version with the same latest
-// backfill, only the best that passes is taken further.
+// backfill, only the best that passes is taken further, and before it the best that may yet pass.
 pub fn plan_route(table: Table, try_rollout: fn([Stage]) -> Outcome) -> Plan {
   require not table.versions.is_empty()
   claim if result.route is some(hops) {
@@ -41,6 +41,7 @@ pub fn plan_route(table: Table, try_rollout: fn([Stage]) -> Outcome) -> Plan {
   last = table.versions.size - 1
   can_finish = versions_that_can_finish(table)
   var findings = List<Finding>(), settled = Set<(Int, Int?)>(), waiting = List<Candidate>()
+  var doubted = Set<(Int, Int?)>()
   if can_finish[0] {
     waiting.push(Candidate { hops: [], at: 0, backfilled_at: none })
   }
@@ -49,21 +50,37 @@ pub fn plan_route(table: Table, try_rollout: fn([Stage]) -> Outcome) -> Plan {
     invariant every route in waiting { leads_safely_to(route.at, route.hops, table) }
 
     candidate = waiting.swap_remove(best)
-    if settled.has((candidate.at, candidate.backfilled_at)) { continue }
+    place = (candidate.at, candidate.backfilled_at)
+    if settled.has(place) { continue }
     var accepted = List<Finding>()
     if not candidate.hops.is_empty() {
       outcome = try_rollout(stages_of(candidate.hops))
+      if candidate.at < last and may_yet_pass(outcome) {
+        if not doubted.has(place) { waiting.append(continuations(candidate, table, can_finish)) }
+        doubted.add(place)
+        continue
+      }
+
       for finding in outcome.findings { keep_shortest(edit findings, finding) }
       if not outcome.passed() { continue }
       accepted = outcome.accepted
     }
 
     if candidate.at == last { return Plan { route: candidate.hops, findings, accepted } }
-    settled.add((candidate.at, candidate.backfilled_at))
+    settled.add(place)
     waiting.append(continuations(candidate, table, can_finish))
   }
 
   Plan { route: none, findings }
+}
+
+// Whether the start of a route failed, but only where a version stored a field that it's allowed to
+// misread. That's no loss if a version further on reads the right value.
+fn may_yet_pass(outcome: Outcome) -> Bool {
+  not outcome.findings.is_empty() and outcome.findings.all(loss => {
+    its_read = Step { version: loss.culprit().version, action: :read }
+    outcome.accepted.any(other => other.culprit() == its_read and other.field() == loss.field())
+  })
 }
 
 // The hops start at the first version and end at this one. Each starts where the one before ended,

@@ -1,7 +1,8 @@
+import ./acceptance { AcceptableLoss }
 import ./search { run_rollout }
 import ./suite { Suite }
 import ./survival { Fields }
-import ./toys { Design, Row, narrow, renamed, suite_from, suite_of, wide }
+import ./toys { Design, Habits, Row, narrow, renamed, suite_from, suite_of, suite_with, wide }
 import ./version { Refusal, Version }
 
 fn plan_for(suite: Suite<Row>) -> Plan {
@@ -74,5 +75,19 @@ test "the route is as good as the best of all that pass" (designs: [Design; 4]) 
   passing = all_routes(3).filter(hops => run_rollout(suite, stages_of(hops)).passed())
   route = plan_for(suite).route
   expect route.map(hops => price(hops)) == passing.map(hops => price(hops)).min()
+  if route is some(hops) { expect passing.has(hops) }
+}
+
+test "with misreadings accepted, a route passes as a plan, and one is found if any does" (
+  habits: [Habits; 4],
+) {
+  var suite =
+    suite_with(habits, ["name", "tier"].map(field => AcceptableLoss { field, during: :reading }))
+  suite.max_updates = 1
+  for at, edit version in suite.versions { version.name = "v{at}" }
+
+  passing = all_routes(3).filter(hops => run_rollout(suite, stages_of(hops)).passed())
+  route = plan_for(suite).route
+  expect (route is none) == passing.is_empty()
   if route is some(hops) { expect passing.has(hops) }
 }
