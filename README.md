@@ -153,6 +153,8 @@ Proved:
 
 Only tested, by examples and against a slow model on generated fleets: that every chain is run and
 its views are passed to those comparisons, and that each loss names the first step that changed it.
+Which step is blamed for storing a misread value, and that accepting a misreading never lets that
+through, are tested in the same ways against a second model, on chains with at most one update.
 That a route is found where one exists is tested against trying all routes of four versions. The
 stages that are tried for a route or a rollback, the checks on a suite and the printed text are
 tested by examples.

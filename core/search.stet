@@ -21,7 +21,8 @@ type State<Stored: Key + Owned> {
   record: Stored,
   phase: Int,
   // The fields that were already reported, since only a value's first change is a finding. An
-  // accepted loss isn't among them, so that it can't hide a later one.
+  // accepted loss isn't among them, so that it can't hide a later one. A backfill that stores a
+  // misread value is still reported.
   lost: List<Text> = [],
   unseen: List<Unseen> = [],
   // The right value of each field that some version has misread, since no view can be trusted for
@@ -251,6 +252,8 @@ fn Search.will_be_readable<Stored: Key + Owned + Copy>(
   version = @suite.versions[turn.version]
   if not version.fields.has(right.field) { return false }
   rewritten = version.write(read_known(version, record)) catch _ { return false }
+
+  // allow(may-not-terminate): a backfill always leads to a later phase.
   @will_be_readable(right, rewritten, turn.phase)
 }
 
