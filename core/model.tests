@@ -131,7 +131,13 @@ fn expect_real(suite: Suite<Row>, finding: Finding) {
     }
   }
 
-  expect sees_wrong(suite, steps[..finding.step], reader, loss.field)
+  // The reader may refuse the record as that step left it, if it only comes after another backfill.
+  is_rewritten_later = steps[finding.step..].any(step => step.action is :backfill)
+  is_lost = sees_wrong(suite, steps[..finding.step], reader, loss.field) catch _ {
+    is_rewritten_later
+  }
+
+  expect is_lost
 }
 
 fn knows_and_sees_wrong(suite: Suite<Row>, steps: [Step], reader: Str, field: Str) -> Bool {
@@ -158,4 +164,17 @@ test "a rollout passes just if the model's does, and its findings replay" (
   outcome = run_rollout(suite, stages)
   expect outcome.passed() == model_passes(suite, stages)
   for finding in outcome.findings { expect_real(suite, finding) }
+}
+
+test "a finding replays even if its reader would refuse the record between two backfills" {
+  suite = suite_from([
+    Design { name_columns: :old, has_phone: false, strangers: :keep },
+    Design { name_columns: :both, has_phone: false, strangers: :drop },
+    Design { name_columns: :old, has_phone: true, strangers: :refuse },
+  ])
+
+  stages: List<Stage> = [:backfill("v2"), :backfill("v1"), :backfill("v0"), :run(["v0", "v2"])]
+  findings = run_rollout(suite, stages).findings
+  expect findings.any(finding => finding.field() == "phone")
+  for finding in findings { expect_real(suite, finding) }
 }
