@@ -45,7 +45,7 @@
 - A route may skip versions, and never goes back to an older one. It has the fewest backfills, and
   then the fewest hops, of those that were tried.
 - Of the routes that reach a version with the same latest backfill, only the best that passes is
-  taken further, and before it the best that fails only for storing a misread value, which a later
-  version may still read. So a route can be missed, though none is given that didn't pass.
+  taken further, and before it the best that would pass if a later version showed its losses to be
+  only misreadings. So a route can be missed, though none is given that didn't pass.
 - With no route, the rollback point is for upgrading through every version in turn. A stage that
   itself loses data counts as unsafe to roll back from.

@@ -135,7 +135,8 @@ the plan can read it, counting those that have stopped.
 
 A pass covers the chains that your samples and `max_updates` give, with one step at a time on each
 record. Two updates that race aren't tried. Eight versions, with 20 fields of JSON and three samples,
-take about 6 seconds in an optimized build.
+take about 6 seconds in an optimized build. At that size it took up to 50 seconds when the table
+allowed many routes and none of them passed.
 
 ## What's proved, and what's tested
 

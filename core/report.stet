@@ -24,7 +24,7 @@ pub data Report {
 // The suite has to have been validated.
 pub fn report_on<Stored: Key + Owned + Copy>(suite: Suite<Stored>) -> Report {
   table = Table.of(suite)
-  plan = plan_route(table, stages => run_rollout(suite, stages))
+  plan = plan_route(table, stages => run_rollout(suite, stages), suite.acceptable)
   upgrade = stages_of(plan.route else through_each(table.versions))
   rollback_point =
     find_rollback_point(table.versions[0], upgrade, stages => run_rollout(suite, stages))

@@ -1,6 +1,7 @@
 // Finds a way from the first version to the last.
 
-import ./chain { Finding, Outcome, Step, keep_shortest }
+import ./acceptance { AcceptableLoss, is_accepted }
+import ./chain { Finding, Outcome, keep_shortest }
 import ./compatibility { Table }
 import ./schedule { Stage }
 
@@ -31,7 +32,11 @@ pub fn stages_of(hops: [Hop]) -> List<Stage> {
 //
 // The routes double with each version, so of those that reach a version with the same latest
 // backfill, only the best that passes is taken further, and before it the best that may yet pass.
-pub fn plan_route(table: Table, try_rollout: fn([Stage]) -> Outcome) -> Plan {
+pub fn plan_route(
+  table: Table,
+  try_rollout: fn([Stage]) -> Outcome,
+  acceptable: [AcceptableLoss] = [],
+) -> Plan {
   require not table.versions.is_empty()
   claim if result.route is some(hops) {
     leads_safely_to(table.versions.size - 1, hops, table)
@@ -55,7 +60,7 @@ pub fn plan_route(table: Table, try_rollout: fn([Stage]) -> Outcome) -> Plan {
     var accepted = List<Finding>()
     if not candidate.hops.is_empty() {
       outcome = try_rollout(stages_of(candidate.hops))
-      if candidate.at < last and may_yet_pass(outcome) {
+      if candidate.at < last and may_yet_pass(outcome, acceptable) {
         if not doubted.has(place) { waiting.append(continuations(candidate, table, can_finish)) }
         doubted.add(place)
         continue
@@ -74,13 +79,11 @@ pub fn plan_route(table: Table, try_rollout: fn([Stage]) -> Outcome) -> Plan {
   Plan { route: none, findings }
 }
 
-// Whether the start of a route failed, but only where a version stored a field that it's allowed to
-// misread. That's no loss if a version further on reads the right value.
-fn may_yet_pass(outcome: Outcome) -> Bool {
-  not outcome.findings.is_empty() and outcome.findings.all(loss => {
-    its_read = Step { version: loss.culprit().version, action: :read }
-    outcome.accepted.any(other => other.culprit() == its_read and other.field() == loss.field())
-  })
+// Whether the start of a route failed, but would pass if its losses were only misreadings. That's
+// what they become if a version further on turns out to read the right values.
+fn may_yet_pass(outcome: Outcome, acceptable: [AcceptableLoss]) -> Bool {
+  as_misreadings = outcome.findings.map(finding => Finding { ..finding, step: finding.chain.size })
+  not as_misreadings.is_empty() and as_misreadings.all(finding => is_accepted(finding, acceptable))
 }
 
 // The hops start at the first version and end at this one. Each starts where the one before ended,

@@ -6,7 +6,7 @@ import ./toys { Design, Habits, Row, narrow, renamed, suite_from, suite_of, suit
 import ./version { Refusal, Version }
 
 fn plan_for(suite: Suite<Row>) -> Plan {
-  plan_route(Table.of(suite), stages => run_rollout(suite, stages))
+  plan_route(Table.of(suite), stages => run_rollout(suite, stages), suite.acceptable)
 }
 
 fn route_for(take versions: List<Version<Row>>) -> List<Hop>? { plan_for(suite_of(versions)).route }
