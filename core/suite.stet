@@ -3,7 +3,7 @@
 import ./acceptance { AcceptableLoss }
 import ./schedule { Stage }
 import ./survival { Change, Fields }
-import ./version { Version, updates_field, writable_samples }
+import ./version { Version, possible_changes, read_known, updates_field, writable_samples }
 
 pub type UpdateCount = Int where it >= 1
 
@@ -91,9 +91,25 @@ fn validate_version<Stored: Owned>(version: Version<Stored>, samples: [Fields]) 
 // A field that never has a value can't be seen to vanish. And if it has only one, an update that's
 // ignored looks like one that worked.
 fn has_enough_values<Stored: Owned>(suite: Suite<Stored>, field: Str) -> Bool {
-  changes = changes_to(field, suite.samples)
+  changes = changes_to(field, suite.samples).filter(change => is_tried(suite, change))
   is_updated = suite.versions.any(version => updates_field(version, field))
   changes.any(change => change.value is not none) and (changes.size >= 2 or not is_updated)
+}
+
+// Whether a record gets this value from its write, or from its first update. It isn't enough that
+// a sample has it, since `can_set` may rule it out in every version.
+fn is_tried<Stored: Owned>(suite: Suite<Stored>, change: Change) -> Bool {
+  suite.versions.any(writer => writable_samples(writer, suite.samples).any(sample => {
+    if sample.get(change.field) == change.value or can_make(writer, sample, change) { return true }
+    suite.versions.any(editor => {
+      view = read_known(editor, writer.write(sample)) catch _ { return false }
+      can_make(editor, view, change)
+    })
+  }))
+}
+
+fn can_make<Stored: Owned>(version: Version<Stored>, view: Fields, change: Change) -> Bool {
+  not possible_changes(version, view, [change]).is_empty()
 }
 
 pub fn version_names<Stored: Owned>(suite: Suite<Stored>) -> List<Text> {

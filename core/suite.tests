@@ -1,3 +1,4 @@
+import ./search { run_rollout }
 import ./toys { Row, ann, named, narrow, suite_of, toy, wide }
 
 fn sets_nothing(_record: Fields, _field: Str) -> Bool { false }
@@ -63,4 +64,69 @@ test "each stage of a rollout runs some of the suite's versions" {
   expect validate_stages([], names) fails :no_versions
   expect validate_stages([:run(["v1"]), :run([])], names) fails :no_versions
   expect validate_stages([:run(["v1", "v3"])], names) fails :unknown_version("v3")
+}
+
+fn never_sets(record: Fields, field: Str, value: Str) -> Bool { record.get(field) != value }
+
+// It knows the phone, and never gives any field this value.
+fn refusing(value: Str, take read_only: List<Text>) -> Version<Row> {
+  Version { ..wide("v2"), read_only, can_set: never_sets(_, _, value) }
+}
+
+test "a read-only field needs a value in a sample that a version which knows it can write" {
+  picky = refusing(each("Ann", "555"), ["name", "phone"])
+  suite = suite_of([narrow("v1", :drop), picky])
+  expect validate(suite) fails :too_few_values("phone")
+  expect validate(suite_of([picky])) fails :too_few_values("phone")
+  validate(Suite { ..suite, versions: suite.versions + [wide("v3")] })
+}
+
+test "a value that no version would write or set doesn't count" {
+  expect validate(suite_of([refusing("555", [])])) fails :too_few_values("phone")
+  expect validate(suite_of([refusing("Ann", [])])) fails :too_few_values("name")
+}
+
+test "a value counts if only an update gives it" { validate(suite_of([refusing("Ann", ["name"])])) }
+
+fn gives_only_ann_a_phone(record: Fields, field: Str) -> Bool {
+  is_ann = record.get("name") == "Ann"
+  if field == "name" { not is_ann } else { is_ann or not record.has("phone") }
+}
+
+test "a value counts if it can only be set in another version's record" {
+  picky = Version<Row> { ..wide("v2"), read_only: ["name"], can_set: gives_only_ann_a_phone }
+  expect validate(suite_of([picky])) fails :too_few_values("phone")
+  validate(suite_of([narrow("v1", :keep), picky]))
+}
+
+fn never_clears(record: Fields, field: Str) -> Bool { record.has(field) }
+
+test "being left out counts if the writer doesn't know the field" {
+  strict = Version<Row> { ..wide("v2"), can_set: never_clears }
+  expect validate(suite_of([strict])) fails :too_few_values("phone")
+  validate(suite_of([narrow("v1", :keep), strict]))
+}
+
+fn hide_phone(row: Row) -> Fields { narrow("", :keep).read(row) }
+
+fn ignore_phone(row: Row, change: Change) -> Row {
+  if change.field == "phone" { row } else { wide("").update(row, change) }
+}
+
+// This doesn't look at how values are counted, but at what the count is for.
+test "any suite that's let through shows up a version that hides a field or ignores its updates" {
+  is_read_only = each(false, true)
+  sound = refusing(each("Ann", "Bo", "555", "777", ""), if is_read_only { ["phone"] } else { [] })
+  var samples: List<Fields> = [named("Ann"), named("Bo"), named("Cy")]
+  for edit sample in samples {
+    if each(none, some("555"), some("777")) is some(phone) { sample["phone"] = phone }
+  }
+
+  var faulty: List<Version<Row>> = [Version { ..sound, read: hide_phone }]
+  if not is_read_only { faulty.push(Version { ..sound, update: ignore_phone }) }
+  for version in faulty {
+    suite = Suite { versions: [version], samples }
+    validate(suite) catch _ { continue }
+    expect not run_rollout(suite, [:run([version.name])]).passed()
+  }
 }
