@@ -40,7 +40,8 @@
 - Findings are merged if they have the same field, the same blamed version and kind of step, and the
   same versions in their last two steps. The shortest that was found is kept.
 - A backfill is `write` of what `read` returned, so it drops the fields that its version doesn't
-  know. That's a loss only if a version that knows them runs later.
+  know. That's a loss only if a version that knows them runs later. A field that was cleared or left
+  out is lost in this way too, if that version shows a default for it.
 - A backfill that stores what it misread is a finding of its own, even if the misreading is one too.
 - A route may skip versions, and never goes back to an older one. It has the fewest backfills, and
   then the fewest hops, of those that were tried.

@@ -6,7 +6,7 @@ import ./schedule { Stage }
 import ./search { run_rollout }
 import ./suite { Suite }
 import ./survival { Change, Fields }
-import ./toys { Design, Row, suite_from }
+import ./toys { Absence, Design, Quirks, ReadOnly, Row, suite_from }
 import ./version { Version }
 
 // The last value that each field was set to.
@@ -15,16 +15,17 @@ type Truth = Map<Text, Text?>
 // `is_rewritten` says whether this stage's backfill has reached the record.
 data Place { stage: Int, is_rewritten: Bool, updates_left: Int }
 
+// `origin` is the row as its write or its latest backfill left it.
+data Record { row: Row = [], origin: Row = [], truth: Truth = Truth() }
+
 fn model_passes(suite: Suite<Row>, stages: [Stage]) -> Bool {
   for stage in 0..stages.size {
     for version in running_in(suite, stages[stage]) {
       for sample in suite.samples {
         for is_rewritten in [false, true] {
           place = Place { stage, is_rewritten, updates_left: suite.max_updates }
-          truth = truth_after(Truth(), version, :write(sample))
-          if not (survives(suite, stages, place, version.write(sample), truth) catch _ { false }) {
-            return false
-          }
+          record = Record {}.after(version, :write(sample)) catch _ { return false }
+          if not (survives(suite, stages, place, record) catch _ { false }) { return false }
         }
       }
     }
@@ -33,45 +34,60 @@ fn model_passes(suite: Suite<Row>, stages: [Stage]) -> Bool {
   true
 }
 
-fn survives(suite: Suite<Row>, stages: [Stage], place: Place, row: Row, truth: Truth) -> Bool {
+fn survives(suite: Suite<Row>, stages: [Stage], place: Place, record: Record) -> Bool {
   for version in running_in(suite, stages[place.stage]) {
-    view = version.read(row)
-    if version.fields.any(field => is_wrong(view, field, truth)) { return false }
+    if not record.wrong_for(version).is_empty() { return false }
     if place.updates_left == 0 { continue }
 
-    for field in version.fields {
+    for field in version.fields.filter(field => not version.read_only.has(field)) {
       for sample in suite.samples {
-        change = Change { field, value: sample.get(field) }
+        updated = record.after(version, :update(Change { field, value: sample.get(field) }))
         next = Place { ..place, updates_left: place.updates_left - 1 }
-        updated = truth_after(truth, version, :update(change))
-        if not survives(suite, stages, next, version.update(row, change), updated) { return false }
+        if not survives(suite, stages, next, updated) { return false }
       }
     }
   }
 
   if stages[place.stage] is :backfill(name) and not place.is_rewritten {
-    version = version_named(suite, name)
     next = Place { ..place, is_rewritten: true }
-    return survives(suite, stages, next, version.write(version.read(row)), truth)
+    return survives(suite, stages, next, record.after(version_named(suite, name), :backfill))
   }
 
   next = Place { ..place, stage: place.stage + 1, is_rewritten: false }
-  next.stage == stages.size or survives(suite, stages, next, row, truth)
+  next.stage == stages.size or survives(suite, stages, next, record)
 }
 
-fn is_wrong(view: Fields, field: Str, truth: Truth) -> Bool {
-  truth.get(field) is some(value) and value != view.get(field)
+// The fields that a version gets wrong. One that was never set has to read as it did at first.
+fn Record.wrong_for(self, version: Version<Row>) -> List<Text> {
+  view = version.read(@row)
+  version.fields.filter(field => {
+    if @truth.get(field) is some(value) { return view.get(field) != value }
+    view.get(field) != version.read(@origin).get(field)
+  })
 }
 
-fn truth_after(before: Truth, version: Version<Row>, action: chain.Action) -> Truth {
-  var truth = copy before
+fn Record.after(self, version: Version<Row>, action: chain.Action) -> Record {
+  var next = copy self
   match action {
-    :write(sample) => for field in version.fields { truth[field] = sample.get(field) }
-    :update(change) => truth[change.field] = change.value
-    :backfill | :read => {}
+    :write(sample) => next.store(version, sample)
+    :backfill => next.store(version, version.read(@row))
+    :update(change) => {
+      next.row = version.update(@row, change)
+      next.truth[change.field] = change.value
+    }
+    :read => _ = version.read(@row)
   }
 
-  truth
+  next
+}
+
+// Writing a whole record sets each of its version's fields that had never been set.
+fn Record.store(edit self, version: Version<Row>, fields: Fields) {
+  @row = version.write(fields)
+  @origin = @row
+  for field in version.fields {
+    if not @truth.has(field) { @truth[field] = fields.get(field) }
+  }
 }
 
 fn running_in(suite: Suite<Row>, stage: Stage) -> List<Version<Row>> {
@@ -85,25 +101,17 @@ fn version_named(suite: Suite<Row>, name: Str) -> Version<Row> {
   suite.versions.first_where(version => version.name == name) else panic("no such version")
 }
 
-fn replay(suite: Suite<Row>, steps: [Step]) -> (Row, Truth) {
-  var row = Row(), truth = Truth()
+fn replay(suite: Suite<Row>, steps: [Step]) -> Record {
+  var record = Record {}
   for step in steps {
-    version = version_named(suite, step.version)
-    truth = truth_after(truth, version, step.action)
-    match step.action {
-      :write(sample) => row = version.write(sample)
-      :update(change) => row = version.update(row, change)
-      :backfill => row = version.write(version.read(row))
-      :read => _ = version.read(row)
-    }
+    record = record.after(version_named(suite, step.version), step.action)
   }
 
-  (row, truth)
+  record
 }
 
 fn sees_wrong(suite: Suite<Row>, steps: [Step], reader: Str, field: Str) -> Bool {
-  (row, truth) = replay(suite, steps)
-  is_wrong(version_named(suite, reader).read(row), field, truth)
+  replay(suite, steps).wrong_for(version_named(suite, reader)).has(field)
 }
 
 // Replays a finding, to see that it happens, and happens first at the step that it names.
@@ -118,9 +126,14 @@ fn expect_real(suite: Suite<Row>, finding: Finding) {
   }
 
   reader = steps[last].version
-  (row, truth) = replay(suite, steps)
-  expect version_named(suite, reader).read(row).get(loss.field) == loss.found
-  expect truth.get(loss.field) == some(loss.expected) and loss.expected != loss.found
+  record = replay(suite, steps)
+  expect version_named(suite, reader).read(record.row).get(loss.field) == loss.found
+  expect loss.expected != loss.found
+  if record.truth.get(loss.field) is some(value) {
+    expect loss.expected == value
+  } else {
+    expect loss.expected == version_named(suite, reader).read(record.origin).get(loss.field)
+  }
 
   // Each version that handled the record earlier still saw the right value, and so did the reader,
   // unless a backfill stood between it and the record.
@@ -144,6 +157,12 @@ fn knows_and_sees_wrong(suite: Suite<Row>, steps: [Step], reader: Str, field: St
   version_named(suite, reader).fields.has(field) and sees_wrong(suite, steps, reader, field)
 }
 
+fn expect_agreement(suite: Suite<Row>, stages: [Stage]) {
+  outcome = run_rollout(suite, stages)
+  expect outcome.passed() == model_passes(suite, stages)
+  for finding in outcome.findings { expect_real(suite, finding) }
+}
+
 type Pick = Int where 0 <= it < 3
 type Move = together(Pick, Pick) | backfill(Pick)
 type Moves = List<Move> where 1 <= it.size <= 4
@@ -159,11 +178,31 @@ test "a rollout passes just if the model's does, and its findings replay" (
   designs: [Design; 3],
   moves: Moves,
 ) {
-  suite = suite_from(designs)
-  stages = moves.map(stage_of)
-  outcome = run_rollout(suite, stages)
-  expect outcome.passed() == model_passes(suite, stages)
-  for finding in outcome.findings { expect_real(suite, finding) }
+  expect_agreement(suite_from(designs), moves.map(stage_of))
+}
+
+test "the same goes for versions with defaults and read-only fields" (
+  designs: [Design; 3],
+  quirks: [Quirks; 3],
+  moves: Moves,
+) {
+  expect_agreement(suite_from(designs, quirks), moves.map(stage_of))
+}
+
+// Drawn fleets mostly fail for some other reason, so this tries each mix that differs in no more.
+test "the same goes for every mix of three ways to treat a missing phone" {
+  var designs = List<Design>(), quirks = List<Quirks>()
+  read_only = each(ReadOnly.the_name, ReadOnly.everything)
+  for _ in 0..3 {
+    has_phone = each(false, true)
+    designs.push(Design { name_columns: :old, has_phone, strangers: :keep })
+    quirks.push(Quirks { phone: if has_phone { each(Absence.all) } else { :left_out }, read_only })
+  }
+
+  suite = suite_from(designs, quirks)
+  expect_agreement(suite, [:run(["v0", "v1"]), :run(["v1", "v2"])])
+  expect_agreement(suite, [:run(["v0"]), :backfill("v1"), :run(["v2"])])
+  expect_agreement(suite, [:run(["v0", "v1"]), :backfill("v1"), :backfill("v2"), :run(["v0"])])
 }
 
 test "a finding replays even if its reader would refuse the record between two backfills" {

@@ -6,7 +6,7 @@
 import ./acceptance { is_accepted }
 import ./chain { Finding, Outcome, Problem, Step, keep_shortest }
 import ./schedule { Schedule, Stage, Turn }
-import ./suite { Suite, sample_changes, version_names }
+import ./suite { Suite, known_fields, sample_changes, version_names }
 import ./survival { Change, Fields, Loss, update_losses, write_losses }
 import ./version { Version, possible_changes, read_known, reads_as, set_field, writable_samples }
 
@@ -28,6 +28,8 @@ type State<Stored: Key + Owned> {
   // The right value of each field that some version has misread, since no view can be trusted for
   // it. It's kept until an update sets the field, or a step loses that value in storing.
   misread: List<Change> = [],
+  // The fields that no step has set, cleared or changed. Each reader may show its own default.
+  unset: List<Text>,
 }
 
 // A chain so far, without its read.
@@ -78,7 +80,8 @@ fn Search.write<Stored: Key + Owned + Copy>(edit self, turn: Turn, sample: Field
   record = version.write(sample) catch e { return @outcome.add_refusal(steps, e.reason) }
   targets = set_all(version.fields, sample)
 
-  state = State { record, phase: turn.phase }
+  unset = known_fields(@suite).filter(field => not version.fields.has(field))
+  state = State { record, phase: turn.phase, unset }
   var trail = Trail { steps, updates: 0, state, views: Views() }
   @read_back(
     edit trail,
@@ -103,6 +106,7 @@ fn Search.update<Stored: Key + Owned + Copy>(
 
   var state = State { ..before.state, record, phase: turn.phase }
   state.misread.retain(right => right.field != change.field)
+  state.unset.retain(field => field != change.field)
   var trail = Trail { steps, updates: before.updates + 1, state, views: Views() }
   @read_back(edit trail, turn.version, [change], (reader, known, view) => {
     update_losses(known, before.views[reader], change, view)
@@ -148,7 +152,12 @@ fn Search.backfill<Stored: Key + Owned + Copy>(
 
   kept = version.fields.filter(field => not destroyed.any(right => right.field == field))
   trail.state.misread.retain(right => kept.has(right.field))
-  trail.state.unseen.append(left_out(before, version.fields, trail.steps.size))
+  trail.state.unset.retain(field => not version.fields.has(field))
+  for dropped in left_out(@suite, before, version.fields) {
+    if dropped.value is none and trail.state.unset.has(dropped.field) { continue }
+    trail.state.unseen.push(Unseen { owed: dropped, step: trail.steps.size })
+  }
+
   owed = trail.state.unseen.map(entry => entry.owed)
   targets = set_all(kept, before[turn.version]) + owed
   @read_back(
@@ -172,17 +181,18 @@ fn set_all(known: [Text], fields: Fields) -> List<Change> {
   known.map(field => Change { field, value: fields.get(field) })
 }
 
-// The values that other versions could see, and that a backfill's own version doesn't know.
-fn left_out(views: Views, known: [Text], step: Size) -> List<Unseen> {
-  var unseen = List<Unseen>()
-  for _, view in views {
-    for field, value in view {
-      if known.has(field) or unseen.any(entry => entry.owed.field == field) { continue }
-      unseen.push(Unseen { owed: Change { field, value }, step })
+// What other versions saw of the fields that a backfill's own version doesn't know. Having no value
+// counts too, since a later version may show its default in place of a field that was cleared.
+fn left_out<Stored: Owned>(suite: Suite<Stored>, views: Views, known: [Text]) -> List<Change> {
+  var values = Map<Text, Text?>()
+  for reader, view in views {
+    for field in suite.versions[reader].fields {
+      if known.has(field) or values.get(field) is some(some(_)) { continue }
+      values[field] = view.get(field)
     }
   }
 
-  unseen
+  values.map((field, value) => Change { field, value })
 }
 
 // Has each version read the record that `author` just stored, and reports what they get wrong.

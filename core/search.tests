@@ -1,5 +1,5 @@
 import ./acceptance { AcceptableLoss }
-import ./toys { Row, ann, named, narrow, renamed, suite_of, wide }
+import ./toys { Row, ann, named, narrow, renamed, suite_of, wide, with_phone }
 import ./version { Refusal }
 
 fn write(version: Str, take fields: Fields) -> Step { Step { version, action: :write(fields) } }
@@ -246,4 +246,19 @@ test "a field that's read but not listed is ignored" {
   [finding] = run_rollout(suite, [:run(["v1"]), :backfill("v2"), :run(["v3"])]).findings
     else panic("expected one finding")
   expect finding.culprit() == backfill("v2")
+}
+
+test "a backfill loses a cleared field that then reads as a default" {
+  // The default is the samples' only phone, so no other chain shows the field being dropped.
+  suite = suite_of([with_phone("v1", :shows_555), narrow("v2", :keep)])
+  expect run_rollout(suite, [:run(["v1"]), :backfill("v2"), :run(["v1"])]).findings == [
+    Finding {
+      chain: [write("v1", named("Bo")), backfill("v2"), read("v1")],
+      step: 2,
+      problem: lost("phone", none, "555"),
+    },
+  ]
+
+  // A phone that was never set may read as the default.
+  expect run_rollout(suite, [:backfill("v2"), :run(["v1"])]).passed()
 }

@@ -125,7 +125,7 @@ fn changes_to(field: Str, samples: [Fields]) -> List<Change> {
   Set.of(samples.map(sample => Change { field, value: sample.get(field) })).keys()
 }
 
-fn known_fields<Stored: Owned>(suite: Suite<Stored>) -> List<Text> {
+pub fn known_fields<Stored: Owned>(suite: Suite<Stored>) -> List<Text> {
   var fields = Set<Text>()
   for version in suite.versions { fields.extend(version.fields) }
   fields.keys()

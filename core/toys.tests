@@ -8,7 +8,16 @@ import ./version { Refusal, Version }
 pub type Row = List<(Text, Text)>
 
 // A field is written to all of its columns, and read from the first one that the row has.
-pub data Mapping { field: Text, columns: List<Text> }
+pub data Mapping { field: Text, columns: List<Text>, absence: Absence = :left_out }
+
+// How a version stores a field that has no value, and what it shows if the row has none of the
+// field's columns. Every version reads a blank column as no value.
+pub table Absence | is_blank: Bool | default: Str? {
+  left_out        | false          | none
+  blank           | true           | none
+  shows_555       | true           | "555"
+  shows_unlisted  | true           | "unlisted"
+}
 
 // What a version does about columns that it doesn't know.
 pub type Strangers = keep | drop | refuse
@@ -33,6 +42,11 @@ pub fn narrow(name: Str, strangers: Strangers) -> Version<Row> {
 // Knows the phone too.
 pub fn wide(name: Str) -> Version<Row> { toy(name, [plain("name"), plain("phone")], :keep) }
 
+// The same, with its own way to treat a missing phone.
+pub fn with_phone(name: Str, absence: Absence) -> Version<Row> {
+  toy(name, [plain("name"), Mapping { ..plain("phone"), absence }], :keep)
+}
+
 // Knows only the name, and keeps it in these columns.
 pub fn renamed(name: Str, take columns: List<Text>, strangers: Strangers = :drop) -> Version<Row> {
   toy(name, [Mapping { field: "name", columns }], strangers)
@@ -49,8 +63,8 @@ pub fn suite_of(take versions: List<Version<Row>>) -> Suite<Row> {
 fn write_row(fields: Fields, mappings: [Mapping]) -> Row {
   var row = Row()
   for mapping in mappings {
-    value = fields.get(mapping.field) else continue
-    for column in mapping.columns { row.push((column, value)) }
+    if not fields.has(mapping.field) and not mapping.absence.is_blank { continue }
+    for column in mapping.columns { row.push((column, fields.get(mapping.field) else "")) }
   }
 
   row.sorted()
@@ -63,11 +77,13 @@ fn read_row(row: Row, mappings: [Mapping], strangers: Strangers) -> Fields {
 
   var fields = Fields()
   for mapping in mappings {
+    if mapping.absence.default is some(value) { fields[mapping.field] = value }
     for column in reverse mapping.columns {
       if row.first_where(cell => cell.0 == column) is some(cell) { fields[mapping.field] = cell.1 }
     }
   }
 
+  fields.retain((_, value) => not value.is_empty())
   fields
 }
 
@@ -87,15 +103,37 @@ fn is_stranger(column: Str, mappings: [Mapping]) -> Bool {
 pub type NameColumns = old | both | new
 pub data Design { name_columns: NameColumns, has_phone: Bool, strangers: Strangers }
 
-// The versions are named v0, v1 and so on.
-pub fn suite_from(designs: [Design]) -> Suite<Row> {
-  suite_of(List.filled_by(designs.size, i => built("v{i}", designs[i])))
+// These are drawn apart from a Design, since few fleets pass if every version has some.
+pub data Quirks { phone: Absence = :left_out, read_only: ReadOnly = :nothing }
+
+// The other field is the phone or the tier.
+pub type ReadOnly = nothing | the_name | the_other | everything
+
+fn ReadOnly.among(self, fields: [Text]) -> List<Text> {
+  fields.filter(field => match self {
+    :nothing => false
+    :the_name => field == "name"
+    :the_other => field != "name"
+    :everything => true
+  })
 }
 
-fn built(name: Str, design: Design) -> Version<Row> {
+// The versions are named v0, v1 and so on.
+pub fn suite_from(designs: [Design], quirks: [Quirks] = []) -> Suite<Row> {
+  suite_of(List.filled_by(designs.size, i => {
+    built("v{i}", designs[i], quirks.get(i) else Quirks {})
+  }))
+}
+
+fn built(name: Str, design: Design, quirks: Quirks) -> Version<Row> {
   var mappings: List<Mapping> = [name_in(design.name_columns)]
-  if design.has_phone { mappings.push(plain("phone")) }
-  toy(name, mappings, design.strangers)
+  if design.has_phone {
+    mappings.push(Mapping { ..plain("phone"), absence: quirks.phone })
+  }
+
+  var version = toy(name, mappings, design.strangers)
+  version.read_only = quirks.read_only.among(version.fields)
+  version
 }
 
 fn name_in(name_columns: NameColumns) -> Mapping {
