@@ -30,7 +30,8 @@
 
 ## Other rules
 - A field that a sample leaves out has to read back as absent in every version that knows it, if its
-  writer knows it too. If the writer doesn't, a reader may show a default, which then has to survive.
+  writer knows it too. If the writer doesn't, a reader may show a default, which then has to survive
+  every update and backfill for that reader. Another reader may show a different one.
 - If a step sets a field and its own version reads that value back, another version that sees
   something else is blamed at its read. Any other change is blamed on the step that stored it.
 - A field that's derived from another, or stamped by each update, changes untargeted. That's a loss

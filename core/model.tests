@@ -5,7 +5,7 @@ import ./chain { Finding, Step }
 import ./schedule { Stage }
 import ./search { run_rollout }
 import ./suite { Suite }
-import ./survival { Change, Fields }
+import ./survival { Change, Fields, Loss }
 import ./toys { Absence, Design, Quirks, ReadOnly, Row, suite_from }
 import ./version { Version }
 
@@ -15,8 +15,14 @@ type Truth = Map<Text, Text?>
 // `is_rewritten` says whether this stage's backfill has reached the record.
 data Place { stage: Int, is_rewritten: Bool, updates_left: Int }
 
-// `origin` is the row as its write or its latest backfill left it.
-data Record { row: Row = [], origin: Row = [], truth: Truth = Truth() }
+// `origin` is the row as its write or its latest backfill left it. `shown` has the defaults that
+// versions have shown, by version and field.
+data Record {
+  row: Row = [],
+  origin: Row = [],
+  truth: Truth = Truth(),
+  shown: Map<(Text, Text), Text> = Map(),
+}
 
 fn model_passes(suite: Suite<Row>, stages: [Stage]) -> Bool {
   for stage in 0..stages.size {
@@ -34,10 +40,17 @@ fn model_passes(suite: Suite<Row>, stages: [Stage]) -> Bool {
   true
 }
 
-fn survives(suite: Suite<Row>, stages: [Stage], place: Place, record: Record) -> Bool {
+fn survives(suite: Suite<Row>, stages: [Stage], place: Place, arrived: Record) -> Bool {
+  var record = copy arrived
   for version in running_in(suite, stages[place.stage]) {
     if not record.wrong_for(version).is_empty() { return false }
-    if place.updates_left == 0 { continue }
+    for field, value in version.read(record.row) {
+      if not record.truth.has(field) { record.shown[(version.name, field)] = value }
+    }
+  }
+
+  for version in running_in(suite, stages[place.stage]) {
+    if place.updates_left == 0 { break }
 
     for field in version.fields.filter(field => not version.read_only.has(field)) {
       for sample in suite.samples {
@@ -61,6 +74,7 @@ fn survives(suite: Suite<Row>, stages: [Stage], place: Place, record: Record) ->
 fn Record.wrong_for(self, version: Version<Row>) -> List<Text> {
   view = version.read(@row)
   version.fields.filter(field => {
+    if @shown.get((version.name, field)) is some(own) and view.get(field) != own { return true }
     if @truth.get(field) is some(value) { return view.get(field) != value }
     view.get(field) != version.read(@origin).get(field)
   })
@@ -74,6 +88,7 @@ fn Record.after(self, version: Version<Row>, action: chain.Action) -> Record {
     :update(change) => {
       next.row = version.update(@row, change)
       next.truth[change.field] = change.value
+      next.shown.retain((key, _) => key.1 != change.field)
     }
     :read => _ = version.read(@row)
   }
@@ -129,10 +144,8 @@ fn expect_real(suite: Suite<Row>, finding: Finding) {
   record = replay(suite, steps)
   expect version_named(suite, reader).read(record.row).get(loss.field) == loss.found
   expect loss.expected != loss.found
-  if record.truth.get(loss.field) is some(value) {
-    expect loss.expected == value
-  } else {
-    expect loss.expected == version_named(suite, reader).read(record.origin).get(loss.field)
+  if record.truth.get(loss.field) != some(loss.expected) {
+    return expect_lost_default(suite, finding, loss)
   }
 
   // Each version that handled the record earlier still saw the right value, and so did the reader,
@@ -151,6 +164,16 @@ fn expect_real(suite: Suite<Row>, finding: Finding) {
   }
 
   expect is_lost
+}
+
+// The field was never set, and the step that's named changed what its reader shows.
+fn expect_lost_default(suite: Suite<Row>, finding: Finding, loss: Loss) {
+  reader = version_named(suite, finding.chain[finding.chain.size - 1].version)
+  before = replay(suite, finding.chain[..finding.step - 1])
+  after = replay(suite, finding.chain[..finding.step])
+  expect finding.step > 1 and not before.truth.has(loss.field)
+  expect reader.read(before.row).get(loss.field) == loss.expected
+  expect reader.read(after.row).get(loss.field) != loss.expected
 }
 
 fn knows_and_sees_wrong(suite: Suite<Row>, steps: [Step], reader: Str, field: Str) -> Bool {
@@ -202,6 +225,8 @@ test "the same goes for every mix of three ways to treat a missing phone" {
   suite = suite_from(designs, quirks)
   expect_agreement(suite, [:run(["v0", "v1"]), :run(["v1", "v2"])])
   expect_agreement(suite, [:run(["v0"]), :backfill("v1"), :run(["v2"])])
+  expect_agreement(suite, [:run(["v0", "v1"]), :backfill("v0"), :run(["v2"])])
+  expect_agreement(suite, [:run(["v0", "v1"]), :backfill("v2"), :run(["v0"])])
   expect_agreement(suite, [:run(["v0", "v1"]), :backfill("v1"), :backfill("v2"), :run(["v0"])])
 }
 

@@ -5,6 +5,7 @@
 
 import ./acceptance { is_accepted }
 import ./chain { Finding, Outcome, Problem, Step, keep_shortest }
+import ./defaults { Defaults }
 import ./schedule { Schedule, Stage, Turn }
 import ./suite { Suite, known_fields, sample_changes, version_names }
 import ./survival { Change, Fields, Loss, update_losses, write_losses }
@@ -28,8 +29,7 @@ type State<Stored: Key + Owned> {
   // The right value of each field that some version has misread, since no view can be trusted for
   // it. It's kept until an update sets the field, or a step loses that value in storing.
   misread: List<Change> = [],
-  // The fields that no step has set, cleared or changed. Each reader may show its own default.
-  unset: List<Text>,
+  defaults: Defaults,
 }
 
 // A chain so far, without its read.
@@ -81,7 +81,7 @@ fn Search.write<Stored: Key + Owned + Copy>(edit self, turn: Turn, sample: Field
   targets = set_all(version.fields, sample)
 
   unset = known_fields(@suite).filter(field => not version.fields.has(field))
-  state = State { record, phase: turn.phase, unset }
+  state = State { record, phase: turn.phase, defaults: Defaults { unset } }
   var trail = Trail { steps, updates: 0, state, views: Views() }
   @read_back(
     edit trail,
@@ -106,7 +106,8 @@ fn Search.update<Stored: Key + Owned + Copy>(
 
   var state = State { ..before.state, record, phase: turn.phase }
   state.misread.retain(right => right.field != change.field)
-  state.unset.retain(field => field != change.field)
+  state.defaults.forget(change.field)
+  state.defaults.review(@suite.versions, state.record, steps.size)
   var trail = Trail { steps, updates: before.updates + 1, state, views: Views() }
   @read_back(edit trail, turn.version, [change], (reader, known, view) => {
     update_losses(known, before.views[reader], change, view)
@@ -121,6 +122,7 @@ fn Search.update<Stored: Key + Owned + Copy>(
 
   trail.state.misread.retain(right => not destroyed.has(right))
   @report_destroyed(edit trail, destroyed.filter(right => not trail.state.lost.has(right.field)))
+  @report_lost_defaults(edit trail)
   @follow(trail)
 }
 
@@ -139,6 +141,10 @@ fn Search.backfill<Stored: Key + Owned + Copy>(
     return false
   }
 
+  for reader, view in before { trail.state.defaults.note(reader, view) }
+  trail.state.defaults.review(@suite.versions, trail.state.record, trail.steps.size)
+  trail.state.defaults.unset.retain(field => not version.fields.has(field))
+
   // What its own version misread is lost here, unless a version from here on can still read it.
   rewritten =
     trail.state.misread.filter(right => before[turn.version].get(right.field) != right.value)
@@ -152,9 +158,8 @@ fn Search.backfill<Stored: Key + Owned + Copy>(
 
   kept = version.fields.filter(field => not destroyed.any(right => right.field == field))
   trail.state.misread.retain(right => kept.has(right.field))
-  trail.state.unset.retain(field => not version.fields.has(field))
   for dropped in left_out(@suite, before, version.fields) {
-    if dropped.value is none and trail.state.unset.has(dropped.field) { continue }
+    if trail.state.defaults.is_untouched(dropped.field) { continue }
     trail.state.unseen.push(Unseen { owed: dropped, step: trail.steps.size })
   }
 
@@ -168,6 +173,7 @@ fn Search.backfill<Stored: Key + Owned + Copy>(
     intact: rewritten.filter(right => not destroyed.has(right)),
   )
   @report_destroyed(edit trail, destroyed)
+  @report_lost_defaults(edit trail)
 
   readers = @schedule.phases[turn.phase].turns
   trail.state.unseen.retain(entry => {
@@ -230,7 +236,11 @@ fn Search.read_back<Stored: Key + Owned + Copy>(
       }
 
       is_misread = step > trail.steps.size
-      if not is_misread { trail.state.misread.retain(other => other != right) }
+      if not is_misread {
+        trail.state.misread.retain(other => other != right)
+        trail.state.defaults.unset.retain(field => field != loss.field)
+      }
+
       if already_lost.has(loss.field) { continue }
 
       if is_misread and not is_last_phase { trail.state.misread.push_unique(right) }
@@ -283,6 +293,21 @@ fn Search.report_destroyed<Stored: Key + Owned + Copy>(
       )
     }
   }
+}
+
+// Reports each default that a reader of this record showed earlier, and no longer does.
+fn Search.report_lost_defaults<Stored: Key + Owned + Copy>(edit self, edit trail: Trail<Stored>) {
+  for default in trail.state.defaults.shown {
+    step = default.lost_at else continue
+    view = trail.views.get(default.reader) else continue
+    version = @suite.versions[default.reader]
+    for loss in write_losses(version.fields, [default.owed], view) {
+      chain = read_by(trail.steps, version.name)
+      @report(Finding { chain, step, problem: :lost(loss) }, edit trail.state.lost)
+    }
+  }
+
+  trail.state.defaults.shown.retain(own => own.lost_at is none or not trail.views.has(own.reader))
 }
 
 // Lists a loss as accepted, or else as a finding, whose field is then added to `lost`.

@@ -262,3 +262,33 @@ test "a backfill loses a cleared field that then reads as a default" {
   // A phone that was never set may read as the default.
   expect run_rollout(suite, [:backfill("v2"), :run(["v1"])]).passed()
 }
+
+// These never update a record. v1 has no phone, and v2 and v3 have different defaults for it.
+fn two_defaults() -> Suite<Row> {
+  versions = [narrow("v1", :keep), with_phone("v2", :shows_unlisted), with_phone("v3", :shows_555)]
+  suite_of(versions.map(version => Version { ..version, read_only: version.fields }))
+}
+
+test "a default has to survive a backfill, if the version that showed it runs later" {
+  var stages: List<Stage> = [:run(["v1", "v2"]), :backfill("v3")]
+  var chain: List<Step> = [write("v1", named("Ann")), backfill("v3"), read("v2")]
+  if each(false, true) {
+    stages.push(:backfill("v3"))
+    chain.insert(2, backfill("v3"))
+  }
+
+  expect run_rollout(two_defaults(), stages).passed()
+  expect run_rollout(two_defaults(), stages + [:run(["v2"])]).findings
+    == [Finding { chain, step: 2, problem: lost("phone", "unlisted", "555") }]
+}
+
+test "a backfill doesn't owe one version's default to another" {
+  stages: List<Stage> = [:run(["v1", "v2"]), :backfill("v1"), :run(["v3"])]
+  expect run_rollout(two_defaults(), stages).findings == [
+    Finding {
+      chain: [write("v2", named("Bo")), backfill("v1"), read("v3")],
+      step: 2,
+      problem: lost("phone", none, "555"),
+    },
+  ]
+}
