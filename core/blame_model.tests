@@ -1,108 +1,200 @@
 // Compares the search with a second slow model, on fleets that misread values and have some losses
 // accepted. It follows every chain one stage at a time, remembers the right value of each field,
-// and lists who is to blame for what. It shares no logic with the search.
+// and lists every finding in full. It shares no logic with the search.
 
 import ./acceptance { AcceptableLoss, Access }
-import ./chain { Finding }
+import ./chain { Action, Finding, Step }
 import ./schedule { Stage }
 import ./search { run_rollout }
 import ./suite { Suite }
-import ./survival { Change, Fields }
+import ./survival { Change, Fields, Loss }
 import ./toys { Habits, Row, suite_with }
 import ./version { Version }
 
-data Fault { field: Text, by: Text, during: Access }
+// A record on its way through a rollout.
+data Record {
+  stage: Int,
+  is_rewritten: Bool,
+  steps: List<Step> = [],
+  row: Row = [],
+  // By each version that could meet the row, when it was stored.
+  readings: List<Reading> = [],
+  // What each field should read as. It leaves out one that was never set, or was lost in storing.
+  truth: Map<Text, Text?> = Map(),
+  // The fields that have been lost in storing at some time.
+  damaged: Set<Text> = Set(),
+  dropped: List<Dropped> = [],
+}
 
-// A record on its way through a rollout. `truth` has what each field should read as, and leaves out
-// one that was never set, or was lost in storing.
-data Record { row: Row, truth: Map<Text, Text?>, stage: Int, is_rewritten: Bool, updates_left: Int }
+// A value that the backfill at `step` didn't know, and that no version has looked for since.
+data Dropped { field: Text, value: Text?, step: Int }
 
-type Model { suite: Suite<Row>, stages: List<Stage>, faults: Set<Fault> = Set() }
+// What one version reads from a record.
+data Reading { version: Text, fields: List<Text>, view: Fields }
 
-fn faults_in(suite: Suite<Row>, stages: [Stage]) -> Set<Fault> {
+type Model { suite: Suite<Row>, stages: List<Stage>, findings: List<Finding> = [] }
+
+fn findings_in(suite: Suite<Row>, stages: [Stage]) -> List<Finding> {
   var model = Model { suite, stages }
   for stage in 0..stages.size {
     for version in versions_in(suite, stages[stage..=stage]) {
       for sample in suite.samples {
         if not version.fields.all(field => version.can_set(sample, field)) { continue }
-        row = version.write(sample)
-        truth = Map.of(version.fields, field => (field, sample.get(field)))
-        for is_rewritten in [false, true] {
-          model.follow(Record { row, truth, stage, is_rewritten, updates_left: suite.max_updates })
+        model.write(Record { stage, is_rewritten: false }, version, sample)
+        if stages[stage] is :backfill(_) {
+          model.write(Record { stage, is_rewritten: true }, version, sample)
         }
       }
     }
   }
 
-  model.faults
+  model.findings
 }
 
+// Tries each thing that could happen next to a record.
 fn Model.follow(edit self, record: Record) {
   for version in versions_in(@suite, @stages[record.stage..=record.stage]) {
+    if updates_in(record.steps) == @suite.max_updates { break }
     for field in version.fields {
-      if record.truth.has(field) and not record.is_right_for(version, field) {
-        @faults.add(Fault { field, by: version.name, during: :reading })
-      }
-
       for sample in copy @suite.samples {
-        if record.updates_left == 0 or not version.can_set(sample, field) { continue }
-        @follow(@updated(record, version, Change { field, value: sample.get(field) }))
+        if not version.can_set(sample, field) { continue }
+        @update(record, version, Change { field, value: sample.get(field) })
       }
     }
   }
 
   if @stages[record.stage] is :backfill(_) and not record.is_rewritten {
-    @follow(@backfilled(record))
+    @backfill(record, versions_in(@suite, @stages[record.stage..=record.stage])[0])
   } else if record.stage + 1 < @stages.size {
     @follow(Record { ..record, stage: record.stage + 1, is_rewritten: false })
   }
 }
 
-// An update loses a field that it didn't target if a version that comes next sees it change, or if
-// such a version knows it, and none in the whole rollout can get the right value any more.
-fn Model.updated(edit self, before: Record, version: Version<Row>, change: Change) -> Record {
-  row = version.update(before.row, change)
-  var after = Record { ..before, row, updates_left: before.updates_left - 1 }
-  after.truth[change.field] = change.value
-  for reader in @readers_of(before) {
-    for field in reader.fields {
-      if field == change.field { continue }
-      has_changed = reader.read(before.row).get(field) != reader.read(row).get(field)
-      is_gone = after.truth.has(field) and not @is_right_from(0, after, field)
-      if has_changed or is_gone {
-        @faults.add(Fault { field, by: version.name, during: :storing })
-      }
+fn Model.write(edit self, empty: Record, version: Version<Row>, sample: Fields) {
+  var fields = copy sample
+  fields.retain((field, _) => version.fields.has(field))
+  var after = empty.with_step(version, :write(fields))
+  after.row = version.write(fields)
+  @read_back(edit after)
+  for field in version.fields { @set(edit after, field, fields.get(field)) }
+  @follow(after)
+}
 
-      if is_gone or (has_changed and before.is_right_for(reader, field)) {
-        _ = after.truth.swap_remove(field)
-      }
+// An update loses a field that it didn't target if a version that comes next sees it change, or if
+// none in the whole rollout can get the right value any more.
+fn Model.update(edit self, before: Record, version: Version<Row>, change: Change) {
+  var after = before.with_step(version, :update(change))
+  after.row = version.update(before.row, change)
+  @read_back(edit after)
+  @set(edit after, change.field, change.value)
+
+  for earlier in before.readings {
+    for field in earlier.fields.filter(field => field != change.field) {
+      @blame(edit after, field, earlier.view.get(field), after.steps.size, only: earlier.version)
     }
   }
 
-  after
+  for field, value in copy after.truth {
+    if not @can_be_read(after, field, since: 0) {
+      @blame(edit after, field, value, after.steps.size)
+    }
+  }
+
+  @follow(after)
 }
 
 // A backfill loses a field if it misread it and no later version gets the right value, or if it
-// left out a value that a later version knows.
-fn Model.backfilled(edit self, before: Record) -> Record {
-  version = versions_in(@suite, @stages[before.stage..=before.stage])[0]
+// left out a field that a later version knows.
+fn Model.backfill(edit self, before: Record, version: Version<Row>) {
   view = version.read(before.row)
-  var after = Record { ..before, row: version.write(view), is_rewritten: true }
-  for field in version.fields {
-    if not before.truth.has(field) { after.truth[field] = view.get(field) }
-  }
+  var after = Record { ..before.with_step(version, :backfill), is_rewritten: true }
+  after.row = version.write(view)
+  @read_back(edit after)
+  step = after.steps.size
 
-  later = versions_in(@suite, @stages[before.stage..])
-  for field, value in before.truth {
-    if @is_right_from(before.stage, after, field) { continue }
-    _ = after.truth.swap_remove(field)
-    if version.fields.has(field)
-        or (value is not none and later.any(own => own.fields.has(field))) {
-      @faults.add(Fault { field, by: version.name, during: :storing })
+  for field in version.fields {
+    if before.truth.get(field) is some(value) and value != view.get(field) {
+      is_intact = @can_be_read(after, field, since: after.stage)
+      @blame(edit after, field, value, if is_intact { step + 1 } else { step })
+    } else {
+      @set(edit after, field, view.get(field))
     }
   }
 
-  after
+  for field, value in before.values() {
+    if version.fields.has(field) { continue }
+    _ = after.truth.swap_remove(field)
+    after.dropped.push(Dropped { field, value, step })
+  }
+
+  for dropped in replace(edit after.dropped, []) {
+    if after.readings.any(reading => reading.fields.has(dropped.field)) {
+      after.truth[dropped.field] = dropped.value
+      @blame(edit after, dropped.field, dropped.value, dropped.step)
+    } else {
+      after.dropped.push(dropped)
+    }
+  }
+
+  @follow(after)
+}
+
+// The right values, and for a field that was lost, what's left of it, which has to survive in turn.
+fn Record.values(self) -> Map<Text, Text?> {
+  var values = copy @truth
+  for field in @damaged {
+    readings = @readings.filter(reading => reading.fields.has(field))
+    if values.has(field) or readings.is_empty() { continue }
+    values[field] = readings.filter_map(reading => reading.view.get(field)).first()
+  }
+
+  values
+}
+
+// The last step set a field. If its own version reads that back, any other's read is to blame.
+fn Model.set(edit self, edit record: Record, field: Str, value: Str?) {
+  step = record.steps.size
+  author = record.steps[step - 1].version
+  is_stored = record.readings.any(own => own.version == author and own.view.get(field) == value)
+  record.truth[field] = value
+  @blame(edit record, field, value, if is_stored { step + 1 } else { step })
+}
+
+// Blames a step for each reading that lacks the expected value. Unless that step is the read
+// itself, the value is then lost in storing.
+fn Model.blame(
+  edit self,
+  edit record: Record,
+  field: Str,
+  expected: Str?,
+  step: Int,
+  only: Str? = none,
+) {
+  for reading in record.readings {
+    if only is some(name) and reading.version != name { continue }
+    found = reading.view.get(field)
+    if not reading.fields.has(field) or found == expected { continue }
+    chain = record.steps + [Step { version: reading.version, action: :read }]
+    @findings.push(Finding { chain, step, problem: :lost(Loss { field, expected, found }) })
+    if step <= record.steps.size {
+      // If it only changed from one misreading to another, the right value may still be there.
+      if record.truth.get(field) is some(right) and right == expected {
+        _ = record.truth.swap_remove(field)
+      }
+
+      record.damaged.add(field)
+    }
+  }
+}
+
+fn Record.with_step(self, version: Version<Row>, take action: Action) -> Record {
+  Record { ..self, steps: @steps + [Step { version: version.name, action }] }
+}
+
+fn Model.read_back(self, edit record: Record) {
+  record.readings = @readers_of(record).map(version => {
+    Reading { version: version.name, fields: version.fields, view: version.read(record.row) }
+  })
 }
 
 // The versions that can meet a record before its next backfill.
@@ -116,34 +208,100 @@ fn Model.readers_of(self, record: Record) -> List<Version<Row>> {
   versions_in(@suite, @stages[record.stage..=last])
 }
 
-fn Model.is_right_from(self, stage: Int, record: Record, field: Str) -> Bool {
-  versions_in(@suite, @stages[stage..]).any(version => record.is_right_for(version, field))
-}
-
-fn Record.is_right_for(self, version: Version<Row>, field: Str) -> Bool {
-  version.fields.has(field)
-    and @truth.get(field) is some(value)
-    and version.read(@row).get(field) == value
-}
-
-fn versions_in(suite: Suite<Row>, stages: [Stage]) -> List<Version<Row>> {
-  suite.versions.filter(version => stages.any(stage => stage.running().has(version.name)))
-}
-
-fn fault_in(finding: Finding) -> Fault {
-  culprit = finding.culprit()
-  Fault {
-    field: finding.field() else panic("these versions refuse nothing"),
-    by: culprit.version,
-    during: if culprit.action is :read { :reading } else { :storing },
+// Whether a version that runs at the stage `since` or later gets a field's right value from the
+// record, as it is or as the backfills ahead will leave it.
+fn Model.can_be_read(self, record: Record, field: Str, since: Int) -> Bool {
+  var row = copy record.row
+  if @reads_from(since, row, field, record.truth[field]) { return true }
+  for stage in record.stage + (if record.is_rewritten { 1 } else { 0 })..@stages.size {
+    if @stages[stage] is not :backfill(_) { continue }
+    version = versions_in(@suite, @stages[stage..=stage])[0]
+    if not version.fields.has(field) { return false }
+    row = version.write(version.read(row))
+    if @reads_from(stage, row, field, record.truth[field]) { return true }
   }
+
+  false
 }
 
-fn is_declared(fault: Fault, suite: Suite<Row>) -> Bool {
-  [none, some(fault.by)].any(by => {
-    suite.acceptable.has(AcceptableLoss { field: fault.field, by, during: fault.during })
+fn Model.reads_from(self, stage: Int, row: Row, field: Str, value: Str?) -> Bool {
+  versions_in(@suite, @stages[stage..]).any(version => {
+    version.fields.has(field) and version.read(row).get(field) == value
   })
 }
+
+// In the order in which they start.
+fn versions_in(suite: Suite<Row>, stages: [Stage]) -> List<Version<Row>> {
+  var names = Set<Text>()
+  for stage in stages {
+    match stage {
+      :run(running) => names.extend(running)
+      :backfill(name) => names.add(name)
+    }
+  }
+
+  names.keys().flat_map(name => suite.versions.filter(version => version.name == name))
+}
+
+fn updates_in(steps: [Step]) -> Int { steps.count(step => step.action is :update(_)) }
+
+type Verb = write | update | backfill | read
+
+// The search merges the findings that show one fault, so only one of them has to be listed.
+data Fault { field: Text?, by: Text, verb: Verb }
+
+fn fault_in(finding: Finding) -> Fault {
+  step = finding.chain[finding.step - 1]
+  verb: Verb = match step.action {
+    :write(_) => :write
+    :update(_) => :update
+    :backfill => :backfill
+    :read => :read
+  }
+
+  Fault { field: finding.field(), by: step.version, verb }
+}
+
+fn is_declared(finding: Finding, suite: Suite<Row>) -> Bool {
+  fault = fault_in(finding)
+  field = fault.field else return false
+  during: Access = if fault.verb == :read { :reading } else { :storing }
+  [none, some(fault.by)].any(by => suite.acceptable.has(AcceptableLoss { field, by, during }))
+}
+
+// The steps that made the record which a finding is about.
+fn history_of(finding: Finding) -> List<Text> {
+  finding.chain.filter(step => step.action is not :read).map(step => "{step}")
+}
+
+fn expect_agreement(suite: Suite<Row>, stages: [Stage]) {
+  outcome = run_rollout(suite, stages)
+  expected = findings_in(suite, stages)
+  undeclared = expected.filter(finding => not is_declared(finding, suite))
+  expect outcome.passed() == undeclared.is_empty()
+
+  // Each chain that's listed is one of the model's, with the same step and the same values.
+  declared = expected.filter(finding => is_declared(finding, suite))
+  expect shown(outcome.findings.first_where(finding => not undeclared.has(finding))) == none
+  expect shown(outcome.accepted.first_where(finding => not declared.has(finding))) == none
+
+  // Each fault is listed, unless its chain had already failed. Its chain is as short as any, except
+  // that it may go through backfills that it doesn't need.
+  failed = Set.of(undeclared.map(history_of))
+  listed = (outcome.findings + outcome.accepted).map(own => (fault_in(own), own.chain.size))
+  backfills = stages.count(stage => stage is :backfill(_))
+  missed = expected.first_where(finding => {
+    fault = fault_in(finding)
+    longest = finding.chain.count(step => step.action is not :backfill) + backfills
+    if listed.any(own => own.0 == fault and own.1 <= longest) { return false }
+    history = history_of(finding)
+    not List.filled_by(history.size, size => failed.has(history[..size])).has(true)
+  })
+
+  expect shown(missed) == none
+}
+
+fn shown(finding: read Finding?) -> Text? { finding.map(own => "{own}") }
 
 type Pick = Int where 1 <= it <= 3
 type Move = together(Pick, Pick) | backfill(Pick)
@@ -165,15 +323,10 @@ test "with every loss accepted, those that are listed are the model's" (
   habits: [Habits; 3],
   moves: Moves,
 ) {
-  suite = Suite {
-    ..suite_with(habits, anyone_may(:reading) + anyone_may(:storing)),
-    max_updates: 1,
+  suite = suite_with(habits, anyone_may(:reading) + anyone_may(:storing))
+  for max_updates in [1, 2] {
+    expect_agreement(Suite { ..suite, max_updates }, moves.map(stage_of))
   }
-
-  stages = moves.map(stage_of)
-  outcome = run_rollout(suite, stages)
-  expect outcome.passed()
-  expect Set.of(outcome.accepted.map(fault_in)) == faults_in(suite, stages)
 }
 
 test "with every misreading accepted, a rollout passes just if its losses in storing are too" (
@@ -182,10 +335,8 @@ test "with every misreading accepted, a rollout passes just if its losses in sto
   may_lose: [(Field, Pick); 2],
 ) {
   declared = may_lose.map(((field, by)) => AcceptableLoss { field: "{field}", by: "v{by}" })
-  suite = Suite { ..suite_with(habits, anyone_may(:reading) + declared), max_updates: 1 }
-  stages = moves.map(stage_of)
-  undeclared = faults_in(suite, stages).keys().filter(fault => not is_declared(fault, suite))
-  outcome = run_rollout(suite, stages)
-  expect outcome.passed() == undeclared.is_empty()
-  expect outcome.findings.all(finding => undeclared.has(fault_in(finding)))
+  suite = suite_with(habits, anyone_may(:reading) + declared)
+  for max_updates in [1, 2] {
+    expect_agreement(Suite { ..suite, max_updates }, moves.map(stage_of))
+  }
 }
