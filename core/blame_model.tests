@@ -4,11 +4,12 @@
 
 import ./acceptance { AcceptableLoss, Access }
 import ./chain { Action, Finding, Step }
+import ./oddities { Odd, Oddity, odd_suite }
 import ./schedule { Stage }
 import ./search { run_rollout }
 import ./suite { Suite }
 import ./survival { Change, Fields, Loss }
-import ./toys { Habits, Row, suite_with }
+import ./toys { Habits, Row, Tier, Updates, suite_with }
 import ./version { Version }
 
 // A record on its way through a rollout.
@@ -24,10 +25,16 @@ data Record {
   // The fields that have been lost in storing at some time.
   damaged: Set<Text> = Set(),
   dropped: List<Dropped> = [],
+  defaults: List<Default> = [],
+  is_refused: Bool = false,
 }
 
 // A value that the backfill at `step` didn't know, and that no version has looked for since.
 data Dropped { field: Text, value: Text?, step: Int }
+
+// What a version showed for a field that had never been set, and the steps after which it would
+// have read something else since it last could.
+data Default { version: Text, field: Text, value: Text, changed_at: List<Int> = [] }
 
 // What one version reads from a record.
 data Reading { version: Text, fields: List<Text>, view: Fields }
@@ -53,9 +60,10 @@ fn findings_in(suite: Suite<Row>, stages: [Stage]) -> List<Finding> {
 
 // Tries each thing that could happen next to a record.
 fn Model.follow(edit self, record: Record) {
+  if record.is_refused { return }
   for version in versions_in(@suite, @stages[record.stage..=record.stage]) {
     if updates_in(record.steps) == @suite.max_updates { break }
-    for field in version.fields {
+    for field in version.fields.filter(field => not version.read_only.has(field)) {
       for sample in copy @suite.samples {
         if not version.can_set(sample, field) { continue }
         @update(record, version, Change { field, value: sample.get(field) })
@@ -74,7 +82,7 @@ fn Model.write(edit self, empty: Record, version: Version<Row>, sample: Fields) 
   var fields = copy sample
   fields.retain((field, _) => version.fields.has(field))
   var after = empty.with_step(version, :write(fields))
-  after.row = version.write(fields)
+  after.row = version.write(fields) catch e { return @refuse(after.steps, e.reason) }
   @read_back(edit after)
   for field in version.fields { @set(edit after, field, fields.get(field)) }
   @follow(after)
@@ -84,7 +92,7 @@ fn Model.write(edit self, empty: Record, version: Version<Row>, sample: Fields) 
 // none in the whole rollout can get the right value any more.
 fn Model.update(edit self, before: Record, version: Version<Row>, change: Change) {
   var after = before.with_step(version, :update(change))
-  after.row = version.update(before.row, change)
+  after.row = version.update(before.row, change) catch e { return @refuse(after.steps, e.reason) }
   @read_back(edit after)
   @set(edit after, change.field, change.value)
 
@@ -108,7 +116,7 @@ fn Model.update(edit self, before: Record, version: Version<Row>, change: Change
 fn Model.backfill(edit self, before: Record, version: Version<Row>) {
   view = version.read(before.row)
   var after = Record { ..before.with_step(version, :backfill), is_rewritten: true }
-  after.row = version.write(view)
+  after.row = version.write(view) catch e { return @refuse(after.steps, e.reason) }
   @read_back(edit after)
   step = after.steps.size
 
@@ -191,10 +199,54 @@ fn Record.with_step(self, version: Version<Row>, take action: Action) -> Record 
   Record { ..self, steps: @steps + [Step { version: version.name, action }] }
 }
 
-fn Model.read_back(self, edit record: Record) {
-  record.readings = @readers_of(record).map(version => {
-    Reading { version: version.name, fields: version.fields, view: version.read(record.row) }
-  })
+fn Model.refuse(edit self, take chain: List<Step>, reason: Str) {
+  step = chain.size
+  @findings.push(Finding { chain, step, problem: :refused(reason) })
+}
+
+// Replaces the readings of the row before the last step with those of the row that it stored.
+fn Model.read_back(edit self, edit record: Record) {
+  for reading in replace(edit record.readings, []) {
+    for field, value in reading.view {
+      if record.truth.has(field) or record.damaged.has(field) { continue }
+      record.defaults.push_unique(Default { version: reading.version, field, value })
+    }
+  }
+
+  for version in @readers_of(record) {
+    view = version.read(record.row) catch e {
+      @refuse(record.with_step(version, :read).steps, e.reason)
+      record.is_refused = true
+      continue
+    }
+
+    record.readings.push(Reading { version: version.name, fields: version.fields, view })
+  }
+
+  @check_defaults(edit record)
+}
+
+fn Model.check_defaults(edit self, edit record: Record) {
+  last = record.steps[record.steps.size - 1].action
+  for default in replace(edit record.defaults, []) {
+    if last is :update(change) and change.field == default.field { continue }
+    version = versions_in(@suite, [:run([default.version])])[0]
+    view = version.read(record.row) catch _ {
+      record.defaults.push(default)
+      continue
+    }
+
+    loss = Loss { field: default.field, expected: default.value, found: view.get(default.field) }
+    changed_at = default.changed_at + [record.steps.size]
+    if loss.found == loss.expected {
+      record.defaults.push(Default { ..default, changed_at: [] })
+    } else if record.readings.any(reading => reading.version == version.name) {
+      chain = record.with_step(version, :read).steps
+      @findings.push(Finding { chain, step: changed_at[0], problem: :lost(loss) })
+    } else {
+      record.defaults.push(Default { ..default, changed_at })
+    }
+  }
 }
 
 // The versions that can meet a record before its next backfill.
@@ -217,7 +269,7 @@ fn Model.can_be_read(self, record: Record, field: Str, since: Int) -> Bool {
     if @stages[stage] is not :backfill(_) { continue }
     version = versions_in(@suite, @stages[stage..=stage])[0]
     if not version.fields.has(field) { return false }
-    row = version.write(version.read(row))
+    row = version.write(version.read(row)) catch _ { return false }
     if @reads_from(stage, row, field, record.truth[field]) { return true }
   }
 
@@ -226,7 +278,8 @@ fn Model.can_be_read(self, record: Record, field: Str, since: Int) -> Bool {
 
 fn Model.reads_from(self, stage: Int, row: Row, field: Str, value: Str?) -> Bool {
   versions_in(@suite, @stages[stage..]).any(version => {
-    version.fields.has(field) and version.read(row).get(field) == value
+    view = version.read(row) catch _ { return false }
+    version.fields.has(field) and view.get(field) == value
   })
 }
 
@@ -285,9 +338,10 @@ fn expect_agreement(suite: Suite<Row>, stages: [Stage]) {
   expect shown(outcome.findings.first_where(finding => not undeclared.has(finding))) == none
   expect shown(outcome.accepted.first_where(finding => not declared.has(finding))) == none
 
-  // Each fault is listed, unless its chain had already failed. Its chain is as short as any, except
-  // that it may go through backfills that it doesn't need.
+  // Each fault is listed, unless its chain had already failed, or it's a loss in a record that's
+  // refused. Its chain is as short as any, except that it may have backfills that it doesn't need.
   failed = Set.of(undeclared.map(history_of))
+  unreadable = Set.of(undeclared.filter(own => own.problem is :refused(_)).map(history_of))
   listed = (outcome.findings + outcome.accepted).map(own => (fault_in(own), own.chain.size))
   backfills = stages.count(stage => stage is :backfill(_))
   missed = expected.first_where(finding => {
@@ -295,6 +349,7 @@ fn expect_agreement(suite: Suite<Row>, stages: [Stage]) {
     longest = finding.chain.count(step => step.action is not :backfill) + backfills
     if listed.any(own => own.0 == fault and own.1 <= longest) { return false }
     history = history_of(finding)
+    if fault.field is not none and unreadable.has(history) { return false }
     not List.filled_by(history.size, size => failed.has(history[..size])).has(true)
   })
 
@@ -339,4 +394,71 @@ test "with every misreading accepted, a rollout passes just if its losses in sto
   for max_updates in [1, 2] {
     expect_agreement(Suite { ..suite, max_updates }, moves.map(stage_of))
   }
+}
+
+type Odds = List<(Pick, Oddity)> where it.size <= 4
+
+// Each of the twelve declarations that name a version is made, but for these few.
+type Withheld = List<(Field, Pick, Access)> where it.size <= 4
+
+fn all_but(withheld: Withheld) -> List<AcceptableLoss> {
+  var declared = List<AcceptableLoss>()
+  for field in Field.all {
+    for by in 1..=3 {
+      for during in Access.all {
+        if withheld.has((field, by, during)) { continue }
+        declared.push(AcceptableLoss { field: "{field}", by: "v{by}", during })
+      }
+    }
+  }
+
+  declared
+}
+
+test "the two agree on defaults, read-only fields, cleared fields and refusals too" (
+  habits: [Habits; 3],
+  moves: Moves,
+  odds: Odds,
+  withheld: Withheld,
+) {
+  drawn = odds.map(((pick, oddity)) => Odd { version: pick - 1, oddity })
+  expect_agreement(odd_suite(habits, drawn, all_but(withheld)), moves.map(stage_of))
+}
+
+type Missing = left_out | blank | free | gold
+
+// The names are all kept alike, and every version has its own way with the tier.
+test "the two agree on fleets that differ only in the tier" (
+  tiers: [(Tier, Missing, Updates); 3],
+  moves: Moves,
+  withheld: Withheld,
+) {
+  var odds = List<Odd>()
+  for version, (_, missing, _) in tiers {
+    match missing {
+      :left_out => {}
+      :blank => odds.push(Odd { version, oddity: :stores_blank })
+      :free => odds.push(Odd { version, oddity: :defaults_to_free })
+      :gold => odds.push(Odd { version, oddity: :defaults_to_gold })
+    }
+  }
+
+  habits = tiers.map(((tier, _, updates)) => Habits { tier, updates })
+  expect_agreement(odd_suite(habits, odds, all_but(withheld)), moves.map(stage_of))
+}
+
+test "a default is still owed after an update that stored it was accepted as a loss" {
+  habits =
+    [Tier.unknown, :gold_as_other, :gold_as_free].map(tier => Habits { tier, updates: :rewriting })
+  suite = odd_suite(habits, [Odd { version: 1, oddity: :defaults_to_gold }], all_but([]))
+  expect_agreement(suite, [:run(["v2", "v1"]), :backfill("v3"), :backfill("v2")])
+}
+
+test "a record that its last good reader refuses is reported, whatever is accepted" {
+  both = Habits { name_columns: :both, tier: :gold_as_free }
+  odds = [Odd { version: 1, oddity: :refuses_title }]
+  suite = odd_suite([both, Habits { tier: :exact }, both], odds, all_but([]))
+  stages: List<Stage> = [:run(["v1"]), :run(["v2", "v3"])]
+  expect_agreement(suite, stages)
+  expect not run_rollout(suite, stages).passed()
 }

@@ -32,10 +32,13 @@ pub fn Defaults.review<Stored: Owned>(
   record: Stored,
   step: Size,
 ) {
-  for edit default in @shown {
-    view = versions[default.reader].read(record) catch _ { continue }
-    is_intact = view.get(default.owed.field) == default.owed.value
-    default.lost_at = if is_intact { none } else { default.lost_at else step }
+  for reader in Set.of(@shown.map(default => default.reader)) {
+    view = versions[reader].read(record) catch _ { continue }
+    for edit default in @shown {
+      if default.reader != reader { continue }
+      is_intact = view.get(default.owed.field) == default.owed.value
+      default.lost_at = if is_intact { none } else { default.lost_at else step }
+    }
   }
 }
 

@@ -3,6 +3,7 @@
 import mixedfleet {
   AcceptableLoss, Change, Fields, Finding, Hop, Stage, Suite, Version, check, check_rollout,
 }
+import ./oddities { Odd, odd_suite }
 import ./toys { Habits, Mapping, Row, Tier, Updates, named, plain, suite_with, toy }
 
 fn may_misread(field: Str, by: Str? = none) -> AcceptableLoss {
@@ -222,4 +223,16 @@ test "whatever may be misread, no step of a plan that passes wipes out a stored 
     row = version.update(row, Change { field: "name", value: "Bo" })
     expect row.has(("tier", "gold"))
   }
+}
+
+test "an accepted misreading doesn't excuse a backfill whose loss another version's default hides" {
+  suite = odd_suite(
+    [Habits { tier: :gold_as_free }, Habits { tier: :exact }, Habits {}],
+    [Odd { version: 1, oddity: :defaults_to_gold }],
+    [may_misread("tier")],
+  )
+
+  outcome = check_rollout(suite, [:run(["v2", "v1"]), :backfill("v3"), :run(["v1", "v2"])])
+  expect headlines(outcome.findings).has(`v3 loses tier: expected "gold", found nothing`)
+  expect not headlines(outcome.accepted).has(`v1 misreads tier: expected "gold", found nothing`)
 }

@@ -141,13 +141,14 @@ fn Search.backfill<Stored: Key + Owned + Copy>(
     return false
   }
 
-  for reader, view in before { trail.state.defaults.note(reader, view) }
   trail.state.defaults.review(@suite.versions, trail.state.record, trail.steps.size)
   trail.state.defaults.unset.retain(field => not version.fields.has(field))
 
   // What its own version misread is lost here, unless a version from here on can still read it.
-  rewritten =
-    trail.state.misread.filter(right => before[turn.version].get(right.field) != right.value)
+  rewritten = trail.state.misread.filter(right => {
+    version.fields.has(right.field) and before[turn.version].get(right.field) != right.value
+  })
+
   destroyed =
     rewritten.filter(right => not @will_be_readable(right, trail.state.record, turn.phase))
 
@@ -354,6 +355,14 @@ fn Search.follow<Stored: Key + Owned + Copy>(edit self, take first: Trail<Stored
     // If some version couldn't read the record, there's nothing to compare its next view with.
     if trail.views.size < phase.turns.size or @seen.has(trail.state) { return }
     @seen.add(trail.state)
+
+    // Until the next backfill, comparing each reader's views shows any change to its defaults.
+    if phase.backfill is some(next) {
+      for reader in @schedule.versions_from(next.phase) {
+        if trail.views.get(reader) is some(view) { trail.state.defaults.note(reader, view) }
+      }
+    }
+
     if can_update { @waiting.push_back(trail) }
     turn = phase.backfill else return
     if not @backfill(edit trail, turn) { return }

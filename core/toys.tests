@@ -109,7 +109,7 @@ pub data Quirks { phone: Absence = :left_out, read_only: ReadOnly = :nothing }
 // The other field is the phone or the tier.
 pub type ReadOnly = nothing | the_name | the_other | everything
 
-fn ReadOnly.among(self, fields: [Text]) -> List<Text> {
+pub fn ReadOnly.among(self, fields: [Text]) -> List<Text> {
   fields.filter(field => match self {
     :nothing => false
     :the_name => field == "name"
@@ -172,7 +172,7 @@ pub fn suite_with(habits: [Habits], take acceptable: List<AcceptableLoss>) -> Su
   Suite { versions, samples, acceptable }
 }
 
-fn with_habits(name: Str, habits: Habits) -> Version<Row> {
+pub fn with_habits(name: Str, habits: Habits) -> Version<Row> {
   Version {
     name,
     fields: habits.mappings().map(mapping => mapping.field),
@@ -205,10 +205,14 @@ fn read_with(row: Row, habits: Habits) -> Fields {
 
 fn update_with(row: Row, change: Change, habits: Habits) -> Row {
   var fields = if habits.updates == :in_place { Fields() } else { read_with(row, habits) }
-  fields[change.field] = change.value else panic("every sample has every field")
+  _ = fields.swap_remove(change.field)
+  if change.value is some(value) { fields[change.field] = value }
   written = write_with(fields, habits)
   if habits.updates == :dropping { return written }
-  (written + row.filter(cell => not written.any(own => own.0 == cell.0))).sorted()
+
+  targeted = habits.mappings().filter(mapping => mapping.field == change.field)
+  others = row.filter(cell => is_stranger(cell.0, targeted))
+  (written + others.filter(cell => not written.any(own => own.0 == cell.0))).sorted()
 }
 
 fn can_set_with(record: Fields, field: Str, habits: Habits) -> Bool {
