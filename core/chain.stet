@@ -42,8 +42,24 @@ table verb(action: Action) -> Str {
   :read      => "read"
 }
 
+// One of the findings blames the same version for the same field, at the same kind of step.
+pub spec fn lists(findings: [Finding], finding: Finding) -> Bool {
+  any known in findings {
+    known.field() == finding.field()
+      and known.chain[known.step - 1].version == finding.chain[finding.step - 1].version
+      and verb(known.chain[known.step - 1].action) == verb(finding.chain[finding.step - 1].action)
+  }
+}
+
 // Adds a finding, unless a chain that's no longer already shows the same fault.
 pub fn keep_shortest(edit findings: List<Finding>, take finding: Finding) {
+  // Merging never drops a fault, and never makes one up.
+  claim lists(findings, finding)
+  claim every earlier in old findings { lists(findings, earlier) }
+  claim every kept in findings {
+    identical(kept, finding) or any earlier in old findings { identical(kept, earlier) }
+  }
+
   at = findings.find_where(known => is_same_fault(known, finding))
     else return findings.push(finding)
   if finding.chain.size < findings[at].chain.size { findings[at] = finding }
@@ -58,6 +74,7 @@ pub fn Outcome.passed(self) -> Bool { @chains > 0 and @findings.is_empty() }
 // Counts a chain whose last step was refused, and reports it.
 internal fn Outcome.add_refusal(edit self, take chain: List<Step>, reason: Str) {
   require not chain.is_empty()
+  claim not @findings.is_empty() and identical(@accepted, old @accepted)
 
   @chains += 1
   step = chain.size

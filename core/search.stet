@@ -3,8 +3,8 @@
 // After each step, every version that could come next reads the record. So a loss is caught at the
 // step that causes it, and one walk covers the chains that end in each of those reads.
 
-import ./acceptance { is_accepted }
-import ./chain { Finding, Outcome, Problem, Step, keep_shortest }
+import ./acceptance { AcceptableLoss, is_accepted }
+import ./chain { Finding, Outcome, Problem, Step, keep_shortest, lists }
 import ./defaults { Defaults }
 import ./schedule { Schedule, Stage, Turn }
 import ./suite { Suite, known_fields, sample_changes, version_names }
@@ -40,12 +40,45 @@ type Trail<Stored: Key + Owned> {
   views: Views,
 }
 
+// What a step was meant to do to a record.
+type Intent =
+  // A write or a backfill should have stored these values.
+  | store([Change])
+  // An update should have made this change, and left the rest of each view as it was.
+  | change(read Change, read Views)
+
 type Search<Stored: Key + Owned> {
   suite: read Suite<Stored>,
   schedule: read Schedule,
   waiting: Deque<Trail<Stored>> = Deque(),
   seen: Set<State<Stored>> = Set(),
   outcome: Outcome = Outcome {},
+}
+  // Nothing is let through that wasn't declared.
+  claim every finding in @outcome.accepted { is_accepted(finding, @suite.acceptable) }
+
+  // A field is only passed over if it has already made the search fail.
+  claim @has_failed() or every trail in @waiting { trail.state.lost.is_empty() }
+
+  // A search that has failed never passes again.
+  claim every method { @has_failed() or not (old self).has_failed() }
+  claim every method {
+    identical(@suite, old @suite) and identical(@schedule, old @schedule)
+  }
+
+spec fn Search.has_failed(self) -> Bool { not @outcome.findings.is_empty() }
+
+// No step was refused, and no comparison found a loss of any field but these.
+spec fn found_only(declared: [AcceptableLoss]) -> Bool {
+  not Outcome.add_refusal called
+    and (every update_losses returned losses { names_each(declared, losses) })
+    and every write_losses returned losses { names_each(declared, losses) }
+}
+
+spec fn names_each(declared: [AcceptableLoss], losses: [Loss]) -> Bool {
+  every loss in losses {
+    any rule in declared { rule.field == loss.field }
+  }
 }
 
 // Runs the chains of a rollout, whose stages have been validated.
@@ -54,18 +87,32 @@ pub fn run_rollout<Stored: Key + Owned + Copy>(suite: Suite<Stored>, stages: [St
 }
 
 pub fn run_chains<Stored: Key + Owned + Copy>(suite: Suite<Stored>, schedule: Schedule) -> Outcome {
+  // Whatever is found reaches the outcome, and makes it fail unless it was declared.
+  claim every finding in result.accepted { is_accepted(finding, suite.acceptable) }
+  claim if result.passed() { found_only(suite.acceptable) }
+
   changes = sample_changes(suite)
   var search = Search { suite, schedule }
   for turn in schedule.writers {
+    invariant search.has_failed() or found_only(suite.acceptable)
+
     for sample in writable_samples(suite.versions[turn.version], suite.samples) {
+      invariant search.has_failed() or found_only(suite.acceptable)
+
       search.write(turn, sample)
     }
   }
 
   while search.waiting.pop_front() is some(trail) {
+    invariant search.has_failed() or found_only(suite.acceptable)
+
     for turn in schedule.phases[trail.state.phase].turns {
+      invariant search.has_failed() or found_only(suite.acceptable)
+
       view = trail.views[turn.version]
       for change in possible_changes(suite.versions[turn.version], view, changes) {
+        invariant search.has_failed() or found_only(suite.acceptable)
+
         search.update(trail, turn, change)
       }
     }
@@ -75,6 +122,8 @@ pub fn run_chains<Stored: Key + Owned + Copy>(suite: Suite<Stored>, schedule: Sc
 }
 
 fn Search.write<Stored: Key + Owned + Copy>(edit self, turn: Turn, sample: Fields) {
+  claim @has_failed() or found_only(@suite.acceptable)
+
   version = @suite.versions[turn.version]
   steps: List<Step> = [Step { version: version.name, action: :write(sample) }]
   record = version.write(sample) catch e { return @outcome.add_refusal(steps, e.reason) }
@@ -83,12 +132,8 @@ fn Search.write<Stored: Key + Owned + Copy>(edit self, turn: Turn, sample: Field
   unset = known_fields(@suite).filter(field => not version.fields.has(field))
   state = State { record, phase: turn.phase, defaults: Defaults { unset } }
   var trail = Trail { steps, updates: 0, state, views: Views() }
-  @read_back(
-    edit trail,
-    turn.version,
-    targets,
-    (_, known, view) => write_losses(known, targets, view),
-  )
+  trail.views = @read_back(trail)
+  @compare_views(edit trail, turn.version, :store(targets))
   @follow(trail)
 }
 
@@ -98,6 +143,9 @@ fn Search.update<Stored: Key + Owned + Copy>(
   turn: Turn,
   change: Change,
 ) {
+  proved require @has_failed() or before.state.lost.is_empty()
+  claim @has_failed() or found_only(@suite.acceptable)
+
   version = @suite.versions[turn.version]
   steps = before.steps + [Step { version: version.name, action: :update(change) }]
   record = version.update(before.state.record, change) catch e {
@@ -109,9 +157,8 @@ fn Search.update<Stored: Key + Owned + Copy>(
   state.defaults.forget(change.field)
   state.defaults.review(@suite.versions, state.record, steps.size)
   var trail = Trail { steps, updates: before.updates + 1, state, views: Views() }
-  @read_back(edit trail, turn.version, [change], (reader, known, view) => {
-    update_losses(known, before.views[reader], change, view)
-  })
+  trail.views = @read_back(trail)
+  @compare_views(edit trail, turn.version, :change(change, before.views))
 
   // If all who still run misread a value, none of them sees it destroyed. So the versions that have
   // stopped, or are yet to start, are asked too.
@@ -132,6 +179,9 @@ fn Search.backfill<Stored: Key + Owned + Copy>(
   edit trail: Trail<Stored>,
   turn: Turn,
 ) -> Bool {
+  proved require @has_failed() or trail.state.lost.is_empty()
+  claim @has_failed() or (found_only(@suite.acceptable) and trail.state.lost.is_empty())
+
   version = @suite.versions[turn.version]
   var before = replace(edit trail.views, Views())
   trail.steps.push(Step { version: version.name, action: :backfill })
@@ -166,13 +216,9 @@ fn Search.backfill<Stored: Key + Owned + Copy>(
 
   owed = trail.state.unseen.map(entry => entry.owed)
   targets = set_all(kept, before[turn.version]) + owed
-  @read_back(
-    edit trail,
-    turn.version,
-    targets,
-    (_, known, view) => write_losses(known, targets, view),
-    intact: rewritten.filter(right => not destroyed.has(right)),
-  )
+  intact = rewritten.filter(right => not destroyed.has(right))
+  trail.views = @read_back(trail)
+  @compare_views(edit trail, turn.version, :store(targets), intact)
   @report_destroyed(edit trail, destroyed)
   @report_lost_defaults(edit trail)
 
@@ -202,16 +248,11 @@ fn left_out<Stored: Owned>(suite: Suite<Stored>, views: Views, known: [Text]) ->
   values.map((field, value) => Change { field, value })
 }
 
-// Has each version read the record that `author` just stored, and reports what they get wrong.
-// The values in `intact` are known to be in the record, even though `author` may misread them.
-fn Search.read_back<Stored: Key + Owned + Copy>(
-  edit self,
-  edit trail: Trail<Stored>,
-  author: Int,
-  targets: [Change],
-  losses_in: fn(Int, [Text], Fields) -> List<Loss>,
-  intact: [Change] = [],
-) {
+// Has each version that could come next read the record that was just stored.
+fn Search.read_back<Stored: Key + Owned + Copy>(edit self, trail: Trail<Stored>) -> Views {
+  claim @has_failed() or found_only(@suite.acceptable)
+
+  var views = Views()
   for turn in @schedule.phases[trail.state.phase].turns {
     version = @suite.versions[turn.version]
     view = read_known(version, trail.state.record) catch e {
@@ -220,20 +261,35 @@ fn Search.read_back<Stored: Key + Owned + Copy>(
     }
 
     @outcome.chains += 1
-    trail.views[turn.version] = view
+    views[turn.version] = view
   }
+
+  views
+}
+
+// Reports what each version gets wrong in the record that `author` just stored. The values in
+// `intact` are known to be in the record, even though `author` may misread them.
+fn Search.compare_views<Stored: Key + Owned + Copy>(
+  edit self,
+  edit trail: Trail<Stored>,
+  author: Int,
+  intent: Intent,
+  intact: [Change] = [],
+) {
+  proved require @has_failed() or trail.state.lost.is_empty()
+  claim @has_failed() or (found_only(@suite.acceptable) and trail.state.lost.is_empty())
 
   // In the last phase, no backfill lies ahead and no reader stops, so the views show every loss.
   is_last_phase = trail.state.phase == @schedule.phases.size - 1
   already_lost = copy trail.state.lost
   for reader, view in trail.views {
     version = @suite.versions[reader]
-    for loss in losses_in(reader, version.fields, view) {
+    for loss in intent.losses(reader, version.fields, view) {
       right = Change { field: loss.field, value: loss.expected }
       step = if intact.has(right) {
         trail.steps.size + 1
       } else {
-        trail.step_that_changed(loss.field, author, targets)
+        trail.step_that_changed(loss.field, author, intent)
       }
 
       is_misread = step > trail.steps.size
@@ -248,6 +304,20 @@ fn Search.read_back<Stored: Key + Owned + Copy>(
       chain = read_by(trail.steps, version.name)
       @report(Finding { chain, step, problem: :lost(loss) }, edit trail.state.lost)
     }
+  }
+}
+
+fn Intent.losses(self, reader: Int, known: [Text], view: Fields) -> List<Loss> {
+  match self {
+    :store(targets) => write_losses(known, targets, view)
+    :change(change, before) => update_losses(known, before[reader], change, view)
+  }
+}
+
+fn Intent.sets(self, field: Str, value: Str?) -> Bool {
+  match self {
+    :store(targets) => targets.any(target => target.field == field and target.value == value)
+    :change(change, _) => change.field == field and change.value == value
   }
 }
 
@@ -284,6 +354,9 @@ fn Search.report_destroyed<Stored: Key + Owned + Copy>(
   edit trail: Trail<Stored>,
   destroyed: [Change],
 ) {
+  proved require @has_failed() or trail.state.lost.is_empty()
+  claim @has_failed() or (found_only(@suite.acceptable) and trail.state.lost.is_empty())
+
   for reader, view in trail.views {
     version = @suite.versions[reader]
     for loss in write_losses(version.fields, destroyed, view) {
@@ -298,6 +371,9 @@ fn Search.report_destroyed<Stored: Key + Owned + Copy>(
 
 // Reports each default that a reader of this record showed earlier, and no longer does.
 fn Search.report_lost_defaults<Stored: Key + Owned + Copy>(edit self, edit trail: Trail<Stored>) {
+  proved require @has_failed() or trail.state.lost.is_empty()
+  claim @has_failed() or (found_only(@suite.acceptable) and trail.state.lost.is_empty())
+
   for default in trail.state.defaults.shown {
     step = default.lost_at else continue
     view = trail.views.get(default.reader) else continue
@@ -317,6 +393,12 @@ fn Search.report<Stored: Key + Owned + Copy>(
   take finding: Finding,
   edit lost: List<Text>,
 ) {
+  claim if is_accepted(finding, @suite.acceptable) {
+    lists(@outcome.accepted, finding) and lost == old lost
+  } else {
+    lists(@outcome.findings, finding)
+  }
+
   if is_accepted(finding, @suite.acceptable) {
     return keep_shortest(edit @outcome.accepted, finding)
   }
@@ -327,15 +409,16 @@ fn Search.report<Stored: Key + Owned + Copy>(
 }
 
 // The step at which a field changed, given that the read after this trail gets it wrong.
-fn Trail.step_that_changed(self, field: Str, author: Int, targets: [Change]) -> Size {
-  if @state.unseen.first_where(entry => entry.owed.field == field) is some(entry) {
+fn Trail.step_that_changed(self, field: Str, author: Int, intent: Intent) -> Size {
+  // A dropped field's next reader can only come after a backfill.
+  if intent is :store(_)
+      and @state.unseen.first_where(entry => entry.owed.field == field) is some(entry) {
     return entry.step
   }
 
   // If the last step set the field, and its own version reads that value back, then the value got
   // into the record, and it's the other version's read that changes it.
-  was_stored = @views.get(author) is some(own)
-    and targets.any(target => target.field == field and target.value == own.get(field))
+  was_stored = @views.get(author) is some(own) and intent.sets(field, own.get(field))
   if was_stored { @steps.size + 1 } else { @steps.size }
 }
 
@@ -346,6 +429,9 @@ fn read_by(steps: [Step], reader: Str) -> List<Step> {
 // Takes a trail through each backfill that lies ahead of it, and queues it at each stop for more
 // updates. Most trails have used up their updates, and this way those are never kept.
 fn Search.follow<Stored: Key + Owned + Copy>(edit self, take first: Trail<Stored>) {
+  proved require @has_failed() or first.state.lost.is_empty()
+  claim @has_failed() or found_only(@suite.acceptable)
+
   var trail = take first
   loop {
     phase = @schedule.phases[trail.state.phase]
