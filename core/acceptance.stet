@@ -30,3 +30,10 @@ pub fn is_accepted(finding: Finding, declared: [AcceptableLoss]) -> Bool {
       and (rule.by else culprit.version) == culprit.version
   })
 }
+
+// A declaration lets this version lose this field in this way.
+pub spec fn allows(declared: [AcceptableLoss], field: Str, by: Str, during: Access) -> Bool {
+  any rule in declared {
+    rule.field == field and (rule.by is none or rule.by == by) and rule.during == during
+  }
+}

@@ -56,6 +56,11 @@ pub fn Schedule.versions_from(self, first: Int) -> List<Int> {
   versions
 }
 
+// This version gets a turn at a record that was last stored in this phase.
+pub spec fn Schedule.can_come_next(self, version: Int, phase: Int) -> Bool {
+  @phases.get(phase) is some(own) and any turn in own.turns { turn.version == version }
+}
+
 pub fn Stage.running(self) -> List<Text> {
   match self {
     :run(names) => names

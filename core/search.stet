@@ -3,13 +3,16 @@
 // After each step, every version that could come next reads the record. So a loss is caught at the
 // step that causes it, and one walk covers the chains that end in each of those reads.
 
-import ./acceptance { AcceptableLoss, is_accepted }
+import ./acceptance { AcceptableLoss, allows, is_accepted }
 import ./chain { Finding, Outcome, Problem, Step, keep_shortest, lists }
 import ./defaults { Defaults }
 import ./schedule { Schedule, Stage, Turn }
 import ./suite { Suite, known_fields, sample_changes, version_names }
 import ./survival { Change, Fields, Loss, update_losses, write_losses }
-import ./version { Version, possible_changes, read_known, reads_as, set_field, writable_samples }
+import ./version {
+  Version, is_view_of, possible_changes, read_known, reads_as, sees_change, set_field,
+  writable_samples,
+}
 
 // What each version reads from one record, by its position in the suite.
 type Views = Map<Int, Fields>
@@ -42,8 +45,9 @@ type Trail<Stored: Key + Owned> {
 
 // What a step was meant to do to a record.
 type Intent =
-  // A write or a backfill should have stored these values.
-  | store([Change])
+  // A write or a backfill should have stored the first values. The second are known to be in the
+  // record, even though the step's own version may misread them.
+  | store([Change], [Change])
   // An update should have made this change, and left the rest of each view as it was.
   | change(read Change, read Views)
 
@@ -60,6 +64,8 @@ type Search<Stored: Key + Owned> {
   // A field is only passed over if it has already made the search fail.
   claim @has_failed() or every trail in @waiting { trail.state.lost.is_empty() }
 
+  claim every trail in @waiting { are_views_of(@suite, trail.state.record, trail.views) }
+
   // A search that has failed never passes again.
   claim every method { @has_failed() or not (old self).has_failed() }
   claim every method {
@@ -67,6 +73,17 @@ type Search<Stored: Key + Owned> {
   }
 
 spec fn Search.has_failed(self) -> Bool { not @outcome.findings.is_empty() }
+
+// Either the search has failed, or the user let this version lose this field in storing.
+spec fn Search.answers_for(self, field: Str, by: Str) -> Bool {
+  @has_failed() or allows(@suite.acceptable, field, by, :storing)
+}
+
+spec fn are_views_of<Stored: Owned>(suite: Suite<Stored>, record: Stored, views: Views) -> Bool {
+  every reader, view in views {
+    0 <= reader < suite.versions.size and is_view_of(suite.versions[reader], record, view)
+  }
+}
 
 // No step was refused, and no comparison found a loss of any field but these.
 spec fn found_only(declared: [AcceptableLoss]) -> Bool {
@@ -133,7 +150,7 @@ fn Search.write<Stored: Key + Owned + Copy>(edit self, turn: Turn, sample: Field
   state = State { record, phase: turn.phase, defaults: Defaults { unset } }
   var trail = Trail { steps, updates: 0, state, views: Views() }
   trail.views = @read_back(trail)
-  @compare_views(edit trail, turn.version, :store(targets))
+  @compare_views(edit trail, turn.version, :store(targets, []))
   @follow(trail)
 }
 
@@ -144,14 +161,45 @@ fn Search.update<Stored: Key + Owned + Copy>(
   change: Change,
 ) {
   proved require @has_failed() or before.state.lost.is_empty()
+  proved require are_views_of(@suite, before.state.record, before.views)
   claim @has_failed() or found_only(@suite.acceptable)
 
   version = @suite.versions[turn.version]
-  steps = before.steps + [Step { version: version.name, action: :update(change) }]
   record = version.update(before.state.record, change) catch e {
-    return @outcome.add_refusal(steps, e.reason)
+    step = Step { version: version.name, action: :update(change) }
+    return @outcome.add_refusal(before.steps + [step], e.reason)
   }
 
+  @follow(@judge_update(before, turn, change, record))
+}
+
+// Extends a trail by an update that stored this record, and reports what it lost.
+fn Search.judge_update<Stored: Key + Owned + Copy>(
+  edit self,
+  before: Trail<Stored>,
+  turn: Turn,
+  change: Change,
+  take record: Stored,
+) -> Trail<Stored> {
+  proved require @has_failed() or before.state.lost.is_empty()
+  proved require are_views_of(@suite, before.state.record, before.views)
+  claim @has_failed() or (found_only(@suite.acceptable) and result.state.lost.is_empty())
+  claim are_views_of(@suite, result.state.record, result.views)
+
+  // If any version that could come next sees an untargeted field change, the update answers for it
+  // as a loss in storing. No accepted misreading will do.
+  claim every reader, version in @suite.versions {
+    every field in version.fields {
+      if @schedule.can_come_next(reader, turn.phase)
+          and field != change.field
+          and sees_change(version, field, before.state.record, record) {
+        @answers_for(field, @suite.versions[turn.version].name)
+      }
+    }
+  }
+
+  steps =
+    before.steps + [Step { version: @suite.versions[turn.version].name, action: :update(change) }]
   var state = State { ..before.state, record, phase: turn.phase }
   state.misread.retain(right => right.field != change.field)
   state.defaults.forget(change.field)
@@ -159,6 +207,15 @@ fn Search.update<Stored: Key + Owned + Copy>(
   var trail = Trail { steps, updates: before.updates + 1, state, views: Views() }
   trail.views = @read_back(trail)
   @compare_views(edit trail, turn.version, :change(change, before.views))
+  prove every reader, version in @suite.versions {
+    every field in version.fields {
+      if trail.views.has(reader)
+          and field != change.field
+          and sees_change(version, field, before.state.record, trail.state.record) {
+        @answers_for(field, @suite.versions[turn.version].name)
+      }
+    }
+  }
 
   // If all who still run misread a value, none of them sees it destroyed. So the versions that have
   // stopped, or are yet to start, are asked too.
@@ -170,7 +227,7 @@ fn Search.update<Stored: Key + Owned + Copy>(
   trail.state.misread.retain(right => not destroyed.has(right))
   @report_destroyed(edit trail, destroyed.filter(right => not trail.state.lost.has(right.field)))
   @report_lost_defaults(edit trail)
-  @follow(trail)
+  trail
 }
 
 // Extends a trail by a backfill. Returns false if that was refused.
@@ -181,6 +238,7 @@ fn Search.backfill<Stored: Key + Owned + Copy>(
 ) -> Bool {
   proved require @has_failed() or trail.state.lost.is_empty()
   claim @has_failed() or (found_only(@suite.acceptable) and trail.state.lost.is_empty())
+  claim if result { are_views_of(@suite, trail.state.record, trail.views) }
 
   version = @suite.versions[turn.version]
   var before = replace(edit trail.views, Views())
@@ -218,7 +276,7 @@ fn Search.backfill<Stored: Key + Owned + Copy>(
   targets = set_all(kept, before[turn.version]) + owed
   intact = rewritten.filter(right => not destroyed.has(right))
   trail.views = @read_back(trail)
-  @compare_views(edit trail, turn.version, :store(targets), intact)
+  @compare_views(edit trail, turn.version, :store(targets, intact))
   @report_destroyed(edit trail, destroyed)
   @report_lost_defaults(edit trail)
 
@@ -251,6 +309,10 @@ fn left_out<Stored: Owned>(suite: Suite<Stored>, views: Views, known: [Text]) ->
 // Has each version that could come next read the record that was just stored.
 fn Search.read_back<Stored: Key + Owned + Copy>(edit self, trail: Trail<Stored>) -> Views {
   claim @has_failed() or found_only(@suite.acceptable)
+  claim are_views_of(@suite, trail.state.record, result)
+  claim every reader in 0..@suite.versions.size {
+    if @schedule.can_come_next(reader, trail.state.phase) { result.has(reader) or @has_failed() }
+  }
 
   var views = Views()
   for turn in @schedule.phases[trail.state.phase].turns {
@@ -267,56 +329,99 @@ fn Search.read_back<Stored: Key + Owned + Copy>(edit self, trail: Trail<Stored>)
   views
 }
 
-// Reports what each version gets wrong in the record that `author` just stored. The values in
-// `intact` are known to be in the record, even though `author` may misread them.
+// Reports what each version gets wrong in the record that `author` just stored.
 fn Search.compare_views<Stored: Key + Owned + Copy>(
   edit self,
   edit trail: Trail<Stored>,
   author: Int,
   intent: Intent,
-  intact: [Change] = [],
 ) {
   proved require @has_failed() or trail.state.lost.is_empty()
-  claim @has_failed() or (found_only(@suite.acceptable) and trail.state.lost.is_empty())
+  proved require trail.steps.last() is some(last) and last.action is not :read
 
-  // In the last phase, no backfill lies ahead and no reader stops, so the views show every loss.
-  is_last_phase = trail.state.phase == @schedule.phases.size - 1
+  spec by = (old trail).steps[(old trail).steps.size - 1].version
+
+  claim @has_failed() or (found_only(@suite.acceptable) and trail.state.lost.is_empty())
+  claim every reader, view in trail.views { @answers_for_update(by, intent, reader, view) }
+
   already_lost = copy trail.state.lost
   for reader, view in trail.views {
-    version = @suite.versions[reader]
-    for loss in intent.losses(reader, version.fields, view) {
-      right = Change { field: loss.field, value: loss.expected }
-      step = if intact.has(right) {
-        trail.steps.size + 1
-      } else {
-        trail.step_that_changed(loss.field, author, intent)
-      }
-
-      is_misread = step > trail.steps.size
-      if not is_misread {
-        trail.state.misread.retain(other => other != right)
-        trail.state.defaults.unset.retain(field => field != loss.field)
-      }
-
-      if already_lost.has(loss.field) { continue }
-
-      if is_misread and not is_last_phase { trail.state.misread.push_unique(right) }
-      chain = read_by(trail.steps, version.name)
-      @report(Finding { chain, step, problem: :lost(loss) }, edit trail.state.lost)
+    invariant every done, seen in trail.views {
+      _rest.has(done) or @answers_for_update(by, intent, done, seen)
     }
+
+    version = @suite.versions[reader]
+    losses = intent.losses(reader, version.fields, view)
+    if losses.is_empty() { continue }
+    chain = read_by(trail.steps, version.name)
+    @report_each(edit trail.state, chain, intent, trail.views.get(author), losses, already_lost)
+  }
+}
+
+// Reports the losses that a chain's read shows, except for those of the fields in `already_lost`.
+// `own` is what the version that stored the record reads from it.
+fn Search.report_each<Stored: Key + Owned + Copy>(
+  edit self,
+  edit state: State<Stored>,
+  chain: [Step],
+  intent: Intent,
+  own: read Fields?,
+  losses: [Loss],
+  already_lost: [Text],
+) {
+  proved require @has_failed() or (state.lost.is_empty() and already_lost.is_empty())
+  proved require chain.size >= 2 and chain[chain.size - 2].action is not :read
+  claim @has_failed() or (names_each(@suite.acceptable, losses) and state.lost.is_empty())
+  claim if intent is :change(change, _) {
+    every loss in losses {
+      loss.field == change.field or @answers_for(loss.field, chain[chain.size - 2].version)
+    }
+  }
+
+  // In the last phase, no backfill lies ahead and no reader stops, so the views show every loss.
+  is_last_phase = state.phase == @schedule.phases.size - 1
+  for loss in losses {
+    right = Change { field: loss.field, value: loss.expected }
+    step = state.step_that_changed(right, intent, own, read_at: chain.size)
+    is_misread = step == chain.size
+    if not is_misread {
+      state.misread.retain(other => other != right)
+      state.defaults.unset.retain(field => field != loss.field)
+    }
+
+    if already_lost.has(loss.field) { continue }
+
+    if is_misread and not is_last_phase { state.misread.push_unique(right) }
+    @report(Finding { chain, step, problem: :lost(loss) }, edit state.lost)
+  }
+}
+
+// If the step was an update, its version answers for each other field that this reader saw change.
+spec fn Search.answers_for_update(
+  self,
+  by: Str,
+  intent: Intent,
+  reader: Int,
+  view: Fields,
+) -> Bool {
+  :change(change, before) = intent else return true
+  version = @suite.versions.get(reader) else return false
+  earlier = before.get(reader) else return false
+  every field in version.fields {
+    field == change.field or view.get(field) == earlier.get(field) or @answers_for(field, by)
   }
 }
 
 fn Intent.losses(self, reader: Int, known: [Text], view: Fields) -> List<Loss> {
   match self {
-    :store(targets) => write_losses(known, targets, view)
+    :store(targets, _) => write_losses(known, targets, view)
     :change(change, before) => update_losses(known, before[reader], change, view)
   }
 }
 
 fn Intent.sets(self, field: Str, value: Str?) -> Bool {
   match self {
-    :store(targets) => targets.any(target => target.field == field and target.value == value)
+    :store(targets, _) => targets.any(target => target.field == field and target.value == value)
     :change(change, _) => change.field == field and change.value == value
   }
 }
@@ -408,18 +513,25 @@ fn Search.report<Stored: Key + Owned + Copy>(
   keep_shortest(edit @outcome.findings, finding)
 }
 
-// The step at which a field changed, given that the read after this trail gets it wrong.
-fn Trail.step_that_changed(self, field: Str, author: Int, intent: Intent) -> Size {
-  // A dropped field's next reader can only come after a backfill.
-  if intent is :store(_)
-      and @state.unseen.first_where(entry => entry.owed.field == field) is some(entry) {
-    return entry.step
+// The step at which a value changed, given that the read at step `read_at` gets it wrong.
+fn State.step_that_changed(
+  self,
+  right: Change,
+  intent: Intent,
+  own: read Fields?,
+  read_at: Size,
+) -> Size {
+  if intent is :store(_, intact) {
+    if intact.has(right) { return read_at }
+    if @unseen.first_where(entry => entry.owed.field == right.field) is some(entry) {
+      return entry.step
+    }
   }
 
   // If the last step set the field, and its own version reads that value back, then the value got
   // into the record, and it's the other version's read that changes it.
-  was_stored = @views.get(author) is some(own) and intent.sets(field, own.get(field))
-  if was_stored { @steps.size + 1 } else { @steps.size }
+  was_stored = own is some(view) and intent.sets(right.field, view.get(right.field))
+  if was_stored { read_at } else { read_at - 1 }
 }
 
 fn read_by(steps: [Step], reader: Str) -> List<Step> {
@@ -430,6 +542,7 @@ fn read_by(steps: [Step], reader: Str) -> List<Step> {
 // updates. Most trails have used up their updates, and this way those are never kept.
 fn Search.follow<Stored: Key + Owned + Copy>(edit self, take first: Trail<Stored>) {
   proved require @has_failed() or first.state.lost.is_empty()
+  proved require are_views_of(@suite, first.state.record, first.views)
   claim @has_failed() or found_only(@suite.acceptable)
 
   var trail = take first

@@ -38,9 +38,33 @@ fn known_part<Stored: Owned>(version: Version<Stored>, record: Fields) -> Fields
 }
 
 pub fn read_known<Stored: Owned>(version: Version<Stored>, record: Stored) -> Fields fails Refusal {
+  claim if succeeds { is_view_of(version, record, result) }
+
   var view = version.read(record)
   view.retain((field, _) => version.fields.has(field))
   view
+}
+
+// The view has what this version reads from the record, for each field that it knows.
+pub spec fn is_view_of<Stored: Owned>(
+  version: Version<Stored>,
+  record: Stored,
+  view: Fields,
+) -> Bool {
+  version.read(record) returns own
+    and every field in version.fields { view.get(field) == own.get(field) }
+}
+
+// This version reads both records, and sees the field differ between them.
+pub spec fn sees_change<Stored: Owned>(
+  version: Version<Stored>,
+  field: Str,
+  before: Stored,
+  after: Stored,
+) -> Bool {
+  version.read(before) returns was
+    and version.read(after) returns now
+    and was.get(field) != now.get(field)
 }
 
 // Whether this version gets the given value from a record. One that refuses the record doesn't.
