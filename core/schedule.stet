@@ -48,12 +48,18 @@ pub fn Schedule.of(stages: [Stage], names: [Text]) -> Schedule {
 
 // The versions that run in this phase or any later one.
 pub fn Schedule.versions_from(self, first: Int) -> List<Int> {
-  var versions = List<Int>()
-  for phase in @phases[first..] {
-    for turn in phase.turns { versions.push_unique(turn.version) }
+  claim every version: Int {
+    if @can_come_next(version, first) { result.has(version) }
   }
 
-  versions
+  var versions = Set<Int>()
+  for phase in first..@phases.size {
+    invariant phase == first or every turn in @phases[first].turns { versions.has(turn.version) }
+
+    for turn in @phases[phase].turns { versions.add(turn.version) }
+  }
+
+  versions.keys()
 }
 
 // This version gets a turn at a record that was last stored in this phase.

@@ -6,11 +6,12 @@
 import ./acceptance { AcceptableLoss, allows, is_accepted }
 import ./chain { Finding, Outcome, Problem, Step, keep_shortest, lists }
 import ./defaults { Defaults }
+import ./lookahead { is_gone, is_missed_by_all, is_readable, will_be_readable }
 import ./schedule { Schedule, Stage, Turn }
 import ./suite { Suite, known_fields, sample_changes, version_names }
 import ./survival { Change, Fields, Loss, update_losses, write_losses }
 import ./version {
-  Version, is_view_of, possible_changes, read_known, reads_as, sees_change, set_field,
+  Version, is_view_of, possible_changes, read_known, sees_change, set_field, shows,
   writable_samples,
 }
 
@@ -77,6 +78,13 @@ spec fn Search.has_failed(self) -> Bool { not @outcome.findings.is_empty() }
 // Either the search has failed, or the user let this version lose this field in storing.
 spec fn Search.answers_for(self, field: Str, by: Str) -> Bool {
   @has_failed() or allows(@suite.acceptable, field, by, :storing)
+}
+
+// Either the search has failed, or each version that could come next has given its view.
+spec fn Search.has_heard_from_all(self, phase: Int, views: Views) -> Bool {
+  every reader in 0..@suite.versions.size {
+    if @schedule.can_come_next(reader, phase) { views.has(reader) or @has_failed() }
+  }
 }
 
 spec fn are_views_of<Stored: Owned>(suite: Suite<Stored>, record: Stored, views: Views) -> Bool {
@@ -198,6 +206,14 @@ fn Search.judge_update<Stored: Key + Owned + Copy>(
     }
   }
 
+  // So it does for a misread value, once no version can read it.
+  claim every right in before.state.misread {
+    if right.field != change.field
+        and is_gone(@suite.versions, @schedule, right, record, turn.phase) {
+      @answers_for(right.field, @suite.versions[turn.version].name)
+    }
+  }
+
   steps =
     before.steps + [Step { version: @suite.versions[turn.version].name, action: :update(change) }]
   var state = State { ..before.state, record, phase: turn.phase }
@@ -217,17 +233,48 @@ fn Search.judge_update<Stored: Key + Owned + Copy>(
     }
   }
 
-  // If all who still run misread a value, none of them sees it destroyed. So the versions that have
-  // stopped, or are yet to start, are asked too.
-  destroyed = trail.state.misread.filter(right => {
-    not @is_readable(right, trail.state.record, 0)
-      and not @will_be_readable(right, trail.state.record, turn.phase)
-  })
-
-  trail.state.misread.retain(right => not destroyed.has(right))
-  @report_destroyed(edit trail, destroyed.filter(right => not trail.state.lost.has(right.field)))
+  @report_unreadable(edit trail)
   @report_lost_defaults(edit trail)
   trail
+}
+
+// If all who still run misread a value, none of them sees an update destroy it. So the versions
+// that have stopped, or are yet to start, are asked too.
+fn Search.report_unreadable<Stored: Key + Owned + Copy>(edit self, edit trail: Trail<Stored>) {
+  proved require are_views_of(@suite, trail.state.record, trail.views)
+  proved require @has_failed() or trail.state.lost.is_empty()
+  proved require trail.steps.last() is some(last) and last.action is not :read
+  proved require @has_heard_from_all(trail.state.phase, trail.views)
+
+  spec by = (old trail).steps[(old trail).steps.size - 1].version
+
+  claim @has_failed() or (found_only(@suite.acceptable) and trail.state.lost.is_empty())
+  claim every right in (old trail).state.misread {
+    if is_gone(@suite.versions, @schedule, right, trail.state.record, trail.state.phase) {
+      @answers_for(right.field, by)
+    }
+  }
+
+  destroyed = trail.state.misread.filter(right => {
+    record = trail.state.record
+    not is_readable(@suite.versions, @schedule, right, record, 0)
+      and not will_be_readable(@suite.versions, @schedule, right, record, trail.state.phase)
+  })
+
+  prove every right in trail.state.misread {
+    if is_gone(@suite.versions, @schedule, right, trail.state.record, trail.state.phase) {
+      destroyed.has(right)
+    }
+  }
+
+  prove every right in destroyed {
+    is_missed_by_all(@suite.versions, @schedule, right, trail.state.record, trail.state.phase)
+  }
+
+  trail.state.misread.retain(right => not destroyed.has(right))
+  unreported = destroyed.filter(right => not trail.state.lost.has(right.field))
+  prove @has_failed() or every right in destroyed { unreported.has(right) }
+  @report_destroyed(edit trail, unreported)
 }
 
 // Extends a trail by a backfill. Returns false if that was refused.
@@ -237,8 +284,21 @@ fn Search.backfill<Stored: Key + Owned + Copy>(
   turn: Turn,
 ) -> Bool {
   proved require @has_failed() or trail.state.lost.is_empty()
+  proved require are_views_of(@suite, trail.state.record, trail.views)
   claim @has_failed() or (found_only(@suite.acceptable) and trail.state.lost.is_empty())
-  claim if result { are_views_of(@suite, trail.state.record, trail.views) }
+  claim if result { are_views_of(@suite, trail.state.record, trail.views) } else { @has_failed() }
+
+  // A backfill answers in storing for a value that it misread, unless that can still be read.
+  claim every right in (old trail).state.misread {
+    version = @suite.versions[turn.version]
+    if result
+        and @schedule.can_come_next(turn.version, turn.phase)
+        and version.fields.has(right.field)
+        and not shows(version, (old trail).state.record, right) {
+      @answers_for(right.field, version.name)
+        or will_be_readable(@suite.versions, @schedule, right, trail.state.record, turn.phase)
+    }
+  }
 
   version = @suite.versions[turn.version]
   var before = replace(edit trail.views, Views())
@@ -257,8 +317,26 @@ fn Search.backfill<Stored: Key + Owned + Copy>(
     version.fields.has(right.field) and before[turn.version].get(right.field) != right.value
   })
 
-  destroyed =
-    rewritten.filter(right => not @will_be_readable(right, trail.state.record, turn.phase))
+  destroyed = rewritten.filter(
+    right => not will_be_readable(@suite.versions, @schedule, right, trail.state.record, turn.phase)
+  )
+
+  prove every right in trail.state.misread {
+    if version.fields.has(right.field) and not shows(version, (old trail).state.record, right) {
+      rewritten.has(right)
+    }
+  }
+
+  prove every right in rewritten {
+    destroyed.has(right)
+      or will_be_readable(@suite.versions, @schedule, right, trail.state.record, turn.phase)
+  }
+
+  prove if @schedule.can_come_next(turn.version, turn.phase) {
+    every right in destroyed {
+      version.fields.has(right.field) and not shows(version, trail.state.record, right)
+    }
+  }
 
   // The other fields are held to the values that should have been read.
   for right in trail.state.misread {
@@ -278,6 +356,10 @@ fn Search.backfill<Stored: Key + Owned + Copy>(
   trail.views = @read_back(trail)
   @compare_views(edit trail, turn.version, :store(targets, intact))
   @report_destroyed(edit trail, destroyed)
+  prove if @schedule.can_come_next(turn.version, turn.phase) {
+    every right in destroyed { @answers_for(right.field, version.name) }
+  }
+
   @report_lost_defaults(edit trail)
 
   readers = @schedule.phases[turn.phase].turns
@@ -310,9 +392,7 @@ fn left_out<Stored: Owned>(suite: Suite<Stored>, views: Views, known: [Text]) ->
 fn Search.read_back<Stored: Key + Owned + Copy>(edit self, trail: Trail<Stored>) -> Views {
   claim @has_failed() or found_only(@suite.acceptable)
   claim are_views_of(@suite, trail.state.record, result)
-  claim every reader in 0..@suite.versions.size {
-    if @schedule.can_come_next(reader, trail.state.phase) { result.has(reader) or @has_failed() }
-  }
+  claim @has_heard_from_all(trail.state.phase, result)
 
   var views = Views()
   for turn in @schedule.phases[trail.state.phase].turns {
@@ -343,6 +423,11 @@ fn Search.compare_views<Stored: Key + Owned + Copy>(
 
   claim @has_failed() or (found_only(@suite.acceptable) and trail.state.lost.is_empty())
   claim every reader, view in trail.views { @answers_for_update(by, intent, reader, view) }
+  claim if intent is :change(change, _) {
+    every right in (old trail).state.misread {
+      trail.state.misread.has(right) or right.field == change.field or @answers_for(right.field, by)
+    }
+  }
 
   already_lost = copy trail.state.lost
   for reader, view in trail.views {
@@ -375,6 +460,15 @@ fn Search.report_each<Stored: Key + Owned + Copy>(
   claim if intent is :change(change, _) {
     every loss in losses {
       loss.field == change.field or @answers_for(loss.field, chain[chain.size - 2].version)
+    }
+  }
+
+  // An update only forgets the right value of another field if it answers for losing it.
+  claim if intent is :change(change, _) {
+    every right in (old state).misread {
+      state.misread.has(right)
+        or right.field == change.field
+        or @answers_for(right.field, chain[chain.size - 2].version)
     }
   }
 
@@ -426,51 +520,59 @@ fn Intent.sets(self, field: Str, value: Str?) -> Bool {
   }
 }
 
-// Whether a version that runs in this phase or later reads the right value from this record.
-fn Search.is_readable<Stored: Key + Owned + Copy>(
-  self,
-  right: Change,
-  record: Stored,
-  phase: Int,
-) -> Bool {
-  @schedule.versions_from(phase).any(reader => reads_as(@suite.versions[reader], record, right))
-}
-
-// The same, but it may take the backfills ahead to bring the record into a form that can be read.
-fn Search.will_be_readable<Stored: Key + Owned + Copy>(
-  self,
-  right: Change,
-  record: Stored,
-  phase: Int,
-) -> Bool {
-  if @is_readable(right, record, phase) { return true }
-  turn = @schedule.phases[phase].backfill else return false
-  version = @suite.versions[turn.version]
-  if not version.fields.has(right.field) { return false }
-  rewritten = version.write(read_known(version, record)) catch _ { return false }
-
-  // allow(may-not-terminate): a backfill always leads to a later phase.
-  @will_be_readable(right, rewritten, turn.phase)
-}
-
 // Blames a trail's last step for losing these values.
 fn Search.report_destroyed<Stored: Key + Owned + Copy>(
   edit self,
   edit trail: Trail<Stored>,
   destroyed: [Change],
 ) {
+  proved require are_views_of(@suite, trail.state.record, trail.views)
   proved require @has_failed() or trail.state.lost.is_empty()
+  proved require trail.steps.last() is some(last) and last.action is not :read
+
+  spec by = (old trail).steps[(old trail).steps.size - 1].version
+
   claim @has_failed() or (found_only(@suite.acceptable) and trail.state.lost.is_empty())
+  claim every right in destroyed {
+    every reader, version in @suite.versions {
+      if trail.views.has(reader) and version.fields.has(right.field) {
+        shows(version, trail.state.record, right) or @answers_for(right.field, by)
+      }
+    }
+  }
 
   for reader, view in trail.views {
+    invariant every done, seen in trail.views {
+      _rest.has(done) or @answers_for_missing(by, destroyed, done, seen)
+    }
+
     version = @suite.versions[reader]
-    for loss in write_losses(version.fields, destroyed, view) {
+    losses = write_losses(version.fields, destroyed, view)
+    for at, loss in losses {
+      invariant every done in losses[..at] { @answers_for(done.field, by) }
+
       chain = read_by(trail.steps, version.name)
       @report(
         Finding { chain, step: trail.steps.size, problem: :lost(loss) },
         edit trail.state.lost,
       )
     }
+  }
+}
+
+// A version answers for each of these values that this reader knows of, and doesn't see.
+spec fn Search.answers_for_missing(
+  self,
+  by: Str,
+  values: [Change],
+  reader: Int,
+  view: Fields,
+) -> Bool {
+  version = @suite.versions.get(reader) else return false
+  every right in values {
+    not version.fields.has(right.field)
+      or view.get(right.field) == right.value
+      or @answers_for(right.field, by)
   }
 }
 

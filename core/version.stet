@@ -67,8 +67,16 @@ pub spec fn sees_change<Stored: Owned>(
     and was.get(field) != now.get(field)
 }
 
+pub spec fn shows<Stored: Owned>(version: Version<Stored>, record: Stored, right: Change) -> Bool {
+  version.fields.has(right.field)
+    and version.read(record) returns view
+    and view.get(right.field) == right.value
+}
+
 // Whether this version gets the given value from a record. One that refuses the record doesn't.
 pub fn reads_as<Stored: Owned>(version: Version<Stored>, record: Stored, right: Change) -> Bool {
+  claim result == shows(version, record, right)
+
   if not version.fields.has(right.field) { return false }
   view = version.read(record) catch _ { return false }
   view.get(right.field) == right.value

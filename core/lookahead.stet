@@ -1,0 +1,73 @@
+// Tells a value that's only misread from one that's gone, by asking the versions further on.
+
+import ./schedule { Schedule }
+import ./survival { Change }
+import ./version { Version, read_known, reads_as, shows }
+
+// Whether a version that runs in this phase or later reads the right value from this record.
+pub fn is_readable<Stored: Owned>(
+  versions: [Version<Stored>],
+  schedule: Schedule,
+  right: Change,
+  record: Stored,
+  phase: Int,
+) -> Bool {
+  claim if result {
+    any version in versions { shows(version, record, right) }
+  } else {
+    is_missed_by_all(versions, schedule, right, record, phase)
+  }
+
+  schedule.versions_from(phase).any(reader => reads_as(versions[reader], record, right))
+}
+
+// The same, but it may take the backfills ahead to bring the record into a form that can be read.
+pub fn will_be_readable<Stored: Owned>(
+  versions: [Version<Stored>],
+  schedule: Schedule,
+  right: Change,
+  record: Stored,
+  phase: Int,
+) -> Bool {
+  claim result or is_missed_by_all(versions, schedule, right, record, phase)
+  claim if result and schedule.phases.get(phase) is some(own) and own.backfill is none {
+    any version in versions { shows(version, record, right) }
+  }
+
+  if is_readable(versions, schedule, right, record, phase) { return true }
+  turn = schedule.phases[phase].backfill else return false
+  version = versions[turn.version]
+  if not version.fields.has(right.field) { return false }
+  rewritten = version.write(read_known(version, record)) catch _ { return false }
+
+  // allow(may-not-terminate): a backfill always leads to a later phase.
+  will_be_readable(versions, schedule, right, rewritten, turn.phase)
+}
+
+// No version that could come next reads the right value.
+pub spec fn is_missed_by_all<Stored: Owned>(
+  versions: [Version<Stored>],
+  schedule: Schedule,
+  right: Change,
+  record: Stored,
+  phase: Int,
+) -> Bool {
+  every reader, version in versions {
+    if schedule.can_come_next(reader, phase) { not shows(version, record, right) }
+  }
+}
+
+// A version that could come next knows the field, and none in the whole plan gets its right value.
+pub spec fn is_gone<Stored: Owned>(
+  versions: [Version<Stored>],
+  schedule: Schedule,
+  right: Change,
+  record: Stored,
+  phase: Int,
+) -> Bool {
+  not is_readable(versions, schedule, right, record, 0)
+    and not will_be_readable(versions, schedule, right, record, phase)
+    and any reader, version in versions {
+      schedule.can_come_next(reader, phase) and version.fields.has(right.field)
+    }
+}
