@@ -12,6 +12,8 @@ pub type Table { pub readonly versions: List<Text>, cells: List<List<Outcome>> }
   claim @cells.size == @versions.size and every row in @cells { row.size == @versions.size }
 
 internal fn Table.of<Stored: Key + Owned + Copy>(suite: Suite<Stored>) -> Table {
+  claim result.versions == version_names(suite)
+
   count = suite.versions.size
   cells = List.filled_by(count, writer => {
     List.filled_by(count, other => run_chains(suite, Schedule.together([writer], [writer, other])))

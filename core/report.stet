@@ -2,8 +2,8 @@
 
 import ./chain { Finding, keep_shortest }
 import ./compatibility { Table }
-import ./rollback { RollbackPoint, find_rollback_point }
-import ./route { Hop, plan_route, stages_of }
+import ./rollback { RollbackPoint, find_rollback_point, rolled_back }
+import ./route { Hop, leads_safely_to, plan_route, stages_of }
 import ./search { run_rollout }
 import ./suite { Suite }
 
@@ -23,6 +23,27 @@ pub data Report {
 
 // The suite has to have been validated.
 pub fn report_on<Stored: Key + Owned + Copy>(suite: Suite<Stored>) -> Report {
+  claim result.table.versions == suite.versions.map(version => version.name)
+
+  // The route and the rollbacks were tried on the user's own suite.
+  claim if result.route is some(hops) {
+    leads_safely_to(suite.versions.size - 1, hops, result.table)
+      and (hops.is_empty() or run_rollout(suite, stages_of(hops)).passed())
+  }
+
+  spec stages = stages_of(result.route else through_each(result.table.versions))
+  spec safe = if result.rollback_point is some(point) { point.stages_before } else { stages.size }
+
+  claim every at in 0..safe {
+    run_rollout(suite, rolled_back(stages, at, result.table.versions[0])).passed()
+  }
+
+  claim if result.rollback_point is some(point) {
+    point.to == result.table.versions[0]
+      and stages.get(safe) == point.stage
+      and not run_rollout(suite, rolled_back(stages, safe, result.table.versions[0])).passed()
+  }
+
   table = Table.of(suite)
   plan = plan_route(table, stages => run_rollout(suite, stages), suite.acceptable)
   upgrade = stages_of(plan.route else through_each(table.versions))

@@ -21,6 +21,7 @@ pub fn find_rollback_point(
   claim every at in 0..safe { try_rollout(rolled_back(stages, at, to)).passed() }
   claim if result is some(point) {
     point.to == to
+      and safe < stages.size
       and point.stage == stages[safe]
       and not try_rollout(rolled_back(stages, safe, to)).passed()
   }
@@ -37,10 +38,21 @@ pub fn find_rollback_point(
 
 // The upgrade as far as the stage `at`, and then its undoing. That's gradual too, so the old
 // version runs beside the ones that it's replacing.
-fn rolled_back(stages: [Stage], at: Int, to: Str) -> List<Stage> {
+pub fn rolled_back(stages: [Stage], at: Int, to: Str) -> List<Stage> {
+  claim result.size == at + 2 and result[..=at] == stages[..=at]
+  claim result[at + 1] is :run(fleet)
+    and every name: Text { fleet.has(name) == (name == to or runs(stages[at], name)) }
+
   var fleet = stages[at].running()
   fleet.push_unique(to)
   var rollout = copy stages[..=at]
   rollout.push(:run(fleet))
   rollout
+}
+
+spec fn runs(stage: Stage, version: Str) -> Bool {
+  match stage {
+    :run(names) => names.has(version)
+    :backfill(name) => name == version
+  }
 }

@@ -18,13 +18,41 @@ pub data Plan { route: List<Hop>?, findings: List<Finding>, accepted: List<Findi
 data Candidate { hops: List<Hop>, at: Int, backfilled_at: Int? }
 
 pub fn stages_of(hops: [Hop]) -> List<Stage> {
+  // Each hop runs its two versions, just after its backfill if it has one, and nothing else runs.
+  claim result.size == stage_count(hops)
+  claim every at, hop in hops { ends_hop(result, stage_count(hops[..=at]) - 1, hop) }
+
+  // So no stage mixes versions that no hop does.
+  claim every stage in result {
+    any hop in hops {
+      match stage {
+        :run(names) => every name in names { name == hop.from or name == hop.to }
+        :backfill(name) => hop.needs_backfill and name == hop.from
+      }
+    }
+  }
+
   var stages = List<Stage>()
-  for hop in hops {
+  for done, hop in hops {
+    invariant stages.size == stage_count(hops[..done])
+    invariant every at in 0..done { ends_hop(stages, stage_count(hops[..=at]) - 1, hops[at]) }
+
     if hop.needs_backfill { stages.push(:backfill(hop.from)) }
     stages.push(:run([hop.from, hop.to]))
   }
 
   stages
+}
+
+spec fn stage_count(hops: [Hop]) -> Int { hops.size + hops.count(hop => hop.needs_backfill) }
+
+spec fn ends_hop(stages: [Stage], at: Int, hop: Hop) -> Bool {
+  stages.get(at) is some(:run([from, to]))
+    and from == hop.from
+    and to == hop.to
+    and if hop.needs_backfill {
+      stages.get(at - 1) is some(:backfill(name)) and name == hop.from
+    }
 }
 
 // Prefers fewer backfills, and then fewer hops. The table only rules hops out: each route also has
@@ -41,6 +69,11 @@ pub fn plan_route(
   claim if result.route is some(hops) {
     leads_safely_to(table.versions.size - 1, hops, table)
       and (hops.is_empty() or try_rollout(stages_of(hops)).passed())
+  }
+
+  // A single version has no hops to try, but it has to be safe with itself.
+  claim if result.route is not none and table.versions.size == 1 {
+    table.is_safe_together(table.versions[0], table.versions[0])
   }
 
   last = table.versions.size - 1
@@ -88,7 +121,7 @@ fn may_yet_pass(outcome: Outcome, acceptable: [AcceptableLoss]) -> Bool {
 
 // The hops start at the first version and end at this one. Each starts where the one before ended,
 // and mixes two versions that are safe together.
-spec fn leads_safely_to(at: Int, hops: [Hop], table: Table) -> Bool {
+pub spec fn leads_safely_to(at: Int, hops: [Hop], table: Table) -> Bool {
   0 <= at < table.versions.size
     and (if hops.is_empty() {
       at == 0
@@ -128,9 +161,15 @@ fn continuations(start: Candidate, table: Table, can_finish: [Bool]) -> List<Can
 // For each version, whether the table has any way on from it to the last. Without this, a last
 // version that suits no other would have the search try all the routes among the rest.
 fn versions_that_can_finish(table: Table) -> List<Bool> {
+  claim if table.versions is [only] { result[0] == table.is_safe_together(only, only) }
+
   names = table.versions
   var can_finish = List.filled(names.size, false)
   for from in reverse 0..names.size {
+    invariant if names.size == 1 and from == 0 {
+      can_finish[0] == table.is_safe_together(names[0], names[0])
+    }
+
     if from == names.size - 1 {
       can_finish[from] = table.is_safe_together(names[from], names[from])
     }
