@@ -322,6 +322,10 @@ fn is_declared(finding: Finding, suite: Suite<Row>) -> Bool {
   [none, some(fault.by)].any(by => suite.acceptable.has(AcceptableLoss { field, by, during }))
 }
 
+pub fn has_only_declared_losses(suite: Suite<Row>, stages: [Stage]) -> Bool {
+  findings_in(suite, stages).all(finding => is_declared(finding, suite))
+}
+
 // The steps that made the record which a finding is about.
 fn history_of(finding: Finding) -> List<Text> {
   finding.chain.filter(step => step.action is not :read).map(step => "{step}")
@@ -358,10 +362,10 @@ fn expect_agreement(suite: Suite<Row>, stages: [Stage]) {
 
 fn shown(finding: read Finding?) -> Text? { finding.map(own => "{own}") }
 
-type Pick = Int where 1 <= it <= 3
+pub type Pick = Int where 1 <= it <= 3
 type Move = together(Pick, Pick) | backfill(Pick)
 type Moves = List<Move> where 2 <= it.size <= 4
-type Field = name | tier
+pub type Field = name | tier
 
 fn stage_of(move: Move) -> Stage {
   match move {
@@ -396,12 +400,16 @@ test "with every misreading accepted, a rollout passes just if its losses in sto
   }
 }
 
-type Odds = List<(Pick, Oddity)> where it.size <= 4
+pub type Odds = List<(Pick, Oddity)> where it.size <= 4
+
+pub fn odds_of(odds: Odds) -> List<Odd> {
+  odds.map(((pick, oddity)) => Odd { version: pick - 1, oddity })
+}
 
 // Each of the twelve declarations that name a version is made, but for these few.
-type Withheld = List<(Field, Pick, Access)> where it.size <= 4
+pub type Withheld = List<(Field, Pick, Access)> where it.size <= 4
 
-fn all_but(withheld: Withheld) -> List<AcceptableLoss> {
+pub fn all_but(withheld: Withheld) -> List<AcceptableLoss> {
   var declared = List<AcceptableLoss>()
   for field in Field.all {
     for by in 1..=3 {
@@ -421,8 +429,7 @@ test "the two agree on defaults, read-only fields, cleared fields and refusals t
   odds: Odds,
   withheld: Withheld,
 ) {
-  drawn = odds.map(((pick, oddity)) => Odd { version: pick - 1, oddity })
-  expect_agreement(odd_suite(habits, drawn, all_but(withheld)), moves.map(stage_of))
+  expect_agreement(odd_suite(habits, odds_of(odds), all_but(withheld)), moves.map(stage_of))
 }
 
 type Missing = left_out | blank | free | gold

@@ -24,7 +24,7 @@ data Record {
   shown: Map<(Text, Text), Text> = Map(),
 }
 
-fn model_passes(suite: Suite<Row>, stages: [Stage]) -> Bool {
+pub fn model_passes(suite: Suite<Row>, stages: [Stage]) -> Bool {
   for stage in 0..stages.size {
     for version in running_in(suite, stages[stage]) {
       for sample in suite.samples {
