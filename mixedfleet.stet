@@ -46,6 +46,9 @@ pub type SetupError = setup.SetupError
 // Tests every pair of versions, and plans an upgrade from the first to the last. It only fails for
 // a mistake in the suite. What's wrong with the versions is in the report.
 pub fn check<Stored: Key + Owned + Copy>(suite: Suite<Stored>) -> Report fails SetupError {
+  claim succeeds == (setup.validate(suite) succeeds)
+  claim if succeeds { identical(result, report.report_on(suite)) }
+
   setup.validate(suite)
   report.report_on(suite)
 }
@@ -54,6 +57,11 @@ pub fn check<Stored: Key + Owned + Copy>(suite: Suite<Stored>) -> Report fails S
 // the old version before it starts the new.
 pub fn check_rollout<Stored: Key + Owned + Copy>(suite: Suite<Stored>, stages: [Stage]) -> Outcome
     fails SetupError {
+  claim if succeeds { setup.validate(suite) succeeds }
+  claim if succeeds {
+    every finding in result.accepted { acceptance.is_accepted(finding, suite.acceptable) }
+  }
+
   setup.validate(suite)
   setup.validate_stages(stages, setup.version_names(suite))
   search.run_rollout(suite, stages)

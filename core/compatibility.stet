@@ -1,7 +1,7 @@
 // The compatibility table.
 
 import unicode
-import ./chain { Outcome }
+import ./chain { Finding, Outcome }
 import ./schedule { Schedule }
 import ./search { run_chains }
 import ./suite { Suite, version_names }
@@ -43,6 +43,23 @@ pub fn Table.is_safe_together(self, a: Str, b: Str) -> Bool {
   }
 
   @outcome(a, b).passed() and @outcome(b, a).passed()
+}
+
+// The findings of all the cells, row by row.
+internal fn Table.findings(self) -> List<Finding> {
+  claim every row in @cells {
+    every cell in row {
+      every finding in cell.findings {
+        any own in result { identical(own, finding) }
+      }
+    }
+  }
+
+  @cells.flat_map(row => row.flat_map(cell => cell.findings))
+}
+
+internal fn Table.accepted(self) -> List<Finding> {
+  @cells.flat_map(row => row.flat_map(cell => cell.accepted))
 }
 
 fn Table.position(self, name: Str) -> Int {

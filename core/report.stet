@@ -1,6 +1,6 @@
 // Puts the table, the route and the rollback point together.
 
-import ./chain { Finding, keep_shortest }
+import ./chain { Finding, keep_shortest, lists }
 import ./compatibility { Table }
 import ./rollback { RollbackPoint, find_rollback_point, rolled_back }
 import ./route { Hop, leads_safely_to, plan_route, stages_of }
@@ -24,6 +24,9 @@ pub data Report {
 // The suite has to have been validated.
 pub fn report_on<Stored: Key + Owned + Copy>(suite: Suite<Stored>) -> Report {
   claim result.table.versions == suite.versions.map(version => version.name)
+
+  // Each fault in a cell of the table is among the report's findings.
+  claim every finding in result.table.findings() { lists(result.findings, finding) }
 
   // The route and the rollbacks were tried on the user's own suite.
   claim if result.route is some(hops) {
@@ -52,12 +55,8 @@ pub fn report_on<Stored: Key + Owned + Copy>(suite: Suite<Stored>) -> Report {
 
   var findings = copy plan.findings, accepted = copy plan.accepted
   if rollback_point is some(point) { findings.extend(point.outcome.findings) }
-  for writer in table.versions {
-    for other in table.versions {
-      findings.extend(table.outcome(writer, other).findings)
-      accepted.extend(table.outcome(writer, other).accepted)
-    }
-  }
+  findings.extend(table.findings())
+  accepted.extend(table.accepted())
 
   Report {
     table,
@@ -73,6 +72,8 @@ fn through_each(versions: [Text]) -> List<Hop> {
 }
 
 fn shortest_of(findings: [Finding]) -> List<Finding> {
+  claim every finding in findings { lists(result, finding) }
+
   var shortest = List<Finding>()
   for finding in findings { keep_shortest(edit shortest, finding) }
   shortest.sort_by(finding => finding.chain.size)

@@ -43,10 +43,19 @@ SetupError is Shown {
 }
 
 pub fn validate<Stored: Owned>(suite: Suite<Stored>) fails SetupError {
+  claim if succeeds {
+    not suite.versions.is_empty() and every version in suite.versions {
+      not version.fields.is_empty()
+        and every field in version.fields { has_enough_values(suite, field) }
+    }
+  }
+
   if suite.versions.is_empty() { fail :no_versions }
 
   var names = Set<Text>()
-  for version in suite.versions {
+  for at, version in suite.versions {
+    invariant every done in suite.versions[..at] { not done.fields.is_empty() }
+
     if names.has(version.name) { fail :duplicate_version(version.name) }
     names.add(version.name)
     validate_version(version, suite.samples)
@@ -91,6 +100,18 @@ fn validate_version<Stored: Owned>(version: Version<Stored>, samples: [Fields]) 
 // A field that never has a value can't be seen to vanish. And if it has only one, an update that's
 // ignored looks like one that worked.
 fn has_enough_values<Stored: Owned>(suite: Suite<Stored>, field: Str) -> Bool {
+  spec values = changes_to(field, suite.samples)
+
+  claim if result {
+    any change in values { change.value is not none and is_tried(suite, change) }
+  }
+
+  claim if result and any version in suite.versions {
+    version.fields.has(field) and not version.read_only.has(field)
+  } {
+    values.count(change => is_tried(suite, change)) >= 2
+  }
+
   changes = changes_to(field, suite.samples).filter(change => is_tried(suite, change))
   is_updated = suite.versions.any(version => updates_field(version, field))
   changes.any(change => change.value is not none) and (changes.size >= 2 or not is_updated)
@@ -122,10 +143,24 @@ pub fn sample_changes<Stored: Owned>(suite: Suite<Stored>) -> List<Change> {
 }
 
 fn changes_to(field: Str, samples: [Fields]) -> List<Change> {
+  // Each value that a sample has, and only once.
+  claim every change: Change {
+    result.count_of(change)
+      == if change.field == field and samples.any(sample => sample.get(field) == change.value) {
+        1
+      } else {
+        0
+      }
+  }
+
   Set.of(samples.map(sample => Change { field, value: sample.get(field) })).keys()
 }
 
 pub fn known_fields<Stored: Owned>(suite: Suite<Stored>) -> List<Text> {
+  claim every version in suite.versions {
+    every field in version.fields { result.has(field) }
+  }
+
   var fields = Set<Text>()
   for version in suite.versions { fields.extend(version.fields) }
   fields.keys()
