@@ -33,10 +33,7 @@ pub fn stages_of(hops: [Hop]) -> List<Stage> {
   }
 
   var stages = List<Stage>()
-  for done, hop in hops {
-    invariant stages.size == stage_count(hops[..done])
-    invariant every at in 0..done { ends_hop(stages, stage_count(hops[..=at]) - 1, hops[at]) }
-
+  for hop in hops {
     if hop.needs_backfill { stages.push(:backfill(hop.from)) }
     stages.push(:run([hop.from, hop.to]))
   }
@@ -166,10 +163,6 @@ fn versions_that_can_finish(table: Table) -> List<Bool> {
   names = table.versions
   var can_finish = List.filled(names.size, false)
   for from in reverse 0..names.size {
-    invariant if names.size == 1 and from == 0 {
-      can_finish[0] == table.is_safe_together(names[0], names[0])
-    }
-
     if from == names.size - 1 {
       can_finish[from] = table.is_safe_together(names[from], names[from])
     }

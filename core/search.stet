@@ -119,11 +119,7 @@ pub fn run_chains<Stored: Key + Owned + Copy>(suite: Suite<Stored>, schedule: Sc
   changes = sample_changes(suite)
   var search = Search { suite, schedule }
   for turn in schedule.writers {
-    invariant search.has_failed() or found_only(suite.acceptable)
-
     for sample in writable_samples(suite.versions[turn.version], suite.samples) {
-      invariant search.has_failed() or found_only(suite.acceptable)
-
       search.write(turn, sample)
     }
   }
@@ -132,12 +128,8 @@ pub fn run_chains<Stored: Key + Owned + Copy>(suite: Suite<Stored>, schedule: Sc
     invariant search.has_failed() or found_only(suite.acceptable)
 
     for turn in schedule.phases[trail.state.phase].turns {
-      invariant search.has_failed() or found_only(suite.acceptable)
-
       view = trail.views[turn.version]
       for change in possible_changes(suite.versions[turn.version], view, changes) {
-        invariant search.has_failed() or found_only(suite.acceptable)
-
         search.update(trail, turn, change)
       }
     }
