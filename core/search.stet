@@ -301,8 +301,11 @@ fn Search.backfill<Stored: Key + Owned + Copy>(
     return false
   }
 
-  trail.state.defaults.review(@suite.versions, trail.state.record, trail.steps.size)
+  // What looked like a default may have been in the record, so even a version that stops here is
+  // asked whether it still shows it.
   trail.state.defaults.unset.retain(field => not version.fields.has(field))
+  for reader, view in before { trail.state.defaults.note(reader, view) }
+  trail.state.defaults.review(@suite.versions, trail.state.record, trail.steps.size)
 
   // What its own version misread is lost here, unless a version from here on can still read it.
   rewritten = trail.state.misread.filter(right => {

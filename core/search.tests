@@ -1,5 +1,5 @@
 import ./acceptance { AcceptableLoss }
-import ./toys { Row, ann, named, narrow, renamed, suite_of, wide, with_phone }
+import ./toys { Mapping, Row, ann, named, narrow, plain, renamed, suite_of, toy, wide, with_phone }
 import ./version { Refusal }
 
 fn write(version: Str, take fields: Fields) -> Step { Step { version, action: :write(fields) } }
@@ -289,6 +289,64 @@ test "a backfill doesn't owe one version's default to another" {
       chain: [write("v2", named("Bo")), backfill("v1"), read("v3")],
       step: 2,
       problem: lost("phone", none, "555"),
+    },
+  ]
+}
+
+fn sets_nothing(_record: Fields, _field: Str) -> Bool { false }
+
+// It reads and backfills, but makes no records or updates of its own.
+fn passive(version: Version<Row>) -> Version<Row> { Version { ..version, can_set: sets_nothing } }
+
+fn stamped(row: Row) -> Row {
+  wide("").update(row, Change { field: "phone", value: "000" })
+}
+
+fn write_stamped(fields: Fields) -> Row { stamped(wide("").write(fields)) }
+fn update_stamped(row: Row, change: Change) -> Row { stamped(wide("").update(row, change)) }
+
+test "a value that a version stored without listing its field isn't taken for a default" {
+  stamper = each(
+    Version<Row> { ..narrow("v1", :keep), write: write_stamped },
+    Version<Row> { ..narrow("v1", :keep), update: update_stamped },
+  )
+
+  blind = toy("blind", [Mapping { field: "phone", columns: ["mobile"] }], :keep)
+  var suite =
+    suite_of([stamper, passive(blind), passive(wide("v2")), narrow("v3", :keep), wide("v4")])
+  suite.acceptable.push(AcceptableLoss { field: "phone", by: "v1" })
+  outcome = run_rollout(suite, [:run(["v1", "blind", "v2"]), :backfill("v3"), :run(["v4"])])
+  expect outcome.findings.map(finding => (finding.culprit(), finding.problem))
+    == [(backfill("v3"), lost("phone", "000", none))]
+}
+
+test "a default that a backfill has stored is owed to every version" {
+  suite = suite_of([narrow("v1", :keep), passive(with_phone("v2", :shows_unlisted)), wide("v3")])
+  outcome = run_rollout(suite, [:run(["v1"]), :backfill("v2"), :backfill("v1"), :run(["v3"])])
+  expect outcome.findings.map(finding => (finding.culprit(), finding.problem))
+    == [(backfill("v1"), lost("phone", "unlisted", none))]
+}
+
+test "a default that was put back is lost at the step that changes it again" {
+  stages: List<Stage> = [
+    :run(["v1", "v2"]),
+    :backfill("v3"),
+    :backfill("v1"),
+    :backfill("v3"),
+    :run(["v2"]),
+  ]
+  findings = run_rollout(two_defaults(), stages).findings
+  expect findings.first_where(own => own.problem == lost("phone", "unlisted", "555"))?.step == 4
+}
+
+test "a default that an update changed isn't reported again after a backfill" {
+  stamper = Version<Row> { ..narrow("v1", :keep), update: update_stamped }
+  suite = suite_of([stamper, passive(with_phone("v2", :shows_unlisted))])
+  expect run_rollout(suite, [:run(["v1", "v2"]), :backfill("v2")]).findings == [
+    Finding {
+      chain: [write("v1", named("Ann")), update("v1", "name", "Ann"), read("v2")],
+      step: 2,
+      problem: lost("phone", "unlisted", "000"),
     },
   ]
 }
