@@ -1,7 +1,8 @@
 // What becomes of a value when a version misreads it, and then stores what it read.
 
 import mixedfleet {
-  AcceptableLoss, Change, Fields, Finding, Hop, Stage, Suite, Version, check, check_rollout,
+  AcceptableLoss, Change, Fields, Finding, Hop, Refusal, Stage, Suite, Version, check,
+  check_rollout,
 }
 import ./oddities { Odd, odd_suite }
 import ./toys { Habits, Mapping, Row, Tier, Updates, named, plain, suite_with, toy }
@@ -235,4 +236,24 @@ test "an accepted misreading doesn't excuse a backfill whose loss another versio
   outcome = check_rollout(suite, [:run(["v2", "v1"]), :backfill("v3"), :run(["v1", "v2"])])
   expect headlines(outcome.findings).has(`v3 loses tier: expected "gold", found nothing`)
   expect not headlines(outcome.accepted).has(`v1 misreads tier: expected "gold", found nothing`)
+}
+
+fn refuse_write(_fields: Fields) -> Row { fail Refusal { reason: "full" } }
+
+test "a backfill isn't cleared by a version that a refused backfill keeps the record from" {
+  var suite = tiers([:gold_as_free, :exact, :exact], [may_misread("tier")])
+  suite.versions[2].write = refuse_write
+  outcome = check_rollout(suite, [:run(["v2"]), :backfill("v1"), :backfill("v3")])
+  expect headlines(outcome.findings).has(`v1 loses tier: expected "gold", found "free"`)
+}
+
+test "a backfill isn't cleared by a default that shows once the field has been dropped" {
+  suite = odd_suite(
+    [Habits { tier: :gold_as_free }, Habits { tier: :exact }, Habits {}],
+    [Odd { version: 1, oddity: :defaults_to_gold }],
+    [may_misread("tier"), may_lose("tier", "v3")],
+  )
+
+  outcome = check_rollout(suite, [:run(["v2"]), :backfill("v1"), :backfill("v3"), :run(["v2"])])
+  expect headlines(outcome.findings) == [`v1 loses tier: expected "gold", found "free"`]
 }

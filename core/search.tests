@@ -350,3 +350,18 @@ test "a default that an update changed isn't reported again after a backfill" {
     },
   ]
 }
+
+test "a field that's already wrong doesn't hide the loss of another" {
+  newer = toy("new", [Mapping { field: "name", columns: ["title"] }, plain("phone")], :keep)
+  expect from_newer(narrow("old", :drop), newer).findings.map(finding => finding.problem)
+    == [lost("name", "Ann", none), lost("phone", "555", none)]
+}
+
+test "a record that's written after a backfill isn't rewritten by it" {
+  // Its backfill strips the phone that v2 would refuse, but its new records still have one.
+  forgetful = Version { ..wide("v1"), read: narrow("", :keep).read, read_only: ["phone"] }
+  var suite = suite_of([forgetful, narrow("v2", :refuse)])
+  suite.acceptable.push(AcceptableLoss { field: "phone" })
+  expect run_rollout(suite, [:backfill("v1"), :run(["v2"])]).findings.map(finding => finding.chain)
+    == [[write("v1", ann()), read("v2")]]
+}

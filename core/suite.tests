@@ -1,5 +1,6 @@
 import ./search { run_rollout }
 import ./toys { Row, ann, named, narrow, suite_of, toy, wide }
+import ./version { Refusal }
 
 fn sets_nothing(_record: Fields, _field: Str) -> Bool { false }
 
@@ -87,6 +88,12 @@ test "a value that no version would write or set doesn't count" {
 }
 
 test "a value counts if only an update gives it" { validate(suite_of([refusing("Ann", ["name"])])) }
+
+fn refuse_write(_fields: Fields) -> Row { fail Refusal { reason: "full" } }
+
+test "a write that's refused is left for the report, and isn't a lack of values" {
+  validate(suite_of([Version { ..refusing("Ann", ["name"]), write: refuse_write }]))
+}
 
 fn gives_only_ann_a_phone(record: Fields, field: Str) -> Bool {
   is_ann = record.get("name") == "Ann"
