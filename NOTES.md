@@ -15,6 +15,12 @@
   change, but rules 8 and 9 cover updates too. Here it's lost in storing once no version in the
   rollout, even one that has stopped, reads the right value. So an update that only moves such a
   value, or makes its last good reader refuse the record, counts as losing it.
+- **Does rule 7 hold for each pair, or for the suite?** Here, for the suite. A field's value counts if
+  any version can write it, or set it in a record that was just written. So a pair, or a plan of your
+  own, can pass without that value if none of its versions would ever store it.
+- **Is it a loss when a backfill drops a field that had no value?** Here it is, if a later version
+  then shows a default for it. It's blamed on the backfill, which made a cleared field look as if it
+  had never been set.
 
 ## Rules that must always hold
 1. If an update changes a field that it didn't target, I'm told.
@@ -36,13 +42,14 @@
   something else is blamed at its read. Any other change is blamed on the step that stored it.
 - A field that's derived from another, or stamped by each update, changes untargeted. That's a loss
   until it's declared acceptable.
-- An accepted loss doesn't excuse a later change to the same field.
+- An accepted loss doesn't excuse a later change to the same field. One that wasn't accepted may hide
+  a later change to that field in the same chain, until it's mended or accepted.
 - A chain ends at a record that some version in the fleet can't read, so mending that may show more.
 - Findings are merged if they have the same field, the same blamed version and kind of step, and the
   same versions in their last two steps. The shortest that was found is kept.
 - A backfill is `write` of what `read` returned, so it drops the fields that its version doesn't
-  know. That's a loss only if a version that knows them runs later. A field that was cleared or left
-  out is lost in this way too, if that version shows a default for it.
+  know. That's a loss only if a version that knows them runs later. Each such version has to see the
+  value, so one whose default happens to match doesn't clear the backfill for the others.
 - A backfill that stores what it misread is a finding of its own, even if the misreading is one too.
 - A route may skip versions, and never goes back to an older one. It has the fewest backfills, and
   then the fewest hops, of those that were tried.

@@ -140,24 +140,26 @@ allowed many routes and none of them passed.
 
 ## What's proved, and what's tested
 
-Proved:
-- Comparing a reader's views before and after an update finds every field of that reader's that
-  changed untargeted or didn't take its new value, and no others. The same goes for comparing a new
-  record with what was written.
-- A loss counts as accepted just if a declaration matches its field, version and kind of step. A
-  refusal never does.
-- Two versions are safe together just if the table's cells for both directions ran some chains and
-  have no findings.
-- A route goes from the first version to the last, with no gaps. Each hop is safe together in the
-  table, and the trial of its hops as one rollout passed.
-- The trial of a rollback passed at every stage before the rollback point, and failed there.
+The numbers are those of the rules in NOTES.md. The proofs hold whatever your versions' functions
+return, and cover the calls that don't panic. They were made with Int and Text as the stored type.
 
-Only tested, by examples and against a slow model on generated fleets: that every chain is run and
-its views are passed to those comparisons, and that each loss names the first step that changed it.
-Which step is blamed for storing a misread value, and that accepting a misreading never lets that
-through, are tested in the same ways against a second model, on chains with at most one update.
-That a route is found where one exists is tested against trying all routes of four versions. The
-stages that are tried for a route or a rollback, the checks on a suite and the printed text are
-tested by examples.
+| Rule | Proved | Only tested |
+|-|-|-|
+| 1. You're told of a change | If an update changes a field that it didn't target, as read by any version that could come next, the outcome fails, unless the updating version may lose that field in storing. Comparing two views finds each field that's wrong, and no others. Merging findings drops no fault, and each fault in the table is in the report. | That every chain is run, and which versions could come next. Which values a write or a backfill is held to, and that a default survives a backfill. That the faults from trying routes and rollbacks are in the report. |
+| 2. Only a declared loss gets through | If an outcome passes, each loss that a comparison found is of a field that you declared. A loss is listed as accepted just if a declaration matches its field, and the version and kind of step that are blamed. A refusal that's reported always fails the outcome, and so does a record that a next version can't read. | Which step is blamed, except as under rules 1 and 8. That a refused write or update is reported. |
+| 3. Safe means both directions | Two versions are safe together just if the table's cells for both directions ran some chains and have no findings. | That each cell runs its own pair's chains. |
+| 4. The first step is named | | That each chain really loses its value, with the step and the values that it names. |
+| 5. The route | It goes from your first version to your last, with no gaps, and each hop is safe together in the table. Its stages are just its hops and their backfills, in order. | That a route is found where one exists, and is the cheapest, against trying all routes of four versions. |
+| 6. The rollback point | The trial of a rollback passed at every stage before the point, and failed there. That trial is the upgrade so far, and then the first version beside all that were running. | With no route, that the upgrade goes through every version in turn. |
+| 7. Something was tested | Both calls check the suite first. If it's let through, it has a version, each version has a field, and each field has a sample value that counts, or two if it's updated. | Which values count, as ones that a version can write or set. The other checks on a suite and its stages. |
+| 8. Misreading excuses no storing | No accepted misreading lets through an update of the kind under rule 1. Nor does one let through a backfill that rewrites a value which it misread, or an update that leaves such a value unreadable while a next version knows the field, unless the value is found to be still readable. | That the right value of a misread field is remembered. Finding whether it can be read after later backfills. A step that stores its own target wrongly. |
+| 9. No route destroys a value | A route's stages passed as one rollout of your suite, so all that's proved under rules 1, 2 and 8 holds on it. | The rest of those rules. Another test follows each chain on a route, and looks only at whether the values are still there. |
+
+Besides examples, the tests compare rollouts, tables, routes and rollback points with two slow
+models, on generated fleets of three or four versions. Both draw defaults, read-only fields, cleared
+fields and refusals, on chains of up to two updates. The first has no accepted losses, and replays
+each finding. The second has misread values and a mix of declarations, and compares each finding's
+chain, step and values. It compares whole reports with only one update. The printed text is tested
+by examples.
 
 Asking the table about a version that it doesn't have is checked at run time, and panics.
