@@ -137,3 +137,9 @@ test "any suite that's let through shows up a version that hides a field or igno
     expect not run_rollout(suite, [:run([version.name])]).passed()
   }
 }
+
+test "a pair isn't let through untested because a third version can write the value" {
+  // Only Ann has a phone. v2 would store it, but can't write her name.
+  suite = suite_of([narrow("v1", :drop), refusing("Ann", ["phone"]), wide("v3")])
+  expect validate(suite) fails _
+}
