@@ -1,5 +1,5 @@
 import ./search { run_rollout }
-import ./toys { Row, ann, named, narrow, suite_of, toy, wide }
+import ./toys { ReadOnly, Row, ann, named, narrow, suite_of, toy, wide }
 import ./version { Refusal }
 
 fn sets_nothing(_record: Fields, _field: Str) -> Bool { false }
@@ -120,15 +120,20 @@ fn ignore_phone(row: Row, change: Change) -> Row {
   if change.field == "phone" { row } else { wide("").update(row, change) }
 }
 
-// This doesn't look at how values are counted, but at what the count is for.
-test "any suite that's let through shows up a version that hides a field or ignores its updates" {
-  is_read_only = each(false, true)
-  sound = refusing(each("Ann", "Bo", "555", "777", ""), if is_read_only { ["phone"] } else { [] })
+fn with_any_phones() -> List<Fields> {
   var samples: List<Fields> = [named("Ann"), named("Bo"), named("Cy")]
   for edit sample in samples {
     if each(none, some("555"), some("777")) is some(phone) { sample["phone"] = phone }
   }
 
+  samples
+}
+
+// This doesn't look at how values are counted, but at what the count is for.
+test "any suite that's let through shows up a version that hides a field or ignores its updates" {
+  is_read_only = each(false, true)
+  sound = refusing(each("Ann", "Bo", "555", "777", ""), if is_read_only { ["phone"] } else { [] })
+  samples = with_any_phones()
   var faulty: List<Version<Row>> = [Version { ..sound, read: hide_phone }]
   if not is_read_only { faulty.push(Version { ..sound, update: ignore_phone }) }
   for version in faulty {
@@ -142,4 +147,19 @@ test "a pair isn't let through untested because a third version can write the va
   // Only Ann has a phone. v2 would store it, but can't write her name.
   suite = suite_of([narrow("v1", :drop), refusing("Ann", ["phone"]), wide("v3")])
   expect validate(suite) fails _
+}
+
+// Like many a `can_set`, this judges the whole record, whichever field it's asked about.
+fn avoids_record(record: Fields, _field: Str, name: Str) -> Bool { record.get("name") != name }
+
+test "in any suite that's let through, dropping a field shows up beside each version that sets it" {
+  // v2 would store any phone, though maybe not any name.
+  name = each("Ann", "Bo", "")
+  var keeper = refusing(name, each(ReadOnly.all).among(["name", "phone"]))
+  if each(false, true) { keeper.can_set = avoids_record(_, _, name) }
+
+  var suite = Suite { versions: [narrow("v1", :drop), keeper], samples: with_any_phones() }
+  if each(false, true) { suite.versions.push(wide("v3")) }
+  validate(suite) catch _ { return }
+  expect not run_rollout(suite, [:run(["v1", "v2"])]).passed()
 }
