@@ -107,7 +107,7 @@ stored record can be of any type that can be a Map's key, such as a Text, bytes 
 | In a `Suite` | |
 |-|-|
 | `versions` | Oldest first. |
-| `samples` | Records to write. Updates set each field to each of its values here, and clear it if a sample leaves it out. A field that's updated needs two values, and being left out counts as one. A read-only field needs one. A value only counts if some version can write it, or set it in a record that was just written. |
+| `samples` | Records to write. Updates set each field to each of its values here, and clear it if a sample leaves it out. A field that's updated needs two values, and being left out counts as one. A read-only field needs one. A value only counts if some version can write it, or set it in a record that was just written. Each version that would give a field a value needs a sample that lets it. |
 | `acceptable` | Optional: losses to let through, such as `AcceptableLoss { field: "phone", by: "v1" }`. Without `by`, any version may lose the field. With `during: :reading`, it may be misread, but not stored wrongly. |
 | `max_updates` | The most updates in a chain, 2 by default. Each one more multiplies the time by up to the number of possible updates. |
 
@@ -151,7 +151,7 @@ return, and cover the calls that don't panic. They were made with Int and Text a
 | 4. The first step is named | | That each chain really loses its value, with the step and the values that it names. |
 | 5. The route | It goes from your first version to your last, with no gaps, and each hop is safe together in the table. Its stages are just its hops and their backfills, in order. | That a route is found where one exists, and is the cheapest, against trying all routes of four versions. |
 | 6. The rollback point | The trial of a rollback passed at every stage before the point, and failed there. That trial is the upgrade so far, and then the first version beside all that were running. | With no route, that the upgrade goes through every version in turn. |
-| 7. Something was tested | Both calls check the suite first. If it's let through, it has a version, each version has a field, and each field has a sample value that counts, or two if it's updated. | Which values count, as ones that a version can write or set. The other checks on a suite and its stages. |
+| 7. Something was tested | Both calls check the suite first. If it's let through, it has a version, each version has a field, and each field has a sample value that counts, or two if it's updated. No version is found to have an untested field. | Which values count, as ones that a version can write or set, and finding whether a version's field is untested. The other checks on a suite and its stages. |
 | 8. Misreading excuses no storing | No accepted misreading lets through an update of the kind under rule 1. Nor does one let through a backfill that rewrites a value which it misread, or an update that leaves such a value unreadable while a next version knows the field, unless the value is found to be still readable. | That the right value of a misread field is remembered. Finding whether it can be read after later backfills. A step that stores its own target wrongly. |
 | 9. No route destroys a value | A route's stages passed as one rollout of your suite, so all that's proved under rules 1, 2 and 8 holds on it. | The rest of those rules. Another test follows each chain on a route, and looks only at whether the values are still there. |
 

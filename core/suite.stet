@@ -3,7 +3,9 @@
 import ./acceptance { AcceptableLoss }
 import ./schedule { Stage }
 import ./survival { Change, Fields }
-import ./version { Version, possible_changes, read_known, updates_field, writable_samples }
+import ./version {
+  Version, possible_changes, read_known, updates_field, would_set, writable_samples,
+}
 
 pub type UpdateCount = Int where it >= 1
 
@@ -27,6 +29,8 @@ pub type SetupError =
   | no_fields(Text)
   | nothing_to_write(Text)
   | too_few_values(Text)
+  // The version's name, and then the field's.
+  | untested_field(Text, Text)
 
 SetupError is Shown {
   fn text(self) -> Text {
@@ -38,6 +42,8 @@ SetupError is Shown {
       :no_fields(name) => "the version {name} has no fields"
       :nothing_to_write(name) => "there's no sample that the version {name} can write"
       :too_few_values(field) => "the samples need more values of {field} to show it being lost"
+      :untested_field(name, field) =>
+        "the samples that the version {name} can write need more values of {field}"
     }
   }
 }
@@ -45,8 +51,9 @@ SetupError is Shown {
 pub fn validate<Stored: Owned>(suite: Suite<Stored>) fails SetupError {
   claim if succeeds {
     not suite.versions.is_empty() and every version in suite.versions {
-      not version.fields.is_empty()
-        and every field in version.fields { has_enough_values(suite, field) }
+      not version.fields.is_empty() and every field in version.fields {
+        has_enough_values(suite, field) and not is_untested(suite, version, field)
+      }
     }
   }
 
@@ -75,6 +82,12 @@ pub fn validate<Stored: Owned>(suite: Suite<Stored>) fails SetupError {
 
   for field in known {
     if not has_enough_values(suite, field) { fail :too_few_values(field) }
+  }
+
+  for version in suite.versions {
+    if version.fields.first_where(field => is_untested(suite, version, field)) is some(field) {
+      fail :untested_field(version.name, field)
+    }
   }
 }
 
@@ -117,15 +130,32 @@ fn has_enough_values<Stored: Owned>(suite: Suite<Stored>, field: Str) -> Bool {
   changes.any(change => change.value is not none) and (changes.size >= 2 or not is_updated)
 }
 
-// Whether a record gets this value from its write, or from its first update. It isn't enough that
-// a sample has it, since `can_set` may rule it out in every version.
+// Whether this version would give the field a value, but the samples never have it do so. Another
+// version's records won't do instead, since a pair is tested without them.
+fn is_untested<Stored: Owned>(suite: Suite<Stored>, version: Version<Stored>, field: Str) -> Bool {
+  changes = changes_to(field, suite.samples).filter(change => change.value is not none)
+  changes.any(change => would_set(version, suite.samples, change))
+    and not changes.any(change => is_tried_by(suite, version, change))
+}
+
+// It isn't enough that a sample has a value, since `can_set` may rule it out in every version.
 fn is_tried<Stored: Owned>(suite: Suite<Stored>, change: Change) -> Bool {
+  suite.versions.any(version => is_tried_by(suite, version, change))
+}
+
+// Whether this version gives a record this value, in its write or in its first update.
+fn is_tried_by<Stored: Owned>(
+  suite: Suite<Stored>,
+  version: Version<Stored>,
+  change: Change,
+) -> Bool {
+  for sample in writable_samples(version, suite.samples) {
+    if sample.get(change.field) == change.value or can_make(version, sample, change) { return true }
+  }
+
   suite.versions.any(writer => writable_samples(writer, suite.samples).any(sample => {
-    if sample.get(change.field) == change.value or can_make(writer, sample, change) { return true }
-    suite.versions.any(editor => {
-      view = read_known(editor, writer.write(sample)) catch _ { return false }
-      can_make(editor, view, change)
-    })
+    view = read_known(version, writer.write(sample)) catch _ { return false }
+    can_make(version, view, change)
   }))
 }
 

@@ -79,7 +79,6 @@ test "a read-only field needs a value in a sample that a version which knows it 
   suite = suite_of([narrow("v1", :drop), picky])
   expect validate(suite) fails :too_few_values("phone")
   expect validate(suite_of([picky])) fails :too_few_values("phone")
-  validate(Suite { ..suite, versions: suite.versions + [wide("v3")] })
 }
 
 test "a value that no version would write or set doesn't count" {
@@ -146,7 +145,17 @@ test "any suite that's let through shows up a version that hides a field or igno
 test "a pair isn't let through untested because a third version can write the value" {
   // Only Ann has a phone. v2 would store it, but can't write her name.
   suite = suite_of([narrow("v1", :drop), refusing("Ann", ["phone"]), wide("v3")])
-  expect validate(suite) fails _
+  expect validate(suite) fails :untested_field("v2", "phone")
+  expect "{SetupError.untested_field("v2", "phone")}"
+    == "the samples that the version v2 can write need more values of phone"
+
+  cy: Fields = Map.of_pairs([("name", "Cy"), ("phone", "555")])
+  validate(Suite { ..suite, samples: suite.samples + [cy] })
+}
+
+test "a version may know a field that only a later one sets" {
+  reader = refusing("555", each(ReadOnly.all).among(["name", "phone"]))
+  validate(suite_of([narrow("v1", :drop), reader, wide("v3")]))
 }
 
 // Like many a `can_set`, this judges the whole record, whichever field it's asked about.

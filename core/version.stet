@@ -91,6 +91,20 @@ pub fn writable_samples<Stored: Owned>(
   parts.filter(part => version.fields.all(field => version.can_set(part, field)))
 }
 
+// Whether this version would give a field this value, in some sample that it may not be able to
+// write.
+pub fn would_set<Stored: Owned>(
+  version: Version<Stored>,
+  samples: [Fields],
+  change: Change,
+) -> Bool {
+  samples.any(sample => {
+    var record = known_part(version, sample)
+    set_field(edit record, change.field, change.value)
+    version.can_set(record, change.field)
+  })
+}
+
 pub fn updates_field<Stored: Owned>(version: Version<Stored>, field: Str) -> Bool {
   version.fields.has(field) and not version.read_only.has(field)
 }
