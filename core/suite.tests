@@ -1,5 +1,5 @@
 import ./search { run_rollout }
-import ./toys { ReadOnly, Row, ann, named, narrow, suite_of, toy, wide }
+import ./toys { ReadOnly, Row, ann, named, narrow, suite_of, toy, wide, with_phone }
 import ./version { Refusal }
 
 fn sets_nothing(_record: Fields, _field: Str) -> Bool { false }
@@ -171,4 +171,12 @@ test "in any suite that's let through, dropping a field shows up beside each ver
   if each(false, true) { suite.versions.push(wide("v3")) }
   validate(suite) catch _ { return }
   expect not run_rollout(suite, [:run(["v1", "v2"])]).passed()
+}
+
+test "a field isn't let through if its only value is also its default" {
+  // If v1 drops Ann's "555", v2 still shows it.
+  read_only = each(ReadOnly.nothing, ReadOnly.the_other).among(["name", "phone"])
+  strict = Version<Row> { ..with_phone("v2", :shows_555), read_only, can_set: never_clears }
+  suite = suite_of([narrow("v1", :drop), strict])
+  expect validate(suite) fails :too_few_values("phone")
 }
