@@ -1,5 +1,5 @@
 import ./search { run_rollout }
-import ./toys { ReadOnly, Row, ann, named, narrow, suite_of, toy, wide, with_phone }
+import ./toys { Absence, ReadOnly, Row, ann, named, narrow, suite_of, toy, wide, with_phone }
 import ./version { Refusal }
 
 fn sets_nothing(_record: Fields, _field: Str) -> Bool { false }
@@ -158,19 +158,38 @@ test "a version may know a field that only a later one sets" {
   validate(suite_of([narrow("v1", :drop), reader, wide("v3")]))
 }
 
-// Like many a `can_set`, this judges the whole record, whichever field it's asked about.
+// Like many a `can_set`, these two judge the whole record, whichever field they're asked about.
 fn avoids_record(record: Fields, _field: Str, name: Str) -> Bool { record.get("name") != name }
 
-test "in any suite that's let through, dropping a field shows up beside each version that sets it" {
-  // v2 would store any phone, though maybe not any name.
-  name = each("Ann", "Bo", "")
-  var keeper = refusing(name, each(ReadOnly.all).among(["name", "phone"]))
-  if each(false, true) { keeper.can_set = avoids_record(_, _, name) }
+fn needs_phone(record: Fields, field: Str, name: Str) -> Bool {
+  avoids_record(record, field, name) and record.has("phone")
+}
 
+// It would store any phone, though maybe not any name.
+fn any_phone_keeper(read_only: ReadOnly) -> Version<Row> {
+  name = each("Ann", "Bo", "")
+  var keeper = with_phone("v2", each(Absence.left_out, Absence.shows_555))
+  keeper.read_only = read_only.among(keeper.fields)
+  each(
+    Version { ..keeper, can_set: never_sets(_, _, name) },
+    Version { ..keeper, can_set: avoids_record(_, _, name) },
+    Version { ..keeper, can_set: needs_phone(_, _, name) },
+  )
+}
+
+test "in any suite that's let through, dropping a field shows up beside each version that sets it" {
+  keeper = any_phone_keeper(each(:nothing, :the_other))
   var suite = Suite { versions: [narrow("v1", :drop), keeper], samples: with_any_phones() }
   if each(false, true) { suite.versions.push(wide("v3")) }
   validate(suite) catch _ { return }
   expect not run_rollout(suite, [:run(["v1", "v2"])]).passed()
+}
+
+test "in any suite that's let through, an older version doesn't hide a newer one's ignored updates" {
+  deaf = Version { ..any_phone_keeper(:nothing), update: ignore_phone }
+  suite = Suite { versions: [narrow("v1", :keep), deaf], samples: with_any_phones() }
+  validate(suite) catch _ { return }
+  expect not run_rollout(suite, [:run(["v2"])]).passed()
 }
 
 test "a field isn't let through if its only value is also its default" {
