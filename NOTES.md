@@ -15,10 +15,10 @@
   change, but rules 8 and 9 cover updates too. Here it's lost in storing once no version in the
   rollout, even one that has stopped, reads the right value. So an update that only moves such a
   value, or makes its last good reader refuse the record, counts as losing it.
-- **How much does rule 7 ask of each version?** Here, a version that would give a field a value has
-  to store at least one, by a write, or by an update of a record that any version has just written.
-  So a pair, or a plan of your own, can pass without the field's other values, and without any if
-  `can_set` says that none of its versions would store one in their own records.
+- **How much does rule 7 ask of each version?** Here it has to store one value of each field that
+  isn't its default, by a write, or by an update of a record that any version has just written. So a
+  pair, or a plan of your own, can pass without the field's other values, and without any if `can_set`
+  says that none of its versions would store one in their own records.
 - **Is it a loss when a backfill drops a field that had no value?** Here it is, if a later version
   then shows a default for it. It's blamed on the backfill, which made a cleared field look as if it
   had never been set.

@@ -107,7 +107,7 @@ stored record can be of any type that can be a Map's key, such as a Text, bytes 
 | In a `Suite` | |
 |-|-|
 | `versions` | Oldest first. |
-| `samples` | Records to write. Updates set each field to each of its values here, and clear it if a sample leaves it out. A field that's updated needs two values, and being left out counts as one. A read-only field needs one. A value only counts if some version can write it, or set it in a record that was just written. Each version that would give a field a value needs a sample that lets it. |
+| `samples` | Records to write. Updates set each field to each of its values here, and clear it if a sample leaves it out. A field that's updated needs two values, and being left out counts as one. A read-only field needs one. A value only counts if a version that knows the field can write it, or set it in a record that was just written. Each version also needs a sample that lets it store something other than its default in each field, unless its `can_set` rules out all such values that you gave. |
 | `acceptable` | Optional: losses to let through, such as `AcceptableLoss { field: "phone", by: "v1" }`. Without `by`, any version may lose the field. With `during: :reading`, it may be misread, but not stored wrongly. |
 | `max_updates` | The most updates in a chain, 2 by default. Each one more multiplies the time by up to the number of possible updates. |
 

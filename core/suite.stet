@@ -130,17 +130,40 @@ fn has_enough_values<Stored: Owned>(suite: Suite<Stored>, field: Str) -> Bool {
   changes.any(change => change.value is not none) and (changes.size >= 2 or not is_updated)
 }
 
-// Whether this version would give the field a value, but the samples never have it do so. Another
-// version's records won't do instead, since a pair is tested without them.
+// Whether the samples never have this version store a value whose loss it would notice. Another
+// version's records won't do instead, since a pair is tested without them. It's let off if the
+// samples have such values, and its `can_set` rules out every one.
 fn is_untested<Stored: Owned>(suite: Suite<Stored>, version: Version<Stored>, field: Str) -> Bool {
-  changes = changes_to(field, suite.samples).filter(change => change.value is not none)
-  changes.any(change => would_set(version, suite.samples, change))
-    and not changes.any(change => is_tried_by(suite, version, change))
+  changes =
+    changes_to(field, suite.samples).filter(change => not is_default(suite, version, change))
+  if changes.any(change => is_tried_by(suite, version, change)) { return false }
+  changes.all(change => change.value is none)
+    or changes.any(change => would_set(version, suite.samples, change))
+}
+
+// Whether this version shows this value in all the records whose writers don't know the field. If
+// it can read no such record, its default is taken to be no value.
+fn is_default<Stored: Owned>(
+  suite: Suite<Stored>,
+  version: Version<Stored>,
+  change: Change,
+) -> Bool {
+  var is_shown = false
+  for writer in suite.versions {
+    if writer.fields.has(change.field) { continue }
+    for sample in writable_samples(writer, suite.samples) {
+      view = version.read(writer.write(sample)) catch _ { continue }
+      if view.get(change.field) != change.value { return false }
+      is_shown = true
+    }
+  }
+
+  is_shown or change.value is none
 }
 
 // It isn't enough that a sample has a value, since `can_set` may rule it out in every version.
 fn is_tried<Stored: Owned>(suite: Suite<Stored>, change: Change) -> Bool {
-  suite.versions.any(version => is_tried_by(suite, version, change))
+  suite.versions.any(own => own.fields.has(change.field) and is_tried_by(suite, own, change))
 }
 
 // Whether this version gives a record this value, in its write or in its first update.

@@ -107,10 +107,11 @@ test "a value counts if it can only be set in another version's record" {
 
 fn never_clears(record: Fields, field: Str) -> Bool { record.has(field) }
 
-test "being left out counts if the writer doesn't know the field" {
+test "being left out only counts if a version that knows the field would leave it out" {
   strict = Version<Row> { ..wide("v2"), can_set: never_clears }
   expect validate(suite_of([strict])) fails :too_few_values("phone")
-  validate(suite_of([narrow("v1", :keep), strict]))
+  expect validate(suite_of([narrow("v1", :keep), strict])) fails :too_few_values("phone")
+  validate(suite_of([wide("v1"), strict]))
 }
 
 fn hide_phone(row: Row) -> Fields { narrow("", :keep).read(row) }
@@ -196,6 +197,22 @@ test "a field isn't let through if its only value is also its default" {
   // If v1 drops Ann's "555", v2 still shows it.
   read_only = each(ReadOnly.nothing, ReadOnly.the_other).among(["name", "phone"])
   strict = Version<Row> { ..with_phone("v2", :shows_555), read_only, can_set: never_clears }
-  suite = suite_of([narrow("v1", :drop), strict])
-  expect validate(suite) fails :too_few_values("phone")
+  var suite = suite_of([narrow("v1", :drop), strict])
+  if read_only.is_empty() {
+    expect validate(suite) fails :too_few_values("phone")
+  } else {
+    expect validate(suite) fails :untested_field("v2", "phone")
+  }
+
+  suite.samples[1]["phone"] = "777"
+  validate(suite)
+}
+
+fn only_555(record: Fields, field: Str) -> Bool { field != "phone" or record.get(field) == "555" }
+
+test "a version may only ever store its default, if it rules out the other values" {
+  fixed = Version<Row> { ..with_phone("v2", :shows_555), can_set: only_555 }
+  var suite = suite_of([narrow("v1", :drop), fixed, wide("v3")])
+  suite.samples[1]["phone"] = "777"
+  validate(suite)
 }
