@@ -257,3 +257,22 @@ test "a backfill isn't cleared by a default that shows once the field has been d
   outcome = check_rollout(suite, [:run(["v2"]), :backfill("v1"), :backfill("v3"), :run(["v2"])])
   expect headlines(outcome.findings) == [`v1 loses tier: expected "gold", found "free"`]
 }
+
+test "an update that's skipped because its version misread the old value is a loss in storing" {
+  suite = odd_suite(
+    [Habits { tier: :gold_as_free }, Habits { tier: :exact }],
+    [Odd { version: 0, oddity: :skips_unchanged }],
+    [may_misread("tier", each(none, some("v1")))],
+  )
+
+  report = check(suite)
+  expect not report.table.is_safe_together("v1", "v2") and report.route is none
+  expect shown(report.findings) == [
+    """
+      v1 loses tier: expected "free", found "gold"
+        1. v2 writes name = "Ann", tier = "gold"
+        2. v1 sets tier to "free"  <- here
+        3. v2 reads it
+      """,
+  ]
+}

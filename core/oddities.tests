@@ -21,6 +21,8 @@ pub type Oddity =
   | needs_tier
   | ignores_clearing
   | writes_no_tier
+  // It saves nothing if it already reads the value that an update sets.
+  | skips_unchanged
 
 // `version` counts from 0.
 pub data Odd { version: Int, oddity: Oddity }
@@ -91,6 +93,10 @@ fn read(row: Row, toy: Toy) -> Fields {
 
 fn update(row: Row, change: Change, toy: Toy) -> Row {
   if change.value is none and toy.oddities.has(:ignores_clearing) { return row }
+  if toy.oddities.has(:skips_unchanged) and read(row, toy).get(change.field) == change.value {
+    return row
+  }
+
   if toy.habits.updates == :in_place and change.field != "tier" and not toy.has(:needs_tier) {
     return toy.usual().update(row, change)
   }
