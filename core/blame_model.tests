@@ -94,7 +94,14 @@ fn Model.update(edit self, before: Record, version: Version<Row>, change: Change
   var after = before.with_step(version, :update(change))
   after.row = version.update(before.row, change) catch e { return @refuse(after.steps, e.reason) }
   @read_back(edit after)
-  @set(edit after, change.field, change.value)
+  is_new_value = before.truth.get(change.field) is some(right) and right != change.value
+  if is_new_value and @seen_by_each(before, change.field) == @seen_by_each(after, change.field) {
+    // The update had no effect, whatever its own version reads back.
+    after.truth[change.field] = change.value
+    @blame(edit after, change.field, change.value, after.steps.size)
+  } else {
+    @set(edit after, change.field, change.value)
+  }
 
   for earlier in before.readings {
     for field in earlier.fields.filter(field => field != change.field) {
@@ -109,6 +116,17 @@ fn Model.update(edit self, before: Record, version: Version<Row>, change: Change
   }
 
   @follow(after)
+}
+
+// What each version in the rollout reads in a field, if it knows the field and can read the record.
+fn Model.seen_by_each(self, record: Record, field: Str) -> Map<Text, Text?> {
+  var seen = Map<Text, Text?>()
+  for version in versions_in(@suite, @stages) {
+    view = version.read(record.row) catch _ { continue }
+    if version.fields.has(field) { seen[version.name] = view.get(field) }
+  }
+
+  seen
 }
 
 // A backfill loses a field if it misread it and no later version gets the right value, or if it

@@ -4,7 +4,7 @@ import mixedfleet {
   AcceptableLoss, Change, Fields, Finding, Hop, Refusal, Stage, Suite, Version, check,
   check_rollout,
 }
-import ./oddities { Odd, odd_suite }
+import ./oddities { Odd, Oddity, odd_suite }
 import ./toys { Habits, Mapping, Row, Tier, Updates, named, plain, suite_with, toy }
 
 fn may_misread(field: Str, by: Str? = none) -> AcceptableLoss {
@@ -275,4 +275,25 @@ test "an update that's skipped because its version misread the old value is a lo
         3. v2 reads it
       """,
   ]
+}
+
+// This too only looks at what's left in the row.
+test "whatever may be misread, each update of a pair that's safe together reaches the row" {
+  editor = Habits { tier: each(:exact, :gold_as_free, :gold_as_other), updates: each(Updates.all) }
+  oddities: List<Oddity> = [
+    each(:stores_blank, :defaults_to_free, :defaults_to_gold),
+    each(:stores_blank, :ignores_clearing, :skips_unchanged),
+  ]
+
+  odds = oddities.map(oddity => Odd { version: 1, oddity })
+  suite = odd_suite([Habits { tier: :exact }, editor], odds, [may_misread("tier")])
+  if not check(suite).table.is_safe_together("v1", "v2") { return }
+
+  for written in suite.samples {
+    for edited in suite.samples.filter(sample => suite.versions[1].can_set(sample, "tier")) {
+      change = Change { field: "tier", value: edited.get("tier") }
+      row = suite.versions[1].update(suite.versions[0].write(written), change)
+      expect row.first_where(cell => cell.0 == "tier" and cell.1 != "")?.1 == change.value
+    }
+  }
 }
