@@ -41,6 +41,8 @@
   every update and backfill for that reader. Another reader may show a different one.
 - If a step sets a field and its own version reads that value back, another version that sees
   something else is blamed at its read. Any other change is blamed on the step that stored it.
+- The exception is an update that should have changed a misread value, and after which every version
+  in the rollout reads the field as before. It loses the new value in storing.
 - A field that's derived from another, or stamped by each update, changes untargeted. That's a loss
   until it's declared acceptable.
 - An accepted loss doesn't excuse a later change to the same field. One that wasn't accepted may hide

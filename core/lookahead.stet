@@ -44,6 +44,28 @@ pub fn will_be_readable<Stored: Owned>(
   will_be_readable(versions, schedule, right, rewritten, turn.phase)
 }
 
+// Whether each version in the whole plan that knows this field reads it alike in both records, or
+// refuses both.
+pub fn is_same_to_all<Stored: Owned>(
+  versions: [Version<Stored>],
+  schedule: Schedule,
+  field: Str,
+  before: Stored,
+  after: Stored,
+) -> Bool {
+  schedule.versions_from(0).all(reader => {
+    version = versions[reader]
+    not version.fields.has(field)
+      or reading(version, field, before) == reading(version, field, after)
+  })
+}
+
+// What this version reads in a field, or none if it refuses the record.
+fn reading<Stored: Owned>(version: Version<Stored>, field: Str, record: Stored) -> Change? {
+  view = version.read(record) catch _ { return none }
+  Change { field, value: view.get(field) }
+}
+
 // No version that could come next reads the right value.
 pub spec fn is_missed_by_all<Stored: Owned>(
   versions: [Version<Stored>],

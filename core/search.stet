@@ -6,7 +6,7 @@
 import ./acceptance { AcceptableLoss, allows, is_accepted }
 import ./chain { Finding, Outcome, Problem, Step, keep_shortest, lists }
 import ./defaults { Defaults }
-import ./lookahead { is_gone, is_missed_by_all, is_readable, will_be_readable }
+import ./lookahead { is_gone, is_missed_by_all, is_readable, is_same_to_all, will_be_readable }
 import ./schedule { Schedule, Stage, Turn }
 import ./suite { Suite, known_fields, sample_changes, version_names }
 import ./survival { Change, Fields, Loss, update_losses, write_losses }
@@ -214,7 +214,14 @@ fn Search.judge_update<Stored: Key + Owned + Copy>(
   state.defaults.review(@suite.versions, state.record, steps.size)
   var trail = Trail { steps, updates: before.updates + 1, state, views: Views() }
   trail.views = @read_back(trail)
-  @compare_views(edit trail, turn.version, :change(change, before.views))
+
+  // A version that misread the old value as the new one reads that back even if it stored nothing.
+  is_skipped = before.state.misread.any(right => right.field == change.field and right != change)
+    and is_same_to_all(
+      @suite.versions, @schedule, change.field, before.state.record, trail.state.record,
+    )
+  witness = if is_skipped { none } else { some(turn.version) }
+  @compare_views(edit trail, witness, :change(change, before.views))
   prove every reader, version in @suite.versions {
     every field in version.fields {
       if trail.views.has(reader)
@@ -404,11 +411,12 @@ fn Search.read_back<Stored: Key + Owned + Copy>(edit self, trail: Trail<Stored>)
   views
 }
 
-// Reports what each version gets wrong in the record that `author` just stored.
+// Reports what each version gets wrong in the record that was just stored. `witness` is the version
+// that stored it, unless its reading a value back wouldn't show that the value was stored.
 fn Search.compare_views<Stored: Key + Owned + Copy>(
   edit self,
   edit trail: Trail<Stored>,
-  author: Int,
+  witness: Int?,
   intent: Intent,
 ) {
   proved require @has_failed() or trail.state.lost.is_empty()
@@ -434,12 +442,13 @@ fn Search.compare_views<Stored: Key + Owned + Copy>(
     losses = intent.losses(reader, version.fields, view)
     if losses.is_empty() { continue }
     chain = read_by(trail.steps, version.name)
-    @report_each(edit trail.state, chain, intent, trail.views.get(author), losses, already_lost)
+    own = if witness is some(author) { trail.views.get(author) } else { none }
+    @report_each(edit trail.state, chain, intent, own, losses, already_lost)
   }
 }
 
 // Reports the losses that a chain's read shows, except for those of the fields in `already_lost`.
-// `own` is what the version that stored the record reads from it.
+// `own` is what the witness reads from the record.
 fn Search.report_each<Stored: Key + Owned + Copy>(
   edit self,
   edit state: State<Stored>,
@@ -467,8 +476,6 @@ fn Search.report_each<Stored: Key + Owned + Copy>(
     }
   }
 
-  // In the last phase, no backfill lies ahead and no reader stops, so the views show every loss.
-  is_last_phase = state.phase == @schedule.phases.size - 1
   for loss in losses {
     right = Change { field: loss.field, value: loss.expected }
     step = state.step_that_changed(right, intent, own, read_at: chain.size)
@@ -480,7 +487,7 @@ fn Search.report_each<Stored: Key + Owned + Copy>(
 
     if already_lost.has(loss.field) { continue }
 
-    if is_misread and not is_last_phase { state.misread.push_unique(right) }
+    if is_misread { state.misread.push_unique(right) }
     @report(Finding { chain, step, problem: :lost(loss) }, edit state.lost)
   }
 }
