@@ -297,3 +297,12 @@ test "whatever may be misread, each update of a pair that's safe together reache
     }
   }
 }
+
+test "an update that lets a version read the right value again loses nothing" {
+  // v3 finds no name in v1's records, until an update by v2 has filled in the new column.
+  habits = renaming.map(own => Habits { ..own, tier: :exact, updates: :rewriting })
+  suite = suite_with(habits, [may_misread("name", "v3")])
+  outcome = check_rollout(suite, [:run(["v1"]), :run(["v2", "v3"])])
+  expect headlines(outcome.findings) == []
+  expect headlines(outcome.accepted) == [`v3 misreads name: expected "Ann", found nothing`]
+}
