@@ -487,3 +487,30 @@ test "a record that its last good reader refuses is reported, whatever is accept
   expect_agreement(suite, stages)
   expect not run_rollout(suite, stages).passed()
 }
+
+// What the chain's own steps last set a field to.
+fn last_set(chain: [Step], field: Str) -> Change? {
+  for step in reverse chain {
+    if step.action is :update(change) and change.field == field { return change }
+    if step.action is :write(fields) and fields.get(field) is some(value) {
+      return Change { field, value }
+    }
+  }
+
+  none
+}
+
+// This asks neither model, but only the finding's own chain.
+test "whatever may be misread, no finding's reader gets the value that was last set" (
+  habits: [Habits; 3],
+  moves: Moves,
+  odds: Odds,
+) {
+  suite = odd_suite(habits, odds_of(odds), anyone_may(:reading))
+  unharmed = run_rollout(suite, moves.map(stage_of)).findings.first_where(finding => {
+    :lost(loss) = finding.problem else return false
+    last_set(finding.chain, loss.field) == Change { field: loss.field, value: loss.found }
+  })
+
+  expect shown(unharmed) == none
+}
