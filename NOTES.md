@@ -43,6 +43,7 @@
   something else is blamed at its read. Any other change is blamed on the step that stored it.
 - The exception is an update that should have changed a misread value, and after which every version
   in the rollout reads the field as before. It loses the new value in storing.
+- An update loses nothing by making a version that misread a field read its right value.
 - A field that's derived from another, or stamped by each update, changes untargeted. That's a loss
   until it's declared acceptable.
 - An accepted loss doesn't excuse a later change to the same field. One that wasn't accepted may hide

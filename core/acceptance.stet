@@ -37,3 +37,7 @@ pub spec fn allows(declared: [AcceptableLoss], field: Str, by: Str, during: Acce
     rule.field == field and (rule.by is none or rule.by == by) and rule.during == during
   }
 }
+
+pub spec fn may_be_misread(declared: [AcceptableLoss], field: Str) -> Bool {
+  any rule in declared { rule.field == field and rule.during == :reading }
+}

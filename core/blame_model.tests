@@ -88,8 +88,8 @@ fn Model.write(edit self, empty: Record, version: Version<Row>, sample: Fields) 
   @follow(after)
 }
 
-// An update loses a field that it didn't target if a version that comes next sees it change, or if
-// none in the whole rollout can get the right value any more.
+// An update loses a field that it didn't target if a version that comes next sees it change to a
+// wrong value, or if none in the whole rollout can get the right value any more.
 fn Model.update(edit self, before: Record, version: Version<Row>, change: Change) {
   var after = before.with_step(version, :update(change))
   after.row = version.update(before.row, change) catch e { return @refuse(after.steps, e.reason) }
@@ -105,6 +105,11 @@ fn Model.update(edit self, before: Record, version: Version<Row>, change: Change
 
   for earlier in before.readings {
     for field in earlier.fields.filter(field => field != change.field) {
+      is_right = before.truth.get(field) is some(right)
+        and after.readings.any(
+          now => now.version == earlier.version and now.view.get(field) == right
+        )
+      if is_right { continue }
       @blame(edit after, field, earlier.view.get(field), after.steps.size, only: earlier.version)
     }
   }

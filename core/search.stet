@@ -3,15 +3,15 @@
 // After each step, every version that could come next reads the record. So a loss is caught at the
 // step that causes it, and one walk covers the chains that end in each of those reads.
 
-import ./acceptance { AcceptableLoss, allows, is_accepted }
+import ./acceptance { AcceptableLoss, allows, is_accepted, may_be_misread }
 import ./chain { Finding, Outcome, Problem, Step, keep_shortest, lists }
 import ./defaults { Defaults }
 import ./lookahead { is_gone, is_missed_by_all, is_readable, is_same_to_all, will_be_readable }
 import ./schedule { Schedule, Stage, Turn }
 import ./suite { Suite, known_fields, sample_changes, version_names }
-import ./survival { Change, Fields, Loss, update_losses, write_losses }
+import ./survival { Change, Fields, Loss, is_mended, update_losses, write_losses }
 import ./version {
-  Version, is_view_of, possible_changes, read_known, sees_change, set_field, shows,
+  Version, is_view_of, possible_changes, read_known, sees_change, sees_right, set_field, shows,
   writable_samples,
 }
 
@@ -36,6 +36,11 @@ type State<Stored: Key + Owned> {
   defaults: Defaults,
 }
 
+// No field is being passed over, and only those that may be misread have been.
+spec fn State.is_excused(self, declared: [AcceptableLoss]) -> Bool {
+  @lost.is_empty() and every right in @misread { may_be_misread(declared, right.field) }
+}
+
 // A chain so far, without its read.
 type Trail<Stored: Key + Owned> {
   steps: List<Step>,
@@ -49,8 +54,9 @@ type Intent =
   // A write or a backfill should have stored the first values. The second are known to be in the
   // record, even though the step's own version may misread them.
   | store([Change], [Change])
-  // An update should have made this change, and left the rest of each view as it was.
-  | change(read Change, read Views)
+  // An update should have made this change, and left the rest of each view as it was, unless it
+  // lets a reader see one of these values, which were being misread.
+  | change(read Change, read Views, [Change])
 
 type Search<Stored: Key + Owned> {
   suite: read Suite<Stored>,
@@ -62,8 +68,8 @@ type Search<Stored: Key + Owned> {
   // Nothing is let through that wasn't declared.
   claim every finding in @outcome.accepted { is_accepted(finding, @suite.acceptable) }
 
-  // A field is only passed over if it has already made the search fail.
-  claim @has_failed() or every trail in @waiting { trail.state.lost.is_empty() }
+  // A field is only passed over, or misread undeclared, if the search has already failed.
+  claim @has_failed() or every trail in @waiting { trail.state.is_excused(@suite.acceptable) }
 
   claim every trail in @waiting { are_views_of(@suite, trail.state.record, trail.views) }
 
@@ -160,9 +166,27 @@ fn Search.update<Stored: Key + Owned + Copy>(
   turn: Turn,
   change: Change,
 ) {
-  proved require @has_failed() or before.state.lost.is_empty()
+  proved require @has_failed() or before.state.is_excused(@suite.acceptable)
   proved require are_views_of(@suite, before.state.record, before.views)
   claim @has_failed() or found_only(@suite.acceptable)
+
+  spec editor = (old @suite).versions[turn.version]
+
+  // A refused update fails the search. Any other answers for each change to an untargeted field,
+  // unless that puts right a misreading which was accepted.
+  claim editor.update(before.state.record, change) succeeds or @has_failed()
+  claim every reader, version in @suite.versions {
+    every field in version.fields {
+      if @schedule.can_come_next(reader, turn.phase)
+          and field != change.field
+          and editor.update(before.state.record, change) returns stored
+          and sees_change(version, field, before.state.record, stored) {
+        @answers_for(field, editor.name)
+          or (may_be_misread(@suite.acceptable, field)
+            and sees_right(version, field, stored, before.state.misread))
+      }
+    }
+  }
 
   version = @suite.versions[turn.version]
   record = version.update(before.state.record, change) catch e {
@@ -181,18 +205,20 @@ fn Search.judge_update<Stored: Key + Owned + Copy>(
   change: Change,
   take record: Stored,
 ) -> Trail<Stored> {
-  proved require @has_failed() or before.state.lost.is_empty()
+  proved require @has_failed() or before.state.is_excused(@suite.acceptable)
   proved require are_views_of(@suite, before.state.record, before.views)
-  claim @has_failed() or (found_only(@suite.acceptable) and result.state.lost.is_empty())
+  claim @has_failed()
+    or (found_only(@suite.acceptable) and result.state.is_excused(@suite.acceptable))
   claim are_views_of(@suite, result.state.record, result.views)
 
   // If any version that could come next sees an untargeted field change, the update answers for it
-  // as a loss in storing. No accepted misreading will do.
+  // as a loss in storing. No accepted misreading will do, unless the change puts it right.
   claim every reader, version in @suite.versions {
     every field in version.fields {
       if @schedule.can_come_next(reader, turn.phase)
           and field != change.field
-          and sees_change(version, field, before.state.record, record) {
+          and sees_change(version, field, before.state.record, record)
+          and not sees_right(version, field, record, before.state.misread) {
         @answers_for(field, @suite.versions[turn.version].name)
       }
     }
@@ -221,12 +247,13 @@ fn Search.judge_update<Stored: Key + Owned + Copy>(
       @suite.versions, @schedule, change.field, before.state.record, trail.state.record,
     )
   witness = if is_skipped { none } else { some(turn.version) }
-  @compare_views(edit trail, witness, :change(change, before.views))
+  @compare_views(edit trail, witness, :change(change, before.views, before.state.misread))
   prove every reader, version in @suite.versions {
     every field in version.fields {
       if trail.views.has(reader)
           and field != change.field
-          and sees_change(version, field, before.state.record, trail.state.record) {
+          and sees_change(version, field, before.state.record, trail.state.record)
+          and not sees_right(version, field, trail.state.record, before.state.misread) {
         @answers_for(field, @suite.versions[turn.version].name)
       }
     }
@@ -241,13 +268,14 @@ fn Search.judge_update<Stored: Key + Owned + Copy>(
 // that have stopped, or are yet to start, are asked too.
 fn Search.report_unreadable<Stored: Key + Owned + Copy>(edit self, edit trail: Trail<Stored>) {
   proved require are_views_of(@suite, trail.state.record, trail.views)
-  proved require @has_failed() or trail.state.lost.is_empty()
+  proved require @has_failed() or trail.state.is_excused(@suite.acceptable)
   proved require trail.steps.last() is some(last) and last.action is not :read
   proved require @has_heard_from_all(trail.state.phase, trail.views)
 
   spec by = (old trail).steps[(old trail).steps.size - 1].version
 
-  claim @has_failed() or (found_only(@suite.acceptable) and trail.state.lost.is_empty())
+  claim @has_failed()
+    or (found_only(@suite.acceptable) and trail.state.is_excused(@suite.acceptable))
   claim every right in (old trail).state.misread {
     if is_gone(@suite.versions, @schedule, right, trail.state.record, trail.state.phase) {
       @answers_for(right.field, by)
@@ -282,9 +310,10 @@ fn Search.backfill<Stored: Key + Owned + Copy>(
   edit trail: Trail<Stored>,
   turn: Turn,
 ) -> Bool {
-  proved require @has_failed() or trail.state.lost.is_empty()
+  proved require @has_failed() or trail.state.is_excused(@suite.acceptable)
   proved require are_views_of(@suite, trail.state.record, trail.views)
-  claim @has_failed() or (found_only(@suite.acceptable) and trail.state.lost.is_empty())
+  claim @has_failed()
+    or (found_only(@suite.acceptable) and trail.state.is_excused(@suite.acceptable))
   claim if result { are_views_of(@suite, trail.state.record, trail.views) } else { @has_failed() }
 
   // A backfill answers in storing for a value that it misread, unless that can still be read.
@@ -419,14 +448,15 @@ fn Search.compare_views<Stored: Key + Owned + Copy>(
   witness: Int?,
   intent: Intent,
 ) {
-  proved require @has_failed() or trail.state.lost.is_empty()
+  proved require @has_failed() or trail.state.is_excused(@suite.acceptable)
   proved require trail.steps.last() is some(last) and last.action is not :read
 
   spec by = (old trail).steps[(old trail).steps.size - 1].version
 
-  claim @has_failed() or (found_only(@suite.acceptable) and trail.state.lost.is_empty())
+  claim @has_failed()
+    or (found_only(@suite.acceptable) and trail.state.is_excused(@suite.acceptable))
   claim every reader, view in trail.views { @answers_for_update(by, intent, reader, view) }
-  claim if intent is :change(change, _) {
+  claim if intent is :change(change, _, _) {
     every right in (old trail).state.misread {
       trail.state.misread.has(right) or right.field == change.field or @answers_for(right.field, by)
     }
@@ -458,17 +488,19 @@ fn Search.report_each<Stored: Key + Owned + Copy>(
   losses: [Loss],
   already_lost: [Text],
 ) {
-  proved require @has_failed() or (state.lost.is_empty() and already_lost.is_empty())
+  proved require @has_failed() or (state.is_excused(@suite.acceptable) and already_lost.is_empty())
   proved require chain.size >= 2 and chain[chain.size - 2].action is not :read
-  claim @has_failed() or (names_each(@suite.acceptable, losses) and state.lost.is_empty())
-  claim if intent is :change(change, _) {
+  proved require chain[chain.size - 1].action is :read
+  claim @has_failed()
+    or (names_each(@suite.acceptable, losses) and state.is_excused(@suite.acceptable))
+  claim if intent is :change(change, _, _) {
     every loss in losses {
       loss.field == change.field or @answers_for(loss.field, chain[chain.size - 2].version)
     }
   }
 
   // An update only forgets the right value of another field if it answers for losing it.
-  claim if intent is :change(change, _) {
+  claim if intent is :change(change, _, _) {
     every right in (old state).misread {
       state.misread.has(right)
         or right.field == change.field
@@ -492,7 +524,8 @@ fn Search.report_each<Stored: Key + Owned + Copy>(
   }
 }
 
-// If the step was an update, its version answers for each other field that this reader saw change.
+// If the step was an update, its version answers for each other field that this reader saw change,
+// except to its right value.
 spec fn Search.answers_for_update(
   self,
   by: Str,
@@ -500,25 +533,28 @@ spec fn Search.answers_for_update(
   reader: Int,
   view: Fields,
 ) -> Bool {
-  :change(change, before) = intent else return true
+  :change(change, before, misread) = intent else return true
   version = @suite.versions.get(reader) else return false
   earlier = before.get(reader) else return false
   every field in version.fields {
-    field == change.field or view.get(field) == earlier.get(field) or @answers_for(field, by)
+    field == change.field
+      or view.get(field) == earlier.get(field)
+      or is_mended(field, view, misread)
+      or @answers_for(field, by)
   }
 }
 
 fn Intent.losses(self, reader: Int, known: [Text], view: Fields) -> List<Loss> {
   match self {
     :store(targets, _) => write_losses(known, targets, view)
-    :change(change, before) => update_losses(known, before[reader], change, view)
+    :change(change, before, misread) => update_losses(known, before[reader], change, view, misread)
   }
 }
 
 fn Intent.sets(self, field: Str, value: Str?) -> Bool {
   match self {
     :store(targets, _) => targets.any(target => target.field == field and target.value == value)
-    :change(change, _) => change.field == field and change.value == value
+    :change(change, _, _) => change.field == field and change.value == value
   }
 }
 
@@ -529,12 +565,13 @@ fn Search.report_destroyed<Stored: Key + Owned + Copy>(
   destroyed: [Change],
 ) {
   proved require are_views_of(@suite, trail.state.record, trail.views)
-  proved require @has_failed() or trail.state.lost.is_empty()
+  proved require @has_failed() or trail.state.is_excused(@suite.acceptable)
   proved require trail.steps.last() is some(last) and last.action is not :read
 
   spec by = (old trail).steps[(old trail).steps.size - 1].version
 
-  claim @has_failed() or (found_only(@suite.acceptable) and trail.state.lost.is_empty())
+  claim @has_failed()
+    or (found_only(@suite.acceptable) and trail.state.is_excused(@suite.acceptable))
   claim every right in destroyed {
     every reader, version in @suite.versions {
       if trail.views.has(reader) and version.fields.has(right.field) {
@@ -580,8 +617,9 @@ spec fn Search.answers_for_missing(
 
 // Reports each default that a reader of this record showed earlier, and no longer does.
 fn Search.report_lost_defaults<Stored: Key + Owned + Copy>(edit self, edit trail: Trail<Stored>) {
-  proved require @has_failed() or trail.state.lost.is_empty()
-  claim @has_failed() or (found_only(@suite.acceptable) and trail.state.lost.is_empty())
+  proved require @has_failed() or trail.state.is_excused(@suite.acceptable)
+  claim @has_failed()
+    or (found_only(@suite.acceptable) and trail.state.is_excused(@suite.acceptable))
 
   for default in trail.state.defaults.shown {
     step = default.lost_at else continue
@@ -645,7 +683,7 @@ fn read_by(steps: [Step], reader: Str) -> List<Step> {
 // Takes a trail through each backfill that lies ahead of it, and queues it at each stop for more
 // updates. Most trails have used up their updates, and this way those are never kept.
 fn Search.follow<Stored: Key + Owned + Copy>(edit self, take first: Trail<Stored>) {
-  proved require @has_failed() or first.state.lost.is_empty()
+  proved require @has_failed() or first.state.is_excused(@suite.acceptable)
   proved require are_views_of(@suite, first.state.record, first.views)
   claim @has_failed() or found_only(@suite.acceptable)
 

@@ -51,9 +51,14 @@ SetupError is Shown {
 pub fn validate<Stored: Owned>(suite: Suite<Stored>) fails SetupError {
   claim if succeeds {
     not suite.versions.is_empty() and every version in suite.versions {
-      not version.fields.is_empty() and every field in version.fields {
-        has_enough_values(suite, field) and not is_untested(suite, version, field)
-      }
+      not version.fields.is_empty()
+        and every field in version.fields { has_enough_values(suite, field) }
+    }
+  }
+
+  claim if succeeds {
+    every version in suite.versions {
+      every field in version.fields { not is_untested(suite, version, field) }
     }
   }
 
@@ -80,8 +85,8 @@ pub fn validate<Stored: Owned>(suite: Suite<Stored>) fails SetupError {
     if loss.by is some(name) and not names.has(name) { fail :unknown_version(name) }
   }
 
-  for field in known {
-    if not has_enough_values(suite, field) { fail :too_few_values(field) }
+  if known.first_where(field => not has_enough_values(suite, field)) is some(field) {
+    fail :too_few_values(field)
   }
 
   for version in suite.versions {

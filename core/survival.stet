@@ -10,12 +10,19 @@ pub data Change { field: Text, value: Text? }
 // A field that a reader should have seen with one value, and saw with another.
 pub data Loss { field: Text, expected: Text?, found: Text? }
 
-// Compares what one reader sees of the fields that it knows, before and after an update.
-pub fn update_losses(known: [Text], before: Fields, change: Change, after: Fields) -> List<Loss> {
+// Compares what one reader sees of the fields that it knows, before and after an update. `misread`
+// has the right value of each field that was being misread, since coming to see that is no loss.
+pub fn update_losses(
+  known: [Text],
+  before: Fields,
+  change: Change,
+  after: Fields,
+  misread: [Change] = [],
+) -> List<Loss> {
   // No field changes unnoticed, and nor does an update that didn't take.
   claim every field in known {
     if field != change.field and after.get(field) != before.get(field) {
-      result.any(loss => loss.field == field)
+      result.any(loss => loss.field == field) != is_mended(field, after, misread)
     }
   }
 
@@ -38,10 +45,17 @@ pub fn update_losses(known: [Text], before: Fields, change: Change, after: Field
   known.filter_map(field => {
     if field == change.field {
       compare(field, change.value, after.get(field))
+    } else if is_mended(field, after, misread) {
+      none
     } else {
       compare(field, before.get(field), after.get(field))
     }
   })
+}
+
+// Whether this view has the right value of a field that was being misread.
+pub fn is_mended(field: Str, view: Fields, misread: [Change]) -> Bool {
+  misread.any(right => right.field == field and right.value == view.get(field))
 }
 
 // Compares what one reader sees of a new record with what was put in it. A field that the writer

@@ -73,6 +73,16 @@ pub spec fn shows<Stored: Owned>(version: Version<Stored>, record: Stored, right
     and view.get(right.field) == right.value
 }
 
+// This version reads the field as one of these right values.
+pub spec fn sees_right<Stored: Owned>(
+  version: Version<Stored>,
+  field: Str,
+  record: Stored,
+  values: [Change],
+) -> Bool {
+  any right in values { right.field == field and shows(version, record, right) }
+}
+
 // Whether this version gets the given value from a record. One that refuses the record doesn't.
 pub fn reads_as<Stored: Owned>(version: Version<Stored>, record: Stored, right: Change) -> Bool {
   claim result == shows(version, record, right)
