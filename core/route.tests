@@ -2,7 +2,9 @@ import ./acceptance { AcceptableLoss }
 import ./search { run_rollout }
 import ./suite { Suite }
 import ./survival { Fields }
-import ./toys { Design, Habits, Row, narrow, renamed, suite_from, suite_of, suite_with, wide }
+import ./toys {
+  Design, Habits, Mapping, Row, narrow, plain, renamed, suite_from, suite_of, suite_with, toy, wide,
+}
 import ./version { Refusal, Version }
 
 fn plan_for(suite: Suite<Row>) -> Plan {
@@ -90,4 +92,39 @@ test "with misreadings accepted, a route passes as a plan, and one is found if a
   route = plan_for(suite).route
   expect (route is none) == passing.is_empty()
   if route is some(hops) { expect passing.has(hops) }
+}
+
+fn write_with_phone(fields: Fields) -> Row {
+  if not fields.has("phone") { fail Refusal { reason: "no phone" } }
+  wide("").write(fields)
+}
+
+fn has_phone(record: Fields, _field: Str) -> Bool { record.has("phone") }
+
+test "the route through every version is found, though a shortcut to one of them passed" {
+  // Beside v3, v1 leaves a stale title, which v4 would read. v2 doesn't, but would drop v4's tier.
+  // A backfill by v3 would mend the title, and lose the phone.
+  title = Mapping { field: "name", columns: ["title", "name"] }
+  var suite = suite_of([
+    wide("v1"),
+    toy("v2", [plain("name"), plain("phone")], :drop),
+    renamed("v3", ["name", "title"], :keep),
+    toy("v4", [title, plain("phone"), plain("tier")], :keep),
+  ])
+
+  suite.samples[0]["tier"] = "gold"
+
+  // If v2 can't backfill either, there's no other route.
+  if each(true, false) {
+    suite.versions[1].write = write_with_phone
+    suite.versions[1].can_set = has_phone
+  }
+
+  in_turn: List<Hop> = [
+    Hop { from: "v1", to: "v2" },
+    Hop { from: "v2", to: "v3" },
+    Hop { from: "v3", to: "v4" },
+  ]
+  expect run_rollout(suite, stages_of(in_turn)).passed()
+  expect plan_for(suite).route == some(in_turn)
 }
