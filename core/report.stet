@@ -3,7 +3,7 @@
 import ./chain { Finding, keep_shortest, lists }
 import ./compatibility { Table }
 import ./rollback { RollbackPoint, find_rollback_point, rolled_back }
-import ./route { Hop, leads_safely_to, plan_route, stages_of }
+import ./route { Hop, leads_safely_to, plan_route, stages_of, through_each }
 import ./search { run_rollout }
 import ./suite { Suite }
 
@@ -65,10 +65,6 @@ pub fn report_on<Stored: Key + Owned + Copy>(suite: Suite<Stored>) -> Report {
     route: plan.route,
     rollback_point,
   }
-}
-
-fn through_each(versions: [Text]) -> List<Hop> {
-  List.filled_by(versions.size - 1, i => Hop { from: versions[i], to: versions[i + 1] })
 }
 
 fn shortest_of(findings: [Finding]) -> List<Finding> {

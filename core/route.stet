@@ -17,6 +17,11 @@ pub data Plan { route: List<Hop>?, findings: List<Finding>, accepted: List<Findi
 // to, and who made its latest backfill.
 data Candidate { hops: List<Hop>, at: Int, backfilled_at: Int? }
 
+// The plain upgrade, which skips no version and has no backfills.
+pub fn through_each(versions: [Text]) -> List<Hop> {
+  List.filled_by(versions.size - 1, i => Hop { from: versions[i], to: versions[i + 1] })
+}
+
 pub fn stages_of(hops: [Hop]) -> List<Stage> {
   // Each hop runs its two versions, just after its backfill if it has one, and nothing else runs.
   claim result.size == stage_count(hops)
@@ -66,6 +71,15 @@ pub fn plan_route(
   claim if result.route is some(hops) {
     leads_safely_to(table.versions.size - 1, hops, table)
       and (hops.is_empty() or try_rollout(stages_of(hops)).passed())
+  }
+
+  // It neither gives up nor asks for a backfill if the plain upgrade is safe.
+  spec plain = through_each(table.versions)
+
+  claim if not plain.is_empty()
+      and not (result.route is some(hops) and every hop in hops { not hop.needs_backfill }) {
+    (any hop in plain { not table.is_safe_together(hop.from, hop.to) })
+      or not try_rollout(stages_of(plain)).passed()
   }
 
   // A single version has no hops to try, but it has to be safe with itself.
