@@ -5,6 +5,11 @@
   as text, and a field with no value is left out.
 - **Is a route safe if each of its hops is?** Here it isn't enough. A record that v1 wrote may still
   be there when v3 starts, so a route is also tested as a whole, and may include a backfill.
+- **Does every route have to be tried?** Here it doesn't, since they triple with each version. Of
+  those that reach a version with the same latest backfill, only the best that passes is taken
+  further, and before it the best that would pass if a later version showed its losses to be only
+  misreadings. If that gives no route, or one with a backfill, the plain upgrade through every version
+  is tried too. So another route can be missed, though none is given that didn't pass.
 - **What does a safe rollback mean?** Here it's held to the same rules as an upgrade: the first
   version rejoins the fleet, on every record that the upgrade has left so far. So a rollback that
   runs, but drops a newer version's field, is unsafe unless that loss was accepted.
@@ -57,8 +62,5 @@
 - A backfill that stores what it misread is a finding of its own, even if the misreading is one too.
 - A route may skip versions, and never goes back to an older one. It has the fewest backfills, and
   then the fewest hops, of those that were tried.
-- Of the routes that reach a version with the same latest backfill, only the best that passes is
-  taken further, and before it the best that would pass if a later version showed its losses to be
-  only misreadings. So a route can be missed, though none is given that didn't pass.
 - With no route, the rollback point is for upgrading through every version in turn. A stage that
   itself loses data counts as unsafe to roll back from.

@@ -149,7 +149,7 @@ return, and cover the calls that don't panic. They were made with Int and Text a
 | 2. Only a declared loss gets through | If an outcome passes, each loss that a comparison found is of a field that you declared. A loss is listed as accepted just if a declaration matches its field, and the version and kind of step that are blamed. A refusal that's reported always fails the outcome, and so do a refused update and a record that a next version can't read. | Which step is blamed, except as under rules 1 and 8. That a refused write is reported. |
 | 3. Safe means both directions | Two versions are safe together just if the table's cells for both directions ran some chains and have no findings. | That each cell runs its own pair's chains. |
 | 4. The first step is named | | That each chain really loses its value, with the step and the values that it names. |
-| 5. The route | It goes from your first version to your last, with no gaps, and each hop is safe together in the table. Its stages are just its hops and their backfills, in order. | That a route is found where one exists, and is the cheapest, against trying all routes of four versions. |
+| 5. The route | It goes from your first version to your last, with no gaps, and each hop is safe together in the table. Its stages are just its hops and their backfills, in order. If the plain upgrade passes, and its hops are safe together, you get a route with no backfill. | That the plain upgrade goes through every version in turn. That the cheapest route is found for the generated fleets of four versions. For other fleets, one that skips a version or has a backfill can be missed. |
 | 6. The rollback point | The trial of a rollback passed at every stage before the point, and failed there. That trial is the upgrade so far, and then the first version beside all that were running. | With no route, that the upgrade goes through every version in turn. |
 | 7. Something was tested | Both calls check the suite first. If it's let through, it has a version, each version has a field, and each field has a sample value that counts, or two if it's updated. No version is found to have an untested field. | Which values count, as ones that a version can write or set, and finding whether a version's field is untested. The other checks on a suite and its stages. |
 | 8. Misreading excuses no storing | No accepted misreading lets through an update of the kind under rule 1. Nor does one let through a backfill that rewrites a value which it misread, or an update that leaves such a value unreadable while a next version knows the field, unless the value is found to be still readable. | That the right value of a misread field is remembered. Finding whether it can be read after later backfills. A step that stores its own target wrongly. |

@@ -59,9 +59,6 @@ spec fn ends_hop(stages: [Stage], at: Int, hop: Hop) -> Bool {
 
 // Prefers fewer backfills, and then fewer hops. The table only rules hops out: each route also has
 // to pass `try_rollout` as a whole, since a record can be older than both versions of a hop.
-//
-// The routes double with each version, so of those that reach a version with the same latest
-// backfill, only the best that passes is taken further, and before it the best that may yet pass.
 pub fn plan_route(
   table: Table,
   try_rollout: fn([Stage]) -> Outcome,
@@ -73,9 +70,9 @@ pub fn plan_route(
       and (hops.is_empty() or try_rollout(stages_of(hops)).passed())
   }
 
-  // It neither gives up nor asks for a backfill if the plain upgrade is safe.
   spec plain = through_each(table.versions)
 
+  // It neither gives up nor asks for a backfill if the plain upgrade is safe.
   claim if not plain.is_empty()
       and not (result.route is some(hops) and every hop in hops { not hop.needs_backfill }) {
     (any hop in plain { not table.is_safe_together(hop.from, hop.to) })
@@ -87,6 +84,31 @@ pub fn plan_route(
     table.is_safe_together(table.versions[0], table.versions[0])
   }
 
+  var plan = search_routes(table, try_rollout, acceptable)
+  if plan.route is some(hops) and not hops.any(hop => hop.needs_backfill) { return plan }
+
+  // The search may have dropped the plain upgrade for a shortcut that failed further on.
+  hops = through_each(table.versions)
+  if hops.is_empty() or not hops.all(hop => table.is_safe_together(hop.from, hop.to)) {
+    return plan
+  }
+
+  outcome = try_rollout(stages_of(hops))
+  if outcome.passed() {
+    return Plan { ..plan, route: hops, accepted: outcome.accepted }
+  }
+
+  for finding in outcome.findings { keep_shortest(edit plan.findings, finding) }
+  plan
+}
+
+// The routes triple with each version, so of those that reach a version with the same latest
+// backfill, only the best that passes is taken further, and before it the best that may yet pass.
+fn search_routes(
+  table: Table,
+  try_rollout: fn([Stage]) -> Outcome,
+  acceptable: [AcceptableLoss],
+) -> Plan {
   last = table.versions.size - 1
   can_finish = versions_that_can_finish(table)
   var findings = List<Finding>(), settled = Set<(Int, Int?)>(), waiting = List<Candidate>()
