@@ -1,7 +1,7 @@
 import ./acceptance { AcceptableLoss }
 import ./chain { Step }
 import ./survival { Change, Fields }
-import ./toys { narrow, suite_of, wide }
+import ./toys { narrow, plain, renamed, suite_of, toy, wide }
 
 test "a report shows refusals and accepted losses" {
   suite = suite_of([narrow("v1", :refuse), narrow("v2", :drop), wide("v3")])
@@ -55,4 +55,17 @@ test "an empty value, no value and a line break can be told apart" {
 
   expect shown == ["v1 clears note", `v1 sets note to ""`, `v1 sets note to "a\nb"`]
   expect "{Step { version: "v1", action: :write(Fields()) }}" == "v1 writes no fields"
+}
+
+test "an accepted loss that only a rollback would show is listed" {
+  // v2 has retired the phone, and the route has it backfill. Only v1 would miss the phone.
+  first = toy("v1", [plain("name"), plain("phone")], :drop)
+  var suite = suite_of([first, renamed("v2", ["title", "name"], :keep), renamed("v3", ["title"])])
+  expect report_on(suite).rollback_point?.stage == :backfill("v2")
+
+  suite.acceptable.push(AcceptableLoss { field: "phone", by: "v2" })
+  report = report_on(suite)
+  expect report.rollback_point?.stage == :run(["v2", "v3"])
+  expect report.accepted.map(finding => (finding.field(), finding.culprit()))
+    == [(some("phone"), Step { version: "v2", action: :backfill })]
 }
