@@ -41,6 +41,13 @@ pub fn report_on<Stored: Key + Owned + Copy>(suite: Suite<Stored>) -> Report {
     run_rollout(suite, rolled_back(stages, at, result.table.versions[0])).passed()
   }
 
+  // Each loss that a safe rollback has is listed.
+  claim every at in 0..safe {
+    every loss in run_rollout(suite, rolled_back(stages, at, result.table.versions[0])).accepted {
+      lists(result.accepted, loss)
+    }
+  }
+
   claim if result.rollback_point is some(point) {
     point.to == result.table.versions[0]
       and stages.get(safe) == point.stage
