@@ -119,7 +119,7 @@ stored record can be of any type that can be a Map's key, such as a Text, bytes 
 |-|-|
 | `table` | `outcome(a, b)` covers the records that a wrote, in a fleet of a and b. `is_safe_together(a, b)` needs both directions. A cell prints as `ok`, `accepted`, `LOSS` or `REFUSED`. |
 | `findings` | A short `chain` for each fault, with the `step` at which the value first changed or that was refused, counting from 1. |
-| `accepted` | The same for the losses that you declared. |
+| `accepted` | The same for the losses that you declared, in the table, on the route and in the rollbacks that are safe. |
 | `route` | The hops from the first version to the last, or none. If a hop `needs_backfill`, its `from` version has to read and rewrite every record first. |
 | `rollback_point` | The first stage of the upgrade from which going back to the first version is unsafe, or none. |
 
@@ -150,7 +150,7 @@ return, and cover the calls that don't panic. They were made with Int and Text a
 | 3. Safe means both directions | Two versions are safe together just if the table's cells for both directions ran some chains and have no findings. | That each cell runs its own pair's chains. |
 | 4. The first step is named | | That each chain really loses its value, with the step and the values that it names. |
 | 5. The route | It goes from your first version to your last, with no gaps, and each hop is safe together in the table. Its stages are just its hops and their backfills, in order. If the plain upgrade passes, and its hops are safe together, you get a route with no backfill. | That the plain upgrade goes through every version in turn. That the cheapest route is found for the generated fleets of four versions. For other fleets, one that skips a version or has a backfill can be missed. |
-| 6. The rollback point | The trial of a rollback passed at every stage before the point, and failed there. That trial is the upgrade so far, and then the first version beside all that were running. | With no route, that the upgrade goes through every version in turn. |
+| 6. The rollback point | The trial of a rollback passed at every stage before the point, and failed there. That trial is the upgrade so far, and then the first version beside all that were running. Each accepted loss of those that passed is in the report. | With no route, that the upgrade goes through every version in turn. |
 | 7. Something was tested | Both calls check the suite first. If it's let through, it has a version, each version has a field, and each field has a sample value that counts, or two if it's updated. No version is found to have an untested field. | Which values count, as ones that a version can write or set, and finding whether a version's field is untested. The other checks on a suite and its stages. |
 | 8. Misreading excuses no storing | No accepted misreading lets through an update of the kind under rule 1. Nor does one let through a backfill that rewrites a value which it misread, or an update that leaves such a value unreadable while a next version knows the field, unless the value is found to be still readable. | That the right value of a misread field is remembered. Finding whether it can be read after later backfills. A step that stores its own target wrongly. |
 | 9. No route destroys a value | A route's stages passed as one rollout of your suite, so all that's proved under rules 1, 2 and 8 holds on it. | The rest of those rules. Another test follows each chain on a route, and looks only at whether the values are still there. |

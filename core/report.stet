@@ -2,7 +2,7 @@
 
 import ./chain { Finding, keep_shortest, lists }
 import ./compatibility { Table }
-import ./rollback { RollbackPoint, find_rollback_point, rolled_back }
+import ./rollback { RollbackPoint, rolled_back, try_rollbacks }
 import ./route { Hop, leads_safely_to, plan_route, stages_of, through_each }
 import ./search { run_rollout }
 import ./suite { Suite }
@@ -12,7 +12,8 @@ pub data Report {
   // A short chain for each fault that was seen anywhere, shortest first. A fault between two
   // versions that the route never mixes is here too.
   findings: List<Finding>,
-  // The same for the losses that were declared acceptable, in the table and on the route.
+  // The same for the losses that were declared acceptable, in the table, on the route and in the
+  // rollbacks that are safe.
   accepted: List<Finding>,
   // From the first version to the last, or none if no safe way was found.
   route: List<Hop>?,
@@ -57,20 +58,20 @@ pub fn report_on<Stored: Key + Owned + Copy>(suite: Suite<Stored>) -> Report {
   table = Table.of(suite)
   plan = plan_route(table, stages => run_rollout(suite, stages), suite.acceptable)
   upgrade = stages_of(plan.route else through_each(table.versions))
-  rollback_point =
-    find_rollback_point(table.versions[0], upgrade, stages => run_rollout(suite, stages))
+  rollbacks = try_rollbacks(table.versions[0], upgrade, stages => run_rollout(suite, stages))
 
   var findings = copy plan.findings, accepted = copy plan.accepted
-  if rollback_point is some(point) { findings.extend(point.outcome.findings) }
+  if rollbacks.point is some(point) { findings.extend(point.outcome.findings) }
   findings.extend(table.findings())
   accepted.extend(table.accepted())
+  accepted.extend(rollbacks.accepted)
 
   Report {
     table,
     findings: shortest_of(findings),
     accepted: shortest_of(accepted),
     route: plan.route,
-    rollback_point,
+    rollback_point: rollbacks.point,
   }
 }
 

@@ -1,39 +1,45 @@
 // Finds the point in an upgrade after which going back is unsafe.
 
-import ./chain { Outcome }
+import ./chain { Finding, Outcome, lists }
 import ./schedule { Stage }
 
 // Once `stage` has begun, it isn't safe to bring back the version `to`. `outcome` has the chains
 // that show it. `stages_before` counts the stages from which it was still safe.
 pub data RollbackPoint { to: Text, stage: Stage, stages_before: Size, outcome: Outcome }
 
-// Returns the first of an upgrade's stages from which a rollback fails, if there is one. `to` is
-// the version that the upgrade starts from.
-pub fn find_rollback_point(
-  to: Str,
-  stages: [Stage],
-  try_rollout: fn([Stage]) -> Outcome,
-) -> RollbackPoint? {
+// The first stage from which a rollback fails, and the accepted losses of the rollbacks before it.
+pub data Rollbacks { point: RollbackPoint?, accepted: List<Finding> }
+
+// Tries a rollback from each of an upgrade's stages, until one fails. `to` is the version that the
+// upgrade starts from.
+pub fn try_rollbacks(to: Str, stages: [Stage], try_rollout: fn([Stage]) -> Outcome) -> Rollbacks {
   require stages.is_empty() or stages[0].running().has(to)
 
-  spec safe = if result is some(point) { point.stages_before } else { stages.size }
+  spec safe = if result.point is some(point) { point.stages_before } else { stages.size }
 
   claim every at in 0..safe { try_rollout(rolled_back(stages, at, to)).passed() }
-  claim if result is some(point) {
+  claim if result.point is some(point) {
     point.to == to
       and safe < stages.size
       and point.stage == stages[safe]
       and not try_rollout(rolled_back(stages, safe, to)).passed()
   }
 
+  claim every at in 0..safe {
+    every loss in try_rollout(rolled_back(stages, at, to)).accepted { lists(result.accepted, loss) }
+  }
+
+  var accepted = List<Finding>()
   for at, stage in stages {
     outcome = try_rollout(rolled_back(stages, at, to))
     if not outcome.passed() {
-      return RollbackPoint { to, stage, stages_before: at, outcome }
+      return Rollbacks { point: RollbackPoint { to, stage, stages_before: at, outcome }, accepted }
     }
+
+    accepted.extend(outcome.accepted)
   }
 
-  none
+  Rollbacks { point: none, accepted }
 }
 
 // The upgrade as far as the stage `at`, and then its undoing. That's gradual too, so the old

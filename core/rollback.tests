@@ -5,7 +5,7 @@ import ./version { Version }
 
 fn point_in(take versions: List<Version<Row>>, stages: [Stage]) -> RollbackPoint? {
   suite = suite_of(versions)
-  find_rollback_point("v1", stages, rollout => run_rollout(suite, rollout))
+  try_rollbacks("v1", stages, rollout => run_rollout(suite, rollout)).point
 }
 
 const two_hops: List<Stage> = [:run(["v1", "v2"]), :run(["v2", "v3"])]
@@ -40,6 +40,6 @@ test "a backfill that stores what its version misread is the point" {
   )
 
   stages: List<Stage> = [two_hops[0], :backfill("v2")]
-  point = find_rollback_point("v1", stages, rollout => run_rollout(suite, rollout))
+  point = try_rollbacks("v1", stages, rollout => run_rollout(suite, rollout)).point
   expect point?.stage == stages[1]
 }
