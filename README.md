@@ -146,7 +146,7 @@ return, and cover the calls that don't panic. They were made with Int and Text a
 | Rule | Proved | Only tested |
 |-|-|-|
 | 1. You're told of a change | If an update changes a field that it didn't target, as read by any version that could come next, the outcome fails, unless the updating version may lose that field in storing, or the field may be misread and now reads as its remembered right value. Comparing two views finds each field that's wrong, and no others. Merging findings drops no fault, and each fault in the table is in the report. | That every chain is run, and which versions could come next. Which values a write or a backfill is held to, and that a default survives a backfill. That the faults from trying routes and rollbacks are in the report. |
-| 2. Only a declared loss gets through | If an outcome passes, each loss that a comparison found is of a field that you declared. A loss is listed as accepted just if a declaration matches its field, and the version and kind of step that are blamed. A refusal that's reported always fails the outcome, and so do a refused update and a record that a next version can't read. | Which step is blamed, except as under rules 1 and 8. That a refused write is reported. |
+| 2. Only a declared loss gets through | If an outcome passes, each loss that a comparison found is of a field that you declared. A loss is listed as accepted just if a declaration matches its field, and the version and kind of step that are blamed. A refusal that's reported always fails the outcome, and so does a refused write or update, or a record that a next version can't read. | Which step is blamed, except as under rules 1 and 8. |
 | 3. Safe means both directions | Two versions are safe together just if the table's cells for both directions ran some chains and have no findings. | That each cell runs its own pair's chains. |
 | 4. The first step is named | | That each chain really loses its value, with the step and the values that it names. |
 | 5. The route | It goes from your first version to your last, with no gaps, and each hop is safe together in the table. Its stages are just its hops and their backfills, in order. If the plain upgrade passes, and its hops are safe together, you get a route with no backfill. | That the plain upgrade goes through every version in turn. That the cheapest route is found for the generated fleets of four versions. For other fleets, one that skips a version or has a backfill can be missed. |

@@ -57,7 +57,10 @@ pub fn check<Stored: Key + Owned + Copy>(suite: Suite<Stored>) -> Report fails S
 // the old version before it starts the new.
 pub fn check_rollout<Stored: Key + Owned + Copy>(suite: Suite<Stored>, stages: [Stage]) -> Outcome
     fails SetupError {
-  claim if succeeds { setup.validate(suite) succeeds }
+  claim succeeds
+    == (setup.validate(suite) succeeds
+      and setup.validate_stages(stages, setup.version_names(suite)) succeeds)
+  claim if succeeds { identical(result, search.run_rollout(suite, stages)) }
   claim if succeeds {
     every finding in result.accepted { acceptance.is_accepted(finding, suite.acceptable) }
   }

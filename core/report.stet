@@ -25,6 +25,7 @@ pub data Report {
 // The suite has to have been validated.
 pub fn report_on<Stored: Key + Owned + Copy>(suite: Suite<Stored>) -> Report {
   claim result.table.versions == suite.versions.map(version => version.name)
+  claim identical(result.table, Table.of(suite))
 
   // Each fault in a cell of the table is among the report's findings.
   claim every finding in result.table.findings() { lists(result.findings, finding) }

@@ -146,6 +146,7 @@ pub fn run_chains<Stored: Key + Owned + Copy>(suite: Suite<Stored>, schedule: Sc
 
 fn Search.write<Stored: Key + Owned + Copy>(edit self, turn: Turn, sample: Fields) {
   claim @has_failed() or found_only(@suite.acceptable)
+  claim @suite.versions[turn.version].write(sample) succeeds or @has_failed()
 
   version = @suite.versions[turn.version]
   steps: List<Step> = [Step { version: version.name, action: :write(sample) }]
