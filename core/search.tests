@@ -365,3 +365,14 @@ test "a record that's written after a backfill isn't rewritten by it" {
   expect run_rollout(suite, [:backfill("v1"), :run(["v2"])]).findings.map(finding => finding.chain)
     == [[write("v1", ann()), read("v2")]]
 }
+
+fn update_blanking(row: Row, change: Change) -> Row { with_phone("", :blank).update(row, change) }
+
+test "a field that an update blanked is no longer owed its default" {
+  blanker = Version<Row> { ..narrow("v1", :keep), update: update_blanking }
+  var suite = suite_of([blanker, passive(with_phone("v2", :shows_unlisted)), narrow("v3", :keep)])
+  suite.acceptable.push(AcceptableLoss { field: "phone", by: "v1" })
+  outcome = run_rollout(suite, [:run(["v1", "v2"]), :backfill("v3"), :run(["v2"])])
+  expect outcome.findings.map(finding => (finding.culprit(), finding.problem))
+    == [(backfill("v3"), lost("phone", none, "unlisted"))]
+}
