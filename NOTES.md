@@ -1,6 +1,15 @@
 # Notes
 
 ## Open questions
+- **Does dropping a retired field need a declaration?** Here it doesn't. Once every version that knows
+  a field has stopped, an update or a backfill on the route may drop it, and only the table or the
+  rollback point can show that. Rule 9, read strictly, would withhold the route.
+- **Does a matching default show that a value survived?** Here it does. If a backfill or an update
+  erases a "gold" that was misread, and another version's default is "gold", that version counts as
+  still reading it. Ruling that out would blame versions that leave their default out on purpose.
+- **Is a skipped update a loss if every running version shows the new value anyway?** Here it isn't,
+  though the record keeps the old value, which they misread as the new one. It's only reported where a
+  version that reads the old value still runs, as it may in a rollback.
 - **What is the common view?** The spec doesn't say. Here it's a map from a field's name to its value
   as text, and a field with no value is left out.
 - **Is a route safe if each of its hops is?** Here it isn't enough. A record that v1 wrote may still
@@ -43,7 +52,8 @@
 ## Other rules
 - A field that a sample leaves out has to read back as absent in every version that knows it, if its
   writer knows it too. If the writer doesn't, a reader may show a default, which then has to survive
-  every update and backfill for that reader. Another reader may show a different one.
+  every update and backfill for that reader. Another reader may show a different one. If a reader
+  showed nothing, a backfill may fill the field in.
 - If a step sets a field and its own version reads that value back, another version that sees
   something else is blamed at its read. Any other change is blamed on the step that stored it.
 - The exception is an update that should have changed a misread value, and after which every version

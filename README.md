@@ -135,8 +135,10 @@ the plan can read it, counting those that have stopped.
 
 A pass covers the chains that your samples and `max_updates` give, with one step at a time on each
 record. Two updates that race aren't tried. Eight versions, with 20 fields of JSON and three samples,
-take about 6 seconds in an optimized build. At that size it took up to 50 seconds when the table
-allowed many routes and none of them passed.
+take about 7 seconds in an optimized build. At that size it took up to 50 seconds when the table
+allowed many routes and none of them passed. Use a few samples, since with two updates, twice as many
+take eight times as long if their values all differ. Two versions with 14 fields and 20 samples took
+a minute.
 
 ## What's proved, and what's tested
 
