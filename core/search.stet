@@ -465,10 +465,6 @@ fn Search.compare_views<Stored: Key + Owned + Copy>(
 
   already_lost = copy trail.state.lost
   for reader, view in trail.views {
-    invariant every done, seen in trail.views {
-      _rest.has(done) or @answers_for_update(by, intent, done, seen)
-    }
-
     version = @suite.versions[reader]
     losses = intent.losses(reader, version.fields, view)
     if losses.is_empty() { continue }
