@@ -36,6 +36,15 @@ pub fn report_on<Stored: Key + Owned + Copy>(suite: Suite<Stored>) -> Report {
       and (hops.is_empty() or run_rollout(suite, stages_of(hops)).passed())
   }
 
+  spec plain = through_each(result.table.versions)
+
+  // If the plain upgrade is safe, there's a route, and it has no backfill.
+  claim if not plain.is_empty()
+      and (every hop in plain { result.table.is_safe_together(hop.from, hop.to) })
+      and run_rollout(suite, stages_of(plain)).passed() {
+    result.route is some(hops) and every hop in hops { not hop.needs_backfill }
+  }
+
   spec stages = stages_of(result.route else through_each(result.table.versions))
   spec safe = if result.rollback_point is some(point) { point.stages_before } else { stages.size }
 
