@@ -1,41 +1,15 @@
 # Notes
 
 ## Open questions
-- **Does dropping a retired field need a declaration?** Here it doesn't. Once every version that knows
-  a field has stopped, an update or a backfill on the route may drop it, and only the table or the
-  rollback point can show that. Rule 9, read strictly, would withhold the route.
-- **Does a matching default show that a value survived?** Here it does. If a backfill or an update
-  erases a "gold" that was misread, and another version's default is "gold", that version counts as
-  still reading it. Ruling that out would blame versions that leave their default out on purpose.
-- **Is a skipped update a loss if every running version shows the new value anyway?** Here it isn't,
-  though the record keeps the old value, which they misread as the new one. It's only reported where a
-  version that reads the old value still runs, as it may in a rollback.
-- **What is the common view?** The spec doesn't say. Here it's a map from a field's name to its value
-  as text, and a field with no value is left out.
-- **Is a route safe if each of its hops is?** Here it isn't enough. A record that v1 wrote may still
-  be there when v3 starts, so a route is also tested as a whole, and may include a backfill.
-- **Does every route have to be tried?** Here it doesn't, since they triple with each version. Of
-  those that reach a version with the same latest backfill, only the best that passes is taken
-  further, and before it the best that would pass if a later version showed its losses to be only
-  misreadings. If that gives no route, or one with a backfill, the plain upgrade through every version
-  is tried too. So another route can be missed, though none is given that didn't pass.
-- **What does a safe rollback mean?** Here it's held to the same rules as an upgrade: the first
-  version rejoins the fleet, on every record that the upgrade has left so far. So a rollback that
-  runs, but drops a newer version's field, is unsafe unless that loss was accepted.
-- **Which versions can clear a backfill that rewrote what it misread?** Here, any that runs later in
-  the plan. It may read the record as that backfill left it, or as the later backfills do, so long as
-  their versions know the field. In the trial of a rollback, that includes the first version.
-- **When has an update destroyed a value that every running version misreads?** None of them sees it
-  change, but rules 8 and 9 cover updates too. Here it's lost in storing once no version in the
-  rollout, even one that has stopped, reads the right value. So an update that only moves such a
-  value, or makes its last good reader refuse the record, counts as losing it.
-- **How much does rule 7 ask of each version?** Here it has to store one value of each field that
-  isn't its default, by a write, or by an update of a record that any version has just written. So a
-  pair, or a plan of your own, can pass without the field's other values, and without any if `can_set`
-  says that none of its versions would store one in their own records.
-- **Is it a loss when a backfill drops a field that had no value?** Here it is, if a later version
-  then shows a default for it. It's blamed on the backfill, which made a cleared field look as if it
-  had never been set.
+- **May a migration leave a value that only a later migration makes readable again?** Here it may, if
+  no version that runs between them read it rightly before. So two scripts can move a column in two
+  steps while nothing runs. If the value never comes back, the first of them is blamed.
+- **What does a migration owe a field whose value was already lost in storing?** Here it may restore
+  the value, or fill in a field that the loss left empty. But an accepted loss doesn't excuse a later
+  change, so it's blamed if it takes from a version the right value, where that version still read it,
+  or a value that the loss left in its place.
+- **Who is owed a value that a migration filled in?** It targets no field, so here that's like a
+  default. It has to survive for each version that has shown it, and others may show something else.
 
 ## Rules that must always hold
 1. If an update changes a field that it didn't target, I'm told.
@@ -47,17 +21,30 @@
 7. Nothing passes because nothing was tested.
 8. Accepting that a field may be misread never lets any step store it wrongly.
 9. I'm never given a route on which a tested chain destroys a value, unless I accepted that loss in
-   storing.
+   storing. This leaves out the fields that only stopped versions know.
+10. A route runs each migration in exactly one stage, in order, and never starts a version before its
+    own migration and all earlier ones have finished.
+11. A plan passes only if no tested chain has an undeclared loss, whether a migration reached the record
+    once, reached it twice, or missed it because it was written meanwhile.
 
 ## Other rules
+### Values and blame
+- The common view is a map from a field's name to its value as text. A field with no value is left out.
 - A field that a sample leaves out has to read back as absent in every version that knows it, if its
   writer knows it too. If the writer doesn't, a reader may show a default, which then has to survive
-  every update and backfill for that reader. Another reader may show a different one. If a reader
-  showed nothing, a backfill may fill the field in.
+  every update, backfill and migration for that reader. Another reader may show a different one. If a
+  reader showed nothing, a backfill or a migration may fill the field in.
+- Once every version that knows a field has stopped, any step may drop it with no declaration. Only the
+  table or the rollback point can show that.
+- A version whose default matches an erased value counts as still reading it.
 - If a step sets a field and its own version reads that value back, another version that sees
   something else is blamed at its read. Any other change is blamed on the step that stored it.
 - The exception is an update that should have changed a misread value, and after which every version
-  in the rollout reads the field as before. It loses the new value in storing.
+  in the rollout reads the field as before. It loses the new value in storing. That's only reported
+  where a version that reads the old value still runs, as it may in a rollback.
+- An update loses a value that every running version misreads once no version in the rollout, even one
+  that has stopped, reads the right value. That includes moving it, or making its last good reader
+  refuse the record.
 - An update loses nothing by making a version that misread a field read its right value.
 - A field that's derived from another, or stamped by each update, changes untargeted. That's a loss
   until it's declared acceptable.
@@ -66,11 +53,53 @@
 - A chain ends at a record that some version in the fleet can't read, so mending that may show more.
 - Findings are merged if they have the same field, the same blamed version and kind of step, and the
   same versions in their last two steps. The shortest that was found is kept.
+- Rule 7 has each version store one value of each field that isn't its default, by a write, or by an
+  update of a record that any version has just written. So a pair, or a plan of my own, can pass without
+  the field's other values, and without any if `can_set` says that none of its versions would store one
+  in their own records.
+
+### Backfills
 - A backfill is `write` of what `read` returned, so it drops the fields that its version doesn't
   know. That's a loss only if a version that knows them runs later. Each such version has to see the
   value, so one whose default happens to match doesn't clear the backfill for the others.
 - A backfill that stores what it misread is a finding of its own, even if the misreading is one too.
+- Any version that runs later in the plan can clear a backfill that rewrote what it misread. It may read
+  the record as that backfill left it, or as the later migrations and backfills do, so long as those
+  backfills' versions know the field. In the trial of a rollback, that includes the first version.
+- A backfill that drops a field with no value loses it, if a later version then shows a default for it.
+
+### Migrations
+- Any version but the first may bring one migration. Its name can't be a version's or another migration's.
+- It reaches a record that was written before its stage once or twice, and may also miss one that's
+  written during it. Updates come before, between and after, and its own steps don't count as updates.
+- It loses a value in storing if a version that runs during or after it read that value rightly before
+  its step and doesn't afterwards, or if it leaves no version in the plan able to read the value, counting
+  those that have stopped. Any other wrong reading is blamed on the read.
+- It isn't blamed for putting a misreading right, or for a value already lost in storing.
+- A version that starts later isn't held to the record as it was before the migration. What it would
+  have lost at an earlier step is only reported if it's still wrong when that version meets the record.
+- An update that destroys a value which no running version knows is blamed for it, if a version that
+  knows the field starts after a migration.
+- A migration's refusal always fails the plan.
+- A declared loss in storing covers a migration if it names that migration, or nobody. Declaring that a
+  migration may misread is a mistake in the setup.
+- A plan of my own runs just the migrations that it names, in any order and as often as it names them.
+  Each needs a version that runs before or during it, and one that runs during or after it.
+- Its stage prints as "migrate every record with titles, beside v2", or ends "beside v1 and v2" or
+  "beside no version".
+
+### Routes and rollbacks
+- A route is tested as a whole, and not just hop by hop, since a record may outlive several versions.
+- A hop runs any backfill, then the migration of each version that it skips or reaches, oldest first and
+  beside its old version, and then starts its new version.
 - A route may skip versions, and never goes back to an older one. It has the fewest backfills, and
   then the fewest hops, of those that were tried.
-- With no route, the rollback point is for upgrading through every version in turn. A stage that
-  itself loses data counts as unsafe to roll back from.
+- Not every route is tried. Of those that reach a version with the same latest backfill, only the best
+  that passes is taken further, and before it the best that would pass if a later version showed its
+  losses to be only misreadings. If that gives no route, or one with a backfill, the plain upgrade through
+  every version and its migration is tried too. So another route can be missed.
+- A rollback is held to the same rules as an upgrade: the first version rejoins the fleet, on every record
+  that the upgrade has left so far. So one that drops a newer version's field is unsafe unless that loss
+  was accepted. It doesn't undo a migration, whose stage can be the rollback point.
+- With no route, the rollback point is for the plain upgrade. A stage that itself loses data counts as
+  unsafe to roll back from.
