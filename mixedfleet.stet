@@ -23,6 +23,7 @@ pub type UpdateCount = setup.UpdateCount
 // What you supply.
 pub type Suite<Stored: Owned> = setup.Suite<Stored>
 pub type Version<Stored: Owned> = version.Version<Stored>
+pub type Migration<Stored: Owned> = version.Migration<Stored>
 pub type Fields = survival.Fields
 pub type Change = survival.Change
 pub type Refusal = version.Refusal

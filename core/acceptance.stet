@@ -5,7 +5,7 @@ import ./chain { Finding }
 // Showing a wrong value does less harm than storing one, so accepting one doesn't accept the other.
 pub type Access = storing | reading
 
-// Lets a field be lost at a step of the version `by`, or of any version if that's none.
+// Lets a field be lost at a step of the version or migration `by`, or of any if that's none.
 pub data AcceptableLoss { field: Text, by: Text? = none, during: Access = :storing }
 
 pub fn is_accepted(finding: Finding, declared: [AcceptableLoss]) -> Bool {

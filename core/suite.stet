@@ -31,6 +31,10 @@ pub type SetupError =
   | too_few_values(Text)
   // The version's name, and then the field's.
   | untested_field(Text, Text)
+  // Each of these has a migration's name.
+  | migration_of_first_version(Text)
+  | migration_name_taken(Text)
+  | migration_may_misread(Text)
 
 SetupError is Shown {
   fn text(self) -> Text {
@@ -44,6 +48,10 @@ SetupError is Shown {
       :too_few_values(field) => "the samples need more values of {field} to show it being lost"
       :untested_field(name, field) =>
         "the samples that the version {name} can write need more values of {field}"
+      :migration_of_first_version(name) => "the first version can't have the migration {name}"
+      :migration_name_taken(name) =>
+        "the migration {name} has the name of a version or of another migration"
+      :migration_may_misread(name) => "the migration {name} can lose a field, but can't misread one"
     }
   }
 }
@@ -73,6 +81,9 @@ pub fn validate<Stored: Owned>(suite: Suite<Stored>) fails SetupError {
     validate_version(version, suite.samples)
   }
 
+  migrations = migration_names(suite)
+  validate_migrations(migrations, names)
+
   known = known_fields(suite)
   for sample in suite.samples {
     for field, _ in sample {
@@ -82,7 +93,10 @@ pub fn validate<Stored: Owned>(suite: Suite<Stored>) fails SetupError {
 
   for loss in suite.acceptable {
     if not known.has(loss.field) { fail :unknown_field(loss.field) }
-    if loss.by is some(name) and not names.has(name) { fail :unknown_version(name) }
+    name = loss.by else continue
+    if names.has(name) { continue }
+    if not migrations.has(loss.by) { fail :unknown_version(name) }
+    if loss.during == :reading { fail :migration_may_misread(name) }
   }
 
   if known.first_where(field => not has_enough_values(suite, field)) is some(field) {
@@ -104,6 +118,15 @@ pub fn validate_stages(stages: [Stage], names: [Text]) fails SetupError {
     if running.first_where(name => not names.has(name)) is some(name) {
       fail :unknown_version(name)
     }
+  }
+}
+
+// A step and a declaration go by a name alone, so no two can share one.
+fn validate_migrations(migrations: [Text?], versions: Set<Text>) fails SetupError {
+  for at, migration in migrations {
+    name = migration else continue
+    if at == 0 { fail :migration_of_first_version(name) }
+    if versions.has(name) or migrations[..at].has(migration) { fail :migration_name_taken(name) }
   }
 }
 
@@ -193,6 +216,11 @@ fn can_make<Stored: Owned>(version: Version<Stored>, view: Fields, change: Chang
 
 pub fn version_names<Stored: Owned>(suite: Suite<Stored>) -> List<Text> {
   suite.versions.map(version => version.name)
+}
+
+// The name of each version's migration, by the version's position.
+pub fn migration_names<Stored: Owned>(suite: Suite<Stored>) -> List<Text?> {
+  suite.versions.map(version => version.migration?.name)
 }
 
 // Every update that the samples give.

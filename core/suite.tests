@@ -1,3 +1,4 @@
+import ./scripts { bringing, renaming }
 import ./search { run_rollout }
 import ./toys { Absence, ReadOnly, Row, ann, named, narrow, suite_of, toy, wide, with_phone }
 import ./version { Refusal }
@@ -214,5 +215,25 @@ test "a version may only ever store its default, if it rules out the other value
   fixed = Version<Row> { ..with_phone("v2", :shows_555), can_set: only_555 }
   var suite = suite_of([narrow("v1", :drop), fixed, wide("v3")])
   suite.samples[1]["phone"] = "777"
+  validate(suite)
+}
+
+test "the first version can't have a migration" {
+  suite = suite_of([bringing(wide("v1"), "a", []), wide("v2")])
+  expect validate(suite) fails :migration_of_first_version("a")
+}
+
+test "a migration needs a name of its own" {
+  name = each("v1", "v2", "v3", "v4", "a")
+  versions = [wide("v1"), bringing(wide("v2"), "a", []), bringing(wide("v3"), name, []), wide("v4")]
+  expect validate(suite_of(versions)) fails :migration_name_taken(_)
+}
+
+test "a declaration may let a migration lose a field, but not misread one" {
+  var suite = renaming(:drop("name"), [AcceptableLoss { field: "name", by: "titles" }])
+  validate(suite)
+  suite.acceptable[0].during = :reading
+  expect validate(suite) fails :migration_may_misread("titles")
+  suite.acceptable[0].by = none
   validate(suite)
 }

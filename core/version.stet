@@ -2,11 +2,14 @@
 
 import ./survival { Change, Fields }
 
-// Why a version couldn't write, read or update a record.
+// Why a version couldn't write, read or update a record, or a migration couldn't migrate it.
 pub data Refusal { reason: Text }
 
 // Turns a failure of the user's own into a Refusal, as in `catch e { fail Refusal.of(e) }`.
 pub fn Refusal.of(failure: any Shown) -> Refusal { Refusal { reason: "{failure}" } }
+
+// A script that edits stored records directly.
+pub data Migration<Stored: Owned> { name: Text, migrate: fn(Stored) -> Stored fails Refusal }
 
 // Stored is a record as it's kept, such as its JSON text, its bytes or a row's columns.
 pub data Version<Stored: Owned> {
@@ -23,6 +26,8 @@ pub data Version<Stored: Owned> {
   // Whether it would ever give the named field the value that it has in this record, or leave it
   // out if it has none. Writes and updates that it wouldn't make aren't tried.
   can_set: fn(Fields, Str) -> Bool = sets_anything,
+  // A route runs this before the version starts. The first version can't have one.
+  migration: Migration<Stored>? = none,
 }
 
 fn sets_anything(_record: Fields, _field: Str) -> Bool { true }
