@@ -55,18 +55,22 @@ pub fn check<Stored: Key + Owned + Copy>(suite: Suite<Stored>) -> Report fails S
 }
 
 // Tests a rollout of your own, such as one that has three versions running at once, or that stops
-// the old version before it starts the new.
+// the old version before it starts the new. It runs just the migrations that it names.
 pub fn check_rollout<Stored: Key + Owned + Copy>(suite: Suite<Stored>, stages: [Stage]) -> Outcome
     fails SetupError {
   claim succeeds
     == (setup.validate(suite) succeeds
-      and setup.validate_stages(stages, setup.version_names(suite)) succeeds)
+      and setup.validate_stages(
+        stages,
+        setup.version_names(suite),
+        setup.migration_names(suite),
+      ) succeeds)
   claim if succeeds { identical(result, search.run_rollout(suite, stages)) }
   claim if succeeds {
     every finding in result.accepted { acceptance.is_accepted(finding, suite.acceptable) }
   }
 
   setup.validate(suite)
-  setup.validate_stages(stages, setup.version_names(suite))
+  setup.validate_stages(stages, setup.version_names(suite), setup.migration_names(suite))
   search.run_rollout(suite, stages)
 }

@@ -18,7 +18,7 @@ pub fn is_accepted(finding: Finding, declared: [AcceptableLoss]) -> Bool {
         and (rule.during == :reading) == (step.action is :read)
     })
 
-  // Whatever is declared, a record that can't be read, written or updated is never let through.
+  // Whatever is declared, a record that can't be read or stored is never let through.
   claim if finding.problem is :refused(_) { not result }
 
   :lost(loss) = finding.problem else return false

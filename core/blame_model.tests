@@ -311,7 +311,7 @@ fn versions_in(suite: Suite<Row>, stages: [Stage]) -> List<Version<Row>> {
   var names = Set<Text>()
   for stage in stages {
     match stage {
-      :run(running) => names.extend(running)
+      :run(running) | :migrate(_, running) => names.extend(running)
       :backfill(name) => names.add(name)
     }
   }
@@ -321,7 +321,7 @@ fn versions_in(suite: Suite<Row>, stages: [Stage]) -> List<Version<Row>> {
 
 fn updates_in(steps: [Step]) -> Int { steps.count(step => step.action is :update(_)) }
 
-type Verb = write | update | backfill | read
+type Verb = write | update | backfill | migrate | read
 
 // The search merges the findings that show one fault, so only one of them has to be listed.
 data Fault { field: Text?, by: Text, verb: Verb }
@@ -332,6 +332,7 @@ fn fault_in(finding: Finding) -> Fault {
     :write(_) => :write
     :update(_) => :update
     :backfill => :backfill
+    :migrate => :migrate
     :read => :read
   }
 

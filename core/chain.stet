@@ -1,11 +1,12 @@
-// A chain is one record's history: a write, some updates or backfills, and a read.
+// A chain is one record's history: a write, some updates, backfills or migrations, and a read.
 
 import json
 import ./survival { Change, Fields, Loss }
 
 // In a backfill, a version reads the record, and writes what it read as a new one.
-pub type Action = write(Fields) | update(Change) | backfill | read
+pub type Action = write(Fields) | update(Change) | backfill | migrate | read
 
+// At a migration's step, `version` has the migration's name.
 pub data Step { version: Text, action: Action }
 
 pub type Problem = lost(Loss) | refused(Text)
@@ -39,6 +40,7 @@ table verb(action: Action) -> Str {
   :write(_)  => "write"
   :update(_) => "update"
   :backfill  => "backfill"
+  :migrate   => "migrate"
   :read      => "read"
 }
 
@@ -94,6 +96,7 @@ Step is Shown {
         "{@version} sets {change.field} to {quoted(change.value)}"
       }
       :backfill => "{@version} rewrites it in a backfill"
+      :migrate => "{@version} migrates it"
       :read => "{@version} reads it"
     }
   }

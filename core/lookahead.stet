@@ -2,7 +2,7 @@
 
 import ./schedule { Schedule }
 import ./survival { Change }
-import ./version { Version, read_known, reads_as, shows }
+import ./version { Version, migration_of, read_known, reads_as, shows }
 
 // Whether a version that runs in this phase or later reads the right value from this record.
 pub fn is_readable<Stored: Owned>(
@@ -21,8 +21,9 @@ pub fn is_readable<Stored: Owned>(
   schedule.versions_from(phase).any(reader => reads_as(versions[reader], record, right))
 }
 
-// The same, but it may take the backfills ahead to bring the record into a form that can be read.
-pub fn will_be_readable<Stored: Owned>(
+// The same, but it may take the backfills and migrations ahead to bring the record into a form that
+// can be read. Each migration is taken once, so that what a restart loses is blamed on the restart.
+pub fn will_be_readable<Stored: Owned + Copy>(
   versions: [Version<Stored>],
   schedule: Schedule,
   right: Change,
@@ -30,17 +31,22 @@ pub fn will_be_readable<Stored: Owned>(
   phase: Int,
 ) -> Bool {
   claim result or is_missed_by_all(versions, schedule, right, record, phase)
-  claim if result and schedule.phases.get(phase) is some(own) and own.backfill is none {
+  claim if result and schedule.phases.get(phase) is some(own) and own.rewrite is none {
     any version in versions { shows(version, record, right) }
   }
 
   if is_readable(versions, schedule, right, record, phase) { return true }
-  turn = schedule.phases[phase].backfill else return false
+  rewrite = schedule.phases[phase].rewrite else return false
+  turn = rewrite.turn()
   version = versions[turn.version]
-  if not version.fields.has(right.field) { return false }
-  rewritten = version.write(read_known(version, record)) catch _ { return false }
+  if rewrite is :backfill(_) and not version.fields.has(right.field) { return false }
+  rewritten = match rewrite {
+    :backfill(_) => version.write(read_known(version, record)) catch _ { return false }
+    :migration(_, _) => migration_of(version).migrate(record) catch _ { return false }
+    :restart(_) => copy record
+  }
 
-  // allow(may-not-terminate): a backfill always leads to a later phase.
+  // allow(may-not-terminate): a rewrite always leads to a later phase.
   will_be_readable(versions, schedule, right, rewritten, turn.phase)
 }
 
@@ -80,7 +86,7 @@ pub spec fn is_missed_by_all<Stored: Owned>(
 }
 
 // A version that could come next knows the field, and none in the whole plan gets its right value.
-pub spec fn is_gone<Stored: Owned>(
+pub spec fn is_gone<Stored: Owned + Copy>(
   versions: [Version<Stored>],
   schedule: Schedule,
   right: Change,

@@ -90,6 +90,7 @@ fn Record.after(self, version: Version<Row>, action: chain.Action) -> Record {
       next.truth[change.field] = change.value
       next.shown.retain((key, _) => key.1 != change.field)
     }
+    :migrate => panic("this model has no migrations")
     :read => _ = version.read(@row)
   }
 
@@ -107,7 +108,7 @@ fn Record.store(edit self, version: Version<Row>, fields: Fields) {
 
 fn running_in(suite: Suite<Row>, stage: Stage) -> List<Version<Row>> {
   match stage {
-    :run(names) => names.map(name => version_named(suite, name))
+    :run(names) | :migrate(_, names) => names.map(name => version_named(suite, name))
     :backfill(name) => [version_named(suite, name)]
   }
 }

@@ -58,7 +58,7 @@ pub fn rolled_back(stages: [Stage], at: Int, to: Str) -> List<Stage> {
 
 spec fn runs(stage: Stage, version: Str) -> Bool {
   match stage {
-    :run(names) => names.has(version)
+    :run(names) | :migrate(_, names) => names.has(version)
     :backfill(name) => name == version
   }
 }

@@ -33,6 +33,7 @@ pub fn stages_of(hops: [Hop]) -> List<Stage> {
       match stage {
         :run(names) => every name in names { name == hop.from or name == hop.to }
         :backfill(name) => hop.needs_backfill and name == hop.from
+        :migrate(_, _) => false
       }
     }
   }

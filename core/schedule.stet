@@ -6,14 +6,31 @@ pub type Stage =
   | run(List<Text>)
   // This version runs alone, and rewrites every record before the next stage begins.
   | backfill(Text)
+  // This migration runs beside these versions, if any. It may be restarted, and may miss a record
+  // that's written meanwhile.
+  | migrate(Text, List<Text>)
 
 // A version's chance to act. `version` is its position in the suite, and `phase` is the earliest
 // phase in which it can. Acting later would only leave fewer versions to come after it.
 pub data Turn { version: Int, phase: Int }
 
-// Who can next read or update a record that was last stored in this phase, and the backfill that
-// it has to go through to get any further.
-pub data Phase { turns: List<Turn>, backfill: Turn? = none }
+// A step that a record has to go through to get any further. The turn has the version that makes
+// the backfill or brings the migration, and the phase that the record is in afterwards.
+pub type Rewrite =
+  | backfill(Turn)
+  // The second turn is for a record that the migration will reach again.
+  | migration(Turn, Turn)
+  | restart(Turn)
+
+pub fn Rewrite.turn(self) -> Turn {
+  match self {
+    :backfill(turn) | :migration(turn, _) | :restart(turn) => turn
+  }
+}
+
+// Who can next read or update a record that was last stored in this phase, and what comes after
+// them.
+pub data Phase { turns: List<Turn>, rewrite: Rewrite? = none }
 
 pub data Schedule { writers: List<Turn>, phases: List<Phase> }
 
@@ -26,18 +43,23 @@ pub fn Schedule.together(writers: [Int], fleet: [Int]) -> Schedule {
   }
 }
 
-// The versions that run in one phase, and the one that rewrites every record as it ends.
-data Fleet { running: List<Int>, backfiller: Int? = none }
+// The versions that run in one phase, and what's done to every record as it ends.
+data Fleet { running: List<Int>, rewrite: Rewrite? = none }
 
-// `names` has the suite's versions, in order.
-pub fn Schedule.of(stages: [Stage], names: [Text]) -> Schedule {
+// `names` has the suite's versions, in order, and `migrations` has the migration of each.
+pub fn Schedule.of(stages: [Stage], names: [Text], migrations: [Text?]) -> Schedule {
   require stages.all(stage => stage.running().all(name => names.has(name)))
 
-  fleets = stages.flat_map(stage => fleets_in(stage, names))
+  var fleets = List<Fleet>()
+  for stage in stages {
+    fleets.append(fleets_in(stage, fleets.size, names, migrations))
+  }
+
   phases = List.filled_by(fleets.size, from => phase_at(from, fleets))
 
   var writers = List<Turn>()
   for phase, fleet in fleets {
+    if fleet.rewrite is some(:restart(_)) { continue }
     for version in fleet.running {
       if is_fresh(version, phase, fleets) { writers.push(Turn { version, phase }) }
     }
@@ -69,17 +91,32 @@ pub spec fn Schedule.can_come_next(self, version: Int, phase: Int) -> Bool {
 
 pub fn Stage.running(self) -> List<Text> {
   match self {
-    :run(names) => names
+    :run(names) | :migrate(_, names) => names
     :backfill(name) => [name]
   }
 }
 
-// A backfill is two phases, since its version goes on working before and after each rewrite.
-fn fleets_in(stage: Stage, names: [Text]) -> List<Fleet> {
+// A backfill is two phases, since its version goes on working before and after each rewrite. A
+// migration is three: before it reaches a record, between its two visits, and once it's done with
+// it. The records that it misses are those written in the third. `first` is the stage's first
+// phase.
+fn fleets_in(stage: Stage, first: Int, names: [Text], migrations: [Text?]) -> List<Fleet> {
   running = stage.running().map(name => position(name, names))
   match stage {
     :run(_) => [Fleet { running }]
-    :backfill(name) => [Fleet { running, backfiller: position(name, names) }, Fleet { running }]
+    :backfill(name) => {
+      done = Turn { version: position(name, names), phase: first + 1 }
+      [Fleet { running, rewrite: :backfill(done) }, Fleet { running }]
+    }
+    :migrate(name, _) => {
+      version = migrations.find_where(own => own == name) else panic("the caller checked the name")
+      done = Turn { version, phase: first + 2 }
+      [
+        Fleet { running, rewrite: :migration(done, Turn { version, phase: first + 1 }) },
+        Fleet { running, rewrite: :restart(done) },
+        Fleet { running },
+      ]
+    }
   }
 }
 
@@ -90,10 +127,10 @@ fn position(name: Str, names: [Text]) -> Int {
 // Whether a version's new records could go anywhere that those of the phase before couldn't.
 fn is_fresh(version: Int, phase: Int, fleets: [Fleet]) -> Bool {
   before = fleets.get(phase - 1) else return true
-  before.backfiller is not none or not before.running.has(version)
+  before.rewrite is not none or not before.running.has(version)
 }
 
-// Only a backfill rewrites a record unasked, so until then it can wait for any later version.
+// Until a backfill or a migration comes for it, a record can wait for any later version.
 fn phase_at(from: Int, fleets: [Fleet]) -> Phase {
   var turns = List<Turn>()
   for phase in from..fleets.size {
@@ -101,9 +138,7 @@ fn phase_at(from: Int, fleets: [Fleet]) -> Phase {
       if not turns.any(turn => turn.version == version) { turns.push(Turn { version, phase }) }
     }
 
-    if fleets[phase].backfiller is some(version) {
-      return Phase { turns, backfill: Turn { version, phase: phase + 1 } }
-    }
+    if fleets[phase].rewrite is some(rewrite) { return Phase { turns, rewrite } }
   }
 
   Phase { turns }
@@ -114,6 +149,10 @@ Stage is Shown {
     match self {
       :run(names) => "run {names.join(" beside ")}"
       :backfill(name) => "backfill every record with {name}"
+      :migrate(name, names) => {
+        beside = if names.is_empty() { Text("no version") } else { names.join(" and ") }
+        "migrate every record with {name}, beside {beside}"
+      }
     }
   }
 }

@@ -8,11 +8,11 @@ import ./chain { Finding, Outcome, Problem, Step, keep_shortest, lists }
 import ./defaults { Defaults }
 import ./lookahead { is_gone, is_missed_by_all, is_readable, is_same_to_all, will_be_readable }
 import ./schedule { Schedule, Stage, Turn }
-import ./suite { Suite, known_fields, sample_changes, version_names }
+import ./suite { Suite, known_fields, migration_names, sample_changes, version_names }
 import ./survival { Change, Fields, Loss, is_mended, update_losses, write_losses }
 import ./version {
-  Version, is_view_of, possible_changes, read_known, sees_change, sees_right, set_field, shows,
-  writable_samples,
+  Version, is_view_of, migration_of, possible_changes, read_known, sees_change, sees_right,
+  set_field, shows, writable_samples,
 }
 
 // What each version reads from one record, by its position in the suite.
@@ -114,7 +114,7 @@ spec fn names_each(declared: [AcceptableLoss], losses: [Loss]) -> Bool {
 
 // Runs the chains of a rollout, whose stages have been validated.
 pub fn run_rollout<Stored: Key + Owned + Copy>(suite: Suite<Stored>, stages: [Stage]) -> Outcome {
-  run_chains(suite, Schedule.of(stages, version_names(suite)))
+  run_chains(suite, Schedule.of(stages, version_names(suite), migration_names(suite)))
 }
 
 pub fn run_chains<Stored: Key + Owned + Copy>(suite: Suite<Stored>, schedule: Schedule) -> Outcome {
@@ -402,6 +402,26 @@ fn Search.backfill<Stored: Key + Owned + Copy>(
   true
 }
 
+// Extends a trail by a migration's step. Returns false if that was refused.
+fn Search.migrate<Stored: Key + Owned + Copy>(
+  edit self,
+  edit trail: Trail<Stored>,
+  turn: Turn,
+) -> Bool {
+  migration = migration_of(@suite.versions[turn.version])
+  trail.steps.push(Step { version: migration.name, action: :migrate })
+  trail.state.phase = turn.phase
+  trail.state.record = migration.migrate(trail.state.record) catch e {
+    @outcome.add_refusal(trail.steps, e.reason)
+    return false
+  }
+
+  trail.state.defaults.review(@suite.versions, trail.state.record, trail.steps.size)
+  trail.views = @read_back(trail)
+  @report_lost_defaults(edit trail)
+  true
+}
+
 fn set_all(known: [Text], fields: Fields) -> List<Change> {
   known.map(field => Change { field, value: fields.get(field) })
 }
@@ -677,8 +697,8 @@ fn read_by(steps: [Step], reader: Str) -> List<Step> {
   steps + [Step { version: reader, action: :read }]
 }
 
-// Takes a trail through each backfill that lies ahead of it, and queues it at each stop for more
-// updates. Most trails have used up their updates, and this way those are never kept.
+// Takes a trail through each backfill and migration ahead of it, and queues it at each stop for
+// more updates. Most trails have used up their updates, and this way those are never kept.
 fn Search.follow<Stored: Key + Owned + Copy>(edit self, take first: Trail<Stored>) {
   proved require @has_failed() or first.state.is_excused(@suite.acceptable)
   proved require are_views_of(@suite, first.state.record, first.views)
@@ -688,21 +708,33 @@ fn Search.follow<Stored: Key + Owned + Copy>(edit self, take first: Trail<Stored
   loop {
     phase = @schedule.phases[trail.state.phase]
     can_update = trail.updates < @suite.max_updates
-    if not can_update and phase.backfill is none { return }
+    if not can_update and phase.rewrite is none { return }
 
     // If some version couldn't read the record, there's nothing to compare its next view with.
     if trail.views.size < phase.turns.size or @seen.has(trail.state) { return }
     @seen.add(trail.state)
 
-    // Until the next backfill, comparing each reader's views shows any change to its defaults.
-    if phase.backfill is some(next) {
-      for reader in @schedule.versions_from(next.phase) {
+    // Until the next rewrite, comparing each reader's views shows any change to its defaults.
+    if phase.rewrite is some(next) {
+      for reader in @schedule.versions_from(next.turn().phase) {
         if trail.views.get(reader) is some(view) { trail.state.defaults.note(reader, view) }
       }
     }
 
     if can_update { @waiting.push_back(trail) }
-    turn = phase.backfill else return
-    if not @backfill(edit trail, turn) { return }
+    rewrite = phase.rewrite else return
+    is_stored = match rewrite {
+      :backfill(turn) => @backfill(edit trail, turn)
+      :migration(only, first_of_two) => {
+        var once = copy trail
+
+        // allow(may-not-terminate): a migration always leads to a later phase.
+        if @migrate(edit once, only) { @follow(once) }
+        @migrate(edit trail, first_of_two)
+      }
+      :restart(turn) => @migrate(edit trail, turn)
+    }
+
+    if not is_stored { return }
   }
 }

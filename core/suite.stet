@@ -35,6 +35,9 @@ pub type SetupError =
   | migration_of_first_version(Text)
   | migration_name_taken(Text)
   | migration_may_misread(Text)
+  | unknown_migration(Text)
+  | nothing_to_migrate(Text)
+  | migration_never_read(Text)
 
 SetupError is Shown {
   fn text(self) -> Text {
@@ -52,6 +55,9 @@ SetupError is Shown {
       :migration_name_taken(name) =>
         "the migration {name} has the name of a version or of another migration"
       :migration_may_misread(name) => "the migration {name} can lose a field, but can't misread one"
+      :unknown_migration(name) => "no migration is named {name}"
+      :nothing_to_migrate(name) => "no version runs before or during the migration {name}"
+      :migration_never_read(name) => "no version runs during or after the migration {name}"
     }
   }
 }
@@ -110,16 +116,25 @@ pub fn validate<Stored: Owned>(suite: Suite<Stored>) fails SetupError {
   }
 }
 
-pub fn validate_stages(stages: [Stage], names: [Text]) fails SetupError {
+pub fn validate_stages(stages: [Stage], names: [Text], migrations: [Text?] = []) fails SetupError {
   if stages.is_empty() { fail :no_versions }
-  for stage in stages {
+  for at, stage in stages {
     running = stage.running()
-    if running.is_empty() { fail :no_versions }
+    if stage is :migrate(name, _) {
+      if not migrations.any(own => own == name) { fail :unknown_migration(name) }
+      if not runs_a_version(stages[..=at]) { fail :nothing_to_migrate(name) }
+      if not runs_a_version(stages[at..]) { fail :migration_never_read(name) }
+    } else if running.is_empty() {
+      fail :no_versions
+    }
+
     if running.first_where(name => not names.has(name)) is some(name) {
       fail :unknown_version(name)
     }
   }
 }
+
+fn runs_a_version(stages: [Stage]) -> Bool { stages.any(stage => not stage.running().is_empty()) }
 
 // A step and a declaration go by a name alone, so no two can share one.
 fn validate_migrations(migrations: [Text?], versions: Set<Text>) fails SetupError {

@@ -50,6 +50,10 @@ pub fn read_known<Stored: Owned>(version: Version<Stored>, record: Stored) -> Fi
   view
 }
 
+pub fn migration_of<Stored: Owned>(version: Version<Stored>) -> read Migration<Stored> {
+  version.migration else panic("a plan only runs the migrations that versions bring")
+}
+
 // The view has what this version reads from the record, for each field that it knows.
 pub spec fn is_view_of<Stored: Owned>(
   version: Version<Stored>,
