@@ -84,6 +84,11 @@ pub fn Schedule.versions_from(self, first: Int) -> List<Int> {
   versions.keys()
 }
 
+// Whether a migration is still to come for a record that's in this phase.
+pub fn Schedule.will_migrate(self, phase: Int) -> Bool {
+  @phases[phase..].any(later => later.rewrite is some(:migration(_, _)))
+}
+
 // This version gets a turn at a record that was last stored in this phase.
 pub spec fn Schedule.can_come_next(self, version: Int, phase: Int) -> Bool {
   @phases.get(phase) is some(own) and any turn in own.turns { turn.version == version }

@@ -2,7 +2,7 @@
 
 import ./acceptance { AcceptableLoss }
 import ./suite { Suite }
-import ./toys { Row, renamed, suite_of }
+import ./toys { Habits, Row, named, renamed, suite_of, suite_with }
 import ./version { Migration, Refusal, Version }
 
 // One line of a script. Those with two columns go from the first to the second.
@@ -52,4 +52,12 @@ pub fn renaming(titles: Edit, take acceptable: List<AcceptableLoss> = []) -> Sui
   ])
 
   Suite { ..suite, acceptable }
+}
+
+// v2 adds a tier, which its migration fills in. Ann's is "gold", and Bo has none.
+pub fn adding_tiers() -> Suite<Row> {
+  var suite = suite_with([Habits {}, Habits { tier: :exact }], [])
+  suite.versions[1] = bringing(suite.versions[1], "tiers", [:fill("tier", "free")])
+  suite.samples[1] = named("Bo")
+  suite
 }

@@ -6,6 +6,7 @@
 import ./acceptance { AcceptableLoss, allows, is_accepted, may_be_misread }
 import ./chain { Finding, Outcome, Problem, Step, keep_shortest, lists }
 import ./defaults { Defaults }
+import ./ledger { Ledger }
 import ./lookahead { is_gone, is_missed_by_all, is_readable, is_same_to_all, will_be_readable }
 import ./schedule { Schedule, Stage, Turn }
 import ./suite { Suite, known_fields, migration_names, sample_changes, version_names }
@@ -34,6 +35,8 @@ type State<Stored: Key + Owned> {
   // it. It's kept until an update sets the field, or a step loses that value in storing.
   misread: List<Change> = [],
   defaults: Defaults,
+  // Only a record that's written before a migration has one.
+  ledger: Ledger? = none,
 }
 
 // No field is being passed over, and only those that may be misread have been.
@@ -154,7 +157,8 @@ fn Search.write<Stored: Key + Owned + Copy>(edit self, turn: Turn, sample: Field
   targets = set_all(version.fields, sample)
 
   unset = known_fields(@suite).filter(field => not version.fields.has(field))
-  state = State { record, phase: turn.phase, defaults: Defaults { unset } }
+  ledger = if @schedule.will_migrate(turn.phase) { some(Ledger.of(targets)) } else { none }
+  state = State { record, phase: turn.phase, defaults: Defaults { unset }, ledger }
   var trail = Trail { steps, updates: 0, state, views: Views() }
   trail.views = @read_back(trail)
   @compare_views(edit trail, turn.version, :store(targets, []))
@@ -239,6 +243,11 @@ fn Search.judge_update<Stored: Key + Owned + Copy>(
   state.misread.retain(right => right.field != change.field)
   state.defaults.forget(change.field)
   state.defaults.review(@suite.versions, state.record, steps.size)
+  if edit state.ledger is some(ledger) {
+    ledger.set(change)
+    ledger.review(@suite.versions, @schedule, state.record, state.phase, steps.size)
+  }
+
   var trail = Trail { steps, updates: before.updates + 1, state, views: Views() }
   trail.views = @read_back(trail)
 
@@ -411,15 +420,59 @@ fn Search.migrate<Stored: Key + Owned + Copy>(
   migration = migration_of(@suite.versions[turn.version])
   trail.steps.push(Step { version: migration.name, action: :migrate })
   trail.state.phase = turn.phase
-  trail.state.record = migration.migrate(trail.state.record) catch e {
+  record = migration.migrate(trail.state.record) catch e {
     @outcome.add_refusal(trail.steps, e.reason)
     return false
   }
 
-  trail.state.defaults.review(@suite.versions, trail.state.record, trail.steps.size)
+  step = trail.steps.size
+  var ledger = trail.state.ledger.take() else panic("the record was written before this migration")
+  ledger.review(@suite.versions, @schedule, record, turn.phase, step)
+  readers = @schedule.versions_from(turn.phase)
+  ledger.note_spoiled(@suite.versions, readers, trail.state.record, record, step)
+  trail.state.defaults.review(@suite.versions, record, step)
+
+  trail.state.record = record
   trail.views = @read_back(trail)
+  @report_faults(edit trail, edit ledger)
   @report_lost_defaults(edit trail)
+
+  // Once no rewrite lies ahead, comparing each reader's views shows every change.
+  if @schedule.phases[turn.phase].rewrite is not none { trail.state.ledger = ledger }
   true
+}
+
+// Reports what each version gets wrong in the record that was just migrated.
+fn Search.report_faults<Stored: Key + Owned + Copy>(
+  edit self,
+  edit trail: Trail<Stored>,
+  edit ledger: Ledger,
+) {
+  already_lost = copy trail.state.lost
+  var in_storing = List<Loss>()
+  for reader, view in trail.views {
+    version = @suite.versions[reader]
+    for fault in ledger.faults(reader, version.fields, view, read_at: trail.steps.size + 1) {
+      field = fault.owed.field
+      loss = Loss { field, expected: fault.owed.value, found: view.get(field) }
+      if fault.step > trail.steps.size {
+        trail.state.misread.push_unique(fault.owed)
+      } else {
+        in_storing.push(loss)
+      }
+
+      // What the migration has just lost is a finding of its own, even after a misreading.
+      if already_lost.has(field) and fault.step != trail.steps.size { continue }
+      chain = read_by(trail.steps, version.name)
+      @report(Finding { chain, step: fault.step, problem: :lost(loss) }, edit trail.state.lost)
+    }
+  }
+
+  ledger.spoiled.retain(fault => not trail.views.has(fault.reader))
+  for loss in in_storing {
+    ledger.lose(loss)
+    trail.state.misread.retain(right => right.field != loss.field)
+  }
 }
 
 fn set_all(known: [Text], fields: Fields) -> List<Change> {
@@ -532,6 +585,7 @@ fn Search.report_each<Stored: Key + Owned + Copy>(
     if not is_misread {
       state.misread.retain(other => other != right)
       state.defaults.unset.retain(field => field != loss.field)
+      if edit state.ledger is some(ledger) { ledger.lose(loss) }
     }
 
     if already_lost.has(loss.field) { continue }
@@ -607,6 +661,7 @@ fn Search.report_destroyed<Stored: Key + Owned + Copy>(
     for at, loss in losses {
       invariant every done in losses[..at] { @answers_for(done.field, by) }
 
+      if edit trail.state.ledger is some(ledger) { ledger.lose(loss) }
       chain = read_by(trail.steps, version.name)
       @report(
         Finding { chain, step: trail.steps.size, problem: :lost(loss) },

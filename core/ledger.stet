@@ -1,0 +1,125 @@
+// Remembers what each field of one record was last set to, so that a migration can be judged. The
+// views from before its step won't do, since the versions that gave them may not be the ones after
+// it.
+
+import ./lookahead { is_readable, will_be_readable }
+import ./schedule { Schedule }
+import ./survival { Change, Fields, Loss }
+import ./version { Version }
+
+// A field that has been set.
+pub data Entry {
+  right: Change,
+  // What readers found instead, each time that the value was lost in storing.
+  remains: List<Text?> = [],
+  // The step since which no version in the plan can read the value.
+  gone_at: Size? = none,
+}
+
+pub fn Entry.is_lost(self) -> Bool { not @remains.is_empty() }
+
+// A value that the version at position `reader` gets wrong, and the step that's to blame.
+pub data Fault { reader: Int, owed: Change, step: Size }
+
+// `spoiled` has the values that a migration took from a version which is yet to meet the record.
+pub data Ledger { entries: List<Entry>, spoiled: List<Fault> = [] }
+
+pub fn Ledger.of(written: [Change]) -> Ledger {
+  Ledger { entries: written.map(right => Entry { right }) }
+}
+
+pub fn Ledger.set(edit self, right: Change) {
+  @spoiled.retain(fault => fault.owed.field != right.field)
+  at = @entries.find_where(entry => entry.right.field == right.field)
+    else return @entries.push(Entry { right })
+  @entries[at] = Entry { right }
+}
+
+// Notes a loss in storing. One that only changed a misreading to another leaves the value as it
+// was.
+pub fn Ledger.lose(edit self, loss: Loss) {
+  for edit entry in @entries {
+    if entry.right.field == loss.field and (entry.is_lost() or entry.right.value == loss.expected) {
+      entry.remains.push_unique(loss.found)
+    }
+  }
+}
+
+// Notes each value that a migration's step took from one of these readers.
+pub fn Ledger.note_spoiled<Stored: Owned>(
+  edit self,
+  versions: [Version<Stored>],
+  readers: [Int],
+  before: Stored,
+  after: Stored,
+  step: Size,
+) {
+  for reader in readers {
+    for owed in taken_from(versions[reader], @entries, before, after) {
+      @spoiled.push(Fault { reader, owed, step })
+    }
+  }
+}
+
+// The values that this version was owed and read in the first record, and doesn't in the second.
+fn taken_from<Stored: Owned>(
+  version: Version<Stored>,
+  entries: [Entry],
+  before: Stored,
+  after: Stored,
+) -> List<Change> {
+  was = version.read(before) catch _ { return [] }
+  now: Fields? = some(version.read(after)) catch _ { none }
+  entries.filter_map(entry => {
+    field = entry.right.field
+    value = was.get(field)
+    if not version.fields.has(field) or not entry.protects(value) { return none }
+    if now is some(view) and entry.is_kept(value, view) { return none }
+    Change { field, value }
+  })
+}
+
+// What a loss left in the value's place has to survive in turn, unless it left nothing.
+fn Entry.protects(self, value: Str?) -> Bool {
+  value == @right.value or (value is not none and @remains.any(left => left == value))
+}
+
+// Whether a reader that was owed this value still has it, or else has the right one.
+fn Entry.is_kept(self, owed: Str?, view: Fields) -> Bool {
+  found = view.get(@right.field)
+  found == owed or found == @right.value
+}
+
+// Sees which values a step has destroyed or mended, though no reader may be running to tell.
+pub fn Ledger.review<Stored: Owned + Copy>(
+  edit self,
+  versions: [Version<Stored>],
+  schedule: Schedule,
+  record: Stored,
+  phase: Int,
+  step: Size,
+) {
+  @spoiled.retain(fault => {
+    view = versions[fault.reader].read(record) catch _ { return true }
+    not @entries.any(entry => {
+      entry.right.field == fault.owed.field and entry.is_kept(fault.owed.value, view)
+    })
+  })
+
+  for edit entry in @entries {
+    is_there = is_readable(versions, schedule, entry.right, record, 0)
+      or will_be_readable(versions, schedule, entry.right, record, phase)
+    entry.gone_at = if is_there { none } else { entry.gone_at else step }
+  }
+}
+
+// What a reader that knows these fields gets wrong in a record that has just been migrated.
+pub fn Ledger.faults(self, reader: Int, known: [Text], view: Fields, read_at: Size) -> List<Fault> {
+  spoiled = @spoiled.filter(fault => fault.reader == reader)
+  spoiled + @entries.filter_map(entry => {
+    owed = entry.right
+    if not known.has(owed.field) or view.get(owed.field) == owed.value { return none }
+    if entry.is_lost() or spoiled.any(fault => fault.owed == owed) { return none }
+    Fault { reader, owed, step: entry.gone_at else read_at }
+  })
+}
