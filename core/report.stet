@@ -5,7 +5,7 @@ import ./compatibility { Table }
 import ./rollback { RollbackPoint, rolled_back, try_rollbacks }
 import ./route { Hop, leads_safely_to, plan_route, stages_of, through_each }
 import ./search { run_rollout }
-import ./suite { Suite }
+import ./suite { Suite, migration_names }
 
 pub data Report {
   table: Table,
@@ -36,7 +36,7 @@ pub fn report_on<Stored: Key + Owned + Copy>(suite: Suite<Stored>) -> Report {
       and (hops.is_empty() or run_rollout(suite, stages_of(hops)).passed())
   }
 
-  spec plain = through_each(result.table.versions)
+  spec plain = through_each(result.table.versions, migration_names(suite))
 
   // If the plain upgrade is safe, there's a route, and it has no backfill.
   claim if not plain.is_empty()
@@ -45,7 +45,7 @@ pub fn report_on<Stored: Key + Owned + Copy>(suite: Suite<Stored>) -> Report {
     result.route is some(hops) and every hop in hops { not hop.needs_backfill }
   }
 
-  spec stages = stages_of(result.route else through_each(result.table.versions))
+  spec stages = stages_of(result.route else plain)
   spec safe = if result.rollback_point is some(point) { point.stages_before } else { stages.size }
 
   claim every at in 0..safe {
@@ -66,8 +66,9 @@ pub fn report_on<Stored: Key + Owned + Copy>(suite: Suite<Stored>) -> Report {
   }
 
   table = Table.of(suite)
-  plan = plan_route(table, stages => run_rollout(suite, stages), suite.acceptable)
-  upgrade = stages_of(plan.route else through_each(table.versions))
+  migrations = migration_names(suite)
+  plan = plan_route(table, migrations, stages => run_rollout(suite, stages), suite.acceptable)
+  upgrade = stages_of(plan.route else through_each(table.versions, migrations))
   rollbacks = try_rollbacks(table.versions[0], upgrade, stages => run_rollout(suite, stages))
 
   var findings = copy plan.findings, accepted = copy plan.accepted

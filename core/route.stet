@@ -6,8 +6,8 @@ import ./compatibility { Table }
 import ./schedule { Stage }
 
 // `to` is rolled out beside `from`, which then stops. If the hop needs a backfill, `from` has to
-// rewrite every record before `to` starts.
-pub data Hop { from: Text, to: Text, needs_backfill: Bool = false }
+// rewrite every record first. Then each of its migrations runs beside `from`, before `to` starts.
+pub data Hop { from: Text, to: Text, needs_backfill: Bool = false, migrations: List<Text> = [] }
 
 // `findings` says what was wrong with the routes that were tried and rejected. `accepted` has the
 // acceptable losses on the one that was chosen.
@@ -18,12 +18,22 @@ pub data Plan { route: List<Hop>?, findings: List<Finding>, accepted: List<Findi
 data Candidate { hops: List<Hop>, at: Int, backfilled_at: Int? }
 
 // The plain upgrade, which skips no version and has no backfills.
-pub fn through_each(versions: [Text]) -> List<Hop> {
-  List.filled_by(versions.size - 1, i => Hop { from: versions[i], to: versions[i + 1] })
+pub fn through_each(versions: [Text], migrations: [Text?]) -> List<Hop> {
+  List.filled_by(versions.size - 1, i => hop_between(i, i + 1, versions, migrations))
+}
+
+// A hop runs the migration of each version that it skips or reaches.
+fn hop_between(from: Int, to: Int, versions: [Text], migrations: [Text?]) -> Hop {
+  Hop {
+    from: versions[from],
+    to: versions[to],
+    migrations: migrations[from + 1..=to].filter_map(name => name),
+  }
 }
 
 pub fn stages_of(hops: [Hop]) -> List<Stage> {
-  // Each hop runs its two versions, just after its backfill if it has one, and nothing else runs.
+  // Each hop runs its two versions, just after any backfill and its migrations, and nothing else
+  // runs.
   claim result.size == stage_count(hops)
   claim every at, hop in hops { ends_hop(result, stage_count(hops[..=at]) - 1, hop) }
 
@@ -33,7 +43,7 @@ pub fn stages_of(hops: [Hop]) -> List<Stage> {
       match stage {
         :run(names) => every name in names { name == hop.from or name == hop.to }
         :backfill(name) => hop.needs_backfill and name == hop.from
-        :migrate(_, _) => false
+        :migrate(name, beside) => hop.migrations.has(name) and beside == [hop.from]
       }
     }
   }
@@ -41,27 +51,36 @@ pub fn stages_of(hops: [Hop]) -> List<Stage> {
   var stages = List<Stage>()
   for hop in hops {
     if hop.needs_backfill { stages.push(:backfill(hop.from)) }
+    for name in hop.migrations { stages.push(:migrate(name, [hop.from])) }
     stages.push(:run([hop.from, hop.to]))
   }
 
   stages
 }
 
-spec fn stage_count(hops: [Hop]) -> Int { hops.size + hops.count(hop => hop.needs_backfill) }
+spec fn stage_count(hops: [Hop]) -> Int {
+  hops.size + hops.count(hop => hop.needs_backfill) + hops.sum(hop => hop.migrations.size)
+}
 
 spec fn ends_hop(stages: [Stage], at: Int, hop: Hop) -> Bool {
+  first = at - hop.migrations.size
   stages.get(at) is some(:run([from, to]))
     and from == hop.from
     and to == hop.to
+    and (every i, own in hop.migrations {
+      stages.get(first + i) is some(:migrate(name, [beside])) and name == own and beside == hop.from
+    })
     and if hop.needs_backfill {
-      stages.get(at - 1) is some(:backfill(name)) and name == hop.from
+      stages.get(first - 1) is some(:backfill(name)) and name == hop.from
     }
 }
 
 // Prefers fewer backfills, and then fewer hops. The table only rules hops out: each route also has
 // to pass `try_rollout` as a whole, since a record can be older than both versions of a hop.
+// `migrations` has the name of each version's migration.
 pub fn plan_route(
   table: Table,
+  migrations: [Text?],
   try_rollout: fn([Stage]) -> Outcome,
   acceptable: [AcceptableLoss] = [],
 ) -> Plan {
@@ -71,7 +90,7 @@ pub fn plan_route(
       and (hops.is_empty() or try_rollout(stages_of(hops)).passed())
   }
 
-  spec plain = through_each(table.versions)
+  spec plain = through_each(table.versions, migrations)
 
   // It neither gives up nor asks for a backfill if the plain upgrade is safe.
   claim if not plain.is_empty()
@@ -85,11 +104,11 @@ pub fn plan_route(
     table.is_safe_together(table.versions[0], table.versions[0])
   }
 
-  var plan = search_routes(table, try_rollout, acceptable)
+  var plan = search_routes(table, migrations, try_rollout, acceptable)
   if plan.route is some(hops) and not hops.any(hop => hop.needs_backfill) { return plan }
 
   // The search may have dropped the plain upgrade for a shortcut that failed further on.
-  hops = through_each(table.versions)
+  hops = through_each(table.versions, migrations)
   if hops.is_empty() or not hops.all(hop => table.is_safe_together(hop.from, hop.to)) {
     return plan
   }
@@ -107,6 +126,7 @@ pub fn plan_route(
 // backfill, only the best that passes is taken further, and before it the best that may yet pass.
 fn search_routes(
   table: Table,
+  migrations: [Text?],
   try_rollout: fn([Stage]) -> Outcome,
   acceptable: [AcceptableLoss],
 ) -> Plan {
@@ -128,7 +148,10 @@ fn search_routes(
     if not candidate.hops.is_empty() {
       outcome = try_rollout(stages_of(candidate.hops))
       if candidate.at < last and may_yet_pass(outcome, acceptable) {
-        if not doubted.has(place) { waiting.append(continuations(candidate, table, can_finish)) }
+        if not doubted.has(place) {
+          waiting.append(continuations(candidate, table, migrations, can_finish))
+        }
+
         doubted.add(place)
         continue
       }
@@ -140,7 +163,7 @@ fn search_routes(
 
     if candidate.at == last { return Plan { route: candidate.hops, findings, accepted } }
     settled.add(place)
-    waiting.append(continuations(candidate, table, can_finish))
+    waiting.append(continuations(candidate, table, migrations, can_finish))
   }
 
   Plan { route: none, findings }
@@ -175,7 +198,12 @@ fn cost(candidate: Candidate) -> (Int, Int, Int) {
   (candidate.hops.count(hop => hop.needs_backfill), candidate.hops.size, -candidate.at)
 }
 
-fn continuations(start: Candidate, table: Table, can_finish: [Bool]) -> List<Candidate> {
+fn continuations(
+  start: Candidate,
+  table: Table,
+  migrations: [Text?],
+  can_finish: [Bool],
+) -> List<Candidate> {
   proved require leads_safely_to(start.at, start.hops, table)
   claim every route in result { leads_safely_to(route.at, route.hops, table) }
 
@@ -184,8 +212,9 @@ fn continuations(start: Candidate, table: Table, can_finish: [Bool]) -> List<Can
   for at in start.at + 1..table.versions.size {
     to = table.versions[at]
     if not can_finish[at] or not table.is_safe_together(from, to) { continue }
-    longer.push(Candidate { ..start, hops: start.hops + [Hop { from, to }], at })
-    hops = start.hops + [Hop { from, to, needs_backfill: true }]
+    hop = hop_between(start.at, at, table.versions, migrations)
+    longer.push(Candidate { ..start, hops: start.hops + [hop], at })
+    hops = start.hops + [Hop { ..hop, needs_backfill: true }]
     longer.push(Candidate { hops, at, backfilled_at: start.at })
   }
 

@@ -1,6 +1,6 @@
 import ./acceptance { AcceptableLoss }
 import ./search { run_rollout }
-import ./suite { Suite }
+import ./suite { Suite, migration_names }
 import ./survival { Fields }
 import ./toys {
   Design, Habits, Mapping, Row, narrow, plain, renamed, suite_from, suite_of, suite_with, toy, wide,
@@ -8,7 +8,12 @@ import ./toys {
 import ./version { Refusal, Version }
 
 fn plan_for(suite: Suite<Row>) -> Plan {
-  plan_route(Table.of(suite), stages => run_rollout(suite, stages), suite.acceptable)
+  plan_route(
+    Table.of(suite),
+    migration_names(suite),
+    stages => run_rollout(suite, stages),
+    suite.acceptable,
+  )
 }
 
 fn route_for(take versions: List<Version<Row>>) -> List<Hop>? { plan_for(suite_of(versions)).route }
@@ -43,9 +48,9 @@ test "a single version needs no hops, but still has to pass" {
 }
 
 test "safe pairs aren't a route if the rollout as a whole fails" {
-  table = Table.of(suite_of(List.filled_by(8, i => narrow("v{i}", :keep))))
+  suite = suite_of(List.filled_by(8, i => narrow("v{i}", :keep)))
   var trials = 0
-  plan = plan_route(table, stages => {
+  plan = plan_route(Table.of(suite), migration_names(suite), stages => {
     trials += 1
     reaches_last = stages.any(stage => stage.running().has("v7"))
     Outcome { chains: if reaches_last { 0 } else { 1 } }
