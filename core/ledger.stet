@@ -1,6 +1,5 @@
 // Remembers what each field of one record was last set to, so that a migration can be judged. The
-// views from before its step won't do, since the versions that gave them may not be the ones after
-// it.
+// views from before its step won't do, since other versions may run after it.
 
 import ./lookahead { is_readable, will_be_readable }
 import ./schedule { Schedule }
@@ -21,6 +20,10 @@ pub fn Entry.is_lost(self) -> Bool { not @remains.is_empty() }
 // A value that the version at position `reader` gets wrong, and the step that's to blame.
 pub data Fault { reader: Int, owed: Change, step: Size }
 
+// A value that a backfill left out, and the step that lost it. That's a loss once a version that
+// knows it comes.
+pub data Unseen { owed: Change, step: Size }
+
 // `spoiled` has the values that a migration took from a version which is yet to meet the record.
 pub data Ledger { entries: List<Entry>, spoiled: List<Fault> = [] }
 
@@ -30,9 +33,34 @@ pub fn Ledger.of(written: [Change]) -> Ledger {
 
 pub fn Ledger.set(edit self, right: Change) {
   @spoiled.retain(fault => fault.owed.field != right.field)
+  @put(right)
+}
+
+fn Ledger.put(edit self, right: Change) {
   at = @entries.find_where(entry => entry.right.field == right.field)
     else return @entries.push(Entry { right })
   @entries[at] = Entry { right }
+}
+
+// What a backfill stores is the right value of each field that had none, or had lost it.
+pub fn Ledger.backfill(edit self, stored: [Change]) {
+  for right in stored {
+    if not @entries.any(entry => entry.right.field == right.field and not entry.is_lost()) {
+      @put(right)
+    }
+  }
+}
+
+// Adds the values that a backfill at this step left out, and that no view from before it showed.
+pub fn Ledger.add_left_out(self, edit unseen: List<Unseen>, known: [Text], step: Size) {
+  for entry in @entries {
+    field = entry.right.field
+    if entry.is_lost() or known.has(field) or unseen.any(own => own.owed.field == field) {
+      continue
+    }
+
+    unseen.push(Unseen { owed: entry.right, step: entry.gone_at else step })
+  }
 }
 
 // Notes a loss in storing. One that only changed a misreading to another leaves the value as it
@@ -113,13 +141,29 @@ pub fn Ledger.review<Stored: Owned + Copy>(
   }
 }
 
-// What a reader that knows these fields gets wrong in a record that has just been migrated.
-pub fn Ledger.faults(self, reader: Int, known: [Text], view: Fields, read_at: Size) -> List<Fault> {
-  spoiled = @spoiled.filter(fault => fault.reader == reader)
-  spoiled + @entries.filter_map(entry => {
+// Removes and returns what was taken from the versions that have now met the record.
+pub fn Ledger.take_spoiled(edit self, views: Map<Int, Fields>) -> List<Fault> {
+  met = @spoiled.filter(fault => views.has(fault.reader))
+  @spoiled.retain(fault => not views.has(fault.reader))
+  met
+}
+
+// What a reader that knows these fields gets wrong in a record that has just been migrated, apart
+// from what a migration took from it. The read is to blame if no earlier step is.
+pub fn Ledger.other_faults(
+  self,
+  reader: Int,
+  known: [Text],
+  view: Fields,
+  unseen: [Unseen],
+  read_at: Size,
+) -> List<Fault> {
+  @entries.filter_map(entry => {
     owed = entry.right
     if not known.has(owed.field) or view.get(owed.field) == owed.value { return none }
-    if entry.is_lost() or spoiled.any(fault => fault.owed == owed) { return none }
-    Fault { reader, owed, step: entry.gone_at else read_at }
+    is_spoiled = @spoiled.any(fault => fault.reader == reader and fault.owed == owed)
+    if is_spoiled or entry.is_lost() { return none }
+    left_out_at = unseen.first_where(own => own.owed.field == owed.field)?.step
+    Fault { reader, owed, step: left_out_at else entry.gone_at else read_at }
   })
 }

@@ -2,7 +2,9 @@
 
 import mixedfleet { AcceptableLoss, Fields, Finding, Refusal, Stage, check_rollout }
 import ./scripts { Edit, adding_tiers, bringing, renaming }
-import ./toys { Habits, Row, narrow, plain, renamed, suite_of, suite_with, toy, wide, with_phone }
+import ./toys {
+  Habits, Row, narrow, plain, renamed, suite_of, suite_with, toy, wide, with_habits, with_phone,
+}
 
 fn shown(findings: [Finding]) -> List<Text> { findings.map(finding => "{finding}") }
 
@@ -234,4 +236,41 @@ test "one migration's accepted loss doesn't excuse another's" {
   stages: List<Stage> = [:migrate("a", ["v1", "v2"]), :migrate("titles", []), :run(["v2"])]
   expect headlines(check_rollout(suite, stages).findings)
     == [`titles loses name: expected "Ann", found nothing`]
+}
+
+test "a migration doesn't hide a backfill's loss, on either side of it" {
+  var suite = suite_of([wide("v1"), narrow("v2", :keep), bringing(wide("v3"), "idle", [])])
+  suite.acceptable = [may_misread("phone"), may_lose("phone", "idle")]
+  var stages: List<Stage> = [:run(["v1"]), :backfill("v2"), :run(["v3"])]
+  stages.insert(each(1, 2), :migrate("idle", []))
+  expect headlines(check_rollout(suite, stages).findings)
+    == [`v2 loses phone: expected "555", found nothing`]
+}
+
+test "a backfill doesn't hide a migration's loss, but may mend it" {
+  mends = each(true, false)
+  stages: List<Stage> = offline[..2] + [:backfill(if mends { "v2" } else { "v3" }), :run(["v1"])]
+  outcome = check_rollout(renaming(:move("name", "title"), [may_misread("name")]), stages)
+  expect headlines(outcome.findings).first()
+    == if mends { none } else { some(`titles loses name: expected "Ann", found nothing`) }
+}
+
+test "a loss that only a stopped version would have seen excuses nothing after a migration" {
+  // v2's updates drop the name's old column. That's accepted, but it's only a loss while v1 runs.
+  habits = [
+    Habits { name_columns: :old, tier: :exact },
+    Habits { name_columns: :new, tier: :exact, updates: :dropping },
+    Habits { name_columns: :old, tier: :exact },
+  ]
+
+  var suite = suite_with(habits, [may_lose("name", "v2")])
+  for edit version in suite.versions {
+    version.write = with_habits("", Habits { name_columns: :both, tier: :exact }).write
+    version.read_only = ["name"]
+  }
+
+  suite.versions[2] = bringing(suite.versions[2], "idle", [])
+  stages: List<Stage> = [:run(["v1", "v2"]), :run(["v2"]), :migrate("idle", []), :run(["v3"])]
+  expect headlines(check_rollout(suite, stages).findings)
+    == [`v3 misreads name: expected "Ann", found nothing`]
 }

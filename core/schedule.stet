@@ -10,8 +10,7 @@ pub type Stage =
   // that's written meanwhile.
   | migrate(Text, List<Text>)
 
-// A version's chance to act. `version` is its position in the suite, and `phase` is the earliest
-// phase in which it can. Acting later would only leave fewer versions to come after it.
+// A version's chance to act. `version` is its position in the suite.
 pub data Turn { version: Int, phase: Int }
 
 // A step that a record has to go through to get any further. The turn has the version that makes
@@ -28,9 +27,16 @@ pub fn Rewrite.turn(self) -> Turn {
   }
 }
 
-// Who can next read or update a record that was last stored in this phase, and what comes after
-// them.
-pub data Phase { turns: List<Turn>, rewrite: Rewrite? = none }
+// What can happen next to a record that was last stored in this phase.
+pub data Phase {
+  // Who can read it, each in the earliest phase in which it can.
+  turns: List<Turn>,
+  // Who can update it. Acting later only leaves fewer versions to see a loss, so these are usually
+  // the same. But a loss that was seen can excuse a migration, so before one, later turns count
+  // too.
+  editors: List<Turn>,
+  rewrite: Rewrite? = none,
+}
 
 pub data Schedule { writers: List<Turn>, phases: List<Phase> }
 
@@ -39,7 +45,7 @@ pub fn Schedule.together(writers: [Int], fleet: [Int]) -> Schedule {
   turns = Set.of(fleet).keys().map(version => Turn { version, phase: 0 })
   Schedule {
     writers: writers.map(version => Turn { version, phase: 0 }),
-    phases: [Phase { turns }],
+    phases: [Phase { turns, editors: turns }],
   }
 }
 
@@ -137,16 +143,23 @@ fn is_fresh(version: Int, phase: Int, fleets: [Fleet]) -> Bool {
 
 // Until a backfill or a migration comes for it, a record can wait for any later version.
 fn phase_at(from: Int, fleets: [Fleet]) -> Phase {
-  var turns = List<Turn>()
+  var turns = List<Turn>(), all_turns = List<Turn>()
+  var rewrite: Rewrite? = none
   for phase in from..fleets.size {
     for version in fleets[phase].running {
       if not turns.any(turn => turn.version == version) { turns.push(Turn { version, phase }) }
+      all_turns.push_unique(Turn { version, phase })
     }
 
-    if fleets[phase].rewrite is some(rewrite) { return Phase { turns, rewrite } }
+    rewrite = fleets[phase].rewrite
+    if rewrite is not none { break }
   }
 
-  Phase { turns }
+  Phase {
+    turns,
+    editors: if rewrite is some(:migration(_, _)) { all_turns } else { turns },
+    rewrite,
+  }
 }
 
 Stage is Shown {

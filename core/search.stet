@@ -6,7 +6,7 @@
 import ./acceptance { AcceptableLoss, allows, is_accepted, may_be_misread }
 import ./chain { Finding, Outcome, Problem, Step, keep_shortest, lists }
 import ./defaults { Defaults }
-import ./ledger { Ledger }
+import ./ledger { Fault, Ledger, Unseen }
 import ./lookahead { is_gone, is_missed_by_all, is_readable, is_same_to_all, will_be_readable }
 import ./schedule { Schedule, Stage, Turn }
 import ./suite { Suite, known_fields, migration_names, sample_changes, version_names }
@@ -18,9 +18,6 @@ import ./version {
 
 // What each version reads from one record, by its position in the suite.
 type Views = Map<Int, Fields>
-
-// A value that the backfill at `step` left out. It's a loss once a version that knows it comes.
-data Unseen { owed: Change, step: Size }
 
 // All that decides how a chain can go on. Chains that reach the same state are followed only once.
 type State<Stored: Key + Owned> {
@@ -136,7 +133,7 @@ pub fn run_chains<Stored: Key + Owned + Copy>(suite: Suite<Stored>, schedule: Sc
   while search.waiting.pop_front() is some(trail) {
     invariant search.has_failed() or found_only(suite.acceptable)
 
-    for turn in schedule.phases[trail.state.phase].turns {
+    for turn in schedule.phases[trail.state.phase].editors {
       view = trail.views[turn.version]
       for change in possible_changes(suite.versions[turn.version], view, changes) {
         search.update(trail, turn, change)
@@ -391,6 +388,13 @@ fn Search.backfill<Stored: Key + Owned + Copy>(
     trail.state.unseen.push(Unseen { owed: dropped, step: trail.steps.size })
   }
 
+  if edit trail.state.ledger is some(ledger) {
+    ledger.add_left_out(edit trail.state.unseen, version.fields, trail.steps.size)
+    ledger.backfill(set_all(kept, before[turn.version]))
+    ledger.review(@suite.versions, @schedule, trail.state.record, turn.phase, trail.steps.size)
+  }
+
+  already_lost = copy trail.state.lost
   owed = trail.state.unseen.map(entry => entry.owed)
   targets = set_all(kept, before[turn.version]) + owed
   intact = rewritten.filter(right => not destroyed.has(right))
@@ -401,13 +405,13 @@ fn Search.backfill<Stored: Key + Owned + Copy>(
     every right in destroyed { @answers_for(right.field, version.name) }
   }
 
+  if edit trail.state.ledger is some(ledger) {
+    spoiled = ledger.take_spoiled(trail.views)
+    @report_faults(edit trail, spoiled, already_lost)
+  }
+
   @report_lost_defaults(edit trail)
-
-  readers = @schedule.phases[turn.phase].turns
-  trail.state.unseen.retain(entry => {
-    not readers.any(reader => @suite.versions[reader.version].fields.has(entry.owed.field))
-  })
-
+  @forget_seen(edit trail.state.unseen, turn.phase)
   true
 }
 
@@ -434,45 +438,53 @@ fn Search.migrate<Stored: Key + Owned + Copy>(
 
   trail.state.record = record
   trail.views = @read_back(trail)
-  @report_faults(edit trail, edit ledger)
-  @report_lost_defaults(edit trail)
+  var faults = List<Fault>()
+  for reader, view in trail.views {
+    known = @suite.versions[reader].fields
+    faults.append(ledger.other_faults(reader, known, view, trail.state.unseen, read_at: step + 1))
+  }
+
+  faults.append(ledger.take_spoiled(trail.views))
 
   // Once no rewrite lies ahead, comparing each reader's views shows every change.
   if @schedule.phases[turn.phase].rewrite is not none { trail.state.ledger = ledger }
+  already_lost = copy trail.state.lost
+  @report_faults(edit trail, faults, already_lost)
+  @report_lost_defaults(edit trail)
+  @forget_seen(edit trail.state.unseen, turn.phase)
   true
 }
 
-// Reports what each version gets wrong in the record that was just migrated.
+// Reports the faults that the ledger found. Of the fields in `already_lost`, it only reports what
+// the last step lost, since that's a finding of its own even after a misreading.
 fn Search.report_faults<Stored: Key + Owned + Copy>(
   edit self,
   edit trail: Trail<Stored>,
-  edit ledger: Ledger,
+  faults: [Fault],
+  already_lost: [Text],
 ) {
-  already_lost = copy trail.state.lost
-  var in_storing = List<Loss>()
-  for reader, view in trail.views {
-    version = @suite.versions[reader]
-    for fault in ledger.faults(reader, version.fields, view, read_at: trail.steps.size + 1) {
-      field = fault.owed.field
-      loss = Loss { field, expected: fault.owed.value, found: view.get(field) }
-      if fault.step > trail.steps.size {
-        trail.state.misread.push_unique(fault.owed)
-      } else {
-        in_storing.push(loss)
-      }
-
-      // What the migration has just lost is a finding of its own, even after a misreading.
-      if already_lost.has(field) and fault.step != trail.steps.size { continue }
-      chain = read_by(trail.steps, version.name)
-      @report(Finding { chain, step: fault.step, problem: :lost(loss) }, edit trail.state.lost)
+  for fault in faults {
+    field = fault.owed.field
+    loss = Loss { field, expected: fault.owed.value, found: trail.views[fault.reader].get(field) }
+    if fault.step > trail.steps.size {
+      trail.state.misread.push_unique(fault.owed)
+    } else {
+      trail.state.misread.retain(right => right != fault.owed)
+      if edit trail.state.ledger is some(ledger) { ledger.lose(loss) }
     }
-  }
 
-  ledger.spoiled.retain(fault => not trail.views.has(fault.reader))
-  for loss in in_storing {
-    ledger.lose(loss)
-    trail.state.misread.retain(right => right.field != loss.field)
+    if already_lost.has(field) and fault.step != trail.steps.size { continue }
+    chain = read_by(trail.steps, @suite.versions[fault.reader].name)
+    @report(Finding { chain, step: fault.step, problem: :lost(loss) }, edit trail.state.lost)
   }
+}
+
+// Keeps the values that no version which could come next knows.
+fn Search.forget_seen(self, edit unseen: List<Unseen>, phase: Int) {
+  readers = @schedule.phases[phase].turns
+  unseen.retain(entry => {
+    not readers.any(reader => @suite.versions[reader.version].fields.has(entry.owed.field))
+  })
 }
 
 fn set_all(known: [Text], fields: Fields) -> List<Change> {
