@@ -3,6 +3,7 @@
 
 import ./chain { Finding, Step }
 import ./schedule { Stage }
+import ./scripts { OtherEdit, Script, with_scripts }
 import ./search { run_rollout }
 import ./suite { Suite }
 import ./survival { Change, Fields, Loss }
@@ -12,10 +13,19 @@ import ./version { Version }
 // The last value that each field was set to.
 type Truth = Map<Text, Text?>
 
-// `is_rewritten` says whether this stage's backfill has reached the record.
-data Place { stage: Int, is_rewritten: Bool, updates_left: Int }
+// `visits_left` is how many more times this stage's backfill or migration will reach the record.
+data Place { stage: Int, visits_left: Int, updates_left: Int }
 
-// `origin` is the row as its write or its latest backfill left it. `shown` has the defaults that
+// How often a stage may reach a record that was written before it.
+fn visits_in(stage: Stage) -> List<Int> {
+  match stage {
+    :run(_) => [0]
+    :backfill(_) => [1]
+    :migrate(_, _) => [1, 2]
+  }
+}
+
+// `origin` is the row as its write, backfill or migration left it. `shown` has the defaults that
 // versions have shown, by version and field.
 data Record {
   row: Row = [],
@@ -28,8 +38,8 @@ pub fn model_passes(suite: Suite<Row>, stages: [Stage]) -> Bool {
   for stage in 0..stages.size {
     for version in running_in(suite, stages[stage]) {
       for sample in suite.samples {
-        for is_rewritten in [false, true] {
-          place = Place { stage, is_rewritten, updates_left: suite.max_updates }
+        for visits_left in Set.of(visits_in(stages[stage]) + [0]) {
+          place = Place { stage, visits_left, updates_left: suite.max_updates }
           record = Record {}.after(version, :write(sample)) catch _ { return false }
           if not (survives(suite, stages, place, record) catch _ { false }) { return false }
         }
@@ -61,13 +71,20 @@ fn survives(suite: Suite<Row>, stages: [Stage], place: Place, arrived: Record) -
     }
   }
 
-  if stages[place.stage] is :backfill(name) and not place.is_rewritten {
-    next = Place { ..place, is_rewritten: true }
-    return survives(suite, stages, next, record.after(version_named(suite, name), :backfill))
+  if place.visits_left > 0 {
+    rewritten = match stages[place.stage] {
+      :backfill(name) => record.after(version_named(suite, name), :backfill)
+      :migrate(name, _) => record.after(version_named(suite, name), :migrate)
+      :run(_) => panic("it makes no visits")
+    }
+
+    return survives(suite, stages, Place { ..place, visits_left: place.visits_left - 1 }, rewritten)
   }
 
-  next = Place { ..place, stage: place.stage + 1, is_rewritten: false }
-  next.stage == stages.size or survives(suite, stages, next, record)
+  stage = place.stage + 1
+  stage == stages.size or visits_in(stages[stage]).all(visits_left => {
+    survives(suite, stages, Place { ..place, stage, visits_left }, record) catch _ { false }
+  })
 }
 
 // The fields that a version gets wrong. One that was never set has to read as it did at first.
@@ -90,7 +107,11 @@ fn Record.after(self, version: Version<Row>, action: chain.Action) -> Record {
       next.truth[change.field] = change.value
       next.shown.retain((key, _) => key.1 != change.field)
     }
-    :migrate => panic("this model has no migrations")
+    :migrate => {
+      migration = version.migration else panic("no such migration")
+      next.row = migration.migrate(@row)
+      next.origin = next.row
+    }
     :read => _ = version.read(@row)
   }
 
@@ -113,8 +134,10 @@ fn running_in(suite: Suite<Row>, stage: Stage) -> List<Version<Row>> {
   }
 }
 
+// A migration's name gives the version that brings it.
 fn version_named(suite: Suite<Row>, name: Str) -> Version<Row> {
-  suite.versions.first_where(version => version.name == name) else panic("no such version")
+  suite.versions.first_where(version => version.name == name or version.migration?.name == name)
+    else panic("no such version")
 }
 
 fn replay(suite: Suite<Row>, steps: [Step]) -> Record {
@@ -150,16 +173,19 @@ fn expect_real(suite: Suite<Row>, finding: Finding) {
   }
 
   // Each version that handled the record earlier still saw the right value, and so did the reader,
-  // unless a backfill stood between it and the record.
+  // unless a backfill or a migration stood between it and the record.
   for done in 1..finding.step {
-    expect not knows_and_sees_wrong(suite, steps[..done], steps[done - 1].version, loss.field)
-    if done < last and not steps[done..].any(step => step.action is :backfill) {
+    if steps[done - 1].action is not :migrate {
+      expect not knows_and_sees_wrong(suite, steps[..done], steps[done - 1].version, loss.field)
+    }
+
+    if done < last and not steps[done..].any(step => step.action is :backfill | :migrate) {
       expect not sees_wrong(suite, steps[..done], reader, loss.field)
     }
   }
 
-  // The reader may refuse the record as that step left it, if it only comes after another backfill.
-  is_rewritten_later = steps[finding.step..].any(step => step.action is :backfill)
+  // The reader may refuse the record as that step left it, if it only comes after another rewrite.
+  is_rewritten_later = steps[finding.step..].any(step => step.action is :backfill | :migrate)
   is_lost = sees_wrong(suite, steps[..finding.step], reader, loss.field) catch _ {
     is_rewritten_later
   }
@@ -242,4 +268,50 @@ test "a finding replays even if its reader would refuse the record between two b
   findings = run_rollout(suite, stages).findings
   expect findings.any(finding => finding.field() == "phone")
   for finding in findings { expect_real(suite, finding) }
+}
+
+type Bringer = Int where 1 <= it < 3
+type Beside = List<Pick> where it.size <= 2
+data Migrating { bringer: Bringer, beside: Beside, then: Move? }
+type Migratings = List<Migrating> where 1 <= it.size <= 2
+
+test "the same goes for a plan with migrations" (
+  designs: [Design; 3],
+  quirks: [Quirks; 3],
+  scripts: [Script; 2],
+  ends: [Move; 2],
+  between: Migratings,
+) {
+  var stages: List<Stage> = [stage_of(ends[0])]
+  for own in between {
+    stages.push(:migrate("m{own.bringer}", own.beside.map(pick => "v{pick}")))
+    if own.then is some(move) { stages.push(stage_of(move)) }
+  }
+
+  stages.push(stage_of(ends[1]))
+  suite = if each(false, true) { suite_from(designs, quirks) } else { suite_from(designs) }
+  expect_agreement(with_scripts(suite, scripts, "phone"), stages)
+}
+
+test "the same goes for each migration of the phone, with each way to treat a missing one" {
+  var designs = List<Design>(), quirks = List<Quirks>()
+  for _ in 0..3 {
+    has_phone = each(false, true)
+    designs.push(Design { name_columns: :old, has_phone, strangers: :keep })
+    phone: Absence = if has_phone { each(:left_out, :shows_unlisted) } else { :left_out }
+    quirks.push(Quirks { phone, read_only: :the_name })
+  }
+
+  scripts = [Script { other: each(OtherEdit.all) }, Script { other: :reveal_again }]
+  suite = with_scripts(suite_from(designs, quirks), scripts, "phone")
+  expect_agreement(suite, [:run(["v0"]), :migrate("m1", ["v1"]), :run(["v2"])])
+  expect_agreement(suite, [
+    :run(["v0"]),
+    :migrate("m1", []),
+    :migrate("m2", []),
+    :run(["v1", "v2"]),
+  ])
+  expect_agreement(suite, [:run(["v0"]), :migrate("m1", []), :backfill("v1"), :run(["v2"])])
+  expect_agreement(suite, [:run(["v0"]), :backfill("v1"), :migrate("m1", []), :run(["v2"])])
+  expect_agreement(suite, [:migrate("m1", ["v0"]), :run(["v1"]), :backfill("v0"), :run(["v2"])])
 }

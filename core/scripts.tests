@@ -61,3 +61,57 @@ pub fn adding_tiers() -> Suite<Row> {
   suite.samples[1] = named("Bo")
   suite
 }
+
+// What generated tests make a migration from. It's at most one line about the name, and one about
+// the other field, which is the phone or the tier.
+pub data Script { name: NameEdit = :nothing, other: OtherEdit = :nothing }
+
+pub type NameEdit =
+  | nothing
+  | copy_over
+  | copy_if_missing
+  | copy_back
+  | move
+  | move_or_clear
+  | hide
+  | reveal_again
+  | need_title
+
+pub type OtherEdit = nothing | fill_free | fill_gold | drop | hide | reveal_again | undo_on_restart
+
+// Each version but the first brings a migration, which is named m2 for v2.
+pub fn with_scripts(take suite: Suite<Row>, scripts: [Script], other: Str) -> Suite<Row> {
+  for at, script in scripts {
+    version = suite.versions[at + 1]
+    lines = script.name.lines() + script.other.lines(other)
+    suite.versions[at + 1] = bringing(version, version.name.replace("v", "m"), lines)
+  }
+
+  suite
+}
+
+fn NameEdit.lines(self) -> List<Edit> {
+  match self {
+    :nothing => []
+    :copy_over => [:copy_over("name", "title")]
+    :copy_if_missing => [:copy_if_missing("name", "title")]
+    :copy_back => [:copy_if_missing("title", "name")]
+    :move => [:move("name", "title")]
+    :move_or_clear => [:move_or_clear("name", "title")]
+    :hide => [:move("name", "spare name")]
+    :reveal_again => [:move("spare name", "name")]
+    :need_title => [:need("title")]
+  }
+}
+
+fn OtherEdit.lines(self, column: Str) -> List<Edit> {
+  match self {
+    :nothing => []
+    :fill_free => [:fill(column, "free")]
+    :fill_gold => [:fill(column, "gold")]
+    :drop => [:drop(column)]
+    :hide => [:move(column, "spare")]
+    :reveal_again => [:move("spare", column)]
+    :undo_on_restart => [:copy_over("spare", column), :copy_over(column, "spare")]
+  }
+}
