@@ -6,6 +6,7 @@ import ./acceptance { AcceptableLoss, Access }
 import ./chain { Action, Finding, Step }
 import ./oddities { Odd, Oddity, odd_suite }
 import ./schedule { Stage }
+import ./scripts { Script, with_scripts }
 import ./search { run_rollout }
 import ./suite { Suite }
 import ./survival { Change, Fields, Loss }
@@ -15,7 +16,9 @@ import ./version { Version }
 // A record on its way through a rollout.
 data Record {
   stage: Int,
-  is_rewritten: Bool,
+  // How many more times this stage's backfill or migration will reach it, and whether it has yet.
+  visits_left: Int,
+  is_visited: Bool = false,
   steps: List<Step> = [],
   row: Row = [],
   // By each version that could meet the row, when it was stored.
@@ -27,6 +30,24 @@ data Record {
   dropped: List<Dropped> = [],
   defaults: List<Default> = [],
   is_refused: Bool = false,
+  // What each field was last set to, even if that's been lost, and what was found in its place.
+  given: Map<Text, Text?> = Map(),
+  remains: List<Change> = [],
+  // For each right value that no version can read, the step since which none could.
+  vanished: Map<Text, Int> = Map(),
+  taken: List<Taken> = [],
+}
+
+// A value that a version read before the migration's step at `step`, and hasn't since.
+data Taken { version: Text, field: Text, value: Text?, step: Int }
+
+// How often a stage may reach a record that was written before it.
+fn visits_in(stage: Stage) -> List<Int> {
+  match stage {
+    :run(_) => [0]
+    :backfill(_) => [1]
+    :migrate(_, _) => [1, 2]
+  }
 }
 
 // A value that the backfill at `step` didn't know, and that no version has looked for since.
@@ -47,9 +68,8 @@ fn findings_in(suite: Suite<Row>, stages: [Stage]) -> List<Finding> {
     for version in versions_in(suite, stages[stage..=stage]) {
       for sample in suite.samples {
         if not version.fields.all(field => version.can_set(sample, field)) { continue }
-        model.write(Record { stage, is_rewritten: false }, version, sample)
-        if stages[stage] is :backfill(_) {
-          model.write(Record { stage, is_rewritten: true }, version, sample)
+        for visits_left in Set.of(visits_in(stages[stage]) + [0]) {
+          model.write(Record { stage, visits_left }, version, sample)
         }
       }
     }
@@ -59,8 +79,9 @@ fn findings_in(suite: Suite<Row>, stages: [Stage]) -> List<Finding> {
 }
 
 // Tries each thing that could happen next to a record.
-fn Model.follow(edit self, record: Record) {
-  if record.is_refused { return }
+fn Model.follow(edit self, arrived: Record) {
+  if arrived.is_refused { return }
+  record = Record { ..arrived, vanished: @vanished_in(arrived) }
   for version in versions_in(@suite, @stages[record.stage..=record.stage]) {
     if updates_in(record.steps) == @suite.max_updates { break }
     for field in version.fields.filter(field => not version.read_only.has(field)) {
@@ -71,10 +92,14 @@ fn Model.follow(edit self, record: Record) {
     }
   }
 
-  if @stages[record.stage] is :backfill(_) and not record.is_rewritten {
-    @backfill(record, versions_in(@suite, @stages[record.stage..=record.stage])[0])
+  if record.visits_left > 0 {
+    visited = Record { ..record, visits_left: record.visits_left - 1, is_visited: true }
+    if @stages[record.stage] is :migrate(name, _) { return @migrate(visited, name) }
+    @backfill(visited, versions_in(@suite, @stages[record.stage..=record.stage])[0])
   } else if record.stage + 1 < @stages.size {
-    @follow(Record { ..record, stage: record.stage + 1, is_rewritten: false })
+    for visits_left in visits_in(@stages[record.stage + 1]) {
+      @follow(Record { ..record, stage: record.stage + 1, visits_left, is_visited: false })
+    }
   }
 }
 
@@ -94,10 +119,11 @@ fn Model.update(edit self, before: Record, version: Version<Row>, change: Change
   var after = before.with_step(version, :update(change))
   after.row = version.update(before.row, change) catch e { return @refuse(after.steps, e.reason) }
   @read_back(edit after)
+  after.taken.retain(taken => taken.field != change.field)
   is_new_value = before.truth.get(change.field) is some(right) and right != change.value
   if is_new_value and @seen_by_each(before, change.field) == @seen_by_each(after, change.field) {
     // The update had no effect, whatever its own version reads back.
-    after.truth[change.field] = change.value
+    after.give(change.field, change.value)
     @blame(edit after, change.field, change.value, after.steps.size)
   } else {
     @set(edit after, change.field, change.value)
@@ -120,6 +146,7 @@ fn Model.update(edit self, before: Record, version: Version<Row>, change: Change
     }
   }
 
+  @check_taken(edit after)
   @follow(after)
 }
 
@@ -138,7 +165,7 @@ fn Model.seen_by_each(self, record: Record, field: Str) -> Map<Text, Text?> {
 // left out a field that a later version knows.
 fn Model.backfill(edit self, before: Record, version: Version<Row>) {
   view = version.read(before.row)
-  var after = Record { ..before.with_step(version, :backfill), is_rewritten: true }
+  var after = before.with_step(version, :backfill)
   after.row = version.write(view) catch e { return @refuse(after.steps, e.reason) }
   @read_back(edit after)
   step = after.steps.size
@@ -155,7 +182,7 @@ fn Model.backfill(edit self, before: Record, version: Version<Row>) {
   for field, value in before.values() {
     if version.fields.has(field) { continue }
     _ = after.truth.swap_remove(field)
-    after.dropped.push(Dropped { field, value, step })
+    after.dropped.push(Dropped { field, value, step: before.vanished.get(field) else step })
   }
 
   for dropped in replace(edit after.dropped, []) {
@@ -167,7 +194,100 @@ fn Model.backfill(edit self, before: Record, version: Version<Row>) {
     }
   }
 
+  @check_taken(edit after)
   @follow(after)
+}
+
+// A migration loses a value that a version from here on read before its step and doesn't after it,
+// or that it leaves no version able to read. Any other wrong reading is an earlier step's, or the
+// read's.
+fn Model.migrate(edit self, before: Record, name: Str) {
+  var after = Record { ..before, steps: before.steps + [Step { version: name, action: :migrate }] }
+  after.row = @migrated(before.row, name) catch e { return @refuse(after.steps, e.reason) }
+  @read_back(edit after)
+  step = after.steps.size
+
+  for version in versions_in(@suite, @stages[after.stage..]) {
+    view = version.read(before.row) catch _ { continue }
+    for field, given in before.given {
+      value = view.get(field)
+      is_owed =
+        value == given or (value is not none and before.remains.has(Change { field, value }))
+      if version.fields.has(field) and is_owed {
+        after.taken.push(Taken { version: version.name, field, value, step })
+      }
+    }
+  }
+
+  var culprits = @vanished_in(after)
+  for dropped in replace(edit after.dropped, []) {
+    if not after.readings.any(reading => reading.fields.has(dropped.field)) {
+      after.dropped.push(dropped)
+    } else if after.is_intact(dropped.field) {
+      after.truth[dropped.field] = dropped.value
+      culprits[dropped.field] = dropped.step
+    }
+  }
+
+  for field, value in copy after.truth {
+    if not before.is_intact(field) { continue }
+    for reader in after.readings.map(reading => reading.version) {
+      if after.taken.any(
+        own => own.version == reader and own.field == field and own.value == value
+      ) {
+        continue
+      }
+
+      @blame(edit after, field, value, culprits.get(field) else (step + 1), only: reader)
+    }
+  }
+
+  @check_taken(edit after)
+  @follow(after)
+}
+
+// Blames a migration for each value that it took, once the version that it took it from comes.
+fn Model.check_taken(edit self, edit record: Record) {
+  for taken in replace(edit record.taken, []) {
+    version = versions_in(@suite, [:run([taken.version])])[0]
+    fine = [taken.value, record.given[taken.field]]
+    if fine.has(version.read(record.row).get(taken.field)) catch _ { false } { continue }
+    if record.readings.any(reading => reading.version == taken.version) {
+      @blame(edit record, taken.field, taken.value, taken.step, only: taken.version)
+    } else {
+      record.taken.push(taken)
+    }
+  }
+}
+
+// Only a migration can put a version that knows a field out of sight of the step that destroys it.
+fn Model.vanished_in(self, record: Record) -> Map<Text, Int> {
+  var vanished = Map<Text, Int>()
+  is_migrated = record.steps.any(step => step.action is :migrate)
+    or @stages[record.first_stage_ahead()..].any(stage => stage is :migrate(_, _))
+  for field, _ in record.truth {
+    if is_migrated and not @can_be_read(record, field, since: 0) {
+      vanished[field] = record.vanished.get(field) else record.steps.size
+    }
+  }
+
+  vanished
+}
+
+// The first stage whose backfill or migration is yet to reach the record.
+fn Record.first_stage_ahead(self) -> Int {
+  if @visits_left > 0 and not @is_visited { @stage } else { @stage + 1 }
+}
+
+// Whether a field was set, and hasn't been lost in storing since.
+fn Record.is_intact(self, field: Str) -> Bool {
+  @given.has(field) and not @remains.any(left => left.field == field)
+}
+
+fn Record.give(edit self, field: Str, value: Str?) {
+  @truth[field] = value
+  @given[field] = value
+  @remains.retain(left => left.field != field)
 }
 
 // The right values, and for a field that was lost, what's left of it, which has to survive in turn.
@@ -187,7 +307,7 @@ fn Model.set(edit self, edit record: Record, field: Str, value: Str?) {
   step = record.steps.size
   author = record.steps[step - 1].version
   is_stored = record.readings.any(own => own.version == author and own.view.get(field) == value)
-  record.truth[field] = value
+  record.give(field, value)
   @blame(edit record, field, value, if is_stored { step + 1 } else { step })
 }
 
@@ -214,6 +334,10 @@ fn Model.blame(
       }
 
       record.damaged.add(field)
+      if record.given.get(field) is some(given)
+          and (given == expected or not record.is_intact(field)) {
+        record.remains.push(Change { field, value: found })
+      }
     }
   }
 }
@@ -272,11 +396,11 @@ fn Model.check_defaults(edit self, edit record: Record) {
   }
 }
 
-// The versions that can meet a record before its next backfill.
+// The versions that can meet a record before its next backfill or migration.
 fn Model.readers_of(self, record: Record) -> List<Version<Row>> {
   var last = record.stage
   while last + 1 < @stages.size {
-    if @stages[last] is :backfill(_) and (last > record.stage or not record.is_rewritten) { break }
+    if @stages[last] is not :run(_) and (last > record.stage or record.visits_left > 0) { break }
     last += 1
   }
 
@@ -284,19 +408,33 @@ fn Model.readers_of(self, record: Record) -> List<Version<Row>> {
 }
 
 // Whether a version that runs at the stage `since` or later gets a field's right value from the
-// record, as it is or as the backfills ahead will leave it.
+// record, as it is or as the backfills and migrations ahead will leave it.
 fn Model.can_be_read(self, record: Record, field: Str, since: Int) -> Bool {
   var row = copy record.row
   if @reads_from(since, row, field, record.truth[field]) { return true }
-  for stage in record.stage + (if record.is_rewritten { 1 } else { 0 })..@stages.size {
-    if @stages[stage] is not :backfill(_) { continue }
-    version = versions_in(@suite, @stages[stage..=stage])[0]
-    if not version.fields.has(field) { return false }
-    row = version.write(version.read(row)) catch _ { return false }
+  for stage in record.first_stage_ahead()..@stages.size {
+    match @stages[stage] {
+      :run(_) => continue
+      :migrate(name, _) => row = @migrated(row, name) catch _ { return false }
+      :backfill(_) => {
+        version = versions_in(@suite, @stages[stage..=stage])[0]
+        if not version.fields.has(field) { return false }
+        row = version.write(version.read(row)) catch _ { return false }
+      }
+    }
+
     if @reads_from(stage, row, field, record.truth[field]) { return true }
   }
 
   false
+}
+
+fn Model.migrated(self, row: Row, name: Str) -> Row {
+  for version in @suite.versions {
+    if version.migration is some(own) and own.name == name { return own.migrate(row) }
+  }
+
+  panic("no such migration")
 }
 
 fn Model.reads_from(self, stage: Int, row: Row, field: Str, value: Str?) -> Bool {
@@ -367,14 +505,14 @@ fn expect_agreement(suite: Suite<Row>, stages: [Stage]) {
   expect shown(outcome.accepted.first_where(finding => not declared.has(finding))) == none
 
   // Each fault is listed, unless its chain had already failed, or it's a loss in a record that's
-  // refused. Its chain is as short as any, except that it may have backfills that it doesn't need.
+  // refused. Its chain is as short as any, except that it may have rewrites that it doesn't need.
   failed = Set.of(undeclared.map(history_of))
   unreadable = Set.of(undeclared.filter(own => own.problem is :refused(_)).map(history_of))
   listed = (outcome.findings + outcome.accepted).map(own => (fault_in(own), own.chain.size))
-  backfills = stages.count(stage => stage is :backfill(_))
+  rewrites = stages.sum(stage => visits_in(stage).max() else panic("there's always one"))
   missed = expected.first_where(finding => {
     fault = fault_in(finding)
-    longest = finding.chain.count(step => step.action is not :backfill) + backfills
+    longest = finding.chain.count(step => step.action is not (:backfill | :migrate)) + rewrites
     if listed.any(own => own.0 == fault and own.1 <= longest) { return false }
     history = history_of(finding)
     if fault.field is not none and unreadable.has(history) { return false }
@@ -519,4 +657,58 @@ test "whatever may be misread, no finding's reader gets the value that was last 
   })
 
   expect shown(unharmed) == none
+}
+
+type Bringer = Int where 2 <= it <= 3
+type Beside = List<Pick> where it.size <= 2
+data Migrating { bringer: Bringer, beside: Beside, then: Move? }
+type Migratings = List<Migrating> where 1 <= it.size <= 2
+data Rollout { first: Move, between: Migratings, last: Move }
+
+fn Rollout.stages(self) -> List<Stage> {
+  var stages: List<Stage> = [stage_of(@first)]
+  for own in @between {
+    stages.push(:migrate("m{own.bringer}", own.beside.map(pick => "v{pick}")))
+    if own.then is some(move) { stages.push(stage_of(move)) }
+  }
+
+  stages + [stage_of(@last)]
+}
+
+pub type Excused = List<(Field, Bringer)> where it.size <= 4
+
+pub fn migrations_may_lose(excused: Excused) -> List<AcceptableLoss> {
+  excused.map(((field, by)) => AcceptableLoss { field: "{field}", by: "m{by}" })
+}
+
+test "the two agree on plans with migrations" (
+  habits: [Habits; 3],
+  scripts: [Script; 2],
+  rollout: Rollout,
+  odds: Odds,
+  withheld: Withheld,
+  excused: Excused,
+) {
+  suite = odd_suite(habits, odds_of(odds), all_but(withheld) + migrations_may_lose(excused))
+  expect_agreement(
+    Suite { ..with_scripts(suite, scripts, "tier"), max_updates: 1 },
+    rollout.stages(),
+  )
+}
+
+// The model is too slow for two updates on a longer plan.
+test "the two agree on two updates around one migration" (
+  habits: [Habits; 3],
+  script: Script,
+  picks: [Pick; 3],
+  beside: Pick?,
+  withheld: Withheld,
+  excused: Excused,
+) {
+  suite = suite_with(habits, all_but(withheld) + migrations_may_lose(excused))
+  expect_agreement(with_scripts(suite, [script], "tier"), [
+    :run(["v{picks[0]}", "v{picks[1]}"]),
+    :migrate("m2", if beside is some(pick) { ["v{pick}"] } else { [] }),
+    :run(["v{picks[2]}"]),
+  ])
 }

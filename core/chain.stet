@@ -36,7 +36,7 @@ fn is_same_fault(a: Finding, b: Finding) -> Bool {
 
 fn last_two_versions(chain: [Step]) -> List<Text> { chain.last_items(2).map(step => step.version) }
 
-table verb(action: Action) -> Str {
+pub table verb(action: Action) -> Str {
   :write(_)  => "write"
   :update(_) => "update"
   :backfill  => "backfill"

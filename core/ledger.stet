@@ -24,8 +24,14 @@ pub data Fault { reader: Int, owed: Change, step: Size }
 // knows it comes.
 pub data Unseen { owed: Change, step: Size }
 
-// `spoiled` has the values that a migration took from a version which is yet to meet the record.
-pub data Ledger { entries: List<Entry>, spoiled: List<Fault> = [] }
+pub data Ledger {
+  entries: List<Entry>,
+  // The values that a migration took from a version which is yet to meet the record.
+  spoiled: List<Fault> = [],
+  // The maker and the kind of each step that's still to be blamed. Two chains that differ only in
+  // these both have to be followed, since a declaration may excuse just one of them.
+  suspects: List<(Text, Text)> = [],
+}
 
 pub fn Ledger.of(written: [Change]) -> Ledger {
   Ledger { entries: written.map(right => Entry { right }) }
@@ -42,9 +48,11 @@ fn Ledger.put(edit self, right: Change) {
   @entries[at] = Entry { right }
 }
 
-// What a backfill stores is the right value of each field that had none, or had lost it.
-pub fn Ledger.backfill(edit self, stored: [Change]) {
+// What a backfill stores is the right value of each field that had none, or had lost it, unless
+// the chain has already failed over that field.
+pub fn Ledger.backfill(edit self, stored: [Change], failed: [Text]) {
   for right in stored {
+    if failed.has(right.field) { continue }
     if not @entries.any(entry => entry.right.field == right.field and not entry.is_lost()) {
       @put(right)
     }
@@ -71,6 +79,12 @@ pub fn Ledger.lose(edit self, loss: Loss) {
       entry.remains.push_unique(loss.found)
     }
   }
+}
+
+// Stops following the lost values of the fields that the chain has failed over, since only a
+// value's first change is a finding.
+pub fn Ledger.forget_losses(edit self, failed: [Text]) {
+  @entries.retain(entry => not (entry.is_lost() and failed.has(entry.right.field)))
 }
 
 // Notes each value that a migration's step took from one of these readers.

@@ -274,3 +274,23 @@ test "a loss that only a stopped version would have seen excuses nothing after a
   expect headlines(check_rollout(suite, stages).findings)
     == [`v3 misreads name: expected "Ann", found nothing`]
 }
+
+test "one version's accepted loss doesn't hide another's that leaves the same record" {
+  droppers = [narrow("v2", :drop), narrow("v3", :drop)]
+  var suite = suite_of([wide("v1"), droppers[0], droppers[1], bringing(wide("v4"), "idle", [])])
+  (excused, other) = each(("v2", "v3"), ("v3", "v2"))
+  suite.acceptable.push(may_lose("phone", excused))
+  stages: List<Stage> = [:run(["v1"]), :run(["v2", "v3"]), :migrate("idle", []), :run(["v4"])]
+  expect headlines(check_rollout(suite, stages).findings)
+    == ["{other} loses phone: expected \"555\", found nothing"]
+}
+
+test "what a loss left in a value's place is only owed if that loss was accepted" {
+  first = bringing(with_phone("v2", :shows_unlisted), "a", [:drop("phone")])
+  var suite = suite_of([wide("v1"), first, bringing(wide("v3"), "b", [:fill("phone", "000")])])
+  is_accepted = each(true, false)
+  if is_accepted { suite.acceptable.push(may_lose("phone", "a")) }
+  outcome = check_rollout(suite, [:migrate("a", ["v2"]), :migrate("b", ["v2"])])
+  expect headlines(outcome.findings).has(`b loses phone: expected "unlisted", found "000"`)
+    == is_accepted
+}

@@ -198,7 +198,14 @@ fn expect_lost_default(suite: Suite<Row>, finding: Finding, loss: Loss) {
   reader = version_named(suite, finding.chain[finding.chain.size - 1].version)
   before = replay(suite, finding.chain[..finding.step - 1])
   after = replay(suite, finding.chain[..finding.step])
-  expect finding.step > 1 and not before.truth.has(loss.field)
+  expect finding.step > 1
+
+  // A backfill sets the field, but a migration can bring the default back.
+  earlier = finding.chain[..finding.step - 1]
+  is_only_backfilled = not version_named(suite, earlier[0].version).fields.has(loss.field)
+    and not earlier.any(step => step.action is :update(change) and change.field == loss.field)
+  is_restored = is_only_backfilled and earlier.any(step => step.action is :migrate)
+  expect not before.truth.has(loss.field) or is_restored
   expect reader.read(before.row).get(loss.field) == loss.expected
   expect reader.read(after.row).get(loss.field) != loss.expected
 }

@@ -4,7 +4,7 @@
 // step that causes it, and one walk covers the chains that end in each of those reads.
 
 import ./acceptance { AcceptableLoss, allows, is_accepted, may_be_misread }
-import ./chain { Finding, Outcome, Problem, Step, keep_shortest, lists }
+import ./chain { Finding, Outcome, Problem, Step, keep_shortest, lists, verb }
 import ./defaults { Defaults }
 import ./ledger { Fault, Ledger, Unseen }
 import ./lookahead { is_gone, is_missed_by_all, is_readable, is_same_to_all, will_be_readable }
@@ -34,6 +34,17 @@ type State<Stored: Key + Owned> {
   defaults: Defaults,
   // Only a record that's written before a migration has one.
   ledger: Ledger? = none,
+}
+
+// Notes who made each step that will be blamed for a loss, once a version comes that sees it.
+fn State.name_suspects(edit self, steps: [Step]) {
+  edit ledger = @ledger else return
+  blamed = ledger.entries.filter_map(entry => entry.gone_at)
+    + ledger.spoiled.map(fault => fault.step)
+    + @unseen.map(entry => entry.step)
+    + @defaults.shown.filter_map(default => default.lost_at)
+  ledger.suspects =
+    blamed.map(step => (steps[step - 1].version, Text(verb(steps[step - 1].action))))
 }
 
 // No field is being passed over, and only those that may be misread have been.
@@ -390,7 +401,7 @@ fn Search.backfill<Stored: Key + Owned + Copy>(
 
   if edit trail.state.ledger is some(ledger) {
     ledger.add_left_out(edit trail.state.unseen, version.fields, trail.steps.size)
-    ledger.backfill(set_all(kept, before[turn.version]))
+    ledger.backfill(set_all(kept, before[turn.version]), trail.state.lost)
     ledger.review(@suite.versions, @schedule, trail.state.record, turn.phase, trail.steps.size)
   }
 
@@ -431,6 +442,7 @@ fn Search.migrate<Stored: Key + Owned + Copy>(
 
   step = trail.steps.size
   var ledger = trail.state.ledger.take() else panic("the record was written before this migration")
+  ledger.forget_losses(trail.state.lost)
   ledger.review(@suite.versions, @schedule, record, turn.phase, step)
   readers = @schedule.versions_from(turn.phase)
   ledger.note_spoiled(@suite.versions, readers, trail.state.record, record, step)
@@ -778,7 +790,9 @@ fn Search.follow<Stored: Key + Owned + Copy>(edit self, take first: Trail<Stored
     if not can_update and phase.rewrite is none { return }
 
     // If some version couldn't read the record, there's nothing to compare its next view with.
-    if trail.views.size < phase.turns.size or @seen.has(trail.state) { return }
+    if trail.views.size < phase.turns.size { return }
+    trail.state.name_suspects(trail.steps)
+    if @seen.has(trail.state) { return }
     @seen.add(trail.state)
 
     // Until the next rewrite, comparing each reader's views shows any change to its defaults.
