@@ -179,7 +179,9 @@ fn Model.backfill(edit self, before: Record, version: Version<Row>) {
     }
   }
 
-  for field, value in before.values() {
+  var values = before.values()
+  for field, value in @filled_in(before, after.row) { _ = values.get_or_insert(field, value) }
+  for field, value in values {
     if version.fields.has(field) { continue }
     _ = after.truth.swap_remove(field)
     after.dropped.push(Dropped { field, value, step: before.vanished.get(field) else step })
@@ -229,8 +231,8 @@ fn Model.migrate(edit self, before: Record, name: Str) {
     }
   }
 
+  after.truth.retain((field, _) => before.is_intact(field))
   for field, value in copy after.truth {
-    if not before.is_intact(field) { continue }
     for reader in after.readings.map(reading => reading.version) {
       if after.taken.any(
         own => own.version == reader and own.field == field and own.value == value
@@ -288,6 +290,21 @@ fn Record.give(edit self, field: Str, value: Str?) {
   @truth[field] = value
   @given[field] = value
   @remains.retain(left => left.field != field)
+}
+
+// The first value that's shown for each field which was never set, if rewriting the record as this
+// row reveals that it wasn't just a default.
+fn Model.filled_in(self, record: Record, rewritten: Row) -> Fields {
+  var filled = Fields()
+  for reading in record.readings {
+    now = versions_in(@suite, [:run([reading.version])])[0].read(rewritten) catch _ { continue }
+    for field, value in reading.view {
+      if record.given.has(field) or now.get(field) == value { continue }
+      filled[field] = record.readings.filter_map(own => own.view.get(field))[0]
+    }
+  }
+
+  filled
 }
 
 // The right values, and for a field that was lost, what's left of it, which has to survive in turn.
@@ -711,4 +728,21 @@ test "the two agree on two updates around one migration" (
     :migrate("m2", if beside is some(pick) { ["v{pick}"] } else { [] }),
     :run(["v{picks[2]}"]),
   ])
+}
+
+test "a backfill isn't blamed for a value that an undeclared misreading hid the loss of" {
+  habits = [Habits { name_columns: :new, updates: :rewriting }, Habits {}, Habits {}]
+  suite = with_scripts(odd_suite(habits, [], []), [Script { name: :copy_back }], "tier")
+  expect_agreement(suite, [
+    :migrate("m2", ["v3", "v1"]),
+    :backfill("v3"),
+    :migrate("m2", ["v2"]),
+    :backfill("v2"),
+  ])
+}
+
+test "a backfill that drops what a migration filled in loses it for a later version" {
+  habits = [Tier.exact, :unknown, :exact].map(tier => Habits { tier })
+  suite = with_scripts(suite_with(habits, all_but([])), [Script { other: :fill_free }], "tier")
+  expect_agreement(suite, [:run(["v2"]), :migrate("m2", ["v1"]), :backfill("v2"), :run(["v3"])])
 }

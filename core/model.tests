@@ -175,7 +175,11 @@ fn expect_real(suite: Suite<Row>, finding: Finding) {
   // Each version that handled the record earlier still saw the right value, and so did the reader,
   // unless a backfill or a migration stood between it and the record.
   for done in 1..finding.step {
-    if steps[done - 1].action is not :migrate {
+    // A migration may undo what one backfill stored, and leave it to another to lose the value.
+    is_undone = steps[done - 1].action is :backfill
+      and finding.culprit().action is :backfill
+      and steps[done..finding.step].any(step => step.action is :migrate)
+    if steps[done - 1].action is not :migrate and not is_undone {
       expect not knows_and_sees_wrong(suite, steps[..done], steps[done - 1].version, loss.field)
     }
 

@@ -478,14 +478,15 @@ fn Search.report_faults<Stored: Key + Owned + Copy>(
   for fault in faults {
     field = fault.owed.field
     loss = Loss { field, expected: fault.owed.value, found: trail.views[fault.reader].get(field) }
-    if fault.step > trail.steps.size {
-      trail.state.misread.push_unique(fault.owed)
-    } else {
+    is_misread = fault.step > trail.steps.size
+    if not is_misread {
       trail.state.misread.retain(right => right != fault.owed)
       if edit trail.state.ledger is some(ledger) { ledger.lose(loss) }
     }
 
     if already_lost.has(field) and fault.step != trail.steps.size { continue }
+
+    if is_misread { trail.state.misread.push_unique(fault.owed) }
     chain = read_by(trail.steps, @suite.versions[fault.reader].name)
     @report(Finding { chain, step: fault.step, problem: :lost(loss) }, edit trail.state.lost)
   }
