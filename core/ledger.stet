@@ -4,7 +4,7 @@
 import ./lookahead { is_readable, will_be_readable }
 import ./schedule { Schedule }
 import ./survival { Change, Fields, Loss }
-import ./version { Version }
+import ./version { Version, shows }
 
 // A field that has been set.
 pub data Entry {
@@ -96,6 +96,16 @@ pub fn Ledger.note_spoiled<Stored: Owned>(
   after: Stored,
   step: Size,
 ) {
+  claim every reader, version in versions {
+    every entry in @entries {
+      if readers.has(reader)
+          and shows(version, before, entry.right)
+          and not shows(version, after, entry.right) {
+        @spoiled.has(Fault { reader, owed: entry.right, step })
+      }
+    }
+  }
+
   for reader in readers {
     for owed in taken_from(versions[reader], @entries, before, after) {
       @spoiled.push(Fault { reader, owed, step })
@@ -110,6 +120,17 @@ fn taken_from<Stored: Owned>(
   before: Stored,
   after: Stored,
 ) -> List<Change> {
+  claim every entry in entries {
+    if shows(version, before, entry.right) and not shows(version, after, entry.right) {
+      result.has(entry.right)
+    }
+  }
+
+  // Each of them really was taken.
+  claim every owed in result {
+    shows(version, before, owed) and not shows(version, after, owed)
+  }
+
   was = version.read(before) catch _ { return [] }
   now: Fields? = some(version.read(after)) catch _ { none }
   entries.filter_map(entry => {
@@ -138,6 +159,7 @@ pub fn Ledger.review<Stored: Owned + Copy>(
   versions: [Version<Stored>],
   schedule: Schedule,
   record: Stored,
+  views: Map<Int, Fields>,
   phase: Int,
   step: Size,
 ) {
@@ -149,7 +171,13 @@ pub fn Ledger.review<Stored: Owned + Copy>(
   })
 
   for edit entry in @entries {
-    is_there = is_readable(versions, schedule, entry.right, record, 0)
+    field = entry.right.field
+
+    // Asking the views first nearly always saves reading the record again.
+    is_there = views.any((reader, view) => {
+      view.get(field) == entry.right.value and versions[reader].fields.has(field)
+    })
+      or is_readable(versions, schedule, entry.right, record, 0)
       or will_be_readable(versions, schedule, entry.right, record, phase)
     entry.gone_at = if is_there { none } else { entry.gone_at else step }
   }

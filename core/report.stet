@@ -3,7 +3,7 @@
 import ./chain { Finding, keep_shortest, lists }
 import ./compatibility { Table }
 import ./rollback { RollbackPoint, rolled_back, try_rollbacks }
-import ./route { Hop, leads_safely_to, plan_route, stages_of, through_each }
+import ./route { Hop, leads_safely_to, migrates_in_turn, plan_route, stages_of, through_each }
 import ./search { run_rollout }
 import ./suite { Suite, migration_names }
 
@@ -34,6 +34,10 @@ pub fn report_on<Stored: Key + Owned + Copy>(suite: Suite<Stored>) -> Report {
   claim if result.route is some(hops) {
     leads_safely_to(suite.versions.size - 1, hops, result.table)
       and (hops.is_empty() or run_rollout(suite, stages_of(hops)).passed())
+  }
+
+  claim if result.route is some(hops) {
+    migrates_in_turn(suite.versions.size - 1, hops, result.table.versions, migration_names(suite))
   }
 
   spec plain = through_each(result.table.versions, migration_names(suite))

@@ -84,10 +84,14 @@ pub fn plan_route(
   try_rollout: fn([Stage]) -> Outcome,
   acceptable: [AcceptableLoss] = [],
 ) -> Plan {
-  require not table.versions.is_empty()
+  require not table.versions.is_empty() and migrations.size == table.versions.size
   claim if result.route is some(hops) {
     leads_safely_to(table.versions.size - 1, hops, table)
       and (hops.is_empty() or try_rollout(stages_of(hops)).passed())
+  }
+
+  claim if result.route is some(hops) {
+    migrates_in_turn(table.versions.size - 1, hops, table.versions, migrations)
   }
 
   spec plain = through_each(table.versions, migrations)
@@ -140,6 +144,9 @@ fn search_routes(
 
   while waiting.find_min_by(cost) is some(best) {
     invariant every route in waiting { leads_safely_to(route.at, route.hops, table) }
+    invariant every route in waiting {
+      migrates_in_turn(route.at, route.hops, table.versions, migrations)
+    }
 
     candidate = waiting.swap_remove(best)
     place = (candidate.at, candidate.backfilled_at)
@@ -193,6 +200,21 @@ pub spec fn leads_safely_to(at: Int, hops: [Hop], table: Table) -> Bool {
     }
 }
 
+// The hops run the migration of each version up to this one, once and oldest first, and no others.
+// When a hop's new version starts, just its own and the earlier ones have been run.
+pub spec fn migrates_in_turn(at: Int, hops: [Hop], versions: [Text], migrations: [Text?]) -> Bool {
+  has_migrated_to(at, hops, migrations) and every i, hop in hops {
+    any to, name in versions {
+      name == hop.to and has_migrated_to(to, hops[..=i], migrations)
+    }
+  }
+}
+
+spec fn has_migrated_to(at: Int, hops: [Hop], migrations: [Text?]) -> Bool {
+  0 <= at < migrations.size
+    and hops.flat_map(hop => hop.migrations) == migrations[1..at + 1].filter_map(name => name)
+}
+
 // Of two that cost the same, the one that has got further may end the search sooner.
 fn cost(candidate: Candidate) -> (Int, Int, Int) {
   (candidate.hops.count(hop => hop.needs_backfill), candidate.hops.size, -candidate.at)
@@ -205,7 +227,11 @@ fn continuations(
   can_finish: [Bool],
 ) -> List<Candidate> {
   proved require leads_safely_to(start.at, start.hops, table)
+  proved require migrates_in_turn(start.at, start.hops, table.versions, migrations)
   claim every route in result { leads_safely_to(route.at, route.hops, table) }
+  claim every route in result {
+    migrates_in_turn(route.at, route.hops, table.versions, migrations)
+  }
 
   from = table.versions[start.at]
   var longer = List<Candidate>()

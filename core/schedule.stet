@@ -32,8 +32,8 @@ pub data Phase {
   // Who can read it, each in the earliest phase in which it can.
   turns: List<Turn>,
   // Who can update it. Acting later only leaves fewer versions to see a loss, so these are usually
-  // the same. But a loss that was seen can excuse a migration, so before one, later turns count
-  // too.
+  // the same. But a loss that was seen can excuse a migration, so before one, each version gets
+  // another turn whenever a version has stopped.
   editors: List<Turn>,
   rewrite: Rewrite? = none,
 }
@@ -146,9 +146,12 @@ fn phase_at(from: Int, fleets: [Fleet]) -> Phase {
   var turns = List<Turn>(), all_turns = List<Turn>()
   var rewrite: Rewrite? = none
   for phase in from..fleets.size {
-    for version in fleets[phase].running {
-      if not turns.any(turn => turn.version == version) { turns.push(Turn { version, phase }) }
-      all_turns.push_unique(Turn { version, phase })
+    running = fleets[phase].running
+    has_one_stopped = phase > from and not fleets[phase - 1].running.all(own => running.has(own))
+    for version in running {
+      is_new = not turns.any(turn => turn.version == version)
+      if is_new { turns.push(Turn { version, phase }) }
+      if is_new or has_one_stopped { all_turns.push_unique(Turn { version, phase }) }
     }
 
     rewrite = fleets[phase].rewrite

@@ -60,6 +60,15 @@ type Trail<Stored: Key + Owned> {
   views: Views,
 }
 
+fn Trail.review_ledger<Stored: Key + Owned + Copy>(
+  edit self,
+  versions: [Version<Stored>],
+  schedule: Schedule,
+) {
+  edit ledger = @state.ledger else return
+  ledger.review(versions, schedule, @state.record, @views, @state.phase, @steps.size)
+}
+
 // What a step was meant to do to a record.
 type Intent =
   // A write or a backfill should have stored the first values. The second are known to be in the
@@ -251,13 +260,10 @@ fn Search.judge_update<Stored: Key + Owned + Copy>(
   state.misread.retain(right => right.field != change.field)
   state.defaults.forget(change.field)
   state.defaults.review(@suite.versions, state.record, steps.size)
-  if edit state.ledger is some(ledger) {
-    ledger.set(change)
-    ledger.review(@suite.versions, @schedule, state.record, state.phase, steps.size)
-  }
-
+  if edit state.ledger is some(ledger) { ledger.set(change) }
   var trail = Trail { steps, updates: before.updates + 1, state, views: Views() }
   trail.views = @read_back(trail)
+  trail.review_ledger(@suite.versions, @schedule)
 
   // A version that misread the old value as the new one reads that back even if it stored nothing.
   is_skipped = before.state.misread.any(right => right.field == change.field and right != change)
@@ -402,7 +408,6 @@ fn Search.backfill<Stored: Key + Owned + Copy>(
   if edit trail.state.ledger is some(ledger) {
     ledger.add_left_out(edit trail.state.unseen, version.fields, trail.steps.size)
     ledger.backfill(set_all(kept, before[turn.version]), trail.state.lost)
-    ledger.review(@suite.versions, @schedule, trail.state.record, turn.phase, trail.steps.size)
   }
 
   already_lost = copy trail.state.lost
@@ -410,6 +415,7 @@ fn Search.backfill<Stored: Key + Owned + Copy>(
   targets = set_all(kept, before[turn.version]) + owed
   intact = rewritten.filter(right => not destroyed.has(right))
   trail.views = @read_back(trail)
+  trail.review_ledger(@suite.versions, @schedule)
   @compare_views(edit trail, turn.version, :store(targets, intact))
   @report_destroyed(edit trail, destroyed)
   prove if @schedule.can_come_next(turn.version, turn.phase) {
@@ -432,6 +438,46 @@ fn Search.migrate<Stored: Key + Owned + Copy>(
   edit trail: Trail<Stored>,
   turn: Turn,
 ) -> Bool {
+  proved require @has_failed() or trail.state.is_excused(@suite.acceptable)
+  claim @has_failed()
+    or (found_only(@suite.acceptable) and trail.state.is_excused(@suite.acceptable))
+  claim if result { are_views_of(@suite, trail.state.record, trail.views) } else { @has_failed() }
+
+  spec script = migration_of((old @suite).versions[turn.version])
+  spec before = (old trail).state
+
+  claim result == (script.migrate(before.record) succeeds)
+  claim if script.migrate(before.record) returns stored { identical(trail.state.record, stored) }
+
+  // A migration answers in storing for each right value that it takes from a version that could
+  // come next. No accepted misreading will do, and nor will a declaration that names a version.
+  claim if result and before.ledger is some(ledger) {
+    every reader, version in @suite.versions {
+      every entry in ledger.entries {
+        if @schedule.can_come_next(reader, turn.phase)
+            and shows(version, before.record, entry.right)
+            and not shows(version, trail.state.record, entry.right) {
+          @answers_for(entry.right.field, script.name)
+        }
+      }
+    }
+  }
+
+  // Whoever is to blame, no such version gets a value wrong unless a loss of that field was
+  // declared.
+  claim if result and before.ledger is some(ledger) {
+    every reader, version in @suite.versions {
+      every entry in ledger.entries {
+        if @schedule.can_come_next(reader, turn.phase)
+            and not entry.is_lost()
+            and version.fields.has(entry.right.field)
+            and not shows(version, trail.state.record, entry.right) {
+          @has_failed() or any rule in @suite.acceptable { rule.field == entry.right.field }
+        }
+      }
+    }
+  }
+
   migration = migration_of(@suite.versions[turn.version])
   trail.steps.push(Step { version: migration.name, action: :migrate })
   trail.state.phase = turn.phase
@@ -441,15 +487,18 @@ fn Search.migrate<Stored: Key + Owned + Copy>(
   }
 
   step = trail.steps.size
+  earlier = replace(edit trail.state.record, record)
+  trail.state.defaults.review(@suite.versions, trail.state.record, step)
+  trail.views = @read_back(trail)
+
   var ledger = trail.state.ledger.take() else panic("the record was written before this migration")
   ledger.forget_losses(trail.state.lost)
-  ledger.review(@suite.versions, @schedule, record, turn.phase, step)
-  readers = @schedule.versions_from(turn.phase)
-  ledger.note_spoiled(@suite.versions, readers, trail.state.record, record, step)
-  trail.state.defaults.review(@suite.versions, record, step)
+  ledger.review(@suite.versions, @schedule, trail.state.record, trail.views, turn.phase, step)
+  if trail.state.record != earlier {
+    readers = @schedule.versions_from(turn.phase)
+    ledger.note_spoiled(@suite.versions, readers, earlier, trail.state.record, step)
+  }
 
-  trail.state.record = record
-  trail.views = @read_back(trail)
   var faults = List<Fault>()
   for reader, view in trail.views {
     known = @suite.versions[reader].fields
@@ -475,6 +524,22 @@ fn Search.report_faults<Stored: Key + Owned + Copy>(
   faults: [Fault],
   already_lost: [Text],
 ) {
+  proved require @has_failed()
+    or (trail.state.is_excused(@suite.acceptable) and already_lost.is_empty())
+  proved require trail.steps.last() is some(last) and last.action is not :read
+
+  spec by = (old trail).steps[(old trail).steps.size - 1].version
+
+  claim @has_failed()
+    or (found_only(@suite.acceptable) and trail.state.is_excused(@suite.acceptable))
+  claim every fault in faults {
+    @has_failed() or any rule in @suite.acceptable { rule.field == fault.owed.field }
+  }
+
+  claim every fault in faults {
+    if fault.step == trail.steps.size { @answers_for(fault.owed.field, by) }
+  }
+
   for fault in faults {
     field = fault.owed.field
     loss = Loss { field, expected: fault.owed.value, found: trail.views[fault.reader].get(field) }

@@ -2,7 +2,7 @@
 // and the last one adds a phone number.
 
 import json { Json }
-import mixedfleet { Change, Fields, Refusal, Suite, Version }
+import mixedfleet { Change, Fields, Migration, Refusal, Suite, Version }
 
 // v1 decodes a record into its own type, so its updates drop whatever else was there.
 data ContactV1 is Json { name: Text, mail: Text = "" }
@@ -68,6 +68,14 @@ fn update_v3(stored: Text, change: Change) -> Text {
   write_v3(fields)
 }
 
+// A script that could take the backfill's place. It moves the address, and so v1 no longer finds
+// it.
+fn move_addresses(stored: Text) -> Text {
+  var members = members_of(stored)
+  if members.swap_remove("mail") is some(mail) { members["email"] = mail }
+  json.encode(members)
+}
+
 fn members_of(stored: Str) -> Fields {
   json.decode<Fields>(stored) catch e { fail Refusal.of(e) }
 }
@@ -77,7 +85,7 @@ fn set(edit fields: Fields, field: Str, value: Str?) {
 }
 
 fn main() {
-  suite = Suite<Text> {
+  var suite = Suite<Text> {
     versions: [
       Version {
         name: "v1",
@@ -108,4 +116,10 @@ fn main() {
   }
 
   Console.print("{mixedfleet.check(suite)}")
+
+  suite.versions[2].migration = Migration { name: "addresses", migrate: move_addresses }
+  if mixedfleet.check(suite).rollback_point is some(point) {
+    Console.print("\nWith the script, rolling back is unsafe once you {point.stage}.")
+    Console.print("\n{point.outcome.findings[0]}")
+  }
 }

@@ -30,5 +30,12 @@ test "the address book needs a backfill, and can't go back once v3 starts" {
       2. v2 rewrites it in a backfill
       3. v3 sets name to "Ann"  <- here
       4. v1 reads it
+
+    With the script, rolling back is unsafe once you migrate every record with addresses, beside v2.
+
+    addresses loses email: expected "ann@example.com", found ""
+      1. v1 writes name = "Ann", email = "ann@example.com"
+      2. addresses migrates it  <- here
+      3. v1 reads it
     """
 }

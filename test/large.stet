@@ -1,8 +1,8 @@
 // Checks a large suite: 8 versions of a JSON record that grows to 20 fields, with 3 samples.
-// Along the way one field is renamed, so the route needs a backfill.
+// Along the way one field is renamed, so the route needs a backfill, or else a migration.
 
 import json
-import mixedfleet { Change, Fields, Hop, Refusal, Suite, Version }
+import mixedfleet { Change, Fields, Hop, Migration, Refusal, Suite, Version }
 
 // This version writes the renamed field under both names.
 const bridge = 4
@@ -39,6 +39,12 @@ fn update(stored: Text, change: Change, number: Int) -> Text {
   write(fields, number)
 }
 
+fn copy_renamed(stored: Text) -> Text {
+  var members = json.decode<Fields>(stored) catch e { fail Refusal.of(e) }
+  if members.get("f0") is some(value) { members["renamed"] = value }
+  json.encode(members)
+}
+
 fn version(number: Int) -> Version<Text> {
   Version {
     name: "v{number}",
@@ -51,12 +57,18 @@ fn version(number: Int) -> Version<Text> {
 
 fn main() -> u8 {
   samples = List.filled_by(3, i => Map.of(fields_of(8), field => (field, "{field} of sample {i}")))
-  report = mixedfleet.check(Suite { versions: List.filled_by(8, i => version(i + 1)), samples })
+  var suite = Suite { versions: List.filled_by(8, i => version(i + 1)), samples }
+  report = mixedfleet.check(suite)
   Console.print("{report.table}")
 
   route: List<Hop> = [
     Hop { from: "v1", to: "v4" },
     Hop { from: "v4", to: "v8", needs_backfill: true },
   ]
-  if report.route == some(route) and report.rollback_point?.stages_before == 2 { 0 } else { 1 }
+  if report.route != some(route) or report.rollback_point?.stages_before != 2 { return 1 }
+
+  suite.versions[bridge].migration = Migration { name: "rename", migrate: copy_renamed }
+  migrated = mixedfleet.check(suite)
+  hops: List<Hop> = [route[0], Hop { from: "v4", to: "v8", migrations: ["rename"] }]
+  if migrated.route == some(hops) and migrated.rollback_point?.stages_before == 2 { 0 } else { 1 }
 }
