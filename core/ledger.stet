@@ -1,7 +1,7 @@
 // Remembers what each field of one record was last set to, so that a migration can be judged. The
 // views from before its step won't do, since other versions may run after it.
 
-import ./lookahead { is_readable, will_be_readable }
+import ./lookahead { is_readable, is_taken, will_be_readable }
 import ./schedule { Schedule }
 import ./survival { Change, Fields, Loss }
 import ./version { Version, shows }
@@ -87,30 +87,50 @@ pub fn Ledger.forget_losses(edit self, failed: [Text]) {
   @entries.retain(entry => not (entry.is_lost() and failed.has(entry.right.field)))
 }
 
-// Notes each value that a migration's step took from one of these readers.
-pub fn Ledger.note_spoiled<Stored: Owned>(
+// Notes each value that a migration's step took from a version that runs in this phase or later.
+pub fn Ledger.note_spoiled<Stored: Key + Owned>(
   edit self,
   versions: [Version<Stored>],
-  readers: [Int],
+  schedule: Schedule,
   before: Stored,
   after: Stored,
+  phase: Int,
   step: Size,
 ) {
-  claim every reader, version in versions {
-    every entry in @entries {
-      if readers.has(reader)
-          and shows(version, before, entry.right)
-          and not shows(version, after, entry.right) {
-        @spoiled.has(Fault { reader, owed: entry.right, step })
+  claim every entry in @entries {
+    if is_taken(versions, schedule, entry.right, before, after, phase) {
+      any fault in @spoiled {
+        fault.owed == entry.right
+          and fault.step == step
+          and 0 <= fault.reader < versions.size
+          and schedule.can_come_next(fault.reader, phase)
       }
     }
   }
 
-  for reader in readers {
-    for owed in taken_from(versions[reader], @entries, before, after) {
-      @spoiled.push(Fault { reader, owed, step })
+  if after == before { return }
+  readers = schedule.versions_from(phase)
+  prove every reader in 0..versions.size {
+    if schedule.can_come_next(reader, phase) { readers.has(reader) }
+  }
+
+  faults = readers.flat_map(reader => {
+    taken_from(versions[reader], @entries, before, after).map(owed => Fault { reader, owed, step })
+  })
+
+  prove every reader, version in versions {
+    every entry in @entries {
+      if readers.has(reader)
+          and shows(version, before, entry.right)
+          and not shows(version, after, entry.right) {
+        any fault in faults {
+          fault.reader == reader and fault.owed == entry.right and fault.step == step
+        }
+      }
     }
   }
+
+  @spoiled.append(faults)
 }
 
 // The values that this version was owed and read in the first record, and doesn't in the second.
@@ -163,6 +183,10 @@ pub fn Ledger.review<Stored: Owned + Copy>(
   phase: Int,
   step: Size,
 ) {
+  claim @entries.size == (old @entries).size and every at, entry in old @entries {
+    @entries[at].right == entry.right and @entries[at].is_lost() == entry.is_lost()
+  }
+
   @spoiled.retain(fault => {
     view = versions[fault.reader].read(record) catch _ { return true }
     not @entries.any(entry => {
@@ -190,9 +214,53 @@ pub fn Ledger.take_spoiled(edit self, views: Map<Int, Fields>) -> List<Fault> {
   met
 }
 
-// What a reader that knows these fields gets wrong in a record that has just been migrated, apart
-// from what a migration took from it. The read is to blame if no earlier step is.
-pub fn Ledger.other_faults(
+// The same, and before them all else that those versions get wrong in a record that was just
+// migrated.
+pub fn Ledger.take_faults<Stored: Owned>(
+  edit self,
+  versions: [Version<Stored>],
+  views: Map<Int, Fields>,
+  unseen: [Unseen],
+  read_at: Size,
+) -> List<Fault> {
+  claim every fault in old @spoiled {
+    if views.has(fault.reader) { result.has(fault) }
+  }
+
+  claim every reader, view in views { (old self).is_covered(versions, reader, view, result) }
+
+  var faults = List<Fault>()
+  for reader, view in views {
+    invariant every done, seen in views {
+      _rest.has(done) or @is_covered(versions, done, seen, faults + @spoiled)
+    }
+
+    faults.append(@other_faults(reader, versions[reader].fields, view, unseen, read_at))
+  }
+
+  faults + @take_spoiled(views)
+}
+
+// The faults have each value that this reader gets wrong, unless it was already lost.
+pub spec fn Ledger.is_covered<Stored: Owned>(
+  self,
+  versions: [Version<Stored>],
+  reader: Int,
+  view: Fields,
+  faults: [Fault],
+) -> Bool {
+  version = versions.get(reader) else return false
+  every entry in @entries {
+    entry.is_lost()
+      or not version.fields.has(entry.right.field)
+      or view.get(entry.right.field) == entry.right.value
+      or any fault in faults { fault.reader == reader and fault.owed == entry.right }
+  }
+}
+
+// What a reader that knows these fields gets wrong, apart from what a migration took from it. The
+// read is to blame if no earlier step is.
+fn Ledger.other_faults(
   self,
   reader: Int,
   known: [Text],

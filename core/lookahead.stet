@@ -99,3 +99,20 @@ pub spec fn is_gone<Stored: Owned + Copy>(
       schedule.can_come_next(reader, phase) and version.fields.has(right.field)
     }
 }
+
+// A version that could come next reads the right value from the first record, and not from the
+// second.
+pub spec fn is_taken<Stored: Owned>(
+  versions: [Version<Stored>],
+  schedule: Schedule,
+  right: Change,
+  before: Stored,
+  after: Stored,
+  phase: Int,
+) -> Bool {
+  any reader, version in versions {
+    schedule.can_come_next(reader, phase)
+      and shows(version, before, right)
+      and not shows(version, after, right)
+  }
+}

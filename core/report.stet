@@ -80,11 +80,16 @@ pub fn report_on<Stored: Key + Owned + Copy>(suite: Suite<Stored>) -> Report {
   findings.extend(table.findings())
   accepted.extend(table.accepted())
   accepted.extend(rollbacks.accepted)
+  listed = shortest_of(accepted)
+  prove every loss in rollbacks.accepted { lists(listed, loss) }
+  prove every loss: Finding {
+    if lists(rollbacks.accepted, loss) { lists(listed, loss) }
+  }
 
   Report {
     table,
     findings: shortest_of(findings),
-    accepted: shortest_of(accepted),
+    accepted: listed,
     route: plan.route,
     rollback_point: rollbacks.point,
   }

@@ -119,6 +119,7 @@ pub fn plan_route(
 
   outcome = try_rollout(stages_of(hops))
   if outcome.passed() {
+    proof plain_migrates_in_turn(hops.size, hops, table.versions, migrations)
     return Plan { ..plan, route: hops, accepted: outcome.accepted }
   }
 
@@ -134,6 +135,17 @@ fn search_routes(
   try_rollout: fn([Stage]) -> Outcome,
   acceptable: [AcceptableLoss],
 ) -> Plan {
+  proved require migrations.size == table.versions.size
+  claim if result.route is some(hops) {
+    leads_safely_to(table.versions.size - 1, hops, table)
+      and migrates_in_turn(table.versions.size - 1, hops, table.versions, migrations)
+      and (hops.is_empty() or try_rollout(stages_of(hops)).passed())
+  }
+
+  claim if result.route is not none and table.versions is [only] {
+    table.is_safe_together(only, only)
+  }
+
   last = table.versions.size - 1
   can_finish = versions_that_can_finish(table)
   var findings = List<Finding>(), settled = Set<(Int, Int?)>(), waiting = List<Candidate>()
@@ -143,6 +155,7 @@ fn search_routes(
   }
 
   while waiting.find_min_by(cost) is some(best) {
+    invariant waiting.is_empty() or can_finish[0]
     invariant every route in waiting { leads_safely_to(route.at, route.hops, table) }
     invariant every route in waiting {
       migrates_in_turn(route.at, route.hops, table.versions, migrations)
@@ -215,6 +228,40 @@ spec fn has_migrated_to(at: Int, hops: [Hop], migrations: [Text?]) -> Bool {
     and hops.flat_map(hop => hop.migrations) == migrations[1..at + 1].filter_map(name => name)
 }
 
+proof fn plain_migrates_in_turn(count: Int, hops: [Hop], versions: [Text], migrations: [Text?]) {
+  require 0 <= count <= hops.size, hops.size + 1 == versions.size, migrations.size == versions.size
+  require every i, hop in hops {
+    hop.to == versions[i + 1]
+      and hop.migrations == migrations[i + 1..i + 2].filter_map(name => name)
+  }
+
+  claim migrates_in_turn(count, hops[..count], versions, migrations)
+
+  if count > 0 {
+    plain_migrates_in_turn(count - 1, hops, versions, migrations)
+    prove hops[..count] == hops[..count - 1] + [hops[count - 1]]
+    one_more_hop(count - 1, count, hops[..count - 1], hops[count - 1], versions, migrations)
+  }
+}
+
+proof fn one_more_hop(
+  from: Int,
+  to: Int,
+  hops: [Hop],
+  hop: Hop,
+  versions: [Text],
+  migrations: [Text?],
+) {
+  require migrates_in_turn(from, hops, versions, migrations)
+  require from < to, to < versions.size, to < migrations.size
+  require hop.to == versions[to]
+  require hop.migrations == migrations[from + 1..to + 1].filter_map(name => name)
+  claim migrates_in_turn(to, hops + [hop], versions, migrations)
+
+  prove migrations[1..to + 1] == migrations[1..from + 1] + migrations[from + 1..to + 1]
+  prove has_migrated_to(to, hops + [hop], migrations)
+}
+
 // Of two that cost the same, the one that has got further may end the search sooner.
 fn cost(candidate: Candidate) -> (Int, Int, Int) {
   (candidate.hops.count(hop => hop.needs_backfill), candidate.hops.size, -candidate.at)
@@ -239,6 +286,15 @@ fn continuations(
     to = table.versions[at]
     if not can_finish[at] or not table.is_safe_together(from, to) { continue }
     hop = hop_between(start.at, at, table.versions, migrations)
+    proof one_more_hop(start.at, at, start.hops, hop, table.versions, migrations)
+    proof one_more_hop(
+      start.at,
+      at,
+      start.hops,
+      Hop { ..hop, needs_backfill: true },
+      table.versions,
+      migrations,
+    )
     longer.push(Candidate { ..start, hops: start.hops + [hop], at })
     hops = start.hops + [Hop { ..hop, needs_backfill: true }]
     longer.push(Candidate { hops, at, backfilled_at: start.at })

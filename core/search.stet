@@ -7,7 +7,9 @@ import ./acceptance { AcceptableLoss, allows, is_accepted, may_be_misread }
 import ./chain { Finding, Outcome, Problem, Step, keep_shortest, lists, verb }
 import ./defaults { Defaults }
 import ./ledger { Fault, Ledger, Unseen }
-import ./lookahead { is_gone, is_missed_by_all, is_readable, is_same_to_all, will_be_readable }
+import ./lookahead {
+  is_gone, is_missed_by_all, is_readable, is_same_to_all, is_taken, will_be_readable,
+}
 import ./schedule { Schedule, Stage, Turn }
 import ./suite { Suite, known_fields, migration_names, sample_changes, version_names }
 import ./survival { Change, Fields, Loss, is_mended, update_losses, write_losses }
@@ -38,6 +40,8 @@ type State<Stored: Key + Owned> {
 
 // Notes who made each step that will be blamed for a loss, once a version comes that sees it.
 fn State.name_suspects(edit self, steps: [Step]) {
+  claim identical(self, State { ..old self, ledger: @ledger })
+
   edit ledger = @ledger else return
   blamed = ledger.entries.filter_map(entry => entry.gone_at)
     + ledger.spoiled.map(fault => fault.step)
@@ -443,7 +447,9 @@ fn Search.migrate<Stored: Key + Owned + Copy>(
     or (found_only(@suite.acceptable) and trail.state.is_excused(@suite.acceptable))
   claim if result { are_views_of(@suite, trail.state.record, trail.views) } else { @has_failed() }
 
-  spec script = migration_of((old @suite).versions[turn.version])
+  spec versions = (old @suite).versions
+  spec schedule = old @schedule
+  spec script = migration_of(versions[turn.version])
   spec before = (old trail).state
 
   claim result == (script.migrate(before.record) succeeds)
@@ -452,13 +458,9 @@ fn Search.migrate<Stored: Key + Owned + Copy>(
   // A migration answers in storing for each right value that it takes from a version that could
   // come next. No accepted misreading will do, and nor will a declaration that names a version.
   claim if result and before.ledger is some(ledger) {
-    every reader, version in @suite.versions {
-      every entry in ledger.entries {
-        if @schedule.can_come_next(reader, turn.phase)
-            and shows(version, before.record, entry.right)
-            and not shows(version, trail.state.record, entry.right) {
-          @answers_for(entry.right.field, script.name)
-        }
+    every entry in ledger.entries {
+      if is_taken(versions, schedule, entry.right, before.record, trail.state.record, turn.phase) {
+        @answers_for(entry.right.field, script.name)
       }
     }
   }
@@ -494,24 +496,55 @@ fn Search.migrate<Stored: Key + Owned + Copy>(
   var ledger = trail.state.ledger.take() else panic("the record was written before this migration")
   ledger.forget_losses(trail.state.lost)
   ledger.review(@suite.versions, @schedule, trail.state.record, trail.views, turn.phase, step)
-  if trail.state.record != earlier {
-    readers = @schedule.versions_from(turn.phase)
-    ledger.note_spoiled(@suite.versions, readers, earlier, trail.state.record, step)
+  ledger.note_spoiled(@suite.versions, @schedule, earlier, trail.state.record, turn.phase, step)
+  prove if not @has_failed() and before.ledger is some(first) {
+    every entry in first.entries {
+      any own in ledger.entries {
+        own.right == entry.right and own.is_lost() == entry.is_lost()
+      }
+    }
   }
 
-  var faults = List<Fault>()
-  for reader, view in trail.views {
-    known = @suite.versions[reader].fields
-    faults.append(ledger.other_faults(reader, known, view, trail.state.unseen, read_at: step + 1))
+  faults = ledger.take_faults(@suite.versions, trail.views, trail.state.unseen, read_at: step + 1)
+  prove if not @has_failed() and before.ledger is some(first) {
+    every entry in first.entries {
+      if is_taken(versions, schedule, entry.right, before.record, trail.state.record, turn.phase) {
+        any fault in faults { fault.owed == entry.right and fault.step == step }
+      }
+    }
   }
 
-  faults.append(ledger.take_spoiled(trail.views))
+  prove every reader, version in @suite.versions {
+    every entry in ledger.entries {
+      if trail.views.has(reader) and not entry.is_lost() and version.fields.has(entry.right.field) {
+        shows(version, trail.state.record, entry.right)
+          or any fault in faults { fault.owed == entry.right }
+      }
+    }
+  }
+
+  prove if not @has_failed() and before.ledger is some(first) {
+    every reader, version in @suite.versions {
+      every entry in first.entries {
+        if @schedule.can_come_next(reader, turn.phase)
+            and not entry.is_lost()
+            and version.fields.has(entry.right.field)
+            and not shows(version, trail.state.record, entry.right) {
+          any fault in faults { fault.owed == entry.right }
+        }
+      }
+    }
+  }
 
   // Once no rewrite lies ahead, comparing each reader's views shows every change.
   if @schedule.phases[turn.phase].rewrite is not none { trail.state.ledger = ledger }
   already_lost = copy trail.state.lost
   @report_faults(edit trail, faults, already_lost)
   @report_lost_defaults(edit trail)
+  prove every fault in faults {
+    if fault.step == step { @answers_for(fault.owed.field, script.name) }
+  }
+
   @forget_seen(edit trail.state.unseen, turn.phase)
   true
 }
@@ -851,6 +884,10 @@ fn Search.follow<Stored: Key + Owned + Copy>(edit self, take first: Trail<Stored
 
   var trail = take first
   loop {
+    invariant are_views_of(@suite, trail.state.record, trail.views)
+    invariant @has_failed()
+      or (found_only(@suite.acceptable) and trail.state.is_excused(@suite.acceptable))
+
     phase = @schedule.phases[trail.state.phase]
     can_update = trail.updates < @suite.max_updates
     if not can_update and phase.rewrite is none { return }
