@@ -2,12 +2,15 @@
 // out here, and not taken from the code that plans them.
 
 import ./acceptance { AcceptableLoss }
-import ./blame_model { Field, Odds, Withheld, all_but, has_only_declared_losses, odds_of }
+import ./blame_model {
+  Excused, Field, Odds, Withheld, all_but, has_only_declared_losses, migrations_may_lose, odds_of,
+}
 import ./model { model_passes }
 import ./oddities { odd_suite }
 import ./report { Report, report_on }
 import ./route { Hop }
 import ./schedule { Stage }
+import ./scripts { NameEdit, Script, with_scripts }
 import ./suite { Suite }
 import ./survival { Change }
 import ./toys { Design, Habits, NameColumns, Quirks, Row, Strangers, suite_from }
@@ -16,7 +19,7 @@ import ./toys { Design, Habits, NameColumns, Quirks, Row, Strangers, suite_from 
 data Progress { stages: List<Stage>, running: List<Text> }
 
 // The upgrade that a report is about, as far as each of its stages in turn.
-fn progress_of(report: Report) -> List<Progress> {
+fn progress_of(report: Report, suite: Suite<Row>) -> List<Progress> {
   names = report.table.versions
   in_turn = List.filled_by(names.size - 1, at => Hop { from: names[at], to: names[at + 1] })
   var stages = List<Stage>(), progress = List<Progress>()
@@ -24,6 +27,16 @@ fn progress_of(report: Report) -> List<Progress> {
     if hop.needs_backfill {
       stages.push(:backfill(hop.from))
       progress.push(Progress { stages, running: [hop.from] })
+    }
+
+    var is_in_hop = false
+    for version in suite.versions {
+      if is_in_hop and version.migration is some(migration) {
+        stages.push(:migrate(migration.name, [hop.from]))
+        progress.push(Progress { stages, running: [hop.from] })
+      }
+
+      is_in_hop = (is_in_hop or version.name == hop.from) and version.name != hop.to
     }
 
     stages.push(:run([hop.from, hop.to]))
@@ -42,7 +55,7 @@ fn expect_right_report(suite: Suite<Row>, passes: fn([Stage]) -> Bool) {
     }
   }
 
-  progress = progress_of(report)
+  progress = progress_of(report, suite)
   if report.route is not none { expect passes(progress[progress.size - 1].stages) }
 
   unsafe_at = progress.find_where(now => not passes(now.stages + [:run([names[0]] + now.running)]))
@@ -82,8 +95,29 @@ test "with some losses accepted, they're the second model's" (
   expect_right_report(suite, stages => has_only_declared_losses(suite, stages))
 }
 
-// A record, and the value that one of its fields was last given.
-data Watched { row: Row, given: Change?, stage: Int, is_rewritten: Bool, updates_left: Int }
+test "so they are for fleets with migrations" (
+  habits: [Habits; 3],
+  scripts: [Script; 2],
+  withheld: Withheld,
+  excused: Excused,
+) {
+  plain = odd_suite(habits, [], all_but(withheld) + migrations_may_lose(excused))
+  suite = Suite { ..with_scripts(plain, scripts, "tier"), max_updates: 1 }
+  expect_right_report(suite, stages => has_only_declared_losses(suite, stages))
+}
+
+test "they're the first model's for each two migrations of a renamed column" {
+  strangers = each(Strangers.keep, Strangers.drop)
+  designs =
+    NameColumns.all.map(name_columns => Design { name_columns, has_phone: false, strangers })
+  scripts = [Script { name: each(NameEdit.all) }, Script { name: each(NameEdit.all) }]
+  suite = with_scripts(suite_from(designs), scripts, "phone")
+  expect_right_report(suite, stages => model_passes(suite, stages))
+}
+
+// A record, and the value that one of its fields was last given. `visits` counts the times that
+// this stage has rewritten it, and `is_new` says that it was written during this stage.
+data Watched { row: Row, given: Change?, stage: Int, visits: Int, is_new: Bool, updates_left: Int }
 
 // This knows nothing of how blame is assigned. It follows every chain, and expects that the field's
 // value is still in the row, or that some version can get it out.
@@ -113,27 +147,37 @@ fn expect_kept(suite: Suite<Row>, stages: [Stage], field: Str, record: Watched) 
     }
   }
 
-  next = if stage is :backfill(_) and not record.is_rewritten {
-    Watched { ..record, row: running[0].write(running[0].read(record.row)), is_rewritten: true }
-  } else {
-    Watched { ..record, stage: record.stage + 1, is_rewritten: false }
+  (fewest, most) = match stage {
+    :run(_) => (0, 0)
+    :backfill(_) => (1, 1)
+    :migrate(_, _) => (if record.is_new { 0 } else { 1 }, 2)
   }
 
-  expect_kept(suite, stages, field, next)
+  if record.visits < most {
+    row = if stage is :migrate(name, _) {
+      migrations = suite.versions.filter_map(version => version.migration)
+      migrations.filter(own => own.name == name)[0].migrate(record.row)
+    } else {
+      running[0].write(running[0].read(record.row))
+    }
+
+    expect_kept(suite, stages, field, Watched { ..record, row, visits: record.visits + 1 })
+  }
+
+  if record.visits >= fewest {
+    next = Watched { ..record, stage: record.stage + 1, visits: 0, is_new: false }
+    expect_kept(suite, stages, field, next)
+  }
 }
 
-test "no route destroys a value, whatever may be misread and whichever other field may be lost" (
-  habits: [Habits; 3],
-  odds: Odds,
-) {
-  (field, other) = each((Field.name, Field.tier), (Field.tier, Field.name))
+fn expect_route_keeps(take suite: Suite<Row>, field: Field, other: Field) {
   var acceptable = Field.all.map(own => AcceptableLoss { field: "{own}", during: :reading })
   acceptable.push(AcceptableLoss { field: "{other}" })
-  suite = odd_suite(habits, odds_of(odds), acceptable)
+  suite.acceptable = acceptable
   report = report_on(suite)
   if report.route is none { return }
 
-  progress = progress_of(report)
+  progress = progress_of(report, suite)
   for stage, now in progress {
     for version in suite.versions.filter(version => now.running.has(version.name)) {
       for sample in suite.samples {
@@ -144,7 +188,8 @@ test "no route destroys a value, whatever may be misread and whichever other fie
           row: version.write(sample),
           given,
           stage,
-          is_rewritten: false,
+          visits: 0,
+          is_new: true,
           updates_left: 2,
         }
 
@@ -152,4 +197,18 @@ test "no route destroys a value, whatever may be misread and whichever other fie
       }
     }
   }
+}
+
+test "no route destroys a value, whatever may be misread and whichever other field may be lost" (
+  habits: [Habits; 3],
+  odds: Odds,
+) {
+  (field, other) = each((Field.name, Field.tier), (Field.tier, Field.name))
+  expect_route_keeps(odd_suite(habits, odds_of(odds), []), field, other)
+}
+
+test "nor does a route with migrations" (habits: [Habits; 3], scripts: [Script; 2], odds: Odds) {
+  (field, other) = each((Field.name, Field.tier), (Field.tier, Field.name))
+  suite = with_scripts(odd_suite(habits, odds_of(odds), []), scripts, "tier")
+  expect_route_keeps(suite, field, other)
 }
