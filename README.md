@@ -91,6 +91,56 @@ Upgrade route:
 Rolling back to v1 becomes unsafe once you run v2 beside v3.
 ```
 
+## A migration
+
+Any version but the first may bring a script that edits stored records directly. This goes on from
+the example above:
+
+```stet
+fn fill_tiers(stored: Text) -> Text {
+  var fields = read_new(stored)
+  if not fields.has("tier") { fields["tier"] = "free" }
+  write_new(fields)
+}
+
+test "the script has to run before anyone can leave the tier out" {
+  v1 = Version {
+    name: "v1",
+    fields: ["name"],
+    write: write_new,
+    read: read_new,
+    update: update_new,
+  }
+
+  tiers = mixedfleet.Migration { name: "tiers", migrate: fill_tiers }
+  v2 = Version { ..v1, name: "v2", fields: ["name", "tier"], migration: tiers }
+  suite = Suite {
+    versions: [v1, v2],
+    samples: [Map.of_pairs([("name", "Ann"), ("tier", "gold")]), Map.of_pairs([("name", "Bo")])],
+  }
+
+  expect "{mixedfleet.check(suite)}".contains("""
+    Upgrade route:
+      1. migrate every record with tiers, beside v1
+      2. run v1 beside v2
+    """)
+
+  too_late = mixedfleet.check_rollout(suite, [:run(["v1", "v2"]), :migrate("tiers", ["v2"])])
+  expect "{too_late.findings[0]}" == """
+    tiers loses tier: expected nothing, found "free"
+      1. v2 writes name = "Bo"
+      2. tiers migrates it  <- here
+      3. v2 reads it
+    """
+}
+```
+
+A migration runs beside versions that go on working. It's tried once and twice on each record, with
+updates before, between and after, and it may miss a record that's written meanwhile. It loses a value
+if a version that runs during or after it read that value rightly before its step and doesn't
+afterwards, or if it leaves no version in the plan able to read it. Any other wrong reading is blamed on
+the read. NOTES.md has the finer points.
+
 ## What you supply
 
 All versions share one view of a record, `Fields`, which maps each field's name to its value as
@@ -103,12 +153,13 @@ stored record can be of any type that can be a Map's key, such as a Text, bytes 
 | `write`, `read`, `update` | Named functions, which may fail with a `Refusal`. Have `update` do what your real code does, since that's where fields get lost. A panic in one isn't caught. |
 | `read_only` | Optional: the fields that it never updates. |
 | `can_set(record, field)` | Optional: false if it would never set the field as `record` has it, as for a case that's newer than it is, or a required field that's missing. |
+| `migration` | Optional: a `Migration`, with a `name` of its own and a named function `migrate` from a stored record to a stored record. It may fail with a `Refusal`, which is always a finding. |
 
 | In a `Suite` | |
 |-|-|
 | `versions` | Oldest first. |
 | `samples` | Records to write. Updates set each field to each of its values here, and clear it if a sample leaves it out. A field that's updated needs two values, and being left out counts as one. A read-only field needs one. A value only counts if a version that knows the field can write it, or set it in a record that was just written. Each version also needs a sample that lets it store something other than its default in each field, unless its `can_set` rules out all such values that you gave. |
-| `acceptable` | Optional: losses to let through, such as `AcceptableLoss { field: "phone", by: "v1" }`. Without `by`, any version may lose the field. With `during: :reading`, it may be misread, but not stored wrongly. |
+| `acceptable` | Optional: losses to let through, such as `AcceptableLoss { field: "phone", by: "v1" }`. `by` may name a migration, which naming its version doesn't excuse. Without `by`, any version or migration may lose the field. With `during: :reading`, it may be misread, but not stored wrongly. |
 | `max_updates` | The most updates in a chain, 2 by default. Each one more multiplies the time by up to the number of possible updates. |
 
 ## What you get
@@ -117,14 +168,15 @@ stored record can be of any type that can be a Map's key, such as a Text, bytes 
 
 | In a `Report` | |
 |-|-|
-| `table` | `outcome(a, b)` covers the records that a wrote, in a fleet of a and b. `is_safe_together(a, b)` needs both directions. A cell prints as `ok`, `accepted`, `LOSS` or `REFUSED`. |
-| `findings` | A short `chain` for each fault, with the `step` at which the value first changed or that was refused, counting from 1. |
+| `table` | `outcome(a, b)` covers the records that a wrote, in a fleet of a and b. `is_safe_together(a, b)` needs both directions. A cell prints as `ok`, `accepted`, `LOSS` or `REFUSED`. It leaves migrations out. |
+| `findings` | A short `chain` for each fault, with the `step` at which the value first changed or that was refused, counting from 1. At a migration's step, `version` has the migration's name. |
 | `accepted` | The same for the losses that you declared, in the table, on the route and in the rollbacks that are safe. |
-| `route` | The hops from the first version to the last, or none. If a hop `needs_backfill`, its `from` version has to read and rewrite every record first. |
-| `rollback_point` | The first stage of the upgrade from which going back to the first version is unsafe, or none. |
+| `route` | The hops from the first version to the last, or none. If a hop `needs_backfill`, its `from` version has to read and rewrite every record first. Then its `migrations` run in order beside `from`, one for each version that it skips or reaches and that has one. |
+| `rollback_point` | The first stage of the upgrade from which going back to the first version is unsafe, or none. Going back doesn't undo a migration. |
 
 `check_rollout(suite, stages)` tests a plan of your own, such as
-`[:run(["v1", "v2"]), :backfill("v2"), :run(["v2", "v3", "v4"])]`.
+`[:run(["v1", "v2"]), :backfill("v2"), :run(["v2", "v3", "v4"])]`. It runs just the migrations that it
+names, as in `:migrate("tiers", ["v1", "v2"])`, or `:migrate("tiers", [])` with every version stopped.
 
 A backfill that rewrites a field which its version misread loses that field in storing, even if the
 plan ends there. The finding names the backfill, and expects the value that should have been read.
@@ -138,7 +190,9 @@ record. Two updates that race aren't tried. Eight versions, with 20 fields of JS
 take about 7 seconds in an optimized build. At that size it took up to 50 seconds when the table
 allowed many routes and none of them passed. Use a few samples, since with two updates, twice as many
 take eight times as long if their values all differ. Two versions with 14 fields and 20 samples took
-a minute.
+a minute. Migrations cost more, since updates are tried on each side of both runs. With one, the
+eight versions took about twice as long. With seven, they took 3 minutes and 2.4 GB, or 2 seconds with
+`max_updates: 1`.
 
 ## What's proved, and what's tested
 
@@ -148,20 +202,23 @@ return, and cover the calls that don't panic. They were made with Int and Text a
 | Rule | Proved | Only tested |
 |-|-|-|
 | 1. You're told of a change | If an update changes a field that it didn't target, as read by any version that could come next, the outcome fails, unless the updating version may lose that field in storing, or the field may be misread and now reads as its remembered right value. Comparing two views finds each field that's wrong, and no others. Merging findings drops no fault, and each fault in the table is in the report. | That every chain is run, and which versions could come next. Which values a write or a backfill is held to, and that a default survives a backfill. That the faults from trying routes and rollbacks are in the report. |
-| 2. Only a declared loss gets through | If an outcome passes, each loss that a comparison found is of a field that you declared. A loss is listed as accepted just if a declaration matches its field, and the version and kind of step that are blamed. A refusal that's reported always fails the outcome, and so does a refused write or update, or a record that a next version can't read. | Which step is blamed, except as under rules 1 and 8. |
+| 2. Only a declared loss gets through | If an outcome passes, each loss that a comparison found is of a field that you declared. A loss is listed as accepted just if a declaration matches its field, and the version and kind of step that are blamed. A refusal that's reported always fails the outcome, and so does a refused write, update or migration, or a record that a next version can't read. | Which step is blamed, except as under rules 1, 8 and 11. |
 | 3. Safe means both directions | Two versions are safe together just if the table's cells for both directions ran some chains and have no findings. | That each cell runs its own pair's chains. |
 | 4. The first step is named | | That each chain really loses its value, with the step and the values that it names. |
-| 5. The route | It goes from your first version to your last, with no gaps, and each hop is safe together in the table. Its stages are just its hops and their backfills, in order. If the plain upgrade passes, and its hops are safe together, you get a route with no backfill. | That the plain upgrade goes through every version in turn. That the cheapest route is found for the generated fleets of four versions. For other fleets, one that skips a version or has a backfill can be missed. |
+| 5. The route | It goes from your first version to your last, with no gaps, and each hop is safe together in the table. Its stages are just its hops, with their backfills and migrations, in order. If the plain upgrade passes, and its hops are safe together, you get a route with no backfill. | That the plain upgrade goes through every version in turn. That the cheapest route is found for the generated fleets of four versions. For other fleets, one that skips a version or has a backfill can be missed. |
 | 6. The rollback point | The trial of a rollback passed at every stage before the point, and failed there. That trial is the upgrade so far, and then the first version beside all that were running. Each accepted loss of those that passed is in the report. | With no route, that the upgrade goes through every version in turn. |
 | 7. Something was tested | Both calls check the suite first. If it's let through, it has a version, each version has a field, and each field has a sample value that counts, or two if it's updated. No version is found to have an untested field. | Which values count, as ones that a version can write or set, and finding whether a version's field is untested. The other checks on a suite and its stages. |
 | 8. Misreading excuses no storing | No accepted misreading lets through an update of the kind under rule 1. Nor does one let through a backfill that rewrites a value which it misread, or an update that leaves such a value unreadable while a next version knows the field, unless the value is found to be still readable. | That the right value of a misread field is remembered. Finding whether it can be read after later backfills. A step that stores its own target wrongly. |
-| 9. No route destroys a value | A route's stages passed as one rollout of your suite, so all that's proved under rules 1, 2 and 8 holds on it. | The rest of those rules. Another test follows each chain on a route, and looks only at whether the values are still there. |
+| 9. No route destroys a value | A route's stages passed as one rollout of your suite, so all that's proved under rules 1, 2, 8 and 11 holds on it. | The rest of those rules. Another test follows each chain on a route, and looks only at whether the values are still there. |
+| 10. Migrations in order | A route's hops list each of your migrations once, oldest first. When a hop's new version starts, its own and all earlier ones have been run, each in one stage beside the hop's old version. | The same for the plain upgrade that's used for the rollback point when there's no route. |
+| 11. Once, twice or missed | If a migration's step takes a field's remembered right value from a version that could come next, the outcome fails, unless that migration may lose the field in storing. If such a version gets that value wrong for any reason, the outcome fails, unless it was already lost in storing or you declared some loss of the field. | That each record is tried once, twice and missed. That the right values are remembered. The blame for a value that no version can read, or whose reader only starts after a further backfill or migration. That a default survives. |
 
 Besides examples, the tests compare rollouts, tables, routes and rollback points with two slow
 models, on generated fleets of three or four versions. Both draw defaults, read-only fields, cleared
 fields and refusals, on chains of up to two updates. The first has no accepted losses, and replays
 each finding. The second has misread values and a mix of declarations, and compares each finding's
-chain, step and values. It compares whole reports with only one update. The printed text is tested
+chain, step and values. It compares whole reports with only one update. Both run plans with up to
+two migration stages, the second with two updates only around one. The printed text is tested
 by examples.
 
 Asking the table about a version that it doesn't have is checked at run time, and panics.

@@ -1,4 +1,4 @@
-// The example in README.md.
+// The examples in README.md.
 
 import json { Json }
 import mixedfleet { Change, Fields, Refusal, Suite, Version }
@@ -59,6 +59,43 @@ test "the old version drops the new version's phone" {
     v1 loses phone: expected "555", found nothing
       1. v2 writes name = "Ann", phone = "555"
       2. v1 sets name to "Ann"  <- here
+      3. v2 reads it
+    """
+}
+
+fn fill_tiers(stored: Text) -> Text {
+  var fields = read_new(stored)
+  if not fields.has("tier") { fields["tier"] = "free" }
+  write_new(fields)
+}
+
+test "the script has to run before anyone can leave the tier out" {
+  v1 = Version {
+    name: "v1",
+    fields: ["name"],
+    write: write_new,
+    read: read_new,
+    update: update_new,
+  }
+
+  tiers = mixedfleet.Migration { name: "tiers", migrate: fill_tiers }
+  v2 = Version { ..v1, name: "v2", fields: ["name", "tier"], migration: tiers }
+  suite = Suite {
+    versions: [v1, v2],
+    samples: [Map.of_pairs([("name", "Ann"), ("tier", "gold")]), Map.of_pairs([("name", "Bo")])],
+  }
+
+  expect "{mixedfleet.check(suite)}".contains("""
+    Upgrade route:
+      1. migrate every record with tiers, beside v1
+      2. run v1 beside v2
+    """)
+
+  too_late = mixedfleet.check_rollout(suite, [:run(["v1", "v2"]), :migrate("tiers", ["v2"])])
+  expect "{too_late.findings[0]}" == """
+    tiers loses tier: expected nothing, found "free"
+      1. v2 writes name = "Bo"
+      2. tiers migrates it  <- here
       3. v2 reads it
     """
 }
