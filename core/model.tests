@@ -179,7 +179,13 @@ fn expect_real(suite: Suite<Row>, finding: Finding) {
     is_undone = steps[done - 1].action is :backfill
       and finding.culprit().action is :backfill
       and steps[done..finding.step].any(step => step.action is :migrate)
-    if steps[done - 1].action is not :migrate and not is_undone {
+
+    // A rewrite's loss is a finding even after a misreading, which an update may have passed on.
+    was_misreading = steps[done - 1].action is :update(_)
+      and finding.culprit().action is (:backfill | :migrate)
+      and steps.any(step => step.action is :migrate)
+      and knows_and_sees_wrong(suite, steps[..done - 1], steps[done - 1].version, loss.field)
+    if steps[done - 1].action is not :migrate and not is_undone and not was_misreading {
       expect not knows_and_sees_wrong(suite, steps[..done], steps[done - 1].version, loss.field)
     }
 
@@ -325,4 +331,12 @@ test "the same goes for each migration of the phone, with each way to treat a mi
   expect_agreement(suite, [:run(["v0"]), :migrate("m1", []), :backfill("v1"), :run(["v2"])])
   expect_agreement(suite, [:run(["v0"]), :backfill("v1"), :migrate("m1", []), :run(["v2"])])
   expect_agreement(suite, [:migrate("m1", ["v0"]), :run(["v1"]), :backfill("v0"), :run(["v2"])])
+}
+
+test "a migration's loss replays though a version that misread the value had updated the record" {
+  strict = Design { name_columns: :new, has_phone: true, strangers: :refuse }
+  usual = Design { name_columns: :old, has_phone: true, strangers: :keep }
+  script = Script { name: :move_or_clear, other: :undo_on_restart }
+  suite = with_scripts(suite_from([strict, usual], [Quirks { phone: :blank }]), [script], "phone")
+  expect_agreement(suite, [:run(["v0", "v1"]), :migrate("m1", ["v0"]), :run(["v1"])])
 }
