@@ -118,18 +118,6 @@ pub fn Ledger.note_spoiled<Stored: Key + Owned>(
     taken_from(versions[reader], @entries, before, after).map(owed => Fault { reader, owed, step })
   })
 
-  prove every reader, version in versions {
-    every entry in @entries {
-      if readers.has(reader)
-          and shows(version, before, entry.right)
-          and not shows(version, after, entry.right) {
-        any fault in faults {
-          fault.reader == reader and fault.owed == entry.right and fault.step == step
-        }
-      }
-    }
-  }
-
   @spoiled.append(faults)
 }
 

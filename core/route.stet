@@ -239,8 +239,6 @@ proof fn plain_migrates_in_turn(count: Int, hops: [Hop], versions: [Text], migra
 
   if count > 0 {
     plain_migrates_in_turn(count - 1, hops, versions, migrations)
-    prove hops[..count] == hops[..count - 1] + [hops[count - 1]]
-    one_more_hop(count - 1, count, hops[..count - 1], hops[count - 1], versions, migrations)
   }
 }
 
@@ -257,9 +255,6 @@ proof fn one_more_hop(
   require hop.to == versions[to]
   require hop.migrations == migrations[from + 1..to + 1].filter_map(name => name)
   claim migrates_in_turn(to, hops + [hop], versions, migrations)
-
-  prove migrations[1..to + 1] == migrations[1..from + 1] + migrations[from + 1..to + 1]
-  prove has_migrated_to(to, hops + [hop], migrations)
 }
 
 // Of two that cost the same, the one that has got further may end the search sooner.

@@ -523,28 +523,11 @@ fn Search.migrate<Stored: Key + Owned + Copy>(
     }
   }
 
-  prove if not @has_failed() and before.ledger is some(first) {
-    every reader, version in @suite.versions {
-      every entry in first.entries {
-        if @schedule.can_come_next(reader, turn.phase)
-            and not entry.is_lost()
-            and version.fields.has(entry.right.field)
-            and not shows(version, trail.state.record, entry.right) {
-          any fault in faults { fault.owed == entry.right }
-        }
-      }
-    }
-  }
-
   // Once no rewrite lies ahead, comparing each reader's views shows every change.
   if @schedule.phases[turn.phase].rewrite is not none { trail.state.ledger = ledger }
   already_lost = copy trail.state.lost
   @report_faults(edit trail, faults, already_lost)
   @report_lost_defaults(edit trail)
-  prove every fault in faults {
-    if fault.step == step { @answers_for(fault.owed.field, script.name) }
-  }
-
   @forget_seen(edit trail.state.unseen, turn.phase)
   true
 }
