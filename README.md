@@ -190,9 +190,9 @@ record. Two updates that race aren't tried. Eight versions, with 20 fields of JS
 take about 7 seconds in an optimized build. At that size it took up to 50 seconds when the table
 allowed many routes and none of them passed. Use a few samples, since with two updates, twice as many
 take eight times as long if their values all differ. Two versions with 14 fields and 20 samples took
-a minute. Migrations cost more, since updates are tried on each side of both runs. With one, the
-eight versions took about twice as long. With seven, they took 3 minutes and 2.4 GB, or 2 seconds with
-`max_updates: 1`.
+a minute. With one migration in place of their backfill, the eight versions took no longer. With seven
+migrations they took 3 minutes and 2.4 GB, since updates are tried on each side of every run, or
+2 seconds with `max_updates: 1`.
 
 ## What's proved, and what's tested
 
