@@ -1,15 +1,11 @@
 # Notes
 
 ## Open questions
-- **May a migration leave a value that only a later migration makes readable again?** Here it may, if
-  no version that runs between them read it rightly before. So two scripts can move a column in two
-  steps while nothing runs. If the value never comes back, the first of them is blamed.
-- **What does a migration owe a field whose value was already lost in storing?** Here it may restore
-  the value, or fill in a field that the loss left empty. But an accepted loss doesn't excuse a later
-  change, so it's blamed if it takes from a version the right value, where that version still read it,
-  or a value that the loss left in its place.
-- **Who is owed a value that a migration filled in?** It targets no field, so here that's like a
-  default. It has to survive for each version that has shown it, and others may show something else.
+- **Should a route run the migration of a withdrawn version?** Here it does. Leaving the version out of
+  the suite would leave its migration out too, but rule 10 has a route run every migration, and later
+  versions and migrations may rely on it. So it runs as a skipped version's does, in the plain upgrade
+  too, and it can be the rollback point or leave no route. To keep it off the route, take it off its
+  version.
 
 ## Rules that must always hold
 1. If an update changes a field that it didn't target, I'm told.
@@ -26,6 +22,7 @@
     own migration and all earlier ones have finished.
 11. A plan passes only if no tested chain has an undeclared loss, whether a migration reached the record
     once, reached it twice, or missed it because it was written meanwhile.
+12. No stage of a route ever runs a withdrawn version.
 
 ## Other rules
 ### Values and blame
@@ -75,7 +72,14 @@
 - It loses a value in storing if a version that runs during or after it read that value rightly before
   its step and doesn't afterwards, or if it leaves no version in the plan able to read the value, counting
   those that have stopped. Any other wrong reading is blamed on the read.
-- It isn't blamed for putting a misreading right, or for a value already lost in storing.
+- It may leave a value that only a later migration makes readable again, if no version that runs between
+  them read it rightly before. So two scripts can move a column in two steps while nothing runs. If the
+  value never comes back, the first of them is blamed.
+- It isn't blamed for putting a misreading right, or for a value already lost in storing. It may restore
+  such a value, or fill in a field that the loss left empty. But it's blamed if it takes from a version
+  the right value, where that version still read it, or a value that the loss left in its place.
+- A value that it fills in is like a default. It has to survive for each version that has shown it, and
+  others may show something else.
 - A version that starts later isn't held to the record as it was before the migration. What it would
   have lost at an earlier step is only reported if it's still wrong when that version meets the record.
 - An update that destroys a value which no running version knows is blamed for it, if a version that
@@ -96,10 +100,23 @@
   then the fewest hops, of those that were tried.
 - Not every route is tried. Of those that reach a version with the same latest backfill, only the best
   that passes is taken further, and before it the best that would pass if a later version showed its
-  losses to be only misreadings. If that gives no route, or one with a backfill, the plain upgrade through
-  every version and its migration is tried too. So another route can be missed.
+  losses to be only misreadings. If that gives no route, or one with a backfill, the plain upgrade is tried
+  too. So another route can be missed.
+- The plain upgrade goes through every version that isn't withdrawn, with every migration and no backfill.
 - A rollback is held to the same rules as an upgrade: the first version rejoins the fleet, on every record
   that the upgrade has left so far. So one that drops a newer version's field is unsafe unless that loss
   was accepted. It doesn't undo a migration, whose stage can be the rollback point.
 - With no route, the rollback point is for the plain upgrade. A stage that itself loses data counts as
   unsafe to roll back from.
+
+### Withdrawn versions
+- Any version may be withdrawn but the first and the last. Withdrawing one of those is a mistake in the
+  setup, for a plan of my own too, and the message names it, or the first if it's both.
+- The route, the plain upgrade and the rollback point are worked out as if the withdrawn versions weren't
+  in the suite, except that their migrations still run.
+- The table has every version, and the report has the faults and accepted losses of all its cells.
+- A plan of my own may name a withdrawn version, and the mark doesn't change its answer.
+- The setup is checked with every version in it. So a sample or a declaration may name a field that only
+  a withdrawn version knows, and such a version counts toward rule 7 as one that the route skips does.
+- The printed report lists them just after the table, oldest first, as in "Withdrawn: v2, v3". With none,
+  that paragraph is left out.
