@@ -31,6 +31,8 @@ pub type SetupError =
   | too_few_values(Text)
   // The version's name, and then the field's.
   | untested_field(Text, Text)
+  | first_version_withdrawn(Text)
+  | last_version_withdrawn(Text)
   // Each of these has a migration's name.
   | migration_of_first_version(Text)
   | migration_name_taken(Text)
@@ -51,6 +53,8 @@ SetupError is Shown {
       :too_few_values(field) => "the samples need more values of {field} to show it being lost"
       :untested_field(name, field) =>
         "the samples that the version {name} can write need more values of {field}"
+      :first_version_withdrawn(name) => "the first version, {name}, can't be withdrawn"
+      :last_version_withdrawn(name) => "the last version, {name}, can't be withdrawn"
       :migration_of_first_version(name) => "the first version can't have the migration {name}"
       :migration_name_taken(name) =>
         "the migration {name} has the name of a version or of another migration"
@@ -86,6 +90,11 @@ pub fn validate<Stored: Owned>(suite: Suite<Stored>) fails SetupError {
     names.add(version.name)
     validate_version(version, suite.samples)
   }
+
+  first = suite.versions[0]
+  last = suite.versions[suite.versions.size - 1]
+  if first.is_withdrawn { fail :first_version_withdrawn(first.name) }
+  if last.is_withdrawn { fail :last_version_withdrawn(last.name) }
 
   migrations = migration_names(suite)
   validate_migrations(migrations, names)

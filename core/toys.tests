@@ -60,6 +60,11 @@ pub fn suite_of(take versions: List<Version<Row>>) -> Suite<Row> {
   Suite { versions, samples: [if has_phone { ann() } else { named("Ann") }, named("Bo")] }
 }
 
+pub fn withdrawing(take suite: Suite<Row>, names: [Text]) -> Suite<Row> {
+  for edit version in suite.versions { version.is_withdrawn = names.has(version.name) }
+  suite
+}
+
 fn write_row(fields: Fields, mappings: [Mapping]) -> Row {
   var row = Row()
   for mapping in mappings {

@@ -28,6 +28,9 @@ pub data Version<Stored: Owned> {
   can_set: fn(Fields, Str) -> Bool = sets_anything,
   // A route runs this before the version starts. The first version can't have one.
   migration: Migration<Stored>? = none,
+  // A route never runs a withdrawn version, though it does run its migration. The first and the
+  // last version can't be withdrawn.
+  is_withdrawn: Bool = false,
 }
 
 fn sets_anything(_record: Fields, _field: Str) -> Bool { true }
