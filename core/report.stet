@@ -5,7 +5,7 @@ import ./compatibility { Table }
 import ./rollback { RollbackPoint, rolled_back, try_rollbacks }
 import ./route { Hop, leads_safely_to, migrates_in_turn, plan_route, stages_of, through_each }
 import ./search { run_rollout }
-import ./suite { Suite, migration_names }
+import ./suite { Suite, migration_names, withdrawn_names }
 
 pub data Report {
   table: Table,
@@ -18,7 +18,7 @@ pub data Report {
   // From the first version to the last, or none if no safe way was found.
   route: List<Hop>?,
   // Where going back to the first version becomes unsafe, or none if it never does. It's on the
-  // route, or if there's none, on the way through every version in turn.
+  // route, or if there's none, on the way through every version that isn't withdrawn.
   rollback_point: RollbackPoint?,
 }
 
@@ -40,7 +40,7 @@ pub fn report_on<Stored: Key + Owned + Copy>(suite: Suite<Stored>) -> Report {
     migrates_in_turn(suite.versions.size - 1, hops, result.table.versions, migration_names(suite))
   }
 
-  spec plain = through_each(result.table.versions, migration_names(suite))
+  spec plain = through_each(result.table.versions, migration_names(suite), withdrawn_names(suite))
 
   // If the plain upgrade is safe, there's a route, and it has no backfill.
   claim if not plain.is_empty()
@@ -71,8 +71,10 @@ pub fn report_on<Stored: Key + Owned + Copy>(suite: Suite<Stored>) -> Report {
 
   table = Table.of(suite)
   migrations = migration_names(suite)
-  plan = plan_route(table, migrations, stages => run_rollout(suite, stages), suite.acceptable)
-  upgrade = stages_of(plan.route else through_each(table.versions, migrations))
+  withdrawn = withdrawn_names(suite)
+  plan =
+    plan_route(table, migrations, withdrawn, stages => run_rollout(suite, stages), suite.acceptable)
+  upgrade = stages_of(plan.route else through_each(table.versions, migrations, withdrawn))
   rollbacks = try_rollbacks(table.versions[0], upgrade, stages => run_rollout(suite, stages))
 
   var findings = copy plan.findings, accepted = copy plan.accepted

@@ -17,12 +17,20 @@ pub data Plan { route: List<Hop>?, findings: List<Finding>, accepted: List<Findi
 // to, and who made its latest backfill.
 data Candidate { hops: List<Hop>, at: Int, backfilled_at: Int? }
 
-// The plain upgrade, which skips no version and has no backfills.
-pub fn through_each(versions: [Text], migrations: [Text?]) -> List<Hop> {
-  List.filled_by(versions.size - 1, i => hop_between(i, i + 1, versions, migrations))
+// The plain upgrade, which skips only the withdrawn versions and has no backfills.
+pub fn through_each(versions: [Text], migrations: [Text?], withdrawn: [Text]) -> List<Hop> {
+  var hops = List<Hop>(), from = 0
+  for to in 1..versions.size {
+    if withdrawn.has(versions[to]) { continue }
+    hops.push(hop_between(from, to, versions, migrations))
+    from = to
+  }
+
+  hops
 }
 
-// A hop runs the migration of each version that it skips or reaches.
+// A hop runs the migration of each version that it skips or reaches. That goes for a withdrawn one
+// too, since later versions may rely on it.
 fn hop_between(from: Int, to: Int, versions: [Text], migrations: [Text?]) -> Hop {
   Hop {
     from: versions[from],
@@ -77,14 +85,18 @@ spec fn ends_hop(stages: [Stage], at: Int, hop: Hop) -> Bool {
 
 // Prefers fewer backfills, and then fewer hops. The table only rules hops out: each route also has
 // to pass `try_rollout` as a whole, since a record can be older than both versions of a hop.
-// `migrations` has the name of each version's migration.
+// `migrations` has the name of each version's migration, and `withdrawn` names the versions to
+// avoid.
 pub fn plan_route(
   table: Table,
   migrations: [Text?],
+  withdrawn: [Text],
   try_rollout: fn([Stage]) -> Outcome,
   acceptable: [AcceptableLoss] = [],
 ) -> Plan {
   require not table.versions.is_empty() and migrations.size == table.versions.size
+  require not withdrawn.has(table.versions[0])
+  require not withdrawn.has(table.versions[table.versions.size - 1])
   claim if result.route is some(hops) {
     leads_safely_to(table.versions.size - 1, hops, table)
       and (hops.is_empty() or try_rollout(stages_of(hops)).passed())
@@ -94,7 +106,7 @@ pub fn plan_route(
     migrates_in_turn(table.versions.size - 1, hops, table.versions, migrations)
   }
 
-  spec plain = through_each(table.versions, migrations)
+  spec plain = through_each(table.versions, migrations, withdrawn)
 
   // It neither gives up nor asks for a backfill if the plain upgrade is safe.
   claim if not plain.is_empty()
@@ -108,11 +120,11 @@ pub fn plan_route(
     table.is_safe_together(table.versions[0], table.versions[0])
   }
 
-  var plan = search_routes(table, migrations, try_rollout, acceptable)
+  var plan = search_routes(table, migrations, withdrawn, try_rollout, acceptable)
   if plan.route is some(hops) and not hops.any(hop => hop.needs_backfill) { return plan }
 
   // The search may have dropped the plain upgrade for a shortcut that failed further on.
-  hops = through_each(table.versions, migrations)
+  hops = through_each(table.versions, migrations, withdrawn)
   if hops.is_empty() or not hops.all(hop => table.is_safe_together(hop.from, hop.to)) {
     return plan
   }
@@ -132,6 +144,7 @@ pub fn plan_route(
 fn search_routes(
   table: Table,
   migrations: [Text?],
+  withdrawn: [Text],
   try_rollout: fn([Stage]) -> Outcome,
   acceptable: [AcceptableLoss],
 ) -> Plan {
@@ -147,7 +160,7 @@ fn search_routes(
   }
 
   last = table.versions.size - 1
-  can_finish = versions_that_can_finish(table)
+  can_finish = versions_that_can_finish(table, withdrawn)
   var findings = List<Finding>(), settled = Set<(Int, Int?)>(), waiting = List<Candidate>()
   var doubted = Set<(Int, Int?)>()
   if can_finish[0] {
@@ -298,14 +311,18 @@ fn continuations(
   longer
 }
 
-// For each version, whether the table has any way on from it to the last. Without this, a last
-// version that suits no other would have the search try all the routes among the rest.
-fn versions_that_can_finish(table: Table) -> List<Bool> {
-  claim if table.versions is [only] { result[0] == table.is_safe_together(only, only) }
+// For each version, whether the table has any way on from it to the last that runs no withdrawn
+// version. Without this, a last version that suits no other would have the search try all the
+// routes among the rest.
+fn versions_that_can_finish(table: Table, withdrawn: [Text]) -> List<Bool> {
+  claim if table.versions is [only] {
+    result[0] == (table.is_safe_together(only, only) and not withdrawn.has(only))
+  }
 
   names = table.versions
   var can_finish = List.filled(names.size, false)
   for from in reverse 0..names.size {
+    if withdrawn.has(names[from]) { continue }
     if from == names.size - 1 {
       can_finish[from] = table.is_safe_together(names[from], names[from])
     }

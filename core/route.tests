@@ -1,9 +1,10 @@
 import ./acceptance { AcceptableLoss }
 import ./search { run_rollout }
-import ./suite { Suite, migration_names }
+import ./suite { Suite, migration_names, withdrawn_names }
 import ./survival { Fields }
 import ./toys {
   Design, Habits, Mapping, Row, narrow, plain, renamed, suite_from, suite_of, suite_with, toy, wide,
+  withdrawing,
 }
 import ./version { Refusal, Version }
 
@@ -11,6 +12,7 @@ fn plan_for(suite: Suite<Row>) -> Plan {
   plan_route(
     Table.of(suite),
     migration_names(suite),
+    withdrawn_names(suite),
     stages => run_rollout(suite, stages),
     suite.acceptable,
   )
@@ -50,7 +52,7 @@ test "a single version needs no hops, but still has to pass" {
 test "safe pairs aren't a route if the rollout as a whole fails" {
   suite = suite_of(List.filled_by(8, i => narrow("v{i}", :keep)))
   var trials = 0
-  plan = plan_route(Table.of(suite), migration_names(suite), stages => {
+  plan = plan_route(Table.of(suite), migration_names(suite), [], stages => {
     trials += 1
     reaches_last = stages.any(stage => stage.running().has("v7"))
     Outcome { chains: if reaches_last { 0 } else { 1 } }
@@ -132,4 +134,9 @@ test "the route through every version is found, though a shortcut to one of them
   ]
   expect run_rollout(suite, stages_of(in_turn)).passed()
   expect plan_for(suite).route == some(in_turn)
+
+  // It's still found if it has to skip a withdrawn version, and never goes through one.
+  suite.versions.insert(1, wide("recalled"))
+  expect plan_for(withdrawing(suite, ["recalled"])).route == some(in_turn)
+  expect plan_for(withdrawing(suite, ["v2"])).route is none
 }

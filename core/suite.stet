@@ -242,6 +242,11 @@ pub fn version_names<Stored: Owned>(suite: Suite<Stored>) -> List<Text> {
   suite.versions.map(version => version.name)
 }
 
+// Oldest first.
+pub fn withdrawn_names<Stored: Owned>(suite: Suite<Stored>) -> List<Text> {
+  suite.versions.filter_map(version => if version.is_withdrawn { some(version.name) } else { none })
+}
+
 // The name of each version's migration, by the version's position.
 pub fn migration_names<Stored: Owned>(suite: Suite<Stored>) -> List<Text?> {
   suite.versions.map(version => version.migration?.name)

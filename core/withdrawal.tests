@@ -1,7 +1,8 @@
 // Withdrawn versions, in the setup, the route and the report.
 
-import mixedfleet { Stage, Suite, check, check_rollout }
-import ./toys { Row, renamed, suite_of, wide, withdrawing }
+import mixedfleet { AcceptableLoss, Hop, Stage, Suite, check, check_rollout }
+import ./scripts { bringing }
+import ./toys { Row, narrow, renamed, suite_of, wide, withdrawing }
 
 // The name's column goes from "name" to "title". Either v2 or v3 can bridge the gap.
 fn two_bridges(withdrawn: [Text]) -> Suite<Row> {
@@ -49,4 +50,77 @@ test "a plan of my own may name a withdrawn version" {
   for plan in [backfilled, hasty] {
     expect check_rollout(suite, plan) == check_rollout(two_bridges([]), plan)
   }
+}
+
+test "the route takes the bridge that isn't withdrawn" {
+  (withdrawn, bridge) = each(("v3", "v2"), ("v2", "v3"))
+  expect "{check(two_bridges([withdrawn]))}".contains("""
+    Upgrade route:
+      1. run v1 beside {bridge}
+      2. backfill every record with {bridge}
+      3. run {bridge} beside v4
+
+    Rolling back to v1 becomes unsafe once you run {bridge} beside v4.
+    """)
+}
+
+test "with both bridges withdrawn there's no route, and the table is as before" {
+  report = check(two_bridges(["v2", "v3"]))
+  expect report.route is none
+  point = report.rollback_point else panic("expected a point")
+  expect point.to == "v1" and point.stage == :run(["v1", "v4"]) and point.stages_before == 0
+
+  expect report.table == check(two_bridges([])).table
+  for other in ["v1", "v3", "v4"] { expect report.table.is_safe_together("v2", other) }
+}
+
+test "a later version's migration runs beside the bridge that's left" {
+  var suite = two_bridges(["v3"])
+  suite.versions[3] = bringing(suite.versions[3], "titles", [:copy_over("name", "title")])
+  expect "{check(suite)}".contains("""
+    Upgrade route:
+      1. run v1 beside v2
+      2. migrate every record with titles, beside v2
+      3. run v2 beside v4
+
+    Rolling back to v1 becomes unsafe once you run v2 beside v4.
+    """)
+}
+
+test "a withdrawn version's own migration still runs, on the route and in the plain upgrade" {
+  var suite = two_bridges(["v3"])
+  suite.versions[2] = bringing(suite.versions[2], "titles", [:move("name", "title")])
+  expect "{check(suite)}".contains("""
+    Upgrade route:
+      1. run v1 beside v2
+      2. migrate every record with titles, beside v2
+      3. run v2 beside v4
+
+    Rolling back to v1 becomes unsafe once you migrate every record with titles, beside v2.
+    """)
+
+  report = check(withdrawing(suite, ["v2", "v3"]))
+  expect report.route is none and report.rollback_point?.stage == :migrate("titles", ["v1"])
+}
+
+test "a withdrawn version's loss is still in the report, as a fault or as accepted" {
+  var suite = withdrawing(suite_of([wide("v1"), narrow("v2", :drop), wide("v3")]), ["v2"])
+  loss = """
+    v2 loses phone: expected "555", found nothing
+      1. v1 writes name = "Ann", phone = "555"
+      2. v2 sets name to "Ann"  <- here
+      3. v1 reads it
+    """
+
+  report = check(suite)
+  expect report.route == some([Hop { from: "v1", to: "v3" }]) and report.rollback_point is none
+  expect report.findings.any(finding => "{finding}" == loss)
+
+  suite.acceptable.push(AcceptableLoss { field: "phone", by: "v2" })
+  expect check(suite).accepted.any(finding => "{finding}" == loss)
+}
+
+test "a field that only a withdrawn version knows may stay in the samples" {
+  suite = suite_of([narrow("v1", :drop), wide("v2"), narrow("v3", :drop)])
+  expect check(withdrawing(suite, ["v2"])).route == some([Hop { from: "v1", to: "v3" }])
 }
