@@ -20,6 +20,8 @@ pub data Report {
   // Where going back to the first version becomes unsafe, or none if it never does. It's on the
   // route, or if there's none, on the way through every version that isn't withdrawn.
   rollback_point: RollbackPoint?,
+  // The versions that were kept off the route, oldest first.
+  withdrawn: List<Text> = [],
 }
 
 // The suite has to have been validated.
@@ -94,6 +96,7 @@ pub fn report_on<Stored: Key + Owned + Copy>(suite: Suite<Stored>) -> Report {
     accepted: listed,
     route: plan.route,
     rollback_point: rollbacks.point,
+    withdrawn,
   }
 }
 
@@ -108,7 +111,9 @@ fn shortest_of(findings: [Finding]) -> List<Finding> {
 
 Report is Shown {
   fn text(self) -> Text {
-    var parts: List<Text> = ["{@table}", @route_text()]
+    var parts: List<Text> = ["{@table}"]
+    if not @withdrawn.is_empty() { parts.push("Withdrawn: {@withdrawn.join(", ")}") }
+    parts.push(@route_text())
     if @table.versions.size > 1 { parts.push(@rollback_text()) }
     for finding in @findings { parts.push("{finding}") }
     for finding in @accepted { parts.push("Accepted: {finding}") }

@@ -124,3 +124,23 @@ test "a field that only a withdrawn version knows may stay in the samples" {
   suite = suite_of([narrow("v1", :drop), wide("v2"), narrow("v3", :drop)])
   expect check(withdrawing(suite, ["v2"])).route == some([Hop { from: "v1", to: "v3" }])
 }
+
+test "the report lists the withdrawn versions just after the table, if there are any" {
+  table = check(two_bridges([])).table
+  expect "{check(two_bridges([]))}".starts_with("{table}\n\nUpgrade route:\n")
+  expect "{check(two_bridges(["v3"]))}".starts_with("{table}\n\nWithdrawn: v3\n\nUpgrade route:\n")
+  expect "{check(two_bridges(["v3", "v2"]))}".starts_with("""
+    {table}
+
+    Withdrawn: v2, v3
+
+    No safe upgrade route was found.
+
+    Rolling back to v1 becomes unsafe once you run v1 beside v4.
+    """)
+}
+
+test "they're listed by age, and not by name" {
+  suite = suite_of(["v8", "v9", "v10", "v11"].map(name => wide(name)))
+  expect check(withdrawing(suite, ["v10", "v9"])).withdrawn == ["v9", "v10"]
+}
