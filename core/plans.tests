@@ -3,7 +3,8 @@
 
 import ./acceptance { AcceptableLoss }
 import ./blame_model {
-  Excused, Field, Odds, Withheld, all_but, has_only_declared_losses, migrations_may_lose, odds_of,
+  Excused, Field, Odds, Pick, Withheld, all_but, has_only_declared_losses, migrations_may_lose,
+  odds_of,
 }
 import ./model { model_passes }
 import ./oddities { odd_suite }
@@ -13,14 +14,16 @@ import ./schedule { Stage }
 import ./scripts { NameEdit, Script, with_scripts }
 import ./suite { Suite }
 import ./survival { Change }
-import ./toys { Design, Habits, NameColumns, Quirks, Row, Strangers, suite_from }
+import ./toys {
+  Design, Habits, NameColumns, Quirks, Row, Strangers, suite_from, suite_with, withdrawing,
+}
 
 // A rollout so far, and the versions that are running as it ends.
 data Progress { stages: List<Stage>, running: List<Text> }
 
 // The upgrade that a report is about, as far as each of its stages in turn.
 fn progress_of(report: Report, suite: Suite<Row>) -> List<Progress> {
-  names = report.table.versions
+  names = suite.versions.filter(version => not version.is_withdrawn).map(version => version.name)
   in_turn = List.filled_by(names.size - 1, at => Hop { from: names[at], to: names[at + 1] })
   var stages = List<Stage>(), progress = List<Progress>()
   for hop in report.route else in_turn {
@@ -57,6 +60,9 @@ fn expect_right_report(suite: Suite<Row>, passes: fn([Stage]) -> Bool) {
 
   progress = progress_of(report, suite)
   if report.route is not none { expect passes(progress[progress.size - 1].stages) }
+  for version in suite.versions.filter(version => version.is_withdrawn) {
+    expect not progress.any(now => now.running.has(version.name))
+  }
 
   unsafe_at = progress.find_where(now => not passes(now.stages + [:run([names[0]] + now.running)]))
   expect report.rollback_point?.stages_before == unsafe_at
@@ -113,6 +119,51 @@ test "they're the first model's for each two migrations of a renamed column" {
   scripts = [Script { name: each(NameEdit.all) }, Script { name: each(NameEdit.all) }]
   suite = with_scripts(suite_from(designs), scripts, "phone")
   expect_right_report(suite, stages => model_passes(suite, stages))
+}
+
+test "they're the second model's with versions withdrawn, whose migrations still run" (
+  habits: [Habits; 4],
+  scripts: [Script; 2],
+  is_withdrawn: [Bool; 2],
+  excused: Excused,
+) {
+  plain = odd_suite(habits, [], all_but([]) + migrations_may_lose(excused))
+  var suite = Suite { ..with_scripts(plain, scripts, "tier"), max_updates: 1 }
+  for at, mark in is_withdrawn { suite.versions[at + 1].is_withdrawn = mark }
+  expect_right_report(suite, stages => has_only_declared_losses(suite, stages))
+}
+
+// The withdrawn versions bring no migrations here.
+fn expect_as_if_absent(unmarked: Suite<Row>, withdrawn: [Text]) {
+  report = report_on(withdrawing(unmarked, withdrawn))
+  versions = unmarked.versions.filter(version => not withdrawn.has(version.name))
+  without = report_on(Suite { ..unmarked, versions })
+  expect report.route == without.route and report.rollback_point == without.rollback_point
+  expect report.table == report_on(unmarked).table
+
+  // Only the table's chains run a withdrawn version.
+  in_table = report.table.findings() + report.table.accepted()
+  for finding in report.findings + report.accepted {
+    expect in_table.has(finding) or not finding.chain.any(step => withdrawn.has(step.version))
+  }
+}
+
+test "the route and the rollback point are those of the suite without its withdrawn versions" (
+  designs: [Design; 5],
+  withdrawn: [Pick; 2],
+) {
+  expect_as_if_absent(suite_from(designs), withdrawn.map(pick => "v{pick}"))
+}
+
+test "so they are with misreadings accepted, and migrations on each side of the gap" (
+  habits: [Habits; 4],
+  scripts: [Script; 3],
+) {
+  declared = Field.all.map(field => AcceptableLoss { field: "{field}", during: :reading })
+  var suite = with_scripts(suite_with(habits, declared), scripts, "tier")
+  suite.max_updates = 1
+  suite.versions[2].migration = none
+  expect_as_if_absent(suite, ["v3"])
 }
 
 // A record, and the value that one of its fields was last given. `visits` counts the times that
