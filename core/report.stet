@@ -38,10 +38,6 @@ pub fn report_on<Stored: Key + Owned + Copy>(suite: Suite<Stored>) -> Report {
       and (hops.is_empty() or run_rollout(suite, stages_of(hops)).passed())
   }
 
-  claim if result.route is some(hops) {
-    migrates_in_turn(suite.versions.size - 1, hops, result.table.versions, migration_names(suite))
-  }
-
   spec plain = through_each(result.table.versions, migration_names(suite), withdrawn_names(suite))
 
   // If the plain upgrade is safe, there's a route, and it has no backfill.
@@ -51,8 +47,23 @@ pub fn report_on<Stored: Key + Owned + Copy>(suite: Suite<Stored>) -> Report {
     result.route is some(hops) and every hop in hops { not hop.needs_backfill }
   }
 
+  // The upgrade runs every migration, even those of the withdrawn versions.
+  claim migrates_in_turn(
+    suite.versions.size - 1,
+    result.route else plain,
+    result.table.versions,
+    migration_names(suite),
+  )
+
   spec stages = stages_of(result.route else plain)
   spec safe = if result.rollback_point is some(point) { point.stages_before } else { stages.size }
+
+  // No stage of the upgrade runs a withdrawn version, whether it's the route or the plain one.
+  claim every version in suite.versions {
+    every stage in stages {
+      not (version.is_withdrawn and stage.running().has(version.name))
+    }
+  }
 
   claim every at in 0..safe {
     run_rollout(suite, rolled_back(stages, at, result.table.versions[0])).passed()

@@ -19,9 +19,31 @@ data Candidate { hops: List<Hop>, at: Int, backfilled_at: Int? }
 
 // The plain upgrade, which skips only the withdrawn versions and has no backfills.
 pub fn through_each(versions: [Text], migrations: [Text?], withdrawn: [Text]) -> List<Hop> {
+  require not versions.is_empty() and migrations.size == versions.size
+  require not withdrawn.has(versions[0]) and not withdrawn.has(versions[versions.size - 1])
+  claim leads_to(versions.size - 1, result, versions) and avoids(withdrawn, result)
+  claim migrates_in_turn(versions.size - 1, result, versions, migrations)
+  claim every hop in result { not hop.needs_backfill }
+  claim every name in versions[1..] {
+    withdrawn.has(name) or any hop in result { hop.to == name }
+  }
+
   var hops = List<Hop>(), from = 0
   for to in 1..versions.size {
+    invariant from < to and (from == to - 1 or withdrawn.has(versions[to - 1]))
+    invariant not withdrawn.has(versions[from])
+    invariant leads_to(from, hops, versions) and avoids(withdrawn, hops)
+    invariant migrates_in_turn(from, hops, versions, migrations)
+
     if withdrawn.has(versions[to]) { continue }
+    proof one_more_hop(
+      from,
+      to,
+      hops,
+      hop_between(from, to, versions, migrations),
+      versions,
+      migrations,
+    )
     hops.push(hop_between(from, to, versions, migrations))
     from = to
   }
@@ -106,6 +128,8 @@ pub fn plan_route(
     migrates_in_turn(table.versions.size - 1, hops, table.versions, migrations)
   }
 
+  claim if result.route is some(hops) { avoids(withdrawn, hops) }
+
   spec plain = through_each(table.versions, migrations, withdrawn)
 
   // It neither gives up nor asks for a backfill if the plain upgrade is safe.
@@ -131,7 +155,6 @@ pub fn plan_route(
 
   outcome = try_rollout(stages_of(hops))
   if outcome.passed() {
-    proof plain_migrates_in_turn(hops.size, hops, table.versions, migrations)
     return Plan { ..plan, route: hops, accepted: outcome.accepted }
   }
 
@@ -152,6 +175,7 @@ fn search_routes(
   claim if result.route is some(hops) {
     leads_safely_to(table.versions.size - 1, hops, table)
       and migrates_in_turn(table.versions.size - 1, hops, table.versions, migrations)
+      and avoids(withdrawn, hops)
       and (hops.is_empty() or try_rollout(stages_of(hops)).passed())
   }
 
@@ -170,6 +194,7 @@ fn search_routes(
   while waiting.find_min_by(cost) is some(best) {
     invariant waiting.is_empty() or can_finish[0]
     invariant every route in waiting { leads_safely_to(route.at, route.hops, table) }
+    invariant every route in waiting { can_finish[route.at] and avoids(withdrawn, route.hops) }
     invariant every route in waiting {
       migrates_in_turn(route.at, route.hops, table.versions, migrations)
     }
@@ -209,21 +234,26 @@ fn may_yet_pass(outcome: Outcome, acceptable: [AcceptableLoss]) -> Bool {
   not as_misreadings.is_empty() and as_misreadings.all(finding => is_accepted(finding, acceptable))
 }
 
-// The hops start at the first version and end at this one. Each starts where the one before ended,
-// and mixes two versions that are safe together.
+// The hops lead to this version, and each mixes two versions that are safe together.
 pub spec fn leads_safely_to(at: Int, hops: [Hop], table: Table) -> Bool {
-  0 <= at < table.versions.size
+  leads_to(at, hops, table.versions)
+    and every hop in hops { table.is_safe_together(hop.from, hop.to) }
+}
+
+// The hops start at the first version and end at this one. Each starts where the one before ended.
+spec fn leads_to(at: Int, hops: [Hop], versions: [Text]) -> Bool {
+  0 <= at < versions.size
     and (if hops.is_empty() {
       at == 0
     } else {
-      hops[0].from == table.versions[0] and hops[hops.size - 1].to == table.versions[at]
+      hops[0].from == versions[0] and hops[hops.size - 1].to == versions[at]
     })
     and (every i in 1..hops.size { hops[i].from == hops[i - 1].to })
-    and every hop in hops {
-      table.versions.has(hop.from)
-        and table.versions.has(hop.to)
-        and table.is_safe_together(hop.from, hop.to)
-    }
+    and every hop in hops { versions.has(hop.from) and versions.has(hop.to) }
+}
+
+spec fn avoids(withdrawn: [Text], hops: [Hop]) -> Bool {
+  every hop in hops { not withdrawn.has(hop.from) and not withdrawn.has(hop.to) }
 }
 
 // The hops run the migration of each version up to this one, once and oldest first, and no others.
@@ -239,20 +269,6 @@ pub spec fn migrates_in_turn(at: Int, hops: [Hop], versions: [Text], migrations:
 spec fn has_migrated_to(at: Int, hops: [Hop], migrations: [Text?]) -> Bool {
   0 <= at < migrations.size
     and hops.flat_map(hop => hop.migrations) == migrations[1..at + 1].filter_map(name => name)
-}
-
-proof fn plain_migrates_in_turn(count: Int, hops: [Hop], versions: [Text], migrations: [Text?]) {
-  require 0 <= count <= hops.size, hops.size + 1 == versions.size, migrations.size == versions.size
-  require every i, hop in hops {
-    hop.to == versions[i + 1]
-      and hop.migrations == migrations[i + 1..i + 2].filter_map(name => name)
-  }
-
-  claim migrates_in_turn(count, hops[..count], versions, migrations)
-
-  if count > 0 {
-    plain_migrates_in_turn(count - 1, hops, versions, migrations)
-  }
 }
 
 proof fn one_more_hop(
@@ -288,6 +304,13 @@ fn continuations(
     migrates_in_turn(route.at, route.hops, table.versions, migrations)
   }
 
+  claim every route in result {
+    can_finish.get(route.at) == true and every hop in route.hops {
+      start.hops.has(hop)
+        or (hop.from == table.versions[start.at] and hop.to == table.versions[route.at])
+    }
+  }
+
   from = table.versions[start.at]
   var longer = List<Candidate>()
   for at in start.at + 1..table.versions.size {
@@ -318,6 +341,8 @@ fn versions_that_can_finish(table: Table, withdrawn: [Text]) -> List<Bool> {
   claim if table.versions is [only] {
     result[0] == (table.is_safe_together(only, only) and not withdrawn.has(only))
   }
+
+  claim every at, name in table.versions { not (result[at] and withdrawn.has(name)) }
 
   names = table.versions
   var can_finish = List.filled(names.size, false)

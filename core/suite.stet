@@ -80,6 +80,10 @@ pub fn validate<Stored: Owned>(suite: Suite<Stored>) fails SetupError {
     }
   }
 
+  claim if succeeds {
+    not suite.versions[0].is_withdrawn and not suite.versions[suite.versions.size - 1].is_withdrawn
+  }
+
   if suite.versions.is_empty() { fail :no_versions }
 
   var names = Set<Text>()
@@ -244,6 +248,11 @@ pub fn version_names<Stored: Owned>(suite: Suite<Stored>) -> List<Text> {
 
 // Oldest first.
 pub fn withdrawn_names<Stored: Owned>(suite: Suite<Stored>) -> List<Text> {
+  claim every name: Text {
+    result.has(name)
+      == any version in suite.versions { version.is_withdrawn and version.name == name }
+  }
+
   suite.versions.filter_map(version => if version.is_withdrawn { some(version.name) } else { none })
 }
 
