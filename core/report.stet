@@ -96,7 +96,6 @@ pub fn report_on<Stored: Key + Owned + Copy>(suite: Suite<Stored>) -> Report {
   accepted.extend(table.accepted())
   accepted.extend(rollbacks.accepted)
   listed = shortest_of(accepted)
-  prove every loss in rollbacks.accepted { lists(listed, loss) }
   prove every loss: Finding {
     if lists(rollbacks.accepted, loss) { lists(listed, loss) }
   }

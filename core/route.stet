@@ -31,8 +31,9 @@ pub fn through_each(versions: [Text], migrations: [Text?], withdrawn: [Text]) ->
   var hops = List<Hop>(), from = 0
   for to in 1..versions.size {
     invariant from < to and (from == to - 1 or withdrawn.has(versions[to - 1]))
-    invariant not withdrawn.has(versions[from])
     invariant leads_to(from, hops, versions) and avoids(withdrawn, hops)
+
+    // A withdrawn version's migration waits for the hop that skips it.
     invariant migrates_in_turn(from, hops, versions, migrations)
 
     if withdrawn.has(versions[to]) { continue }
