@@ -70,5 +70,14 @@ fn main() -> u8 {
   suite.versions[bridge].migration = Migration { name: "rename", migrate: copy_renamed }
   migrated = mixedfleet.check(suite)
   hops: List<Hop> = [route[0], Hop { from: "v4", to: "v8", migrations: ["rename"] }]
-  if migrated.route == some(hops) and migrated.rollback_point?.stages_before == 2 { 0 } else { 1 }
+  if migrated.route != some(hops) or migrated.rollback_point?.stages_before != 2 { return 1 }
+
+  // With v4 withdrawn, nothing writes both names.
+  suite.versions[bridge - 1].is_withdrawn = true
+  stranded = mixedfleet.check(suite)
+  if stranded.route is none and stranded.rollback_point?.stage == :run(["v3", "v5"]) {
+    0
+  } else {
+    1
+  }
 }
