@@ -141,6 +141,45 @@ if a version that runs during or after it read that value rightly before its ste
 afterwards, or if it leaves no version in the plan able to read it. Any other wrong reading is blamed on
 the read. NOTES.md has the finer points.
 
+## A withdrawn release
+
+To keep a version off your route, give it `is_withdrawn: true`. Any but the first and the last may be
+withdrawn.
+
+```stet
+test "the route goes around a withdrawn version" {
+  v1 = Version {
+    name: "v1",
+    fields: ["name"],
+    write: write_new,
+    read: read_new,
+    update: update_new,
+  }
+
+  v2 = Version { ..v1, name: "v2", is_withdrawn: true }
+  v3 = Version { ..v1, name: "v3" }
+  report = mixedfleet.check(Suite {
+    versions: [v1, v2, v3],
+    samples: [Map.of_pairs([("name", "Ann")]), Map.of_pairs([("name", "Bo")])],
+  })
+
+  expect report.table.is_safe_together("v1", "v2")
+  expect "{report}".contains("""
+    Withdrawn: v2
+
+    Upgrade route:
+      1. run v1 beside v3
+    """)
+}
+```
+
+The route and the rollback point are worked out without the withdrawn versions, so there may be no route
+left. They stay in the table, their cells' faults and accepted losses stay in the report, and a plan of
+your own may still name them.
+
+**A withdrawn version's migration still runs,** as that of any skipped version does, since later versions
+may rely on it. If your site shouldn't run it, take it off that version.
+
 ## What you supply
 
 All versions share one view of a record, `Fields`, which maps each field's name to its value as
@@ -154,6 +193,7 @@ stored record can be of any type that can be a Map's key, such as a Text, bytes 
 | `read_only` | Optional: the fields that it never updates. |
 | `can_set(record, field)` | Optional: false if it would never set the field as `record` has it, as for a case that's newer than it is, or a required field that's missing. |
 | `migration` | Optional: a `Migration`, with a `name` of its own and a named function `migrate` from a stored record to a stored record. It may fail with a `Refusal`, which is always a finding. |
+| `is_withdrawn` | Optional: true to keep it off the route. Withdrawing the first or the last version is a `SetupError`. |
 
 | In a `Suite` | |
 |-|-|
@@ -172,7 +212,8 @@ stored record can be of any type that can be a Map's key, such as a Text, bytes 
 | `findings` | A short `chain` for each fault, with the `step` at which the value first changed or that was refused, counting from 1. At a migration's step, `version` has the migration's name. |
 | `accepted` | The same for the losses that you declared, in the table, on the route and in the rollbacks that are safe. |
 | `route` | The hops from the first version to the last, or none. If a hop `needs_backfill`, its `from` version has to read and rewrite every record first. Then its `migrations` run in order beside `from`, one for each version that it skips or reaches and that has one. |
-| `rollback_point` | The first stage of the upgrade from which going back to the first version is unsafe, or none. Going back doesn't undo a migration. |
+| `rollback_point` | The first stage of the upgrade from which going back to the first version is unsafe, or none. Going back doesn't undo a migration. With no route, it's for the plain upgrade, through every version that isn't withdrawn. |
+| `withdrawn` | The names of the withdrawn versions, oldest first. They're printed just after the table, if there are any. |
 
 `check_rollout(suite, stages)` tests a plan of your own, such as
 `[:run(["v1", "v2"]), :backfill("v2"), :run(["v2", "v3", "v4"])]`. It runs just the migrations that it
@@ -205,13 +246,14 @@ return, and cover the calls that don't panic. They were made with Int and Text a
 | 2. Only a declared loss gets through | If an outcome passes, each loss that a comparison found is of a field that you declared. A loss is listed as accepted just if a declaration matches its field, and the version and kind of step that are blamed. A refusal that's reported always fails the outcome, and so does a refused write, update or migration, or a record that a next version can't read. | Which step is blamed, except as under rules 1, 8 and 11. |
 | 3. Safe means both directions | Two versions are safe together just if the table's cells for both directions ran some chains and have no findings. | That each cell runs its own pair's chains. |
 | 4. The first step is named | | That each chain really loses its value, with the step and the values that it names. |
-| 5. The route | It goes from your first version to your last, with no gaps, and each hop is safe together in the table. Its stages are just its hops, with their backfills and migrations, in order. If the plain upgrade passes, and its hops are safe together, you get a route with no backfill. | That the plain upgrade goes through every version in turn. That the cheapest route is found for the generated fleets of four versions. For other fleets, one that skips a version or has a backfill can be missed. |
-| 6. The rollback point | The trial of a rollback passed at every stage before the point, and failed there. That trial is the upgrade so far, and then the first version beside all that were running. Each accepted loss of those that passed is in the report. | With no route, that the upgrade goes through every version in turn. |
+| 5. The route | It goes from your first version to your last, with no gaps, and each hop is safe together in the table. Its stages are just its hops, with their backfills and migrations, in order. If the plain upgrade passes, and its hops are safe together, you get a route with no backfill. The plain upgrade goes from first to last too, by way of every version that isn't withdrawn. | That the plain upgrade takes them oldest first. That the cheapest route is found for the generated fleets of four versions. For other fleets, one that skips a version which isn't withdrawn or has a backfill can be missed. |
+| 6. The rollback point | The trial of a rollback passed at every stage before the point, and failed there. That trial is the upgrade so far, and then the first version beside all that were running. Each accepted loss of those that passed is in the report. | With no route, that the upgrade takes its versions oldest first. |
 | 7. Something was tested | Both calls check the suite first. If it's let through, it has a version, each version has a field, and each field has a sample value that counts, or two if it's updated. No version is found to have an untested field. | Which values count, as ones that a version can write or set, and finding whether a version's field is untested. The other checks on a suite and its stages. |
 | 8. Misreading excuses no storing | No accepted misreading lets through an update of the kind under rule 1. Nor does one let through a backfill that rewrites a value which it misread, or an update that leaves such a value unreadable while a next version knows the field, unless the value is found to be still readable. | That the right value of a misread field is remembered. Finding whether it can be read after later backfills. A step that stores its own target wrongly. |
 | 9. No route destroys a value | A route's stages passed as one rollout of your suite, so all that's proved under rules 1, 2, 8 and 11 holds on it. | The rest of those rules. Another test follows each chain on a route, and looks only at whether the values are still there. |
-| 10. Migrations in order | A route's hops list each of your migrations once, oldest first. When a hop's new version starts, its own and all earlier ones have been run, each in one stage beside the hop's old version. | The same for the plain upgrade that's used for the rollback point when there's no route. |
+| 10. Migrations in order | A route's hops list each of your migrations once, oldest first. When a hop's new version starts, its own and all earlier ones have been run, each in one stage beside the hop's old version. That includes the migrations of withdrawn versions, and holds for the plain upgrade too. | That the printed route shows those stages. |
 | 11. Once, twice or missed | If a migration's step takes a field's remembered right value from a version that could come next, the outcome fails, unless that migration may lose the field in storing. If such a version gets that value wrong for any reason, the outcome fails, unless it was already lost in storing or you declared some loss of the field. | That each record is tried once, twice and missed. That the right values are remembered. The blame for a value that no version can read, or whose reader only starts after a further backfill or migration. That a default survives. |
+| 12. No withdrawn version runs | No stage of the route runs a withdrawn version, and nor does one of the plain upgrade when there's no route. A suite whose first or last version is withdrawn is refused. | That the route and the rollback point are those of the suite without those versions. That the mark changes neither the table nor the answer for a plan of your own. |
 
 Besides examples, the tests compare rollouts, tables, routes and rollback points with two slow
 models, on generated fleets of three or four versions. Both draw defaults, read-only fields, cleared

@@ -99,3 +99,28 @@ test "the script has to run before anyone can leave the tier out" {
       3. v2 reads it
     """
 }
+
+test "the route goes around a withdrawn version" {
+  v1 = Version {
+    name: "v1",
+    fields: ["name"],
+    write: write_new,
+    read: read_new,
+    update: update_new,
+  }
+
+  v2 = Version { ..v1, name: "v2", is_withdrawn: true }
+  v3 = Version { ..v1, name: "v3" }
+  report = mixedfleet.check(Suite {
+    versions: [v1, v2, v3],
+    samples: [Map.of_pairs([("name", "Ann")]), Map.of_pairs([("name", "Bo")])],
+  })
+
+  expect report.table.is_safe_together("v1", "v2")
+  expect "{report}".contains("""
+    Withdrawn: v2
+
+    Upgrade route:
+      1. run v1 beside v3
+    """)
+}
