@@ -240,20 +240,34 @@ migrations they took 3 minutes and 2.4 GB, since updates are tried on each side 
 The numbers are those of the rules in NOTES.md. The proofs hold whatever your versions' functions
 return, and cover the calls that don't panic. They were made with Int and Text as the stored type.
 
+The proofs about losses say how a step is judged once it's tried. What leads up to that is only tested,
+for every rule:
+- that every chain is run, and that a cell of the table runs its own pair's chains
+- which versions are a record's *next readers*, those that could meet it after a step
+- that each field's *right value*, the one that it was last given, is remembered
+- that a good suite is let through, and that harmless versions pass
+
 | Rule | Proved | Only tested |
 |-|-|-|
-| 1. You're told of a change | If an update changes a field that it didn't target, as read by any version that could come next, the outcome fails, unless the updating version may lose that field in storing, or the field may be misread and now reads as its remembered right value. Comparing two views finds each field that's wrong, and no others. Merging findings drops no fault, and each fault in the table is in the report. | That every chain is run, and which versions could come next. Which values a write or a backfill is held to, and that a default survives a backfill. That the faults from trying routes and rollbacks are in the report. |
-| 2. Only a declared loss gets through | If an outcome passes, each loss that a comparison found is of a field that you declared. A loss is listed as accepted just if a declaration matches its field, and the version and kind of step that are blamed. A refusal that's reported always fails the outcome, and so does a refused write, update or migration, or a record that a next version can't read. | Which step is blamed, except as under rules 1, 8 and 11. |
-| 3. Safe means both directions | Two versions are safe together just if the table's cells for both directions ran some chains and have no findings. | That each cell runs its own pair's chains. |
+| 1. You're told of a change | An update fails if a next reader sees it change a field that it didn't target. The exceptions are a loss in storing that you accepted, and putting an accepted misreading right. Each fault in the table is in the report, with its field, version and kind of step. | Which values a write or a backfill has to keep, and that a default survives a backfill. That the faults from trying routes and rollbacks are in the report. |
+| 2. Only a declared loss gets through | In a cell or a plan that passes, each loss that was seen is of a field that you declared. A loss counts as accepted just if a declaration matches its field, and the version and kind of step that are blamed. A refused write, read, update or migration always fails. | Which step is blamed, except as under rules 1, 8 and 11. |
+| 3. Safe means both directions | Two versions are safe together just if both of their cells ran some chains and have no findings. | |
 | 4. The first step is named | | That each chain really loses its value, with the step and the values that it names. |
-| 5. The route | It goes from your first version to your last, with no gaps, and each hop is safe together in the table. Its stages are just its hops, with their backfills and migrations, in order. If the plain upgrade passes, and its hops are safe together, you get a route with no backfill. The plain upgrade goes from first to last too, by way of every version that isn't withdrawn. | That the plain upgrade takes them oldest first. That the cheapest route is found for the generated fleets of four versions. For other fleets, one that skips a version which isn't withdrawn or has a backfill can be missed. |
-| 6. The rollback point | The trial of a rollback passed at every stage before the point, and failed there. That trial is the upgrade so far, and then the first version beside all that were running. Each accepted loss of those that passed is in the report. | With no route, that the upgrade takes its versions oldest first. |
-| 7. Something was tested | Both calls check the suite first. If it's let through, it has a version, each version has a field, and each field has a sample value that counts, or two if it's updated. No version is found to have an untested field. | Which values count, as ones that a version can write or set, and finding whether a version's field is untested. The other checks on a suite and its stages. |
-| 8. Misreading excuses no storing | No accepted misreading lets through an update of the kind under rule 1. Nor does one let through a backfill that rewrites a value which it misread, or an update that leaves such a value unreadable while a next version knows the field, unless the value is found to be still readable. | That the right value of a misread field is remembered. Finding whether it can be read after later backfills. A step that stores its own target wrongly. |
-| 9. No route destroys a value | A route's stages passed as one rollout of your suite, so all that's proved under rules 1, 2, 8 and 11 holds on it. | The rest of those rules. Another test follows each chain on a route, and looks only at whether the values are still there. |
-| 10. Migrations in order | A route's hops list each of your migrations once, oldest first. When a hop's new version starts, its own and all earlier ones have been run, each in one stage beside the hop's old version. That includes the migrations of withdrawn versions, and holds for the plain upgrade too. | That the printed route shows those stages. |
-| 11. Once, twice or missed | If a migration's step takes a field's remembered right value from a version that could come next, the outcome fails, unless that migration may lose the field in storing. If such a version gets that value wrong for any reason, the outcome fails, unless it was already lost in storing or you declared some loss of the field. | That each record is tried once, twice and missed. That the right values are remembered. The blame for a value that no version can read, or whose reader only starts after a further backfill or migration. That a default survives. |
-| 12. No withdrawn version runs | No stage of the route runs a withdrawn version, and nor does one of the plain upgrade when there's no route. A suite whose first or last version is withdrawn is refused. | That the route and the rollback point are those of the suite without those versions. That the mark changes neither the table nor the answer for a plan of your own. |
+| 5. The route | It goes from your first version to your last, with no gaps, and each hop is safe together in the table. Its stages are just its hops, with their backfills and migrations, in order. The *plain upgrade* goes through every version that isn't withdrawn, with no backfill. If that passes and its hops are safe together, you get a route with no backfill. | That the plain upgrade takes the versions oldest first. That you get the cheapest route, for generated fleets of four versions. Not every route is tried, so any but the plain upgrade can be missed. |
+| 6. The rollback point | A rollback passed at every stage before the point, and failed there. A rollback is tried as the upgrade so far, and then the first version beside all that were running. The accepted losses of those that passed are in the report. | |
+| 7. Something was tested | Both calls check the suite first. They refuse one with no versions, a version with no fields, or a field with too few usable sample values. A field needs one, or two if it's updated. | Which values are usable, as ones that a version can write or set. That each version stores some value of each of its fields. The other checks on a suite and its stages. |
+| 8. Misreading excuses no storing | Accepting a misreading never excuses an update that fails under rule 1. Nor does it excuse a backfill that rewrites what it misread, or an update that destroys a misread value of a field that a next reader knows, unless the value is found to be still readable. | Finding whether it's still readable: which versions are asked, and what later backfills and migrations do to it. A step that stores its own target wrongly. |
+| 9. No route destroys a value | The route passed as one plan, so all that's proved under rules 1, 2, 8 and 11 holds on it. | The rest of those rules. Another test follows each chain on a route, and looks only at whether the values are still there. |
+| 10. Migrations in order | Of the migrations that were collected from your versions, the route and the plain upgrade run each once, oldest first, beside its hop's old version. No version starts before its own and all earlier ones have run. | Collecting them, so that none is left out, not even a withdrawn version's. |
+| 11. Once, twice or missed | A migration fails if it takes a right value from a next reader, unless you accepted that loss in storing. If a next reader gets the value wrong afterwards for any reason, the plan fails, unless the value was already lost or you declared some loss of that field. | That each record is tried once, twice and missed. The blame for a value that no version can read, or whose reader only starts after a further backfill or migration. That a default survives. |
+| 12. No withdrawn version runs | No stage of the route runs a withdrawn version, and nor does one of the plain upgrade when there's no route. A suite whose first or last version is withdrawn is refused. | That the route and the rollback point are those of the suite without those versions, apart from their migrations. That the mark changes neither the table nor the answer for a plan of your own. |
+
+**A pass can hide a loss in two known ways.** REVIEWS.md has examples.
+- Rule 7 doesn't always notice that a field's sample values are all just its default, and then dropping
+  the field goes unseen. So give each field, even a read-only one, a value that no version would fill in.
+- Under rules 8 and 9, a value counts as still readable if some version in the plan shows it, even by
+  chance. An old version that no longer finds the field's column shows "no value". So if you accept a
+  misreading, an update may get away with storing a default in a field that should be empty.
 
 Besides examples, the tests compare rollouts, tables, routes and rollback points with two slow
 models, on generated fleets of three or four versions. Both draw defaults, read-only fields, cleared
