@@ -73,3 +73,81 @@ These are gaps that README.md or NOTES.md names.
    cells with v2.
 3. **Is a dearer route acceptable?** Three of the 10,700 reports had one: two with a hop too many, and one
    with a backfill too many. All three had accepted misreadings. None said "no route" where there was one.
+
+## 2027-01-08, at b172380
+
+The code hasn't changed since the review above, so its bugs stand. They weren't tried again.
+
+### What was tried
+- 10,980 generated plans over four versions with positional rows, defaults that come from another field,
+  revision stamps, and a `can_set` that looks at other fields. No verdict changed with the samples, the
+  fields or a stage's versions reversed, and no failure went away with a third update. Nothing panicked.
+  A migration that does nothing changed 40 verdicts, all over defaults, in ways that NOTES.md allows
+  (see question 3). Bug 2 was built by hand, and these plans didn't hit it.
+- By hand: writes that fill in a field, `max_updates: 1`, a field that's listed twice, plans in which a
+  version comes back, records of bytes, and values with commas, quotes and line breaks.
+- Times without migrations, for `stet build` and two samples. Up to 31 versions of 5 fields took at most
+  7 s, with a route or without. Two versions took 2 s with 50 fields and 13 s with 100, and were stopped
+  after 100 s with 200.
+
+Below, records are JSON objects, and an update touches only its own field unless it says otherwise.
+
+### Bugs
+
+**1. With `max_updates: 1`, a version that drops a field is marked safe, and put on the route.**
+- Input: v1 knows name and tier, and its updates drop any other column. v2 and v3 know phone too. The
+  `can_set` of v1 and v2 rules out the tier "gold". The samples are Ann with "gold" and "555", and Bo with
+  "free" and no phone. `max_updates` is 1, which README.md offers as the way to make migrations fast.
+- Right answer: a SetupError that asks for a sample with a phone that v2 can write, or else the loss. No
+  chain of v1 and v2 has anyone update a record that has a phone, so by rule 7 they can't pass.
+- It printed `ok` in both of their cells, and the route: run v1 beside v2; run v2 beside v3. Rolling back
+  was safe from the first stage. With `max_updates: 2`, both cells are `LOSS` and there's no route.
+
+**2. One version's accepted loss hides another's, depending on the order of the names in a stage.**
+- Input: v1, v3 and v4 know only name. v2 knows nick too, and shows the name if there's no nick. The
+  samples are Ann with "A", and Bo with "B". v1, v2 and v3 may lose nick in storing, and v4 may not. The
+  plan is `[:run(["v1", "v2"]), :run(["v3", "v4"]), :backfill("v3"), :run(["v2"])]`.
+- Right answer: it fails, by rules 1 and 2. `v4 loses nick: expected "Ann", found "Bo"`, at step 2 of:
+  v1 writes Ann, v4 sets name to "Bo", v3 rewrites it in a backfill, v2 reads it.
+- It passed, and mentioned v4 nowhere. With `:run(["v4", "v3"])`, it fails with just that finding.
+
+**3. Filling in a new field is called a loss, at or after a backfill by a version that knows the field.**
+- Input: v1 knows only name. v2 knows tier too, reads none in v1's records, and its `write` stores "free"
+  if it's given none. v3 refuses a record with no tier. The samples are Ann with "gold", and Bo with "free".
+- Right answer: run v1 beside v2; backfill with v2; run v2 beside v3. Nobody ever set or cleared that
+  tier, and NOTES.md says "If a reader showed nothing, a backfill or a migration may fill the field in."
+- It gave no route, and `v2 loses tier: expected nothing, found "free"`, at step 2 of: v1 writes Ann,
+  v2 rewrites it in a backfill, v2 reads it.
+- A migration is blamed likewise. With the same samples, v1 keeps the name in `name`. v2 writes `name` and
+  `title`, and knows tier, with no default. v3 uses only `title`, its updates drop `name`, and it brings
+  README.md's migration "tiers". The route should be: run v1 beside v2; backfill with v2; migrate with
+  tiers beside v2; run v2 beside v3. It gave no route, and `tiers loses tier: expected nothing, found
+  "free"` on a record that v1 wrote. As a plan with the migration before the backfill, it passes.
+
+**4. A field that's listed twice makes up a loss, if there's a migration.**
+- Input: v1 has `fields: ["name", "name"]`, as joining two lists might give. v2 knows name and tier, and
+  brings a migration that returns the record as it is. The samples are as in bug 3.
+- Right answer: the route that it gives with name listed once, or a SetupError. Rule 4 asks for a chain
+  that really loses the value.
+- Every cell was `ok`, but there was no route, and `v1 loses name: expected "Ann", found "Bo"`, at step 2
+  of: v1 writes Ann, v1 sets name to "Bo", the migration runs, v1 reads it.
+
+### For the owner to decide
+These are gaps that README.md or NOTES.md names.
+1. **Should a restart be allowed to change what a migration filled in?** It may, until a version has shown
+   the value, and on a route the version that adds the field only starts afterwards. v2 adds credit, and
+   brings a migration that adds 10 to it, starting from 0. A restart leaves 20, yet there's a route and no
+   finding. Worse, v1 knows note, v2 knows comment, and the migration moves note to comment, or stores ""
+   if there's no note. A restart wipes every comment, and "run v1; migrate beside no version; run v2" passes.
+2. **Is "no route" acceptable where there is one?** The review above met none, but one bad release among
+   the usual steps of a rename gives it. v1 uses `name`, and its updates drop other columns. v2 writes
+   `name` and `title`, and reads `name`. v3 writes both, reads `title` first, and brings a migration that
+   copies `name` to `title`. v4 misspells `title`, and v5 uses only `title`. All but v1 know tier, and refuse
+   to write a record without one. v1 may lose tier, and the samples are as in bug 3. There's no route, though
+   this passes as a plan: run v1 beside v2; migrate beside v2; run v2 beside v3; run v3 beside v5.
+   Withdrawing v4 gives that route. Without tier, there's a route, but with a needless backfill.
+3. **Should a migration that does nothing make a backfill unnecessary?** v1 knows only name, and its
+   updates drop tier. v2 shows "free" for a missing tier, and never sets "gold". v3 has no default, and may
+   misread tier. With bug 3's samples, the route has a backfill by v2, without which v1 is blamed for
+   erasing Bo's "free". If v3 brings a migration that does nothing, the backfill goes, and the erasure is
+   listed as v3's accepted misreading, since v2's default counts as still reading the value.
