@@ -1,12 +1,5 @@
 # Notes
 
-## Open questions
-- **Should a route run the migration of a withdrawn version?** Here it does. Leaving the version out of
-  the suite would leave its migration out too, but rule 10 has a route run every migration, and later
-  versions and migrations may rely on it. So it runs as a skipped version's does, in the plain upgrade
-  too, and it can be the rollback point or leave no route. To keep it off the route, take it off its
-  version.
-
 ## Rules that must always hold
 1. If an update changes a field that it didn't target, I'm told.
 2. A loss is let through only if I declared that loss acceptable.
@@ -101,7 +94,7 @@
 - Not every route is tried. Of those that reach a version with the same latest backfill, only the best
   that passes is taken further, and before it the best that would pass if a later version showed its
   losses to be only misreadings. If that gives no route, or one with a backfill, the plain upgrade is tried
-  too. So another route can be missed.
+  too. So a route can be missed, or be dearer than the best.
 - The plain upgrade goes through every version that isn't withdrawn, with every migration and no backfill.
 - A rollback is held to the same rules as an upgrade: the first version rejoins the fleet, on every record
   that the upgrade has left so far. So one that drops a newer version's field is unsafe unless that loss
@@ -113,7 +106,8 @@
 - Any version may be withdrawn but the first and the last. Withdrawing one of those is a mistake in the
   setup, for a plan of my own too, and the message names it, or the first if it's both.
 - The route, the plain upgrade and the rollback point are worked out as if the withdrawn versions weren't
-  in the suite, except that their migrations still run.
+  in the suite, except that their migrations still run, since later versions may rely on them. Such a
+  migration can be the rollback point, or leave no route.
 - The table has every version, and the report has the faults and accepted losses of all its cells.
 - A plan of my own may name a withdrawn version, and the mark doesn't change its answer.
 - The setup is checked with every version in it. So a sample or a declaration may name a field that only
