@@ -1,20 +1,11 @@
 // Migrations in plans of the user's own.
 
 import mixedfleet { AcceptableLoss, Fields, Finding, Refusal, Stage, check_rollout }
+import ./columns { headlines, may_lose, may_misread, shown }
 import ./scripts { Edit, adding_tiers, bringing, renaming }
 import ./toys {
   Habits, Row, narrow, plain, renamed, suite_of, suite_with, toy, wide, with_habits, with_phone,
 }
-
-fn shown(findings: [Finding]) -> List<Text> { findings.map(finding => "{finding}") }
-
-// The first line of each finding, without repeats.
-fn headlines(findings: [Finding]) -> List<Text> {
-  Set.of(findings.map(finding => Text("{finding}".lines()[0]))).keys()
-}
-
-fn may_lose(field: Str, by: Str? = none) -> AcceptableLoss { AcceptableLoss { field, by } }
-fn may_misread(field: Str) -> AcceptableLoss { AcceptableLoss { field, during: :reading } }
 
 const gradual: List<Stage> = [:run(["v1", "v2"]), :migrate("titles", ["v2"]), :run(["v2", "v3"])]
 const offline: List<Stage> = [:run(["v1"]), :migrate("titles", []), :run(["v3"])]

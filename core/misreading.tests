@@ -4,21 +4,9 @@ import mixedfleet {
   AcceptableLoss, Change, Fields, Finding, Hop, Refusal, Stage, Suite, Version, check,
   check_rollout,
 }
+import ./columns { headlines, may_lose, may_misread, shown }
 import ./oddities { Odd, Oddity, odd_suite }
 import ./toys { Habits, Mapping, Row, Tier, Updates, named, plain, suite_with, toy }
-
-fn may_misread(field: Str, by: Str? = none) -> AcceptableLoss {
-  AcceptableLoss { field, by, during: :reading }
-}
-
-fn may_lose(field: Str, by: Str? = none) -> AcceptableLoss { AcceptableLoss { field, by } }
-
-// The first line of each finding, without repeats.
-fn headlines(findings: [Finding]) -> List<Text> {
-  Set.of(findings.map(finding => Text("{finding}".lines()[0]))).keys()
-}
-
-fn shown(findings: [Finding]) -> List<Text> { findings.map(finding => "{finding}") }
 
 const renaming: List<Habits> = [
   Habits { name_columns: :old },
