@@ -1,8 +1,13 @@
 // A plan's verdict doesn't depend on the order in which a stage's versions are named.
 
 import mixedfleet { Fields, Stage, Suite, Version, check_rollout }
-import ./columns { Kept, gold_and_free, headlines, keeping, kept, may_lose, showing, shown }
+import ./columns {
+  Kept, gold_and_free, headlines, keeping, kept, may_lose, may_misread, showing, shown,
+}
+import ./chain { verb }
+import ./fleets { Chore, Knowing, Member, Plan, Saving, Tier, fleet_of }
 import ./search { run_rollout }
+import ./toys { Row, named }
 
 test "one version's accepted loss doesn't hide another's across a backfill" {
   paying = [kept("name"), showing("tier", "paid")]
@@ -51,4 +56,46 @@ test "one version's default doesn't hide the value that a backfill takes from an
   pair: Stage = each(Stage.run(["v2", "v3"]), Stage.run(["v3", "v2"]))
   outcome = run_rollout(suite, [:run(["v1"]), pair, :backfill("v4"), :run(["v5"])])
   expect headlines(outcome.findings) == [`v4 loses tier: expected "gold", found "free"`]
+}
+
+// Each declaration that a plan needs in order to pass, as a field, a name and a kind of step.
+fn declarations_needed(take suite: Suite<Row>, stages: [Stage]) -> List<(Text?, Text, Text)> {
+  suite.acceptable = [may_lose("tier"), may_misread("tier")]
+  needed = run_rollout(suite, stages).accepted.map(finding => {
+    (finding.field(), finding.culprit().version, Text(verb(finding.culprit().action)))
+  })
+
+  Set.of(needed).keys().sorted_by(own => "{own.1} {own.2}")
+}
+
+fn expect_same_in_reverse(suite: Suite<Row>, stages: [Stage]) {
+  reversed = stages.map(stage => match stage {
+    :run(names) => Stage.run(names.reversed())
+    :backfill(name) => Stage.backfill(name)
+    :migrate(name, beside) => Stage.migrate(name, beside.reversed())
+  })
+
+  expect declarations_needed(suite, stages) == declarations_needed(suite, reversed)
+}
+
+test "a plan needs the same declarations, in whatever order its versions are named" (
+  members: [Member; 4],
+  chores: [Chore; 2],
+  plan: Plan,
+) {
+  var suite = Suite { ..fleet_of(members, chores, []), max_updates: 2 }
+  if each(false, true) { suite.samples.push(named("Cy")) }
+  expect_same_in_reverse(suite, plan.stages())
+}
+
+fn any_member() -> Member {
+  knowing = Knowing { shows: each(none, some(Tier.free), some(Tier.paid)) }
+  Member { knowing: each(none, some(knowing)), saving: each(Saving.in_place, Saving.anew) }
+}
+
+test "so it does for each pair that runs while a version that has seen the record is away" {
+  away = Member { knowing: Knowing { shows: :free } }
+  suite = fleet_of([Member {}, away, any_member(), any_member()], [:fill(:tier, :paid)], [])
+  rewrite: Stage = each(Stage.backfill("v1"), Stage.backfill("v3"), Stage.migrate("m2", []))
+  expect_same_in_reverse(suite, [:run(["v1", "v2"]), :run(["v3", "v4"]), rewrite, :run(["v2"])])
 }
