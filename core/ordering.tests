@@ -6,6 +6,7 @@ import ./columns {
 }
 import ./chain { verb }
 import ./fleets { Chore, Knowing, Member, Plan, Saving, Tier, fleet_of }
+import ./scripts { bringing }
 import ./search { run_rollout }
 import ./toys { Row, named }
 
@@ -56,6 +57,28 @@ test "one version's default doesn't hide the value that a backfill takes from an
   pair: Stage = each(Stage.run(["v2", "v3"]), Stage.run(["v3", "v2"]))
   outcome = run_rollout(suite, [:run(["v1"]), pair, :backfill("v4"), :run(["v5"])])
   expect headlines(outcome.findings) == [`v4 loses tier: expected "gold", found "free"`]
+}
+
+test "what an accepted loss left for a version that misread the value is owed in either order" {
+  // v3's updates replace the tier with a level, which is all that v2 reads.
+  level = Kept { ..kept("tier"), columns: ["level"], stores: "paid", never_sets: ["gold", "free"] }
+  blind = keeping("v2", [kept("name"), Kept { ..level, stores: none }])
+  update = keeping("", [kept("name"), level], :anew).update
+  stamper = Version { ..keeping("v3", [kept("name")]), update }
+  suite = Suite {
+    versions: [
+      keeping("v1", [kept("name"), kept("tier")]),
+      Version { ..blind, read_only: ["tier"] },
+      bringing(stamper, "tidy", [:drop("level")]),
+    ],
+    samples: gold_and_free() + [named("Cy")],
+    acceptable: [may_misread("tier", "v2"), may_lose("tier", "v3")],
+    max_updates: 1,
+  }
+
+  fleet: Stage = each(Stage.run(["v1", "v2", "v3"]), Stage.run(["v2", "v1", "v3"]))
+  outcome = check_rollout(suite, [fleet, :migrate("tidy", []), :run(["v2"])])
+  expect headlines(outcome.findings) == [`tidy loses tier: expected "paid", found nothing`]
 }
 
 // Each declaration that a plan needs in order to pass, as a field, a name and a kind of step.
