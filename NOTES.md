@@ -2,7 +2,8 @@
 
 ## Rules that must always hold
 1. If an update changes a field that it didn't target, I'm told.
-2. A loss is let through only if I declared that loss acceptable.
+2. A loss is let through only if I declared it for the version or migration that caused it, in whatever
+   order I name a stage's versions.
 3. Two versions are marked safe together only if the chains in both directions passed.
 4. Each loss names the first step at which the value changed, in a chain that really loses it.
 5. The upgrade route goes from my first version to my last, and only ever mixes versions that passed.
@@ -52,6 +53,8 @@
 - A backfill is `write` of what `read` returned, so it drops the fields that its version doesn't
   know. That's a loss only if a version that knows them runs later. Each such version has to see the
   value, so one whose default happens to match doesn't clear the backfill for the others.
+- If versions show different values for a dropped field that has no right value, the one that's expected
+  is one that the backfill took away, and otherwise the oldest version's.
 - A backfill that stores what it misread is a finding of its own, even if the misreading is one too.
 - Any version that runs later in the plan can clear a backfill that rewrote what it misread. It may read
   the record as that backfill left it, or as the later migrations and backfills do, so long as those

@@ -129,8 +129,11 @@ fn Model.update(edit self, before: Record, version: Version<Row>, change: Change
     @set(edit after, change.field, change.value)
   }
 
-  for earlier in before.readings {
-    for field in earlier.fields.filter(field => field != change.field) {
+  // A value has to be known as lost before what's left in its place can count.
+  for field in Set.of(before.readings.flat_map(reading => reading.fields)) {
+    if field == change.field { continue }
+    knowers = before.readings.filter(reading => reading.fields.has(field))
+    for earlier in knowers.sorted_by(own => before.given.get(field) != some(own.view.get(field))) {
       is_right = before.truth.get(field) is some(right)
         and after.readings.any(
           now => now.version == earlier.version and now.view.get(field) == right
@@ -179,9 +182,7 @@ fn Model.backfill(edit self, before: Record, version: Version<Row>) {
     }
   }
 
-  var values = before.values()
-  for field, value in @filled_in(before, after.row) { _ = values.get_or_insert(field, value) }
-  for field, value in values {
+  for field, value in @values_in(before, after.row) {
     if version.fields.has(field) { continue }
     _ = after.truth.swap_remove(field)
     after.dropped.push(Dropped { field, value, step: before.vanished.get(field) else step })
@@ -292,28 +293,31 @@ fn Record.give(edit self, field: Str, value: Str?) {
   @remains.retain(left => left.field != field)
 }
 
-// The first value that's shown for each field which was never set, if rewriting the record as this
-// row reveals that it wasn't just a default.
-fn Model.filled_in(self, record: Record, rewritten: Row) -> Fields {
-  var filled = Fields()
-  for reading in record.readings {
-    now = versions_in(@suite, [:run([reading.version])])[0].read(rewritten) catch _ { continue }
-    for field, value in reading.view {
-      if record.given.has(field) or now.get(field) == value { continue }
-      filled[field] = record.readings.filter_map(own => own.view.get(field))[0]
+// The right values. For a field that was lost, what's left of it has to survive in turn, and so
+// does the value of one that was never set, if rewriting the record as this row takes it away.
+fn Model.values_in(self, record: Record, rewritten: Row) -> Map<Text, Text?> {
+  var values = copy record.truth
+  for field in Set.of(record.readings.flat_map(reading => reading.fields)) {
+    if values.has(field) { continue }
+    var shown = List<Text>(), taken = List<Text>(), is_changed = false
+    for version in @suite.versions {
+      reading = record.readings.first_where(own => own.version == version.name) else continue
+      value = reading.view.get(field) else continue
+      shown.push(value)
+      now = version.read(rewritten) catch _ {
+        taken.push(value)
+        continue
+      }
+
+      if now.get(field) != value {
+        taken.push(value)
+        is_changed = true
+      }
     }
-  }
 
-  filled
-}
-
-// The right values, and for a field that was lost, what's left of it, which has to survive in turn.
-fn Record.values(self) -> Map<Text, Text?> {
-  var values = copy @truth
-  for field in @damaged {
-    readings = @readings.filter(reading => reading.fields.has(field))
-    if values.has(field) or readings.is_empty() { continue }
-    values[field] = readings.filter_map(reading => reading.view.get(field)).first()
+    if record.damaged.has(field) or (is_changed and not record.given.has(field)) {
+      values[field] = taken.first() else shown.first()
+    }
   }
 
   values

@@ -101,7 +101,9 @@ fn update(row: Row, change: Change, fields: [Kept], editing: Editing) -> Row {
   match editing {
     :in_place => {}
     :dropping(column) => _ = cells.swap_remove(column)
-    :writing_back => for (column, value) in write(read(row, fields), fields) { cells[column] = value }
+    :writing_back => for (column, value) in write(read(row, fields), fields) {
+      cells[column] = value
+    }
     :anew => cells = Map.of_pairs(write(read(row, fields), fields))
   }
 
@@ -115,5 +117,7 @@ fn update(row: Row, change: Change, fields: [Kept], editing: Editing) -> Row {
 }
 
 fn can_set(record: Fields, field: Str, fields: [Kept]) -> Bool {
-  not fields.any(own => own.field == field and own.never_sets.any(value => value == record.get(field)))
+  not fields.any(
+    own => own.field == field and own.never_sets.any(value => value == record.get(field))
+  )
 }

@@ -28,9 +28,6 @@ pub data Ledger {
   entries: List<Entry>,
   // The values that a migration took from a version which is yet to meet the record.
   spoiled: List<Fault> = [],
-  // The maker and the kind of each step that's still to be blamed. Two chains that differ only in
-  // these both have to be followed, since a declaration may excuse just one of them.
-  suspects: List<(Text, Text)> = [],
 }
 
 pub fn Ledger.of(written: [Change]) -> Ledger {
@@ -79,6 +76,23 @@ pub fn Ledger.lose(edit self, loss: Loss) {
       entry.remains.push_unique(loss.found)
     }
   }
+}
+
+// Notes what an update left in a lost value's place for each reader that saw it change. One that
+// was misreading may have been heard before the one that showed the loss.
+pub fn Ledger.note_remains(edit self, before: Map<Int, Fields>, after: Map<Int, Fields>) {
+  for edit entry in @entries {
+    if not entry.is_lost() { continue }
+    for reader, view in after {
+      found = view.get(entry.right.field)
+      if found != before[reader].get(entry.right.field) { entry.remains.push_unique(found) }
+    }
+  }
+}
+
+// The steps that will be blamed for a loss, once a version comes that sees it.
+pub fn Ledger.blamed_steps(self) -> List<Size> {
+  @entries.filter_map(entry => entry.gone_at) + @spoiled.map(fault => fault.step)
 }
 
 // Stops following the lost values of the fields that the chain has failed over, since only a

@@ -14,8 +14,8 @@ import ./schedule { Schedule, Stage, Turn }
 import ./suite { Suite, known_fields, migration_names, sample_changes, version_names }
 import ./survival { Change, Fields, Loss, is_mended, update_losses, write_losses }
 import ./version {
-  Version, is_view_of, migration_of, possible_changes, read_known, sees_change, sees_right,
-  set_field, shows, writable_samples,
+  Version, is_view_of, migration_of, possible_changes, read_known, reads_as, sees_change,
+  sees_right, set_field, shows, writable_samples,
 }
 
 // What each version reads from one record, by its position in the suite.
@@ -36,19 +36,19 @@ type State<Stored: Key + Owned> {
   defaults: Defaults,
   // Only a record that's written before a migration has one.
   ledger: Ledger? = none,
+  // The maker and the kind of each step that's still to be blamed. Two chains that differ only in
+  // these both have to be followed, since a declaration may excuse just one of them.
+  suspects: List<(Text, Text)> = [],
 }
 
 // Notes who made each step that will be blamed for a loss, once a version comes that sees it.
 fn State.name_suspects(edit self, steps: [Step]) {
-  claim identical(self, State { ..old self, ledger: @ledger })
+  claim identical(self, State { ..old self, suspects: @suspects })
 
-  edit ledger = @ledger else return
-  blamed = ledger.entries.filter_map(entry => entry.gone_at)
-    + ledger.spoiled.map(fault => fault.step)
-    + @unseen.map(entry => entry.step)
-    + @defaults.shown.filter_map(default => default.lost_at)
-  ledger.suspects =
-    blamed.map(step => (steps[step - 1].version, Text(verb(steps[step - 1].action))))
+  var blamed =
+    @unseen.map(entry => entry.step) + @defaults.shown.filter_map(default => default.lost_at)
+  if @ledger is some(ledger) { blamed.append(ledger.blamed_steps()) }
+  @suspects = blamed.map(step => (steps[step - 1].version, Text(verb(steps[step - 1].action))))
 }
 
 // No field is being passed over, and only those that may be misread have been.
@@ -287,6 +287,7 @@ fn Search.judge_update<Stored: Key + Owned + Copy>(
     }
   }
 
+  if edit trail.state.ledger is some(ledger) { ledger.note_remains(before.views, trail.views) }
   @report_unreadable(edit trail)
   @report_lost_defaults(edit trail)
   trail
@@ -404,7 +405,7 @@ fn Search.backfill<Stored: Key + Owned + Copy>(
 
   kept = version.fields.filter(field => not destroyed.any(right => right.field == field))
   trail.state.misread.retain(right => kept.has(right.field))
-  for dropped in left_out(@suite, before, version.fields) {
+  for dropped in left_out(@suite, before, version.fields, trail.state.record) {
     if trail.state.defaults.is_untouched(dropped.field) { continue }
     trail.state.unseen.push(Unseen { owed: dropped, step: trail.steps.size })
   }
@@ -587,16 +588,30 @@ fn set_all(known: [Text], fields: Fields) -> List<Change> {
 
 // What other versions saw of the fields that a backfill's own version doesn't know. Having no value
 // counts too, since a later version may show its default in place of a field that was cleared.
-fn left_out<Stored: Owned>(suite: Suite<Stored>, views: Views, known: [Text]) -> List<Change> {
-  var values = Map<Text, Text?>()
+fn left_out<Stored: Owned>(
+  suite: Suite<Stored>,
+  views: Views,
+  known: [Text],
+  rewritten: Stored,
+) -> List<Change> {
+  var seen = Map<Text, List<(Int, Change)>>()
   for reader, view in views {
     for field in suite.versions[reader].fields {
-      if known.has(field) or values.get(field) is some(some(_)) { continue }
-      values[field] = view.get(field)
+      if known.has(field) { continue }
+      seen.get_or_insert(field, []).push((reader, Change { field, value: view.get(field) }))
     }
   }
 
-  values.map((field, value) => Change { field, value })
+  // Where they differ, a value that the backfill took away goes before one that may be a default,
+  // and otherwise the oldest version's does.
+  seen.map((_, sightings) => {
+    if sightings.all(own => own.1 == sightings[0].1) { return sightings[0].1 }
+    ranked = sightings.sorted_by(((reader, change)) => {
+      (change.value is none, reads_as(suite.versions[reader], rewritten, change), reader)
+    })
+
+    ranked[0].1
+  })
 }
 
 // Has each version that could come next read the record that was just stored.
