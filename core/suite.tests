@@ -1,3 +1,5 @@
+import mixedfleet { check }
+import ./columns { Kept, headlines, keeping, kept, person, showing }
 import ./scripts { bringing, renaming }
 import ./search { run_rollout }
 import ./toys { Absence, ReadOnly, Row, ann, named, narrow, suite_of, toy, wide, with_phone }
@@ -216,6 +218,54 @@ test "a version may only ever store its default, if it rules out the other value
   var suite = suite_of([narrow("v1", :drop), fixed, wide("v3")])
   suite.samples[1]["phone"] = "777"
   validate(suite)
+}
+
+test "a read-only field needs a second value, since its only one may be a default" {
+  fields = [kept("name"), showing("currency", "USD")]
+  versions = [keeping("v1", fields), keeping("v2", fields, :dropping("currency"))]
+  var suite = Suite {
+    versions: versions.map(version => Version { ..version, read_only: ["currency"] }),
+    samples: [person("Ann", "currency", "USD"), person("Bo", "currency", "USD")],
+  }
+
+  expect check(suite) fails :too_few_values("currency")
+
+  suite.samples.push(person("Cy", "currency", "EUR"))
+  report = check(suite)
+  expect report.route is none
+  expect headlines(report.findings) == [`v2 loses currency: expected "EUR", found "USD"`]
+}
+
+fn with_tier(name: Str, tier: Str, phone: Str? = none) -> Fields {
+  var sample = person(name, "tier", tier)
+  if phone is some(number) { sample["phone"] = number }
+  sample
+}
+
+test "with one update, a version needs a value in a record that it writes" {
+  never_gold = Kept { ..kept("tier"), never_sets: ["gold"] }
+  suite = Suite {
+    versions: [
+      keeping("v1", [kept("name"), never_gold], :anew),
+      keeping("v2", [kept("name"), never_gold, kept("phone")]),
+      keeping("v3", [kept("name"), kept("tier"), kept("phone")]),
+    ],
+    samples: [with_tier("Ann", "gold", "555"), with_tier("Bo", "free")],
+    max_updates: 1,
+  }
+
+  expect check(suite) fails :untested_field("v2", "phone")
+
+  report = check(
+    each(
+      Suite { ..suite, max_updates: 2 },
+      Suite { ..suite, samples: suite.samples + [with_tier("Cy", "free", "777")] },
+    )
+  )
+
+  expect report.route is none
+  expect headlines(report.findings).all(line => line.starts_with("v1 loses phone"))
+  expect not report.table.is_safe_together("v1", "v2")
 }
 
 test "the first version can't have a migration" {
