@@ -175,11 +175,7 @@ fn has_enough_values<Stored: Owned>(suite: Suite<Stored>, field: Str) -> Bool {
     any change in values { change.value is not none and is_tried(suite, change) }
   }
 
-  claim if result and any version in suite.versions {
-    version.fields.has(field) and not version.read_only.has(field)
-  } {
-    values.count(change => is_tried(suite, change)) >= 2
-  }
+  claim if result { values.count(change => is_tried(suite, change)) >= 2 }
 
   changes = changes_to(field, suite.samples).filter(change => is_tried(suite, change))
   is_updated = suite.versions.any(version => updates_field(version, field))

@@ -185,6 +185,19 @@ test "in any suite that's let through, dropping a field shows up beside each ver
   keeper = any_phone_keeper(each(:nothing, :the_other))
   var suite = Suite { versions: [narrow("v1", :drop), keeper], samples: with_any_phones() }
   if each(false, true) { suite.versions.push(wide("v3")) }
+  suite.max_updates = each(1, 2)
+  validate(suite) catch _ { return }
+  expect not run_rollout(suite, [:run(["v1", "v2"])]).passed()
+}
+
+fn drop_phone(row: Row, change: Change) -> Row {
+  wide("").update(row, change).filter(cell => cell.0 != "phone" or change.field == "phone")
+}
+
+test "so it does if every version knows the field, and none reveals its default" {
+  keeper = any_phone_keeper(each(:nothing, :the_other))
+  dropper = Version { ..keeper, name: "v1", update: drop_phone }
+  suite = Suite { versions: [dropper, keeper], samples: with_any_phones(), max_updates: each(1, 2) }
   validate(suite) catch _ { return }
   expect not run_rollout(suite, [:run(["v1", "v2"])]).passed()
 }
