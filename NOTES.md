@@ -45,9 +45,11 @@
 - Findings are merged if they have the same field, the same blamed version and kind of step, and the
   same versions in their last two steps. The shortest that was found is kept.
 - Rule 7 has each version store one value of each field that isn't its default, by a write, or by an
-  update of a record that any version has just written. So a pair, or a plan of my own, can pass without
-  the field's other values, and without any if `can_set` says that none of its versions would store one
-  in their own records.
+  update of a record that any version has just written. With one update to a chain, only a write counts.
+  So a pair, or a plan of my own, can pass without the field's other values, and without any if `can_set`
+  says that none of its versions would store one in their own records.
+- A version's default is what it shows in all the records of the versions that don't know the field. If
+  it can read no such record, its default is taken to be no value.
 
 ### Backfills
 - A backfill is `write` of what `read` returned, so it drops the fields that its version doesn't

@@ -198,7 +198,7 @@ stored record can be of any type that can be a Map's key, such as a Text, bytes 
 | In a `Suite` | |
 |-|-|
 | `versions` | Oldest first. |
-| `samples` | Records to write. Updates set each field to each of its values here, and clear it if a sample leaves it out. A field that's updated needs two values, and being left out counts as one. A read-only field needs one. A value only counts if a version that knows the field can write it, or set it in a record that was just written. Each version also needs a sample that lets it store something other than its default in each field, unless its `can_set` rules out all such values that you gave. |
+| `samples` | Records to write. Updates set each field to each of its values here, and clear it if a sample leaves it out. Each field needs two values, even if it's read-only, and being left out counts as one. A value only counts if a version that knows the field can write it, or set it in a record that was just written. Each version also needs a sample that lets it store something other than its default in each field, unless its `can_set` rules out all such values that you gave. With `max_updates: 1`, that has to be in a record that it writes. |
 | `acceptable` | Optional: losses to let through, such as `AcceptableLoss { field: "phone", by: "v1" }`. `by` may name a migration, which naming its version doesn't excuse. Without `by`, any version or migration may lose the field. With `during: :reading`, it may be misread, but not stored wrongly. |
 | `max_updates` | The most updates in a chain, 2 by default. Each one more multiplies the time by up to the number of possible updates. |
 
@@ -255,7 +255,7 @@ for every rule:
 | 4. The first step is named | | That each chain really loses its value, with the step and the values that it names. |
 | 5. The route | It goes from your first version to your last, with no gaps, and each hop is safe together in the table. Its stages are just its hops, with their backfills and migrations, in order. The *plain upgrade* goes through every version that isn't withdrawn, with no backfill. If that passes and its hops are safe together, you get a route with no backfill. | That the plain upgrade takes the versions oldest first. That you get the cheapest route, for generated fleets of four versions. Not every route is tried, so any but the plain upgrade can be missed. |
 | 6. The rollback point | A rollback passed at every stage before the point, and failed there. A rollback is tried as the upgrade so far, and then the first version beside all that were running. The accepted losses of those that passed are in the report. | |
-| 7. Something was tested | Both calls check the suite first. They refuse one with no versions, a version with no fields, or a field with too few usable sample values. A field needs one, or two if it's updated. | Which values are usable, as ones that a version can write or set. That each version stores some value of each of its fields. The other checks on a suite and its stages. |
+| 7. Something was tested | Both calls check the suite first. They refuse one with no versions, a version with no fields, or a field with too few usable sample values. A field needs two, even if it's read-only. | Which values are usable, as ones that a version can write or set. That each version stores some value of each of its fields, while there's still an update to lose it with. The other checks on a suite and its stages. |
 | 8. Misreading excuses no storing | Accepting a misreading never excuses an update that fails under rule 1. Nor does it excuse a backfill that rewrites what it misread, or an update that destroys a misread value of a field that a next reader knows, unless the value is found to be still readable. | Finding whether it's still readable: which versions are asked, and what later backfills and migrations do to it. A step that stores its own target wrongly. |
 | 9. No route destroys a value | The route passed as one plan, so all that's proved under rules 1, 2, 8 and 11 holds on it. | The rest of those rules. Another test follows each chain on a route, and looks only at whether the values are still there. |
 | 10. Migrations in order | Of the migrations that were collected from your versions, the route and the plain upgrade run each once, oldest first, beside its hop's old version. No version starts before its own and all earlier ones have run. | Collecting them, so that none is left out, not even a withdrawn version's. |
@@ -263,8 +263,11 @@ for every rule:
 | 12. No withdrawn version runs | No stage of the route runs a withdrawn version, and nor does one of the plain upgrade when there's no route. A suite whose first or last version is withdrawn is refused. | That the route and the rollback point are those of the suite without those versions, apart from their migrations. That the mark changes neither the table nor the answer for a plan of your own. |
 
 **A pass can hide a loss in two known ways.** REVIEWS.md has examples.
-- Rule 7 doesn't always notice that a field's sample values are all just its default, and then dropping
-  the field goes unseen. So give each field, even a read-only one, a value that no version would fill in.
+- A default can't always be told from a value, and if the samples hold only defaults, dropping the field
+  goes unseen. That happens when it comes from another field, as with an owner that defaults to the
+  author. It also happens when no version's records lack the field, and the default is the only value
+  that a version gets to store. So give each field a value that no version would fill in, in a sample
+  that each version can write.
 - Under rules 8 and 9, a value counts as still readable if some version in the plan shows it, even by
   chance. An old version that no longer finds the field's column shows "no value". So if you accept a
   misreading, an update may get away with storing a default in a field that should be empty.

@@ -3,9 +3,7 @@
 import ./acceptance { AcceptableLoss }
 import ./schedule { Stage }
 import ./survival { Change, Fields }
-import ./version {
-  Version, possible_changes, read_known, updates_field, would_set, writable_samples,
-}
+import ./version { Version, possible_changes, read_known, would_set, writable_samples }
 
 pub type UpdateCount = Int where it >= 1
 
@@ -166,8 +164,8 @@ fn validate_version<Stored: Owned>(version: Version<Stored>, samples: [Fields]) 
   }
 }
 
-// A field that never has a value can't be seen to vanish. And if it has only one, an update that's
-// ignored looks like one that worked.
+// A field that never has a value can't be seen to vanish. And if it has only one, that may be a
+// default, and an update that's ignored looks like one that worked.
 fn has_enough_values<Stored: Owned>(suite: Suite<Stored>, field: Str) -> Bool {
   spec values = changes_to(field, suite.samples)
 
@@ -178,8 +176,7 @@ fn has_enough_values<Stored: Owned>(suite: Suite<Stored>, field: Str) -> Bool {
   claim if result { values.count(change => is_tried(suite, change)) >= 2 }
 
   changes = changes_to(field, suite.samples).filter(change => is_tried(suite, change))
-  is_updated = suite.versions.any(version => updates_field(version, field))
-  changes.any(change => change.value is not none) and (changes.size >= 2 or not is_updated)
+  changes.any(change => change.value is not none) and changes.size >= 2
 }
 
 // Whether the samples never have this version store a value whose loss it would notice. Another
@@ -188,9 +185,19 @@ fn has_enough_values<Stored: Owned>(suite: Suite<Stored>, field: Str) -> Bool {
 fn is_untested<Stored: Owned>(suite: Suite<Stored>, version: Version<Stored>, field: Str) -> Bool {
   changes =
     changes_to(field, suite.samples).filter(change => not is_default(suite, version, change))
-  if changes.any(change => is_tried_by(suite, version, change)) { return false }
+  if changes.any(change => is_put_at_risk(suite, version, change)) { return false }
   changes.all(change => change.value is none)
     or changes.any(change => would_set(version, suite.samples, change))
+}
+
+// Whether this version gives a record this value while a chain still has an update to lose it with.
+fn is_put_at_risk<Stored: Owned>(
+  suite: Suite<Stored>,
+  version: Version<Stored>,
+  change: Change,
+) -> Bool {
+  if suite.max_updates > 1 { return is_tried_by(suite, version, change) }
+  writable_samples(version, suite.samples).any(sample => sample.get(change.field) == change.value)
 }
 
 // Whether this version shows this value in all the records whose writers don't know the field. If

@@ -52,14 +52,14 @@ test "a slip in a name is refused" {
   expect validate(unlisted) fails :unknown_field("phone")
 }
 
-test "a field needs a value, and a second one if it's updated" {
+test "a field needs a value, and a second one even if it's read-only" {
   expect validate(Suite { versions: [wide("v1")], samples: [ann()] }) fails :too_few_values("name")
 
   frozen = Version<Row> { ..wide("v1"), read_only: ["name", "phone"] }
-  validate(Suite { versions: [frozen], samples: [ann()] })
-  expect validate(Suite { versions: [frozen], samples: [named("Bo")] }) fails :too_few_values(
-    "phone"
-  )
+  validate(suite_of([frozen]))
+  expect validate(Suite { versions: [frozen], samples: [ann()] }) fails :too_few_values("name")
+  phoneless = Suite { versions: [frozen], samples: [named("Ann"), named("Bo")] }
+  expect validate(phoneless) fails :too_few_values("phone")
 }
 
 test "each stage of a rollout runs some of the suite's versions" {
@@ -77,11 +77,16 @@ fn refusing(value: Str, take read_only: List<Text>) -> Version<Row> {
   Version { ..wide("v2"), read_only, can_set: never_sets(_, _, value) }
 }
 
+// Cy gives the name its second value, where no version would write Ann's.
+fn with_cy(take versions: List<Version<Row>>) -> Suite<Row> {
+  Suite { versions, samples: [ann(), named("Bo"), named("Cy")] }
+}
+
 test "a read-only field needs a value in a sample that a version which knows it can write" {
   picky = refusing(each("Ann", "555"), ["name", "phone"])
   suite = suite_of([narrow("v1", :drop), picky])
   expect validate(suite) fails :too_few_values("phone")
-  expect validate(suite_of([picky])) fails :too_few_values("phone")
+  expect validate(with_cy([picky])) fails :too_few_values("phone")
 }
 
 test "a value that no version would write or set doesn't count" {
@@ -89,12 +94,12 @@ test "a value that no version would write or set doesn't count" {
   expect validate(suite_of([refusing("Ann", [])])) fails :too_few_values("name")
 }
 
-test "a value counts if only an update gives it" { validate(suite_of([refusing("Ann", ["name"])])) }
+test "a value counts if only an update gives it" { validate(with_cy([refusing("Ann", ["name"])])) }
 
 fn refuse_write(_fields: Fields) -> Row { fail Refusal { reason: "full" } }
 
 test "a write that's refused is left for the report, and isn't a lack of values" {
-  validate(suite_of([Version { ..refusing("Ann", ["name"]), write: refuse_write }]))
+  validate(with_cy([Version { ..refusing("Ann", ["name"]), write: refuse_write }]))
 }
 
 fn gives_only_ann_a_phone(record: Fields, field: Str) -> Bool {
@@ -104,7 +109,7 @@ fn gives_only_ann_a_phone(record: Fields, field: Str) -> Bool {
 
 test "a value counts if it can only be set in another version's record" {
   picky = Version<Row> { ..wide("v2"), read_only: ["name"], can_set: gives_only_ann_a_phone }
-  expect validate(suite_of([picky])) fails :too_few_values("phone")
+  expect validate(with_cy([picky])) fails :too_few_values("phone")
   validate(suite_of([narrow("v1", :keep), picky]))
 }
 
@@ -199,6 +204,13 @@ test "so it does if every version knows the field, and none reveals its default"
   dropper = Version { ..keeper, name: "v1", update: drop_phone }
   suite = Suite { versions: [dropper, keeper], samples: with_any_phones(), max_updates: each(1, 2) }
   validate(suite) catch _ { return }
+
+  // This is the limit that README.md gives: nothing tells that all it writes is its default.
+  default = keeper.read(Row()).get("phone")
+  writes_only_default = default is not none
+    and writable_samples(keeper, suite.samples).all(sample => sample.get("phone") == default)
+  if suite.max_updates == 1 and writes_only_default { return }
+
   expect not run_rollout(suite, [:run(["v1", "v2"])]).passed()
 }
 
@@ -214,11 +226,11 @@ test "a field isn't let through if its only value is also its default" {
   read_only = each(ReadOnly.nothing, ReadOnly.the_other).among(["name", "phone"])
   strict = Version<Row> { ..with_phone("v2", :shows_555), read_only, can_set: never_clears }
   var suite = suite_of([narrow("v1", :drop), strict])
-  if read_only.is_empty() {
-    expect validate(suite) fails :too_few_values("phone")
-  } else {
-    expect validate(suite) fails :untested_field("v2", "phone")
-  }
+  expect validate(suite) fails :too_few_values("phone")
+
+  // Another version's second value doesn't help v2.
+  longer = Suite { ..suite, versions: suite.versions + [wide("v3")] }
+  expect validate(longer) fails :untested_field("v2", "phone")
 
   suite.samples[1]["phone"] = "777"
   validate(suite)

@@ -127,7 +127,7 @@ pub fn would_set<Stored: Owned>(
   })
 }
 
-pub fn updates_field<Stored: Owned>(version: Version<Stored>, field: Str) -> Bool {
+fn updates_field<Stored: Owned>(version: Version<Stored>, field: Str) -> Bool {
   version.fields.has(field) and not version.read_only.has(field)
 }
 
