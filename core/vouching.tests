@@ -1,0 +1,59 @@
+// When a version that has stopped can show that an empty field is only being misread.
+
+import mixedfleet { Stage, Suite, Version, check, check_rollout }
+import ./columns { Editing, Kept, headlines, keeping, kept, may_misread, person, shown }
+import ./scripts { bringing }
+import ./toys { Row, named }
+
+// The phone's column goes from "phone" to "mobile". From v3 on, a missing one is "unlisted".
+fn unlisting(last: Editing) -> Suite<Row> {
+  phone = Kept { ..kept("phone"), old_columns: ["phone", "mobile"] }
+  mobile = Kept { ..phone, columns: ["mobile"], shows: "unlisted", never_sets: [none] }
+  Suite {
+    versions: [
+      keeping("v1", [kept("name"), phone]),
+      keeping("v2", [kept("name"), Kept { ..phone, columns: ["phone", "mobile"] }]),
+      keeping("v3", [kept("name"), mobile]),
+      keeping("v4", [kept("name"), mobile], last),
+    ],
+    samples: [person("Ann", "phone", "555"), named("Bo")],
+    acceptable: [may_misread("phone", "v3"), may_misread("phone", "v4")],
+  }
+}
+
+const upgrade: List<Stage> = [
+  :run(["v1", "v2"]),
+  :backfill("v2"),
+  :run(["v2", "v3"]),
+  :run(["v3", "v4"]),
+]
+
+test "a version that finds no phone in any new record doesn't excuse storing a misread one" {
+  expect check(unlisting(:anew)).route is none
+  expect shown(check_rollout(unlisting(:anew), upgrade).findings).has("""
+    v4 loses phone: expected nothing, found "unlisted"
+      1. v2 writes name = "Bo"
+      2. v4 sets name to "Ann"  <- here
+      3. v3 reads it
+    """)
+
+  expect check_rollout(unlisting(:in_place), upgrade).passed()
+}
+
+test "nor does it for having run beside that version at first" {
+  var suite = unlisting(:writing_back)
+  suite.acceptable = [may_misread("phone")]
+  stages: List<Stage> = [:run(["v2"]), :run(["v1", "v4"]), :run(["v4"])]
+  expect headlines(check_rollout(suite, stages).findings)
+    == [`v4 loses phone: expected nothing, found "unlisted"`]
+}
+
+test "nor does it excuse a migration, even if its reader only comes after another" {
+  var suite = unlisting(:in_place)
+  suite.versions[2] = bringing(suite.versions[2], "unlist", [:fill("mobile", "unlisted")])
+  suite.versions[3] = bringing(suite.versions[3], "idle", [])
+  var stages = upgrade[..2] + [:migrate("unlist", []), :run(["v3"])]
+  if each(false, true) { stages.insert(3, :migrate("idle", [])) }
+  expect headlines(check_rollout(suite, stages).findings)
+    == [`unlist loses phone: expected nothing, found "unlisted"`]
+}
