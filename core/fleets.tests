@@ -2,9 +2,11 @@
 // end early, so they reach what becomes of a default or a filled value over several stages.
 
 import ./acceptance { AcceptableLoss }
-import ./columns { Editing, Kept, gold_and_free, keeping, kept }
+import ./chain { verb }
+import ./columns { Editing, Kept, gold_and_free, keeping, kept, may_lose, may_misread }
 import ./schedule { Stage }
 import ./scripts { Edit, bringing }
+import ./search { run_rollout }
 import ./suite { Suite }
 import ./toys { Row }
 import ./version { Version }
@@ -79,4 +81,11 @@ pub fn Plan.stages(self) -> List<Stage> {
   }
 
   stages + [:run(["v{@last}"])]
+}
+
+// Each loss of the tier that has to be declared for a plan to pass, as in "v2 update".
+pub fn declarations_needed(take suite: Suite<Row>, stages: [Stage]) -> List<Text> {
+  suite.acceptable = [may_lose("tier"), may_misread("tier")]
+  culprits = run_rollout(suite, stages).accepted.map(finding => finding.culprit())
+  Set.of(culprits.map(step => "{step.version} {verb(step.action)}")).keys().sorted()
 }

@@ -4,8 +4,7 @@ import mixedfleet { Fields, Stage, Suite, Version, check_rollout }
 import ./columns {
   Kept, gold_and_free, headlines, keeping, kept, may_lose, may_misread, showing, shown,
 }
-import ./chain { verb }
-import ./fleets { Chore, Knowing, Member, Plan, Saving, Tier, fleet_of }
+import ./fleets { Chore, Knowing, Member, Plan, Saving, Tier, declarations_needed, fleet_of }
 import ./scripts { bringing }
 import ./search { run_rollout }
 import ./toys { Row, named }
@@ -79,16 +78,6 @@ test "what an accepted loss left for a version that misread the value is owed in
   fleet: Stage = each(Stage.run(["v1", "v2", "v3"]), Stage.run(["v2", "v1", "v3"]))
   outcome = check_rollout(suite, [fleet, :migrate("tidy", []), :run(["v2"])])
   expect headlines(outcome.findings) == [`tidy loses tier: expected "paid", found nothing`]
-}
-
-// Each declaration that a plan needs in order to pass, as a field, a name and a kind of step.
-fn declarations_needed(take suite: Suite<Row>, stages: [Stage]) -> List<(Text?, Text, Text)> {
-  suite.acceptable = [may_lose("tier"), may_misread("tier")]
-  needed = run_rollout(suite, stages).accepted.map(finding => {
-    (finding.field(), finding.culprit().version, Text(verb(finding.culprit().action)))
-  })
-
-  Set.of(needed).keys().sorted_by(own => "{own.1} {own.2}")
 }
 
 fn expect_same_in_reverse(suite: Suite<Row>, stages: [Stage]) {

@@ -1,7 +1,8 @@
 // When a version that has stopped can show that an empty field is only being misread.
 
-import mixedfleet { Stage, Suite, Version, check, check_rollout }
+import mixedfleet { Fields, Stage, Suite, Version, check, check_rollout }
 import ./columns { Editing, Kept, headlines, keeping, kept, may_misread, person, shown }
+import ./fleets { Chore, Knowing, Member, Plan, Saving, Tier, declarations_needed, fleet_of }
 import ./scripts { bringing }
 import ./toys { Row, named }
 
@@ -56,4 +57,32 @@ test "nor does it excuse a migration, even if its reader only comes after anothe
   if each(false, true) { stages.insert(3, :migrate("idle", [])) }
   expect headlines(check_rollout(suite, stages).findings)
     == [`unlist loses phone: expected nothing, found "unlisted"`]
+}
+
+fn sets_nothing(_record: Fields, _field: Str) -> Bool { false }
+
+// The bystander finds no tier in any record, and stops before the first is written.
+fn expect_bystander_changes_nothing(take suite: Suite<Row>, stages: [Stage]) {
+  bystander = keeping("v0", [Kept { ..kept("tier"), columns: ["rank"] }])
+  suite.versions.push(Version { ..bystander, can_set: sets_nothing })
+  suite.samples.push(named("Cy"))
+  expect declarations_needed(suite, [Stage.run(["v0"])] + stages)
+    == declarations_needed(suite, stages)
+}
+
+test "a version that could never read the tier changes no verdict by having run earlier" (
+  members: [Member; 4],
+  chores: [Chore; 2],
+  plan: Plan,
+) {
+  expect_bystander_changes_nothing(fleet_of(members, chores, []), plan.stages())
+}
+
+test "nor does it before any update or migration that may store a default" {
+  knowing = Knowing { shows: each(none, some(Tier.free)), stores: each(none, some(Tier.paid)) }
+  members = [Member { knowing: Knowing {} }, Member { knowing, saving: each(Saving.all) }]
+  chore: Chore = each(Chore.idle, Chore.fill(:tier, :free), Chore.fill(:tier, :paid))
+  var stages: List<Stage> = [:run(["v1"]), :run(["v2"])]
+  if each(false, true) { stages.insert(1, :migrate("m2", [])) }
+  expect_bystander_changes_nothing(fleet_of(members, [chore], []), stages)
 }
