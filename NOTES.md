@@ -36,6 +36,8 @@
 - An update loses a value that every running version misreads once no version in the rollout, even one
   that has stopped, reads the right value. That includes moving it, or making its last good reader
   refuse the record.
+- A stopped version that shows no value doesn't excuse an update or a migration after which another
+  version in the rollout, which rightly showed none, shows one. Nor does it clear that step later on.
 - An update loses nothing by making a version that misread a field read its right value.
 - A field that's derived from another, or stamped by each update, changes untargeted. That's a loss
   until it's declared acceptable.

@@ -224,7 +224,8 @@ plan ends there. The finding names the backfill, and expects the value that shou
 Accepting the misreading doesn't let it through. The backfill isn't blamed if a version that runs at
 any later stage still reads the right value from the rewritten record, or if an earlier step had
 already lost that value in storing. An update loses a misread value too, if afterwards no version in
-the plan can read it, counting those that have stopped.
+the plan can read it, counting those that have stopped. But a stopped version that shows no value doesn't
+excuse a step after which another version, which rightly showed none, shows one.
 
 A pass covers the chains that your samples and `max_updates` give, with one step at a time on each
 record. Two updates that race aren't tried. Eight versions, with 20 fields of JSON and three samples,
@@ -269,8 +270,11 @@ for every rule:
   that a version gets to store. So give each field a value that no version would fill in, in a sample
   that each version can write.
 - Under rules 8 and 9, a value counts as still readable if some version in the plan shows it, even by
-  chance. An old version that no longer finds the field's column shows "no value". So if you accept a
-  misreading, an update may get away with storing a default in a field that should be empty.
+  chance. So if you accept a misreading, a step may get away with erasing a value that matches some
+  version's default, or that's still in a column which only a stopped version reads. It may also store a
+  default in a field that should be empty, if a version that's running or yet to start doesn't find the
+  field's column, and so shows "no value". A stopped one hides that only if no other version goes from
+  showing none to showing a value, as when the others refuse the record.
 
 Besides examples, the tests compare rollouts, tables, routes and rollback points with two slow
 models, on generated fleets of three or four versions. Both draw defaults, read-only fields, cleared

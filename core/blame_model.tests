@@ -4,13 +4,14 @@
 
 import ./acceptance { AcceptableLoss, Access }
 import ./chain { Action, Finding, Step }
+import ./fleets { Chore, Member, Plan, fleet_of }
 import ./oddities { Odd, Oddity, odd_suite }
 import ./schedule { Stage }
 import ./scripts { Script, with_scripts }
 import ./search { run_rollout }
 import ./suite { Suite }
 import ./survival { Change, Fields, Loss }
-import ./toys { Habits, Row, Tier, Updates, suite_with }
+import ./toys { Habits, Row, Tier, Updates, named, suite_with }
 import ./version { Version }
 
 // A record on its way through a rollout.
@@ -21,6 +22,8 @@ data Record {
   is_visited: Bool = false,
   steps: List<Step> = [],
   row: Row = [],
+  // The row as it was before the last step.
+  earlier_row: Row = [],
   // By each version that could meet the row, when it was stored.
   readings: List<Reading> = [],
   // What each field should read as. It leaves out one that was never set, or was lost in storing.
@@ -78,10 +81,13 @@ fn findings_in(suite: Suite<Row>, stages: [Stage]) -> List<Finding> {
   model.findings
 }
 
+fn Model.follow(edit self, stored: Record) {
+  if stored.is_refused { return }
+  @go_on(Record { ..stored, vanished: @vanished_in(stored), earlier_row: stored.row })
+}
+
 // Tries each thing that could happen next to a record.
-fn Model.follow(edit self, arrived: Record) {
-  if arrived.is_refused { return }
-  record = Record { ..arrived, vanished: @vanished_in(arrived) }
+fn Model.go_on(edit self, record: Record) {
   for version in versions_in(@suite, @stages[record.stage..=record.stage]) {
     if updates_in(record.steps) == @suite.max_updates { break }
     for field in version.fields.filter(field => not version.read_only.has(field)) {
@@ -98,7 +104,7 @@ fn Model.follow(edit self, arrived: Record) {
     @backfill(visited, versions_in(@suite, @stages[record.stage..=record.stage])[0])
   } else if record.stage + 1 < @stages.size {
     for visits_left in visits_in(@stages[record.stage + 1]) {
-      @follow(Record { ..record, stage: record.stage + 1, visits_left, is_visited: false })
+      @go_on(Record { ..record, stage: record.stage + 1, visits_left, is_visited: false })
     }
   }
 }
@@ -144,9 +150,7 @@ fn Model.update(edit self, before: Record, version: Version<Row>, change: Change
   }
 
   for field, value in copy after.truth {
-    if not @can_be_read(after, field, since: 0) {
-      @blame(edit after, field, value, after.steps.size)
-    }
+    if not @is_still_there(after, field) { @blame(edit after, field, value, after.steps.size) }
   }
 
   @check_taken(edit after)
@@ -269,7 +273,7 @@ fn Model.vanished_in(self, record: Record) -> Map<Text, Int> {
   is_migrated = record.steps.any(step => step.action is :migrate)
     or @stages[record.first_stage_ahead()..].any(stage => stage is :migrate(_, _))
   for field, _ in record.truth {
-    if is_migrated and not @can_be_read(record, field, since: 0) {
+    if is_migrated and not @is_still_there(record, field) {
       vanished[field] = record.vanished.get(field) else record.steps.size
     }
   }
@@ -426,6 +430,19 @@ fn Model.readers_of(self, record: Record) -> List<Version<Row>> {
   }
 
   versions_in(@suite, @stages[record.stage..=last])
+}
+
+// Whether any version in the rollout can get a field's right value. Those that have stopped can't
+// vouch for an empty field if the last step made some version show a value where it showed none.
+// Nor can they later, unless one that showed something else comes to show none.
+fn Model.is_still_there(self, record: Record, field: Str) -> Bool {
+  if record.truth[field] is not none { return @can_be_read(record, field, since: 0) }
+  was = @seen_by_each(Record { ..record, row: record.earlier_row }, field)
+  now = @seen_by_each(record, field)
+  is_filled = now.any((name, value) => value is not none and was.get(name) is some(none))
+  is_emptied = now.any((name, value) => value is none and was.get(name) is not some(none))
+  is_doubted = is_filled or (record.vanished.has(field) and not is_emptied)
+  @can_be_read(record, field, since: if is_doubted { record.stage } else { 0 })
 }
 
 // Whether a version that runs at the stage `since` or later gets a field's right value from the
@@ -749,4 +766,14 @@ test "a backfill that drops what a migration filled in loses it for a later vers
   habits = [Tier.exact, :unknown, :exact].map(tier => Habits { tier })
   suite = with_scripts(suite_with(habits, all_but([])), [Script { other: :fill_free }], "tier")
   expect_agreement(suite, [:run(["v2"]), :migrate("m2", ["v1"]), :backfill("v2"), :run(["v3"])])
+}
+
+test "the two agree on fleets that keep the tier in either of two columns" (
+  members: [Member; 4],
+  chores: [Chore; 2],
+  plan: Plan,
+) {
+  var suite = fleet_of(members, chores, anyone_may(:reading) + anyone_may(:storing))
+  if each(false, true) { suite.samples.push(named("Cy")) }
+  expect_agreement(suite, plan.stages())
 }

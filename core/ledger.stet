@@ -1,7 +1,7 @@
 // Remembers what each field of one record was last set to, so that a migration can be judged. The
 // views from before its step won't do, since other versions may run after it.
 
-import ./lookahead { is_readable, is_taken, will_be_readable }
+import ./lookahead { has_come_back, has_survived, is_taken }
 import ./schedule { Schedule }
 import ./survival { Change, Fields, Loss }
 import ./version { Version, shows }
@@ -180,6 +180,7 @@ pub fn Ledger.review<Stored: Owned + Copy>(
   edit self,
   versions: [Version<Stored>],
   schedule: Schedule,
+  before: Stored,
   record: Stored,
   views: Map<Int, Fields>,
   phase: Int,
@@ -203,8 +204,12 @@ pub fn Ledger.review<Stored: Owned + Copy>(
     is_there = views.any((reader, view) => {
       view.get(field) == entry.right.value and versions[reader].fields.has(field)
     })
-      or is_readable(versions, schedule, entry.right, record, 0)
-      or will_be_readable(versions, schedule, entry.right, record, phase)
+      or if entry.gone_at is none {
+        has_survived(versions, schedule, entry.right, before, record, phase)
+      } else {
+        has_come_back(versions, schedule, entry.right, before, record, phase)
+      }
+
     entry.gone_at = if is_there { none } else { entry.gone_at else step }
   }
 }

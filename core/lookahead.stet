@@ -50,6 +50,59 @@ pub fn will_be_readable<Stored: Owned + Copy>(
   will_be_readable(versions, schedule, right, rewritten, turn.phase)
 }
 
+// Whether some version in the plan can still get the right value, once a step has made the second
+// record from the first. One that has stopped may show no value just because it no longer finds the
+// field, so its word doesn't count against a version that saw the step fill the field in.
+pub fn has_survived<Stored: Owned + Copy>(
+  versions: [Version<Stored>],
+  schedule: Schedule,
+  right: Change,
+  before: Stored,
+  after: Stored,
+  phase: Int,
+) -> Bool {
+  claim result or is_missed_by_all(versions, schedule, right, after, phase)
+  claim if is_gone(versions, schedule, right, before, after, phase) { not result }
+
+  (is_readable(versions, schedule, right, after, 0)
+      and not fills_in(versions, schedule, right, before, after))
+    or will_be_readable(versions, schedule, right, after, phase)
+}
+
+// Whether a version in the plan rightly shows no value in the first record, and shows one in the
+// second.
+fn fills_in<Stored: Owned>(
+  versions: [Version<Stored>],
+  schedule: Schedule,
+  right: Change,
+  before: Stored,
+  after: Stored,
+) -> Bool {
+  right.value is none and schedule.versions_from(0).any(reader => {
+    reads_as(versions[reader], before, right)
+      and reading(versions[reader], right.field, after) is some(now)
+      and now.value is not none
+  })
+}
+
+// Whether a step brought back a value that was gone. A stopped version that showed no value all
+// along doesn't say so.
+pub fn has_come_back<Stored: Owned + Copy>(
+  versions: [Version<Stored>],
+  schedule: Schedule,
+  right: Change,
+  before: Stored,
+  after: Stored,
+  phase: Int,
+) -> Bool {
+  is_news = schedule.versions_from(0).any(reader => {
+    reads_as(versions[reader], after, right) and not reads_as(versions[reader], before, right)
+  })
+
+  (is_news and not fills_in(versions, schedule, right, before, after))
+    or will_be_readable(versions, schedule, right, after, phase)
+}
+
 // Whether each version in the whole plan that knows this field reads it alike in both records, or
 // refuses both.
 pub fn is_same_to_all<Stored: Owned>(
@@ -85,16 +138,19 @@ pub spec fn is_missed_by_all<Stored: Owned>(
   }
 }
 
-// A version that could come next knows the field, and none in the whole plan gets its right value.
+// A version that could come next knows the field, and none from there on gets its right value. Nor
+// does one that has stopped, unless it shows no value in a field that the step filled in.
 pub spec fn is_gone<Stored: Owned + Copy>(
   versions: [Version<Stored>],
   schedule: Schedule,
   right: Change,
-  record: Stored,
+  before: Stored,
+  after: Stored,
   phase: Int,
 ) -> Bool {
-  not is_readable(versions, schedule, right, record, 0)
-    and not will_be_readable(versions, schedule, right, record, phase)
+  (not is_readable(versions, schedule, right, after, 0)
+      or fills_in(versions, schedule, right, before, after))
+    and not will_be_readable(versions, schedule, right, after, phase)
     and any reader, version in versions {
       schedule.can_come_next(reader, phase) and version.fields.has(right.field)
     }

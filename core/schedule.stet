@@ -31,10 +31,8 @@ pub fn Rewrite.turn(self) -> Turn {
 pub data Phase {
   // Who can read it, each in the earliest phase in which it can.
   turns: List<Turn>,
-  // Who can update it. Acting later only leaves fewer versions to see a loss, so these are usually
-  // the same. But a loss that was seen can excuse a migration, so before one, each version gets
-  // another turn whenever a version has stopped.
-  editors: List<Turn>,
+  // The same, with another turn for each whenever a version has stopped.
+  all_turns: List<Turn>,
   rewrite: Rewrite? = none,
 }
 
@@ -45,7 +43,7 @@ pub fn Schedule.together(writers: [Int], fleet: [Int]) -> Schedule {
   turns = Set.of(fleet).keys().map(version => Turn { version, phase: 0 })
   Schedule {
     writers: writers.map(version => Turn { version, phase: 0 }),
-    phases: [Phase { turns, editors: turns }],
+    phases: [Phase { turns, all_turns: turns }],
   }
 }
 
@@ -158,11 +156,7 @@ fn phase_at(from: Int, fleets: [Fleet]) -> Phase {
     if rewrite is not none { break }
   }
 
-  Phase {
-    turns,
-    editors: if rewrite is some(:migration(_, _)) { all_turns } else { turns },
-    rewrite,
-  }
+  Phase { turns, all_turns, rewrite }
 }
 
 Stage is Shown {

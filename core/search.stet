@@ -8,7 +8,7 @@ import ./chain { Finding, Outcome, Problem, Step, keep_shortest, lists, verb }
 import ./defaults { Defaults }
 import ./ledger { Fault, Ledger, Unseen }
 import ./lookahead {
-  is_gone, is_missed_by_all, is_readable, is_same_to_all, is_taken, will_be_readable,
+  has_survived, is_gone, is_missed_by_all, is_same_to_all, is_taken, will_be_readable,
 }
 import ./schedule { Schedule, Stage, Turn }
 import ./suite { Suite, known_fields, migration_names, sample_changes, version_names }
@@ -68,9 +68,21 @@ fn Trail.review_ledger<Stored: Key + Owned + Copy>(
   edit self,
   versions: [Version<Stored>],
   schedule: Schedule,
+  before: Stored,
 ) {
   edit ledger = @state.ledger else return
-  ledger.review(versions, schedule, @state.record, @views, @state.phase, @steps.size)
+  ledger.review(versions, schedule, before, @state.record, @views, @state.phase, @steps.size)
+}
+
+fn State.is_empty_field_misread(self) -> Bool { @misread.any(right => right.value is none) }
+
+// Who can update the record. Acting later only leaves fewer versions to see a loss, so each one's
+// first turn will usually do. But a loss that was seen can excuse a migration, and a version that
+// shows no value counts for less once it has stopped.
+fn State.editors(self, schedule: Schedule) -> List<Turn> {
+  phase = schedule.phases[@phase]
+  may_differ = phase.rewrite is some(:migration(_, _)) or @is_empty_field_misread()
+  if may_differ { phase.all_turns } else { phase.turns }
 }
 
 // What a step was meant to do to a record.
@@ -157,7 +169,7 @@ pub fn run_chains<Stored: Key + Owned + Copy>(suite: Suite<Stored>, schedule: Sc
   while search.waiting.pop_front() is some(trail) {
     invariant search.has_failed() or found_only(suite.acceptable)
 
-    for turn in schedule.phases[trail.state.phase].editors {
+    for turn in trail.state.editors(schedule) {
       view = trail.views[turn.version]
       for change in possible_changes(suite.versions[turn.version], view, changes) {
         search.update(trail, turn, change)
@@ -253,7 +265,7 @@ fn Search.judge_update<Stored: Key + Owned + Copy>(
   // So it does for a misread value, once no version can read it.
   claim every right in before.state.misread {
     if right.field != change.field
-        and is_gone(@suite.versions, @schedule, right, record, turn.phase) {
+        and is_gone(@suite.versions, @schedule, right, before.state.record, record, turn.phase) {
       @answers_for(right.field, @suite.versions[turn.version].name)
     }
   }
@@ -267,7 +279,7 @@ fn Search.judge_update<Stored: Key + Owned + Copy>(
   if edit state.ledger is some(ledger) { ledger.set(change) }
   var trail = Trail { steps, updates: before.updates + 1, state, views: Views() }
   trail.views = @read_back(trail)
-  trail.review_ledger(@suite.versions, @schedule)
+  trail.review_ledger(@suite.versions, @schedule, before.state.record)
 
   // A version that misread the old value as the new one reads that back even if it stored nothing.
   is_skipped = before.state.misread.any(right => right.field == change.field and right != change)
@@ -288,14 +300,18 @@ fn Search.judge_update<Stored: Key + Owned + Copy>(
   }
 
   if edit trail.state.ledger is some(ledger) { ledger.note_remains(before.views, trail.views) }
-  @report_unreadable(edit trail)
+  @report_unreadable(edit trail, before.state.record)
   @report_lost_defaults(edit trail)
   trail
 }
 
 // If all who still run misread a value, none of them sees an update destroy it. So the versions
 // that have stopped, or are yet to start, are asked too.
-fn Search.report_unreadable<Stored: Key + Owned + Copy>(edit self, edit trail: Trail<Stored>) {
+fn Search.report_unreadable<Stored: Key + Owned + Copy>(
+  edit self,
+  edit trail: Trail<Stored>,
+  before: Stored,
+) {
   proved require are_views_of(@suite, trail.state.record, trail.views)
   proved require @has_failed() or trail.state.is_excused(@suite.acceptable)
   proved require trail.steps.last() is some(last) and last.action is not :read
@@ -306,19 +322,19 @@ fn Search.report_unreadable<Stored: Key + Owned + Copy>(edit self, edit trail: T
   claim @has_failed()
     or (found_only(@suite.acceptable) and trail.state.is_excused(@suite.acceptable))
   claim every right in (old trail).state.misread {
-    if is_gone(@suite.versions, @schedule, right, trail.state.record, trail.state.phase) {
+    if is_gone(@suite.versions, @schedule, right, before, trail.state.record, trail.state.phase) {
       @answers_for(right.field, by)
     }
   }
 
   destroyed = trail.state.misread.filter(right => {
-    record = trail.state.record
-    not is_readable(@suite.versions, @schedule, right, record, 0)
-      and not will_be_readable(@suite.versions, @schedule, right, record, trail.state.phase)
+    not has_survived(
+      @suite.versions, @schedule, right, before, trail.state.record, trail.state.phase,
+    )
   })
 
   prove every right in trail.state.misread {
-    if is_gone(@suite.versions, @schedule, right, trail.state.record, trail.state.phase) {
+    if is_gone(@suite.versions, @schedule, right, before, trail.state.record, trail.state.phase) {
       destroyed.has(right)
     }
   }
@@ -361,10 +377,12 @@ fn Search.backfill<Stored: Key + Owned + Copy>(
   var before = replace(edit trail.views, Views())
   trail.steps.push(Step { version: version.name, action: :backfill })
   trail.state.phase = turn.phase
-  trail.state.record = version.write(before[turn.version]) catch e {
+  record = version.write(before[turn.version]) catch e {
     @outcome.add_refusal(trail.steps, e.reason)
     return false
   }
+
+  earlier = replace(edit trail.state.record, record)
 
   // What looked like a default may have been in the record, so even a version that stops here is
   // asked whether it still shows it.
@@ -420,7 +438,7 @@ fn Search.backfill<Stored: Key + Owned + Copy>(
   targets = set_all(kept, before[turn.version]) + owed
   intact = rewritten.filter(right => not destroyed.has(right))
   trail.views = @read_back(trail)
-  trail.review_ledger(@suite.versions, @schedule)
+  trail.review_ledger(@suite.versions, @schedule, earlier)
   @compare_views(edit trail, turn.version, :store(targets, intact))
   @report_destroyed(edit trail, destroyed)
   prove if @schedule.can_come_next(turn.version, turn.phase) {
@@ -496,7 +514,9 @@ fn Search.migrate<Stored: Key + Owned + Copy>(
 
   var ledger = trail.state.ledger.take() else panic("the record was written before this migration")
   ledger.forget_losses(trail.state.lost)
-  ledger.review(@suite.versions, @schedule, trail.state.record, trail.views, turn.phase, step)
+  ledger.review(
+    @suite.versions, @schedule, earlier, trail.state.record, trail.views, turn.phase, step,
+  )
   ledger.note_spoiled(@suite.versions, @schedule, earlier, trail.state.record, turn.phase, step)
   prove if not @has_failed() and before.ledger is some(first) {
     every entry in first.entries {
@@ -893,7 +913,11 @@ fn Search.follow<Stored: Key + Owned + Copy>(edit self, take first: Trail<Stored
     // If some version couldn't read the record, there's nothing to compare its next view with.
     if trail.views.size < phase.turns.size { return }
     trail.state.name_suspects(trail.steps)
-    if @seen.has(trail.state) { return }
+
+    // A backfill may have left a record like a new one, which shows a stored misreading in fewer
+    // steps.
+    is_shortcut = trail.steps.size == 1 and trail.state.is_empty_field_misread()
+    if @seen.has(trail.state) and not is_shortcut { return }
     @seen.add(trail.state)
 
     // Until the next rewrite, comparing each reader's views shows any change to its defaults.
