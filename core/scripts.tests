@@ -14,6 +14,8 @@ pub type Edit =
   | move_or_clear(Text, Text)
   // A column, and the value to store if the row lacks it.
   | fill(Text, Text)
+  // This adds 10 to a number, which starts from 0, so a restart adds it again.
+  | add_ten(Text)
   | drop(Text)
   | need(Text)
 
@@ -35,6 +37,7 @@ fn run_script(row: Row, script: [Edit]) -> Row {
         if cells.swap_remove(from) is some(value) { cells[to] = value }
       }
       :fill(column, value) => if not cells.has(column) { cells[column] = value }
+      :add_ten(column) => cells[column] = "{(cells.get(column)?.to_int() else 0) + 10}"
       :drop(column) => _ = cells.swap_remove(column)
       :need(column) => if not cells.has(column) { fail Refusal { reason: "no {column}" } }
     }

@@ -1,0 +1,169 @@
+// What a migration fills in, for a version that's yet to start.
+
+import mixedfleet { Fields, Hop, Stage, Suite, Version, check, check_rollout }
+import ./columns {
+  Editing, Kept, gold_and_free, headlines, keeping, kept, may_lose, may_misread, person, showing,
+  shown,
+}
+import ./scripts { Edit, bringing }
+import ./toys { Row }
+
+// v2 brings the migration, but only v3 knows the tier.
+fn early_tiers(first: Editing) -> Suite<Row> {
+  Suite {
+    versions: [
+      keeping("v1", [kept("name")], first),
+      bringing(keeping("v2", [kept("name")]), "tiers", [:fill("tier", "free")]),
+      keeping("v3", [kept("name"), kept("tier")]),
+    ],
+    samples: gold_and_free(),
+  }
+}
+
+const backfilled: List<Stage> = [
+  :migrate("tiers", ["v1"]),
+  :run(["v1", "v2"]),
+  :backfill("v2"),
+  :run(["v2", "v3"]),
+]
+
+test "a backfill can't erase what a migration filled in" {
+  suite = early_tiers(:anew)
+  expect check(suite).route is none
+  expect shown(check_rollout(suite, backfilled).findings).has("""
+    v2 loses tier: expected "free", found nothing
+      1. v1 writes name = "Ann"
+      2. tiers migrates it
+      3. v2 rewrites it in a backfill  <- here
+      4. v3 reads it
+    """)
+}
+
+test "each version that erases it has to be declared" {
+  var suite = early_tiers(:anew)
+  (excused, other) = each(("v1", "v2"), ("v2", "v1"))
+  suite.acceptable = [may_misread("tier"), may_lose("tier", excused)]
+  expect headlines(check_rollout(suite, backfilled).findings)
+    == ["{other} loses tier: expected \"free\", found nothing"]
+
+  suite.acceptable = [may_lose("tier", "v1"), may_lose("tier", "v2")]
+  expect check_rollout(suite, backfilled).passed()
+}
+
+test "it may be erased if no version that knows it runs later, or if it's that version's default" {
+  var suite = early_tiers(:anew)
+  expect check_rollout(suite, backfilled[..3]).passed()
+
+  suite.versions[2] = keeping("v3", [kept("name"), showing("tier", "free")])
+  expect check_rollout(suite, backfilled).passed()
+}
+
+fn crediting(script: Edit) -> Suite<Row> {
+  newer = bringing(keeping("v2", [kept("name"), kept("credit")]), "credits", [script])
+  Suite {
+    versions: [keeping("v1", [kept("name")]), newer],
+    samples: [person("Ann", "credit", "1"), person("Bo", "credit", "2")],
+  }
+}
+
+test "a restart can't pay a credit again" {
+  report = check(crediting(:add_ten("credit")))
+  expect report.route is none
+  expect shown(report.findings).has("""
+    credits loses credit: expected "10", found "20"
+      1. v1 writes name = "Ann"
+      2. credits migrates it
+      3. credits migrates it  <- here
+      4. v2 reads it
+    """)
+}
+
+test "there's a route if that's accepted, or if it only pays where there's no credit" {
+  suite = each(
+    Suite { ..crediting(:add_ten("credit")), acceptable: [may_lose("credit", "credits")] },
+    crediting(:fill("credit", "10")),
+  )
+
+  expect check(suite).route == some([Hop { from: "v1", to: "v2", migrations: ["credits"] }])
+}
+
+test "a restart may fill the field in afresh after an update" {
+  report = check(crediting(:copy_over("name", "credit")))
+  expect report.route is not none and report.findings.is_empty()
+}
+
+// After the credits, another migration runs, and then v3, which keeps the credit in this way.
+fn after_credits(credits: Edit, next: Edit, credit: Kept) -> List<Text> {
+  var suite = crediting(credits)
+  suite.versions.push(bringing(keeping("v3", [kept("name"), credit]), "next", [next]))
+  stages: List<Stage> = [:migrate("credits", ["v1"]), :migrate("next", []), :run(["v3"])]
+  headlines(check_rollout(suite, stages).findings)
+}
+
+test "a restart is blamed even if the credit can only be read after another migration" {
+  balance = Kept { ..kept("credit"), columns: ["balance"] }
+  expect after_credits(:add_ten("credit"), :move("credit", "balance"), balance)
+    == [`credits loses credit: expected "10", found "20"`]
+}
+
+test "another migration may give the field a new value, but can't erase it" {
+  credit = each(kept("credit"), showing("credit", "0"))
+  expect after_credits(:fill("credit", "10"), :copy_over("name", "credit"), credit).is_empty()
+
+  found = if credit.shows is none { "nothing" } else { `"0"` }
+  expect after_credits(:fill("credit", "10"), :drop("credit"), credit)
+    == ["next loses credit: expected \"10\", found {found}"]
+}
+
+// v3 refuses a record that has no title, which v2 writes, and which v3's migration copies.
+fn needing_titles(first: Editing, tier: Kept) -> Suite<Row> {
+  var suite = early_tiers(first)
+  both = keeping("v2", [Kept { ..kept("name"), columns: ["name", "title"] }])
+  title = Kept { ..kept("name"), columns: ["title"], old_columns: ["name"], is_required: true }
+  suite.versions[1] = Version { ..both, migration: suite.versions[1].migration }
+  suite.versions[2] =
+    bringing(keeping("v3", [title, tier]), "titles", [:copy_over("name", "title")])
+  suite
+}
+
+test "it can't be erased while its reader still refuses the record" {
+  tier = each(kept("tier"), showing("tier", "paid"))
+  found = if tier.shows is none { "nothing" } else { `"paid"` }
+  expect headlines(check_rollout(needing_titles(:in_place, tier), backfilled).findings)
+    == ["v2 loses tier: expected \"free\", found {found}"]
+
+  stages: List<Stage> = [:migrate("tiers", ["v1"]), :migrate("titles", []), :run(["v3"])]
+  expect check_rollout(needing_titles(:in_place, tier), stages).passed()
+  expect headlines(check_rollout(needing_titles(:anew, tier), stages).findings)
+    == ["v1 loses tier: expected \"free\", found {found}"]
+}
+
+test "a default that shows once a migration has made the record readable isn't a filled value" {
+  var suite = needing_titles(:in_place, showing("tier", "paid"))
+  both = Kept { ..kept("name"), columns: ["name", "title"] }
+  suite.versions[1] = keeping("v2", [both, showing("tier", "free")])
+  stages: List<Stage> = [:run(["v1"]), :migrate("titles", []), :backfill("v2"), :run(["v3"])]
+  expect check_rollout(suite, stages).passed()
+}
+
+test "a backfill can't store its own misreading of it, even if its reader needed it filled" {
+  var suite = early_tiers(:in_place)
+  misreader = keeping("v2", [kept("name"), Kept { ..kept("tier"), never_sets: ["free"] }])
+  suite.versions[1] = Version {
+    ..misreader,
+    read: read_free_as_gold,
+    migration: suite.versions[1].migration,
+  }
+
+  suite.versions[2] =
+    keeping("v3", [kept("name"), Kept { ..kept("tier"), is_required: each(false, true) }])
+  stages: List<Stage> = [:run(["v1"]), :migrate("tiers", []), :backfill("v2"), :run(["v3"])]
+  expect headlines(check_rollout(suite, stages).findings)
+    == [`v2 loses tier: expected "free", found "gold"`]
+}
+
+fn read_free_as_gold(row: Row) -> Fields {
+  var fields = keeping("", [kept("name"), kept("tier")]).read(row)
+  if fields.get("tier") == "free" { fields["tier"] = "gold" }
+  fields
+}
