@@ -1,12 +1,13 @@
 // What a migration fills in, for a version that's yet to start.
 
-import mixedfleet { Fields, Hop, Stage, Suite, Version, check, check_rollout }
+import mixedfleet { Change, Fields, Hop, Stage, Suite, Version, check, check_rollout }
 import ./columns {
   Editing, Kept, gold_and_free, headlines, keeping, kept, may_lose, may_misread, person, showing,
   shown,
 }
+import ./fleets { Chore, Knowing, Member, Plan, Saving, Tier, declarations_needed, fleet_of }
 import ./scripts { Edit, bringing }
-import ./toys { Row }
+import ./toys { Row, named }
 
 // v2 brings the migration, but only v3 knows the tier.
 fn early_tiers(first: Editing) -> Suite<Row> {
@@ -166,4 +167,88 @@ fn read_free_as_gold(row: Row) -> Fields {
   var fields = keeping("", [kept("name"), kept("tier")]).read(row)
   if fields.get("tier") == "free" { fields["tier"] = "gold" }
   fields
+}
+
+// A record whose tier nobody has set. `filled` is what a migration last stored for the plan's last
+// version to read, and `culprit` is the step that has since taken that out of the row.
+data Watched { row: Row, filled: Text? = none, culprit: Text? = none, can_update: Bool = true }
+
+// A plan, and the losses that the search says it has.
+data Watch { suite: Suite<Row>, stages: List<Stage>, needed: List<Text> }
+
+fn Watch.tier_in(self, row: Row) -> Text? { @running(@stages.size - 1)[0].read(row).get("tier") }
+
+fn Watch.running(self, stage: Int) -> List<Version<Row>> {
+  @suite.versions.filter(version => @stages[stage].running().has(version.name))
+}
+
+fn holds(row: Row, value: Str?) -> Bool { row.any(cell => cell.1 == value) }
+
+fn Watched.after(self, take row: Row, step: Str) -> Watched {
+  is_gone = @filled is not none and not holds(row, @filled)
+  culprit = if is_gone { @culprit else step } else { none }
+  Watched { ..self, row, culprit }
+}
+
+// This knows nothing of how the search follows a filled value. It only looks at the row.
+fn Watch.expect_blame(self, record: Watched, stage: Int, is_rewritten: Bool = false) {
+  if stage == @stages.size {
+    if record.culprit is some(step) and @tier_in(record.row) != record.filled {
+      expect @needed.has(step)
+    }
+
+    return
+  }
+
+  for version in @running(stage).filter(_ => record.can_update) {
+    row = version.update(record.row, Change { field: "name", value: "Bo" })
+    updated = Watched { ..record.after(row, "{version.name} update"), can_update: false }
+    @expect_blame(updated, stage, is_rewritten)
+  }
+
+  if is_rewritten or @stages[stage] is :run(_) { return @expect_blame(record, stage + 1) }
+  :migrate(name, _) = @stages[stage] else {
+    version = @running(stage)[0]
+    row = version.write(version.read(record.row))
+    return @expect_blame(record.after(row, "{version.name} backfill"), stage, true)
+  }
+
+  script = @suite.versions.filter_map(own => own.migration).filter(own => own.name == name)[0]
+  row = script.migrate(record.row)
+  var once = record.after(row, "{name} migrate")
+  tier = @tier_in(row)
+  if tier != @tier_in(record.row) and holds(row, tier) and record.culprit is none {
+    once = Watched { ..once, filled: tier, culprit: none }
+  }
+
+  @expect_blame(once, stage, true)
+  @expect_blame(once.after(script.migrate(row), "{name} migrate"), stage, true)
+}
+
+fn expect_fills_kept(suite: Suite<Row>, stages: [Stage]) {
+  watch = Watch { suite, stages, needed: declarations_needed(suite, stages) }
+  for writer in watch.running(0).filter(version => not version.fields.has("tier")) {
+    watch.expect_blame(Watched { row: writer.write(named("Ann")) }, 0)
+  }
+}
+
+test "any step that takes a filled value out of the row is blamed, if a later version misses it" (
+  members: [Member; 4],
+  chores: [Chore; 2],
+  plan: Plan,
+) {
+  expect_fills_kept(fleet_of(members, chores, []), plan.stages())
+}
+
+test "so it is for each two migrations, with any stage between them and the first to know the tier" {
+  knowing = Knowing { shows: each(none, some(Tier.paid)) }
+  members = [Member {}, Member { saving: each(Saving.in_place, Saving.anew) }, Member { knowing }]
+  chores = [
+    each(Chore.fill(:tier, :free), Chore.add_ten(:tier)),
+    each(Chore.idle, Chore.fill(:tier, :paid), Chore.drop(:tier), Chore.add_ten(:tier)),
+  ]
+
+  var stages: List<Stage> = [:migrate("m2", ["v1"]), :migrate("m3", ["v1"]), :run(["v3"])]
+  stages.insert(each(1, 2), each(Stage.run(["v2"]), Stage.backfill("v2")))
+  expect_fills_kept(fleet_of(members, chores, []), stages)
 }

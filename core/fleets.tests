@@ -19,7 +19,7 @@ pub type Saving = in_place | writing_back | anew
 pub data Knowing { column: Column = :tier, shows: Tier? = none, stores: Tier? = none }
 
 pub data Member { knowing: Knowing? = none, saving: Saving = :in_place }
-pub type Chore = idle | fill(Column, Tier) | drop(Column) | move_to_level
+pub type Chore = idle | fill(Column, Tier) | drop(Column) | move_to_level | add_ten(Column)
 
 // The versions are v1, v2 and so on, and from v2 on they bring the migrations m2, m3 and so on.
 pub fn fleet_of(
@@ -58,6 +58,7 @@ fn Chore.script(self) -> List<Edit> {
     :fill(column, tier) => [:fill("{column}", "{tier}")]
     :drop(column) => [:drop("{column}")]
     :move_to_level => [:move("tier", "level")]
+    :add_ten(column) => [:add_ten("{column}")]
   }
 }
 
