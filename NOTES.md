@@ -10,8 +10,8 @@
 6. I'm never told that I can roll back from a stage where a tested chain would lose data.
 7. Nothing passes because nothing was tested.
 8. Accepting that a field may be misread never lets any step store it wrongly.
-9. I'm never given a route on which a tested chain destroys a value, unless I accepted that loss in
-   storing. This leaves out the fields that only stopped versions know.
+9. No tested chain on my route destroys a value that a later version would read, even one that a
+   migration filled in, unless I accepted that loss in storing.
 10. A route runs each migration in exactly one stage, in order, and never starts a version before its
     own migration and all earlier ones have finished.
 11. A plan passes only if no tested chain has an undeclared loss, whether a migration reached the record
@@ -78,8 +78,17 @@
 - It isn't blamed for putting a misreading right, or for a value already lost in storing. It may restore
   such a value, or fill in a field that the loss left empty. But it's blamed if it takes from a version
   the right value, where that version still read it, or a value that the loss left in its place.
-- A value that it fills in is like a default. It has to survive for each version that has shown it, and
-  others may show something else.
+- A value that it fills in has to survive for each later version that would read it, and others may show
+  something else. The update, backfill or migration that erases or changes it is blamed.
+- The exception is that a migration may replace it with another value, until that version has shown it.
+  It may not do so by running twice in a row, with no update between.
+- A backfill that reads the filled value and stores it has set the field.
+- A filled value is known by a version's reading that changes at the migration's step. If every version
+  that sees it refused the record before, it may be just a default, so an update or a backfill may change it.
+- A version may only be able to read it after further migrations. So three kinds of step are also judged
+  by what it will then read in a field that was never set: a restart, a backfill, and an update to the
+  value that its field already had. The last two only count in a record that a migration has changed, and
+  for the fields that their own version doesn't know.
 - A version that starts later isn't held to the record as it was before the migration. What it would
   have lost at an earlier step is only reported if it's still wrong when that version meets the record.
 - An update that destroys a value which no running version knows is blamed for it, if a version that

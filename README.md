@@ -139,7 +139,12 @@ A migration runs beside versions that go on working. It's tried once and twice o
 updates before, between and after, and it may miss a record that's written meanwhile. It loses a value
 if a version that runs during or after it read that value rightly before its step and doesn't
 afterwards, or if it leaves no version in the plan able to read it. Any other wrong reading is blamed on
-the read. NOTES.md has the finer points.
+the read.
+
+What it fills into a field that nobody has set has to survive for each later version that would read it.
+An update, a backfill or a migration that erases it is blamed, and so is a migration that changes it by
+running twice in a row. To see what such a version would read, a later migration may be tried on a record
+that a backfill before it hasn't rewritten. NOTES.md has the finer points.
 
 ## A withdrawn release
 

@@ -39,6 +39,20 @@ data Record {
   // For each right value that no version can read, the step since which none could.
   vanished: Map<Text, Int> = Map(),
   taken: List<Taken> = [],
+  filled: List<Filled> = [],
+  // The steps at which a migration changed the row.
+  migrated_at: List<Int> = [],
+}
+
+// What a version that's yet to meet the record would read in a field that was never set, and what
+// it would have read otherwise. `is_seen` says that some version saw the value arrive.
+data Filled {
+  version: Text,
+  field: Text,
+  value: Text,
+  otherwise: Text? = none,
+  is_seen: Bool = true,
+  changed_at: Int? = none,
 }
 
 // A value that a version read before the migration's step at `step`, and hasn't since.
@@ -154,6 +168,13 @@ fn Model.update(edit self, before: Record, version: Version<Row>, change: Change
   }
 
   @check_taken(edit after)
+  after.filled.retain(own => own.field != change.field)
+  is_idle = version.read(before.row).get(change.field) == change.value
+  @check_filled(
+    before,
+    edit after,
+    if is_idle { @never_set(before, but: version.fields) } else { [] },
+  )
   @follow(after)
 }
 
@@ -202,6 +223,8 @@ fn Model.backfill(edit self, before: Record, version: Version<Row>) {
   }
 
   @check_taken(edit after)
+  after.filled.retain(own => own.changed_at is not none or view.get(own.field) != own.value)
+  @check_filled(before, edit after, @never_set(before, but: version.fields))
   @follow(after)
 }
 
@@ -250,7 +273,118 @@ fn Model.migrate(edit self, before: Record, name: Str) {
   }
 
   @check_taken(edit after)
+  is_rerun = before.migrated_at.has(step - 1) and before.steps[step - 2].version == name
+  if after.row != before.row { after.migrated_at.push(step) }
+  @note_filled(before, edit after, is_rerun)
+  @check_filled(before, edit after, if is_rerun { @never_set(before) } else { [] })
   @follow(after)
+}
+
+fn Model.never_set(self, record: Record, but: [Text] = []) -> List<Text> {
+  fields = Set.of(@suite.versions.flat_map(version => version.fields)).keys()
+  fields.filter(
+    field => not (record.given.has(field) or record.damaged.has(field) or but.has(field))
+  )
+}
+
+// A step fills in a field for each later version that shows a new value in it. That may take the
+// place of an earlier one, unless it comes of running a migration twice in a row.
+fn Model.note_filled(self, before: Record, edit after: Record, is_rerun: Bool) {
+  for field in @never_set(before) {
+    was = @seen_by_each(before, field)
+    var added = List<Filled>()
+    for name, shown in @seen_by_each(after, field) {
+      value = shown else continue
+      if not @stages[after.stage..].any(stage => stage.running().has(name)) { continue }
+      if was.get(name) == some(shown) { continue }
+      var own = Filled { version: name, field, value, otherwise: was.get(name) else none }
+      at = after.filled.find_where(known => {
+        known.version == name and known.field == field and known.changed_at is none
+      })
+
+      if at is some(index) {
+        earlier = copy after.filled[index]
+        if earlier.value == value or earlier.otherwise == value { continue }
+        own.otherwise = earlier.otherwise
+        if not is_rerun { _ = after.filled.remove(index) }
+      }
+
+      added.push(own)
+    }
+
+    is_seen = added.any(own => was.has(own.version))
+    after.filled.append(added.map(own => Filled { ..own, is_seen }))
+  }
+}
+
+// Blames a step for changing a filled value, once its version comes. In a row that a migration has
+// changed, the fields in `steady` also have to end up as they would have without the step.
+fn Model.check_filled(edit self, before: Record, edit after: Record, steady: [Text]) {
+  step = after.steps.size
+  is_migration = after.steps[step - 1].action is :migrate
+  for own in replace(edit after.filled, []) {
+    version = versions_in(@suite, [:run([own.version])])[0]
+    var shown = @seen_by_each(after, own.field).get(own.version)
+    if shown is none
+        and @met_by(version, after) is some(view)
+        and view.get(own.field) != own.value {
+      otherwise = @met_by(version, Record { ..after, row: before.row })
+      if otherwise is none or otherwise?.get(own.field) == own.value {
+        shown = some(view.get(own.field))
+      }
+    }
+
+    if shown is none or after.row == before.row {
+      after.filled.push(own)
+    } else if shown == some(some(own.value)) {
+      after.filled.push(Filled { ..own, changed_at: none })
+    } else if own.is_seen or is_migration or own.changed_at is not none {
+      after.filled.push(Filled { ..own, changed_at: own.changed_at else step })
+    }
+  }
+
+  for version in versions_in(@suite, @stages[after.stage..]) {
+    if steady.is_empty() or before.migrated_at.is_empty() { break }
+    was = @met_by(version, Record { ..after, row: before.row }) else continue
+    now = @met_by(version, after) else continue
+    is_rest_alike = version.fields.all(own => steady.has(own) or was.get(own) == now.get(own))
+    for field, value in was {
+      if not steady.has(field) or now.get(field) == value { continue }
+      is_known = after.filled.any(own => {
+        own.version == version.name and own.field == field and own.changed_at == step
+      })
+
+      if not is_known and (is_migration or is_rest_alike or not now.has(field)) {
+        after.filled.push(Filled { version: version.name, field, value, changed_at: step })
+      }
+    }
+  }
+
+  for own in replace(edit after.filled, []) {
+    reading = after.readings.first_where(reading => reading.version == own.version) else {
+      after.filled.push(own)
+      continue
+    }
+
+    loss = Loss { field: own.field, expected: own.value, found: reading.view.get(own.field) }
+    if own.changed_at is some(at) and loss.found != loss.expected {
+      chain = after.steps + [Step { version: own.version, action: :read }]
+      @findings.push(Finding { chain, step: at, problem: :lost(loss) })
+    }
+  }
+}
+
+// What a version would read when it next runs, if only migrations reached the record until then.
+fn Model.met_by(self, version: Version<Row>, record: Record) -> Fields? {
+  var row = copy record.row
+  for stage in record.first_stage_ahead()..@stages.size {
+    if @stages[record.stage..=stage].any(own => own.running().has(version.name)) { break }
+    if @stages[stage] is :migrate(name, _) {
+      row = @migrated(row, name) catch _ { return none }
+    }
+  }
+
+  some(version.read(row)) catch _ { none }
 }
 
 // Blames a migration for each value that it took, once the version that it took it from comes.

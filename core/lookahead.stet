@@ -1,8 +1,8 @@
 // Tells a value that's only misread from one that's gone, by asking the versions further on.
 
 import ./schedule { Schedule }
-import ./survival { Change }
-import ./version { Version, migration_of, read_known, reads_as, shows }
+import ./survival { Change, Fields }
+import ./version { Version, migration_of, read_known, reads_as, shows, view_of }
 
 // Whether a version that runs in this phase or later reads the right value from this record.
 pub fn is_readable<Stored: Owned>(
@@ -101,6 +101,28 @@ pub fn has_come_back<Stored: Owned + Copy>(
 
   (is_news and not fills_in(versions, schedule, right, before, after))
     or will_be_readable(versions, schedule, right, after, phase)
+}
+
+// What a version will read in this record when it next runs, after the migrations before that. The
+// backfills are left out, since each answers for itself. It's none if the record is refused.
+pub fn foresee<Stored: Owned + Copy>(
+  versions: [Version<Stored>],
+  schedule: Schedule,
+  reader: Int,
+  record: Stored,
+  from: Int,
+) -> Fields? {
+  var migrated = copy record, phase = from
+  while not schedule.phases[phase].turns.any(turn => turn.version == reader) {
+    rewrite = try schedule.phases[phase].rewrite
+    if rewrite is :migration(turn, _) {
+      migrated = migration_of(versions[turn.version]).migrate(migrated) catch _ { return none }
+    }
+
+    phase = rewrite.turn().phase
+  }
+
+  view_of(versions[reader], migrated)
 }
 
 // Whether each version in the whole plan that knows this field reads it alike in both records, or

@@ -26,12 +26,16 @@ fn visits_in(stage: Stage) -> List<Int> {
 }
 
 // `origin` is the row as its write, backfill or migration left it. `shown` has the defaults that
-// versions have shown, by version and field.
+// versions have shown, by version and field. `filled` has what migrations have stored for them in
+// fields that were never set.
 data Record {
   row: Row = [],
   origin: Row = [],
   truth: Truth = Truth(),
   shown: Map<(Text, Text), Text> = Map(),
+  filled: Map<(Text, Text), Text> = Map(),
+  // The migration that made the last step.
+  migrated_by: Text? = none,
 }
 
 pub fn model_passes(suite: Suite<Row>, stages: [Stage]) -> Bool {
@@ -74,7 +78,7 @@ fn survives(suite: Suite<Row>, stages: [Stage], place: Place, arrived: Record) -
   if place.visits_left > 0 {
     rewritten = match stages[place.stage] {
       :backfill(name) => record.after(version_named(suite, name), :backfill)
-      :migrate(name, _) => record.after(version_named(suite, name), :migrate)
+      :migrate(name, _) => record.migrated(suite, name)
       :run(_) => panic("it makes no visits")
     }
 
@@ -87,18 +91,37 @@ fn survives(suite: Suite<Row>, stages: [Stage], place: Place, arrived: Record) -
   })
 }
 
+// A migration may store a new value in a field that was never set, unless it's running twice in a
+// row or the last one is gone. The toys' migrations never store a default.
+fn Record.migrated(self, suite: Suite<Row>, name: Str) -> Record {
+  var next = @after(version_named(suite, name), :migrate)
+  next.migrated_by = name
+  for version in suite.versions {
+    view = version.read(next.row) catch _ { continue }
+    for field, value in view {
+      if @truth.has(field) or not next.row.any(cell => cell.1 == value) { continue }
+      owed = @filled.get((version.name, field))
+      may_replace = @migrated_by != name and @row.any(cell => cell.1 == owed)
+      if owed is none or may_replace { next.filled[(version.name, field)] = value }
+    }
+  }
+
+  next
+}
+
 // The fields that a version gets wrong. One that was never set has to read as it did at first.
 fn Record.wrong_for(self, version: Version<Row>) -> List<Text> {
   view = version.read(@row)
   version.fields.filter(field => {
     if @shown.get((version.name, field)) is some(own) and view.get(field) != own { return true }
+    if @filled.get((version.name, field)) is some(own) and view.get(field) != own { return true }
     if @truth.get(field) is some(value) { return view.get(field) != value }
     view.get(field) != version.read(@origin).get(field)
   })
 }
 
 fn Record.after(self, version: Version<Row>, action: chain.Action) -> Record {
-  var next = copy self
+  var next = Record { ..self, migrated_by: none }
   match action {
     :write(sample) => next.store(version, sample)
     :backfill => next.store(version, version.read(@row))
@@ -106,6 +129,7 @@ fn Record.after(self, version: Version<Row>, action: chain.Action) -> Record {
       next.row = version.update(@row, change)
       next.truth[change.field] = change.value
       next.shown.retain((key, _) => key.1 != change.field)
+      next.filled.retain((key, _) => key.1 != change.field)
     }
     :migrate => {
       migration = version.migration else panic("no such migration")
@@ -216,7 +240,18 @@ fn expect_lost_default(suite: Suite<Row>, finding: Finding, loss: Loss) {
     and not earlier.any(step => step.action is :update(change) and change.field == loss.field)
   is_restored = is_only_backfilled and earlier.any(step => step.action is :migrate)
   expect not before.truth.has(loss.field) or is_restored
-  expect reader.read(before.row).get(loss.field) == loss.expected
+
+  // What a migration filled in may be erased before its reader can make anything of the record.
+  is_erased = earlier.any(step => step.action is :migrate)
+    and before.row.any(cell => cell.1 == loss.expected)
+    and not after.row.any(cell => cell.1 == loss.expected)
+  if is_erased { return }
+
+  // A change can only be seen since the last record that the reader didn't refuse.
+  seen = List
+    .filled_by(earlier.size, at => replay(suite, earlier[..=at]).row)
+    .filter_map(row => some(reader.read(row)) catch _ { none })
+  expect seen.last()?.get(loss.field) == loss.expected
   expect reader.read(after.row).get(loss.field) != loss.expected
 }
 
@@ -339,4 +374,36 @@ test "a migration's loss replays though a version that misread the value had upd
   script = Script { name: :move_or_clear, other: :undo_on_restart }
   suite = with_scripts(suite_from([strict, usual], [Quirks { phone: :blank }]), [script], "phone")
   expect_agreement(suite, [:run(["v0", "v1"]), :migrate("m1", ["v0"]), :run(["v1"])])
+}
+
+test "an update that erases a filled value is named, though it makes the reader refuse the record" {
+  suite = suite_from([
+    Design { name_columns: :old, has_phone: false, strangers: :drop },
+    Design { name_columns: :new, has_phone: true, strangers: :refuse },
+    Design { name_columns: :new, has_phone: false, strangers: :refuse },
+  ])
+
+  scripts = [
+    Script { name: :move_or_clear, other: :undo_on_restart },
+    Script { name: :hide, other: :fill_free },
+  ]
+  expect_agreement(with_scripts(suite, scripts, "phone"), [
+    :run(["v2", "v0"]),
+    :migrate("m2", []),
+    :run(["v0"]),
+    :migrate("m1", []),
+    :run(["v1", "v0"]),
+  ])
+}
+
+test "a lost default replays though its reader refused the record just before that step" {
+  designs = [
+    Design { name_columns: :old, has_phone: false, strangers: :keep },
+    Design { name_columns: :old, has_phone: true, strangers: :refuse },
+  ]
+
+  suite = suite_from(designs, [Quirks {}, Quirks { phone: :shows_unlisted, read_only: :the_other }])
+  scripts = [Script { name: :move_or_clear, other: :fill_gold }]
+  stages: List<Stage> = [:run(["v1", "v0"]), :migrate("m1", []), :run(["v1", "v0"])]
+  expect_agreement(with_scripts(suite, scripts, "phone"), stages)
 }

@@ -6,6 +6,7 @@
 import ./acceptance { AcceptableLoss, allows, is_accepted, may_be_misread }
 import ./chain { Finding, Outcome, Problem, Step, keep_shortest, lists, verb }
 import ./defaults { Defaults }
+import ./fills { Fills, Transition }
 import ./ledger { Fault, Ledger, Unseen }
 import ./lookahead {
   has_survived, is_gone, is_missed_by_all, is_same_to_all, is_taken, will_be_readable,
@@ -34,6 +35,7 @@ type State<Stored: Key + Owned> {
   // it. It's kept until an update sets the field, or a step loses that value in storing.
   misread: List<Change> = [],
   defaults: Defaults,
+  fills: Fills = Fills {},
   // Only a record that's written before a migration has one.
   ledger: Ledger? = none,
   // The maker and the kind of each step that's still to be blamed. Two chains that differ only in
@@ -47,6 +49,7 @@ fn State.name_suspects(edit self, steps: [Step]) {
 
   var blamed =
     @unseen.map(entry => entry.step) + @defaults.shown.filter_map(default => default.lost_at)
+  blamed.append(@fills.waiting.filter_map(fill => fill.lost_at))
   if @ledger is some(ledger) { blamed.append(ledger.blamed_steps()) }
   @suspects = blamed.map(step => (steps[step - 1].version, Text(verb(steps[step - 1].action))))
 }
@@ -72,6 +75,11 @@ fn Trail.review_ledger<Stored: Key + Owned + Copy>(
 ) {
   edit ledger = @state.ledger else return
   ledger.review(versions, schedule, before, @state.record, @views, @state.phase, @steps.size)
+}
+
+// The fields that nobody has set, apart from these, and from those that the chain has failed over.
+fn State.unset_except(self, known: [Text]) -> List<Text> {
+  @defaults.unset.filter(field => not known.has(field) and not @lost.has(field))
 }
 
 fn State.is_empty_field_misread(self) -> Bool { @misread.any(right => right.value is none) }
@@ -277,6 +285,13 @@ fn Search.judge_update<Stored: Key + Owned + Copy>(
   state.defaults.forget(change.field)
   state.defaults.review(@suite.versions, state.record, steps.size)
   if edit state.ledger is some(ledger) { ledger.set(change) }
+  state.fills.follow_update(
+    @transition(before.state.record, state.record, turn.phase, steps.size),
+    before.state.unset_except(@suite.versions[turn.version].fields),
+    change,
+    is_idle: before.views[turn.version].get(change.field) == change.value,
+  )
+
   var trail = Trail { steps, updates: before.updates + 1, state, views: Views() }
   trail.views = @read_back(trail)
   trail.review_ledger(@suite.versions, @schedule, before.state.record)
@@ -302,7 +317,18 @@ fn Search.judge_update<Stored: Key + Owned + Copy>(
   if edit trail.state.ledger is some(ledger) { ledger.note_remains(before.views, trail.views) }
   @report_unreadable(edit trail, before.state.record)
   @report_lost_defaults(edit trail)
+  @report_lost_fills(edit trail)
   trail
+}
+
+fn Search.transition(
+  self,
+  before: Stored,
+  after: Stored,
+  phase: Int,
+  step: Size,
+) -> Transition<Stored> {
+  Transition { versions: @suite.versions, schedule: @schedule, before, after, phase, step }
 }
 
 // If all who still run misread a value, none of them sees an update destroy it. So the versions
@@ -383,6 +409,11 @@ fn Search.backfill<Stored: Key + Owned + Copy>(
   }
 
   earlier = replace(edit trail.state.record, record)
+  trail.state.fills.follow_backfill(
+    @transition(earlier, trail.state.record, turn.phase, trail.steps.size),
+    trail.state.unset_except(version.fields),
+    before[turn.version],
+  )
 
   // What looked like a default may have been in the record, so even a version that stops here is
   // asked whether it still shows it.
@@ -451,6 +482,7 @@ fn Search.backfill<Stored: Key + Owned + Copy>(
   }
 
   @report_lost_defaults(edit trail)
+  @report_lost_fills(edit trail)
   @forget_seen(edit trail.state.unseen, turn.phase)
   true
 }
@@ -510,6 +542,12 @@ fn Search.migrate<Stored: Key + Owned + Copy>(
   step = trail.steps.size
   earlier = replace(edit trail.state.record, record)
   trail.state.defaults.review(@suite.versions, trail.state.record, step)
+  trail.state.fills.follow_migration(
+    @transition(earlier, trail.state.record, turn.phase, step),
+    trail.state.unset_except([]),
+    migration,
+  )
+
   trail.views = @read_back(trail)
 
   var ledger = trail.state.ledger.take() else panic("the record was written before this migration")
@@ -549,12 +587,13 @@ fn Search.migrate<Stored: Key + Owned + Copy>(
   already_lost = copy trail.state.lost
   @report_faults(edit trail, faults, already_lost)
   @report_lost_defaults(edit trail)
+  @report_lost_fills(edit trail)
   @forget_seen(edit trail.state.unseen, turn.phase)
   true
 }
 
-// Reports the faults that the ledger found. Of the fields in `already_lost`, it only reports what
-// the last step lost, since that's a finding of its own even after a misreading.
+// Reports faults that were waiting for a reader. Of the fields in `already_lost`, it only reports
+// what the last step lost, since that's a finding of its own even after a misreading.
 fn Search.report_faults<Stored: Key + Owned + Copy>(
   edit self,
   edit trail: Trail<Stored>,
@@ -845,6 +884,21 @@ fn Search.report_lost_defaults<Stored: Key + Owned + Copy>(edit self, edit trail
   }
 
   trail.state.defaults.shown.retain(own => own.lost_at is none or not trail.views.has(own.reader))
+}
+
+// Reports each filled value that a reader of this record would have read, and doesn't.
+fn Search.report_lost_fills<Stored: Key + Owned + Copy>(edit self, edit trail: Trail<Stored>) {
+  proved require @has_failed() or trail.state.is_excused(@suite.acceptable)
+  proved require trail.steps.last() is some(last) and last.action is not :read
+  claim @has_failed()
+    or (found_only(@suite.acceptable) and trail.state.is_excused(@suite.acceptable))
+
+  faults = trail.state.fills.take_lost(trail.views)
+  already_lost = copy trail.state.lost
+  @report_faults(edit trail, faults, already_lost)
+
+  // With no rewrite ahead, every version has met the record, and the chains can be merged again.
+  if @schedule.phases[trail.state.phase].rewrite is none { trail.state.fills = Fills {} }
 }
 
 // Lists a loss as accepted, or else as a finding, whose field is then added to `lost`.

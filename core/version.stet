@@ -53,6 +53,11 @@ pub fn read_known<Stored: Owned>(version: Version<Stored>, record: Stored) -> Fi
   view
 }
 
+// What this version reads from a record, or none if it refuses it.
+pub fn view_of<Stored: Owned>(version: Version<Stored>, record: Stored) -> Fields? {
+  some(version.read(record)) catch _ { none }
+}
+
 pub fn migration_of<Stored: Owned>(version: Version<Stored>) -> read Migration<Stored> {
   version.migration else panic("a plan only runs the migrations that versions bring")
 }
