@@ -1,0 +1,89 @@
+// A field that nobody has set stays that way through a backfill by a version that knows it.
+
+import mixedfleet { Hop, Stage, Suite, check, check_rollout }
+import ./columns { Kept, gold_and_free, headlines, keeping, kept, showing, shown }
+import ./scripts { bringing }
+import ./toys { Row, named }
+
+fn adding_tier(second: Kept, third: Kept) -> Suite<Row> {
+  Suite {
+    versions: [
+      keeping("v1", [kept("name")]),
+      keeping("v2", [kept("name"), second]),
+      keeping("v3", [kept("name"), third]),
+    ],
+    samples: gold_and_free(),
+  }
+}
+
+fn storing_free() -> Kept { Kept { ..kept("tier"), stores: "free" } }
+
+const backfilled: List<Stage> = [:run(["v1", "v2"]), :backfill("v2"), :run(["v2", "v3"])]
+
+test "a backfill may fill it in" {
+  report = check(adding_tier(storing_free(), Kept { ..kept("tier"), is_required: true }))
+  expect report.route
+    == some([Hop { from: "v1", to: "v2" }, Hop { from: "v2", to: "v3", needs_backfill: true }])
+}
+
+test "a later version may show its default for it" {
+  expect check_rollout(adding_tier(kept("tier"), showing("tier", "free")), backfilled).passed()
+}
+
+test "a field that was left out or cleared still has to stay empty" {
+  var suite = adding_tier(kept("tier"), showing("tier", "free"))
+  suite.samples[1] = named("Bo")
+  expect headlines(check_rollout(suite, backfilled).findings)
+    == [`v3 misreads tier: expected nothing, found "free"`]
+
+  // v2's updates can clear the tier, and its backfill fills that in.
+  suite.versions[1] = keeping("v2", [kept("name"), storing_free()])
+  expect shown(check_rollout(suite, backfilled[..2]).findings).has("""
+    v2 loses tier: expected nothing, found "free"
+      1. v1 writes name = "Ann"
+      2. v2 clears tier
+      3. v2 rewrites it in a backfill  <- here
+      4. v2 reads it
+    """)
+}
+
+fn renaming_with_tiers() -> Suite<Row> {
+  title = Kept { ..kept("name"), columns: ["title"] }
+  last = keeping("v3", [title, kept("tier")], :dropping("name"))
+  Suite {
+    versions: [
+      keeping("v1", [kept("name")]),
+      keeping("v2", [Kept { ..title, columns: ["name", "title"] }, kept("tier")]),
+      bringing(last, "tiers", [:fill("tier", "free")]),
+    ],
+    samples: gold_and_free(),
+  }
+}
+
+test "a migration may fill it in after a backfill, unless a writer left it out" {
+  var suite = renaming_with_tiers()
+  expect "{check(suite)}".contains("""
+    Upgrade route:
+      1. run v1 beside v2
+      2. backfill every record with v2
+      3. migrate every record with tiers, beside v2
+      4. run v2 beside v3
+    """)
+
+  suite.samples[1] = named("Bo")
+  report = check(suite)
+  expect report.route is none
+  expect shown(report.findings).has("""
+    tiers loses tier: expected nothing, found "free"
+      1. v2 writes name = "Bo"
+      2. tiers migrates it  <- here
+      3. v2 reads it
+    """)
+}
+
+test "a backfill that fills it in has to keep a default that a later version has shown" {
+  suite = adding_tier(storing_free(), showing("tier", "paid"))
+  expect headlines(
+    check_rollout(suite, [:run(["v1", "v3"]), :backfill("v2"), :run(["v3"])]).findings
+  ) == [`v2 loses tier: expected "paid", found "free"`]
+}
