@@ -2,7 +2,9 @@
 
 import mixedfleet { Hop, Stage, Suite, check, check_rollout }
 import ./columns { Kept, gold_and_free, headlines, keeping, kept, showing, shown }
+import ./fleets { Chore, Member, Plan, fleet_of }
 import ./scripts { bringing }
+import ./search { run_rollout }
 import ./toys { Row, named }
 
 fn adding_tier(second: Kept, third: Kept) -> Suite<Row> {
@@ -86,4 +88,21 @@ test "a backfill that fills it in has to keep a default that a later version has
   expect headlines(
     check_rollout(suite, [:run(["v1", "v3"]), :backfill("v2"), :run(["v3"])]).findings
   ) == [`v2 loses tier: expected "paid", found "free"`]
+}
+
+// Every sample has a tier, so none is ever left out or cleared. Only an update may be held to what
+// its reader showed just before.
+test "if nobody empties a field, no other step is blamed for its not being empty" (
+  members: [Member; 4],
+  chores: [Chore; 2],
+  plan: Plan,
+) {
+  findings = run_rollout(fleet_of(members, chores, []), plan.stages()).findings
+  made_up = findings.filter(finding => {
+    finding.problem is :lost(loss)
+      and loss.expected is none
+      and finding.culprit().action is not :update(_)
+  })
+
+  expect shown(made_up).is_empty()
 }
