@@ -17,14 +17,15 @@
 11. A plan passes only if no tested chain has an undeclared loss, whether a migration reached the record
     once, reached it twice, or missed it because it was written meanwhile.
 12. No stage of a route ever runs a withdrawn version.
+13. A backfill or a migration may fill in a field that was never set, and that no version has shown a
+    value for.
 
 ## Other rules
 ### Values and blame
 - The common view is a map from a field's name to its value as text. A field with no value is left out.
 - A field that a sample leaves out has to read back as absent in every version that knows it, if its
   writer knows it too. If the writer doesn't, a reader may show a default, which then has to survive
-  every update, backfill and migration for that reader. Another reader may show a different one. If a
-  reader showed nothing, a backfill or a migration may fill the field in.
+  every update, backfill and migration for that reader. Another reader may show a different one.
 - Once every version that knows a field has stopped, any step may drop it with no declaration. Only the
   table or the rollback point can show that.
 - A version whose default matches an erased value counts as still reading it.
@@ -63,7 +64,10 @@
 - Any version that runs later in the plan can clear a backfill that rewrote what it misread. It may read
   the record as that backfill left it, or as the later migrations and backfills do, so long as those
   backfills' versions know the field. In the trial of a rollback, that includes the first version.
-- A backfill that drops a field with no value loses it, if a later version then shows a default for it.
+- A backfill that drops a field which was cleared or left out loses it, if a later version then shows a
+  default for it.
+- A backfill sets a field that was never set only if it reads a value in it, such as its default. If its
+  write fills the field in, that value has to survive as one from a migration does.
 
 ### Migrations
 - Any version but the first may bring one migration. Its name can't be a version's or another migration's.

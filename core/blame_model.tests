@@ -198,11 +198,12 @@ fn Model.backfill(edit self, before: Record, version: Version<Row>) {
   @read_back(edit after)
   step = after.steps.size
 
+  blank = @never_set(before).filter(field => version.fields.has(field) and not view.has(field))
   for field in version.fields {
     if before.truth.get(field) is some(value) and value != view.get(field) {
       is_intact = @can_be_read(after, field, since: after.stage)
       @blame(edit after, field, value, if is_intact { step + 1 } else { step })
-    } else {
+    } else if not blank.has(field) {
       @set(edit after, field, view.get(field))
     }
   }
@@ -224,6 +225,7 @@ fn Model.backfill(edit self, before: Record, version: Version<Row>) {
 
   @check_taken(edit after)
   after.filled.retain(own => own.changed_at is not none or view.get(own.field) != own.value)
+  @note_filled(before, edit after, blank, may_replace: false)
   @check_filled(before, edit after, @never_set(before, but: version.fields))
   @follow(after)
 }
@@ -275,7 +277,7 @@ fn Model.migrate(edit self, before: Record, name: Str) {
   @check_taken(edit after)
   is_rerun = before.migrated_at.has(step - 1) and before.steps[step - 2].version == name
   if after.row != before.row { after.migrated_at.push(step) }
-  @note_filled(before, edit after, is_rerun)
+  @note_filled(before, edit after, @never_set(before), may_replace: not is_rerun)
   @check_filled(before, edit after, if is_rerun { @never_set(before) } else { [] })
   @follow(after)
 }
@@ -289,8 +291,8 @@ fn Model.never_set(self, record: Record, but: [Text] = []) -> List<Text> {
 
 // A step fills in a field for each later version that shows a new value in it. That may take the
 // place of an earlier one, unless it comes of running a migration twice in a row.
-fn Model.note_filled(self, before: Record, edit after: Record, is_rerun: Bool) {
-  for field in @never_set(before) {
+fn Model.note_filled(self, before: Record, edit after: Record, fields: [Text], may_replace: Bool) {
+  for field in fields {
     was = @seen_by_each(before, field)
     var added = List<Filled>()
     for name, shown in @seen_by_each(after, field) {
@@ -306,7 +308,7 @@ fn Model.note_filled(self, before: Record, edit after: Record, is_rerun: Bool) {
         earlier = copy after.filled[index]
         if earlier.value == value or earlier.otherwise == value { continue }
         own.otherwise = earlier.otherwise
-        if not is_rerun { _ = after.filled.remove(index) }
+        if may_replace { _ = after.filled.remove(index) }
       }
 
       added.push(own)

@@ -169,7 +169,7 @@ fn read_free_as_gold(row: Row) -> Fields {
   fields
 }
 
-// A record whose tier nobody has set. `filled` is what a migration last stored for the plan's last
+// A record whose tier nobody has set. `filled` is what a rewrite last stored for the plan's last
 // version to read, and `culprit` is the step that has since taken that out of the row.
 data Watched { row: Row, filled: Text? = none, culprit: Text? = none, can_update: Bool = true }
 
@@ -188,6 +188,13 @@ fn Watched.after(self, take row: Row, step: Str) -> Watched {
   is_gone = @filled is not none and not holds(row, @filled)
   culprit = if is_gone { @culprit else step } else { none }
   Watched { ..self, row, culprit }
+}
+
+// Starts to watch any new value that a step stored for the last version.
+fn Watch.with_fill(self, before: Watched, take after: Watched) -> Watched {
+  tier = @tier_in(after.row)
+  is_new = tier != @tier_in(before.row) and holds(after.row, tier) and before.culprit is none
+  if is_new { Watched { ..after, filled: tier, culprit: none } } else { after }
 }
 
 // This knows nothing of how the search follows a filled value. It only looks at the row.
@@ -210,17 +217,14 @@ fn Watch.expect_blame(self, record: Watched, stage: Int, is_rewritten: Bool = fa
   :migrate(name, _) = @stages[stage] else {
     version = @running(stage)[0]
     row = version.write(version.read(record.row))
-    return @expect_blame(record.after(row, "{version.name} backfill"), stage, true)
+    var rewritten = record.after(row, "{version.name} backfill")
+    if not version.read(record.row).has("tier") { rewritten = @with_fill(record, rewritten) }
+    return @expect_blame(rewritten, stage, true)
   }
 
   script = @suite.versions.filter_map(own => own.migration).filter(own => own.name == name)[0]
   row = script.migrate(record.row)
-  var once = record.after(row, "{name} migrate")
-  tier = @tier_in(row)
-  if tier != @tier_in(record.row) and holds(row, tier) and record.culprit is none {
-    once = Watched { ..once, filled: tier, culprit: none }
-  }
-
+  once = @with_fill(record, record.after(row, "{name} migrate"))
   @expect_blame(once, stage, true)
   @expect_blame(once.after(script.migrate(row), "{name} migrate"), stage, true)
 }

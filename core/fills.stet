@@ -54,11 +54,13 @@ pub fn Fills.follow_update<Stored: Key + Owned + Copy>(
   if is_idle and @is_touched { @look_ahead(transition, unknown, is_restart: false) }
 }
 
-// `stored` is what the backfill read. A filled value that it read and stored is set from now on.
+// `stored` is what the backfill read. A filled value that it read and stored is set from now on. It
+// read nothing in the `blank` fields, which it may fill in.
 pub fn Fills.follow_backfill<Stored: Key + Owned + Copy>(
   edit self,
   transition: Transition<Stored>,
   unknown: [Text],
+  blank: [Text],
   stored: Fields,
 ) {
   @unsettled_by = none
@@ -68,6 +70,7 @@ pub fn Fills.follow_backfill<Stored: Key + Owned + Copy>(
   if transition.after == transition.before { return }
   @review(transition, is_migration: false)
   if @is_touched { @look_ahead(transition, unknown, is_restart: false) }
+  @note(transition, blank, may_replace: false)
 }
 
 pub fn Fills.follow_migration<Stored: Key + Owned + Copy>(

@@ -123,8 +123,11 @@ fn Record.wrong_for(self, version: Version<Row>) -> List<Text> {
 fn Record.after(self, version: Version<Row>, action: chain.Action) -> Record {
   var next = Record { ..self, migrated_by: none }
   match action {
-    :write(sample) => next.store(version, sample)
-    :backfill => next.store(version, version.read(@row))
+    :write(sample) => next.store(version, sample, version.fields)
+    :backfill => {
+      view = version.read(@row)
+      next.store(version, view, view.keys())
+    }
     :update(change) => {
       next.row = version.update(@row, change)
       next.truth[change.field] = change.value
@@ -142,11 +145,12 @@ fn Record.after(self, version: Version<Row>, action: chain.Action) -> Record {
   next
 }
 
-// Writing a whole record sets each of its version's fields that had never been set.
-fn Record.store(edit self, version: Version<Row>, fields: Fields) {
+// A write sets each of its version's fields, and a backfill those that it read a value in, if they
+// had never been set.
+fn Record.store(edit self, version: Version<Row>, fields: Fields, targets: [Text]) {
   @row = version.write(fields)
   @origin = @row
-  for field in version.fields {
+  for field in targets {
     if not @truth.has(field) { @truth[field] = fields.get(field) }
   }
 }

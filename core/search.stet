@@ -409,9 +409,16 @@ fn Search.backfill<Stored: Key + Owned + Copy>(
   }
 
   earlier = replace(edit trail.state.record, record)
+
+  // A field that nobody has set stays that way, unless the backfill read a value in it.
+  blank = trail.state.defaults.unset.filter(field => {
+    version.fields.has(field) and not before[turn.version].has(field)
+  })
+
   trail.state.fills.follow_backfill(
     @transition(earlier, trail.state.record, turn.phase, trail.steps.size),
     trail.state.unset_except(version.fields),
+    blank,
     before[turn.version],
   )
 
@@ -419,6 +426,7 @@ fn Search.backfill<Stored: Key + Owned + Copy>(
   // asked whether it still shows it.
   trail.state.defaults.unset.retain(field => not version.fields.has(field))
   for reader, view in before { trail.state.defaults.note(reader, view) }
+  trail.state.defaults.unset.extend(blank)
   trail.state.defaults.review(@suite.versions, trail.state.record, trail.steps.size)
 
   // What its own version misread is lost here, unless a version from here on can still read it.
@@ -454,6 +462,7 @@ fn Search.backfill<Stored: Key + Owned + Copy>(
 
   kept = version.fields.filter(field => not destroyed.any(right => right.field == field))
   trail.state.misread.retain(right => kept.has(right.field))
+  stored = set_all(kept.filter(field => not blank.has(field)), before[turn.version])
   for dropped in left_out(@suite, before, version.fields, trail.state.record) {
     if trail.state.defaults.is_untouched(dropped.field) { continue }
     trail.state.unseen.push(Unseen { owed: dropped, step: trail.steps.size })
@@ -461,12 +470,12 @@ fn Search.backfill<Stored: Key + Owned + Copy>(
 
   if edit trail.state.ledger is some(ledger) {
     ledger.add_left_out(edit trail.state.unseen, version.fields, trail.steps.size)
-    ledger.backfill(set_all(kept, before[turn.version]), trail.state.lost)
+    ledger.backfill(stored, trail.state.lost)
   }
 
   already_lost = copy trail.state.lost
   owed = trail.state.unseen.map(entry => entry.owed)
-  targets = set_all(kept, before[turn.version]) + owed
+  targets = stored + owed
   intact = rewritten.filter(right => not destroyed.has(right))
   trail.views = @read_back(trail)
   trail.review_ledger(@suite.versions, @schedule, earlier)

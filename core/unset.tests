@@ -1,6 +1,6 @@
 // A field that nobody has set stays that way through a backfill by a version that knows it.
 
-import mixedfleet { Hop, Stage, Suite, check, check_rollout }
+import mixedfleet { Fields, Hop, Stage, Suite, check, check_rollout }
 import ./columns { Kept, gold_and_free, headlines, keeping, kept, showing, shown }
 import ./fleets { Chore, Member, Plan, fleet_of }
 import ./scripts { bringing }
@@ -33,7 +33,7 @@ test "a later version may show its default for it" {
 }
 
 test "a field that was left out or cleared still has to stay empty" {
-  var suite = adding_tier(kept("tier"), showing("tier", "free"))
+  var suite = adding_tier(kept("tier"), Kept { ..showing("tier", "free"), never_sets: [none] })
   suite.samples[1] = named("Bo")
   expect headlines(check_rollout(suite, backfilled).findings)
     == [`v3 misreads tier: expected nothing, found "free"`]
@@ -89,6 +89,23 @@ test "a backfill that fills it in has to keep a default that a later version has
     check_rollout(suite, [:run(["v1", "v3"]), :backfill("v2"), :run(["v3"])]).findings
   ) == [`v2 loses tier: expected "paid", found "free"`]
 }
+
+test "what a backfill fills in has to survive for a later version" {
+  var suite = adding_tier(storing_free(), kept("tier"))
+  suite.versions[2] = bringing(suite.versions[2], "idle", [])
+  suite.versions[1].can_set = sets_nothing
+  stages: List<Stage> = [
+    :run(["v1"]),
+    :backfill("v2"),
+    :migrate("idle", []),
+    :backfill("v1"),
+    :run(["v3"]),
+  ]
+  expect headlines(run_rollout(suite, stages).findings)
+    == [`v1 loses tier: expected "free", found nothing`]
+}
+
+fn sets_nothing(_record: Fields, _field: Str) -> Bool { false }
 
 // Every sample has a tier, so none is ever left out or cleared. Only an update may be held to what
 // its reader showed just before.
