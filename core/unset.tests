@@ -1,11 +1,12 @@
 // A field that nobody has set stays that way through a backfill by a version that knows it.
 
-import mixedfleet { Fields, Hop, Stage, Suite, check, check_rollout }
+import mixedfleet { Fields, Hop, Stage, Step, Suite, check, check_rollout }
 import ./columns { Kept, gold_and_free, headlines, keeping, kept, showing, shown }
 import ./fleets { Chore, Member, Plan, fleet_of }
 import ./scripts { bringing }
 import ./search { run_rollout }
 import ./toys { Row, named }
+import ./version { migration_of }
 
 fn adding_tier(second: Kept, third: Kept) -> Suite<Row> {
   Suite {
@@ -107,19 +108,42 @@ test "what a backfill fills in has to survive for a later version" {
 
 fn sets_nothing(_record: Fields, _field: Str) -> Bool { false }
 
-// Every sample has a tier, so none is ever left out or cleared. Only an update may be held to what
-// its reader showed just before.
-test "if nobody empties a field, no other step is blamed for its not being empty" (
+// Whether a write or an update of this chain gave the tier a value, or a backfill read one.
+fn sets_tier(suite: Suite<Row>, chain: [Step]) -> Bool {
+  var row = Row()
+  for step in chain {
+    version = suite.versions.first_where(
+      own => step.version == own.name or step.version == own.migration?.name
+    ) else panic("no such version")
+    match step.action {
+      :write(fields) => if fields.has("tier") { return true } else { row = version.write(fields) }
+      :update(change) => if change.field == "tier" {
+        return true
+      } else {
+        row = version.update(row, change)
+      }
+      :backfill => if version.read(row).has("tier") {
+        return true
+      } else {
+        row = version.write(version.read(row))
+      }
+      :migrate => row = migration_of(version).migrate(row)
+      :read => {}
+    }
+  }
+
+  false
+}
+
+// Only an update may be held to what its reader showed just before.
+test "if nobody has set a field, no other step is blamed for its not being empty" (
   members: [Member; 4],
   chores: [Chore; 2],
   plan: Plan,
 ) {
-  findings = run_rollout(fleet_of(members, chores, []), plan.stages()).findings
-  made_up = findings.filter(finding => {
-    finding.problem is :lost(loss)
-      and loss.expected is none
-      and finding.culprit().action is not :update(_)
-  })
-
-  expect shown(made_up).is_empty()
+  suite = fleet_of(members, chores, [])
+  for finding in run_rollout(suite, plan.stages()).findings {
+    if finding.culprit().action is :update(_) or sets_tier(suite, finding.chain) { continue }
+    expect finding.problem is :lost(loss) and loss.expected is not none
+  }
 }
