@@ -90,9 +90,9 @@
 - A filled value is known by a version's reading that changes at the migration's step. If every version
   that sees it refused the record before, it may be just a default, so an update or a backfill may change it.
 - A version may only be able to read it after further migrations. So three kinds of step are also judged
-  by what it will then read in a field that was never set: a restart, a backfill, and an update to the
-  value that its field already had. The last two only count in a record that a migration has changed, and
-  for the fields that their own version doesn't know.
+  by what it will then read in a field that was never set: a restart, a backfill, and a chain's first
+  update, if that's to the value that its field already had. The last two only count in a record that a
+  migration has changed, and for the fields that their own version doesn't know.
 - A version that starts later isn't held to the record as it was before the migration. What it would
   have lost at an earlier step is only reported if it's still wrong when that version meets the record.
 - An update that destroys a value which no running version knows is blamed for it, if a version that

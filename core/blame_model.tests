@@ -169,7 +169,8 @@ fn Model.update(edit self, before: Record, version: Version<Row>, change: Change
 
   @check_taken(edit after)
   after.filled.retain(own => own.field != change.field)
-  is_idle = version.read(before.row).get(change.field) == change.value
+  is_idle =
+    updates_in(before.steps) == 0 and version.read(before.row).get(change.field) == change.value
   @check_filled(
     before,
     edit after,

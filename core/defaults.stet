@@ -2,7 +2,7 @@
 // survive for that reader, though another may show a different one.
 
 import ./survival { Change, Fields }
-import ./version { Version }
+import ./version { Version, view_of }
 
 // A default that the version at position `reader` has shown. `lost_at` is the step since which that
 // version would read something else.
@@ -26,19 +26,28 @@ pub fn Defaults.forget(edit self, field: Str) {
 }
 
 // Sees what a step did to each default. Its reader may not be running, but it may come back.
+// `views` has what some versions were already found to read.
 pub fn Defaults.review<Stored: Owned>(
   edit self,
   versions: [Version<Stored>],
   record: Stored,
   step: Size,
+  views: Map<Int, Fields> = Map(),
 ) {
   for reader in Set.of(@shown.map(default => default.reader)) {
-    view = versions[reader].read(record) catch _ { continue }
-    for edit default in @shown {
-      if default.reader != reader { continue }
-      is_intact = view.get(default.owed.field) == default.owed.value
-      default.lost_at = if is_intact { none } else { default.lost_at else step }
+    if views.get(reader) is some(view) {
+      @compare(reader, view, step)
+    } else if view_of(versions[reader], record) is some(view) {
+      @compare(reader, view, step)
     }
+  }
+}
+
+fn Defaults.compare(edit self, reader: Int, view: Fields, step: Size) {
+  for edit default in @shown {
+    if default.reader != reader { continue }
+    is_intact = view.get(default.owed.field) == default.owed.value
+    default.lost_at = if is_intact { none } else { default.lost_at else step }
   }
 }
 

@@ -37,25 +37,23 @@ pub data Fills {
   unsettled_by: Text? = none,
 }
 
-// Each of the next three is given fields that nobody has set. For an update or a backfill, those
-// are the ones that its version doesn't know. `is_idle` says that it set a field to the value that
-// it had.
+// `steady` has fields that nobody has set, and that the update had no reason to change.
 pub fn Fills.follow_update<Stored: Key + Owned + Copy>(
   edit self,
   transition: Transition<Stored>,
-  unknown: [Text],
+  steady: [Text],
   change: Change,
-  is_idle: Bool,
 ) {
   @unsettled_by = none
   @waiting.retain(fill => fill.owed.field != change.field)
   if transition.after == transition.before { return }
   @review(transition, is_migration: false)
-  if is_idle and @is_touched { @look_ahead(transition, unknown, is_restart: false) }
+  if @is_touched and not steady.is_empty() { @look_ahead(transition, steady, is_restart: false) }
 }
 
-// `stored` is what the backfill read. A filled value that it read and stored is set from now on. It
-// read nothing in the `blank` fields, which it may fill in.
+// Of the fields that nobody has set, the backfill's version doesn't know the `unknown` ones, and
+// read nothing in the `blank` ones, which it may fill in. A filled value that's in `stored` is set
+// from now on.
 pub fn Fills.follow_backfill<Stored: Key + Owned + Copy>(
   edit self,
   transition: Transition<Stored>,

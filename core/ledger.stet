@@ -25,13 +25,14 @@ pub data Fault { reader: Int, owed: Change, step: Size }
 pub data Unseen { owed: Change, step: Size }
 
 pub data Ledger {
-  entries: List<Entry>,
+  // Most steps change one at most, so chains share the rest.
+  entries: List<Frozen<Entry>>,
   // The values that a migration took from a version which is yet to meet the record.
   spoiled: List<Fault> = [],
 }
 
 pub fn Ledger.of(written: [Change]) -> Ledger {
-  Ledger { entries: written.map(right => Entry { right }) }
+  Ledger { entries: written.map(right => Frozen.of(Entry { right })) }
 }
 
 pub fn Ledger.set(edit self, right: Change) {
@@ -41,8 +42,8 @@ pub fn Ledger.set(edit self, right: Change) {
 
 fn Ledger.put(edit self, right: Change) {
   at = @entries.find_where(entry => entry.right.field == right.field)
-    else return @entries.push(Entry { right })
-  @entries[at] = Entry { right }
+    else return @entries.push(Frozen.of(Entry { right }))
+  @entries[at] = Frozen.of(Entry { right })
 }
 
 // What a backfill stores is the right value of each field that had none, or had lost it, unless
@@ -73,7 +74,7 @@ pub fn Ledger.add_left_out(self, edit unseen: List<Unseen>, known: [Text], step:
 pub fn Ledger.lose(edit self, loss: Loss) {
   for edit entry in @entries {
     if entry.right.field == loss.field and (entry.is_lost() or entry.right.value == loss.expected) {
-      entry.remains.push_unique(loss.found)
+      entry.edit_value(own => own.remains.push_unique(loss.found))
     }
   }
 }
@@ -85,7 +86,9 @@ pub fn Ledger.note_remains(edit self, before: Map<Int, Fields>, after: Map<Int, 
     if not entry.is_lost() { continue }
     for reader, view in after {
       found = view.get(entry.right.field)
-      if found != before[reader].get(entry.right.field) { entry.remains.push_unique(found) }
+      if found != before[reader].get(entry.right.field) {
+        entry.edit_value(own => own.remains.push_unique(found))
+      }
     }
   }
 }
@@ -138,7 +141,7 @@ pub fn Ledger.note_spoiled<Stored: Key + Owned>(
 // The values that this version was owed and read in the first record, and doesn't in the second.
 fn taken_from<Stored: Owned>(
   version: Version<Stored>,
-  entries: [Entry],
+  entries: [Frozen<Entry>],
   before: Stored,
   after: Stored,
 ) -> List<Change> {
@@ -210,7 +213,10 @@ pub fn Ledger.review<Stored: Owned + Copy>(
         has_come_back(versions, schedule, entry.right, before, record, phase)
       }
 
-    entry.gone_at = if is_there { none } else { entry.gone_at else step }
+    gone_at = if is_there { none } else { some(entry.gone_at else step) }
+    if gone_at != entry.gone_at {
+      entry.edit_value(own => { own.gone_at = gone_at })
+    }
   }
 }
 

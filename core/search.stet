@@ -283,17 +283,23 @@ fn Search.judge_update<Stored: Key + Owned + Copy>(
   var state = State { ..before.state, record, phase: turn.phase }
   state.misread.retain(right => right.field != change.field)
   state.defaults.forget(change.field)
-  state.defaults.review(@suite.versions, state.record, steps.size)
   if edit state.ledger is some(ledger) { ledger.set(change) }
+
+  // Looking ahead is slow, and a version that drops a column does so at its first update.
+  is_probe = before.updates == 0 and before.views[turn.version].get(change.field) == change.value
   state.fills.follow_update(
     @transition(before.state.record, state.record, turn.phase, steps.size),
-    before.state.unset_except(@suite.versions[turn.version].fields),
+    if is_probe {
+      before.state.unset_except(@suite.versions[turn.version].fields)
+    } else {
+      []
+    },
     change,
-    is_idle: before.views[turn.version].get(change.field) == change.value,
   )
 
   var trail = Trail { steps, updates: before.updates + 1, state, views: Views() }
   trail.views = @read_back(trail)
+  trail.state.defaults.review(@suite.versions, trail.state.record, trail.steps.size, trail.views)
   trail.review_ledger(@suite.versions, @schedule, before.state.record)
 
   // A version that misread the old value as the new one reads that back even if it stored nothing.
@@ -550,7 +556,6 @@ fn Search.migrate<Stored: Key + Owned + Copy>(
 
   step = trail.steps.size
   earlier = replace(edit trail.state.record, record)
-  trail.state.defaults.review(@suite.versions, trail.state.record, step)
   trail.state.fills.follow_migration(
     @transition(earlier, trail.state.record, turn.phase, step),
     trail.state.unset_except([]),
@@ -558,6 +563,7 @@ fn Search.migrate<Stored: Key + Owned + Copy>(
   )
 
   trail.views = @read_back(trail)
+  trail.state.defaults.review(@suite.versions, trail.state.record, step, trail.views)
 
   var ledger = trail.state.ledger.take() else panic("the record was written before this migration")
   ledger.forget_losses(trail.state.lost)
@@ -980,8 +986,7 @@ fn Search.follow<Stored: Key + Owned + Copy>(edit self, take first: Trail<Stored
     // A backfill may have left a record like a new one, which shows a stored misreading in fewer
     // steps.
     is_shortcut = trail.steps.size == 1 and trail.state.is_empty_field_misread()
-    if @seen.has(trail.state) and not is_shortcut { return }
-    @seen.add(trail.state)
+    if not @seen.add(trail.state) and not is_shortcut { return }
 
     // Until the next rewrite, comparing each reader's views shows any change to its defaults.
     if phase.rewrite is some(next) {
@@ -995,6 +1000,8 @@ fn Search.follow<Stored: Key + Owned + Copy>(edit self, take first: Trail<Stored
     is_stored = match rewrite {
       :backfill(turn) => @backfill(edit trail, turn)
       :migration(only, first_of_two) => {
+        // A migration makes its own views, so these aren't worth copying.
+        trail.views = Views()
         var once = copy trail
 
         // allow(may-not-terminate): a migration always leads to a later phase.
