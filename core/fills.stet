@@ -29,6 +29,11 @@ pub data Fill {
   lost_at: Size? = none,
 }
 
+// A step has changed the value, and its reader has now met the record without it.
+pub spec fn Fill.is_missed_in(self, views: Map<Int, Fields>) -> Bool {
+  @lost_at is not none and views.get(@reader) is some(view) and view.get(@owed.field) != @owed.value
+}
+
 pub data Fills {
   waiting: List<Fill> = [],
   // Whether a migration has changed the record while a field of a later version had never been set.
@@ -197,6 +202,12 @@ fn Fills.look_ahead<Stored: Owned + Copy>(
 // Stops following the values of the versions that have now met the record, and returns those that
 // were lost.
 pub fn Fills.take_lost(edit self, views: Map<Int, Fields>) -> List<Fault> {
+  claim every fill in old @waiting {
+    if fill.is_missed_in(views) {
+      any fault in result { fault.owed == fill.owed and fault.step == fill.lost_at }
+    }
+  }
+
   lost = @waiting.filter_map(fill => {
     view = try views.get(fill.reader)
     if view.get(fill.owed.field) == fill.owed.value { return none }

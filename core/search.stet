@@ -907,6 +907,11 @@ fn Search.report_lost_fills<Stored: Key + Owned + Copy>(edit self, edit trail: T
   proved require trail.steps.last() is some(last) and last.action is not :read
   claim @has_failed()
     or (found_only(@suite.acceptable) and trail.state.is_excused(@suite.acceptable))
+  claim every fill in (old trail).state.fills.waiting {
+    if fill.is_missed_in((old trail).views) {
+      @has_failed() or any rule in @suite.acceptable { rule.field == fill.owed.field }
+    }
+  }
 
   faults = trail.state.fills.take_lost(trail.views)
   already_lost = copy trail.state.lost
