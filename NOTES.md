@@ -87,8 +87,9 @@
 - The exception is that a migration may replace it with another value, until that version has shown it.
   It may not do so by running twice in a row, with no update between.
 - A backfill that reads the filled value and stores it has set the field.
-- A filled value is known by a version's reading that changes at the migration's step. If every version
-  that sees it refused the record before, it may be just a default, so an update or a backfill may change it.
+- A filled value is known by a version's reading that changes at the migration's step. If each version
+  that sees it had refused the record, or sees another field change too, it may be just a default. Then
+  only the next rule holds an update or a backfill to it.
 - A version may only be able to read it after further migrations. So three kinds of step are also judged
   by what it will then read in a field that was never set: a restart, a backfill, and a chain's first
   update, if that's to the value that its field already had. The last two only count in a record that a

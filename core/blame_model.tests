@@ -45,7 +45,8 @@ data Record {
 }
 
 // What a version that's yet to meet the record would read in a field that was never set, and what
-// it would have read otherwise. `is_seen` says that some version saw the value arrive.
+// it would have read otherwise. `is_seen` says that some version saw the value arrive, and nothing
+// else change.
 data Filled {
   version: Text,
   field: Text,
@@ -315,7 +316,13 @@ fn Model.note_filled(self, before: Record, edit after: Record, fields: [Text], m
       added.push(own)
     }
 
-    is_seen = added.any(own => was.has(own.version))
+    is_seen = added.any(own => {
+      version = versions_in(@suite, [:run([own.version])])[0]
+      view = version.read(before.row) catch _ { return false }
+      now = version.read(after.row) catch _ { return false }
+      version.fields.all(other => fields.has(other) or view.get(other) == now.get(other))
+    })
+
     after.filled.append(added.map(own => Filled { ..own, is_seen }))
   }
 }

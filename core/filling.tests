@@ -147,6 +147,21 @@ test "a default that shows once a migration has made the record readable isn't a
   expect check_rollout(suite, stages).passed()
 }
 
+fn read_tier_or_title(row: Row) -> Fields {
+  var fields = keeping("", [Kept { ..kept("name"), columns: ["title"] }, kept("tier")]).read(row)
+  if not fields.has("tier") and fields.get("name") is some(name) { fields["tier"] = name }
+  fields
+}
+
+test "nor is one that comes from a field which the migration put right" {
+  var suite = needing_titles(:in_place, kept("tier"))
+  both = Kept { ..kept("name"), columns: ["name", "title"] }
+  suite.versions[1] = keeping("v2", [both, Kept { ..kept("tier"), stores: "free" }])
+  suite.versions[2].read = read_tier_or_title
+  stages: List<Stage> = [:run(["v1"]), :migrate("titles", []), :backfill("v2"), :run(["v3"])]
+  expect shown(check_rollout(suite, stages).findings).is_empty()
+}
+
 test "a backfill can't store its own misreading of it, even if its reader needed it filled" {
   var suite = early_tiers(:in_place)
   misreader = keeping("v2", [kept("name"), Kept { ..kept("tier"), never_sets: ["free"] }])

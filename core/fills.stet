@@ -23,7 +23,7 @@ pub data Fill {
   owed: Change,
   // What that version would have shown without it.
   unfilled: Text? = none,
-  // False if this may be just a default, of a version that refused the record until then.
+  // False if this may be just a default, which shows now that the rest of the record can be read.
   is_sure: Bool = true,
   // The step since which that version would read something else.
   lost_at: Size? = none,
@@ -107,9 +107,10 @@ fn Fills.note<Stored: Owned>(
     version = transition.versions[reader]
     now = view_of(version, transition.after) else continue
     was = view_of(version, transition.before)
+    is_sure = was is some(view) and is_rest_alike(version.fields, fields, view, now)
     for field in fields.filter(field => version.fields.has(field)) {
       value = now.get(field) else continue
-      var fill = Fill { reader, owed: Change { field, value }, is_sure: was is not none }
+      var fill = Fill { reader, owed: Change { field, value }, is_sure }
       if was is some(view) { fill.unfilled = view.get(field) }
       if fill.unfilled == value { continue }
       if @waiting.find_where(own => own.is_like(fill) and own.lost_at is none) is some(at) {
@@ -127,6 +128,12 @@ fn Fills.note<Stored: Owned>(
     is_sure = noted.any(own => own.is_sure and own.owed.field == fill.owed.field)
     @waiting.push_unique(Fill { ..fill, is_sure })
   }
+}
+
+// Whether two views agree on the known fields, apart from these. If not, a change in these may only
+// follow from another field's having been put right.
+fn is_rest_alike(known: [Text], fields: [Text], was: Fields, now: Fields) -> Bool {
+  known.all(field => fields.has(field) or was.get(field) == now.get(field))
 }
 
 fn Fill.is_like(self, other: Fill) -> Bool {
@@ -184,10 +191,7 @@ fn Fills.look_ahead<Stored: Owned + Copy>(
     was = transition.foresee(reader, transition.before) else continue
     now = transition.foresee(reader, transition.after) else continue
     known = transition.versions[reader].fields
-
-    // A value may come from another field, which an update or a backfill has just put right.
-    may_follow = not is_restart
-      and known.any(field => not fields.has(field) and was.get(field) != now.get(field))
+    may_follow = not is_restart and not is_rest_alike(known, fields, was, now)
     for field in known.filter(field => fields.has(field)) {
       value = was.get(field) else continue
       if now.get(field) == value or (may_follow and now.has(field)) { continue }
@@ -221,7 +225,7 @@ pub fn Fills.take_lost(edit self, views: Map<Int, Fields>) -> List<Fault> {
 // The versions that run from here on, and know one of these fields.
 fn Transition.readers_of(self, fields: [Text]) -> List<Int> {
   @schedule.versions_from(@phase)
-    .filter(reader => { fields.any(field => @versions[reader].fields.has(field)) })
+    .filter(reader => fields.any(field => @versions[reader].fields.has(field)))
 }
 
 fn Transition.foresee<Stored: Owned + Copy>(self, reader: Int, record: Stored) -> Fields? {
