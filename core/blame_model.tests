@@ -4,7 +4,7 @@
 
 import ./acceptance { AcceptableLoss, Access }
 import ./chain { Action, Finding, Step }
-import ./fleets { Chore, Member, Plan, fleet_of }
+import ./fleets { Chore, Knowing, Member, Plan, fleet_of }
 import ./oddities { Odd, Oddity, odd_suite }
 import ./schedule { Stage }
 import ./scripts { Script, with_scripts }
@@ -920,4 +920,17 @@ test "the two agree on fleets that keep the tier in either of two columns" (
   var suite = fleet_of(members, chores, anyone_may(:reading) + anyone_may(:storing))
   if each(false, true) { suite.samples.push(named("Cy")) }
   expect_agreement(suite, plan.stages())
+}
+
+test "a default that shows once a backfill has erased a filled value isn't owed in turn" {
+  reader = Member { knowing: Knowing { column: :level, shows: :paid } }
+  members = [reader, Member {}, Member { knowing: Knowing {} }]
+  suite = fleet_of(members, [:fill(:level, :free)], anyone_may(:reading) + anyone_may(:storing))
+  expect_agreement(suite, [
+    :run(["v2"]),
+    :migrate("m2", []),
+    :backfill("v3"),
+    :migrate("m2", []),
+    :run(["v1"]),
+  ])
 }

@@ -185,7 +185,7 @@ fn read_free_as_gold(row: Row) -> Fields {
 }
 
 // A record whose tier nobody has set. `filled` is what a rewrite last stored for the plan's last
-// version to read, and `culprit` is the step that has since taken that out of the row.
+// version to read, and `culprit` is the step that has since taken that from it.
 data Watched { row: Row, filled: Text? = none, culprit: Text? = none, can_update: Bool = true }
 
 // A plan, and the losses that the search says it has.
@@ -199,10 +199,10 @@ fn Watch.running(self, stage: Int) -> List<Version<Row>> {
 
 fn holds(row: Row, value: Str?) -> Bool { row.any(cell => cell.1 == value) }
 
-fn Watched.after(self, take row: Row, step: Str) -> Watched {
-  is_gone = @filled is not none and not holds(row, @filled)
-  culprit = if is_gone { @culprit else step } else { none }
-  Watched { ..self, row, culprit }
+fn Watch.after(self, record: Watched, take row: Row, step: Str) -> Watched {
+  is_gone = record.filled is not none and @tier_in(row) != record.filled
+  culprit = if is_gone { record.culprit else step } else { none }
+  Watched { ..record, row, culprit }
 }
 
 // Starts to watch any new value that a step stored for the last version.
@@ -212,19 +212,17 @@ fn Watch.with_fill(self, before: Watched, take after: Watched) -> Watched {
   if is_new { Watched { ..after, filled: tier, culprit: none } } else { after }
 }
 
-// This knows nothing of how the search follows a filled value. It only looks at the row.
+// This knows nothing of how the search follows a filled value. It only has the last version read
+// the row.
 fn Watch.expect_blame(self, record: Watched, stage: Int, is_rewritten: Bool = false) {
   if stage == @stages.size {
-    if record.culprit is some(step) and @tier_in(record.row) != record.filled {
-      expect @needed.has(step)
-    }
-
+    if record.culprit is some(step) { expect @needed.has(step) }
     return
   }
 
   for version in @running(stage).filter(_ => record.can_update) {
     row = version.update(record.row, Change { field: "name", value: "Bo" })
-    updated = Watched { ..record.after(row, "{version.name} update"), can_update: false }
+    updated = Watched { ..@after(record, row, "{version.name} update"), can_update: false }
     @expect_blame(updated, stage, is_rewritten)
   }
 
@@ -232,16 +230,21 @@ fn Watch.expect_blame(self, record: Watched, stage: Int, is_rewritten: Bool = fa
   :migrate(name, _) = @stages[stage] else {
     version = @running(stage)[0]
     row = version.write(version.read(record.row))
-    var rewritten = record.after(row, "{version.name} backfill")
-    if not version.read(record.row).has("tier") { rewritten = @with_fill(record, rewritten) }
+    var rewritten = @after(record, row, "{version.name} backfill")
+    read = version.read(record.row).get("tier")
+    if read is none { rewritten = @with_fill(record, rewritten) }
+
+    // What it read is set from now on, and a version that doesn't find that is only misreading.
+    is_kept = rewritten.culprit is none or (record.culprit is none and read == record.filled)
+    if read is not none and is_kept { return }
     return @expect_blame(rewritten, stage, true)
   }
 
   script = @suite.versions.filter_map(own => own.migration).filter(own => own.name == name)[0]
   row = script.migrate(record.row)
-  once = @with_fill(record, record.after(row, "{name} migrate"))
+  once = @with_fill(record, @after(record, row, "{name} migrate"))
   @expect_blame(once, stage, true)
-  @expect_blame(once.after(script.migrate(row), "{name} migrate"), stage, true)
+  @expect_blame(@after(once, script.migrate(row), "{name} migrate"), stage, true)
 }
 
 fn expect_fills_kept(suite: Suite<Row>, stages: [Stage]) {
@@ -251,7 +254,7 @@ fn expect_fills_kept(suite: Suite<Row>, stages: [Stage]) {
   }
 }
 
-test "any step that takes a filled value out of the row is blamed, if a later version misses it" (
+test "any step that takes a filled value from a later version is blamed" (
   members: [Member; 4],
   chores: [Chore; 2],
   plan: Plan,

@@ -71,9 +71,9 @@ pub fn Fills.follow_backfill<Stored: Key + Owned + Copy>(
     fill => fill.lost_at is not none or stored.get(fill.owed.field) != fill.owed.value
   )
   if transition.after == transition.before { return }
+  @note(transition, blank, may_replace: false)
   @review(transition, is_migration: false)
   if @is_touched { @look_ahead(transition, unknown, is_restart: false) }
-  @note(transition, blank, may_replace: false)
 }
 
 pub fn Fills.follow_migration<Stored: Key + Owned + Copy>(
