@@ -256,19 +256,20 @@ for every rule:
 | Rule | Proved | Only tested |
 |-|-|-|
 | 1. You're told of a change | An update fails if a next reader sees it change a field that it didn't target. The exceptions are a loss in storing that you accepted, and putting an accepted misreading right. Each fault in the table is in the report, with its field, version and kind of step. | Which values a write or a backfill has to keep, and that a default survives a backfill. That the faults from trying routes and rollbacks are in the report. |
-| 2. Only a declared loss gets through | In a cell or a plan that passes, each loss that was seen is of a field that you declared. A loss counts as accepted just if a declaration matches its field, and the version and kind of step that are blamed. A refused write, read, update or migration always fails. | Which step is blamed, except as under rules 1, 8 and 11. |
+| 2. Only a declared loss gets through | In a cell or a plan that passes, each loss that was seen is of a field that you declared. A loss counts as accepted just if a declaration matches its field, and the version and kind of step that are blamed. A refused write, read, update or migration always fails. | Which step is blamed, except as under rules 1, 8 and 11. That the order of a stage's versions doesn't matter. |
 | 3. Safe means both directions | Two versions are safe together just if both of their cells ran some chains and have no findings. | |
 | 4. The first step is named | | That each chain really loses its value, with the step and the values that it names. |
 | 5. The route | It goes from your first version to your last, with no gaps, and each hop is safe together in the table. Its stages are just its hops, with their backfills and migrations, in order. The *plain upgrade* goes through every version that isn't withdrawn, with no backfill. If that passes and its hops are safe together, you get a route with no backfill. | That the plain upgrade takes the versions oldest first. That you get the cheapest route, for generated fleets of four versions. Not every route is tried, so any but the plain upgrade can be missed. |
 | 6. The rollback point | A rollback passed at every stage before the point, and failed there. A rollback is tried as the upgrade so far, and then the first version beside all that were running. The accepted losses of those that passed are in the report. | |
 | 7. Something was tested | Both calls check the suite first. They refuse one with no versions, a version with no fields, or a field with too few usable sample values. A field needs two, even if it's read-only. | Which values are usable, as ones that a version can write or set. That each version stores some value of each of its fields, while there's still an update to lose it with. The other checks on a suite and its stages. |
-| 8. Misreading excuses no storing | Accepting a misreading never excuses an update that fails under rule 1. Nor does it excuse a backfill that rewrites what it misread, or an update that destroys a misread value of a field that a next reader knows, unless the value is found to be still readable. | Finding whether it's still readable: which versions are asked, and what later backfills and migrations do to it. A step that stores its own target wrongly. |
-| 9. No route destroys a value | The route passed as one plan, so all that's proved under rules 1, 2, 8 and 11 holds on it. | The rest of those rules. Another test follows each chain on a route, and looks only at whether the values are still there. |
+| 8. Misreading excuses no storing | Accepting a misreading never excuses an update that fails under rule 1. Nor does it excuse a backfill that rewrites what it misread, or an update that destroys a misread value of a field that a next reader knows, unless the value is found to be still readable. | Finding whether it's still readable: which versions are asked, when a stopped one's "no value" counts, and what later backfills and migrations do to it. A step that stores its own target wrongly. |
+| 9. No route destroys a value | The route passed as one plan, so all that's proved under rules 1, 2, 8 and 11 holds on it. A filled value that's found to be lost fails the plan when its reader comes, unless you declared some loss of that field. | The rest of those rules. Finding what was filled in, and the step that lost it. Two more tests follow each chain of a route or a plan, and look only at whether the values are still there. |
 | 10. Migrations in order | Of the migrations that were collected from your versions, the route and the plain upgrade run each once, oldest first, beside its hop's old version. No version starts before its own and all earlier ones have run. | Collecting them, so that none is left out, not even a withdrawn version's. |
 | 11. Once, twice or missed | A migration fails if it takes a right value from a next reader, unless you accepted that loss in storing. If a next reader gets the value wrong afterwards for any reason, the plan fails, unless the value was already lost or you declared some loss of that field. | That each record is tried once, twice and missed. The blame for a value that no version can read, or whose reader only starts after a further backfill or migration. That a default survives. |
 | 12. No withdrawn version runs | No stage of the route runs a withdrawn version, and nor does one of the plain upgrade when there's no route. A suite whose first or last version is withdrawn is refused. | That the route and the rollback point are those of the suite without those versions, apart from their migrations. That the mark changes neither the table nor the answer for a plan of your own. |
+| 13. A new field may be filled in | | That no backfill, migration or default is blamed for it, even after a backfill. |
 
-**A pass can hide a loss in two known ways.** REVIEWS.md has examples.
+**A pass can hide a loss in three known ways.**
 - A default can't always be told from a value, and if the samples hold only defaults, dropping the field
   goes unseen. That happens when it comes from another field, as with an owner that defaults to the
   author. It also happens when no version's records lack the field, and the default is the only value
@@ -280,13 +281,17 @@ for every rule:
   default in a field that should be empty, if a version that's running or yet to start doesn't find the
   field's column, and so shows "no value". A stopped one hides that only if no other version goes from
   showing none to showing a value, as when the others refuse the record.
+- Under rule 9, a filled value is only seen through the versions that run later. If they all refuse the
+  record until the very step that erases the value, that goes unnoticed. If they can only read it after
+  a further migration, a restart is still checked, but an update or a backfill may get away with it,
+  above all if its own version knows the field.
 
 Besides examples, the tests compare rollouts, tables, routes and rollback points with two slow
 models, on generated fleets of three or four versions. Both draw defaults, read-only fields, cleared
 fields and refusals, on chains of up to two updates. The first has no accepted losses, and replays
 each finding. The second has misread values and a mix of declarations, and compares each finding's
-chain, step and values. It compares whole reports with only one update. Both run plans with up to
-two migration stages, the second with two updates only around one. The printed text is tested
-by examples.
+chain, step and values. It compares whole reports with only one update. Both run plans with
+migration stages, the first with up to two, and the second with up to three, or one if there are two
+updates. The printed text is tested by examples.
 
 Asking the table about a version that it doesn't have is checked at run time, and panics.
