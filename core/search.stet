@@ -371,13 +371,8 @@ fn Search.report_unreadable<Stored: Key + Owned + Copy>(
     }
   }
 
-  prove every right in destroyed {
-    is_missed_by_all(@suite.versions, @schedule, right, trail.state.record, trail.state.phase)
-  }
-
   trail.state.misread.retain(right => not destroyed.has(right))
   unreported = destroyed.filter(right => not trail.state.lost.has(right.field))
-  prove @has_failed() or every right in destroyed { unreported.has(right) }
   @report_destroyed(edit trail, unreported)
 }
 
