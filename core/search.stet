@@ -8,9 +8,7 @@ import ./chain { Finding, Outcome, Problem, Step, keep_shortest, lists, verb }
 import ./defaults { Defaults }
 import ./fills { Fills, Transition }
 import ./ledger { Fault, Ledger, Unseen }
-import ./lookahead {
-  has_survived, is_gone, is_missed_by_all, is_same_to_all, is_taken, will_be_readable,
-}
+import ./lookahead { has_survived, is_gone, is_same_to_all, is_taken, will_be_readable }
 import ./schedule { Schedule, Stage, Turn }
 import ./suite { Suite, known_fields, migration_names, sample_changes, version_names }
 import ./survival { Change, Fields, Loss, is_mended, update_losses, write_losses }
