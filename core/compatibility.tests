@@ -1,4 +1,7 @@
-import ./toys { narrow, suite_of, wide }
+import ./columns { shown }
+import ./survival { Fields }
+import ./toys { Row, narrow, suite_of, wide }
+import ./version { Version }
 
 test "each pair has its own verdict" {
   table = Table.of(suite_of([narrow("v1", :drop), narrow("v2", :keep), wide("v3")]))
@@ -19,4 +22,25 @@ test "a field that the new version adds to an old record has to survive too" {
   [finding] = table.outcome("old", "new").findings else panic("expected one finding")
   expect finding.chain.map(step => step.version) == ["old", "new", "old", "new"]
   expect finding.step == 3
+}
+
+fn read_bo_as_b(row: Row) -> Fields {
+  var fields = narrow("", :refuse).read(row)
+  if fields.get("name") == "Bo" { fields["name"] = "B" }
+  fields
+}
+
+test "a cell with a refusal and a loss prints as REFUSED, and no partners print as a dash" {
+  table = Table.of(suite_of([Version { ..narrow("v1", :refuse), read: read_bo_as_b }, wide("v2")]))
+  expect "{table}" == """
+    written by  with v1  with v2  safe together with
+    v1          LOSS     REFUSED  -
+    v2          REFUSED  ok       -
+    """
+
+  expect shown(table.outcome("v2", "v1").findings).has("""
+    v1 misreads name: expected "Bo", found "B"
+      1. v2 writes name = "Bo"
+      2. v1 reads it  <- here
+    """)
 }

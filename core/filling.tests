@@ -88,6 +88,31 @@ test "there's a route if that's accepted, or if it only pays where there's no cr
   expect check(suite).route == some([Hop { from: "v1", to: "v2", migrations: ["credits"] }])
 }
 
+test "a restart can't wipe what the first run moved to a new field" {
+  script: List<Edit> = [:move_or_clear("note", "comment"), :fill("comment", "")]
+  suite = Suite {
+    versions: [
+      keeping("v1", [kept("name"), kept("note")]),
+      bringing(keeping("v2", [kept("name"), kept("comment")]), "comments", script),
+    ],
+    samples: [
+      Map.of_pairs([("name", "Ann"), ("note", "a"), ("comment", "c")]),
+      Map.of_pairs([("name", "Bo"), ("note", "b"), ("comment", "d")]),
+    ],
+  }
+
+  stages: List<Stage> = [:run(["v1"]), :migrate("comments", []), :run(["v2"])]
+  expect shown(check_rollout(suite, stages).findings) == [
+    """
+      comments loses comment: expected "a", found ""
+        1. v1 writes name = "Ann", note = "a"
+        2. comments migrates it
+        3. comments migrates it  <- here
+        4. v2 reads it
+      """,
+  ]
+}
+
 test "a restart may fill the field in afresh after an update" {
   report = check(crediting(:copy_over("name", "credit")))
   expect report.route is not none and report.findings.is_empty()

@@ -2,7 +2,7 @@
 
 import mixedfleet { Fields, Stage, Suite, Version, check_rollout }
 import ./columns {
-  Kept, gold_and_free, headlines, keeping, kept, may_lose, may_misread, showing, shown,
+  Kept, gold_and_free, headlines, keeping, kept, may_lose, may_misread, person, showing, shown,
 }
 import ./fleets { Chore, Knowing, Member, Plan, Saving, Tier, declarations_needed, fleet_of }
 import ./scripts { bringing }
@@ -29,6 +29,37 @@ test "one version's accepted loss doesn't hide another's across a backfill" {
       v4 loses tier: expected "free", found "paid"
         1. v1 writes name = "Ann"
         2. v4 sets name to "Ann"  <- here
+        3. v3 rewrites it in a backfill
+        4. v2 reads it
+      """,
+  ]
+}
+
+fn read_nick_or_name(row: Row) -> Fields {
+  var fields = keeping("", [kept("name"), kept("nick")]).read(row)
+  if not fields.has("nick") { fields["nick"] = fields["name"] }
+  fields
+}
+
+test "one version's accepted loss doesn't hide another's of a default that follows the name" {
+  suite = Suite {
+    versions: [
+      keeping("v1", [kept("name")]),
+      Version { ..keeping("v2", [kept("name"), kept("nick")]), read: read_nick_or_name },
+      keeping("v3", [kept("name")]),
+      keeping("v4", [kept("name")]),
+    ],
+    samples: [person("Ann", "nick", "A"), person("Bo", "nick", "B")],
+    acceptable: ["v1", "v2", "v3"].map(by => may_lose("nick", by)),
+  }
+
+  pair: Stage = each(Stage.run(["v3", "v4"]), Stage.run(["v4", "v3"]))
+  outcome = check_rollout(suite, [:run(["v1", "v2"]), pair, :backfill("v3"), :run(["v2"])])
+  expect shown(outcome.findings) == [
+    """
+      v4 loses nick: expected "Ann", found "Bo"
+        1. v1 writes name = "Ann"
+        2. v4 sets name to "Bo"  <- here
         3. v3 rewrites it in a backfill
         4. v2 reads it
       """,

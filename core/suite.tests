@@ -52,6 +52,11 @@ test "a slip in a name is refused" {
   expect validate(unlisted) fails :unknown_field("phone")
 }
 
+test "the message for two versions with one name gives that name" {
+  message = "{check(suite_of([wide("v1"), wide("v1")]))}" catch e { "{e}" }
+  expect message == "two versions are named v1"
+}
+
 test "a field needs a value, and a second one even if it's read-only" {
   expect validate(Suite { versions: [wide("v1")], samples: [ann()] }) fails :too_few_values("name")
 

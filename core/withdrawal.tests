@@ -1,6 +1,7 @@
 // Withdrawn versions, in the setup, the route and the report.
 
 import mixedfleet { AcceptableLoss, Hop, Stage, Suite, check, check_rollout }
+import ./columns { Kept, gold_and_free, keeping, kept, may_misread, shown }
 import ./scripts { bringing }
 import ./toys { Row, narrow, renamed, suite_of, wide, withdrawing }
 
@@ -143,4 +144,58 @@ test "the report lists the withdrawn versions just after the table, if there are
 test "they're listed by age, and not by name" {
   suite = suite_of(["v8", "v9", "v10", "v11"].map(name => wide(name)))
   expect check(withdrawing(suite, ["v10", "v9"])).withdrawn == ["v9", "v10"]
+}
+
+// v2 is withdrawn, and its migration removes the phone.
+fn wiping() -> Suite<Row> {
+  var suite = suite_of(["v1", "v2", "v3"].map(name => keeping(name, [kept("name"), kept("phone")])))
+  suite.versions[1] = bringing(suite.versions[1], "wipe", [:drop("phone")])
+  withdrawing(suite, ["v2"])
+}
+
+test "a withdrawn version's migration can leave no route, though every cell is ok" {
+  report = check(wiping())
+  expect "{report}".starts_with("""
+    written by  with v1  with v2  with v3  safe together with
+    v1          ok       ok       ok       v2, v3
+    v2          ok       ok       ok       v1, v3
+    v3          ok       ok       ok       v1, v2
+
+    Withdrawn: v2
+
+    No safe upgrade route was found.
+
+    Rolling back to v1 becomes unsafe once you migrate every record with wipe, beside v1.
+    """)
+
+  expect shown(report.findings).has("""
+    wipe loses phone: expected "555", found nothing
+      1. v1 writes name = "Ann", phone = "555"
+      2. wipe migrates it  <- here
+      3. v3 reads it
+    """)
+}
+
+test "declaring that a withdrawn version's migration may misread a field is a mistake" {
+  suite = Suite { ..wiping(), acceptable: [may_misread("phone", "wipe")] }
+  message = "{check(suite)}" catch e { "{e}" }
+  expect message == "the migration wipe can lose a field, but can't misread one"
+}
+
+test "a value that only a withdrawn version would set counts as one of a field's two" {
+  never_gold = [kept("name"), Kept { ..kept("tier"), never_sets: ["gold"] }]
+  var suite = Suite {
+    versions: [
+      keeping("v1", never_gold),
+      keeping("v2", [kept("name"), kept("tier")]),
+      keeping("v3", never_gold),
+    ],
+    samples: gold_and_free(),
+  }
+
+  expect check(withdrawing(suite, ["v2"])).route == some([Hop { from: "v1", to: "v3" }])
+
+  _ = suite.versions.remove(1)
+  message = "{check(suite)}" catch e { "{e}" }
+  expect message == "the samples need more values of tier to show it being lost"
 }
