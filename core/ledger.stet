@@ -4,7 +4,7 @@
 import ./lookahead { has_come_back, has_survived, is_taken }
 import ./schedule { Schedule }
 import ./survival { Change, Fields, Loss }
-import ./version { Version, shows }
+import ./version { Version, shows, view_of }
 
 // A field that has been set.
 pub data Entry {
@@ -156,8 +156,8 @@ fn taken_from<Stored: Owned>(
     shows(version, before, owed) and not shows(version, after, owed)
   }
 
-  was = version.read(before) catch _ { return [] }
-  now: Fields? = some(version.read(after)) catch _ { none }
+  was = view_of(version, before) else return []
+  now = view_of(version, after)
   entries.filter_map(entry => {
     field = entry.right.field
     value = was.get(field)
@@ -194,7 +194,7 @@ pub fn Ledger.review<Stored: Owned + Copy>(
   }
 
   @spoiled.retain(fault => {
-    view = versions[fault.reader].read(record) catch _ { return true }
+    view = view_of(versions[fault.reader], record) else return true
     not @entries.any(entry => {
       entry.right.field == fault.owed.field and entry.is_kept(fault.owed.value, view)
     })

@@ -65,13 +65,13 @@ pub fn has_survived<Stored: Owned + Copy>(
   claim if is_gone(versions, schedule, right, before, after, phase) { not result }
 
   (is_readable(versions, schedule, right, after, 0)
-      and not fills_in(versions, schedule, right, before, after))
+      and not shows_stray_value(versions, schedule, right, before, after))
     or will_be_readable(versions, schedule, right, after, phase)
 }
 
 // Whether a version in the plan rightly shows no value in the first record, and shows one in the
 // second.
-fn fills_in<Stored: Owned>(
+fn shows_stray_value<Stored: Owned>(
   versions: [Version<Stored>],
   schedule: Schedule,
   right: Change,
@@ -80,8 +80,8 @@ fn fills_in<Stored: Owned>(
 ) -> Bool {
   right.value is none and schedule.versions_from(0).any(reader => {
     reads_as(versions[reader], before, right)
-      and reading(versions[reader], right.field, after) is some(now)
-      and now.value is not none
+      and view_of(versions[reader], after) is some(now)
+      and now.has(right.field)
   })
 }
 
@@ -99,7 +99,7 @@ pub fn has_come_back<Stored: Owned + Copy>(
     reads_as(versions[reader], after, right) and not reads_as(versions[reader], before, right)
   })
 
-  (is_news and not fills_in(versions, schedule, right, before, after))
+  (is_news and not shows_stray_value(versions, schedule, right, before, after))
     or will_be_readable(versions, schedule, right, after, phase)
 }
 
@@ -136,15 +136,11 @@ pub fn is_same_to_all<Stored: Owned>(
 ) -> Bool {
   schedule.versions_from(0).all(reader => {
     version = versions[reader]
-    not version.fields.has(field)
-      or reading(version, field, before) == reading(version, field, after)
+    if not version.fields.has(field) { return true }
+    was = view_of(version, before)
+    now = view_of(version, after)
+    (was is none) == (now is none) and was?.get(field) == now?.get(field)
   })
-}
-
-// What this version reads in a field, or none if it refuses the record.
-fn reading<Stored: Owned>(version: Version<Stored>, field: Str, record: Stored) -> Change? {
-  view = version.read(record) catch _ { return none }
-  Change { field, value: view.get(field) }
 }
 
 // No version that could come next reads the right value.
@@ -171,7 +167,7 @@ pub spec fn is_gone<Stored: Owned + Copy>(
   phase: Int,
 ) -> Bool {
   (not is_readable(versions, schedule, right, after, 0)
-      or fills_in(versions, schedule, right, before, after))
+      or shows_stray_value(versions, schedule, right, before, after))
     and not will_be_readable(versions, schedule, right, after, phase)
     and any reader, version in versions {
       schedule.can_come_next(reader, phase) and version.fields.has(right.field)

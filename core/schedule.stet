@@ -31,8 +31,8 @@ pub fn Rewrite.turn(self) -> Turn {
 pub data Phase {
   // Who can read it, each in the earliest phase in which it can.
   turns: List<Turn>,
-  // The same, with another turn for each whenever a version has stopped.
-  all_turns: List<Turn>,
+  // The same, and each that's still running has its turn again whenever a version has stopped.
+  turns_with_repeats: List<Turn>,
   rewrite: Rewrite? = none,
 }
 
@@ -43,7 +43,7 @@ pub fn Schedule.together(writers: [Int], fleet: [Int]) -> Schedule {
   turns = Set.of(fleet).keys().map(version => Turn { version, phase: 0 })
   Schedule {
     writers: writers.map(version => Turn { version, phase: 0 }),
-    phases: [Phase { turns, all_turns: turns }],
+    phases: [Phase { turns, turns_with_repeats: turns }],
   }
 }
 
@@ -141,7 +141,7 @@ fn is_fresh(version: Int, phase: Int, fleets: [Fleet]) -> Bool {
 
 // Until a backfill or a migration comes for it, a record can wait for any later version.
 fn phase_at(from: Int, fleets: [Fleet]) -> Phase {
-  var turns = List<Turn>(), all_turns = List<Turn>()
+  var turns = List<Turn>(), turns_with_repeats = List<Turn>()
   var rewrite: Rewrite? = none
   for phase in from..fleets.size {
     running = fleets[phase].running
@@ -149,14 +149,14 @@ fn phase_at(from: Int, fleets: [Fleet]) -> Phase {
     for version in running {
       is_new = not turns.any(turn => turn.version == version)
       if is_new { turns.push(Turn { version, phase }) }
-      if is_new or has_one_stopped { all_turns.push_unique(Turn { version, phase }) }
+      if is_new or has_one_stopped { turns_with_repeats.push_unique(Turn { version, phase }) }
     }
 
     rewrite = fleets[phase].rewrite
     if rewrite is not none { break }
   }
 
-  Phase { turns, all_turns, rewrite }
+  Phase { turns, turns_with_repeats, rewrite }
 }
 
 Stage is Shown {

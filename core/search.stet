@@ -88,7 +88,7 @@ fn State.is_empty_field_misread(self) -> Bool { @misread.any(right => right.valu
 fn State.editors(self, schedule: Schedule) -> List<Turn> {
   phase = schedule.phases[@phase]
   may_differ = phase.rewrite is some(:migration(_, _)) or @is_empty_field_misread()
-  if may_differ { phase.all_turns } else { phase.turns }
+  if may_differ { phase.turns_with_repeats } else { phase.turns }
 }
 
 // What a step was meant to do to a record.

@@ -211,7 +211,7 @@ fn is_default<Stored: Owned>(
   for writer in suite.versions {
     if writer.fields.has(change.field) { continue }
     for sample in writable_samples(writer, suite.samples) {
-      view = version.read(writer.write(sample)) catch _ { continue }
+      view = read_known(version, writer.write(sample)) catch _ { continue }
       if view.get(change.field) != change.value { return false }
       is_shown = true
     }

@@ -45,7 +45,9 @@ fn known_part<Stored: Owned>(version: Version<Stored>, record: Fields) -> Fields
   part
 }
 
+// What this version reads from a record, in the fields that it lists. Nothing else calls `read`.
 pub fn read_known<Stored: Owned>(version: Version<Stored>, record: Stored) -> Fields fails Refusal {
+  claim succeeds == (version.read(record) succeeds)
   claim if succeeds { is_view_of(version, record, result) }
 
   var view = version.read(record)
@@ -53,9 +55,21 @@ pub fn read_known<Stored: Owned>(version: Version<Stored>, record: Stored) -> Fi
   view
 }
 
-// What this version reads from a record, or none if it refuses it.
+// The same, or none if it refuses the record, for a caller that has no use for the reason.
 pub fn view_of<Stored: Owned>(version: Version<Stored>, record: Stored) -> Fields? {
-  some(version.read(record)) catch _ { none }
+  claim (result is not none) == (version.read(record) succeeds)
+  claim if result is some(view) { is_view_of(version, record, view) }
+
+  some(read_known(version, record)) catch _ { none }
+}
+
+// Whether this version gets the given value from a record. One that refuses the record doesn't.
+pub fn reads_as<Stored: Owned>(version: Version<Stored>, record: Stored, right: Change) -> Bool {
+  claim result == shows(version, record, right)
+
+  if not version.fields.has(right.field) { return false }
+  view = view_of(version, record) else return false
+  view.get(right.field) == right.value
 }
 
 pub fn migration_of<Stored: Owned>(version: Version<Stored>) -> read Migration<Stored> {
@@ -98,15 +112,6 @@ pub spec fn sees_right<Stored: Owned>(
   values: [Change],
 ) -> Bool {
   any right in values { right.field == field and shows(version, record, right) }
-}
-
-// Whether this version gets the given value from a record. One that refuses the record doesn't.
-pub fn reads_as<Stored: Owned>(version: Version<Stored>, record: Stored, right: Change) -> Bool {
-  claim result == shows(version, record, right)
-
-  if not version.fields.has(right.field) { return false }
-  view = version.read(record) catch _ { return false }
-  view.get(right.field) == right.value
 }
 
 // What this version makes of each sample that it could have written.
