@@ -2,7 +2,7 @@
 // survive for that reader, though another may show a different one.
 
 import ./survival { Change, Fields }
-import ./version { Version, view_of }
+import ./transition { Transition }
 
 // A default that the version at position `reader` has shown. `lost_at` is the step since which that
 // version would read something else.
@@ -26,20 +26,9 @@ pub fn Defaults.forget(edit self, field: Str) {
 }
 
 // Sees what a step did to each default. Its reader may not be running, but it may come back.
-// `views` has what some versions were already found to read.
-pub fn Defaults.review<Stored: Owned>(
-  edit self,
-  versions: [Version<Stored>],
-  record: Stored,
-  step: Size,
-  views: Map<Int, Fields> = Map(),
-) {
+pub fn Defaults.review<Stored: Owned>(edit self, transition: Transition<Stored>) {
   for reader in Set.of(@shown.map(default => default.reader)) {
-    if views.get(reader) is some(view) {
-      @compare(reader, view, step)
-    } else if view_of(versions[reader], record) is some(view) {
-      @compare(reader, view, step)
-    }
+    if transition.view_after(reader) is some(view) { @compare(reader, view, transition.step()) }
   }
 }
 

@@ -2,20 +2,9 @@
 // met the record. From then on, it's owed to that version as its default is.
 
 import ./ledger { Fault }
-import ./lookahead { foresee }
-import ./schedule { Schedule }
 import ./survival { Change, Fields }
-import ./version { Migration, Version, view_of }
-
-// One step of a chain. `phase` is the one that the record is in afterwards.
-pub data Transition<Stored: Owned> {
-  versions: [Version<Stored>],
-  schedule: read Schedule,
-  before: read Stored,
-  after: read Stored,
-  phase: Int,
-  step: Size,
-}
+import ./transition { Transition }
+import ./version { Migration, Views, view_of }
 
 // A value that the version at position `reader` would read.
 pub data Fill {
@@ -30,7 +19,7 @@ pub data Fill {
 }
 
 // A step has changed the value, and its reader has now met the record without it.
-pub spec fn Fill.is_missed_in(self, views: Map<Int, Fields>) -> Bool {
+pub spec fn Fill.is_missed_in(self, views: Views) -> Bool {
   @lost_at is not none and views.get(@reader) is some(view) and view.get(@owed.field) != @owed.value
 }
 
@@ -105,7 +94,7 @@ fn Fills.note<Stored: Owned>(
   var noted = List<Fill>()
   for reader in transition.readers_of(fields) {
     version = transition.versions[reader]
-    now = view_of(version, transition.after) else continue
+    now = transition.view_after(reader) else continue
     was = view_of(version, transition.before)
     is_sure = was is some(view) and is_rest_alike(version.fields, fields, view, now)
     for field in fields.filter(field => version.fields.has(field)) {
@@ -147,7 +136,7 @@ fn Fills.review<Stored: Owned + Copy>(
   is_migration: Bool,
 ) {
   for reader in Set.of(@waiting.map(fill => fill.reader)) {
-    view = view_of(transition.versions[reader], transition.after) else {
+    view = transition.view_after(reader) else {
       @review_refused(transition, reader)
       continue
     }
@@ -155,11 +144,11 @@ fn Fills.review<Stored: Owned + Copy>(
     for edit fill in @waiting {
       if fill.reader != reader { continue }
       is_intact = view.get(fill.owed.field) == fill.owed.value
-      fill.lost_at = if is_intact { none } else { fill.lost_at else transition.step }
+      fill.lost_at = if is_intact { none } else { fill.lost_at else transition.step() }
     }
   }
 
-  @waiting.retain(fill => fill.is_sure or is_migration or fill.lost_at != transition.step)
+  @waiting.retain(fill => fill.is_sure or is_migration or fill.lost_at != transition.step())
 }
 
 // While a reader refuses the record, a step is judged by what it will read when it next runs.
@@ -175,7 +164,7 @@ fn Fills.review_refused<Stored: Owned + Copy>(
     field = fill.owed.field
     was_intact = was is none or was?.get(field) == fill.owed.value
     is_changed = was_intact and now.get(field) != fill.owed.value
-    if fill.reader == reader and is_changed { fill.lost_at = fill.lost_at else transition.step }
+    if fill.reader == reader and is_changed { fill.lost_at = fill.lost_at else transition.step() }
   }
 }
 
@@ -195,7 +184,7 @@ fn Fills.look_ahead<Stored: Owned + Copy>(
     for field in known.filter(field => fields.has(field)) {
       value = was.get(field) else continue
       if now.get(field) == value or (may_follow and now.has(field)) { continue }
-      fill = Fill { reader, owed: Change { field, value }, lost_at: transition.step }
+      fill = Fill { reader, owed: Change { field, value }, lost_at: transition.step() }
       if not @waiting.any(own => own.is_like(fill) and own.lost_at == fill.lost_at) {
         @waiting.push(fill)
       }
@@ -205,7 +194,7 @@ fn Fills.look_ahead<Stored: Owned + Copy>(
 
 // Stops following the values of the versions that have now met the record, and returns those that
 // were lost.
-pub fn Fills.take_lost(edit self, views: Map<Int, Fields>) -> List<Fault> {
+pub fn Fills.take_lost(edit self, views: Views) -> List<Fault> {
   claim every fill in old @waiting {
     if fill.is_missed_in(views) {
       any fault in result { fault.owed == fill.owed and fault.step == fill.lost_at }
@@ -220,14 +209,4 @@ pub fn Fills.take_lost(edit self, views: Map<Int, Fields>) -> List<Fault> {
 
   @waiting.retain(fill => not views.has(fill.reader))
   lost
-}
-
-// The versions that run from here on, and know one of these fields.
-fn Transition.readers_of(self, fields: [Text]) -> List<Int> {
-  @schedule.versions_from(@phase)
-    .filter(reader => fields.any(field => @versions[reader].fields.has(field)))
-}
-
-fn Transition.foresee<Stored: Owned + Copy>(self, reader: Int, record: Stored) -> Fields? {
-  foresee(@versions, @schedule, reader, record, @phase)
 }

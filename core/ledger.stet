@@ -1,10 +1,9 @@
 // Remembers what each field of one record was last set to, so that a migration can be judged. The
 // views from before its step won't do, since other versions may run after it.
 
-import ./lookahead { has_come_back, has_survived, is_taken }
-import ./schedule { Schedule }
 import ./survival { Change, Fields, Loss }
-import ./version { Version, shows, view_of }
+import ./transition { Transition }
+import ./version { Version, Views, shows, view_of }
 
 // A field that has been set.
 pub data Entry {
@@ -81,7 +80,7 @@ pub fn Ledger.lose(edit self, loss: Loss) {
 
 // Notes what an update left in a lost value's place for each reader that saw it change. One that
 // was misreading may have been heard before the one that showed the loss.
-pub fn Ledger.note_remains(edit self, before: Map<Int, Fields>, after: Map<Int, Fields>) {
+pub fn Ledger.note_remains(edit self, before: Views, after: Views) {
   for edit entry in @entries {
     if not entry.is_lost() { continue }
     for reader, view in after {
@@ -105,59 +104,50 @@ pub fn Ledger.forget_losses(edit self, failed: [Text]) {
 }
 
 // Notes each value that a migration's step took from a version that runs in this phase or later.
-pub fn Ledger.note_spoiled<Stored: Key + Owned>(
-  edit self,
-  versions: [Version<Stored>],
-  schedule: Schedule,
-  before: Stored,
-  after: Stored,
-  phase: Int,
-  step: Size,
-) {
+pub fn Ledger.note_spoiled<Stored: Key + Owned>(edit self, transition: Transition<Stored>) {
+  proved require transition.has_true_views()
   claim every entry in @entries {
-    if is_taken(versions, schedule, entry.right, before, after, phase) {
+    if transition.is_taken(entry.right) {
       any fault in @spoiled {
         fault.owed == entry.right
-          and fault.step == step
-          and 0 <= fault.reader < versions.size
-          and schedule.can_come_next(fault.reader, phase)
+          and fault.step == transition.step()
+          and 0 <= fault.reader < transition.versions.size
+          and transition.schedule.can_come_next(fault.reader, transition.phase)
       }
     }
   }
 
-  if after == before { return }
-  readers = schedule.versions_from(phase)
-  prove every reader in 0..versions.size {
-    if schedule.can_come_next(reader, phase) { readers.has(reader) }
+  if transition.after == transition.before { return }
+  readers = transition.schedule.versions_from(transition.phase)
+  prove every reader in 0..transition.versions.size {
+    if transition.schedule.can_come_next(reader, transition.phase) { readers.has(reader) }
   }
 
+  step = transition.step()
   faults = readers.flat_map(reader => {
-    taken_from(versions[reader], @entries, before, after).map(owed => Fault { reader, owed, step })
+    taken_from(reader, @entries, transition).map(owed => Fault { reader, owed, step })
   })
 
   @spoiled.append(faults)
 }
 
-// The values that this version was owed and read in the first record, and doesn't in the second.
+// The values that this version was owed and read before the step, and doesn't now.
 fn taken_from<Stored: Owned>(
-  version: Version<Stored>,
+  reader: Int,
   entries: [Frozen<Entry>],
-  before: Stored,
-  after: Stored,
+  transition: Transition<Stored>,
 ) -> List<Change> {
+  proved require transition.has_true_views()
   claim every entry in entries {
-    if shows(version, before, entry.right) and not shows(version, after, entry.right) {
-      result.has(entry.right)
-    }
+    if transition.takes_from(reader, entry.right) { result.has(entry.right) }
   }
 
   // Each of them really was taken.
-  claim every owed in result {
-    shows(version, before, owed) and not shows(version, after, owed)
-  }
+  claim every owed in result { transition.takes_from(reader, owed) }
 
-  was = view_of(version, before) else return []
-  now = view_of(version, after)
+  version = transition.versions[reader]
+  was = view_of(version, transition.before) else return []
+  now = transition.view_after(reader)
   entries.filter_map(entry => {
     field = entry.right.field
     value = was.get(field)
@@ -179,22 +169,13 @@ fn Entry.is_kept(self, owed: Str?, view: Fields) -> Bool {
 }
 
 // Sees which values a step has destroyed or mended, though no reader may be running to tell.
-pub fn Ledger.review<Stored: Owned + Copy>(
-  edit self,
-  versions: [Version<Stored>],
-  schedule: Schedule,
-  before: Stored,
-  record: Stored,
-  views: Map<Int, Fields>,
-  phase: Int,
-  step: Size,
-) {
+pub fn Ledger.review<Stored: Owned + Copy>(edit self, transition: Transition<Stored>) {
   claim @entries.size == (old @entries).size and every at, entry in old @entries {
     @entries[at].right == entry.right and @entries[at].is_lost() == entry.is_lost()
   }
 
   @spoiled.retain(fault => {
-    view = view_of(versions[fault.reader], record) else return true
+    view = transition.view_after(fault.reader) else return true
     not @entries.any(entry => {
       entry.right.field == fault.owed.field and entry.is_kept(fault.owed.value, view)
     })
@@ -204,16 +185,16 @@ pub fn Ledger.review<Stored: Owned + Copy>(
     field = entry.right.field
 
     // Asking the views first nearly always saves reading the record again.
-    is_there = views.any((reader, view) => {
-      view.get(field) == entry.right.value and versions[reader].fields.has(field)
+    is_there = transition.views.any((reader, view) => {
+      view.get(field) == entry.right.value and transition.versions[reader].fields.has(field)
     })
       or if entry.gone_at is none {
-        has_survived(versions, schedule, entry.right, before, record, phase)
+        transition.has_survived(entry.right)
       } else {
-        has_come_back(versions, schedule, entry.right, before, record, phase)
+        transition.has_come_back(entry.right)
       }
 
-    gone_at = if is_there { none } else { some(entry.gone_at else step) }
+    gone_at = if is_there { none } else { some(entry.gone_at else transition.step()) }
     if gone_at != entry.gone_at {
       entry.edit_value(own => { own.gone_at = gone_at })
     }
@@ -221,7 +202,7 @@ pub fn Ledger.review<Stored: Owned + Copy>(
 }
 
 // Removes and returns what was taken from the versions that have now met the record.
-pub fn Ledger.take_spoiled(edit self, views: Map<Int, Fields>) -> List<Fault> {
+pub fn Ledger.take_spoiled(edit self, views: Views) -> List<Fault> {
   met = @spoiled.filter(fault => views.has(fault.reader))
   @spoiled.retain(fault => not views.has(fault.reader))
   met
@@ -232,7 +213,7 @@ pub fn Ledger.take_spoiled(edit self, views: Map<Int, Fields>) -> List<Fault> {
 pub fn Ledger.take_faults<Stored: Owned>(
   edit self,
   versions: [Version<Stored>],
-  views: Map<Int, Fields>,
+  views: Views,
   unseen: [Unseen],
   read_at: Size,
 ) -> List<Fault> {

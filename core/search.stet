@@ -6,19 +6,16 @@
 import ./acceptance { AcceptableLoss, allows, is_accepted, may_be_misread }
 import ./chain { Finding, Outcome, Problem, Step, keep_shortest, lists, verb }
 import ./defaults { Defaults }
-import ./fills { Fills, Transition }
+import ./fills { Fills }
 import ./ledger { Fault, Ledger, Unseen }
-import ./lookahead { has_survived, is_gone, is_same_to_all, is_taken, will_be_readable }
 import ./schedule { Schedule, Stage, Turn }
 import ./suite { Suite, known_fields, migration_names, sample_changes, version_names }
 import ./survival { Change, Fields, Loss, is_mended, update_losses, write_losses }
+import ./transition { Transition }
 import ./version {
-  Version, is_view_of, migration_of, possible_changes, read_known, reads_as, sees_change,
+  Version, Views, are_views_of, migration_of, possible_changes, read_known, reads_as, sees_change,
   sees_right, set_field, shows, writable_samples,
 }
-
-// What each version reads from one record, by its position in the suite.
-type Views = Map<Int, Fields>
 
 // All that decides how a chain can go on. Chains that reach the same state are followed only once.
 type State<Stored: Key + Owned> {
@@ -65,16 +62,6 @@ type Trail<Stored: Key + Owned> {
   views: Views,
 }
 
-fn Trail.review_ledger<Stored: Key + Owned + Copy>(
-  edit self,
-  versions: [Version<Stored>],
-  schedule: Schedule,
-  before: Stored,
-) {
-  edit ledger = @state.ledger else return
-  ledger.review(versions, schedule, before, @state.record, @views, @state.phase, @steps.size)
-}
-
 // The fields that nobody has set, apart from these, and from those that the chain has failed over.
 fn State.unset_except(self, known: [Text]) -> List<Text> {
   @defaults.unset.filter(field => not known.has(field) and not @lost.has(field))
@@ -113,7 +100,9 @@ type Search<Stored: Key + Owned> {
   // A field is only passed over, or misread undeclared, if the search has already failed.
   claim @has_failed() or every trail in @waiting { trail.state.is_excused(@suite.acceptable) }
 
-  claim every trail in @waiting { are_views_of(@suite, trail.state.record, trail.views) }
+  claim every trail in @waiting {
+    are_views_of(@suite.versions, trail.state.record, trail.views)
+  }
 
   // A search that has failed never passes again.
   claim every method { @has_failed() or not (old self).has_failed() }
@@ -132,12 +121,6 @@ spec fn Search.answers_for(self, field: Str, by: Str) -> Bool {
 spec fn Search.has_heard_from_all(self, phase: Int, views: Views) -> Bool {
   every reader in 0..@suite.versions.size {
     if @schedule.can_come_next(reader, phase) { views.has(reader) or @has_failed() }
-  }
-}
-
-spec fn are_views_of<Stored: Owned>(suite: Suite<Stored>, record: Stored, views: Views) -> Bool {
-  every reader, view in views {
-    0 <= reader < suite.versions.size and is_view_of(suite.versions[reader], record, view)
   }
 }
 
@@ -211,7 +194,7 @@ fn Search.update<Stored: Key + Owned + Copy>(
   change: Change,
 ) {
   proved require @has_failed() or before.state.is_excused(@suite.acceptable)
-  proved require are_views_of(@suite, before.state.record, before.views)
+  proved require are_views_of(@suite.versions, before.state.record, before.views)
   claim @has_failed() or found_only(@suite.acceptable)
 
   spec editor = (old @suite).versions[turn.version]
@@ -250,10 +233,10 @@ fn Search.judge_update<Stored: Key + Owned + Copy>(
   take record: Stored,
 ) -> Trail<Stored> {
   proved require @has_failed() or before.state.is_excused(@suite.acceptable)
-  proved require are_views_of(@suite, before.state.record, before.views)
+  proved require are_views_of(@suite.versions, before.state.record, before.views)
   claim @has_failed()
     or (found_only(@suite.acceptable) and result.state.is_excused(@suite.acceptable))
-  claim are_views_of(@suite, result.state.record, result.views)
+  claim are_views_of(@suite.versions, result.state.record, result.views)
 
   // If any version that could come next sees an untargeted field change, the update answers for it
   // as a loss in storing. No accepted misreading will do, unless the change puts it right.
@@ -271,7 +254,8 @@ fn Search.judge_update<Stored: Key + Owned + Copy>(
   // So it does for a misread value, once no version can read it.
   claim every right in before.state.misread {
     if right.field != change.field
-        and is_gone(@suite.versions, @schedule, right, before.state.record, record, turn.phase) {
+        and @transition(result.steps, before.state.record, record, turn.phase, result.views)
+          .is_gone(right) {
       @answers_for(right.field, @suite.versions[turn.version].name)
     }
   }
@@ -283,10 +267,15 @@ fn Search.judge_update<Stored: Key + Owned + Copy>(
   state.defaults.forget(change.field)
   if edit state.ledger is some(ledger) { ledger.set(change) }
 
+  var trail = Trail { steps, updates: before.updates + 1, state, views: Views() }
+  trail.views = @read_back(trail)
+  transition =
+    @transition(trail.steps, before.state.record, trail.state.record, turn.phase, trail.views)
+
   // Looking ahead is slow, and a version that drops a column does so at its first update.
   is_probe = before.updates == 0 and before.views[turn.version].get(change.field) == change.value
-  state.fills.follow_update(
-    @transition(before.state.record, state.record, turn.phase, steps.size),
+  trail.state.fills.follow_update(
+    transition,
     if is_probe {
       before.state.unset_except(@suite.versions[turn.version].fields)
     } else {
@@ -295,16 +284,12 @@ fn Search.judge_update<Stored: Key + Owned + Copy>(
     change,
   )
 
-  var trail = Trail { steps, updates: before.updates + 1, state, views: Views() }
-  trail.views = @read_back(trail)
-  trail.state.defaults.review(@suite.versions, trail.state.record, trail.steps.size, trail.views)
-  trail.review_ledger(@suite.versions, @schedule, before.state.record)
+  trail.state.defaults.review(transition)
+  if edit trail.state.ledger is some(ledger) { ledger.review(transition) }
 
   // A version that misread the old value as the new one reads that back even if it stored nothing.
   is_skipped = before.state.misread.any(right => right.field == change.field and right != change)
-    and is_same_to_all(
-      @suite.versions, @schedule, change.field, before.state.record, trail.state.record,
-    )
+    and transition.is_same_to_all(change.field)
   witness = if is_skipped { none } else { some(turn.version) }
   @compare_views(edit trail, witness, :change(change, before.views, before.state.misread))
   prove every reader, version in @suite.versions {
@@ -327,12 +312,18 @@ fn Search.judge_update<Stored: Key + Owned + Copy>(
 
 fn Search.transition(
   self,
+  steps: [Step],
   before: Stored,
   after: Stored,
   phase: Int,
-  step: Size,
+  views: Views,
 ) -> Transition<Stored> {
-  Transition { versions: @suite.versions, schedule: @schedule, before, after, phase, step }
+  Transition { versions: @suite.versions, schedule: @schedule, steps, before, after, phase, views }
+}
+
+// A trail's last step, which found this record.
+fn Search.last_step(self, trail: Trail<Stored>, before: Stored) -> Transition<Stored> {
+  @transition(trail.steps, before, trail.state.record, trail.state.phase, trail.views)
 }
 
 // If all who still run misread a value, none of them sees an update destroy it. So the versions
@@ -342,7 +333,7 @@ fn Search.report_unreadable<Stored: Key + Owned + Copy>(
   edit trail: Trail<Stored>,
   before: Stored,
 ) {
-  proved require are_views_of(@suite, trail.state.record, trail.views)
+  proved require are_views_of(@suite.versions, trail.state.record, trail.views)
   proved require @has_failed() or trail.state.is_excused(@suite.acceptable)
   proved require trail.steps.last() is some(last) and last.action is not :read
   proved require @has_heard_from_all(trail.state.phase, trail.views)
@@ -352,21 +343,12 @@ fn Search.report_unreadable<Stored: Key + Owned + Copy>(
   claim @has_failed()
     or (found_only(@suite.acceptable) and trail.state.is_excused(@suite.acceptable))
   claim every right in (old trail).state.misread {
-    if is_gone(@suite.versions, @schedule, right, before, trail.state.record, trail.state.phase) {
-      @answers_for(right.field, by)
-    }
+    if @last_step(trail, before).is_gone(right) { @answers_for(right.field, by) }
   }
 
-  destroyed = trail.state.misread.filter(right => {
-    not has_survived(
-      @suite.versions, @schedule, right, before, trail.state.record, trail.state.phase,
-    )
-  })
-
+  destroyed = trail.state.misread.filter(right => not @last_step(trail, before).has_survived(right))
   prove every right in trail.state.misread {
-    if is_gone(@suite.versions, @schedule, right, before, trail.state.record, trail.state.phase) {
-      destroyed.has(right)
-    }
+    if @last_step(trail, before).is_gone(right) { destroyed.has(right) }
   }
 
   trail.state.misread.retain(right => not destroyed.has(right))
@@ -381,10 +363,14 @@ fn Search.backfill<Stored: Key + Owned + Copy>(
   turn: Turn,
 ) -> Bool {
   proved require @has_failed() or trail.state.is_excused(@suite.acceptable)
-  proved require are_views_of(@suite, trail.state.record, trail.views)
+  proved require are_views_of(@suite.versions, trail.state.record, trail.views)
   claim @has_failed()
     or (found_only(@suite.acceptable) and trail.state.is_excused(@suite.acceptable))
-  claim if result { are_views_of(@suite, trail.state.record, trail.views) } else { @has_failed() }
+  claim if result {
+    are_views_of(@suite.versions, trail.state.record, trail.views)
+  } else {
+    @has_failed()
+  }
 
   // A backfill answers in storing for a value that it misread, unless that can still be read.
   claim every right in (old trail).state.misread {
@@ -394,7 +380,13 @@ fn Search.backfill<Stored: Key + Owned + Copy>(
         and version.fields.has(right.field)
         and not shows(version, (old trail).state.record, right) {
       @answers_for(right.field, version.name)
-        or will_be_readable(@suite.versions, @schedule, right, trail.state.record, turn.phase)
+        or @transition(
+          trail.steps,
+          (old trail).state.record,
+          trail.state.record,
+          turn.phase,
+          trail.views,
+        ).will_be_readable(right)
     }
   }
 
@@ -408,6 +400,8 @@ fn Search.backfill<Stored: Key + Owned + Copy>(
   }
 
   earlier = replace(edit trail.state.record, record)
+  trail.views = @read_back(trail)
+  transition = @transition(trail.steps, earlier, trail.state.record, turn.phase, trail.views)
 
   // A field that nobody has set stays that way, unless the backfill read a value in it.
   blank = trail.state.defaults.unset.filter(field => {
@@ -415,7 +409,7 @@ fn Search.backfill<Stored: Key + Owned + Copy>(
   })
 
   trail.state.fills.follow_backfill(
-    @transition(earlier, trail.state.record, turn.phase, trail.steps.size),
+    transition,
     trail.state.unset_except(version.fields),
     blank,
     before[turn.version],
@@ -426,16 +420,14 @@ fn Search.backfill<Stored: Key + Owned + Copy>(
   trail.state.defaults.unset.retain(field => not version.fields.has(field))
   for reader, view in before { trail.state.defaults.note(reader, view) }
   trail.state.defaults.unset.extend(blank)
-  trail.state.defaults.review(@suite.versions, trail.state.record, trail.steps.size)
+  trail.state.defaults.review(transition)
 
   // What its own version misread is lost here, unless a version from here on can still read it.
   rewritten = trail.state.misread.filter(right => {
     version.fields.has(right.field) and before[turn.version].get(right.field) != right.value
   })
 
-  destroyed = rewritten.filter(
-    right => not will_be_readable(@suite.versions, @schedule, right, trail.state.record, turn.phase)
-  )
+  destroyed = rewritten.filter(right => not transition.will_be_readable(right))
 
   prove every right in trail.state.misread {
     if version.fields.has(right.field) and not shows(version, (old trail).state.record, right) {
@@ -443,10 +435,7 @@ fn Search.backfill<Stored: Key + Owned + Copy>(
     }
   }
 
-  prove every right in rewritten {
-    destroyed.has(right)
-      or will_be_readable(@suite.versions, @schedule, right, trail.state.record, turn.phase)
-  }
+  prove every right in rewritten { destroyed.has(right) or transition.will_be_readable(right) }
 
   prove if @schedule.can_come_next(turn.version, turn.phase) {
     every right in destroyed {
@@ -456,7 +445,9 @@ fn Search.backfill<Stored: Key + Owned + Copy>(
 
   // The other fields are held to the values that should have been read.
   for right in trail.state.misread {
-    for _, edit view in before { set_field(edit view, right.field, right.value) }
+    for _, edit view in before {
+      view.edit_value(own => set_field(edit own, right.field, right.value))
+    }
   }
 
   kept = version.fields.filter(field => not destroyed.any(right => right.field == field))
@@ -476,8 +467,7 @@ fn Search.backfill<Stored: Key + Owned + Copy>(
   owed = trail.state.unseen.map(entry => entry.owed)
   targets = stored + owed
   intact = rewritten.filter(right => not destroyed.has(right))
-  trail.views = @read_back(trail)
-  trail.review_ledger(@suite.versions, @schedule, earlier)
+  if edit trail.state.ledger is some(ledger) { ledger.review(transition) }
   @compare_views(edit trail, turn.version, :store(targets, intact))
   @report_destroyed(edit trail, destroyed)
   prove if @schedule.can_come_next(turn.version, turn.phase) {
@@ -504,10 +494,13 @@ fn Search.migrate<Stored: Key + Owned + Copy>(
   proved require @has_failed() or trail.state.is_excused(@suite.acceptable)
   claim @has_failed()
     or (found_only(@suite.acceptable) and trail.state.is_excused(@suite.acceptable))
-  claim if result { are_views_of(@suite, trail.state.record, trail.views) } else { @has_failed() }
+  claim if result {
+    are_views_of(@suite.versions, trail.state.record, trail.views)
+  } else {
+    @has_failed()
+  }
 
   spec versions = (old @suite).versions
-  spec schedule = old @schedule
   spec script = migration_of(versions[turn.version])
   spec before = (old trail).state
 
@@ -518,7 +511,8 @@ fn Search.migrate<Stored: Key + Owned + Copy>(
   // come next. No accepted misreading will do, and nor will a declaration that names a version.
   claim if result and before.ledger is some(ledger) {
     every entry in ledger.entries {
-      if is_taken(versions, schedule, entry.right, before.record, trail.state.record, turn.phase) {
+      if @transition(trail.steps, before.record, trail.state.record, turn.phase, trail.views)
+          .is_taken(entry.right) {
         @answers_for(entry.right.field, script.name)
       }
     }
@@ -549,21 +543,16 @@ fn Search.migrate<Stored: Key + Owned + Copy>(
 
   step = trail.steps.size
   earlier = replace(edit trail.state.record, record)
-  trail.state.fills.follow_migration(
-    @transition(earlier, trail.state.record, turn.phase, step),
-    trail.state.unset_except([]),
-    migration,
-  )
-
   trail.views = @read_back(trail)
-  trail.state.defaults.review(@suite.versions, trail.state.record, step, trail.views)
+  transition = @transition(trail.steps, earlier, trail.state.record, turn.phase, trail.views)
+  trail.state.fills.follow_migration(transition, trail.state.unset_except([]), migration)
+
+  trail.state.defaults.review(transition)
 
   var ledger = trail.state.ledger.take() else panic("the record was written before this migration")
   ledger.forget_losses(trail.state.lost)
-  ledger.review(
-    @suite.versions, @schedule, earlier, trail.state.record, trail.views, turn.phase, step,
-  )
-  ledger.note_spoiled(@suite.versions, @schedule, earlier, trail.state.record, turn.phase, step)
+  ledger.review(transition)
+  ledger.note_spoiled(transition)
   prove if not @has_failed() and before.ledger is some(first) {
     every entry in first.entries {
       any own in ledger.entries {
@@ -575,7 +564,7 @@ fn Search.migrate<Stored: Key + Owned + Copy>(
   faults = ledger.take_faults(@suite.versions, trail.views, trail.state.unseen, read_at: step + 1)
   prove if not @has_failed() and before.ledger is some(first) {
     every entry in first.entries {
-      if is_taken(versions, schedule, entry.right, before.record, trail.state.record, turn.phase) {
+      if transition.is_taken(entry.right) {
         any fault in faults { fault.owed == entry.right and fault.step == step }
       }
     }
@@ -684,7 +673,7 @@ fn left_out<Stored: Owned>(
 // Has each version that could come next read the record that was just stored.
 fn Search.read_back<Stored: Key + Owned + Copy>(edit self, trail: Trail<Stored>) -> Views {
   claim @has_failed() or found_only(@suite.acceptable)
-  claim are_views_of(@suite, trail.state.record, result)
+  claim are_views_of(@suite.versions, trail.state.record, result)
   claim @has_heard_from_all(trail.state.phase, result)
 
   var views = Views()
@@ -696,7 +685,7 @@ fn Search.read_back<Stored: Key + Owned + Copy>(edit self, trail: Trail<Stored>)
     }
 
     @outcome.chains += 1
-    views[turn.version] = view
+    views[turn.version] = Frozen.of(view)
   }
 
   views
@@ -823,7 +812,7 @@ fn Search.report_destroyed<Stored: Key + Owned + Copy>(
   edit trail: Trail<Stored>,
   destroyed: [Change],
 ) {
-  proved require are_views_of(@suite, trail.state.record, trail.views)
+  proved require are_views_of(@suite.versions, trail.state.record, trail.views)
   proved require @has_failed() or trail.state.is_excused(@suite.acceptable)
   proved require trail.steps.last() is some(last) and last.action is not :read
 
@@ -964,12 +953,12 @@ fn read_by(steps: [Step], reader: Str) -> List<Step> {
 // more updates. Most trails have used up their updates, and this way those are never kept.
 fn Search.follow<Stored: Key + Owned + Copy>(edit self, take first: Trail<Stored>) {
   proved require @has_failed() or first.state.is_excused(@suite.acceptable)
-  proved require are_views_of(@suite, first.state.record, first.views)
+  proved require are_views_of(@suite.versions, first.state.record, first.views)
   claim @has_failed() or found_only(@suite.acceptable)
 
   var trail = take first
   loop {
-    invariant are_views_of(@suite, trail.state.record, trail.views)
+    invariant are_views_of(@suite.versions, trail.state.record, trail.views)
     invariant @has_failed()
       or (found_only(@suite.acceptable) and trail.state.is_excused(@suite.acceptable))
 

@@ -33,6 +33,10 @@ pub data Version<Stored: Owned> {
   is_withdrawn: Bool = false,
 }
 
+// What each version reads from one record, by its position in the suite. The views are frozen so
+// that they can be handed out without copying.
+pub type Views = Map<Int, Frozen<Fields>>
+
 fn sets_anything(_record: Fields, _field: Str) -> Bool { true }
 
 // The part of a record that this version knows.
@@ -84,6 +88,16 @@ pub spec fn is_view_of<Stored: Owned>(
 ) -> Bool {
   version.read(record) returns own
     and every field in version.fields { view.get(field) == own.get(field) }
+}
+
+pub spec fn are_views_of<Stored: Owned>(
+  versions: [Version<Stored>],
+  record: Stored,
+  views: Views,
+) -> Bool {
+  every reader, view in views {
+    0 <= reader < versions.size and is_view_of(versions[reader], record, view)
+  }
 }
 
 // This version reads both records, and sees the field differ between them.
