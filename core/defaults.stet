@@ -1,21 +1,22 @@
 // A reader may show its own default for a field that was never set. That default then has to
 // survive for that reader, though another may show a different one.
 
+import ./debt { Debt }
 import ./survival { Change, Fields }
 import ./transition { Transition }
 
-// A default that the version at position `reader` has shown. `lost_at` is the step since which that
-// version would read something else.
-pub data Default { reader: Int, owed: Change, lost_at: Size? = none }
-
-// `unset` has the fields of one record that no step has set, cleared or changed.
-pub data Defaults { unset: List<Text>, shown: List<Default> = [] }
+pub data Defaults {
+  // The fields of one record that no step has set, cleared or changed.
+  unset: List<Text>,
+  // The defaults that versions have shown for them.
+  shown: List<Debt> = [],
+}
 
 // Remembers the defaults in one version's view.
 pub fn Defaults.note(edit self, reader: Int, view: Fields) {
   for field in @unset {
     value = view.get(field) else continue
-    @shown.push_unique(Default { reader, owed: Change { field, value } })
+    @shown.push_unique(Debt { owed: Change { field, value }, reader })
   }
 }
 
@@ -27,16 +28,9 @@ pub fn Defaults.forget(edit self, field: Str) {
 
 // Sees what a step did to each default. Its reader may not be running, but it may come back.
 pub fn Defaults.review<Stored: Owned>(edit self, transition: Transition<Stored>) {
-  for reader in Set.of(@shown.map(default => default.reader)) {
-    if transition.view_after(reader) is some(view) { @compare(reader, view, transition.step()) }
-  }
-}
-
-fn Defaults.compare(edit self, reader: Int, view: Fields, step: Size) {
-  for edit default in @shown {
-    if default.reader != reader { continue }
-    is_intact = view.get(default.owed.field) == default.owed.value
-    default.lost_at = if is_intact { none } else { default.lost_at else step }
+  for reader in Set.of(@shown.filter_map(default => default.reader)) {
+    view = transition.view_after(reader) else continue
+    for edit default in @shown { default.compare(reader, view, transition.step()) }
   }
 }
 

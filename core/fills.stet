@@ -1,26 +1,26 @@
 // Follows what's filled into a field that nobody has set, until each version that would read it has
 // met the record. From then on, it's owed to that version as its default is.
 
-import ./ledger { Fault }
+import ./debt { Debt, Fault }
 import ./survival { Change, Fields }
 import ./transition { Transition }
 import ./version { Migration, Views, view_of }
 
-// A value that the version at position `reader` would read.
+// A filled value that one version would read.
 pub data Fill {
-  reader: Int,
-  owed: Change,
+  debt: Debt,
   // What that version would have shown without it.
   unfilled: Text? = none,
   // False if this may be just a default, which shows now that the rest of the record can be read.
   is_sure: Bool = true,
-  // The step since which that version would read something else.
-  lost_at: Size? = none,
 }
 
 // A step has changed the value, and its reader has now met the record without it.
 pub spec fn Fill.is_missed_in(self, views: Views) -> Bool {
-  @lost_at is not none and views.get(@reader) is some(view) and view.get(@owed.field) != @owed.value
+  @debt.lost_at is not none
+    and @debt.reader is some(reader)
+    and views.get(reader) is some(view)
+    and view.get(@debt.owed.field) != @debt.owed.value
 }
 
 pub data Fills {
@@ -39,7 +39,7 @@ pub fn Fills.follow_update<Stored: Key + Owned + Copy>(
   change: Change,
 ) {
   @unsettled_by = none
-  @waiting.retain(fill => fill.owed.field != change.field)
+  @waiting.retain(fill => fill.debt.owed.field != change.field)
   if transition.after == transition.before { return }
   @review(transition, is_migration: false)
   if @is_touched and not steady.is_empty() { @look_ahead(transition, steady, is_restart: false) }
@@ -56,9 +56,7 @@ pub fn Fills.follow_backfill<Stored: Key + Owned + Copy>(
   stored: Fields,
 ) {
   @unsettled_by = none
-  @waiting.retain(
-    fill => fill.lost_at is not none or stored.get(fill.owed.field) != fill.owed.value
-  )
+  @waiting.retain(fill => fill.debt.lost_at is not none or not fill.debt.is_shown_in(stored))
   if transition.after == transition.before { return }
   @note(transition, blank, may_replace: false)
   @review(transition, is_migration: false)
@@ -99,11 +97,11 @@ fn Fills.note<Stored: Owned>(
     is_sure = was is some(view) and is_rest_alike(version.fields, fields, view, now)
     for field in fields.filter(field => version.fields.has(field)) {
       value = now.get(field) else continue
-      var fill = Fill { reader, owed: Change { field, value }, is_sure }
+      var fill = Fill { debt: Debt { owed: Change { field, value }, reader }, is_sure }
       if was is some(view) { fill.unfilled = view.get(field) }
       if fill.unfilled == value { continue }
-      if @waiting.find_where(own => own.is_like(fill) and own.lost_at is none) is some(at) {
-        if @waiting[at].unfilled == value or @waiting[at].owed == fill.owed { continue }
+      if @waiting.find_where(own => own.is_like(fill)) is some(at) {
+        if @waiting[at].unfilled == value or @waiting[at].debt == fill.debt { continue }
         fill.unfilled = @waiting[at].unfilled
         if may_replace { _ = @waiting.remove(at) }
       }
@@ -114,7 +112,7 @@ fn Fills.note<Stored: Owned>(
 
   // One version that saw the field being filled in speaks for the others.
   for fill in noted {
-    is_sure = noted.any(own => own.is_sure and own.owed.field == fill.owed.field)
+    is_sure = noted.any(own => own.is_sure and own.debt.owed.field == fill.debt.owed.field)
     @waiting.push_unique(Fill { ..fill, is_sure })
   }
 }
@@ -125,8 +123,11 @@ fn is_rest_alike(known: [Text], fields: [Text], was: Fields, now: Fields) -> Boo
   known.all(field => fields.has(field) or was.get(field) == now.get(field))
 }
 
+// Whether two debts differ in no more than their values.
 fn Fill.is_like(self, other: Fill) -> Bool {
-  @reader == other.reader and @owed.field == other.owed.field
+  @debt.reader == other.debt.reader
+    and @debt.owed.field == other.debt.owed.field
+    and @debt.lost_at == other.debt.lost_at
 }
 
 // Sees what a step did to each value. An update or a backfill may change what may be a default.
@@ -135,20 +136,16 @@ fn Fills.review<Stored: Owned + Copy>(
   transition: Transition<Stored>,
   is_migration: Bool,
 ) {
-  for reader in Set.of(@waiting.map(fill => fill.reader)) {
+  for reader in Set.of(@waiting.filter_map(fill => fill.debt.reader)) {
     view = transition.view_after(reader) else {
       @review_refused(transition, reader)
       continue
     }
 
-    for edit fill in @waiting {
-      if fill.reader != reader { continue }
-      is_intact = view.get(fill.owed.field) == fill.owed.value
-      fill.lost_at = if is_intact { none } else { fill.lost_at else transition.step() }
-    }
+    for edit fill in @waiting { fill.debt.compare(reader, view, transition.step()) }
   }
 
-  @waiting.retain(fill => fill.is_sure or is_migration or fill.lost_at != transition.step())
+  @waiting.retain(fill => fill.is_sure or is_migration or fill.debt.lost_at != transition.step())
 }
 
 // While a reader refuses the record, a step is judged by what it will read when it next runs.
@@ -161,10 +158,10 @@ fn Fills.review_refused<Stored: Owned + Copy>(
   now = transition.foresee(reader, transition.after) else return
   was = transition.foresee(reader, transition.before)
   for edit fill in @waiting {
-    field = fill.owed.field
-    was_intact = was is none or was?.get(field) == fill.owed.value
-    is_changed = was_intact and now.get(field) != fill.owed.value
-    if fill.reader == reader and is_changed { fill.lost_at = fill.lost_at else transition.step() }
+    was_there = if was is some(view) { fill.debt.is_shown_in(view) } else { true }
+    if fill.debt.reader == reader and was_there and not fill.debt.is_shown_in(now) {
+      fill.debt.mark(is_there: false, step: transition.step())
+    }
   }
 }
 
@@ -184,10 +181,11 @@ fn Fills.look_ahead<Stored: Owned + Copy>(
     for field in known.filter(field => fields.has(field)) {
       value = was.get(field) else continue
       if now.get(field) == value or (may_follow and now.has(field)) { continue }
-      fill = Fill { reader, owed: Change { field, value }, lost_at: transition.step() }
-      if not @waiting.any(own => own.is_like(fill) and own.lost_at == fill.lost_at) {
-        @waiting.push(fill)
+      fill = Fill {
+        debt: Debt { owed: Change { field, value }, reader, lost_at: transition.step() },
       }
+
+      if not @waiting.any(own => own.is_like(fill)) { @waiting.push(fill) }
     }
   }
 }
@@ -196,17 +194,12 @@ fn Fills.look_ahead<Stored: Owned + Copy>(
 // were lost.
 pub fn Fills.take_lost(edit self, views: Views) -> List<Fault> {
   claim every fill in old @waiting {
-    if fill.is_missed_in(views) {
-      any fault in result { fault.owed == fill.owed and fault.step == fill.lost_at }
-    }
+    if fill.is_missed_in(views) { fill.debt.is_among(result) }
   }
 
-  lost = @waiting.filter_map(fill => {
-    view = try views.get(fill.reader)
-    if view.get(fill.owed.field) == fill.owed.value { return none }
-    Fault { reader: fill.reader, owed: fill.owed, step: try fill.lost_at }
-  })
+  due = @waiting.filter_map(fill => fill.debt.fault_in(views))
+  @waiting.retain(fill => not fill.debt.is_due(views))
 
-  @waiting.retain(fill => not views.has(fill.reader))
-  lost
+  // A loss that was only foreseen may not have come about.
+  due.filter(fault => fault.loss.found != fault.loss.expected)
 }

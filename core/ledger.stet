@@ -1,48 +1,45 @@
 // Remembers what each field of one record was last set to, so that a migration can be judged. The
 // views from before its step won't do, since other versions may run after it.
 
+import ./debt { Debt, Fault, take_lost }
 import ./survival { Change, Fields, Loss }
 import ./transition { Transition }
 import ./version { Version, Views, shows, view_of }
 
 // A field that has been set.
 pub data Entry {
-  right: Change,
-  // What readers found instead, each time that the value was lost in storing.
+  // Its right value, which counts as lost while no version in the plan can read it.
+  debt: Debt,
+  // What readers found instead, each time that one saw the value lost in storing.
   remains: List<Text?> = [],
-  // The step since which no version in the plan can read the value.
-  gone_at: Size? = none,
 }
 
-pub fn Entry.is_lost(self) -> Bool { not @remains.is_empty() }
+// Whether a reader has seen the value lost in storing, so that no later step is blamed for that.
+pub fn Entry.is_written_off(self) -> Bool { not @remains.is_empty() }
 
-// A value that the version at position `reader` gets wrong, and the step that's to blame.
-pub data Fault { reader: Int, owed: Change, step: Size }
-
-// A value that a backfill left out, and the step that lost it. That's a loss once a version that
-// knows it comes.
-pub data Unseen { owed: Change, step: Size }
-
-pub data Ledger {
+pub type Ledger {
   // Most steps change one at most, so chains share the rest.
-  entries: List<Frozen<Entry>>,
+  pub readonly entries: List<Frozen<Entry>>,
   // The values that a migration took from a version which is yet to meet the record.
-  spoiled: List<Fault> = [],
+  pub readonly spoiled: List<Debt> = [],
 }
+  claim every debt in @spoiled { debt.lost_at is not none }
+
+fn entry_for(owed: Change) -> Frozen<Entry> { Frozen.of(Entry { debt: Debt { owed } }) }
 
 pub fn Ledger.of(written: [Change]) -> Ledger {
-  Ledger { entries: written.map(right => Frozen.of(Entry { right })) }
+  Ledger { entries: written.map(right => entry_for(right)) }
 }
 
 pub fn Ledger.set(edit self, right: Change) {
-  @spoiled.retain(fault => fault.owed.field != right.field)
+  @spoiled.retain(debt => debt.owed.field != right.field)
   @put(right)
 }
 
 fn Ledger.put(edit self, right: Change) {
-  at = @entries.find_where(entry => entry.right.field == right.field)
-    else return @entries.push(Frozen.of(Entry { right }))
-  @entries[at] = Frozen.of(Entry { right })
+  at = @entries.find_where(entry => entry.debt.owed.field == right.field)
+    else return @entries.push(entry_for(right))
+  @entries[at] = entry_for(right)
 }
 
 // What a backfill stores is the right value of each field that had none, or had lost it, unless
@@ -50,21 +47,23 @@ fn Ledger.put(edit self, right: Change) {
 pub fn Ledger.backfill(edit self, stored: [Change], failed: [Text]) {
   for right in stored {
     if failed.has(right.field) { continue }
-    if not @entries.any(entry => entry.right.field == right.field and not entry.is_lost()) {
+    if not @entries.any(
+      entry => entry.debt.owed.field == right.field and not entry.is_written_off()
+    ) {
       @put(right)
     }
   }
 }
 
 // Adds the values that a backfill at this step left out, and that no view from before it showed.
-pub fn Ledger.add_left_out(self, edit unseen: List<Unseen>, known: [Text], step: Size) {
+pub fn Ledger.add_left_out(self, edit unseen: List<Debt>, known: [Text], step: Size) {
   for entry in @entries {
-    field = entry.right.field
-    if entry.is_lost() or known.has(field) or unseen.any(own => own.owed.field == field) {
+    field = entry.debt.owed.field
+    if entry.is_written_off() or known.has(field) or unseen.any(own => own.owed.field == field) {
       continue
     }
 
-    unseen.push(Unseen { owed: entry.right, step: entry.gone_at else step })
+    unseen.push(Debt { ..entry.debt, lost_at: entry.debt.lost_at else step })
   }
 }
 
@@ -72,7 +71,8 @@ pub fn Ledger.add_left_out(self, edit unseen: List<Unseen>, known: [Text], step:
 // was.
 pub fn Ledger.lose(edit self, loss: Loss) {
   for edit entry in @entries {
-    if entry.right.field == loss.field and (entry.is_lost() or entry.right.value == loss.expected) {
+    if entry.debt.owed.field == loss.field
+        and (entry.is_written_off() or entry.debt.owed.value == loss.expected) {
       entry.edit_value(own => own.remains.push_unique(loss.found))
     }
   }
@@ -82,10 +82,10 @@ pub fn Ledger.lose(edit self, loss: Loss) {
 // was misreading may have been heard before the one that showed the loss.
 pub fn Ledger.note_remains(edit self, before: Views, after: Views) {
   for edit entry in @entries {
-    if not entry.is_lost() { continue }
+    if not entry.is_written_off() { continue }
     for reader, view in after {
-      found = view.get(entry.right.field)
-      if found != before[reader].get(entry.right.field) {
+      found = view.get(entry.debt.owed.field)
+      if found != before[reader].get(entry.debt.owed.field) {
         entry.edit_value(own => own.remains.push_unique(found))
       }
     }
@@ -94,25 +94,26 @@ pub fn Ledger.note_remains(edit self, before: Views, after: Views) {
 
 // The steps that will be blamed for a loss, once a version comes that sees it.
 pub fn Ledger.blamed_steps(self) -> List<Size> {
-  @entries.filter_map(entry => entry.gone_at) + @spoiled.map(fault => fault.step)
+  @entries.filter_map(entry => entry.debt.lost_at) + @spoiled.filter_map(debt => debt.lost_at)
 }
 
 // Stops following the lost values of the fields that the chain has failed over, since only a
 // value's first change is a finding.
 pub fn Ledger.forget_losses(edit self, failed: [Text]) {
-  @entries.retain(entry => not (entry.is_lost() and failed.has(entry.right.field)))
+  @entries.retain(entry => not (entry.is_written_off() and failed.has(entry.debt.owed.field)))
 }
 
 // Notes each value that a migration's step took from a version that runs in this phase or later.
 pub fn Ledger.note_spoiled<Stored: Key + Owned>(edit self, transition: Transition<Stored>) {
   proved require transition.has_true_views()
   claim every entry in @entries {
-    if transition.is_taken(entry.right) {
-      any fault in @spoiled {
-        fault.owed == entry.right
-          and fault.step == transition.step()
-          and 0 <= fault.reader < transition.versions.size
-          and transition.schedule.can_come_next(fault.reader, transition.phase)
+    if transition.is_taken(entry.debt.owed) {
+      any debt in @spoiled {
+        debt.owed == entry.debt.owed
+          and debt.lost_at == transition.step()
+          and debt.reader is some(reader)
+          and 0 <= reader < transition.versions.size
+          and transition.schedule.can_come_next(reader, transition.phase)
       }
     }
   }
@@ -123,12 +124,12 @@ pub fn Ledger.note_spoiled<Stored: Key + Owned>(edit self, transition: Transitio
     if transition.schedule.can_come_next(reader, transition.phase) { readers.has(reader) }
   }
 
-  step = transition.step()
-  faults = readers.flat_map(reader => {
-    taken_from(reader, @entries, transition).map(owed => Fault { reader, owed, step })
+  lost_at = transition.step()
+  taken = readers.flat_map(reader => {
+    taken_from(reader, @entries, transition).map(owed => Debt { owed, reader, lost_at })
   })
 
-  @spoiled.append(faults)
+  @spoiled.append(taken)
 }
 
 // The values that this version was owed and read before the step, and doesn't now.
@@ -139,7 +140,7 @@ fn taken_from<Stored: Owned>(
 ) -> List<Change> {
   proved require transition.has_true_views()
   claim every entry in entries {
-    if transition.takes_from(reader, entry.right) { result.has(entry.right) }
+    if transition.takes_from(reader, entry.debt.owed) { result.has(entry.debt.owed) }
   }
 
   // Each of them really was taken.
@@ -149,7 +150,7 @@ fn taken_from<Stored: Owned>(
   was = view_of(version, transition.before) else return []
   now = transition.view_after(reader)
   entries.filter_map(entry => {
-    field = entry.right.field
+    field = entry.debt.owed.field
     value = was.get(field)
     if not version.fields.has(field) or not entry.protects(value) { return none }
     if now is some(view) and entry.is_kept(value, view) { return none }
@@ -159,53 +160,53 @@ fn taken_from<Stored: Owned>(
 
 // What a loss left in the value's place has to survive in turn, unless it left nothing.
 fn Entry.protects(self, value: Str?) -> Bool {
-  value == @right.value or (value is not none and @remains.any(left => left == value))
+  value == @debt.owed.value or (value is not none and @remains.any(left => left == value))
 }
 
 // Whether a reader that was owed this value still has it, or else has the right one.
 fn Entry.is_kept(self, owed: Str?, view: Fields) -> Bool {
-  found = view.get(@right.field)
-  found == owed or found == @right.value
+  found = view.get(@debt.owed.field)
+  found == owed or found == @debt.owed.value
 }
 
 // Sees which values a step has destroyed or mended, though no reader may be running to tell.
 pub fn Ledger.review<Stored: Owned + Copy>(edit self, transition: Transition<Stored>) {
   claim @entries.size == (old @entries).size and every at, entry in old @entries {
-    @entries[at].right == entry.right and @entries[at].is_lost() == entry.is_lost()
+    @entries[at].debt.owed == entry.debt.owed
+      and @entries[at].is_written_off() == entry.is_written_off()
   }
 
-  @spoiled.retain(fault => {
-    view = transition.view_after(fault.reader) else return true
+  @spoiled.retain(debt => {
+    reader = debt.reader else panic("each was taken from one version")
+    view = transition.view_after(reader) else return true
     not @entries.any(entry => {
-      entry.right.field == fault.owed.field and entry.is_kept(fault.owed.value, view)
+      entry.debt.owed.field == debt.owed.field and entry.is_kept(debt.owed.value, view)
     })
   })
 
   for edit entry in @entries {
-    field = entry.right.field
-
-    // Asking the views first nearly always saves reading the record again.
-    is_there = transition.views.any((reader, view) => {
-      view.get(field) == entry.right.value and transition.versions[reader].fields.has(field)
-    })
-      or if entry.gone_at is none {
-        transition.has_survived(entry.right)
-      } else {
-        transition.has_come_back(entry.right)
-      }
-
-    gone_at = if is_there { none } else { some(entry.gone_at else transition.step()) }
-    if gone_at != entry.gone_at {
-      entry.edit_value(own => { own.gone_at = gone_at })
+    was_there = entry.debt.lost_at is none
+    is_there = entry.is_there_after(transition)
+    if is_there != was_there {
+      entry.edit_value(own => own.debt.mark(is_there, transition.step()))
     }
   }
 }
 
+fn Entry.is_there_after<Stored: Owned + Copy>(self, transition: Transition<Stored>) -> Bool {
+  // Asking the views first nearly always saves reading the record again.
+  is_shown = transition.views.any((reader, view) => {
+    @debt.is_shown_in(view) and transition.versions[reader].fields.has(@debt.owed.field)
+  })
+
+  if is_shown { return true }
+  if @debt.lost_at is none { return transition.has_survived(@debt.owed) }
+  transition.has_come_back(@debt.owed)
+}
+
 // Removes and returns what was taken from the versions that have now met the record.
 pub fn Ledger.take_spoiled(edit self, views: Views) -> List<Fault> {
-  met = @spoiled.filter(fault => views.has(fault.reader))
-  @spoiled.retain(fault => not views.has(fault.reader))
-  met
+  take_lost(edit @spoiled, views)
 }
 
 // The same, and before them all else that those versions get wrong in a record that was just
@@ -214,11 +215,11 @@ pub fn Ledger.take_faults<Stored: Owned>(
   edit self,
   versions: [Version<Stored>],
   views: Views,
-  unseen: [Unseen],
+  unseen: [Debt],
   read_at: Size,
 ) -> List<Fault> {
-  claim every fault in old @spoiled {
-    if views.has(fault.reader) { result.has(fault) }
+  claim every debt in old @spoiled {
+    if debt.is_due(views) and debt.lost_at is not none { debt.is_among(result) }
   }
 
   claim every reader, view in views { (old self).is_covered(versions, reader, view, result) }
@@ -226,7 +227,7 @@ pub fn Ledger.take_faults<Stored: Owned>(
   var faults = List<Fault>()
   for reader, view in views {
     invariant every done, seen in views {
-      _rest.has(done) or @is_covered(versions, done, seen, faults + @spoiled)
+      _rest.has(done) or @is_covered(versions, done, seen, faults)
     }
 
     faults.append(@other_faults(reader, versions[reader].fields, view, unseen, read_at))
@@ -235,7 +236,8 @@ pub fn Ledger.take_faults<Stored: Owned>(
   faults + @take_spoiled(views)
 }
 
-// The faults have each value that this reader gets wrong, unless it was already lost.
+// Each value that this reader gets wrong is among the faults or the spoiled ones, unless it was
+// already written off.
 pub spec fn Ledger.is_covered<Stored: Owned>(
   self,
   versions: [Version<Stored>],
@@ -245,10 +247,11 @@ pub spec fn Ledger.is_covered<Stored: Owned>(
 ) -> Bool {
   version = versions.get(reader) else return false
   every entry in @entries {
-    entry.is_lost()
-      or not version.fields.has(entry.right.field)
-      or view.get(entry.right.field) == entry.right.value
-      or any fault in faults { fault.reader == reader and fault.owed == entry.right }
+    entry.is_written_off()
+      or not version.fields.has(entry.debt.owed.field)
+      or view.get(entry.debt.owed.field) == entry.debt.owed.value
+      or (any fault in faults { fault.reader == reader and fault.is_of(entry.debt.owed) })
+      or any debt in @spoiled { debt.reader == reader and debt.owed == entry.debt.owed }
   }
 }
 
@@ -259,15 +262,15 @@ fn Ledger.other_faults(
   reader: Int,
   known: [Text],
   view: Fields,
-  unseen: [Unseen],
+  unseen: [Debt],
   read_at: Size,
 ) -> List<Fault> {
   @entries.filter_map(entry => {
-    owed = entry.right
-    if not known.has(owed.field) or view.get(owed.field) == owed.value { return none }
-    is_spoiled = @spoiled.any(fault => fault.reader == reader and fault.owed == owed)
-    if is_spoiled or entry.is_lost() { return none }
-    left_out_at = unseen.first_where(own => own.owed.field == owed.field)?.step
-    Fault { reader, owed, step: left_out_at else entry.gone_at else read_at }
+    owed = entry.debt.owed
+    if not known.has(owed.field) or entry.debt.is_shown_in(view) { return none }
+    is_spoiled = @spoiled.any(debt => debt.reader == reader and debt.owed == owed)
+    if is_spoiled or entry.is_written_off() { return none }
+    left_out_at = unseen.first_where(own => own.owed.field == owed.field)?.lost_at
+    Fault.of(owed, reader, view, lost_at: left_out_at else entry.debt.lost_at else read_at)
   })
 }

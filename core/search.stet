@@ -5,9 +5,10 @@
 
 import ./acceptance { AcceptableLoss, allows, is_accepted, may_be_misread }
 import ./chain { Finding, Outcome, Problem, Step, keep_shortest, lists, verb }
+import ./debt { Debt, Fault, take_lost }
 import ./defaults { Defaults }
 import ./fills { Fills }
-import ./ledger { Fault, Ledger, Unseen }
+import ./ledger { Ledger }
 import ./schedule { Schedule, Stage, Turn }
 import ./suite { Suite, known_fields, migration_names, sample_changes, version_names }
 import ./survival { Change, Fields, Loss, is_mended, update_losses, write_losses }
@@ -25,7 +26,7 @@ type State<Stored: Key + Owned> {
   // accepted loss isn't among them, so that it can't hide a later one. A backfill that stores a
   // misread value is still reported.
   lost: List<Text> = [],
-  unseen: List<Unseen> = [],
+  unseen: List<Debt> = [],
   // The right value of each field that some version has misread, since no view can be trusted for
   // it. It's kept until an update sets the field, or a step loses that value in storing.
   misread: List<Change> = [],
@@ -42,9 +43,9 @@ type State<Stored: Key + Owned> {
 fn State.name_suspects(edit self, steps: [Step]) {
   claim identical(self, State { ..old self, suspects: @suspects })
 
-  var blamed =
-    @unseen.map(entry => entry.step) + @defaults.shown.filter_map(default => default.lost_at)
-  blamed.append(@fills.waiting.filter_map(fill => fill.lost_at))
+  var blamed = @unseen.filter_map(debt => debt.lost_at)
+    + @defaults.shown.filter_map(default => default.lost_at)
+  blamed.append(@fills.waiting.filter_map(fill => fill.debt.lost_at))
   if @ledger is some(ledger) { blamed.append(ledger.blamed_steps()) }
   @suspects = blamed.map(step => (steps[step - 1].version, Text(verb(steps[step - 1].action))))
 }
@@ -455,7 +456,7 @@ fn Search.backfill<Stored: Key + Owned + Copy>(
   stored = set_all(kept.filter(field => not blank.has(field)), before[turn.version])
   for dropped in left_out(@suite, before, version.fields, trail.state.record) {
     if trail.state.defaults.is_untouched(dropped.field) { continue }
-    trail.state.unseen.push(Unseen { owed: dropped, step: trail.steps.size })
+    trail.state.unseen.push(Debt { owed: dropped, lost_at: trail.steps.size })
   }
 
   if edit trail.state.ledger is some(ledger) {
@@ -512,8 +513,8 @@ fn Search.migrate<Stored: Key + Owned + Copy>(
   claim if result and before.ledger is some(ledger) {
     every entry in ledger.entries {
       if @transition(trail.steps, before.record, trail.state.record, turn.phase, trail.views)
-          .is_taken(entry.right) {
-        @answers_for(entry.right.field, script.name)
+          .is_taken(entry.debt.owed) {
+        @answers_for(entry.debt.owed.field, script.name)
       }
     }
   }
@@ -524,10 +525,10 @@ fn Search.migrate<Stored: Key + Owned + Copy>(
     every reader, version in @suite.versions {
       every entry in ledger.entries {
         if @schedule.can_come_next(reader, turn.phase)
-            and not entry.is_lost()
-            and version.fields.has(entry.right.field)
-            and not shows(version, trail.state.record, entry.right) {
-          @has_failed() or any rule in @suite.acceptable { rule.field == entry.right.field }
+            and not entry.is_written_off()
+            and version.fields.has(entry.debt.owed.field)
+            and not shows(version, trail.state.record, entry.debt.owed) {
+          @has_failed() or any rule in @suite.acceptable { rule.field == entry.debt.owed.field }
         }
       }
     }
@@ -556,7 +557,7 @@ fn Search.migrate<Stored: Key + Owned + Copy>(
   prove if not @has_failed() and before.ledger is some(first) {
     every entry in first.entries {
       any own in ledger.entries {
-        own.right == entry.right and own.is_lost() == entry.is_lost()
+        own.debt.owed == entry.debt.owed and own.is_written_off() == entry.is_written_off()
       }
     }
   }
@@ -564,17 +565,19 @@ fn Search.migrate<Stored: Key + Owned + Copy>(
   faults = ledger.take_faults(@suite.versions, trail.views, trail.state.unseen, read_at: step + 1)
   prove if not @has_failed() and before.ledger is some(first) {
     every entry in first.entries {
-      if transition.is_taken(entry.right) {
-        any fault in faults { fault.owed == entry.right and fault.step == step }
+      if transition.is_taken(entry.debt.owed) {
+        any fault in faults { fault.is_of(entry.debt.owed) and fault.lost_at == step }
       }
     }
   }
 
   prove every reader, version in @suite.versions {
     every entry in ledger.entries {
-      if trail.views.has(reader) and not entry.is_lost() and version.fields.has(entry.right.field) {
-        shows(version, trail.state.record, entry.right)
-          or any fault in faults { fault.owed == entry.right }
+      if trail.views.has(reader)
+          and not entry.is_written_off()
+          and version.fields.has(entry.debt.owed.field) {
+        shows(version, trail.state.record, entry.debt.owed)
+          or any fault in faults { fault.is_of(entry.debt.owed) }
       }
     }
   }
@@ -606,32 +609,31 @@ fn Search.report_faults<Stored: Key + Owned + Copy>(
   claim @has_failed()
     or (found_only(@suite.acceptable) and trail.state.is_excused(@suite.acceptable))
   claim every fault in faults {
-    @has_failed() or any rule in @suite.acceptable { rule.field == fault.owed.field }
+    @has_failed() or any rule in @suite.acceptable { rule.field == fault.loss.field }
   }
 
   claim every fault in faults {
-    if fault.step == trail.steps.size { @answers_for(fault.owed.field, by) }
+    if fault.lost_at == trail.steps.size { @answers_for(fault.loss.field, by) }
   }
 
   for fault in faults {
-    field = fault.owed.field
-    loss = Loss { field, expected: fault.owed.value, found: trail.views[fault.reader].get(field) }
-    is_misread = fault.step > trail.steps.size
+    loss = fault.loss
+    is_misread = fault.lost_at > trail.steps.size
     if not is_misread {
-      trail.state.misread.retain(right => right != fault.owed)
+      trail.state.misread.retain(right => right != loss.owed())
       if edit trail.state.ledger is some(ledger) { ledger.lose(loss) }
     }
 
-    if already_lost.has(field) and fault.step != trail.steps.size { continue }
+    if already_lost.has(loss.field) and fault.lost_at != trail.steps.size { continue }
 
-    if is_misread { trail.state.misread.push_unique(fault.owed) }
+    if is_misread { trail.state.misread.push_unique(loss.owed()) }
     chain = read_by(trail.steps, @suite.versions[fault.reader].name)
-    @report(Finding { chain, step: fault.step, problem: :lost(loss) }, edit trail.state.lost)
+    @report(Finding { chain, step: fault.lost_at, problem: :lost(loss) }, edit trail.state.lost)
   }
 }
 
 // Keeps the values that no version which could come next knows.
-fn Search.forget_seen(self, edit unseen: List<Unseen>, phase: Int) {
+fn Search.forget_seen(self, edit unseen: List<Debt>, phase: Int) {
   readers = @schedule.phases[phase].turns
   unseen.retain(entry => {
     not readers.any(reader => @suite.versions[reader.version].fields.has(entry.owed.field))
@@ -756,7 +758,7 @@ fn Search.report_each<Stored: Key + Owned + Copy>(
   }
 
   for loss in losses {
-    right = Change { field: loss.field, value: loss.expected }
+    right = loss.owed()
     step = state.step_that_changed(right, intent, own, read_at: chain.size)
     is_misread = step == chain.size
     if not is_misread {
@@ -870,17 +872,13 @@ fn Search.report_lost_defaults<Stored: Key + Owned + Copy>(edit self, edit trail
   claim @has_failed()
     or (found_only(@suite.acceptable) and trail.state.is_excused(@suite.acceptable))
 
-  for default in trail.state.defaults.shown {
-    step = default.lost_at else continue
-    view = trail.views.get(default.reader) else continue
-    version = @suite.versions[default.reader]
-    for loss in write_losses(version.fields, [default.owed], view) {
-      chain = read_by(trail.steps, version.name)
-      @report(Finding { chain, step, problem: :lost(loss) }, edit trail.state.lost)
-    }
+  for fault in take_lost(edit trail.state.defaults.shown, trail.views) {
+    chain = read_by(trail.steps, @suite.versions[fault.reader].name)
+    @report(
+      Finding { chain, step: fault.lost_at, problem: :lost(fault.loss) },
+      edit trail.state.lost,
+    )
   }
-
-  trail.state.defaults.shown.retain(own => own.lost_at is none or not trail.views.has(own.reader))
 }
 
 // Reports each filled value that a reader of this record would have read, and doesn't.
@@ -891,7 +889,7 @@ fn Search.report_lost_fills<Stored: Key + Owned + Copy>(edit self, edit trail: T
     or (found_only(@suite.acceptable) and trail.state.is_excused(@suite.acceptable))
   claim every fill in (old trail).state.fills.waiting {
     if fill.is_missed_in((old trail).views) {
-      @has_failed() or any rule in @suite.acceptable { rule.field == fill.owed.field }
+      @has_failed() or any rule in @suite.acceptable { rule.field == fill.debt.owed.field }
     }
   }
 
@@ -934,8 +932,8 @@ fn State.step_that_changed(
 ) -> Size {
   if intent is :store(_, intact) {
     if intact.has(right) { return read_at }
-    if @unseen.first_where(entry => entry.owed.field == right.field) is some(entry) {
-      return entry.step
+    if @unseen.first_where(debt => debt.owed.field == right.field)?.lost_at is some(step) {
+      return step
     }
   }
 

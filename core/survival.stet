@@ -10,6 +10,9 @@ pub data Change { field: Text, value: Text? }
 // A field that a reader should have seen with one value, and saw with another.
 pub data Loss { field: Text, expected: Text?, found: Text? }
 
+// The value that should have been seen.
+internal fn Loss.owed(self) -> Change { Change { field: @field, value: @expected } }
+
 // Compares what one reader sees of the fields that it knows, before and after an update. `misread`
 // has the right value of each field that was being misread, since coming to see that is no loss.
 pub fn update_losses(
