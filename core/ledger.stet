@@ -69,7 +69,7 @@ pub fn Ledger.add_left_out(self, edit unseen: List<Debt>, known: [Text], step: S
 
 // Notes a loss in storing. One that only changed a misreading to another leaves the value as it
 // was.
-pub fn Ledger.lose(edit self, loss: Loss) {
+pub fn Ledger.write_off(edit self, loss: Loss) {
   for edit entry in @entries {
     if entry.debt.owed.field == loss.field
         and (entry.is_written_off() or entry.debt.owed.value == loss.expected) {
@@ -107,15 +107,7 @@ pub fn Ledger.forget_losses(edit self, failed: [Text]) {
 pub fn Ledger.note_spoiled<Stored: Key + Owned>(edit self, transition: Transition<Stored>) {
   proved require transition.has_true_views()
   claim every entry in @entries {
-    if transition.is_taken(entry.debt.owed) {
-      any debt in @spoiled {
-        debt.owed == entry.debt.owed
-          and debt.lost_at == transition.step()
-          and debt.reader is some(reader)
-          and 0 <= reader < transition.versions.size
-          and transition.schedule.can_come_next(reader, transition.phase)
-      }
-    }
+    if transition.is_taken(entry.debt.owed) { @blames(transition, entry.debt.owed) }
   }
 
   if transition.after == transition.before { return }
@@ -130,6 +122,21 @@ pub fn Ledger.note_spoiled<Stored: Key + Owned>(edit self, transition: Transitio
   })
 
   @spoiled.append(taken)
+}
+
+// This step will be blamed for the value, by a version that could come next.
+pub spec fn Ledger.blames<Stored: Owned>(
+  self,
+  transition: Transition<Stored>,
+  owed: Change,
+) -> Bool {
+  any debt in @spoiled {
+    debt.owed == owed
+      and debt.lost_at == transition.step()
+      and debt.reader is some(reader)
+      and 0 <= reader < transition.versions.size
+      and transition.schedule.can_come_next(reader, transition.phase)
+  }
 }
 
 // The values that this version was owed and read before the step, and doesn't now.

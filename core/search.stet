@@ -4,14 +4,14 @@
 // step that causes it, and one walk covers the chains that end in each of those reads.
 
 import ./acceptance { AcceptableLoss, allows, is_accepted, may_be_misread }
+import ./account { Account }
 import ./chain { Finding, Outcome, Problem, Step, keep_shortest, lists, verb }
 import ./debt { Debt, Fault, take_lost }
 import ./defaults { Defaults }
-import ./fills { Fills }
 import ./ledger { Ledger }
 import ./schedule { Schedule, Stage, Turn }
 import ./suite { Suite, known_fields, migration_names, sample_changes, version_names }
-import ./survival { Change, Fields, Loss, is_mended, update_losses, write_losses }
+import ./survival { Change, Fields, Loss, is_mended, set_all, update_losses, write_losses }
 import ./transition { Transition }
 import ./version {
   Version, Views, are_views_of, migration_of, possible_changes, read_known, reads_as, sees_change,
@@ -22,18 +22,7 @@ import ./version {
 type State<Stored: Key + Owned> {
   record: Stored,
   phase: Int,
-  // The fields that were already reported, since only a value's first change is a finding. An
-  // accepted loss isn't among them, so that it can't hide a later one. A backfill that stores a
-  // misread value is still reported.
-  lost: List<Text> = [],
-  unseen: List<Debt> = [],
-  // The right value of each field that some version has misread, since no view can be trusted for
-  // it. It's kept until an update sets the field, or a step loses that value in storing.
-  misread: List<Change> = [],
-  defaults: Defaults,
-  fills: Fills = Fills {},
-  // Only a record that's written before a migration has one.
-  ledger: Ledger? = none,
+  account: Account,
   // The maker and the kind of each step that's still to be blamed. Two chains that differ only in
   // these both have to be followed, since a declaration may excuse just one of them.
   suspects: List<(Text, Text)> = [],
@@ -43,16 +32,8 @@ type State<Stored: Key + Owned> {
 fn State.name_suspects(edit self, steps: [Step]) {
   claim identical(self, State { ..old self, suspects: @suspects })
 
-  var blamed = @unseen.filter_map(debt => debt.lost_at)
-    + @defaults.shown.filter_map(default => default.lost_at)
-  blamed.append(@fills.waiting.filter_map(fill => fill.debt.lost_at))
-  if @ledger is some(ledger) { blamed.append(ledger.blamed_steps()) }
-  @suspects = blamed.map(step => (steps[step - 1].version, Text(verb(steps[step - 1].action))))
-}
-
-// No field is being passed over, and only those that may be misread have been.
-spec fn State.is_excused(self, declared: [AcceptableLoss]) -> Bool {
-  @lost.is_empty() and every right in @misread { may_be_misread(declared, right.field) }
+  @suspects = @account.blamed_steps()
+    .map(step => (steps[step - 1].version, Text(verb(steps[step - 1].action))))
 }
 
 // A chain so far, without its read.
@@ -63,19 +44,12 @@ type Trail<Stored: Key + Owned> {
   views: Views,
 }
 
-// The fields that nobody has set, apart from these, and from those that the chain has failed over.
-fn State.unset_except(self, known: [Text]) -> List<Text> {
-  @defaults.unset.filter(field => not known.has(field) and not @lost.has(field))
-}
-
-fn State.is_empty_field_misread(self) -> Bool { @misread.any(right => right.value is none) }
-
 // Who can update the record. Acting later only leaves fewer versions to see a loss, so each one's
 // first turn will usually do. But a loss that was seen can excuse a migration, and a version that
 // shows no value counts for less once it has stopped.
 fn State.editors(self, schedule: Schedule) -> List<Turn> {
   phase = schedule.phases[@phase]
-  may_differ = phase.rewrite is some(:migration(_, _)) or @is_empty_field_misread()
+  may_differ = phase.rewrite is some(:migration(_, _)) or @account.is_empty_field_misread()
   if may_differ { phase.turns_with_repeats } else { phase.turns }
 }
 
@@ -99,7 +73,8 @@ type Search<Stored: Key + Owned> {
   claim every finding in @outcome.accepted { is_accepted(finding, @suite.acceptable) }
 
   // A field is only passed over, or misread undeclared, if the search has already failed.
-  claim @has_failed() or every trail in @waiting { trail.state.is_excused(@suite.acceptable) }
+  claim @has_failed()
+    or every trail in @waiting { trail.state.account.is_excused(@suite.acceptable) }
 
   claim every trail in @waiting {
     are_views_of(@suite.versions, trail.state.record, trail.views)
@@ -181,7 +156,12 @@ fn Search.write<Stored: Key + Owned + Copy>(edit self, turn: Turn, sample: Field
 
   unset = known_fields(@suite).filter(field => not version.fields.has(field))
   ledger = if @schedule.will_migrate(turn.phase) { some(Ledger.of(targets)) } else { none }
-  state = State { record, phase: turn.phase, defaults: Defaults { unset }, ledger }
+  state = State {
+    record,
+    phase: turn.phase,
+    account: Account { defaults: Defaults(unset), ledger },
+  }
+
   var trail = Trail { steps, updates: 0, state, views: Views() }
   trail.views = @read_back(trail)
   @compare_views(edit trail, turn.version, :store(targets, []))
@@ -194,7 +174,7 @@ fn Search.update<Stored: Key + Owned + Copy>(
   turn: Turn,
   change: Change,
 ) {
-  proved require @has_failed() or before.state.is_excused(@suite.acceptable)
+  proved require @has_failed() or before.state.account.is_excused(@suite.acceptable)
   proved require are_views_of(@suite.versions, before.state.record, before.views)
   claim @has_failed() or found_only(@suite.acceptable)
 
@@ -211,7 +191,7 @@ fn Search.update<Stored: Key + Owned + Copy>(
           and sees_change(version, field, before.state.record, stored) {
         @answers_for(field, editor.name)
           or (may_be_misread(@suite.acceptable, field)
-            and sees_right(version, field, stored, before.state.misread))
+            and sees_right(version, field, stored, before.state.account.misread))
       }
     }
   }
@@ -233,10 +213,10 @@ fn Search.judge_update<Stored: Key + Owned + Copy>(
   change: Change,
   take record: Stored,
 ) -> Trail<Stored> {
-  proved require @has_failed() or before.state.is_excused(@suite.acceptable)
+  proved require @has_failed() or before.state.account.is_excused(@suite.acceptable)
   proved require are_views_of(@suite.versions, before.state.record, before.views)
   claim @has_failed()
-    or (found_only(@suite.acceptable) and result.state.is_excused(@suite.acceptable))
+    or (found_only(@suite.acceptable) and result.state.account.is_excused(@suite.acceptable))
   claim are_views_of(@suite.versions, result.state.record, result.views)
 
   // If any version that could come next sees an untargeted field change, the update answers for it
@@ -246,14 +226,14 @@ fn Search.judge_update<Stored: Key + Owned + Copy>(
       if @schedule.can_come_next(reader, turn.phase)
           and field != change.field
           and sees_change(version, field, before.state.record, record)
-          and not sees_right(version, field, record, before.state.misread) {
+          and not sees_right(version, field, record, before.state.account.misread) {
         @answers_for(field, @suite.versions[turn.version].name)
       }
     }
   }
 
   // So it does for a misread value, once no version can read it.
-  claim every right in before.state.misread {
+  claim every right in before.state.account.misread {
     if right.field != change.field
         and @transition(result.steps, before.state.record, record, turn.phase, result.views)
           .is_gone(right) {
@@ -263,11 +243,7 @@ fn Search.judge_update<Stored: Key + Owned + Copy>(
 
   steps =
     before.steps + [Step { version: @suite.versions[turn.version].name, action: :update(change) }]
-  var state = State { ..before.state, record, phase: turn.phase }
-  state.misread.retain(right => right.field != change.field)
-  state.defaults.forget(change.field)
-  if edit state.ledger is some(ledger) { ledger.set(change) }
-
+  state = State { ..before.state, record, phase: turn.phase }
   var trail = Trail { steps, updates: before.updates + 1, state, views: Views() }
   trail.views = @read_back(trail)
   transition =
@@ -275,36 +251,31 @@ fn Search.judge_update<Stored: Key + Owned + Copy>(
 
   // Looking ahead is slow, and a version that drops a column does so at its first update.
   is_probe = before.updates == 0 and before.views[turn.version].get(change.field) == change.value
-  trail.state.fills.follow_update(
-    transition,
-    if is_probe {
-      before.state.unset_except(@suite.versions[turn.version].fields)
-    } else {
-      []
-    },
-    change,
-  )
-
-  trail.state.defaults.review(transition)
-  if edit trail.state.ledger is some(ledger) { ledger.review(transition) }
+  known = @suite.versions[turn.version].fields
+  steady: List<Text> = if is_probe { before.state.account.unset_except(known) } else { [] }
+  trail.state.account.follow_update(transition, change, steady)
 
   // A version that misread the old value as the new one reads that back even if it stored nothing.
-  is_skipped = before.state.misread.any(right => right.field == change.field and right != change)
-    and transition.is_same_to_all(change.field)
+  is_skipped = before.state.account.misread.any(
+    right => right.field == change.field and right != change
+  ) and transition.is_same_to_all(change.field)
   witness = if is_skipped { none } else { some(turn.version) }
-  @compare_views(edit trail, witness, :change(change, before.views, before.state.misread))
+  @compare_views(edit trail, witness, :change(change, before.views, before.state.account.misread))
   prove every reader, version in @suite.versions {
     every field in version.fields {
       if trail.views.has(reader)
           and field != change.field
           and sees_change(version, field, before.state.record, trail.state.record)
-          and not sees_right(version, field, trail.state.record, before.state.misread) {
+          and not sees_right(version, field, trail.state.record, before.state.account.misread) {
         @answers_for(field, @suite.versions[turn.version].name)
       }
     }
   }
 
-  if edit trail.state.ledger is some(ledger) { ledger.note_remains(before.views, trail.views) }
+  if edit trail.state.account.ledger is some(ledger) {
+    ledger.note_remains(before.views, trail.views)
+  }
+
   @report_unreadable(edit trail, before.state.record)
   @report_lost_defaults(edit trail)
   @report_lost_fills(edit trail)
@@ -335,25 +306,26 @@ fn Search.report_unreadable<Stored: Key + Owned + Copy>(
   before: Stored,
 ) {
   proved require are_views_of(@suite.versions, trail.state.record, trail.views)
-  proved require @has_failed() or trail.state.is_excused(@suite.acceptable)
+  proved require @has_failed() or trail.state.account.is_excused(@suite.acceptable)
   proved require trail.steps.last() is some(last) and last.action is not :read
   proved require @has_heard_from_all(trail.state.phase, trail.views)
 
   spec by = (old trail).steps[(old trail).steps.size - 1].version
 
   claim @has_failed()
-    or (found_only(@suite.acceptable) and trail.state.is_excused(@suite.acceptable))
-  claim every right in (old trail).state.misread {
+    or (found_only(@suite.acceptable) and trail.state.account.is_excused(@suite.acceptable))
+  claim every right in (old trail).state.account.misread {
     if @last_step(trail, before).is_gone(right) { @answers_for(right.field, by) }
   }
 
-  destroyed = trail.state.misread.filter(right => not @last_step(trail, before).has_survived(right))
-  prove every right in trail.state.misread {
+  destroyed =
+    trail.state.account.misread.filter(right => not @last_step(trail, before).has_survived(right))
+  prove every right in trail.state.account.misread {
     if @last_step(trail, before).is_gone(right) { destroyed.has(right) }
   }
 
-  trail.state.misread.retain(right => not destroyed.has(right))
-  unreported = destroyed.filter(right => not trail.state.lost.has(right.field))
+  trail.state.account.misread.retain(right => not destroyed.has(right))
+  unreported = destroyed.filter(right => not trail.state.account.failed.has(right.field))
   @report_destroyed(edit trail, unreported)
 }
 
@@ -363,10 +335,10 @@ fn Search.backfill<Stored: Key + Owned + Copy>(
   edit trail: Trail<Stored>,
   turn: Turn,
 ) -> Bool {
-  proved require @has_failed() or trail.state.is_excused(@suite.acceptable)
+  proved require @has_failed() or trail.state.account.is_excused(@suite.acceptable)
   proved require are_views_of(@suite.versions, trail.state.record, trail.views)
   claim @has_failed()
-    or (found_only(@suite.acceptable) and trail.state.is_excused(@suite.acceptable))
+    or (found_only(@suite.acceptable) and trail.state.account.is_excused(@suite.acceptable))
   claim if result {
     are_views_of(@suite.versions, trail.state.record, trail.views)
   } else {
@@ -374,7 +346,7 @@ fn Search.backfill<Stored: Key + Owned + Copy>(
   }
 
   // A backfill answers in storing for a value that it misread, unless that can still be read.
-  claim every right in (old trail).state.misread {
+  claim every right in (old trail).state.account.misread {
     version = @suite.versions[turn.version]
     if result
         and @schedule.can_come_next(turn.version, turn.phase)
@@ -392,7 +364,7 @@ fn Search.backfill<Stored: Key + Owned + Copy>(
   }
 
   version = @suite.versions[turn.version]
-  var before = replace(edit trail.views, Views())
+  before = replace(edit trail.views, Views())
   trail.steps.push(Step { version: version.name, action: :backfill })
   trail.state.phase = turn.phase
   record = version.write(before[turn.version]) catch e {
@@ -404,85 +376,17 @@ fn Search.backfill<Stored: Key + Owned + Copy>(
   trail.views = @read_back(trail)
   transition = @transition(trail.steps, earlier, trail.state.record, turn.phase, trail.views)
 
-  // A field that nobody has set stays that way, unless the backfill read a value in it.
-  blank = trail.state.defaults.unset.filter(field => {
-    version.fields.has(field) and not before[turn.version].has(field)
-  })
-
-  trail.state.fills.follow_backfill(
-    transition,
-    trail.state.unset_except(version.fields),
-    blank,
-    before[turn.version],
-  )
-
-  // What looked like a default may have been in the record, so even a version that stops here is
-  // asked whether it still shows it.
-  trail.state.defaults.unset.retain(field => not version.fields.has(field))
-  for reader, view in before { trail.state.defaults.note(reader, view) }
-  trail.state.defaults.unset.extend(blank)
-  trail.state.defaults.review(transition)
-
-  // What its own version misread is lost here, unless a version from here on can still read it.
-  rewritten = trail.state.misread.filter(right => {
-    version.fields.has(right.field) and before[turn.version].get(right.field) != right.value
-  })
-
-  destroyed = rewritten.filter(right => not transition.will_be_readable(right))
-
-  prove every right in trail.state.misread {
-    if version.fields.has(right.field) and not shows(version, (old trail).state.record, right) {
-      rewritten.has(right)
-    }
-  }
-
-  prove every right in rewritten { destroyed.has(right) or transition.will_be_readable(right) }
-
-  prove if @schedule.can_come_next(turn.version, turn.phase) {
-    every right in destroyed {
-      version.fields.has(right.field) and not shows(version, trail.state.record, right)
-    }
-  }
-
-  // The other fields are held to the values that should have been read.
-  for right in trail.state.misread {
-    for _, edit view in before {
-      view.edit_value(own => set_field(edit own, right.field, right.value))
-    }
-  }
-
-  kept = version.fields.filter(field => not destroyed.any(right => right.field == field))
-  trail.state.misread.retain(right => kept.has(right.field))
-  stored = set_all(kept.filter(field => not blank.has(field)), before[turn.version])
-  for dropped in left_out(@suite, before, version.fields, trail.state.record) {
-    if trail.state.defaults.is_untouched(dropped.field) { continue }
-    trail.state.unseen.push(Debt { owed: dropped, lost_at: trail.steps.size })
-  }
-
-  if edit trail.state.ledger is some(ledger) {
-    ledger.add_left_out(edit trail.state.unseen, version.fields, trail.steps.size)
-    ledger.backfill(stored, trail.state.lost)
-  }
-
-  already_lost = copy trail.state.lost
-  owed = trail.state.unseen.map(entry => entry.owed)
-  targets = stored + owed
-  intact = rewritten.filter(right => not destroyed.has(right))
-  if edit trail.state.ledger is some(ledger) { ledger.review(transition) }
-  @compare_views(edit trail, turn.version, :store(targets, intact))
-  @report_destroyed(edit trail, destroyed)
-  prove if @schedule.can_come_next(turn.version, turn.phase) {
-    every right in destroyed { @answers_for(right.field, version.name) }
-  }
-
-  if edit trail.state.ledger is some(ledger) {
+  backfill = trail.state.account.follow_backfill(transition, turn.version, before)
+  already_lost = copy trail.state.account.failed
+  @compare_views(edit trail, turn.version, :store(backfill.targets, backfill.intact))
+  @report_destroyed(edit trail, backfill.destroyed)
+  if edit trail.state.account.ledger is some(ledger) {
     spoiled = ledger.take_spoiled(trail.views)
     @report_faults(edit trail, spoiled, already_lost)
   }
 
   @report_lost_defaults(edit trail)
   @report_lost_fills(edit trail)
-  @forget_seen(edit trail.state.unseen, turn.phase)
   true
 }
 
@@ -492,9 +396,9 @@ fn Search.migrate<Stored: Key + Owned + Copy>(
   edit trail: Trail<Stored>,
   turn: Turn,
 ) -> Bool {
-  proved require @has_failed() or trail.state.is_excused(@suite.acceptable)
+  proved require @has_failed() or trail.state.account.is_excused(@suite.acceptable)
   claim @has_failed()
-    or (found_only(@suite.acceptable) and trail.state.is_excused(@suite.acceptable))
+    or (found_only(@suite.acceptable) and trail.state.account.is_excused(@suite.acceptable))
   claim if result {
     are_views_of(@suite.versions, trail.state.record, trail.views)
   } else {
@@ -510,7 +414,7 @@ fn Search.migrate<Stored: Key + Owned + Copy>(
 
   // A migration answers in storing for each right value that it takes from a version that could
   // come next. No accepted misreading will do, and nor will a declaration that names a version.
-  claim if result and before.ledger is some(ledger) {
+  claim if result and before.account.ledger is some(ledger) {
     every entry in ledger.entries {
       if @transition(trail.steps, before.record, trail.state.record, turn.phase, trail.views)
           .is_taken(entry.debt.owed) {
@@ -521,7 +425,7 @@ fn Search.migrate<Stored: Key + Owned + Copy>(
 
   // Whoever is to blame, no such version gets a value wrong unless a loss of that field was
   // declared.
-  claim if result and before.ledger is some(ledger) {
+  claim if result and before.account.ledger is some(ledger) {
     every reader, version in @suite.versions {
       every entry in ledger.entries {
         if @schedule.can_come_next(reader, turn.phase)
@@ -546,24 +450,16 @@ fn Search.migrate<Stored: Key + Owned + Copy>(
   earlier = replace(edit trail.state.record, record)
   trail.views = @read_back(trail)
   transition = @transition(trail.steps, earlier, trail.state.record, turn.phase, trail.views)
-  trail.state.fills.follow_migration(transition, trail.state.unset_except([]), migration)
-
-  trail.state.defaults.review(transition)
-
-  var ledger = trail.state.ledger.take() else panic("the record was written before this migration")
-  ledger.forget_losses(trail.state.lost)
-  ledger.review(transition)
-  ledger.note_spoiled(transition)
-  prove if not @has_failed() and before.ledger is some(first) {
-    every entry in first.entries {
-      any own in ledger.entries {
-        own.debt.owed == entry.debt.owed and own.is_written_off() == entry.is_written_off()
-      }
-    }
-  }
-
-  faults = ledger.take_faults(@suite.versions, trail.views, trail.state.unseen, read_at: step + 1)
-  prove if not @has_failed() and before.ledger is some(first) {
+  trail.state.account.follow_migration(transition, migration)
+  var ledger =
+    trail.state.account.ledger.take() else panic("the record was written before this migration")
+  faults = ledger.take_faults(
+    @suite.versions,
+    trail.views,
+    trail.state.account.left_out,
+    read_at: step + 1,
+  )
+  prove if not @has_failed() and before.account.ledger is some(first) {
     every entry in first.entries {
       if transition.is_taken(entry.debt.owed) {
         any fault in faults { fault.is_of(entry.debt.owed) and fault.lost_at == step }
@@ -583,12 +479,11 @@ fn Search.migrate<Stored: Key + Owned + Copy>(
   }
 
   // Once no rewrite lies ahead, comparing each reader's views shows every change.
-  if @schedule.phases[turn.phase].rewrite is not none { trail.state.ledger = ledger }
-  already_lost = copy trail.state.lost
+  if @schedule.phases[turn.phase].rewrite is not none { trail.state.account.ledger = ledger }
+  already_lost = copy trail.state.account.failed
   @report_faults(edit trail, faults, already_lost)
   @report_lost_defaults(edit trail)
   @report_lost_fills(edit trail)
-  @forget_seen(edit trail.state.unseen, turn.phase)
   true
 }
 
@@ -601,13 +496,13 @@ fn Search.report_faults<Stored: Key + Owned + Copy>(
   already_lost: [Text],
 ) {
   proved require @has_failed()
-    or (trail.state.is_excused(@suite.acceptable) and already_lost.is_empty())
+    or (trail.state.account.is_excused(@suite.acceptable) and already_lost.is_empty())
   proved require trail.steps.last() is some(last) and last.action is not :read
 
   spec by = (old trail).steps[(old trail).steps.size - 1].version
 
   claim @has_failed()
-    or (found_only(@suite.acceptable) and trail.state.is_excused(@suite.acceptable))
+    or (found_only(@suite.acceptable) and trail.state.account.is_excused(@suite.acceptable))
   claim every fault in faults {
     @has_failed() or any rule in @suite.acceptable { rule.field == fault.loss.field }
   }
@@ -619,57 +514,17 @@ fn Search.report_faults<Stored: Key + Owned + Copy>(
   for fault in faults {
     loss = fault.loss
     is_misread = fault.lost_at > trail.steps.size
-    if not is_misread {
-      trail.state.misread.retain(right => right != loss.owed())
-      if edit trail.state.ledger is some(ledger) { ledger.lose(loss) }
-    }
+    if not is_misread { trail.state.account.write_off(loss) }
 
     if already_lost.has(loss.field) and fault.lost_at != trail.steps.size { continue }
 
-    if is_misread { trail.state.misread.push_unique(loss.owed()) }
+    if is_misread { trail.state.account.misread.push_unique(loss.owed()) }
     chain = read_by(trail.steps, @suite.versions[fault.reader].name)
-    @report(Finding { chain, step: fault.lost_at, problem: :lost(loss) }, edit trail.state.lost)
+    @report(
+      Finding { chain, step: fault.lost_at, problem: :lost(loss) },
+      edit trail.state.account.failed,
+    )
   }
-}
-
-// Keeps the values that no version which could come next knows.
-fn Search.forget_seen(self, edit unseen: List<Debt>, phase: Int) {
-  readers = @schedule.phases[phase].turns
-  unseen.retain(entry => {
-    not readers.any(reader => @suite.versions[reader.version].fields.has(entry.owed.field))
-  })
-}
-
-fn set_all(known: [Text], fields: Fields) -> List<Change> {
-  known.map(field => Change { field, value: fields.get(field) })
-}
-
-// What other versions saw of the fields that a backfill's own version doesn't know. Having no value
-// counts too, since a later version may show its default in place of a field that was cleared.
-fn left_out<Stored: Owned>(
-  suite: Suite<Stored>,
-  views: Views,
-  known: [Text],
-  rewritten: Stored,
-) -> List<Change> {
-  var seen = Map<Text, List<(Int, Change)>>()
-  for reader, view in views {
-    for field in suite.versions[reader].fields {
-      if known.has(field) { continue }
-      seen.get_or_insert(field, []).push((reader, Change { field, value: view.get(field) }))
-    }
-  }
-
-  // Where they differ, a value that the backfill took away goes before one that may be a default,
-  // and otherwise the oldest version's does.
-  seen.map((_, sightings) => {
-    if sightings.all(own => own.1 == sightings[0].1) { return sightings[0].1 }
-    ranked = sightings.sorted_by(((reader, change)) => {
-      (change.value is none, reads_as(suite.versions[reader], rewritten, change), reader)
-    })
-
-    ranked[0].1
-  })
 }
 
 // Has each version that could come next read the record that was just stored.
@@ -701,21 +556,23 @@ fn Search.compare_views<Stored: Key + Owned + Copy>(
   witness: Int?,
   intent: Intent,
 ) {
-  proved require @has_failed() or trail.state.is_excused(@suite.acceptable)
+  proved require @has_failed() or trail.state.account.is_excused(@suite.acceptable)
   proved require trail.steps.last() is some(last) and last.action is not :read
 
   spec by = (old trail).steps[(old trail).steps.size - 1].version
 
   claim @has_failed()
-    or (found_only(@suite.acceptable) and trail.state.is_excused(@suite.acceptable))
+    or (found_only(@suite.acceptable) and trail.state.account.is_excused(@suite.acceptable))
   claim every reader, view in trail.views { @answers_for_update(by, intent, reader, view) }
   claim if intent is :change(change, _, _) {
-    every right in (old trail).state.misread {
-      trail.state.misread.has(right) or right.field == change.field or @answers_for(right.field, by)
+    every right in (old trail).state.account.misread {
+      trail.state.account.misread.has(right)
+        or right.field == change.field
+        or @answers_for(right.field, by)
     }
   }
 
-  already_lost = copy trail.state.lost
+  already_lost = copy trail.state.account.failed
   for reader, view in trail.views {
     version = @suite.versions[reader]
     losses = intent.losses(reader, version.fields, view)
@@ -737,11 +594,12 @@ fn Search.report_each<Stored: Key + Owned + Copy>(
   losses: [Loss],
   already_lost: [Text],
 ) {
-  proved require @has_failed() or (state.is_excused(@suite.acceptable) and already_lost.is_empty())
+  proved require @has_failed()
+    or (state.account.is_excused(@suite.acceptable) and already_lost.is_empty())
   proved require chain.size >= 2 and chain[chain.size - 2].action is not :read
   proved require chain[chain.size - 1].action is :read
   claim @has_failed()
-    or (names_each(@suite.acceptable, losses) and state.is_excused(@suite.acceptable))
+    or (names_each(@suite.acceptable, losses) and state.account.is_excused(@suite.acceptable))
   claim if intent is :change(change, _, _) {
     every loss in losses {
       loss.field == change.field or @answers_for(loss.field, chain[chain.size - 2].version)
@@ -750,8 +608,8 @@ fn Search.report_each<Stored: Key + Owned + Copy>(
 
   // An update only forgets the right value of another field if it answers for losing it.
   claim if intent is :change(change, _, _) {
-    every right in (old state).misread {
-      state.misread.has(right)
+    every right in (old state).account.misread {
+      state.account.misread.has(right)
         or right.field == change.field
         or @answers_for(right.field, chain[chain.size - 2].version)
     }
@@ -762,15 +620,14 @@ fn Search.report_each<Stored: Key + Owned + Copy>(
     step = state.step_that_changed(right, intent, own, read_at: chain.size)
     is_misread = step == chain.size
     if not is_misread {
-      state.misread.retain(other => other != right)
-      state.defaults.unset.retain(field => field != loss.field)
-      if edit state.ledger is some(ledger) { ledger.lose(loss) }
+      state.account.write_off(loss)
+      state.account.defaults.mark_set(loss.field)
     }
 
     if already_lost.has(loss.field) { continue }
 
-    if is_misread { state.misread.push_unique(right) }
-    @report(Finding { chain, step, problem: :lost(loss) }, edit state.lost)
+    if is_misread { state.account.misread.push_unique(right) }
+    @report(Finding { chain, step, problem: :lost(loss) }, edit state.account.failed)
   }
 }
 
@@ -815,13 +672,13 @@ fn Search.report_destroyed<Stored: Key + Owned + Copy>(
   destroyed: [Change],
 ) {
   proved require are_views_of(@suite.versions, trail.state.record, trail.views)
-  proved require @has_failed() or trail.state.is_excused(@suite.acceptable)
+  proved require @has_failed() or trail.state.account.is_excused(@suite.acceptable)
   proved require trail.steps.last() is some(last) and last.action is not :read
 
   spec by = (old trail).steps[(old trail).steps.size - 1].version
 
   claim @has_failed()
-    or (found_only(@suite.acceptable) and trail.state.is_excused(@suite.acceptable))
+    or (found_only(@suite.acceptable) and trail.state.account.is_excused(@suite.acceptable))
   claim every right in destroyed {
     every reader, version in @suite.versions {
       if trail.views.has(reader) and version.fields.has(right.field) {
@@ -840,11 +697,11 @@ fn Search.report_destroyed<Stored: Key + Owned + Copy>(
     for at, loss in losses {
       invariant every done in losses[..at] { @answers_for(done.field, by) }
 
-      if edit trail.state.ledger is some(ledger) { ledger.lose(loss) }
+      trail.state.account.write_off(loss)
       chain = read_by(trail.steps, version.name)
       @report(
         Finding { chain, step: trail.steps.size, problem: :lost(loss) },
-        edit trail.state.lost,
+        edit trail.state.account.failed,
       )
     }
   }
@@ -868,37 +725,35 @@ spec fn Search.answers_for_missing(
 
 // Reports each default that a reader of this record showed earlier, and no longer does.
 fn Search.report_lost_defaults<Stored: Key + Owned + Copy>(edit self, edit trail: Trail<Stored>) {
-  proved require @has_failed() or trail.state.is_excused(@suite.acceptable)
+  proved require @has_failed() or trail.state.account.is_excused(@suite.acceptable)
   claim @has_failed()
-    or (found_only(@suite.acceptable) and trail.state.is_excused(@suite.acceptable))
+    or (found_only(@suite.acceptable) and trail.state.account.is_excused(@suite.acceptable))
 
-  for fault in take_lost(edit trail.state.defaults.shown, trail.views) {
+  for fault in trail.state.account.defaults.take_lost(trail.views) {
     chain = read_by(trail.steps, @suite.versions[fault.reader].name)
     @report(
       Finding { chain, step: fault.lost_at, problem: :lost(fault.loss) },
-      edit trail.state.lost,
+      edit trail.state.account.failed,
     )
   }
 }
 
 // Reports each filled value that a reader of this record would have read, and doesn't.
 fn Search.report_lost_fills<Stored: Key + Owned + Copy>(edit self, edit trail: Trail<Stored>) {
-  proved require @has_failed() or trail.state.is_excused(@suite.acceptable)
+  proved require @has_failed() or trail.state.account.is_excused(@suite.acceptable)
   proved require trail.steps.last() is some(last) and last.action is not :read
   claim @has_failed()
-    or (found_only(@suite.acceptable) and trail.state.is_excused(@suite.acceptable))
-  claim every fill in (old trail).state.fills.waiting {
+    or (found_only(@suite.acceptable) and trail.state.account.is_excused(@suite.acceptable))
+  claim every fill in (old trail).state.account.fills.waiting {
     if fill.is_missed_in((old trail).views) {
       @has_failed() or any rule in @suite.acceptable { rule.field == fill.debt.owed.field }
     }
   }
 
-  faults = trail.state.fills.take_lost(trail.views)
-  already_lost = copy trail.state.lost
+  faults = trail.state.account.fills.take_lost(trail.views)
+  already_lost = copy trail.state.account.failed
   @report_faults(edit trail, faults, already_lost)
-
-  // With no rewrite ahead, every version has met the record, and the chains can be merged again.
-  if @schedule.phases[trail.state.phase].rewrite is none { trail.state.fills = Fills {} }
+  trail.state.account.forget_settled(@suite.versions, @schedule.phases[trail.state.phase])
 }
 
 // Lists a loss as accepted, or else as a finding, whose field is then added to `lost`.
@@ -932,7 +787,8 @@ fn State.step_that_changed(
 ) -> Size {
   if intent is :store(_, intact) {
     if intact.has(right) { return read_at }
-    if @unseen.first_where(debt => debt.owed.field == right.field)?.lost_at is some(step) {
+    if @account.left_out.first_where(debt => debt.owed.field == right.field)?.lost_at
+        is some(step) {
       return step
     }
   }
@@ -950,7 +806,7 @@ fn read_by(steps: [Step], reader: Str) -> List<Step> {
 // Takes a trail through each backfill and migration ahead of it, and queues it at each stop for
 // more updates. Most trails have used up their updates, and this way those are never kept.
 fn Search.follow<Stored: Key + Owned + Copy>(edit self, take first: Trail<Stored>) {
-  proved require @has_failed() or first.state.is_excused(@suite.acceptable)
+  proved require @has_failed() or first.state.account.is_excused(@suite.acceptable)
   proved require are_views_of(@suite.versions, first.state.record, first.views)
   claim @has_failed() or found_only(@suite.acceptable)
 
@@ -958,7 +814,7 @@ fn Search.follow<Stored: Key + Owned + Copy>(edit self, take first: Trail<Stored
   loop {
     invariant are_views_of(@suite.versions, trail.state.record, trail.views)
     invariant @has_failed()
-      or (found_only(@suite.acceptable) and trail.state.is_excused(@suite.acceptable))
+      or (found_only(@suite.acceptable) and trail.state.account.is_excused(@suite.acceptable))
 
     phase = @schedule.phases[trail.state.phase]
     can_update = trail.updates < @suite.max_updates
@@ -970,13 +826,13 @@ fn Search.follow<Stored: Key + Owned + Copy>(edit self, take first: Trail<Stored
 
     // A backfill may have left a record like a new one, which shows a stored misreading in fewer
     // steps.
-    is_shortcut = trail.steps.size == 1 and trail.state.is_empty_field_misread()
+    is_shortcut = trail.steps.size == 1 and trail.state.account.is_empty_field_misread()
     if not @seen.add(trail.state) and not is_shortcut { return }
 
     // Until the next rewrite, comparing each reader's views shows any change to its defaults.
     if phase.rewrite is some(next) {
       for reader in @schedule.versions_from(next.turn().phase) {
-        if trail.views.get(reader) is some(view) { trail.state.defaults.note(reader, view) }
+        if trail.views.get(reader) is some(view) { trail.state.account.defaults.note(reader, view) }
       }
     }
 

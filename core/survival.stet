@@ -7,6 +7,11 @@ pub type Fields = Map<Text, Text>
 // Sets one field, or clears it if the value is none.
 pub data Change { field: Text, value: Text? }
 
+// Sets each known field as this record has it.
+pub fn set_all(known: [Text], fields: Fields) -> List<Change> {
+  known.map(field => Change { field, value: fields.get(field) })
+}
+
 // A field that a reader should have seen with one value, and saw with another.
 pub data Loss { field: Text, expected: Text?, found: Text? }
 
