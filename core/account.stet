@@ -24,14 +24,13 @@
 part backfill
 
 import ./acceptance { AcceptableLoss, may_be_misread }
-import ./debt { Debt }
+import ./debt { Debt, Fault }
 import ./defaults { Defaults }
 import ./fills { Fills }
 import ./ledger { Ledger }
-import ./schedule { Phase }
 import ./survival { Change, Fields, Loss, set_all }
 import ./transition { Transition }
-import ./version { Migration, Version, Views, reads_as, set_field }
+import ./version { Migration, Views, reads_as, set_field }
 
 pub data Account {
   // The fields that the chain has failed over, since only a value's first change is a finding. An
@@ -52,6 +51,14 @@ pub data Account {
 // No field is being passed over, and only those that may be misread have been.
 pub spec fn Account.is_excused(self, declared: [AcceptableLoss]) -> Bool {
   @failed.is_empty() and every right in @misread { may_be_misread(declared, right.field) }
+}
+
+// The two have the same filled and spoiled values waiting for their readers.
+pub spec fn Account.has_same_due(self, other: Account) -> Bool {
+  identical(@fills, other.fills)
+    and if other.ledger is some(theirs) {
+      @ledger is some(own) and identical(own.spoiled, theirs.spoiled)
+    }
 }
 
 // The steps that will be blamed for a loss, once a version comes that sees it.
@@ -86,11 +93,13 @@ pub fn Account.follow_update<Stored: Key + Owned + Copy>(
   ledger.review(transition)
 }
 
+// Returns what the next readers get wrong, apart from what a migration took from them, which is
+// left among the ledger's spoiled values.
 pub fn Account.follow_migration<Stored: Key + Owned + Copy>(
   edit self,
   transition: Transition<Stored>,
   migration: Migration<Stored>,
-) {
+) -> List<Fault> {
   proved require transition.has_true_views()
   claim identical(@failed, old @failed) and identical(@misread, old @misread)
 
@@ -103,12 +112,17 @@ pub fn Account.follow_migration<Stored: Key + Owned + Copy>(
     }
   }
 
+  claim @ledger is some(ledger) and every reader, view in transition.views {
+    ledger.is_covered(transition.versions, reader, view, result)
+  }
+
   @fills.follow_migration(transition, @unset_except([]), migration)
   @defaults.review(transition)
   edit ledger = @ledger else panic("the record was written before this migration")
   ledger.forget_losses(@failed)
   ledger.review(transition)
   ledger.note_spoiled(transition)
+  ledger.other_faults(transition, @left_out)
 }
 
 // Stops holding later steps to a value that a reader has seen lost in storing.
@@ -118,9 +132,10 @@ pub fn Account.write_off(edit self, loss: Loss) {
 }
 
 // Drops what the next readers have settled, so that more chains reach the same state.
-pub fn Account.forget_settled<Stored: Owned>(edit self, versions: [Version<Stored>], phase: Phase) {
+pub fn Account.forget_settled<Stored: Owned>(edit self, transition: Transition<Stored>) {
+  phase = transition.schedule.phases[transition.phase]
   @left_out.retain(debt => {
-    not phase.turns.any(turn => versions[turn.version].fields.has(debt.owed.field))
+    not phase.turns.any(turn => transition.versions[turn.version].fields.has(debt.owed.field))
   })
 
   // With no rewrite ahead, every version has met the record.

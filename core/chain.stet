@@ -9,6 +9,11 @@ pub type Action = write(Fields) | update(Change) | backfill | migrate | read
 // At a migration's step, `version` has the migration's name.
 pub data Step { version: Text, action: Action }
 
+// The chain in which this version reads the record that these steps have stored.
+pub fn read_by(steps: [Step], reader: Str) -> List<Step> {
+  steps + [Step { version: reader, action: :read }]
+}
+
 pub type Problem = lost(Loss) | refused(Text)
 
 // A chain that went wrong. `step` counts from 1, and is the first step at which the value changed,

@@ -53,6 +53,11 @@ pub spec fn Debt.is_among(self, faults: [Fault]) -> Bool {
   }
 }
 
+// The step that lost this field's value, if it's among these debts.
+pub fn lost_at_among(debts: [Debt], field: Str) -> Size? {
+  debts.first_where(debt => debt.owed.field == field)?.lost_at
+}
+
 // Removes the debts that are due and lost, and returns a fault for each.
 pub fn take_lost(edit debts: List<Debt>, views: Views) -> List<Fault> {
   claim every debt in old debts {

@@ -1,7 +1,7 @@
 // Remembers what each field of one record was last set to, so that a migration can be judged. The
 // views from before its step won't do, since other versions may run after it.
 
-import ./debt { Debt, Fault, take_lost }
+import ./debt { Debt, Fault, lost_at_among, take_lost }
 import ./survival { Change, Fields, Loss }
 import ./transition { Transition }
 import ./version { Version, Views, shows, view_of }
@@ -56,14 +56,14 @@ pub fn Ledger.backfill(edit self, stored: [Change], failed: [Text]) {
 }
 
 // Adds the values that a backfill at this step left out, and that no view from before it showed.
-pub fn Ledger.add_left_out(self, edit unseen: List<Debt>, known: [Text], step: Size) {
+pub fn Ledger.add_left_out(self, edit left_out: List<Debt>, known: [Text], step: Size) {
   for entry in @entries {
     field = entry.debt.owed.field
-    if entry.is_written_off() or known.has(field) or unseen.any(own => own.owed.field == field) {
+    if entry.is_written_off() or known.has(field) or left_out.any(own => own.owed.field == field) {
       continue
     }
 
-    unseen.push(Debt { ..entry.debt, lost_at: entry.debt.lost_at else step })
+    left_out.push(Debt { ..entry.debt, lost_at: entry.debt.lost_at else step })
   }
 }
 
@@ -216,31 +216,47 @@ pub fn Ledger.take_spoiled(edit self, views: Views) -> List<Fault> {
   take_lost(edit @spoiled, views)
 }
 
-// The same, and before them all else that those versions get wrong in a record that was just
-// migrated.
-pub fn Ledger.take_faults<Stored: Owned>(
-  edit self,
-  versions: [Version<Stored>],
-  views: Views,
-  unseen: [Debt],
-  read_at: Size,
+// What the next readers get wrong in a record that was just migrated, apart from the spoiled
+// values.
+pub fn Ledger.other_faults<Stored: Owned>(
+  self,
+  transition: Transition<Stored>,
+  left_out: [Debt],
 ) -> List<Fault> {
-  claim every debt in old @spoiled {
-    if debt.is_due(views) and debt.lost_at is not none { debt.is_among(result) }
+  claim every reader, view in transition.views {
+    @is_covered(transition.versions, reader, view, result)
   }
-
-  claim every reader, view in views { (old self).is_covered(versions, reader, view, result) }
 
   var faults = List<Fault>()
-  for reader, view in views {
-    invariant every done, seen in views {
-      _rest.has(done) or @is_covered(versions, done, seen, faults)
+  for reader, view in transition.views {
+    invariant every done, seen in transition.views {
+      _rest.has(done) or @is_covered(transition.versions, done, seen, faults)
     }
 
-    faults.append(@other_faults(reader, versions[reader].fields, view, unseen, read_at))
+    known = transition.versions[reader].fields
+    faults.append(@faults_of(reader, known, view, left_out, transition.next_read()))
   }
 
-  faults + @take_spoiled(views)
+  faults
+}
+
+// The same, for a reader that knows these fields. The read is to blame if no earlier step is.
+fn Ledger.faults_of(
+  self,
+  reader: Int,
+  known: [Text],
+  view: Fields,
+  left_out: [Debt],
+  read_at: Size,
+) -> List<Fault> {
+  @entries.filter_map(entry => {
+    owed = entry.debt.owed
+    if not known.has(owed.field) or entry.debt.is_shown_in(view) { return none }
+    is_spoiled = @spoiled.any(debt => debt.reader == reader and debt.owed == owed)
+    if is_spoiled or entry.is_written_off() { return none }
+    left_out_at = lost_at_among(left_out, owed.field)
+    Fault.of(owed, reader, view, lost_at: left_out_at else entry.debt.lost_at else read_at)
+  })
 }
 
 // Each value that this reader gets wrong is among the faults or the spoiled ones, unless it was
@@ -260,24 +276,4 @@ pub spec fn Ledger.is_covered<Stored: Owned>(
       or (any fault in faults { fault.reader == reader and fault.is_of(entry.debt.owed) })
       or any debt in @spoiled { debt.reader == reader and debt.owed == entry.debt.owed }
   }
-}
-
-// What a reader that knows these fields gets wrong, apart from what a migration took from it. The
-// read is to blame if no earlier step is.
-fn Ledger.other_faults(
-  self,
-  reader: Int,
-  known: [Text],
-  view: Fields,
-  unseen: [Debt],
-  read_at: Size,
-) -> List<Fault> {
-  @entries.filter_map(entry => {
-    owed = entry.debt.owed
-    if not known.has(owed.field) or entry.debt.is_shown_in(view) { return none }
-    is_spoiled = @spoiled.any(debt => debt.reader == reader and debt.owed == owed)
-    if is_spoiled or entry.is_written_off() { return none }
-    left_out_at = unseen.first_where(own => own.owed.field == owed.field)?.lost_at
-    Fault.of(owed, reader, view, lost_at: left_out_at else entry.debt.lost_at else read_at)
-  })
 }

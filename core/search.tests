@@ -1,6 +1,8 @@
 import ./acceptance { AcceptableLoss }
+import ./chain { Finding, Problem }
+import ./survival { Loss }
 import ./toys { Mapping, Row, ann, named, narrow, plain, renamed, suite_of, toy, wide, with_phone }
-import ./version { Refusal }
+import ./version { Refusal, Version }
 
 fn write(version: Str, take fields: Fields) -> Step { Step { version, action: :write(fields) } }
 fn read(version: Str) -> Step { Step { version, action: :read } }

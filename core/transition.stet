@@ -24,6 +24,23 @@ pub data Transition<Stored: Owned> {
 // The step's number, counting from 1.
 pub fn Transition.step(self) -> Size { @steps.size }
 
+// The number that a read would have if it came next.
+pub fn Transition.next_read(self) -> Size { @steps.size + 1 }
+
+// The name of the version or the migration that made the step.
+pub spec fn Transition.author(self) -> Str { @steps.last()?.version else "" }
+
+pub spec fn Transition.is_storing(self) -> Bool {
+  @steps.last() is some(last) and last.action is not :read
+}
+
+// No version that could come next has refused the record.
+pub spec fn Transition.has_every_view(self) -> Bool {
+  every reader in 0..@versions.size {
+    if @schedule.can_come_next(reader, @phase) { @views.has(reader) }
+  }
+}
+
 pub spec fn Transition.has_true_views(self) -> Bool { are_views_of(@versions, @after, @views) }
 
 // What a version reads after the step, whether or not it could come next.
