@@ -1,74 +1,30 @@
 // Passes records through every chain that a fleet could make, shortest first.
-//
-// After each step, every version that could come next reads the record. So a loss is caught at the
-// step that causes it, and one walk covers the chains that end in each of those reads.
+// core/judge.stet makes and judges each step.
 
-import ./acceptance { is_accepted, may_be_misread }
-import ./account { Account }
-import ./chain { Outcome, Step, read_by, verb }
-import ./defaults { Defaults }
-import ./ledger { Ledger }
-import ./reporter { Reporter, found_only }
+import ./acceptance { is_accepted }
+import ./chain { Outcome }
+import ./judge { Judge }
+import ./reporter { found_only }
 import ./schedule { Schedule, Stage, Turn }
-import ./suite { Suite, known_fields, migration_names, sample_changes, version_names }
-import ./survival { Change, Fields, set_all }
-import ./transition { Transition }
-import ./version {
-  Views, are_views_of, migration_of, possible_changes, read_known, sees_change, sees_right, shows,
-  writable_samples,
-}
-
-// All that decides how a chain can go on. Chains that reach the same state are followed only once.
-type State<Stored: Key + Owned> {
-  record: Stored,
-  phase: Int,
-  account: Account,
-  // The maker and the kind of each step that's still to be blamed. Two chains that differ only in
-  // these both have to be followed, since a declaration may excuse just one of them.
-  suspects: List<(Text, Text)> = [],
-}
-
-// Notes who made each step that will be blamed for a loss, once a version comes that sees it.
-fn State.name_suspects(edit self, steps: [Step]) {
-  claim identical(self, State { ..old self, suspects: @suspects })
-
-  @suspects = @account.blamed_steps()
-    .map(step => (steps[step - 1].version, Text(verb(steps[step - 1].action))))
-}
-
-// A chain so far, without its read.
-type Trail<Stored: Key + Owned> {
-  steps: List<Step>,
-  updates: Size,
-  state: State<Stored>,
-  views: Views,
-}
-
-// Who can update the record. Acting later only leaves fewer versions to see a loss, so each one's
-// first turn will usually do. But a loss that was seen can excuse a migration, and a version that
-// shows no value counts for less once it has stopped.
-fn State.editors(self, schedule: Schedule) -> List<Turn> {
-  phase = schedule.phases[@phase]
-  may_differ = phase.rewrite is some(:migration(_, _)) or @account.is_empty_field_misread()
-  if may_differ { phase.turns_with_repeats } else { phase.turns }
-}
+import ./suite { Suite, migration_names, sample_changes, version_names }
+import ./trail { State, Trail }
+import ./version { Views, possible_changes, writable_samples }
 
 type Search<Stored: Key + Owned> {
-  suite: read Suite<Stored>,
-  schedule: read Schedule,
-  reporter: Reporter,
+  judge: Judge<Stored>,
+  // The trails whose updates are yet to be tried.
   waiting: Deque<Trail<Stored>> = Deque(),
   seen: Set<State<Stored>> = Set(),
 }
-  claim identical(@reporter.acceptable, @suite.acceptable)
-  claim every trail in @waiting { @can_extend(trail) }
+  claim every trail in @waiting { @judge.can_extend(trail) }
 
   // A search that has failed never passes again.
   claim every method {
-    @reporter.has_failed() or not (old self).reporter.has_failed()
+    @judge.reporter.has_failed() or not (old self).judge.reporter.has_failed()
   }
   claim every method {
-    identical(@suite, old @suite) and identical(@schedule, old @schedule)
+    identical(@judge.suite, (old self).judge.suite)
+      and identical(@judge.schedule, (old self).judge.schedule)
   }
 
 // Runs the chains of a rollout, whose stages have been validated.
@@ -82,373 +38,59 @@ pub fn run_chains<Stored: Key + Owned + Copy>(suite: Suite<Stored>, schedule: Sc
   claim if result.passed() { found_only(suite.acceptable) }
 
   changes = sample_changes(suite)
-  var search = Search { suite, schedule, reporter: Reporter(suite.acceptable) }
+  var search = Search { judge: Judge(suite, schedule) }
   for turn in schedule.writers {
     for sample in writable_samples(suite.versions[turn.version], suite.samples) {
-      if search.write(turn, sample) is some(trail) { search.follow(trail) }
+      if search.judge.write(turn, sample) is some(trail) { search.follow(trail) }
     }
   }
 
   while search.waiting.pop_front() is some(trail) {
-    invariant search.reporter.hides_nothing()
+    invariant search.judge.reporter.hides_nothing()
 
-    for turn in trail.state.editors(schedule) {
+    for turn in editors(trail.state, schedule) {
       view = trail.views[turn.version]
       for change in possible_changes(suite.versions[turn.version], view, changes) {
-        longer = search.update(trail, turn, change) else continue
+        longer = search.judge.update(trail, turn, change) else continue
         search.follow(longer)
       }
     }
   }
 
-  search.reporter.outcome
+  search.judge.reporter.outcome
 }
 
-// Starts a trail with a write. It's none if that was refused.
-fn Search.write<Stored: Key + Owned + Copy>(
-  edit self,
-  turn: Turn,
-  sample: Fields,
-) -> Trail<Stored>? {
-  claim @reporter.hides_nothing() and if result is some(trail) { @can_extend(trail) }
-  claim @suite.versions[turn.version].write(sample) succeeds or @reporter.has_failed()
-
-  version = @suite.versions[turn.version]
-  steps: List<Step> = [Step { version: version.name, action: :write(sample) }]
-  record = version.write(sample) catch e {
-    @reporter.refuse(steps, e.reason)
-    return none
-  }
-
-  views = @read_back(steps, record, turn.phase)
-
-  // There was no record before, and nothing that's asked about a write looks at one.
-  transition = Transition {
-    versions: @suite.versions,
-    schedule: @schedule,
-    steps,
-    before: record,
-    after: record,
-    phase: turn.phase,
-    views,
-  }
-
-  targets = set_all(version.fields, sample)
-  unset = known_fields(@suite).filter(field => not version.fields.has(field))
-  ledger = if @schedule.will_migrate(turn.phase) { some(Ledger.of(targets)) } else { none }
-  var account = Account { defaults: Defaults(unset), ledger }
-
-  @reporter.compare_views(transition, edit account, turn.version, :store(targets, []))
-  Trail { steps, updates: 0, state: State { record, phase: turn.phase, account }, views }
-}
-
-// Extends a copy of a trail by an update. It's none if that was refused.
-fn Search.update<Stored: Key + Owned + Copy>(
-  edit self,
-  trail: Trail<Stored>,
-  turn: Turn,
-  change: Change,
-) -> Trail<Stored>? {
-  proved require @can_extend(trail)
-  claim @reporter.hides_nothing() and if result is some(longer) { @can_extend(longer) }
-
-  spec editor = (old @suite).versions[turn.version]
-
-  // A refused update fails the search. Any other answers for each change to an untargeted field,
-  // unless that puts right a misreading which was accepted.
-  claim editor.update(trail.state.record, change) succeeds or @reporter.has_failed()
-  claim every reader, version in @suite.versions {
-    every field in version.fields {
-      if @schedule.can_come_next(reader, turn.phase)
-          and field != change.field
-          and editor.update(trail.state.record, change) returns stored
-          and sees_change(version, field, trail.state.record, stored) {
-        @reporter.answers_for(field, editor.name)
-          or (may_be_misread(@suite.acceptable, field)
-            and sees_right(version, field, stored, trail.state.account.misread))
-      }
-    }
-  }
-
-  version = @suite.versions[turn.version]
-  record = version.update(trail.state.record, change) catch e {
-    step = Step { version: version.name, action: :update(change) }
-    @reporter.refuse(trail.steps + [step], e.reason)
-    return none
-  }
-
-  @judge_update(trail, turn, change, record)
-}
-
-// The same, once the update has stored this record.
-fn Search.judge_update<Stored: Key + Owned + Copy>(
-  edit self,
-  trail: Trail<Stored>,
-  turn: Turn,
-  change: Change,
-  take record: Stored,
-) -> Trail<Stored> {
-  proved require @can_extend(trail)
-  claim @reporter.hides_nothing() and @can_extend(result)
-
-  // If any version that could come next sees an untargeted field change, the update answers for it
-  // as a loss in storing. No accepted misreading will do, unless the change puts it right.
-  claim every reader, version in @suite.versions {
-    every field in version.fields {
-      if @schedule.can_come_next(reader, turn.phase)
-          and field != change.field
-          and sees_change(version, field, trail.state.record, record)
-          and not sees_right(version, field, record, trail.state.account.misread) {
-        @reporter.answers_for(field, @suite.versions[turn.version].name)
-      }
-    }
-  }
-
-  // So it does for a misread value, once no version can read it.
-  claim every right in trail.state.account.misread {
-    if right.field != change.field and @last_step(result, trail.state.record).is_gone(right) {
-      @reporter.answers_for(right.field, @suite.versions[turn.version].name)
-    }
-  }
-
-  editor = @suite.versions[turn.version]
-  before = trail.state
-  steps = trail.steps + [Step { version: editor.name, action: :update(change) }]
-  views = @read_back(steps, record, turn.phase)
-  transition = Transition {
-    versions: @suite.versions,
-    schedule: @schedule,
-    steps,
-    before: before.record,
-    after: record,
-    phase: turn.phase,
-    views,
-  }
-
-  // Looking ahead is slow, and a version that drops a column does so at its first update.
-  is_probe = trail.updates == 0 and trail.views[turn.version].get(change.field) == change.value
-  steady: List<Text> = if is_probe { before.account.unset_except(editor.fields) } else { [] }
-  var account = before.account
-  account.follow_update(transition, change, steady)
-
-  // A version that misread the old value as the new one reads that back even if it stored nothing.
-  misread = before.account.misread
-  is_skipped = misread.any(right => right.field == change.field and right != change)
-    and transition.is_same_to_all(change.field)
-  witness = if is_skipped { none } else { some(turn.version) }
-  @reporter.compare_views(transition, edit account, witness, :change(change, trail.views, misread))
-  prove every reader, version in @suite.versions {
-    every field in version.fields {
-      if views.has(reader)
-          and field != change.field
-          and sees_change(version, field, before.record, record)
-          and not sees_right(version, field, record, misread) {
-        @reporter.answers_for(field, editor.name)
-      }
-    }
-  }
-
-  if edit account.ledger is some(ledger) { ledger.note_remains(trail.views, views) }
-  @reporter.report_unreadable(transition, edit account)
-  @reporter.report_due(transition, edit account, before.account.failed)
-  state = State { record, phase: turn.phase, account }
-  Trail { steps, updates: trail.updates + 1, state, views }
-}
-
-// Extends a trail by a backfill. Returns false if that was refused.
-fn Search.backfill<Stored: Key + Owned + Copy>(
-  edit self,
-  edit trail: Trail<Stored>,
-  turn: Turn,
-) -> Bool {
-  proved require @can_extend(trail)
-  claim @reporter.hides_nothing()
-  claim if result { @can_extend(trail) } else { @reporter.has_failed() }
-
-  spec before = (old trail).state
-
-  // A backfill answers in storing for a value that it misread, unless that can still be read.
-  claim every right in before.account.misread {
-    version = @suite.versions[turn.version]
-    if result
-        and @schedule.can_come_next(turn.version, turn.phase)
-        and version.fields.has(right.field)
-        and not shows(version, before.record, right) {
-      @reporter.answers_for(right.field, version.name)
-        or @last_step(trail, before.record).will_be_readable(right)
-    }
-  }
-
-  version = @suite.versions[turn.version]
-  trail.steps.push(Step { version: version.name, action: :backfill })
-  trail.state.phase = turn.phase
-  record = version.write(trail.views[turn.version]) catch e {
-    @reporter.refuse(trail.steps, e.reason)
-    return false
-  }
-
-  earlier_views = replace(edit trail.views, @read_back(trail.steps, record, turn.phase))
-  earlier = replace(edit trail.state.record, record)
-  transition = Transition {
-    versions: @suite.versions,
-    schedule: @schedule,
-    steps: trail.steps,
-    before: earlier,
-    after: trail.state.record,
-    phase: turn.phase,
-    views: trail.views,
-  }
-
-  edit account = trail.state.account
-  owed = account.follow_backfill(transition, turn.version, earlier_views)
-
-  already_failed = copy account.failed
-  @reporter.compare_views(transition, edit account, turn.version, :store(owed.targets, owed.intact))
-  @reporter.report_destroyed(transition, edit account, owed.destroyed)
-  @reporter.report_due(transition, edit account, already_failed)
-  true
-}
-
-// Extends a trail by a migration's step. Returns false if that was refused.
-fn Search.migrate<Stored: Key + Owned + Copy>(
-  edit self,
-  edit trail: Trail<Stored>,
-  turn: Turn,
-) -> Bool {
-  proved require @reporter.excuses(trail.state.account)
-  claim @reporter.hides_nothing()
-  claim if result { @can_extend(trail) } else { @reporter.has_failed() }
-
-  spec script = migration_of((old @suite).versions[turn.version])
-  spec before = (old trail).state
-
-  claim result == (script.migrate(before.record) succeeds)
-  claim if script.migrate(before.record) returns stored { identical(trail.state.record, stored) }
-
-  // A migration answers in storing for each right value that it takes from a version that could
-  // come next. No accepted misreading will do, and nor will a declaration that names a version.
-  claim if result and before.account.ledger is some(ledger) {
-    every entry in ledger.entries {
-      if @last_step(trail, before.record).is_taken(entry.debt.owed) {
-        @reporter.answers_for(entry.debt.owed.field, script.name)
-      }
-    }
-  }
-
-  // Whoever is to blame, no such version gets a value wrong unless a loss of that field was
-  // declared.
-  claim if result and before.account.ledger is some(ledger) {
-    every reader, version in @suite.versions {
-      every entry in ledger.entries {
-        if @schedule.can_come_next(reader, turn.phase)
-            and not entry.is_written_off()
-            and version.fields.has(entry.debt.owed.field)
-            and not shows(version, trail.state.record, entry.debt.owed) {
-          @reporter.covers(entry.debt.owed.field)
-        }
-      }
-    }
-  }
-
-  migration = migration_of(@suite.versions[turn.version])
-  trail.steps.push(Step { version: migration.name, action: :migrate })
-  trail.state.phase = turn.phase
-  record = migration.migrate(trail.state.record) catch e {
-    @reporter.refuse(trail.steps, e.reason)
-    return false
-  }
-
-  trail.views = @read_back(trail.steps, record, turn.phase)
-  earlier = replace(edit trail.state.record, record)
-  transition = Transition {
-    versions: @suite.versions,
-    schedule: @schedule,
-    steps: trail.steps,
-    before: earlier,
-    after: trail.state.record,
-    phase: turn.phase,
-    views: trail.views,
-  }
-
-  edit account = trail.state.account
-  faults = account.follow_migration(transition, migration)
-
-  already_failed = copy account.failed
-  @reporter.report_faults(transition, edit account, faults, already_failed)
-  @reporter.report_due(transition, edit account, already_failed)
-
-  // Once no rewrite lies ahead, comparing each reader's views shows every change.
-  if @schedule.phases[turn.phase].rewrite is none { account.ledger = none }
-  true
-}
-
-// Has each version that could come next read the record that these steps have stored.
-fn Search.read_back(edit self, steps: [Step], record: Stored, phase: Int) -> Views {
-  claim @reporter.hides_nothing() and are_views_of(@suite.versions, record, result)
-  claim @reporter.has_failed() or every reader in 0..@suite.versions.size {
-    if @schedule.can_come_next(reader, phase) { result.has(reader) }
-  }
-
-  var views = Views()
-  for turn in @schedule.phases[phase].turns {
-    version = @suite.versions[turn.version]
-    view = read_known(version, record) catch e {
-      @reporter.refuse(read_by(steps, version.name), e.reason)
-      continue
-    }
-
-    @reporter.count_chain()
-    views[turn.version] = Frozen.of(view)
-  }
-
-  views
-}
-
-// A trail's last step, which found the record as `before`.
-spec fn Search.last_step(self, trail: Trail<Stored>, before: Stored) -> Transition<Stored> {
-  Transition {
-    versions: @suite.versions,
-    schedule: @schedule,
-    steps: trail.steps,
-    before,
-    after: trail.state.record,
-    phase: trail.state.phase,
-    views: trail.views,
-  }
-}
-
-// The trail's views are true, and it passes over no loss that should have failed the search.
-spec fn Search.can_extend(self, trail: Trail<Stored>) -> Bool {
-  @reporter.excuses(trail.state.account)
-    and are_views_of(@suite.versions, trail.state.record, trail.views)
+// Who can update the record. Acting later only leaves fewer versions to see a loss, so each one's
+// first turn will usually do. But a loss that was seen can excuse a migration, and a version that
+// shows no value counts for less once it has stopped.
+fn editors<Stored: Key + Owned>(state: State<Stored>, schedule: Schedule) -> List<Turn> {
+  phase = schedule.phases[state.phase]
+  may_differ = phase.rewrite is some(:migration(_, _)) or state.account.is_empty_field_misread()
+  if may_differ { phase.turns_with_repeats } else { phase.turns }
 }
 
 // Takes a trail through each backfill and migration ahead of it, and queues it at each stop for
 // more updates. Most trails have used up their updates, and this way those are never kept.
 fn Search.follow<Stored: Key + Owned + Copy>(edit self, take first: Trail<Stored>) {
-  proved require @can_extend(first)
-  claim @reporter.hides_nothing()
+  proved require @judge.can_extend(first)
+  claim @judge.reporter.hides_nothing()
 
   var trail = take first
   loop {
-    invariant @reporter.hides_nothing() and @can_extend(trail)
+    invariant @judge.reporter.hides_nothing() and @judge.can_extend(trail)
 
-    phase = @schedule.phases[trail.state.phase]
-    can_update = trail.updates < @suite.max_updates
+    phase = @judge.schedule.phases[trail.state.phase]
+    can_update = trail.updates < @judge.suite.max_updates
     if not can_update and phase.rewrite is none { return }
 
     // If some version couldn't read the record, there's nothing to compare its next view with.
     if trail.views.size < phase.turns.size { return }
     trail.state.name_suspects(trail.steps)
-
-    // A backfill may have left a record like a new one, which shows a stored misreading in fewer
-    // steps.
-    is_shortcut = trail.steps.size == 1 and trail.state.account.is_empty_field_misread()
-    if not @seen.add(trail.state) and not is_shortcut { return }
+    if not @admit(trail) { return }
 
     // Until the next rewrite, comparing each reader's views shows any change to its defaults.
     if phase.rewrite is some(next) {
-      for reader in @schedule.versions_from(next.turn().phase) {
+      for reader in @judge.schedule.versions_from(next.turn().phase) {
         if trail.views.get(reader) is some(view) { trail.state.account.defaults.note(reader, view) }
       }
     }
@@ -456,19 +98,29 @@ fn Search.follow<Stored: Key + Owned + Copy>(edit self, take first: Trail<Stored
     if can_update { @waiting.push_back(trail) }
     rewrite = phase.rewrite else return
     is_stored = match rewrite {
-      :backfill(turn) => @backfill(edit trail, turn)
+      :backfill(turn) => @judge.backfill(edit trail, turn)
       :migration(only, first_of_two) => {
         // A migration makes its own views, so these aren't worth copying.
         trail.views = Views()
         var once = copy trail
 
         // allow(may-not-terminate): a migration always leads to a later phase.
-        if @migrate(edit once, only) { @follow(once) }
-        @migrate(edit trail, first_of_two)
+        if @judge.migrate(edit once, only) { @follow(once) }
+        @judge.migrate(edit trail, first_of_two)
       }
-      :restart(turn) => @migrate(edit trail, turn)
+      :restart(turn) => @judge.migrate(edit trail, turn)
     }
 
     if not is_stored { return }
   }
+}
+
+// Notes a trail's state, and says whether to take the trail further. The first trail to reach a
+// state usually stands for them all. But a write goes through the rewrites ahead of it before the
+// next one is tried, so a backfill may have been the first to leave a record like a new one. A new
+// record whose empty field is misread is therefore always followed, since it shows that misreading
+// being stored in fewer steps.
+fn Search.admit<Stored: Key + Owned + Copy>(edit self, trail: Trail<Stored>) -> Bool {
+  is_first = @seen.add(trail.state)
+  is_first or (trail.steps.size == 1 and trail.state.account.is_empty_field_misread())
 }

@@ -1,6 +1,6 @@
 import ./acceptance { AcceptableLoss }
-import ./chain { Finding, Problem }
-import ./survival { Loss }
+import ./chain { Finding, Problem, Step }
+import ./survival { Change, Fields, Loss }
 import ./toys { Mapping, Row, ann, named, narrow, plain, renamed, suite_of, toy, wide, with_phone }
 import ./version { Refusal, Version }
 
