@@ -106,9 +106,15 @@ pub fn Account.follow_migration<Stored: Key + Owned + Copy>(
   // The ledger goes on following each value, and notes any that the step took from a next reader.
   claim if @failed.is_empty() and (old self).ledger is some(first) {
     @ledger is some(ledger) and every entry in first.entries {
-      (any own in ledger.entries {
+      any own in ledger.entries {
         own.debt.owed == entry.debt.owed and own.is_written_off() == entry.is_written_off()
-      }) and if transition.is_taken(entry.debt.owed) { ledger.blames(transition, entry.debt.owed) }
+      }
+    }
+  }
+
+  claim @ledger is some(ledger) and every reader in 0..transition.versions.size {
+    if transition.schedule.can_come_next(reader, transition.phase) {
+      ledger.has_noted(transition, reader)
     }
   }
 

@@ -26,6 +26,11 @@ pub fn Account.follow_backfill<Stored: Key + Owned + Copy>(
     }
   }
 
+  claim every right in result.destroyed {
+    transition.versions[author].fields.has(right.field)
+      and transition.is_missed_by_all(right, transition.after, transition.phase)
+  }
+
   known = transition.versions[author].fields
   own_view = before[author]
   blank = @defaults.blank_in(own_view, known)

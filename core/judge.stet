@@ -50,7 +50,8 @@ pub fn Judge.write<Stored: Key + Owned + Copy>(
   turn: Turn,
   sample: Fields,
 ) -> Trail<Stored>? {
-  claim @reporter.hides_nothing() and if result is some(trail) { @can_extend(trail) }
+  claim @reporter.hides_nothing()
+  claim if result is some(trail) { @can_extend(trail) }
   claim @suite.versions[turn.version].write(sample) succeeds or @reporter.has_failed()
 
   version = @suite.versions[turn.version]
@@ -90,7 +91,8 @@ pub fn Judge.update<Stored: Key + Owned + Copy>(
   change: Change,
 ) -> Trail<Stored>? {
   proved require @can_extend(trail)
-  claim @reporter.hides_nothing() and if result is some(longer) { @can_extend(longer) }
+  claim @reporter.hides_nothing()
+  claim if result is some(longer) { @can_extend(longer) }
 
   spec editor = (old @suite).versions[turn.version]
 
@@ -129,7 +131,8 @@ fn Judge.judge_update<Stored: Key + Owned + Copy>(
   take record: Stored,
 ) -> Trail<Stored> {
   proved require @can_extend(trail)
-  claim @reporter.hides_nothing() and @can_extend(result)
+  claim @reporter.hides_nothing()
+  claim @can_extend(result)
 
   // If any version that could come next sees an untargeted field change, the update answers for it
   // as a loss in storing. No accepted misreading will do, unless the change puts it right.
@@ -241,10 +244,25 @@ pub fn Judge.backfill<Stored: Key + Owned + Copy>(
 
   edit account = trail.state.account
   owed = account.follow_backfill(transition, turn.version, earlier_views)
+  prove every right in before.account.misread {
+    if version.fields.has(right.field) and not shows(version, before.record, right) {
+      owed.destroyed.has(right) or transition.will_be_readable(right)
+    }
+  }
+
+  prove if @schedule.can_come_next(turn.version, turn.phase) {
+    every right in owed.destroyed {
+      version.fields.has(right.field) and not shows(version, transition.after, right)
+    }
+  }
 
   already_failed = copy account.failed
   @reporter.compare_views(transition, edit account, turn.version, :store(owed.targets, owed.intact))
   @reporter.report_destroyed(transition, edit account, owed.destroyed)
+  prove if @schedule.can_come_next(turn.version, turn.phase) {
+    every right in owed.destroyed { @reporter.answers_for(right.field, version.name) }
+  }
+
   @reporter.report_due(transition, edit account, already_failed)
   true
 }
@@ -324,7 +342,8 @@ pub fn Judge.migrate<Stored: Key + Owned + Copy>(
 
 // Has each version that could come next read the record that these steps have stored.
 fn Judge.read_back(edit self, steps: [Step], record: Stored, phase: Int) -> Views {
-  claim @reporter.hides_nothing() and are_views_of(@suite.versions, record, result)
+  claim @reporter.hides_nothing()
+  claim are_views_of(@suite.versions, record, result)
   claim @reporter.has_failed() or every reader in 0..@suite.versions.size {
     if @schedule.can_come_next(reader, phase) { result.has(reader) }
   }

@@ -106,8 +106,10 @@ pub fn Ledger.forget_losses(edit self, failed: [Text]) {
 // Notes each value that a migration's step took from a version that runs in this phase or later.
 pub fn Ledger.note_spoiled<Stored: Key + Owned>(edit self, transition: Transition<Stored>) {
   proved require transition.has_true_views()
-  claim every entry in @entries {
-    if transition.is_taken(entry.debt.owed) { @blames(transition, entry.debt.owed) }
+  claim every reader in 0..transition.versions.size {
+    if transition.schedule.can_come_next(reader, transition.phase) {
+      @has_noted(transition, reader)
+    }
   }
 
   if transition.after == transition.before { return }
@@ -116,26 +118,33 @@ pub fn Ledger.note_spoiled<Stored: Key + Owned>(edit self, transition: Transitio
     if transition.schedule.can_come_next(reader, transition.phase) { readers.has(reader) }
   }
 
-  lost_at = transition.step()
-  taken = readers.flat_map(reader => {
-    taken_from(reader, @entries, transition).map(owed => Debt { owed, reader, lost_at })
-  })
+  for at, reader in readers {
+    invariant every done in readers[..at] { @has_noted(transition, done) }
 
-  @spoiled.append(taken)
+    @note_taken_from(reader, transition)
+  }
 }
 
-// This step will be blamed for the value, by a version that could come next.
-pub spec fn Ledger.blames<Stored: Owned>(
+fn Ledger.note_taken_from<Stored: Owned>(edit self, reader: Int, transition: Transition<Stored>) {
+  proved require transition.has_true_views()
+  claim @has_noted(transition, reader) and every debt in old @spoiled { @spoiled.has(debt) }
+
+  taken = taken_from(reader, @entries, transition)
+  @spoiled.append(taken.map(owed => Debt { owed, reader, lost_at: transition.step() }))
+}
+
+// Each right value that the step took from this version is among the spoiled ones.
+pub spec fn Ledger.has_noted<Stored: Owned>(
   self,
   transition: Transition<Stored>,
-  owed: Change,
+  reader: Int,
 ) -> Bool {
-  any debt in @spoiled {
-    debt.owed == owed
-      and debt.lost_at == transition.step()
-      and debt.reader is some(reader)
-      and 0 <= reader < transition.versions.size
-      and transition.schedule.can_come_next(reader, transition.phase)
+  every entry in @entries {
+    if transition.takes_from(reader, entry.debt.owed) {
+      any debt in @spoiled {
+        debt.owed == entry.debt.owed and debt.reader == reader and debt.lost_at == transition.step()
+      }
+    }
   }
 }
 

@@ -90,7 +90,8 @@ pub fn Reporter.compare_views<Stored: Owned>(
   intent: Intent,
 ) {
   proved require transition.is_storing() and @excuses(account)
-  claim @hides_nothing() and @excuses(account)
+  claim @hides_nothing()
+  claim @excuses(account)
   claim every reader, view in transition.views {
     @answers_for_update(transition, intent, reader, view)
   }
@@ -211,7 +212,8 @@ pub fn Reporter.report_unreadable<Stored: Owned + Copy>(
 ) {
   proved require transition.is_storing() and transition.has_true_views() and @excuses(account)
   proved require @has_failed() or transition.has_every_view()
-  claim @hides_nothing() and @excuses(account)
+  claim @hides_nothing()
+  claim @excuses(account)
   claim every right in (old account).misread {
     if transition.is_gone(right) { @answers_for(right.field, transition.author()) }
   }
@@ -234,7 +236,8 @@ pub fn Reporter.report_destroyed<Stored: Owned>(
   destroyed: [Change],
 ) {
   proved require transition.is_storing() and transition.has_true_views() and @excuses(account)
-  claim @hides_nothing() and @excuses(account)
+  claim @hides_nothing()
+  claim @excuses(account)
   claim every right in destroyed {
     every reader, version in transition.versions {
       if transition.views.has(reader) and version.fields.has(right.field) {
@@ -244,12 +247,14 @@ pub fn Reporter.report_destroyed<Stored: Owned>(
   }
 
   for reader, view in transition.views {
+    invariant @excuses(account)
     invariant every done, seen in transition.views {
       _rest.has(done) or @answers_for_missing(transition, destroyed, done, seen)
     }
 
     losses = write_losses(transition.versions[reader].fields, destroyed, view)
     for at, loss in losses {
+      invariant @excuses(account)
       invariant every done in losses[..at] { @answers_for(done.field, transition.author()) }
 
       account.write_off(loss)
@@ -283,7 +288,8 @@ pub fn Reporter.report_due<Stored: Owned>(
 ) {
   proved require transition.is_storing() and @excuses(account)
   proved require @has_failed() or already_failed.is_empty()
-  claim @hides_nothing() and @excuses(account)
+  claim @hides_nothing()
+  claim @excuses(account)
   claim if (old account).ledger is some(ledger) {
     every debt in ledger.spoiled {
       if debt.is_due(transition.views) {
@@ -328,7 +334,8 @@ pub fn Reporter.report_faults<Stored: Owned>(
 ) {
   proved require transition.is_storing() and @excuses(account)
   proved require @has_failed() or already_failed.is_empty()
-  claim @hides_nothing() and @excuses(account)
+  claim @hides_nothing()
+  claim @excuses(account)
   claim every fault in faults { @covers(fault.loss.field) }
   claim every fault in faults {
     if fault.lost_at == transition.step() { @answers_for(fault.loss.field, transition.author()) }

@@ -46,7 +46,7 @@ pub fn run_chains<Stored: Key + Owned + Copy>(suite: Suite<Stored>, schedule: Sc
   }
 
   while search.waiting.pop_front() is some(trail) {
-    invariant search.judge.reporter.hides_nothing()
+    invariant search.judge.reporter.hides_nothing() and identical(search.judge.suite, suite)
 
     for turn in editors(trail.state, schedule) {
       view = trail.views[turn.version]
@@ -90,9 +90,7 @@ fn Search.follow<Stored: Key + Owned + Copy>(edit self, take first: Trail<Stored
 
     // Until the next rewrite, comparing each reader's views shows any change to its defaults.
     if phase.rewrite is some(next) {
-      for reader in @judge.schedule.versions_from(next.turn().phase) {
-        if trail.views.get(reader) is some(view) { trail.state.account.defaults.note(reader, view) }
-      }
+      trail.note_defaults(@judge.schedule.versions_from(next.turn().phase))
     }
 
     if can_update { @waiting.push_back(trail) }

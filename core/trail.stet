@@ -30,3 +30,16 @@ pub data Trail<Stored: Key + Owned> {
   state: State<Stored>,
   views: Views,
 }
+
+// Remembers the defaults that any of these versions shows.
+pub fn Trail.note_defaults(edit self, readers: [Int]) {
+  claim identical(@views, old @views) and identical(@state.record, (old self).state.record)
+  claim identical(@state.account, Account {
+    ..(old self).state.account,
+    defaults: @state.account.defaults,
+  })
+
+  for reader in readers {
+    if @views.get(reader) is some(view) { @state.account.defaults.note(reader, view) }
+  }
+}

@@ -46,8 +46,11 @@ pub spec fn Transition.has_true_views(self) -> Bool { are_views_of(@versions, @a
 // What a version reads after the step, whether or not it could come next.
 pub fn Transition.view_after(self, reader: Int) -> Frozen<Fields>? {
   claim if @has_true_views() {
-    (result is not none) == (@versions[reader].read(@after) succeeds)
-      and if result is some(view) { is_view_of(@versions[reader], @after, view) }
+    if result is some(view) {
+      is_view_of(@versions[reader], @after, view)
+    } else {
+      @versions[reader].read(@after) fails _
+    }
   }
 
   if @views.get(reader) is some(view) { return view }
@@ -163,7 +166,7 @@ pub fn Transition.readers_of(self, fields: [Text]) -> List<Int> {
 }
 
 // No version that could come next in this phase reads the right value.
-spec fn Transition.is_missed_by_all(self, right: Change, record: Stored, phase: Int) -> Bool {
+pub spec fn Transition.is_missed_by_all(self, right: Change, record: Stored, phase: Int) -> Bool {
   every reader, version in @versions {
     if @schedule.can_come_next(reader, phase) { not shows(version, record, right) }
   }
