@@ -5,13 +5,14 @@
 import ./acceptance { AcceptableLoss, Access }
 import ./chain { Action, Finding, Step }
 import ./fleets { Chore, Knowing, Member, Plan, fleet_of }
+import ./helpers { named }
 import ./oddities { Odd, Oddity, odd_suite }
 import ./schedule { Stage }
 import ./scripts { Script, with_scripts }
 import ./search { run_rollout }
 import ./suite { Suite }
 import ./survival { Change, Fields, Loss }
-import ./toys { Habits, Row, Tier, Updates, named, suite_with }
+import ./toys { Habits, Row, TierReading, Updates, suite_with }
 import ./version { Version }
 
 // A record on its way through a rollout.
@@ -780,7 +781,7 @@ type Missing = left_out | blank | free | gold
 
 // The names are all kept alike, and every version has its own way with the tier.
 test "the two agree on fleets that differ only in the tier" (
-  tiers: [(Tier, Missing, Updates); 3],
+  tiers: [(TierReading, Missing, Updates); 3],
   moves: Moves,
   withheld: Withheld,
 ) {
@@ -799,8 +800,11 @@ test "the two agree on fleets that differ only in the tier" (
 }
 
 test "a default is still owed after an update that stored it was accepted as a loss" {
-  habits =
-    [Tier.unknown, :gold_as_other, :gold_as_free].map(tier => Habits { tier, updates: :rewriting })
+  habits = [TierReading.unknown, :gold_as_other, :gold_as_free].map(tier => Habits {
+    tier,
+    updates: :rewriting,
+  })
+
   suite = odd_suite(habits, [Odd { version: 1, oddity: :defaults_to_gold }], all_but([]))
   expect_agreement(suite, [:run(["v2", "v1"]), :backfill("v3"), :backfill("v2")])
 }
@@ -907,7 +911,7 @@ test "a backfill isn't blamed for a value that an undeclared misreading hid the 
 }
 
 test "a backfill that drops what a migration filled in loses it for a later version" {
-  habits = [Tier.exact, :unknown, :exact].map(tier => Habits { tier })
+  habits = [TierReading.exact, :unknown, :exact].map(tier => Habits { tier })
   suite = with_scripts(suite_with(habits, all_but([])), [Script { other: :fill_free }], "tier")
   expect_agreement(suite, [:run(["v2"]), :migrate("m2", ["v1"]), :backfill("v2"), :run(["v3"])])
 }

@@ -1,8 +1,6 @@
 // Versions for the tests that are spelled out column by column, for when each one's defaults and
 // updates matter.
 
-import ./acceptance { AcceptableLoss }
-import ./chain { Finding }
 import ./survival { Change, Fields }
 import ./toys { Row }
 import ./version { Refusal, Version }
@@ -45,28 +43,6 @@ pub fn keeping(name: Str, fields: [Kept], editing: Editing = :in_place) -> Versi
     update: update(_, _, fields, editing),
     can_set: can_set(_, _, fields),
   }
-}
-
-// A sample with a name and one more field.
-pub fn person(name: Str, field: Str, value: Str) -> Fields {
-  Map.of_pairs([("name", Text(name)), (field, value)])
-}
-
-pub fn gold_and_free() -> List<Fields> {
-  [person("Ann", "tier", "gold"), person("Bo", "tier", "free")]
-}
-
-pub fn may_lose(field: Str, by: Str? = none) -> AcceptableLoss { AcceptableLoss { field, by } }
-
-pub fn may_misread(field: Str, by: Str? = none) -> AcceptableLoss {
-  AcceptableLoss { field, by, during: :reading }
-}
-
-pub fn shown(findings: [Finding]) -> List<Text> { findings.map(finding => "{finding}") }
-
-// The first line of each finding, without repeats.
-pub fn headlines(findings: [Finding]) -> List<Text> {
-  Set.of(findings.map(finding => Text("{finding}".lines()[0]))).keys()
 }
 
 fn write(record: Fields, fields: [Kept]) -> Row {

@@ -1,4 +1,4 @@
-import ./columns { shown }
+import ./helpers { shown }
 import ./survival { Fields }
 import ./toys { Row, narrow, suite_of, wide }
 import ./version { Version }

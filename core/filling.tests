@@ -1,13 +1,13 @@
 // What a migration fills in, for a version that's yet to start.
 
 import mixedfleet { Change, Fields, Hop, Stage, Suite, Version, check, check_rollout }
-import ./columns {
-  Editing, Kept, gold_and_free, headlines, keeping, kept, may_lose, may_misread, person, showing,
-  shown,
+import ./columns { Editing, Kept, keeping, kept, showing }
+import ./fleets { Chore, Knowing, Member, Plan, Saving, TierValue, fleet_of }
+import ./helpers {
+  declarations_needed, gold_and_free, headlines, may_lose, may_misread, named, person, shown,
 }
-import ./fleets { Chore, Knowing, Member, Plan, Saving, Tier, declarations_needed, fleet_of }
 import ./scripts { Edit, bringing }
-import ./toys { Row, named }
+import ./toys { Row }
 
 // v2 brings the migration, but only v3 knows the tier.
 fn early_tiers(first: Editing) -> Suite<Row> {
@@ -288,7 +288,7 @@ test "any step that takes a filled value from a later version is blamed" (
 }
 
 test "so it is for each two migrations, with any stage between them and the first to know the tier" {
-  knowing = Knowing { shows: each(none, some(Tier.paid)) }
+  knowing = Knowing { shows: each(none, some(TierValue.paid)) }
   members = [Member {}, Member { saving: each(Saving.in_place, Saving.anew) }, Member { knowing }]
   chores = [
     each(Chore.fill(:tier, :free), Chore.add_ten(:tier)),

@@ -3,7 +3,8 @@
 
 import ./acceptance { AcceptableLoss }
 import ./chain { verb }
-import ./columns { Editing, Kept, gold_and_free, keeping, kept, may_lose, may_misread }
+import ./columns { Editing, Kept, keeping, kept }
+import ./helpers { gold_and_free }
 import ./schedule { Stage }
 import ./scripts { Edit, bringing }
 import ./search { run_rollout }
@@ -12,14 +13,14 @@ import ./toys { Row }
 import ./version { Version }
 
 pub type Column = tier | level
-pub type Tier = free | paid
+pub type TierValue = free | paid
 pub type Saving = in_place | writing_back | anew
 
 // How a version that knows the tier keeps it.
-pub data Knowing { column: Column = :tier, shows: Tier? = none, stores: Tier? = none }
+pub data Knowing { column: Column = :tier, shows: TierValue? = none, stores: TierValue? = none }
 
 pub data Member { knowing: Knowing? = none, saving: Saving = :in_place }
-pub type Chore = idle | fill(Column, Tier) | drop(Column) | move_to_level | add_ten(Column)
+pub type Chore = idle | fill(Column, TierValue) | drop(Column) | move_to_level | add_ten(Column)
 
 // The versions are v1, v2 and so on, and from v2 on they bring the migrations m2, m3 and so on.
 pub fn fleet_of(
@@ -82,11 +83,4 @@ pub fn Plan.stages(self) -> List<Stage> {
   }
 
   stages + [:run(["v{@last}"])]
-}
-
-// Each loss of the tier that has to be declared for a plan to pass, as in "v2 update".
-pub fn declarations_needed(take suite: Suite<Row>, stages: [Stage]) -> List<Text> {
-  suite.acceptable = [may_lose("tier"), may_misread("tier")]
-  culprits = run_rollout(suite, stages).accepted.map(finding => finding.culprit())
-  Set.of(culprits.map(step => "{step.version} {verb(step.action)}")).keys().sorted()
 }

@@ -1,11 +1,9 @@
 // Migrations in plans of the user's own.
 
 import mixedfleet { AcceptableLoss, Fields, Finding, Refusal, Stage, check_rollout }
-import ./columns { headlines, may_lose, may_misread, shown }
+import ./helpers { headlines, may_lose, may_misread, shown }
 import ./scripts { Edit, adding_tiers, bringing, renaming }
-import ./toys {
-  Habits, Row, narrow, plain, renamed, suite_of, suite_with, toy, wide, with_habits, with_phone,
-}
+import ./toys { Habits, Row, narrow, renamed, suite_of, suite_with, wide, with_habits, with_phone }
 
 const gradual: List<Stage> = [:run(["v1", "v2"]), :migrate("titles", ["v2"]), :run(["v2", "v3"])]
 const offline: List<Stage> = [:run(["v1"]), :migrate("titles", []), :run(["v3"])]

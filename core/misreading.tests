@@ -4,9 +4,9 @@ import mixedfleet {
   AcceptableLoss, Change, Fields, Finding, Hop, Refusal, Stage, Suite, Version, check,
   check_rollout,
 }
-import ./columns { headlines, may_lose, may_misread, shown }
+import ./helpers { headlines, may_lose, may_misread, named, shown }
 import ./oddities { Odd, Oddity, odd_suite }
-import ./toys { Habits, Mapping, Row, Tier, Updates, named, plain, suite_with, toy }
+import ./toys { Habits, Mapping, Row, TierReading, Updates, plain, refuse_write, suite_with, toy }
 
 const renaming: List<Habits> = [
   Habits { name_columns: :old },
@@ -51,7 +51,7 @@ test "a misreading that wasn't accepted doesn't hide the backfill's loss" {
     == [`v2 misreads name: expected "Bo", found "Ann"`, `v2 loses name: expected "Bo", found "Ann"`]
 }
 
-fn tiers(tiers: [Tier], take acceptable: List<AcceptableLoss>) -> Suite<Row> {
+fn tiers(tiers: [TierReading], take acceptable: List<AcceptableLoss>) -> Suite<Row> {
   suite_with(tiers.map(tier => Habits { tier }), acceptable)
 }
 
@@ -194,7 +194,11 @@ test "a route may end in versions that misread a value, but not in one whose upd
 // This knows nothing of how blame is assigned. It only looks at what's left in the row.
 test "whatever may be misread, no step of a plan that passes wipes out a stored value" {
   updates = each(Updates.all)
-  habits = [Tier.exact, each(Tier.all), each(Tier.all)].map(tier => Habits { tier, updates })
+  habits = [TierReading.exact, each(TierReading.all), each(TierReading.all)].map(tier => Habits {
+    tier,
+    updates,
+  })
+
   suite = suite_with(habits, [may_misread("tier")])
   stages: List<Stage> = [
     :run(["v1"]),
@@ -225,8 +229,6 @@ test "an accepted misreading doesn't excuse a backfill whose loss another versio
   expect headlines(outcome.findings).has(`v3 loses tier: expected "gold", found nothing`)
   expect not headlines(outcome.accepted).has(`v1 misreads tier: expected "gold", found nothing`)
 }
-
-fn refuse_write(_fields: Fields) -> Row { fail Refusal { reason: "full" } }
 
 test "a backfill isn't cleared by a version that a refused backfill keeps the record from" {
   var suite = tiers([:gold_as_free, :exact, :exact], [may_misread("tier")])

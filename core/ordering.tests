@@ -1,13 +1,14 @@
 // A plan's verdict doesn't depend on the order in which a stage's versions are named.
 
 import mixedfleet { Fields, Stage, Suite, Version, check_rollout }
-import ./columns {
-  Kept, gold_and_free, headlines, keeping, kept, may_lose, may_misread, person, showing, shown,
+import ./columns { Kept, keeping, kept, showing }
+import ./fleets { Chore, Knowing, Member, Plan, Saving, TierValue, fleet_of }
+import ./helpers {
+  declarations_needed, gold_and_free, headlines, may_lose, may_misread, named, person, shown,
 }
-import ./fleets { Chore, Knowing, Member, Plan, Saving, Tier, declarations_needed, fleet_of }
 import ./scripts { bringing }
 import ./search { run_rollout }
-import ./toys { Row, named }
+import ./toys { Row, sets_nothing }
 
 test "one version's accepted loss doesn't hide another's across a backfill" {
   paying = [kept("name"), showing("tier", "paid")]
@@ -65,8 +66,6 @@ test "one version's accepted loss doesn't hide another's of a default that follo
       """,
   ]
 }
-
-fn sets_nothing(_record: Fields, _field: Str) -> Bool { false }
 
 test "one version's default doesn't hide the value that a backfill takes from another" {
   // v1 stores a tier without listing it, in a column that v2 doesn't read.
@@ -132,7 +131,7 @@ test "a plan needs the same declarations, in whatever order its versions are nam
 }
 
 fn any_member() -> Member {
-  knowing = Knowing { shows: each(none, some(Tier.free), some(Tier.paid)) }
+  knowing = Knowing { shows: each(none, some(TierValue.free), some(TierValue.paid)) }
   Member { knowing: each(none, some(knowing)), saving: each(Saving.in_place, Saving.anew) }
 }
 

@@ -4,7 +4,7 @@ import ./suite { Suite, migration_names, withdrawn_names }
 import ./survival { Fields }
 import ./toys {
   Design, Habits, Mapping, Row, narrow, plain, renamed, suite_from, suite_of, suite_with, toy, wide,
-  withdrawing,
+  withdrawing, write_nothing, write_with_phone,
 }
 import ./version { Refusal, Version }
 
@@ -41,8 +41,6 @@ test "a route has a backfill where old records would be misread, and says why" {
 test "there's no route across a pair that loses data" {
   expect route_for([narrow("v1", :drop), wide("v2")]) is none
 }
-
-fn write_nothing(_fields: Fields) -> Row { [] }
 
 test "a single version needs no hops, but still has to pass" {
   expect route_for([wide("v1")]) is some(hops) and hops.is_empty()
@@ -99,11 +97,6 @@ test "with misreadings accepted, a route passes as a plan, and one is found if a
   route = plan_for(suite).route
   expect (route is none) == passing.is_empty()
   if route is some(hops) { expect passing.has(hops) }
-}
-
-fn write_with_phone(fields: Fields) -> Row {
-  if not fields.has("phone") { fail Refusal { reason: "no phone" } }
-  wide("").write(fields)
 }
 
 fn has_phone(record: Fields, _field: Str) -> Bool { record.has("phone") }

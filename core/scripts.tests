@@ -1,8 +1,9 @@
 // Small migrations for the tests, and the fleets that bring them.
 
 import ./acceptance { AcceptableLoss }
+import ./helpers { named }
 import ./suite { Suite }
-import ./toys { Habits, Row, named, renamed, suite_of, suite_with }
+import ./toys { Habits, Row, renamed, suite_of, suite_with }
 import ./version { Migration, Refusal, Version }
 
 // One line of a script. Those with two columns go from the first to the second.

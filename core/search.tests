@@ -1,7 +1,11 @@
 import ./acceptance { AcceptableLoss }
 import ./chain { Finding, Problem, Step }
+import ./helpers { ann, named }
 import ./survival { Change, Fields, Loss }
-import ./toys { Mapping, Row, ann, named, narrow, plain, renamed, suite_of, toy, wide, with_phone }
+import ./toys {
+  Mapping, Row, narrow, plain, refuse_write, renamed, sets_nothing, suite_of, toy, wide, with_phone,
+  write_nothing, write_with_phone,
+}
 import ./version { Refusal, Version }
 
 fn write(version: Str, take fields: Fields) -> Step { Step { version, action: :write(fields) } }
@@ -69,8 +73,6 @@ test "a stale second copy of a field is caught" {
   ]
 }
 
-fn write_nothing(_fields: Fields) -> Row { [] }
-fn refuse_write(_fields: Fields) -> Row { fail Refusal { reason: "full" } }
 fn refuse_update(_row: Row, _change: Change) -> Row { fail Refusal { reason: "locked" } }
 
 test "a value that its own writer can't read back changes at the write" {
@@ -210,11 +212,6 @@ test "a backfill loses the fields that its version doesn't know" {
   ]
 }
 
-fn write_with_phone(fields: Fields) -> Row {
-  if not fields.has("phone") { fail Refusal { reason: "no phone" } }
-  wide("").write(fields)
-}
-
 fn needs_phone(record: Fields, field: Str) -> Bool { field != "phone" or record.has(field) }
 
 test "a backfill has to cope with records that its version would never have written" {
@@ -294,8 +291,6 @@ test "a backfill doesn't owe one version's default to another" {
     },
   ]
 }
-
-fn sets_nothing(_record: Fields, _field: Str) -> Bool { false }
 
 // It reads and backfills, but makes no records or updates of its own.
 fn passive(version: Version<Row>) -> Version<Row> { Version { ..version, can_set: sets_nothing } }

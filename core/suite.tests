@@ -1,11 +1,12 @@
 import mixedfleet { check }
-import ./columns { Kept, headlines, keeping, kept, person, showing }
+import ./columns { Kept, keeping, kept, showing }
+import ./helpers { ann, headlines, named, person }
 import ./scripts { bringing, renaming }
 import ./search { run_rollout }
-import ./toys { Absence, ReadOnly, Row, ann, named, narrow, suite_of, toy, wide, with_phone }
+import ./toys {
+  Absence, ReadOnly, Row, narrow, refuse_write, sets_nothing, suite_of, toy, wide, with_phone,
+}
 import ./version { Refusal }
-
-fn sets_nothing(_record: Fields, _field: Str) -> Bool { false }
 
 test "updates use each value in the samples, and clear a field that one leaves out" {
   suite = Suite {
@@ -100,8 +101,6 @@ test "a value that no version would write or set doesn't count" {
 }
 
 test "a value counts if only an update gives it" { validate(with_cy([refusing("Ann", ["name"])])) }
-
-fn refuse_write(_fields: Fields) -> Row { fail Refusal { reason: "full" } }
 
 test "a write that's refused is left for the report, and isn't a lack of values" {
   validate(with_cy([Version { ..refusing("Ann", ["name"]), write: refuse_write }]))

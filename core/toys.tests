@@ -1,6 +1,7 @@
 // Small versions for the tests, which keep a contact in a row of named columns.
 
 import ./acceptance { AcceptableLoss }
+import ./helpers { ann, named }
 import ./suite { Suite }
 import ./survival { Change, Fields }
 import ./version { Refusal, Version }
@@ -52,9 +53,6 @@ pub fn renamed(name: Str, take columns: List<Text>, strangers: Strangers = :drop
   toy(name, [Mapping { field: "name", columns }], strangers)
 }
 
-pub fn ann() -> Fields { Map.of_pairs([("name", "Ann"), ("phone", "555")]) }
-pub fn named(name: Str) -> Fields { Map.of_pairs([("name", Text(name))]) }
-
 pub fn suite_of(take versions: List<Version<Row>>) -> Suite<Row> {
   has_phone = versions.any(version => version.fields.has("phone"))
   Suite { versions, samples: [if has_phone { ann() } else { named("Ann") }, named("Bo")] }
@@ -63,6 +61,17 @@ pub fn suite_of(take versions: List<Version<Row>>) -> Suite<Row> {
 pub fn withdrawing(take suite: Suite<Row>, names: [Text]) -> Suite<Row> {
   for edit version in suite.versions { version.is_withdrawn = names.has(version.name) }
   suite
+}
+
+// These stand in for one of a version's functions, as in
+// `Version { ..wide("v1"), write: write_nothing }`.
+pub fn sets_nothing(_record: Fields, _field: Str) -> Bool { false }
+pub fn write_nothing(_fields: Fields) -> Row { [] }
+pub fn refuse_write(_fields: Fields) -> Row { fail Refusal { reason: "full" } }
+
+pub fn write_with_phone(fields: Fields) -> Row {
+  if not fields.has("phone") { fail Refusal { reason: "no phone" } }
+  wide("").write(fields)
 }
 
 fn write_row(fields: Fields, mappings: [Mapping]) -> Row {
@@ -153,7 +162,7 @@ fn name_in(name_columns: NameColumns) -> Mapping {
 
 // Whether a version knows the tier, and what it reads a stored "gold" as. One that misreads "gold"
 // never sets it, but "other" is stored as "gold".
-pub type Tier = unknown | exact | gold_as_free | gold_as_other
+pub type TierReading = unknown | exact | gold_as_free | gold_as_other
 
 // An update touches only its own field's columns, or writes back all that its version read, and
 // keeps or drops the other columns.
@@ -161,7 +170,7 @@ pub type Updates = in_place | rewriting | dropping
 
 pub data Habits {
   name_columns: NameColumns = :old,
-  tier: Tier = :unknown,
+  tier: TierReading = :unknown,
   updates: Updates = :in_place,
 }
 

@@ -1,11 +1,12 @@
 // A field that nobody has set stays that way through a backfill by a version that knows it.
 
 import mixedfleet { Fields, Hop, Stage, Step, Suite, check, check_rollout }
-import ./columns { Kept, gold_and_free, headlines, keeping, kept, showing, shown }
+import ./columns { Kept, keeping, kept, showing }
 import ./fleets { Chore, Member, Plan, fleet_of }
+import ./helpers { gold_and_free, headlines, named, shown }
 import ./scripts { bringing }
 import ./search { run_rollout }
-import ./toys { Row, named }
+import ./toys { Row, sets_nothing }
 import ./version { migration_of }
 
 fn adding_tier(second: Kept, third: Kept) -> Suite<Row> {
@@ -105,8 +106,6 @@ test "what a backfill fills in has to survive for a later version" {
   expect headlines(run_rollout(suite, stages).findings)
     == [`v1 loses tier: expected "free", found nothing`]
 }
-
-fn sets_nothing(_record: Fields, _field: Str) -> Bool { false }
 
 // Whether a write or an update of this chain gave the tier a value, or a backfill read one.
 fn sets_tier(suite: Suite<Row>, chain: [Step]) -> Bool {

@@ -1,4 +1,5 @@
-import ./toys { Row, named, wide }
+import ./helpers { named }
+import ./toys { Row, wide }
 
 fn gives_only_ann_a_phone(record: Fields, field: Str) -> Bool {
   field != "phone" or record.get("name") == "Ann"

@@ -1,10 +1,11 @@
 // When a version that has stopped can show that an empty field is only being misread.
 
 import mixedfleet { Fields, Stage, Suite, Version, check, check_rollout }
-import ./columns { Editing, Kept, headlines, keeping, kept, may_misread, person, shown }
-import ./fleets { Chore, Knowing, Member, Plan, Saving, Tier, declarations_needed, fleet_of }
+import ./columns { Editing, Kept, keeping, kept }
+import ./fleets { Chore, Knowing, Member, Plan, Saving, TierValue, fleet_of }
+import ./helpers { declarations_needed, headlines, may_misread, named, person, shown }
 import ./scripts { bringing }
-import ./toys { Row, named }
+import ./toys { Row, sets_nothing }
 
 // The phone's column goes from "phone" to "mobile". From v3 on, a missing one is "unlisted".
 fn unlisting(last: Editing) -> Suite<Row> {
@@ -59,8 +60,6 @@ test "nor does it excuse a migration, even if its reader only comes after anothe
     == [`unlist loses phone: expected nothing, found "unlisted"`]
 }
 
-fn sets_nothing(_record: Fields, _field: Str) -> Bool { false }
-
 // The bystander finds no tier in any record, and stops before the first is written.
 fn expect_bystander_changes_nothing(take suite: Suite<Row>, stages: [Stage]) {
   bystander = keeping("v0", [Kept { ..kept("tier"), columns: ["rank"] }])
@@ -79,7 +78,11 @@ test "a version that could never read the tier changes no verdict by having run 
 }
 
 test "nor does it before any update or migration that may store a default" {
-  knowing = Knowing { shows: each(none, some(Tier.free)), stores: each(none, some(Tier.paid)) }
+  knowing = Knowing {
+    shows: each(none, some(TierValue.free)),
+    stores: each(none, some(TierValue.paid)),
+  }
+
   members = [Member { knowing: Knowing {} }, Member { knowing, saving: each(Saving.all) }]
   chore: Chore = each(Chore.idle, Chore.fill(:tier, :free), Chore.fill(:tier, :paid))
   var stages: List<Stage> = [:run(["v1"]), :run(["v2"])]

@@ -1,7 +1,8 @@
 // Withdrawn versions, in the setup, the route and the report.
 
 import mixedfleet { AcceptableLoss, Hop, Stage, Suite, check, check_rollout }
-import ./columns { Kept, gold_and_free, keeping, kept, may_misread, shown }
+import ./columns { Kept, keeping, kept }
+import ./helpers { gold_and_free, may_misread, shown }
 import ./scripts { bringing }
 import ./toys { Row, narrow, renamed, suite_of, wide, withdrawing }
 
