@@ -4,15 +4,17 @@
 
 import ./acceptance { AcceptableLoss, Access }
 import ./chain { Action, Finding, Step }
-import ./fleets { Chore, Knowing, Member, Plan, fleet_of }
+import ./fleets {
+  Chore, ColumnDesign, Knowing, Odds, Plan, TierDesign, TierReading, column_fleet, odd_tier_fleet,
+  tier_fleet,
+}
 import ./helpers { named }
-import ./oddities { Odd, Oddity, odd_suite }
 import ./schedule { Stage }
 import ./scripts { Script, with_scripts }
 import ./search { run_rollout }
 import ./suite { Suite }
 import ./survival { Change, Fields, Loss }
-import ./toys { Habits, Row, TierReading, Updates, suite_with }
+import ./toys { Editing, Row }
 import ./version { Version }
 
 // A record on its way through a rollout.
@@ -724,31 +726,25 @@ fn anyone_may(during: Access) -> List<AcceptableLoss> {
 }
 
 test "with every loss accepted, those that are listed are the model's" (
-  habits: [Habits; 3],
+  designs: [TierDesign; 3],
   moves: Moves,
 ) {
-  suite = suite_with(habits, anyone_may(:reading) + anyone_may(:storing))
+  suite = tier_fleet(designs, anyone_may(:reading) + anyone_may(:storing))
   for max_updates in [1, 2] {
     expect_agreement(Suite { ..suite, max_updates }, moves.map(stage_of))
   }
 }
 
 test "with every misreading accepted, a rollout passes just if its losses in storing are too" (
-  habits: [Habits; 3],
+  designs: [TierDesign; 3],
   moves: Moves,
   may_lose: [(Field, Pick); 2],
 ) {
   declared = may_lose.map(((field, by)) => AcceptableLoss { field: "{field}", by: "v{by}" })
-  suite = suite_with(habits, anyone_may(:reading) + declared)
+  suite = tier_fleet(designs, anyone_may(:reading) + declared)
   for max_updates in [1, 2] {
     expect_agreement(Suite { ..suite, max_updates }, moves.map(stage_of))
   }
-}
-
-pub type Odds = List<(Pick, Oddity)> where it.size <= 4
-
-pub fn odds_of(odds: Odds) -> List<Odd> {
-  odds.map(((pick, oddity)) => Odd { version: pick - 1, oddity })
 }
 
 // Each of the twelve declarations that name a version is made, but for these few.
@@ -769,50 +765,50 @@ pub fn all_but(withheld: Withheld) -> List<AcceptableLoss> {
 }
 
 test "the two agree on defaults, read-only fields, cleared fields and refusals too" (
-  habits: [Habits; 3],
+  designs: [TierDesign; 3],
   moves: Moves,
   odds: Odds,
   withheld: Withheld,
 ) {
-  expect_agreement(odd_suite(habits, odds_of(odds), all_but(withheld)), moves.map(stage_of))
+  expect_agreement(odd_tier_fleet(designs, odds, all_but(withheld)), moves.map(stage_of))
 }
 
 type Missing = left_out | blank | free | gold
 
 // The names are all kept alike, and every version has its own way with the tier.
 test "the two agree on fleets that differ only in the tier" (
-  tiers: [(TierReading, Missing, Updates); 3],
+  tiers: [(TierReading, Missing, Editing); 3],
   moves: Moves,
   withheld: Withheld,
 ) {
-  var odds = List<Odd>()
-  for version, (_, missing, _) in tiers {
+  var odds: Odds = []
+  for at, (_, missing, _) in tiers {
     match missing {
       :left_out => {}
-      :blank => odds.push(Odd { version, oddity: :stores_blank })
-      :free => odds.push(Odd { version, oddity: :defaults_to_free })
-      :gold => odds.push(Odd { version, oddity: :defaults_to_gold })
+      :blank => odds.push((at + 1, :stores_blank))
+      :free => odds.push((at + 1, :defaults_to_free))
+      :gold => odds.push((at + 1, :defaults_to_gold))
     }
   }
 
-  habits = tiers.map(((tier, _, updates)) => Habits { tier, updates })
-  expect_agreement(odd_suite(habits, odds, all_but(withheld)), moves.map(stage_of))
+  designs = tiers.map(((tier, _, editing)) => TierDesign { tier, editing })
+  expect_agreement(odd_tier_fleet(designs, odds, all_but(withheld)), moves.map(stage_of))
 }
 
 test "a default is still owed after an update that stored it was accepted as a loss" {
-  habits = [TierReading.unknown, :gold_as_other, :gold_as_free].map(tier => Habits {
+  designs = [TierReading.unknown, :gold_as_other, :gold_as_free].map(tier => TierDesign {
     tier,
-    updates: :rewriting,
+    editing: :writing_back,
   })
 
-  suite = odd_suite(habits, [Odd { version: 1, oddity: :defaults_to_gold }], all_but([]))
+  suite = odd_tier_fleet(designs, [(2, :defaults_to_gold)], all_but([]))
   expect_agreement(suite, [:run(["v2", "v1"]), :backfill("v3"), :backfill("v2")])
 }
 
 test "a record that its last good reader refuses is reported, whatever is accepted" {
-  both = Habits { name_columns: :both, tier: :gold_as_free }
-  odds = [Odd { version: 1, oddity: :refuses_title }]
-  suite = odd_suite([both, Habits { tier: :exact }, both], odds, all_but([]))
+  both = TierDesign { name_columns: :both, tier: :gold_as_free }
+  odds: Odds = [(2, :refuses_title)]
+  suite = odd_tier_fleet([both, TierDesign { tier: :exact }, both], odds, all_but([]))
   stages: List<Stage> = [:run(["v1"]), :run(["v2", "v3"])]
   expect_agreement(suite, stages)
   expect not run_rollout(suite, stages).passed()
@@ -832,11 +828,11 @@ fn last_set(chain: [Step], field: Str) -> Change? {
 
 // This asks neither model, but only the finding's own chain.
 test "whatever may be misread, no finding's reader gets the value that was last set" (
-  habits: [Habits; 3],
+  designs: [TierDesign; 3],
   moves: Moves,
   odds: Odds,
 ) {
-  suite = odd_suite(habits, odds_of(odds), anyone_may(:reading))
+  suite = odd_tier_fleet(designs, odds, anyone_may(:reading))
   unharmed = run_rollout(suite, moves.map(stage_of)).findings.first_where(finding => {
     :lost(loss) = finding.problem else return false
     last_set(finding.chain, loss.field) == Change { field: loss.field, value: loss.found }
@@ -868,14 +864,14 @@ pub fn migrations_may_lose(excused: Excused) -> List<AcceptableLoss> {
 }
 
 test "the two agree on plans with migrations" (
-  habits: [Habits; 3],
+  designs: [TierDesign; 3],
   scripts: [Script; 2],
   rollout: Rollout,
   odds: Odds,
   withheld: Withheld,
   excused: Excused,
 ) {
-  suite = odd_suite(habits, odds_of(odds), all_but(withheld) + migrations_may_lose(excused))
+  suite = odd_tier_fleet(designs, odds, all_but(withheld) + migrations_may_lose(excused))
   expect_agreement(
     Suite { ..with_scripts(suite, scripts, "tier"), max_updates: 1 },
     rollout.stages(),
@@ -884,14 +880,14 @@ test "the two agree on plans with migrations" (
 
 // The model is too slow for two updates on a longer plan.
 test "the two agree on two updates around one migration" (
-  habits: [Habits; 3],
+  designs: [TierDesign; 3],
   script: Script,
   picks: [Pick; 3],
   beside: Pick?,
   withheld: Withheld,
   excused: Excused,
 ) {
-  suite = suite_with(habits, all_but(withheld) + migrations_may_lose(excused))
+  suite = tier_fleet(designs, all_but(withheld) + migrations_may_lose(excused))
   expect_agreement(with_scripts(suite, [script], "tier"), [
     :run(["v{picks[0]}", "v{picks[1]}"]),
     :migrate("m2", if beside is some(pick) { ["v{pick}"] } else { [] }),
@@ -900,8 +896,12 @@ test "the two agree on two updates around one migration" (
 }
 
 test "a backfill isn't blamed for a value that an undeclared misreading hid the loss of" {
-  habits = [Habits { name_columns: :new, updates: :rewriting }, Habits {}, Habits {}]
-  suite = with_scripts(odd_suite(habits, [], []), [Script { name: :copy_back }], "tier")
+  designs = [
+    TierDesign { name_columns: :new, editing: :writing_back },
+    TierDesign {},
+    TierDesign {},
+  ]
+  suite = with_scripts(odd_tier_fleet(designs, [], []), [Script { name: :copy_back }], "tier")
   expect_agreement(suite, [
     :migrate("m2", ["v3", "v1"]),
     :backfill("v3"),
@@ -911,25 +911,25 @@ test "a backfill isn't blamed for a value that an undeclared misreading hid the 
 }
 
 test "a backfill that drops what a migration filled in loses it for a later version" {
-  habits = [TierReading.exact, :unknown, :exact].map(tier => Habits { tier })
-  suite = with_scripts(suite_with(habits, all_but([])), [Script { other: :fill_free }], "tier")
+  designs = [TierReading.exact, :unknown, :exact].map(tier => TierDesign { tier })
+  suite = with_scripts(tier_fleet(designs, all_but([])), [Script { other: :fill_free }], "tier")
   expect_agreement(suite, [:run(["v2"]), :migrate("m2", ["v1"]), :backfill("v2"), :run(["v3"])])
 }
 
 test "the two agree on fleets that keep the tier in either of two columns" (
-  members: [Member; 4],
+  designs: [ColumnDesign; 4],
   chores: [Chore; 2],
   plan: Plan,
 ) {
-  var suite = fleet_of(members, chores, anyone_may(:reading) + anyone_may(:storing))
+  var suite = column_fleet(designs, chores, anyone_may(:reading) + anyone_may(:storing))
   if each(false, true) { suite.samples.push(named("Cy")) }
   expect_agreement(suite, plan.stages())
 }
 
 test "a default that shows once a backfill has erased a filled value isn't owed in turn" {
-  reader = Member { knowing: Knowing { column: :level, shows: :paid } }
-  members = [reader, Member {}, Member { knowing: Knowing {} }]
-  suite = fleet_of(members, [:fill(:level, :free)], anyone_may(:reading) + anyone_may(:storing))
+  reader = ColumnDesign { knowing: Knowing { column: :level, shows: :paid } }
+  designs = [reader, ColumnDesign {}, ColumnDesign { knowing: Knowing {} }]
+  suite = column_fleet(designs, [:fill(:level, :free)], anyone_may(:reading) + anyone_may(:storing))
   expect_agreement(suite, [
     :run(["v2"]),
     :migrate("m2", []),

@@ -1,21 +1,20 @@
 // What a migration fills in, for a version that's yet to start.
 
 import mixedfleet { Change, Fields, Hop, Stage, Suite, Version, check, check_rollout }
-import ./columns { Editing, Kept, keeping, kept, showing }
-import ./fleets { Chore, Knowing, Member, Plan, Saving, TierValue, fleet_of }
+import ./fleets { Chore, ColumnDesign, Knowing, Plan, TierValue, column_fleet }
 import ./helpers {
   declarations_needed, gold_and_free, headlines, may_lose, may_misread, named, person, shown,
 }
 import ./scripts { Edit, bringing }
-import ./toys { Row }
+import ./toys { Editing, Kept, Row, kept, name_in, showing, toy }
 
 // v2 brings the migration, but only v3 knows the tier.
 fn early_tiers(first: Editing) -> Suite<Row> {
   Suite {
     versions: [
-      keeping("v1", [kept("name")], first),
-      bringing(keeping("v2", [kept("name")]), "tiers", [:fill("tier", "free")]),
-      keeping("v3", [kept("name"), kept("tier")]),
+      toy("v1", [kept("name")], first),
+      bringing(toy("v2", [kept("name")]), "tiers", [:fill("tier", "free")]),
+      toy("v3", [kept("name"), kept("tier")]),
     ],
     samples: gold_and_free(),
   }
@@ -55,14 +54,14 @@ test "it may be erased if no version that knows it runs later, or if it's that v
   var suite = early_tiers(:anew)
   expect check_rollout(suite, backfilled[..3]).passed()
 
-  suite.versions[2] = keeping("v3", [kept("name"), showing("tier", "free")])
+  suite.versions[2] = toy("v3", [kept("name"), showing("tier", "free")])
   expect check_rollout(suite, backfilled).passed()
 }
 
 fn crediting(script: Edit) -> Suite<Row> {
-  newer = bringing(keeping("v2", [kept("name"), kept("credit")]), "credits", [script])
+  newer = bringing(toy("v2", [kept("name"), kept("credit")]), "credits", [script])
   Suite {
-    versions: [keeping("v1", [kept("name")]), newer],
+    versions: [toy("v1", [kept("name")]), newer],
     samples: [person("Ann", "credit", "1"), person("Bo", "credit", "2")],
   }
 }
@@ -92,8 +91,8 @@ test "a restart can't wipe what the first run moved to a new field" {
   script: List<Edit> = [:move_or_clear("note", "comment"), :fill("comment", "")]
   suite = Suite {
     versions: [
-      keeping("v1", [kept("name"), kept("note")]),
-      bringing(keeping("v2", [kept("name"), kept("comment")]), "comments", script),
+      toy("v1", [kept("name"), kept("note")]),
+      bringing(toy("v2", [kept("name"), kept("comment")]), "comments", script),
     ],
     samples: [
       Map.of_pairs([("name", "Ann"), ("note", "a"), ("comment", "c")]),
@@ -121,7 +120,7 @@ test "a restart may fill the field in afresh after an update" {
 // After the credits, another migration runs, and then v3, which keeps the credit in this way.
 fn after_credits(credits: Edit, next: Edit, credit: Kept) -> List<Text> {
   var suite = crediting(credits)
-  suite.versions.push(bringing(keeping("v3", [kept("name"), credit]), "next", [next]))
+  suite.versions.push(bringing(toy("v3", [kept("name"), credit]), "next", [next]))
   stages: List<Stage> = [:migrate("credits", ["v1"]), :migrate("next", []), :run(["v3"])]
   headlines(check_rollout(suite, stages).findings)
 }
@@ -144,11 +143,10 @@ test "another migration may give the field a new value, but can't erase it" {
 // v3 refuses a record that has no title, which v2 writes, and which v3's migration copies.
 fn needing_titles(first: Editing, tier: Kept) -> Suite<Row> {
   var suite = early_tiers(first)
-  both = keeping("v2", [Kept { ..kept("name"), columns: ["name", "title"] }])
+  both = toy("v2", [name_in(["name", "title"])])
   title = Kept { ..kept("name"), columns: ["title"], old_columns: ["name"], is_required: true }
   suite.versions[1] = Version { ..both, migration: suite.versions[1].migration }
-  suite.versions[2] =
-    bringing(keeping("v3", [title, tier]), "titles", [:copy_over("name", "title")])
+  suite.versions[2] = bringing(toy("v3", [title, tier]), "titles", [:copy_over("name", "title")])
   suite
 }
 
@@ -166,22 +164,22 @@ test "it can't be erased while its reader still refuses the record" {
 
 test "a default that shows once a migration has made the record readable isn't a filled value" {
   var suite = needing_titles(:in_place, showing("tier", "paid"))
-  both = Kept { ..kept("name"), columns: ["name", "title"] }
-  suite.versions[1] = keeping("v2", [both, showing("tier", "free")])
+  both = name_in(["name", "title"])
+  suite.versions[1] = toy("v2", [both, showing("tier", "free")])
   stages: List<Stage> = [:run(["v1"]), :migrate("titles", []), :backfill("v2"), :run(["v3"])]
   expect check_rollout(suite, stages).passed()
 }
 
 fn read_tier_or_title(row: Row) -> Fields {
-  var fields = keeping("", [Kept { ..kept("name"), columns: ["title"] }, kept("tier")]).read(row)
+  var fields = toy("", [name_in(["title"]), kept("tier")]).read(row)
   if not fields.has("tier") and fields.get("name") is some(name) { fields["tier"] = name }
   fields
 }
 
 test "nor is one that comes from a field which the migration put right" {
   var suite = needing_titles(:in_place, kept("tier"))
-  both = Kept { ..kept("name"), columns: ["name", "title"] }
-  suite.versions[1] = keeping("v2", [both, Kept { ..kept("tier"), stores: "free" }])
+  both = name_in(["name", "title"])
+  suite.versions[1] = toy("v2", [both, Kept { ..kept("tier"), stores: "free" }])
   suite.versions[2].read = read_tier_or_title
   stages: List<Stage> = [:run(["v1"]), :migrate("titles", []), :backfill("v2"), :run(["v3"])]
   expect shown(check_rollout(suite, stages).findings).is_empty()
@@ -189,7 +187,7 @@ test "nor is one that comes from a field which the migration put right" {
 
 test "a backfill can't store its own misreading of it, even if its reader needed it filled" {
   var suite = early_tiers(:in_place)
-  misreader = keeping("v2", [kept("name"), Kept { ..kept("tier"), never_sets: ["free"] }])
+  misreader = toy("v2", [kept("name"), Kept { ..kept("tier"), never_sets: ["free"] }])
   suite.versions[1] = Version {
     ..misreader,
     read: read_free_as_gold,
@@ -197,14 +195,14 @@ test "a backfill can't store its own misreading of it, even if its reader needed
   }
 
   suite.versions[2] =
-    keeping("v3", [kept("name"), Kept { ..kept("tier"), is_required: each(false, true) }])
+    toy("v3", [kept("name"), Kept { ..kept("tier"), is_required: each(false, true) }])
   stages: List<Stage> = [:run(["v1"]), :migrate("tiers", []), :backfill("v2"), :run(["v3"])]
   expect headlines(check_rollout(suite, stages).findings)
     == [`v2 loses tier: expected "free", found "gold"`]
 }
 
 fn read_free_as_gold(row: Row) -> Fields {
-  var fields = keeping("", [kept("name"), kept("tier")]).read(row)
+  var fields = toy("", [kept("name"), kept("tier")]).read(row)
   if fields.get("tier") == "free" { fields["tier"] = "gold" }
   fields
 }
@@ -280,16 +278,20 @@ fn expect_fills_kept(suite: Suite<Row>, stages: [Stage]) {
 }
 
 test "any step that takes a filled value from a later version is blamed" (
-  members: [Member; 4],
+  designs: [ColumnDesign; 4],
   chores: [Chore; 2],
   plan: Plan,
 ) {
-  expect_fills_kept(fleet_of(members, chores, []), plan.stages())
+  expect_fills_kept(column_fleet(designs, chores, []), plan.stages())
 }
 
 test "so it is for each two migrations, with any stage between them and the first to know the tier" {
   knowing = Knowing { shows: each(none, some(TierValue.paid)) }
-  members = [Member {}, Member { saving: each(Saving.in_place, Saving.anew) }, Member { knowing }]
+  designs = [
+    ColumnDesign {},
+    ColumnDesign { editing: each(Editing.in_place, Editing.anew) },
+    ColumnDesign { knowing },
+  ]
   chores = [
     each(Chore.fill(:tier, :free), Chore.add_ten(:tier)),
     each(Chore.idle, Chore.fill(:tier, :paid), Chore.drop(:tier), Chore.add_ten(:tier)),
@@ -297,5 +299,5 @@ test "so it is for each two migrations, with any stage between them and the firs
 
   var stages: List<Stage> = [:migrate("m2", ["v1"]), :migrate("m3", ["v1"]), :run(["v3"])]
   stages.insert(each(1, 2), each(Stage.run(["v2"]), Stage.backfill("v2")))
-  expect_fills_kept(fleet_of(members, chores, []), stages)
+  expect_fills_kept(column_fleet(designs, chores, []), stages)
 }

@@ -1,9 +1,10 @@
 // Migrations in plans of the user's own.
 
 import mixedfleet { AcceptableLoss, Fields, Finding, Refusal, Stage, check_rollout }
+import ./fleets { TierDesign, tier_fleet }
 import ./helpers { headlines, may_lose, may_misread, shown }
 import ./scripts { Edit, adding_tiers, bringing, renaming }
-import ./toys { Habits, Row, narrow, renamed, suite_of, suite_with, wide, with_habits, with_phone }
+import ./toys { Row, kept, name_in, narrow, renamed, suite_of, toy, wide }
 
 const gradual: List<Stage> = [:run(["v1", "v2"]), :migrate("titles", ["v2"]), :run(["v2", "v3"])]
 const offline: List<Stage> = [:run(["v1"]), :migrate("titles", []), :run(["v3"])]
@@ -44,8 +45,8 @@ test "a migration's refusal fails the plan, whatever is declared" {
 }
 
 test "a migration has to keep a default, but only one that a version could have shown" {
-  newer = bringing(with_phone("v2", :shows_unlisted), "phones", [:fill("phone", "000")])
-  suite = suite_of([narrow("v1", :keep), newer])
+  newer = bringing(wide("v2", :shows_unlisted), "phones", [:fill("phone", "000")])
+  suite = suite_of([narrow("v1", :writing_back), newer])
   expect check_rollout(suite, [:migrate("phones", ["v1"]), :run(["v1", "v2"])]).passed()
 
   stages: List<Stage> = [:run(["v1", "v2"]), :migrate("phones", [each("v1", "v2")]), :run(["v2"])]
@@ -89,7 +90,7 @@ test "a record may be updated between a migration and its restart" {
 
   // A restart puts back the copy that the first run saved.
   script: List<Edit> = [:copy_over("saved", "title"), :copy_over("title", "saved")]
-  newer = bringing(renamed("v3", ["title"], :keep), "titles", script)
+  newer = bringing(renamed("v3", ["title"], :writing_back), "titles", script)
   suite = suite_of([renamed("v2", ["title"]), newer])
   expect shown(check_rollout(suite, stages).findings) == [
     """
@@ -147,7 +148,7 @@ test "a value that no version can read any more is lost, though the next one nev
 }
 
 test "a migration may drop a field that only stopped versions know" {
-  suite = suite_of([wide("v1"), bringing(narrow("v2", :keep), "tidy", [:drop("phone")])])
+  suite = suite_of([wide("v1"), bringing(narrow("v2", :writing_back), "tidy", [:drop("phone")])])
   stages: List<Stage> = [:run(["v1", "v2"]), :migrate("tidy", ["v2"]), :run(["v1"])]
   expect check_rollout(suite, stages[..2]).passed()
   expect headlines(check_rollout(suite, stages).findings)
@@ -165,7 +166,7 @@ test "a migration isn't blamed for putting a misreading right, but is for destro
 
 test "a migration isn't blamed for a value that an update had already lost" {
   script: List<Edit> = [each(Edit.drop("other"), Edit.fill("tier", "free"))]
-  var suite = suite_with([Habits { updates: :dropping }, Habits { tier: :exact }], [])
+  var suite = tier_fleet([TierDesign { editing: :anew }, TierDesign { tier: :exact }], [])
   suite.versions[1] = bringing(suite.versions[1], "tiers", script)
   is_accepted = each(true, false)
   if is_accepted { suite.acceptable.push(may_lose("tier", "v1")) }
@@ -177,7 +178,7 @@ test "a migration isn't blamed for a value that an update had already lost" {
 }
 
 test "an update is blamed for a value whose next reader only starts after a migration" {
-  var suite = suite_of([wide("v1"), narrow("v2", :drop), bringing(wide("v3"), "idle", [])])
+  var suite = suite_of([wide("v1"), narrow("v2", :anew), bringing(wide("v3"), "idle", [])])
   suite.acceptable = [may_misread("phone"), may_lose("phone", "idle")]
   stages: List<Stage> = [:run(["v1"]), :run(["v2"]), :migrate("idle", []), :run(["v3"])]
   expect shown(check_rollout(suite, stages).findings) == [
@@ -193,8 +194,9 @@ test "an update is blamed for a value whose next reader only starts after a migr
 
 // v1 stops, a and b run, and then v3 starts, which reads the name from this column.
 fn after_two(a: Edit, b: Edit, column: Str) -> List<Finding> {
-  second = bringing(narrow("v2", :keep), "a", [a])
-  var suite = suite_of([narrow("v1", :keep), second, bringing(renamed("v3", [column]), "b", [b])])
+  second = bringing(narrow("v2", :writing_back), "a", [a])
+  var suite =
+    suite_of([narrow("v1", :writing_back), second, bringing(renamed("v3", [column]), "b", [b])])
   suite.acceptable.push(may_misread("name"))
   check_rollout(suite, [:run(["v1"]), :migrate("a", []), :migrate("b", []), :run(["v3"])]).findings
 }
@@ -228,7 +230,7 @@ test "one migration's accepted loss doesn't excuse another's" {
 }
 
 test "a migration doesn't hide a backfill's loss, on either side of it" {
-  var suite = suite_of([wide("v1"), narrow("v2", :keep), bringing(wide("v3"), "idle", [])])
+  var suite = suite_of([wide("v1"), narrow("v2", :writing_back), bringing(wide("v3"), "idle", [])])
   suite.acceptable = [may_misread("phone"), may_lose("phone", "idle")]
   var stages: List<Stage> = [:run(["v1"]), :backfill("v2"), :run(["v3"])]
   stages.insert(each(1, 2), :migrate("idle", []))
@@ -246,15 +248,15 @@ test "a backfill doesn't hide a migration's loss, but may mend it" {
 
 test "a loss that only a stopped version would have seen excuses nothing after a migration" {
   // v2's updates drop the name's old column. That's accepted, but it's only a loss while v1 runs.
-  habits = [
-    Habits { name_columns: :old, tier: :exact },
-    Habits { name_columns: :new, tier: :exact, updates: :dropping },
-    Habits { name_columns: :old, tier: :exact },
+  designs = [
+    TierDesign { name_columns: :old, tier: :exact },
+    TierDesign { name_columns: :new, tier: :exact, editing: :anew },
+    TierDesign { name_columns: :old, tier: :exact },
   ]
 
-  var suite = suite_with(habits, [may_lose("name", "v2")])
+  var suite = tier_fleet(designs, [may_lose("name", "v2")])
   for edit version in suite.versions {
-    version.write = with_habits("", Habits { name_columns: :both, tier: :exact }).write
+    version.write = toy("", [name_in(["title", "name"]), kept("tier")]).write
     version.read_only = ["name"]
   }
 
@@ -265,7 +267,7 @@ test "a loss that only a stopped version would have seen excuses nothing after a
 }
 
 test "one version's accepted loss doesn't hide another's that leaves the same record" {
-  droppers = [narrow("v2", :drop), narrow("v3", :drop)]
+  droppers = [narrow("v2", :anew), narrow("v3", :anew)]
   var suite = suite_of([wide("v1"), droppers[0], droppers[1], bringing(wide("v4"), "idle", [])])
   (excused, other) = each(("v2", "v3"), ("v3", "v2"))
   suite.acceptable.push(may_lose("phone", excused))
@@ -275,7 +277,7 @@ test "one version's accepted loss doesn't hide another's that leaves the same re
 }
 
 test "what a loss left in a value's place is only owed if that loss was accepted" {
-  first = bringing(with_phone("v2", :shows_unlisted), "a", [:drop("phone")])
+  first = bringing(wide("v2", :shows_unlisted), "a", [:drop("phone")])
   var suite = suite_of([wide("v1"), first, bringing(wide("v3"), "b", [:fill("phone", "000")])])
   is_accepted = each(true, false)
   if is_accepted { suite.acceptable.push(may_lose("phone", "a")) }

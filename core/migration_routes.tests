@@ -1,8 +1,8 @@
 // Migrations on the route, and in its rollbacks.
 
-import mixedfleet { AcceptableLoss, Hop, check }
+import mixedfleet { AcceptableLoss, Hop, Version, check }
 import ./scripts { adding_tiers, bringing, renaming }
-import ./toys { Strangers, narrow, suite_of }
+import ./toys { Row, narrow, strict, suite_of }
 
 const by_way_of_v2: List<Hop> = [
   Hop { from: "v1", to: "v2" },
@@ -75,14 +75,14 @@ test "accepting a migration's loss opens the route, and is listed" {
   expect report.accepted.any(finding => "{finding}" == lost_in_restart)
 }
 
-fn report_with_two(first: Strangers) -> Text {
-  second = bringing(narrow("v2", :keep), "a", [])
-  third = bringing(narrow("v3", :keep), "b", [:fill("unused", "1")])
-  "{check(suite_of([narrow("v1", first), second, third]))}"
+fn report_with_two(first: Version<Row>) -> Text {
+  second = bringing(narrow("v2", :writing_back), "a", [])
+  third = bringing(narrow("v3", :writing_back), "b", [:fill("unused", "1")])
+  "{check(suite_of([first, second, third]))}"
 }
 
 test "a hop runs the migrations of the versions that it skips" {
-  expect report_with_two(:keep).ends_with("""
+  expect report_with_two(narrow("v1", :writing_back)).ends_with("""
     Upgrade route:
       1. migrate every record with a, beside v1
       2. migrate every record with b, beside v1
@@ -93,7 +93,7 @@ test "a hop runs the migrations of the versions that it skips" {
 }
 
 test "a route takes another hop if the old version can't run beside a migration" {
-  expect report_with_two(:refuse).contains("""
+  expect report_with_two(strict("v1")).contains("""
     Upgrade route:
       1. migrate every record with a, beside v1
       2. run v1 beside v2

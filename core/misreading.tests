@@ -4,14 +4,14 @@ import mixedfleet {
   AcceptableLoss, Change, Fields, Finding, Hop, Refusal, Stage, Suite, Version, check,
   check_rollout,
 }
+import ./fleets { Odds, TierDesign, TierReading, odd_tier_fleet, tier_fleet }
 import ./helpers { headlines, may_lose, may_misread, named, shown }
-import ./oddities { Odd, Oddity, odd_suite }
-import ./toys { Habits, Mapping, Row, TierReading, Updates, plain, refuse_write, suite_with, toy }
+import ./toys { Editing, Row, Toy, blank_cell, kept, name_in, refuse_write }
 
-const renaming: List<Habits> = [
-  Habits { name_columns: :old },
-  Habits { name_columns: :both },
-  Habits { name_columns: :new },
+const renaming: List<TierDesign> = [
+  TierDesign { name_columns: :old },
+  TierDesign { name_columns: :both },
+  TierDesign { name_columns: :new },
 ]
 
 const destroyed_edit = """
@@ -23,7 +23,7 @@ const destroyed_edit = """
   """
 
 test "there's no route through a backfill that destroys an edit" {
-  report = check(suite_with(renaming, [may_misread("name", "v2")]))
+  report = check(tier_fleet(renaming, [may_misread("name", "v2")]))
   expect report.route is none
   expect report.table.is_safe_together("v1", "v2") and report.table.is_safe_together("v2", "v3")
   expect shown(report.findings).has(destroyed_edit)
@@ -31,7 +31,7 @@ test "there's no route through a backfill that destroys an edit" {
 
 test "a backfill's loss that's accepted in storing opens the route, and is listed" {
   by: Str? = each(some("v2"), none)
-  report = check(suite_with(renaming, [may_misread("name", "v2"), may_lose("name", by)]))
+  report = check(tier_fleet(renaming, [may_misread("name", "v2"), may_lose("name", by)]))
   expect report.route
     == some([Hop { from: "v1", to: "v2" }, Hop { from: "v2", to: "v3", needs_backfill: true }])
   expect headlines(report.accepted).has(`v2 misreads name: expected "Bo", found "Ann"`)
@@ -41,18 +41,18 @@ test "a backfill's loss that's accepted in storing opens the route, and is liste
 const ends_in_backfill: List<Stage> = [:run(["v1", "v2"]), :backfill("v2")]
 
 test "a plan that ends with the backfill fails, whatever another version may lose" {
-  var suite = suite_with(renaming[..2], [may_misread("name", "v2")])
+  var suite = tier_fleet(renaming[..2], [may_misread("name", "v2")])
   if each(false, true) { suite.acceptable.push(may_lose("name", "v1")) }
   expect shown(check_rollout(suite, ends_in_backfill).findings) == [destroyed_edit]
 }
 
 test "a misreading that wasn't accepted doesn't hide the backfill's loss" {
-  expect headlines(check_rollout(suite_with(renaming[..2], []), ends_in_backfill).findings)
+  expect headlines(check_rollout(tier_fleet(renaming[..2], []), ends_in_backfill).findings)
     == [`v2 misreads name: expected "Bo", found "Ann"`, `v2 loses name: expected "Bo", found "Ann"`]
 }
 
 fn tiers(tiers: [TierReading], take acceptable: List<AcceptableLoss>) -> Suite<Row> {
-  suite_with(tiers.map(tier => Habits { tier }), acceptable)
+  tier_fleet(tiers.map(tier => TierDesign { tier }), acceptable)
 }
 
 fn backfilled_by(version: Str) -> List<Stage> {
@@ -105,17 +105,18 @@ test "of two backfills that misread a value, only one that destroys it is blamed
 
 // v2 and v3 misread "gold" but pass it on. v4 reads it, once the name's old column has gone.
 fn relay() -> Suite<Row> {
-  var suite = suite_with(
+  var suite = tier_fleet(
     [
-      Habits { name_columns: :old, tier: :exact, updates: :dropping },
-      Habits { name_columns: :both, tier: :gold_as_other },
-      Habits { name_columns: :new, tier: :gold_as_other },
+      TierDesign { name_columns: :old, tier: :exact, editing: :anew },
+      TierDesign { name_columns: :both, tier: :gold_as_other },
+      TierDesign { name_columns: :new, tier: :gold_as_other },
     ],
     [may_misread("tier")],
   )
 
-  name = Mapping { field: "name", columns: ["title"] }
-  suite.versions.push(toy("v4", [name, plain("tier")], :refuse))
+  suite.versions.push(
+    Toy { fields: [name_in(["title"]), kept("tier")], is_strict: true }.version("v4")
+  )
   suite
 }
 
@@ -137,7 +138,7 @@ test "a route is found even if the version that clears its backfill starts a hop
 
 test "a backfill isn't blamed for a value that an update had already lost" {
   is_accepted = each(true, false)
-  var suite = suite_with([Habits { updates: :dropping }, Habits { tier: :exact }], [])
+  var suite = tier_fleet([TierDesign { editing: :anew }, TierDesign { tier: :exact }], [])
   if is_accepted { suite.acceptable.push(may_lose("tier", "v1")) }
   outcome = check_rollout(suite, ends_in_backfill)
   expect outcome.passed() == is_accepted
@@ -166,7 +167,10 @@ test "a backfill that leaves a field out owes the right value, and not a misread
 
 test "an update can't store what it misread, even once no version that runs could tell" {
   stages: List<Stage> = [:run(["v1"]), each(Stage.run(["v2"]), Stage.backfill("v2"))]
-  habits = [Habits { tier: :exact }, Habits { tier: :gold_as_free, updates: :rewriting }]
+  designs = [
+    TierDesign { tier: :exact },
+    TierDesign { tier: :gold_as_free, editing: :writing_back },
+  ]
   loss = """
     v2 loses tier: expected "gold", found "free"
       1. v1 writes name = "Ann", tier = "gold"
@@ -174,32 +178,31 @@ test "an update can't store what it misread, even once no version that runs coul
       3. v2 reads it
     """
 
-  expect shown(check_rollout(suite_with(habits, [may_misread("tier")]), stages).findings).has(loss)
-  outcome = check_rollout(suite_with(habits, [may_misread("tier"), may_lose("tier")]), stages)
+  expect shown(check_rollout(tier_fleet(designs, [may_misread("tier")]), stages).findings).has(loss)
+  outcome = check_rollout(tier_fleet(designs, [may_misread("tier"), may_lose("tier")]), stages)
   expect outcome.passed() and shown(outcome.accepted).has(loss)
 }
 
 test "a route may end in versions that misread a value, but not in one whose updates destroy it" {
-  updates = each(Updates.in_place, Updates.rewriting)
-  habits = [
-    Habits { tier: :exact },
-    Habits { tier: :gold_as_free },
-    Habits { tier: :gold_as_free, updates },
+  editing = each(Editing.in_place, Editing.writing_back)
+  designs = [
+    TierDesign { tier: :exact },
+    TierDesign { tier: :gold_as_free },
+    TierDesign { tier: :gold_as_free, editing },
   ]
-  report = check(suite_with(habits, [may_misread("tier")]))
+  report = check(tier_fleet(designs, [may_misread("tier")]))
   expect report.table.is_safe_together("v1", "v2") and report.table.is_safe_together("v2", "v3")
-  expect (report.route is none) == (updates == :rewriting)
+  expect (report.route is none) == (editing == :writing_back)
 }
 
 // This knows nothing of how blame is assigned. It only looks at what's left in the row.
 test "whatever may be misread, no step of a plan that passes wipes out a stored value" {
-  updates = each(Updates.all)
-  habits = [TierReading.exact, each(TierReading.all), each(TierReading.all)].map(tier => Habits {
-    tier,
-    updates,
-  })
+  editing = each(Editing.all)
+  designs = [TierReading.exact, each(TierReading.all), each(TierReading.all)].map(
+    tier => TierDesign { tier, editing }
+  )
 
-  suite = suite_with(habits, [may_misread("tier")])
+  suite = tier_fleet(designs, [may_misread("tier")])
   stages: List<Stage> = [
     :run(["v1"]),
     each(Stage.run(["v2"]), Stage.backfill("v2")),
@@ -207,7 +210,7 @@ test "whatever may be misread, no step of a plan that passes wipes out a stored 
   ]
 
   // If the last version doesn't know the tier, the field has been retired, and may be dropped.
-  if habits[2].tier == :unknown or not check_rollout(suite, stages).passed() { return }
+  if designs[2].tier == :unknown or not check_rollout(suite, stages).passed() { return }
 
   var row = suite.versions[0].write(suite.samples[0])
   for at in 1..stages.size {
@@ -219,9 +222,9 @@ test "whatever may be misread, no step of a plan that passes wipes out a stored 
 }
 
 test "an accepted misreading doesn't excuse a backfill whose loss another version's default hides" {
-  suite = odd_suite(
-    [Habits { tier: :gold_as_free }, Habits { tier: :exact }, Habits {}],
-    [Odd { version: 1, oddity: :defaults_to_gold }],
+  suite = odd_tier_fleet(
+    [TierDesign { tier: :gold_as_free }, TierDesign { tier: :exact }, TierDesign {}],
+    [(2, :defaults_to_gold)],
     [may_misread("tier")],
   )
 
@@ -238,9 +241,9 @@ test "a backfill isn't cleared by a version that a refused backfill keeps the re
 }
 
 test "a backfill isn't cleared by a default that shows once the field has been dropped" {
-  suite = odd_suite(
-    [Habits { tier: :gold_as_free }, Habits { tier: :exact }, Habits {}],
-    [Odd { version: 1, oddity: :defaults_to_gold }],
+  suite = odd_tier_fleet(
+    [TierDesign { tier: :gold_as_free }, TierDesign { tier: :exact }, TierDesign {}],
+    [(2, :defaults_to_gold)],
     [may_misread("tier"), may_lose("tier", "v3")],
   )
 
@@ -249,9 +252,9 @@ test "a backfill isn't cleared by a default that shows once the field has been d
 }
 
 test "an update that's skipped because its version misread the old value is a loss in storing" {
-  suite = odd_suite(
-    [Habits { tier: :gold_as_free }, Habits { tier: :exact }],
-    [Odd { version: 0, oddity: :skips_unchanged }],
+  suite = odd_tier_fleet(
+    [TierDesign { tier: :gold_as_free }, TierDesign { tier: :exact }],
+    [(1, :skips_unchanged)],
     [may_misread("tier", each(none, some("v1")))],
   )
 
@@ -269,29 +272,32 @@ test "an update that's skipped because its version misread the old value is a lo
 
 // This too only looks at what's left in the row.
 test "whatever may be misread, each update of a pair that's safe together reaches the row" {
-  editor = Habits { tier: each(:exact, :gold_as_free, :gold_as_other), updates: each(Updates.all) }
-  oddities: List<Oddity> = [
-    each(:stores_blank, :defaults_to_free, :defaults_to_gold),
-    each(:stores_blank, :ignores_clearing, :skips_unchanged),
+  editor = TierDesign {
+    tier: each(:exact, :gold_as_free, :gold_as_other),
+    editing: each(Editing.all),
+  }
+
+  odds: Odds = [
+    (2, each(:stores_blank, :defaults_to_free, :defaults_to_gold)),
+    (2, each(:stores_blank, :ignores_clearing, :skips_unchanged)),
   ]
 
-  odds = oddities.map(oddity => Odd { version: 1, oddity })
-  suite = odd_suite([Habits { tier: :exact }, editor], odds, [may_misread("tier")])
+  suite = odd_tier_fleet([TierDesign { tier: :exact }, editor], odds, [may_misread("tier")])
   if not check(suite).table.is_safe_together("v1", "v2") { return }
 
   for written in suite.samples {
     for edited in suite.samples.filter(sample => suite.versions[1].can_set(sample, "tier")) {
       change = Change { field: "tier", value: edited.get("tier") }
       row = suite.versions[1].update(suite.versions[0].write(written), change)
-      expect row.first_where(cell => cell.0 == "tier" and cell.1 != "")?.1 == change.value
+      expect row.first_where(cell => cell.0 == "tier" and cell.1 != blank_cell)?.1 == change.value
     }
   }
 }
 
 test "an update that lets a version read the right value again loses nothing" {
   // v3 finds no name in v1's records, until an update by v2 has filled in the new column.
-  habits = renaming.map(own => Habits { ..own, tier: :exact, updates: :rewriting })
-  suite = suite_with(habits, [may_misread("name", "v3")])
+  designs = renaming.map(own => TierDesign { ..own, tier: :exact, editing: :writing_back })
+  suite = tier_fleet(designs, [may_misread("name", "v3")])
   outcome = check_rollout(suite, [:run(["v1"]), :run(["v2", "v3"])])
   expect headlines(outcome.findings) == []
   expect headlines(outcome.accepted) == [`v3 misreads name: expected "Ann", found nothing`]

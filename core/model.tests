@@ -2,12 +2,13 @@
 // remembers what each field was last set to. It shares no logic with the search.
 
 import ./chain { Finding, Step }
+import ./fleets { PhoneDesign, Quirks, ReadOnly, phone_fleet }
 import ./schedule { Stage }
 import ./scripts { OtherEdit, Script, with_scripts }
 import ./search { run_rollout }
 import ./suite { Suite }
 import ./survival { Change, Fields, Loss }
-import ./toys { Absence, Design, Quirks, ReadOnly, Row, suite_from }
+import ./toys { Absence, Row }
 import ./version { Version }
 
 // The last value that each field was set to.
@@ -269,7 +270,7 @@ fn expect_agreement(suite: Suite<Row>, stages: [Stage]) {
   for finding in outcome.findings { expect_real(suite, finding) }
 }
 
-type Pick = Int where 0 <= it < 3
+type Pick = Int where 1 <= it <= 3
 type Move = together(Pick, Pick) | backfill(Pick)
 type Moves = List<Move> where 1 <= it.size <= 4
 
@@ -281,58 +282,58 @@ fn stage_of(move: Move) -> Stage {
 }
 
 test "a rollout passes just if the model's does, and its findings replay" (
-  designs: [Design; 3],
+  designs: [PhoneDesign; 3],
   moves: Moves,
 ) {
-  expect_agreement(suite_from(designs), moves.map(stage_of))
+  expect_agreement(phone_fleet(designs), moves.map(stage_of))
 }
 
 test "the same goes for versions with defaults and read-only fields" (
-  designs: [Design; 3],
+  designs: [PhoneDesign; 3],
   quirks: [Quirks; 3],
   moves: Moves,
 ) {
-  expect_agreement(suite_from(designs, quirks), moves.map(stage_of))
+  expect_agreement(phone_fleet(designs, quirks), moves.map(stage_of))
 }
 
 // Drawn fleets mostly fail for some other reason, so this tries each mix that differs in no more.
 test "the same goes for every mix of three ways to treat a missing phone" {
-  var designs = List<Design>(), quirks = List<Quirks>()
+  var designs = List<PhoneDesign>(), quirks = List<Quirks>()
   read_only = each(ReadOnly.the_name, ReadOnly.everything)
   for _ in 0..3 {
     has_phone = each(false, true)
-    designs.push(Design { name_columns: :old, has_phone, strangers: :keep })
+    designs.push(PhoneDesign { name_columns: :old, has_phone })
     quirks.push(Quirks { phone: if has_phone { each(Absence.all) } else { :left_out }, read_only })
   }
 
-  suite = suite_from(designs, quirks)
-  expect_agreement(suite, [:run(["v0", "v1"]), :run(["v1", "v2"])])
-  expect_agreement(suite, [:run(["v0"]), :backfill("v1"), :run(["v2"])])
-  expect_agreement(suite, [:run(["v0", "v1"]), :backfill("v0"), :run(["v2"])])
-  expect_agreement(suite, [:run(["v0", "v1"]), :backfill("v2"), :run(["v0"])])
-  expect_agreement(suite, [:run(["v0", "v1"]), :backfill("v1"), :backfill("v2"), :run(["v0"])])
+  suite = phone_fleet(designs, quirks)
+  expect_agreement(suite, [:run(["v1", "v2"]), :run(["v2", "v3"])])
+  expect_agreement(suite, [:run(["v1"]), :backfill("v2"), :run(["v3"])])
+  expect_agreement(suite, [:run(["v1", "v2"]), :backfill("v1"), :run(["v3"])])
+  expect_agreement(suite, [:run(["v1", "v2"]), :backfill("v3"), :run(["v1"])])
+  expect_agreement(suite, [:run(["v1", "v2"]), :backfill("v2"), :backfill("v3"), :run(["v1"])])
 }
 
 test "a finding replays even if its reader would refuse the record between two backfills" {
-  suite = suite_from([
-    Design { name_columns: :old, has_phone: false, strangers: :keep },
-    Design { name_columns: :both, has_phone: false, strangers: :drop },
-    Design { name_columns: :old, has_phone: true, strangers: :refuse },
+  suite = phone_fleet([
+    PhoneDesign { name_columns: :old, has_phone: false },
+    PhoneDesign { name_columns: :both, has_phone: false, editing: :anew },
+    PhoneDesign { name_columns: :old, has_phone: true, is_strict: true },
   ])
 
-  stages: List<Stage> = [:backfill("v2"), :backfill("v1"), :backfill("v0"), :run(["v0", "v2"])]
+  stages: List<Stage> = [:backfill("v3"), :backfill("v2"), :backfill("v1"), :run(["v1", "v3"])]
   findings = run_rollout(suite, stages).findings
   expect findings.any(finding => finding.field() == "phone")
   for finding in findings { expect_real(suite, finding) }
 }
 
-type Bringer = Int where 1 <= it < 3
+type Bringer = Int where 2 <= it <= 3
 type Beside = List<Pick> where it.size <= 2
 data Migrating { bringer: Bringer, beside: Beside, then: Move? }
 type Migratings = List<Migrating> where 1 <= it.size <= 2
 
 test "the same goes for a plan with migrations" (
-  designs: [Design; 3],
+  designs: [PhoneDesign; 3],
   quirks: [Quirks; 3],
   scripts: [Script; 2],
   ends: [Move; 2],
@@ -345,46 +346,46 @@ test "the same goes for a plan with migrations" (
   }
 
   stages.push(stage_of(ends[1]))
-  suite = if each(false, true) { suite_from(designs, quirks) } else { suite_from(designs) }
+  suite = if each(false, true) { phone_fleet(designs, quirks) } else { phone_fleet(designs) }
   expect_agreement(with_scripts(suite, scripts, "phone"), stages)
 }
 
 test "the same goes for each migration of the phone, with each way to treat a missing one" {
-  var designs = List<Design>(), quirks = List<Quirks>()
+  var designs = List<PhoneDesign>(), quirks = List<Quirks>()
   for _ in 0..3 {
     has_phone = each(false, true)
-    designs.push(Design { name_columns: :old, has_phone, strangers: :keep })
+    designs.push(PhoneDesign { name_columns: :old, has_phone })
     phone: Absence = if has_phone { each(:left_out, :shows_unlisted) } else { :left_out }
     quirks.push(Quirks { phone, read_only: :the_name })
   }
 
   scripts = [Script { other: each(OtherEdit.all) }, Script { other: :reveal_again }]
-  suite = with_scripts(suite_from(designs, quirks), scripts, "phone")
-  expect_agreement(suite, [:run(["v0"]), :migrate("m1", ["v1"]), :run(["v2"])])
+  suite = with_scripts(phone_fleet(designs, quirks), scripts, "phone")
+  expect_agreement(suite, [:run(["v1"]), :migrate("m2", ["v2"]), :run(["v3"])])
   expect_agreement(suite, [
-    :run(["v0"]),
-    :migrate("m1", []),
+    :run(["v1"]),
     :migrate("m2", []),
-    :run(["v1", "v2"]),
+    :migrate("m3", []),
+    :run(["v2", "v3"]),
   ])
-  expect_agreement(suite, [:run(["v0"]), :migrate("m1", []), :backfill("v1"), :run(["v2"])])
-  expect_agreement(suite, [:run(["v0"]), :backfill("v1"), :migrate("m1", []), :run(["v2"])])
-  expect_agreement(suite, [:migrate("m1", ["v0"]), :run(["v1"]), :backfill("v0"), :run(["v2"])])
+  expect_agreement(suite, [:run(["v1"]), :migrate("m2", []), :backfill("v2"), :run(["v3"])])
+  expect_agreement(suite, [:run(["v1"]), :backfill("v2"), :migrate("m2", []), :run(["v3"])])
+  expect_agreement(suite, [:migrate("m2", ["v1"]), :run(["v2"]), :backfill("v1"), :run(["v3"])])
 }
 
 test "a migration's loss replays though a version that misread the value had updated the record" {
-  strict = Design { name_columns: :new, has_phone: true, strangers: :refuse }
-  usual = Design { name_columns: :old, has_phone: true, strangers: :keep }
+  picky = PhoneDesign { name_columns: :new, has_phone: true, is_strict: true }
+  usual = PhoneDesign { name_columns: :old, has_phone: true }
   script = Script { name: :move_or_clear, other: :undo_on_restart }
-  suite = with_scripts(suite_from([strict, usual], [Quirks { phone: :blank }]), [script], "phone")
-  expect_agreement(suite, [:run(["v0", "v1"]), :migrate("m1", ["v0"]), :run(["v1"])])
+  suite = with_scripts(phone_fleet([picky, usual], [Quirks { phone: :blank }]), [script], "phone")
+  expect_agreement(suite, [:run(["v1", "v2"]), :migrate("m2", ["v1"]), :run(["v2"])])
 }
 
 test "an update that erases a filled value is named, though it makes the reader refuse the record" {
-  suite = suite_from([
-    Design { name_columns: :old, has_phone: false, strangers: :drop },
-    Design { name_columns: :new, has_phone: true, strangers: :refuse },
-    Design { name_columns: :new, has_phone: false, strangers: :refuse },
+  suite = phone_fleet([
+    PhoneDesign { name_columns: :old, has_phone: false, editing: :anew },
+    PhoneDesign { name_columns: :new, has_phone: true, is_strict: true },
+    PhoneDesign { name_columns: :new, has_phone: false, is_strict: true },
   ])
 
   scripts = [
@@ -392,22 +393,23 @@ test "an update that erases a filled value is named, though it makes the reader 
     Script { name: :hide, other: :fill_free },
   ]
   expect_agreement(with_scripts(suite, scripts, "phone"), [
-    :run(["v2", "v0"]),
+    :run(["v3", "v1"]),
+    :migrate("m3", []),
+    :run(["v1"]),
     :migrate("m2", []),
-    :run(["v0"]),
-    :migrate("m1", []),
-    :run(["v1", "v0"]),
+    :run(["v2", "v1"]),
   ])
 }
 
 test "a lost default replays though its reader refused the record just before that step" {
   designs = [
-    Design { name_columns: :old, has_phone: false, strangers: :keep },
-    Design { name_columns: :old, has_phone: true, strangers: :refuse },
+    PhoneDesign { name_columns: :old, has_phone: false },
+    PhoneDesign { name_columns: :old, has_phone: true, is_strict: true },
   ]
 
-  suite = suite_from(designs, [Quirks {}, Quirks { phone: :shows_unlisted, read_only: :the_other }])
+  suite =
+    phone_fleet(designs, [Quirks {}, Quirks { phone: :shows_unlisted, read_only: :the_other }])
   scripts = [Script { name: :move_or_clear, other: :fill_gold }]
-  stages: List<Stage> = [:run(["v1", "v0"]), :migrate("m1", []), :run(["v1", "v0"])]
+  stages: List<Stage> = [:run(["v2", "v1"]), :migrate("m2", []), :run(["v2", "v1"])]
   expect_agreement(with_scripts(suite, scripts, "phone"), stages)
 }

@@ -1,23 +1,22 @@
 // A plan's verdict doesn't depend on the order in which a stage's versions are named.
 
 import mixedfleet { Fields, Stage, Suite, Version, check_rollout }
-import ./columns { Kept, keeping, kept, showing }
-import ./fleets { Chore, Knowing, Member, Plan, Saving, TierValue, fleet_of }
+import ./fleets { Chore, ColumnDesign, Knowing, Plan, TierValue, column_fleet }
 import ./helpers {
   declarations_needed, gold_and_free, headlines, may_lose, may_misread, named, person, shown,
 }
 import ./scripts { bringing }
 import ./search { run_rollout }
-import ./toys { Row, sets_nothing }
+import ./toys { Editing, Kept, Row, kept, sets_nothing, showing, toy }
 
 test "one version's accepted loss doesn't hide another's across a backfill" {
   paying = [kept("name"), showing("tier", "paid")]
   suite = Suite {
     versions: [
-      keeping("v1", [kept("name")]),
-      keeping("v2", [kept("name"), showing("tier", "free")]),
-      keeping("v3", paying, :writing_back),
-      keeping("v4", paying, :writing_back),
+      toy("v1", [kept("name")]),
+      toy("v2", [kept("name"), showing("tier", "free")]),
+      toy("v3", paying, :writing_back),
+      toy("v4", paying, :writing_back),
     ],
     samples: gold_and_free(),
     acceptable: [may_lose("tier", "v3")],
@@ -37,7 +36,7 @@ test "one version's accepted loss doesn't hide another's across a backfill" {
 }
 
 fn read_nick_or_name(row: Row) -> Fields {
-  var fields = keeping("", [kept("name"), kept("nick")]).read(row)
+  var fields = toy("", [kept("name"), kept("nick")]).read(row)
   if not fields.has("nick") { fields["nick"] = fields["name"] }
   fields
 }
@@ -45,10 +44,10 @@ fn read_nick_or_name(row: Row) -> Fields {
 test "one version's accepted loss doesn't hide another's of a default that follows the name" {
   suite = Suite {
     versions: [
-      keeping("v1", [kept("name")]),
-      Version { ..keeping("v2", [kept("name"), kept("nick")]), read: read_nick_or_name },
-      keeping("v3", [kept("name")]),
-      keeping("v4", [kept("name")]),
+      toy("v1", [kept("name")]),
+      Version { ..toy("v2", [kept("name"), kept("nick")]), read: read_nick_or_name },
+      toy("v3", [kept("name")]),
+      toy("v4", [kept("name")]),
     ],
     samples: [person("Ann", "nick", "A"), person("Bo", "nick", "B")],
     acceptable: ["v1", "v2", "v3"].map(by => may_lose("nick", by)),
@@ -69,15 +68,15 @@ test "one version's accepted loss doesn't hide another's of a default that follo
 
 test "one version's default doesn't hide the value that a backfill takes from another" {
   // v1 stores a tier without listing it, in a column that v2 doesn't read.
-  stamper = keeping("v1", [kept("name"), Kept { ..kept("tier"), stores: "gold" }])
-  blind = keeping("v2", [kept("name"), Kept { ..showing("tier", "free"), columns: ["level"] }])
-  reader = keeping("v3", [kept("name"), showing("tier", "free")])
+  stamper = toy("v1", [kept("name"), Kept { ..kept("tier"), stores: "gold" }])
+  blind = toy("v2", [kept("name"), Kept { ..showing("tier", "free"), columns: ["level"] }])
+  reader = toy("v3", [kept("name"), showing("tier", "free")])
   suite = Suite {
     versions: [
       Version { ..stamper, fields: ["name"] },
       Version { ..blind, can_set: sets_nothing },
       Version { ..reader, can_set: sets_nothing },
-      keeping("v4", [kept("name")]),
+      toy("v4", [kept("name")]),
       Version { ..reader, name: "v5" },
     ],
     samples: gold_and_free(),
@@ -91,12 +90,12 @@ test "one version's default doesn't hide the value that a backfill takes from an
 test "what an accepted loss left for a version that misread the value is owed in either order" {
   // v3's updates replace the tier with a level, which is all that v2 reads.
   level = Kept { ..kept("tier"), columns: ["level"], stores: "paid", never_sets: ["gold", "free"] }
-  blind = keeping("v2", [kept("name"), Kept { ..level, stores: none }])
-  update = keeping("", [kept("name"), level], :anew).update
-  stamper = Version { ..keeping("v3", [kept("name")]), update }
+  blind = toy("v2", [kept("name"), Kept { ..level, stores: none }])
+  update = toy("", [kept("name"), level], :anew).update
+  stamper = Version { ..toy("v3", [kept("name")]), update }
   suite = Suite {
     versions: [
-      keeping("v1", [kept("name"), kept("tier")]),
+      toy("v1", [kept("name"), kept("tier")]),
       Version { ..blind, read_only: ["tier"] },
       bringing(stamper, "tidy", [:drop("level")]),
     ],
@@ -121,23 +120,24 @@ fn expect_same_in_reverse(suite: Suite<Row>, stages: [Stage]) {
 }
 
 test "a plan needs the same declarations, in whatever order its versions are named" (
-  members: [Member; 4],
+  designs: [ColumnDesign; 4],
   chores: [Chore; 2],
   plan: Plan,
 ) {
-  var suite = Suite { ..fleet_of(members, chores, []), max_updates: 2 }
+  var suite = Suite { ..column_fleet(designs, chores, []), max_updates: 2 }
   if each(false, true) { suite.samples.push(named("Cy")) }
   expect_same_in_reverse(suite, plan.stages())
 }
 
-fn any_member() -> Member {
+fn any_design() -> ColumnDesign {
   knowing = Knowing { shows: each(none, some(TierValue.free), some(TierValue.paid)) }
-  Member { knowing: each(none, some(knowing)), saving: each(Saving.in_place, Saving.anew) }
+  ColumnDesign { knowing: each(none, some(knowing)), editing: each(Editing.in_place, Editing.anew) }
 }
 
 test "so it does for each pair that runs while a version that has seen the record is away" {
-  away = Member { knowing: Knowing { shows: :free } }
-  suite = fleet_of([Member {}, away, any_member(), any_member()], [:fill(:tier, :paid)], [])
+  away = ColumnDesign { knowing: Knowing { shows: :free } }
+  suite =
+    column_fleet([ColumnDesign {}, away, any_design(), any_design()], [:fill(:tier, :paid)], [])
   rewrite: Stage = each(Stage.backfill("v1"), Stage.backfill("v3"), Stage.migrate("m2", []))
   expect_same_in_reverse(suite, [:run(["v1", "v2"]), :run(["v3", "v4"]), rewrite, :run(["v2"])])
 }

@@ -3,20 +3,19 @@
 
 import ./acceptance { AcceptableLoss }
 import ./blame_model {
-  Excused, Field, Odds, Pick, Withheld, all_but, has_only_declared_losses, migrations_may_lose,
-  odds_of,
+  Excused, Field, Pick, Withheld, all_but, has_only_declared_losses, migrations_may_lose,
+}
+import ./fleets {
+  NameColumns, Odds, PhoneDesign, Quirks, TierDesign, odd_tier_fleet, phone_fleet, tier_fleet,
 }
 import ./model { model_passes }
-import ./oddities { odd_suite }
 import ./report { Report, report_on }
 import ./route { Hop }
 import ./schedule { Stage }
 import ./scripts { NameEdit, Script, with_scripts }
 import ./suite { Suite }
 import ./survival { Change }
-import ./toys {
-  Design, Habits, NameColumns, Quirks, Row, Strangers, suite_from, suite_with, withdrawing,
-}
+import ./toys { Editing, Row, withdrawing }
 
 // A rollout so far, and the versions that are running as it ends.
 data Progress { stages: List<Stage>, running: List<Text> }
@@ -75,59 +74,59 @@ fn expect_right_report(suite: Suite<Row>, passes: fn([Stage]) -> Bool) {
 }
 
 test "the table, the route and the rollback point are the first model's" (
-  designs: [Design; 4],
+  designs: [PhoneDesign; 4],
   quirks: [Quirks; 4],
 ) {
-  suite = if each(false, true) { suite_from(designs, quirks) } else { suite_from(designs) }
+  suite = if each(false, true) { phone_fleet(designs, quirks) } else { phone_fleet(designs) }
   expect_right_report(suite, stages => model_passes(suite, stages))
 }
 
 // Few drawn fleets have a route that needs a backfill, and many of these do.
 test "so they are for each fleet that renames a column over three versions" {
   designs = NameColumns.all.map(name_columns => {
-    Design { name_columns, has_phone: each(false, true), strangers: each(Strangers.all) }
+    usual = PhoneDesign { name_columns, has_phone: each(false, true) }
+    each(usual, PhoneDesign { ..usual, editing: :anew }, PhoneDesign { ..usual, is_strict: true })
   })
 
-  suite = suite_from(designs)
+  suite = phone_fleet(designs)
   expect_right_report(suite, stages => model_passes(suite, stages))
 }
 
 test "with some losses accepted, they're the second model's" (
-  habits: [Habits; 3],
+  designs: [TierDesign; 3],
   odds: Odds,
   withheld: Withheld,
 ) {
-  suite = Suite { ..odd_suite(habits, odds_of(odds), all_but(withheld)), max_updates: 1 }
+  suite = Suite { ..odd_tier_fleet(designs, odds, all_but(withheld)), max_updates: 1 }
   expect_right_report(suite, stages => has_only_declared_losses(suite, stages))
 }
 
 test "so they are for fleets with migrations" (
-  habits: [Habits; 3],
+  designs: [TierDesign; 3],
   scripts: [Script; 2],
   withheld: Withheld,
   excused: Excused,
 ) {
-  plain = odd_suite(habits, [], all_but(withheld) + migrations_may_lose(excused))
+  plain = odd_tier_fleet(designs, [], all_but(withheld) + migrations_may_lose(excused))
   suite = Suite { ..with_scripts(plain, scripts, "tier"), max_updates: 1 }
   expect_right_report(suite, stages => has_only_declared_losses(suite, stages))
 }
 
 test "they're the first model's for each two migrations of a renamed column" {
-  strangers = each(Strangers.keep, Strangers.drop)
-  designs =
-    NameColumns.all.map(name_columns => Design { name_columns, has_phone: false, strangers })
+  editing = each(Editing.writing_back, Editing.anew)
+  designs = NameColumns.all.map(name_columns => PhoneDesign { name_columns, editing })
   scripts = [Script { name: each(NameEdit.all) }, Script { name: each(NameEdit.all) }]
-  suite = with_scripts(suite_from(designs), scripts, "phone")
+  suite = with_scripts(phone_fleet(designs), scripts, "phone")
   expect_right_report(suite, stages => model_passes(suite, stages))
 }
 
 test "they're the second model's with versions withdrawn, whose migrations still run" (
-  habits: [Habits; 4],
+  designs: [TierDesign; 4],
   scripts: [Script; 2],
   is_withdrawn: [Bool; 2],
   excused: Excused,
 ) {
-  plain = odd_suite(habits, [], all_but([]) + migrations_may_lose(excused))
+  plain = odd_tier_fleet(designs, [], all_but([]) + migrations_may_lose(excused))
   var suite = Suite { ..with_scripts(plain, scripts, "tier"), max_updates: 1 }
   for at, mark in is_withdrawn { suite.versions[at + 1].is_withdrawn = mark }
   expect_right_report(suite, stages => has_only_declared_losses(suite, stages))
@@ -149,18 +148,18 @@ fn expect_as_if_absent(unmarked: Suite<Row>, withdrawn: [Text]) {
 }
 
 test "the route and the rollback point are those of the suite without its withdrawn versions" (
-  designs: [Design; 5],
+  designs: [PhoneDesign; 5],
   withdrawn: [Pick; 2],
 ) {
-  expect_as_if_absent(suite_from(designs), withdrawn.map(pick => "v{pick}"))
+  expect_as_if_absent(phone_fleet(designs), withdrawn.map(pick => "v{pick + 1}"))
 }
 
 test "so they are with misreadings accepted, and migrations on each side of the gap" (
-  habits: [Habits; 4],
+  designs: [TierDesign; 4],
   scripts: [Script; 3],
 ) {
   declared = Field.all.map(field => AcceptableLoss { field: "{field}", during: :reading })
-  var suite = with_scripts(suite_with(habits, declared), scripts, "tier")
+  var suite = with_scripts(tier_fleet(designs, declared), scripts, "tier")
   suite.max_updates = 1
   suite.versions[2].migration = none
   expect_as_if_absent(suite, ["v3"])
@@ -251,15 +250,19 @@ fn expect_route_keeps(take suite: Suite<Row>, field: Field, other: Field) {
 }
 
 test "no route destroys a value, whatever may be misread and whichever other field may be lost" (
-  habits: [Habits; 3],
+  designs: [TierDesign; 3],
   odds: Odds,
 ) {
   (field, other) = each((Field.name, Field.tier), (Field.tier, Field.name))
-  expect_route_keeps(odd_suite(habits, odds_of(odds), []), field, other)
+  expect_route_keeps(odd_tier_fleet(designs, odds, []), field, other)
 }
 
-test "nor does a route with migrations" (habits: [Habits; 3], scripts: [Script; 2], odds: Odds) {
+test "nor does a route with migrations" (
+  designs: [TierDesign; 3],
+  scripts: [Script; 2],
+  odds: Odds,
+) {
   (field, other) = each((Field.name, Field.tier), (Field.tier, Field.name))
-  suite = with_scripts(odd_suite(habits, odds_of(odds), []), scripts, "tier")
+  suite = with_scripts(odd_tier_fleet(designs, odds, []), scripts, "tier")
   expect_route_keeps(suite, field, other)
 }

@@ -1,10 +1,10 @@
 import ./acceptance { AcceptableLoss }
 import ./chain { Step }
 import ./survival { Change, Fields }
-import ./toys { narrow, plain, renamed, suite_of, toy, wide }
+import ./toys { kept, narrow, renamed, strict, suite_of, toy, wide }
 
 test "a report shows refusals and accepted losses" {
-  suite = suite_of([narrow("v1", :refuse), narrow("v2", :drop), wide("v3")])
+  suite = suite_of([strict("v1"), narrow("v2", :anew), wide("v3")])
   report = report_on(Suite { ..suite, acceptable: [AcceptableLoss { field: "phone", by: "v2" }] })
   expect "{report}" == """
     written by  with v1  with v2   with v3   safe together with
@@ -30,7 +30,7 @@ test "a report shows refusals and accepted losses" {
 }
 
 test "a report says when there's no route, and when rolling back is always safe" {
-  expect "{report_on(suite_of([narrow("v1", :drop), wide("v2")]))}".contains(
+  expect "{report_on(suite_of([narrow("v1", :anew), wide("v2")]))}".contains(
     "No safe upgrade route"
   )
   expect "{report_on(suite_of([wide("v1"), wide("v2")]))}".ends_with("safe at every stage.")
@@ -38,7 +38,7 @@ test "a report says when there's no route, and when rolling back is always safe"
 }
 
 test "an outcome shows its verdict and its chains" {
-  suite = suite_of([wide("v1"), narrow("v2", :keep)])
+  suite = suite_of([wide("v1"), narrow("v2", :writing_back)])
 
   // Two writes, and two updates of each. Those make no new record, so the chains stop there.
   expect "{run_rollout(suite, [:run(["v2"])])}" == "passed after 6 chains"
@@ -59,8 +59,9 @@ test "an empty value, no value and a line break can be told apart" {
 
 test "an accepted loss that only a rollback would show is listed" {
   // v2 has retired the phone, and the route has it backfill. Only v1 would miss the phone.
-  first = toy("v1", [plain("name"), plain("phone")], :drop)
-  var suite = suite_of([first, renamed("v2", ["title", "name"], :keep), renamed("v3", ["title"])])
+  first = toy("v1", [kept("name"), kept("phone")], :anew)
+  var suite =
+    suite_of([first, renamed("v2", ["title", "name"], :writing_back), renamed("v3", ["title"])])
   expect report_on(suite).rollback_point?.stage == :backfill("v2")
 
   suite.acceptable.push(AcceptableLoss { field: "phone", by: "v2" })

@@ -1,6 +1,7 @@
 import ./acceptance { AcceptableLoss }
+import ./fleets { TierDesign, tier_fleet }
 import ./search { run_rollout }
-import ./toys { Habits, Row, narrow, renamed, suite_of, suite_with, wide }
+import ./toys { Row, narrow, renamed, strict, suite_of, wide }
 import ./version { Version }
 
 fn point_in(take versions: List<Version<Row>>, stages: [Stage]) -> RollbackPoint? {
@@ -11,11 +12,11 @@ fn point_in(take versions: List<Version<Row>>, stages: [Stage]) -> RollbackPoint
 const two_hops: List<Stage> = [:run(["v1", "v2"]), :run(["v2", "v3"])]
 
 test "there's no such point if the first version copes with every record" {
-  expect point_in([narrow("v1", :keep), wide("v2"), wide("v3")], two_hops) is none
+  expect point_in([narrow("v1", :writing_back), wide("v2"), wide("v3")], two_hops) is none
 }
 
 test "rollback is unsafe once a version stores what the first would drop, or can't read" {
-  versions = [narrow("v1", each(:drop, :refuse)), narrow("v2", :keep), wide("v3")]
+  versions = [each(narrow("v1", :anew), strict("v1")), narrow("v2", :writing_back), wide("v3")]
   point = point_in(versions, two_hops) else panic("expected a point")
   expect point.stage == two_hops[1] and point.stages_before == 1
   expect point.outcome.findings.all(finding => finding.culprit().version == "v1")
@@ -29,13 +30,13 @@ test "a backfill that keeps both columns can be rolled back, and dropping the ol
 
 test "a backfill that drops a retired field is the point" {
   stages: List<Stage> = [two_hops[0], :backfill("v2"), two_hops[1]]
-  point = point_in([wide("v1"), narrow("v2", :keep), narrow("v3", :keep)], stages)
+  point = point_in([wide("v1"), narrow("v2", :writing_back), narrow("v3", :writing_back)], stages)
   expect point?.stage == stages[1]
 }
 
 test "a backfill that stores what its version misread is the point" {
-  suite = suite_with(
-    [Habits { name_columns: :old }, Habits { name_columns: :both }],
+  suite = tier_fleet(
+    [TierDesign { name_columns: :old }, TierDesign { name_columns: :both }],
     [AcceptableLoss { field: "name", during: :reading }],
   )
 

@@ -1,10 +1,11 @@
 import ./acceptance { AcceptableLoss }
+import ./fleets { PhoneDesign, TierDesign, phone_fleet, tier_fleet }
 import ./search { run_rollout }
 import ./suite { Suite, migration_names, withdrawn_names }
 import ./survival { Fields }
 import ./toys {
-  Design, Habits, Mapping, Row, narrow, plain, renamed, suite_from, suite_of, suite_with, toy, wide,
-  withdrawing, write_nothing, write_with_phone,
+  Row, kept, name_in, narrow, renamed, suite_of, toy, wide, withdrawing, write_nothing,
+  write_with_phone,
 }
 import ./version { Refusal, Version }
 
@@ -21,12 +22,12 @@ fn plan_for(suite: Suite<Row>) -> Plan {
 fn route_for(take versions: List<Version<Row>>) -> List<Hop>? { plan_for(suite_of(versions)).route }
 
 test "versions that aren't needed are skipped" {
-  expect route_for([narrow("v1", :keep), narrow("v2", :drop), wide("v3")])
+  expect route_for([narrow("v1", :writing_back), narrow("v2", :anew), wide("v3")])
     == some([Hop { from: "v1", to: "v3" }])
 }
 
 test "a route goes by way of a version that bridges the gap" {
-  expect route_for([narrow("v1", :drop), narrow("v2", :keep), wide("v3")])
+  expect route_for([narrow("v1", :anew), narrow("v2", :writing_back), wide("v3")])
     == some([Hop { from: "v1", to: "v2" }, Hop { from: "v2", to: "v3" }])
 }
 
@@ -39,7 +40,7 @@ test "a route has a backfill where old records would be misread, and says why" {
 }
 
 test "there's no route across a pair that loses data" {
-  expect route_for([narrow("v1", :drop), wide("v2")]) is none
+  expect route_for([narrow("v1", :anew), wide("v2")]) is none
 }
 
 test "a single version needs no hops, but still has to pass" {
@@ -48,7 +49,7 @@ test "a single version needs no hops, but still has to pass" {
 }
 
 test "safe pairs aren't a route if the rollout as a whole fails" {
-  suite = suite_of(List.filled_by(8, i => narrow("v{i}", :keep)))
+  suite = suite_of(List.filled_by(8, i => narrow("v{i}", :writing_back)))
   var trials = 0
   plan = plan_route(Table.of(suite), migration_names(suite), [], stages => {
     trials += 1
@@ -60,11 +61,11 @@ test "safe pairs aren't a route if the rollout as a whole fails" {
   expect plan.route is none and trials < 200
 }
 
-// Every route from the first version to this one, with and without each backfill.
+// Every route from v1 to the version with this number, with and without each backfill.
 fn all_routes(at: Int) -> List<List<Hop>> {
-  if at == 0 { return [[]] }
+  if at == 1 { return [[]] }
   var routes = List<List<Hop>>()
-  for from in 0..at {
+  for from in 1..at {
     for start in all_routes(from) {
       for needs_backfill in [false, true] {
         routes.push(start + [Hop { from: "v{from}", to: "v{at}", needs_backfill }])
@@ -77,23 +78,22 @@ fn all_routes(at: Int) -> List<List<Hop>> {
 
 fn price(hops: [Hop]) -> (Int, Int) { (hops.count(hop => hop.needs_backfill), hops.size) }
 
-test "the route is as good as the best of all that pass" (designs: [Design; 4]) {
-  suite = suite_from(designs)
-  passing = all_routes(3).filter(hops => run_rollout(suite, stages_of(hops)).passed())
+test "the route is as good as the best of all that pass" (designs: [PhoneDesign; 4]) {
+  suite = phone_fleet(designs)
+  passing = all_routes(4).filter(hops => run_rollout(suite, stages_of(hops)).passed())
   route = plan_for(suite).route
   expect route.map(hops => price(hops)) == passing.map(hops => price(hops)).min()
   if route is some(hops) { expect passing.has(hops) }
 }
 
 test "with misreadings accepted, a route passes as a plan, and one is found if any does" (
-  habits: [Habits; 4],
+  designs: [TierDesign; 4],
 ) {
   var suite =
-    suite_with(habits, ["name", "tier"].map(field => AcceptableLoss { field, during: :reading }))
+    tier_fleet(designs, ["name", "tier"].map(field => AcceptableLoss { field, during: :reading }))
   suite.max_updates = 1
-  for at, edit version in suite.versions { version.name = "v{at}" }
 
-  passing = all_routes(3).filter(hops => run_rollout(suite, stages_of(hops)).passed())
+  passing = all_routes(4).filter(hops => run_rollout(suite, stages_of(hops)).passed())
   route = plan_for(suite).route
   expect (route is none) == passing.is_empty()
   if route is some(hops) { expect passing.has(hops) }
@@ -104,12 +104,12 @@ fn has_phone(record: Fields, _field: Str) -> Bool { record.has("phone") }
 test "the route through every version is found, though a shortcut to one of them passed" {
   // Beside v3, v1 leaves a stale title, which v4 would read. v2 doesn't, but would drop v4's tier.
   // A backfill by v3 would mend the title, and lose the phone.
-  title = Mapping { field: "name", columns: ["title", "name"] }
+  title = name_in(["title", "name"])
   var suite = suite_of([
     wide("v1"),
-    toy("v2", [plain("name"), plain("phone")], :drop),
-    renamed("v3", ["name", "title"], :keep),
-    toy("v4", [title, plain("phone"), plain("tier")], :keep),
+    toy("v2", [kept("name"), kept("phone")], :anew),
+    renamed("v3", ["name", "title"], :writing_back),
+    toy("v4", [title, kept("phone"), kept("tier")], :writing_back),
   ])
 
   suite.samples[0]["tier"] = "gold"

@@ -1,9 +1,10 @@
 // Small migrations for the tests, and the fleets that bring them.
 
 import ./acceptance { AcceptableLoss }
+import ./fleets { TierDesign, tier_fleet }
 import ./helpers { named }
 import ./suite { Suite }
-import ./toys { Habits, Row, renamed, suite_of, suite_with }
+import ./toys { Row, renamed, suite_of }
 import ./version { Migration, Refusal, Version }
 
 // One line of a script. Those with two columns go from the first to the second.
@@ -50,7 +51,7 @@ fn run_script(row: Row, script: [Edit]) -> Row {
 // The name's column goes from "name" to "title". v2 writes both, and prefers to read the old one.
 pub fn renaming(titles: Edit, take acceptable: List<AcceptableLoss> = []) -> Suite<Row> {
   suite = suite_of([
-    renamed("v1", ["name"], :keep),
+    renamed("v1", ["name"], :writing_back),
     renamed("v2", ["name", "title"]),
     bringing(renamed("v3", ["title"]), "titles", [titles]),
   ])
@@ -60,7 +61,7 @@ pub fn renaming(titles: Edit, take acceptable: List<AcceptableLoss> = []) -> Sui
 
 // v2 adds a tier, which its migration fills in. Ann's is "gold", and Bo has none.
 pub fn adding_tiers() -> Suite<Row> {
-  var suite = suite_with([Habits {}, Habits { tier: :exact }], [])
+  var suite = tier_fleet([TierDesign {}, TierDesign { tier: :exact }], [])
   suite.versions[1] = bringing(suite.versions[1], "tiers", [:fill("tier", "free")])
   suite.samples[1] = named("Bo")
   suite

@@ -3,8 +3,8 @@ import ./chain { Finding, Problem, Step }
 import ./helpers { ann, named }
 import ./survival { Change, Fields, Loss }
 import ./toys {
-  Mapping, Row, narrow, plain, refuse_write, renamed, sets_nothing, suite_of, toy, wide, with_phone,
-  write_nothing, write_with_phone,
+  Kept, Row, kept, name_in, narrow, refuse_write, renamed, sets_nothing, strict, suite_of, toy,
+  wide, write_nothing, write_with_phone,
 }
 import ./version { Refusal, Version }
 
@@ -27,11 +27,11 @@ fn from_newer(take older: Version<Row>, take newer: Version<Row>) -> Outcome {
 }
 
 test "an old version that keeps what it doesn't know passes" {
-  expect from_newer(narrow("old", :keep), wide("new")).passed()
+  expect from_newer(narrow("old", :writing_back), wide("new")).passed()
 }
 
 test "written by new, edited by old and read by new loses the new field at the edit" {
-  outcome = from_newer(narrow("old", :drop), wide("new"))
+  outcome = from_newer(narrow("old", :anew), wide("new"))
   expect not outcome.passed()
   expect outcome.findings == [
     Finding {
@@ -43,7 +43,7 @@ test "written by new, edited by old and read by new loses the new field at the e
 }
 
 test "a version that can't read the other's record is reported, with its reason" {
-  expect from_newer(narrow("old", :refuse), wide("new")).findings == [
+  expect from_newer(strict("old"), wide("new")).findings == [
     Finding {
       chain: [write("new", ann()), read("old")],
       step: 2,
@@ -53,7 +53,7 @@ test "a version that can't read the other's record is reported, with its reason"
 }
 
 test "a value that was stored but is misread changes at the read" {
-  expect from_newer(narrow("old", :drop), renamed("new", ["title"])).findings == [
+  expect from_newer(narrow("old", :anew), renamed("new", ["title"])).findings == [
     Finding {
       chain: [write("new", named("Ann")), read("old")],
       step: 2,
@@ -63,7 +63,7 @@ test "a value that was stored but is misread changes at the read" {
 }
 
 test "a stale second copy of a field is caught" {
-  outcome = from_newer(narrow("old", :keep), renamed("new", ["title", "name"]))
+  outcome = from_newer(narrow("old", :writing_back), renamed("new", ["title", "name"]))
   expect outcome.findings == [
     Finding {
       chain: [write("new", named("Ann")), update("old", "name", "Bo"), read("new")],
@@ -76,8 +76,11 @@ test "a stale second copy of a field is caught" {
 fn refuse_update(_row: Row, _change: Change) -> Row { fail Refusal { reason: "locked" } }
 
 test "a value that its own writer can't read back changes at the write" {
-  outcome =
-    from_newer(narrow("old", :keep), Version { ..narrow("new", :keep), write: write_nothing })
+  outcome = from_newer(narrow("old", :writing_back), Version {
+    ..narrow("new", :writing_back),
+    write: write_nothing,
+  })
+
   expect outcome.findings.map(finding => (finding.culprit(), finding.chain.size))
     == [(write("new", named("Ann")), 2), (write("new", named("Ann")), 2)]
 }
@@ -93,12 +96,15 @@ test "a refused write or update is a finding" {
 
 // It leaves a mark that nobody reads, and wipes the phone the next time that it finds the mark.
 fn wipe_on_second_update(row: Row, change: Change) -> Row {
-  if row.has(("mark", "")) { return narrow("", :drop).update(row, change) }
-  narrow("", :keep).update(row, change) + [("mark", "")]
+  if row.has(("mark", "")) { return narrow("", :anew).update(row, change) }
+  narrow("", :writing_back).update(row, change) + [("mark", "")]
 }
 
 test "a loss that takes two updates is named at the second, and needs chains that long" {
-  suite = suite_of([Version { ..narrow("old", :keep), update: wipe_on_second_update }, wide("new")])
+  suite = suite_of([
+    Version { ..narrow("old", :writing_back), update: wipe_on_second_update },
+    wide("new"),
+  ])
   [finding] = run_chains(suite, newer_first()).findings else panic("expected one finding")
   expect finding.chain.size == 4 and finding.step == 3 and finding.field() == "phone"
   expect run_chains(Suite { ..suite, max_updates: 1 }, newer_first()).passed()
@@ -108,11 +114,11 @@ fn only_ann(record: Fields, _field: Str) -> Bool { record.get("name") == "Ann" }
 
 fn refuse_bo(row: Row, change: Change) -> Row {
   if change.value == "Bo" { fail Refusal { reason: "not Bo" } }
-  narrow("", :keep).update(row, change)
+  narrow("", :writing_back).update(row, change)
 }
 
 test "a version isn't asked for an update that it would never make" {
-  picky = Version { ..narrow("old", :keep), update: refuse_bo }
+  picky = Version { ..narrow("old", :writing_back), update: refuse_bo }
   expect not from_newer(picky, wide("new")).passed()
   expect from_newer(Version { ..picky, can_set: only_ann }, wide("new")).passed()
   expect from_newer(Version { ..picky, read_only: ["name"] }, wide("new")).passed()
@@ -132,7 +138,7 @@ fn accepting(take loss: AcceptableLoss, take versions: List<Version<Row>>) -> Ou
 
 test "a declared loss passes, and is still listed" {
   loss = AcceptableLoss { field: "phone", by: each(none, some(Text("old"))) }
-  outcome = accepting(loss, [narrow("old", :drop), wide("new")])
+  outcome = accepting(loss, [narrow("old", :anew), wide("new")])
   expect outcome.passed()
   expect outcome.accepted.map(finding => finding.problem) == [lost("phone", "555", none)]
 }
@@ -144,7 +150,7 @@ test "a declaration covers only its own field, version and kind of step" {
     AcceptableLoss { field: "phone", by: "old", during: :reading },
   )
 
-  expect not accepting(loss, [narrow("old", :drop), wide("new")]).passed()
+  expect not accepting(loss, [narrow("old", :anew), wide("new")]).passed()
 }
 
 // Like a version that meets a case that's newer than it is, this one takes Ann for Bo.
@@ -183,7 +189,7 @@ test "a record outlives the version that wrote it" {
 }
 
 test "a version that has stopped meets no more records" {
-  suite = suite_of([narrow("old", :refuse), wide("new")])
+  suite = suite_of([strict("old"), wide("new")])
   expect run_rollout(suite, [:run(["old"]), :run(["new"])]).passed()
   expect not run_rollout(suite, [:run(["old"]), :run(["new"]), :run(["old"])]).passed()
 }
@@ -200,7 +206,7 @@ test "a backfill is undone if the old version runs after it" {
 }
 
 test "a backfill loses the fields that its version doesn't know" {
-  suite = suite_of([wide("v1"), narrow("v2", :keep), wide("v3")])
+  suite = suite_of([wide("v1"), narrow("v2", :writing_back), wide("v3")])
   expect run_rollout(suite, [:run(["v1"]), :run(["v2"]), :run(["v3"])]).passed()
   expect run_rollout(suite, [:run(["v1"]), :backfill("v2")]).passed()
   expect run_rollout(suite, [:run(["v1"]), :backfill("v2"), :run(["v3"])]).findings == [
@@ -215,8 +221,8 @@ test "a backfill loses the fields that its version doesn't know" {
 fn needs_phone(record: Fields, field: Str) -> Bool { field != "phone" or record.has(field) }
 
 test "a backfill has to cope with records that its version would never have written" {
-  strict = Version { ..wide("v2"), write: write_with_phone, can_set: needs_phone }
-  suite = suite_of([narrow("v1", :keep), strict])
+  picky = Version { ..wide("v2"), write: write_with_phone, can_set: needs_phone }
+  suite = suite_of([narrow("v1", :writing_back), picky])
   expect run_rollout(suite, [:run(["v1", "v2"])]).passed()
 
   findings = run_rollout(suite, [:run(["v1"]), :backfill("v2")]).findings
@@ -228,7 +234,8 @@ test "a backfill has to cope with records that its version would never have writ
 }
 
 test "a loss that only shows after a second backfill is named at the first" {
-  suite = suite_of([wide("v1"), narrow("v2", :keep), narrow("v3", :keep), wide("v4")])
+  suite =
+    suite_of([wide("v1"), narrow("v2", :writing_back), narrow("v3", :writing_back), wide("v4")])
   stages: List<Stage> = [:run(["v1"]), :backfill("v2"), :backfill("v3"), :run(["v4"])]
   expect run_rollout(suite, stages).findings == [
     Finding {
@@ -240,7 +247,7 @@ test "a loss that only shows after a second backfill is named at the first" {
 }
 
 test "a field that's read but not listed is ignored" {
-  leaky = Version { ..narrow("v2", :keep), read: wide("").read }
+  leaky = Version { ..narrow("v2", :writing_back), read: wide("").read }
   suite = suite_of([wide("v1"), leaky, wide("v3")])
   [finding] = run_rollout(suite, [:run(["v1"]), :backfill("v2"), :run(["v3"])]).findings
     else panic("expected one finding")
@@ -249,7 +256,7 @@ test "a field that's read but not listed is ignored" {
 
 test "a backfill loses a cleared field that then reads as a default" {
   // The default is the samples' only phone, so no other chain shows the field being dropped.
-  suite = suite_of([with_phone("v1", :shows_555), narrow("v2", :keep)])
+  suite = suite_of([wide("v1", :shows_555), narrow("v2", :writing_back)])
   expect run_rollout(suite, [:run(["v1"]), :backfill("v2"), :run(["v1"])]).findings == [
     Finding {
       chain: [write("v1", named("Bo")), backfill("v2"), read("v1")],
@@ -264,7 +271,7 @@ test "a backfill loses a cleared field that then reads as a default" {
 
 // These never update a record. v1 has no phone, and v2 and v3 have different defaults for it.
 fn two_defaults() -> Suite<Row> {
-  versions = [narrow("v1", :keep), with_phone("v2", :shows_unlisted), with_phone("v3", :shows_555)]
+  versions = [narrow("v1", :writing_back), wide("v2", :shows_unlisted), wide("v3", :shows_555)]
   suite_of(versions.map(version => Version { ..version, read_only: version.fields }))
 }
 
@@ -304,13 +311,18 @@ fn update_stamped(row: Row, change: Change) -> Row { stamped(wide("").update(row
 
 test "a value that a version stored without listing its field isn't taken for a default" {
   stamper = each(
-    Version<Row> { ..narrow("v1", :keep), write: write_stamped },
-    Version<Row> { ..narrow("v1", :keep), update: update_stamped },
+    Version<Row> { ..narrow("v1", :writing_back), write: write_stamped },
+    Version<Row> { ..narrow("v1", :writing_back), update: update_stamped },
   )
 
-  blind = toy("blind", [Mapping { field: "phone", columns: ["mobile"] }], :keep)
-  var suite =
-    suite_of([stamper, passive(blind), passive(wide("v2")), narrow("v3", :keep), wide("v4")])
+  blind = toy("blind", [Kept { field: "phone", columns: ["mobile"] }], :writing_back)
+  var suite = suite_of([
+    stamper,
+    passive(blind),
+    passive(wide("v2")),
+    narrow("v3", :writing_back),
+    wide("v4"),
+  ])
   suite.acceptable.push(AcceptableLoss { field: "phone", by: "v1" })
   outcome = run_rollout(suite, [:run(["v1", "blind", "v2"]), :backfill("v3"), :run(["v4"])])
   expect outcome.findings.map(finding => (finding.culprit(), finding.problem))
@@ -318,7 +330,7 @@ test "a value that a version stored without listing its field isn't taken for a 
 }
 
 test "a default that a backfill has stored is owed to every version" {
-  suite = suite_of([narrow("v1", :keep), passive(with_phone("v2", :shows_unlisted)), wide("v3")])
+  suite = suite_of([narrow("v1", :writing_back), passive(wide("v2", :shows_unlisted)), wide("v3")])
   outcome = run_rollout(suite, [:run(["v1"]), :backfill("v2"), :backfill("v1"), :run(["v3"])])
   expect outcome.findings.map(finding => (finding.culprit(), finding.problem))
     == [(backfill("v1"), lost("phone", "unlisted", none))]
@@ -337,8 +349,8 @@ test "a default that was put back is lost at the step that changes it again" {
 }
 
 test "a default that an update changed isn't reported again after a backfill" {
-  stamper = Version<Row> { ..narrow("v1", :keep), update: update_stamped }
-  suite = suite_of([stamper, passive(with_phone("v2", :shows_unlisted))])
+  stamper = Version<Row> { ..narrow("v1", :writing_back), update: update_stamped }
+  suite = suite_of([stamper, passive(wide("v2", :shows_unlisted))])
   expect run_rollout(suite, [:run(["v1", "v2"]), :backfill("v2")]).findings == [
     Finding {
       chain: [write("v1", named("Ann")), update("v1", "name", "Ann"), read("v2")],
@@ -349,25 +361,25 @@ test "a default that an update changed isn't reported again after a backfill" {
 }
 
 test "a field that's already wrong doesn't hide the loss of another" {
-  newer = toy("new", [Mapping { field: "name", columns: ["title"] }, plain("phone")], :keep)
-  expect from_newer(narrow("old", :drop), newer).findings.map(finding => finding.problem)
+  newer = toy("new", [name_in(["title"]), kept("phone")], :writing_back)
+  expect from_newer(narrow("old", :anew), newer).findings.map(finding => finding.problem)
     == [lost("name", "Ann", none), lost("phone", "555", none)]
 }
 
 test "a record that's written after a backfill isn't rewritten by it" {
   // Its backfill strips the phone that v2 would refuse, but its new records still have one.
-  forgetful = Version { ..wide("v1"), read: narrow("", :keep).read, read_only: ["phone"] }
-  var suite = suite_of([forgetful, narrow("v2", :refuse)])
+  forgetful = Version { ..wide("v1"), read: narrow("", :writing_back).read, read_only: ["phone"] }
+  var suite = suite_of([forgetful, strict("v2")])
   suite.acceptable.push(AcceptableLoss { field: "phone" })
   expect run_rollout(suite, [:backfill("v1"), :run(["v2"])]).findings.map(finding => finding.chain)
     == [[write("v1", ann()), read("v2")]]
 }
 
-fn update_blanking(row: Row, change: Change) -> Row { with_phone("", :blank).update(row, change) }
+fn update_blanking(row: Row, change: Change) -> Row { wide("", :blank).update(row, change) }
 
 test "a field that an update blanked is no longer owed its default" {
-  blanker = Version<Row> { ..narrow("v1", :keep), update: update_blanking }
-  var suite = suite_of([blanker, passive(with_phone("v2", :shows_unlisted)), narrow("v3", :keep)])
+  blanker = Version<Row> { ..narrow("v1", :writing_back), update: update_blanking }
+  var suite = suite_of([blanker, passive(wide("v2", :shows_unlisted)), narrow("v3", :writing_back)])
   suite.acceptable.push(AcceptableLoss { field: "phone", by: "v1" })
   outcome = run_rollout(suite, [:run(["v1", "v2"]), :backfill("v3"), :run(["v2"])])
   expect outcome.findings.map(finding => (finding.culprit(), finding.problem))

@@ -1,16 +1,16 @@
 import mixedfleet { check }
-import ./columns { Kept, keeping, kept, showing }
+import ./fleets { ReadOnly }
 import ./helpers { ann, headlines, named, person }
 import ./scripts { bringing, renaming }
 import ./search { run_rollout }
 import ./toys {
-  Absence, ReadOnly, Row, narrow, refuse_write, sets_nothing, suite_of, toy, wide, with_phone,
+  Absence, Kept, Row, Toy, kept, narrow, refuse_write, sets_nothing, showing, suite_of, toy, wide,
 }
 import ./version { Refusal }
 
 test "updates use each value in the samples, and clear a field that one leaves out" {
   suite = Suite {
-    versions: [narrow("v1", :drop), wide("v2")],
+    versions: [narrow("v1", :anew), wide("v2")],
     samples: [ann(), named("Bo"), ann()],
   }
 
@@ -25,7 +25,7 @@ test "updates use each value in the samples, and clear a field that one leaves o
 
 test "a suite that would test nothing is refused" {
   expect validate(suite_of([])) fails :no_versions
-  expect validate(suite_of([toy("v1", [], :keep)])) fails :no_fields("v1")
+  expect validate(suite_of([toy("v1", [], :writing_back)])) fails :no_fields("v1")
   expect validate(Suite { versions: [wide("v1")], samples: [] }) fails :nothing_to_write("v1")
 
   picky = Version<Row> { ..wide("v2"), can_set: sets_nothing }
@@ -49,7 +49,7 @@ test "a slip in a name is refused" {
     acceptable: [AcceptableLoss { field: "phone", by: "v2" }],
   }) fails :unknown_version("v2")
 
-  unlisted = Suite { versions: [narrow("v1", :keep)], samples: [ann(), named("Bo")] }
+  unlisted = Suite { versions: [narrow("v1", :writing_back)], samples: [ann(), named("Bo")] }
   expect validate(unlisted) fails :unknown_field("phone")
 }
 
@@ -90,7 +90,7 @@ fn with_cy(take versions: List<Version<Row>>) -> Suite<Row> {
 
 test "a read-only field needs a value in a sample that a version which knows it can write" {
   picky = refusing(each("Ann", "555"), ["name", "phone"])
-  suite = suite_of([narrow("v1", :drop), picky])
+  suite = suite_of([narrow("v1", :anew), picky])
   expect validate(suite) fails :too_few_values("phone")
   expect validate(with_cy([picky])) fails :too_few_values("phone")
 }
@@ -114,19 +114,19 @@ fn gives_only_ann_a_phone(record: Fields, field: Str) -> Bool {
 test "a value counts if it can only be set in another version's record" {
   picky = Version<Row> { ..wide("v2"), read_only: ["name"], can_set: gives_only_ann_a_phone }
   expect validate(with_cy([picky])) fails :too_few_values("phone")
-  validate(suite_of([narrow("v1", :keep), picky]))
+  validate(suite_of([narrow("v1", :writing_back), picky]))
 }
 
 fn never_clears(record: Fields, field: Str) -> Bool { record.has(field) }
 
 test "being left out only counts if a version that knows the field would leave it out" {
-  strict = Version<Row> { ..wide("v2"), can_set: never_clears }
-  expect validate(suite_of([strict])) fails :too_few_values("phone")
-  expect validate(suite_of([narrow("v1", :keep), strict])) fails :too_few_values("phone")
-  validate(suite_of([wide("v1"), strict]))
+  picky = Version<Row> { ..wide("v2"), can_set: never_clears }
+  expect validate(suite_of([picky])) fails :too_few_values("phone")
+  expect validate(suite_of([narrow("v1", :writing_back), picky])) fails :too_few_values("phone")
+  validate(suite_of([wide("v1"), picky]))
 }
 
-fn hide_phone(row: Row) -> Fields { narrow("", :keep).read(row) }
+fn hide_phone(row: Row) -> Fields { narrow("", :writing_back).read(row) }
 
 fn ignore_phone(row: Row, change: Change) -> Row {
   if change.field == "phone" { row } else { wide("").update(row, change) }
@@ -157,7 +157,7 @@ test "any suite that's let through shows up a version that hides a field or igno
 
 test "a pair isn't let through untested because a third version can write the value" {
   // Only Ann has a phone. v2 would store it, but can't write her name.
-  suite = suite_of([narrow("v1", :drop), refusing("Ann", ["phone"]), wide("v3")])
+  suite = suite_of([narrow("v1", :anew), refusing("Ann", ["phone"]), wide("v3")])
   expect validate(suite) fails :untested_field("v2", "phone")
   expect "{SetupError.untested_field("v2", "phone")}"
     == "the samples that the version v2 can write need more values of phone"
@@ -168,7 +168,7 @@ test "a pair isn't let through untested because a third version can write the va
 
 test "a version may know a field that only a later one sets" {
   reader = refusing("555", each(ReadOnly.all).among(["name", "phone"]))
-  validate(suite_of([narrow("v1", :drop), reader, wide("v3")]))
+  validate(suite_of([narrow("v1", :anew), reader, wide("v3")]))
 }
 
 // Like many a `can_set`, these two judge the whole record, whichever field they're asked about.
@@ -181,7 +181,7 @@ fn needs_phone(record: Fields, field: Str, name: Str) -> Bool {
 // It would store any phone, though maybe not any name.
 fn any_phone_keeper(read_only: ReadOnly) -> Version<Row> {
   name = each("Ann", "Bo", "")
-  var keeper = with_phone("v2", each(Absence.left_out, Absence.shows_555))
+  var keeper = wide("v2", each(Absence.left_out, Absence.shows_555))
   keeper.read_only = read_only.among(keeper.fields)
   each(
     Version { ..keeper, can_set: never_sets(_, _, name) },
@@ -192,7 +192,7 @@ fn any_phone_keeper(read_only: ReadOnly) -> Version<Row> {
 
 test "in any suite that's let through, dropping a field shows up beside each version that sets it" {
   keeper = any_phone_keeper(each(:nothing, :the_other))
-  var suite = Suite { versions: [narrow("v1", :drop), keeper], samples: with_any_phones() }
+  var suite = Suite { versions: [narrow("v1", :anew), keeper], samples: with_any_phones() }
   if each(false, true) { suite.versions.push(wide("v3")) }
   suite.max_updates = each(1, 2)
   validate(suite) catch _ { return }
@@ -220,7 +220,7 @@ test "so it does if every version knows the field, and none reveals its default"
 
 test "in any suite that's let through, an older version doesn't hide a newer one's ignored updates" {
   deaf = Version { ..any_phone_keeper(:nothing), update: ignore_phone }
-  suite = Suite { versions: [narrow("v1", :keep), deaf], samples: with_any_phones() }
+  suite = Suite { versions: [narrow("v1", :writing_back), deaf], samples: with_any_phones() }
   validate(suite) catch _ { return }
   expect not run_rollout(suite, [:run(["v2"])]).passed()
 }
@@ -228,8 +228,8 @@ test "in any suite that's let through, an older version doesn't hide a newer one
 test "a field isn't let through if its only value is also its default" {
   // If v1 drops Ann's "555", v2 still shows it.
   read_only = each(ReadOnly.nothing, ReadOnly.the_other).among(["name", "phone"])
-  strict = Version<Row> { ..with_phone("v2", :shows_555), read_only, can_set: never_clears }
-  var suite = suite_of([narrow("v1", :drop), strict])
+  picky = Version<Row> { ..wide("v2", :shows_555), read_only, can_set: never_clears }
+  var suite = suite_of([narrow("v1", :anew), picky])
   expect validate(suite) fails :too_few_values("phone")
 
   // Another version's second value doesn't help v2.
@@ -243,15 +243,15 @@ test "a field isn't let through if its only value is also its default" {
 fn only_555(record: Fields, field: Str) -> Bool { field != "phone" or record.get(field) == "555" }
 
 test "a version may only ever store its default, if it rules out the other values" {
-  fixed = Version<Row> { ..with_phone("v2", :shows_555), can_set: only_555 }
-  var suite = suite_of([narrow("v1", :drop), fixed, wide("v3")])
+  fixed = Version<Row> { ..wide("v2", :shows_555), can_set: only_555 }
+  var suite = suite_of([narrow("v1", :anew), fixed, wide("v3")])
   suite.samples[1]["phone"] = "777"
   validate(suite)
 }
 
 test "a read-only field needs a second value, since its only one may be a default" {
-  fields = [kept("name"), showing("currency", "USD")]
-  versions = [keeping("v1", fields), keeping("v2", fields, :dropping("currency"))]
+  fields: List<Kept> = [kept("name"), showing("currency", "USD")]
+  versions = [toy("v1", fields), Toy { fields, drops: ["currency"] }.version("v2")]
   var suite = Suite {
     versions: versions.map(version => Version { ..version, read_only: ["currency"] }),
     samples: [person("Ann", "currency", "USD"), person("Bo", "currency", "USD")],
@@ -275,9 +275,9 @@ test "with one update, a version needs a value in a record that it writes" {
   never_gold = Kept { ..kept("tier"), never_sets: ["gold"] }
   suite = Suite {
     versions: [
-      keeping("v1", [kept("name"), never_gold], :anew),
-      keeping("v2", [kept("name"), never_gold, kept("phone")]),
-      keeping("v3", [kept("name"), kept("tier"), kept("phone")]),
+      toy("v1", [kept("name"), never_gold], :anew),
+      toy("v2", [kept("name"), never_gold, kept("phone")]),
+      toy("v3", [kept("name"), kept("tier"), kept("phone")]),
     ],
     samples: [with_tier("Ann", "gold", "555"), with_tier("Bo", "free")],
     max_updates: 1,

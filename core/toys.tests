@@ -1,70 +1,132 @@
-// Small versions for the tests, which keep a contact in a row of named columns.
+// The tests' one kit for making versions. Each keeps a contact in a row of named columns.
+//
+// Call `toy` with the fields that a version knows, or one of the shorthands below it. For a version
+// that's odd in some other way, fill in a `Toy`. fleets.tests has types for drawing whole fleets of
+// these, and scripts.tests gives them migrations.
 
 import ./acceptance { AcceptableLoss }
-import ./helpers { ann, named }
+import ./helpers { ann, gold_and_free, named }
 import ./suite { Suite }
 import ./survival { Change, Fields }
 import ./version { Refusal, Version }
 
 pub type Row = List<(Text, Text)>
 
-// A field is written to all of its columns, and read from the first one that the row has.
-pub data Mapping { field: Text, columns: List<Text>, absence: Absence = :left_out }
+// Every version reads a column that holds this as no value.
+pub const blank_cell = "(blank)"
 
-// How a version stores a field that has no value, and what it shows if the row has none of the
-// field's columns. Every version reads a blank column as no value.
-pub table Absence | is_blank: Bool | default: Str? {
-  left_out        | false          | none
-  blank           | true           | none
-  shows_555       | true           | "555"
-  shows_unlisted  | true           | "unlisted"
+// How a version keeps one field.
+pub data Kept {
+  field: Text,
+  // It's written to all of these, and read from the first one that the row has.
+  columns: List<Text>,
+  // An update of the field removes these as well.
+  old_columns: List<Text> = [],
+  // What it's taken to be if the row has none of its columns.
+  shows: Text? = none,
+  // What a write stores if it's given no value.
+  stores: Text? = none,
+  blanks: Blanks = :left_alone,
+  gold: GoldReading = :exact,
+  // What the version would never set it to.
+  never_sets: List<Text?> = [],
+  // Whether the version refuses to read a row that has none of its columns.
+  is_required: Bool = false,
+  // Whether it refuses to store a row that has no value for it. An update stores `shows` if it
+  // must.
+  is_needed: Bool = false,
+  // Whether a write forgets it, though an update doesn't.
+  is_unwritten: Bool = false,
 }
 
-// What a version does about columns that it doesn't know.
-pub type Strangers = keep | drop | refuse
+// What a version does about a blank column, when it stores a field that has no value.
+pub type Blanks = left_alone | removed | stored
 
-pub fn plain(field: Str) -> Mapping { Mapping { field, columns: [field] } }
+// What a version reads a stored "gold" as. Every version stores "other" as "gold".
+pub table GoldReading | shown: Str {
+  exact               | "gold"
+  gold_as_free        | "free"
+  gold_as_other       | "other"
+}
 
-pub fn toy(name: Str, mappings: [Mapping], strangers: Strangers) -> Version<Row> {
+// How an update treats the columns of the other fields.
+pub type Editing =
+  // It doesn't touch them.
+  | in_place
+  // It stores all that it read, and keeps the columns that it doesn't know.
+  | writing_back
+  // It stores all that it read, and nothing else.
+  | anew
+
+pub data Toy {
+  fields: List<Kept>,
+  editing: Editing = :in_place,
+  // Every update removes these columns.
+  drops: List<Text> = [],
+  // It can't read a row that has one of these columns, or any column at all if it's strict, unless
+  // it knows that column.
+  refuses: List<Text> = [],
+  is_strict: Bool = false,
+  ignores_clearing: Bool = false,
+  // It saves nothing if it already reads the value that an update sets.
+  skips_unchanged: Bool = false,
+}
+
+pub fn Toy.version(self, name: Str) -> Version<Row> {
   Version {
     name,
-    fields: mappings.map(mapping => mapping.field),
-    write: write_row(_, mappings),
-    read: read_row(_, mappings, strangers),
-    update: update_row(_, _, mappings, strangers),
+    fields: @fields.map(own => own.field),
+    write: write(_, self),
+    read: read(_, self),
+    update: update(_, _, self),
+    can_set: can_set(_, _, self),
   }
 }
 
-// Knows only the name.
-pub fn narrow(name: Str, strangers: Strangers) -> Version<Row> {
-  toy(name, [plain("name")], strangers)
+pub fn toy(name: Str, take fields: List<Kept>, editing: Editing = :in_place) -> Version<Row> {
+  Toy { fields, editing }.version(name)
 }
 
-// Knows the phone too.
-pub fn wide(name: Str) -> Version<Row> { toy(name, [plain("name"), plain("phone")], :keep) }
+pub fn kept(field: Str) -> Kept { Kept { field, columns: [field] } }
+pub fn showing(field: Str, shows: Str) -> Kept { Kept { ..kept(field), shows } }
+pub fn name_in(take columns: List<Text>) -> Kept { Kept { field: "name", columns } }
 
-// The same, with its own way to treat a missing phone.
-pub fn with_phone(name: Str, absence: Absence) -> Version<Row> {
-  toy(name, [plain("name"), Mapping { ..plain("phone"), absence }], :keep)
+// A version that misreads "gold" never sets it.
+pub fn tier_read(gold: GoldReading) -> Kept {
+  Kept { ..kept("tier"), gold, never_sets: if gold == :exact { [] } else { ["gold"] } }
+}
+
+// The ways to treat a missing phone.
+pub table Absence | blanks: Blanks | default: Str? {
+  left_out        | :removed       | none
+  blank           | :stored        | none
+  shows_555       | :stored        | "555"
+  shows_unlisted  | :stored        | "unlisted"
+}
+
+pub fn phone(absence: Absence) -> Kept {
+  Kept { ..kept("phone"), blanks: absence.blanks, shows: absence.default }
+}
+
+// Knows only the name.
+pub fn narrow(name: Str, editing: Editing) -> Version<Row> { toy(name, [kept("name")], editing) }
+
+// The same, and it refuses a row that has any other column.
+pub fn strict(name: Str) -> Version<Row> {
+  Toy { fields: [kept("name")], is_strict: true }.version(name)
 }
 
 // Knows only the name, and keeps it in these columns.
-pub fn renamed(name: Str, take columns: List<Text>, strangers: Strangers = :drop) -> Version<Row> {
-  toy(name, [Mapping { field: "name", columns }], strangers)
+pub fn renamed(name: Str, take columns: List<Text>, editing: Editing = :anew) -> Version<Row> {
+  toy(name, [name_in(columns)], editing)
 }
 
-pub fn suite_of(take versions: List<Version<Row>>) -> Suite<Row> {
-  has_phone = versions.any(version => version.fields.has("phone"))
-  Suite { versions, samples: [if has_phone { ann() } else { named("Ann") }, named("Bo")] }
+// Knows the name and the phone.
+pub fn wide(name: Str, absence: Absence = :left_out) -> Version<Row> {
+  toy(name, [kept("name"), phone(absence)], :writing_back)
 }
 
-pub fn withdrawing(take suite: Suite<Row>, names: [Text]) -> Suite<Row> {
-  for edit version in suite.versions { version.is_withdrawn = names.has(version.name) }
-  suite
-}
-
-// These stand in for one of a version's functions, as in
-// `Version { ..wide("v1"), write: write_nothing }`.
+// Each of these can take the place of one of a version's functions.
 pub fn sets_nothing(_record: Fields, _field: Str) -> Bool { false }
 pub fn write_nothing(_fields: Fields) -> Row { [] }
 pub fn refuse_write(_fields: Fields) -> Row { fail Refusal { reason: "full" } }
@@ -74,161 +136,122 @@ pub fn write_with_phone(fields: Fields) -> Row {
   wide("").write(fields)
 }
 
-fn write_row(fields: Fields, mappings: [Mapping]) -> Row {
-  var row = Row()
-  for mapping in mappings {
-    if not fields.has(mapping.field) and not mapping.absence.is_blank { continue }
-    for column in mapping.columns { row.push((column, fields.get(mapping.field) else "")) }
-  }
-
-  row.sorted()
+// The samples are Ann and Bo. Ann has a phone, if any version knows of one.
+pub fn suite_of(take versions: List<Version<Row>>) -> Suite<Row> {
+  has_phone = versions.any(version => version.fields.has("phone"))
+  Suite { versions, samples: [if has_phone { ann() } else { named("Ann") }, named("Bo")] }
 }
 
-fn read_row(row: Row, mappings: [Mapping], strangers: Strangers) -> Fields {
-  if strangers == :refuse and row.first_where(cell => is_stranger(cell.0, mappings)) is some(cell) {
+// The versions are named v1, v2 and so on. If any knows the tier, the samples have that in place of
+// a phone: Ann's is "gold", and Bo's is "free".
+pub fn fleet_of(toys: [Toy], take acceptable: List<AcceptableLoss> = []) -> Suite<Row> {
+  var suite = suite_of(List.filled_by(toys.size, at => toys[at].version("v{at + 1}")))
+  if suite.versions.any(version => version.fields.has("tier")) { suite.samples = gold_and_free() }
+  suite.acceptable = acceptable
+  suite
+}
+
+// Adds an empty sample, so that updates clear each field too.
+pub fn with_clearing(take suite: Suite<Row>) -> Suite<Row> {
+  suite.samples.push(Fields())
+  suite
+}
+
+pub fn withdrawing(take suite: Suite<Row>, names: [Text]) -> Suite<Row> {
+  for edit version in suite.versions { version.is_withdrawn = names.has(version.name) }
+  suite
+}
+
+fn write(record: Fields, toy: Toy) -> Row {
+  var row = Row()
+  for own in toy.fields { own.store(edit row, record.get(own.field) else own.stores) }
+  toy.check_needed(row)
+  for own in toy.fields {
+    if own.is_unwritten { remove(edit row, own.columns) }
+  }
+
+  row.sort()
+  row
+}
+
+fn read(row: Row, toy: Toy) -> Fields {
+  if row.first_where(cell => toy.refuses_column(cell.0)) is some(cell) {
     fail Refusal { reason: "unknown column {cell.0}" }
   }
 
-  var fields = Fields()
-  for mapping in mappings {
-    if mapping.absence.default is some(value) { fields[mapping.field] = value }
-    for column in reverse mapping.columns {
-      if row.first_where(cell => cell.0 == column) is some(cell) { fields[mapping.field] = cell.1 }
+  var record = Fields()
+  for own in toy.fields {
+    cell = own.cell_in(row)
+    if cell is none and own.is_required { fail Refusal { reason: "no {own.field}" } }
+    value = cell else own.shows else continue
+    if value != blank_cell {
+      record[own.field] = if value == "gold" { own.gold.shown } else { value }
     }
   }
 
-  fields.retain((_, value) => not value.is_empty())
-  fields
+  record
 }
 
-fn update_row(row: Row, change: Change, mappings: [Mapping], strangers: Strangers) -> Row {
-  var fields = read_row(row, mappings, strangers)
-  _ = fields.swap_remove(change.field)
-  if change.value is some(value) { fields[change.field] = value }
-  kept = row.filter(cell => strangers == :keep and is_stranger(cell.0, mappings))
-  (write_row(fields, mappings) + kept).sorted()
-}
+fn update(before: Row, change: Change, toy: Toy) -> Row {
+  if toy.ignores_clearing and change.value is none { return before }
+  if toy.skips_unchanged and read(before, toy).get(change.field) == change.value { return before }
 
-fn is_stranger(column: Str, mappings: [Mapping]) -> Bool {
-  not mappings.any(mapping => mapping.columns.has(column))
-}
-
-// What generated tests make a version from.
-pub type NameColumns = old | both | new
-pub data Design { name_columns: NameColumns, has_phone: Bool, strangers: Strangers }
-
-// These are drawn apart from a Design, since few fleets pass if every version has some.
-pub data Quirks { phone: Absence = :left_out, read_only: ReadOnly = :nothing }
-
-// The other field is the phone or the tier.
-pub type ReadOnly = nothing | the_name | the_other | everything
-
-pub fn ReadOnly.among(self, fields: [Text]) -> List<Text> {
-  fields.filter(field => match self {
-    :nothing => false
-    :the_name => field == "name"
-    :the_other => field != "name"
-    :everything => true
-  })
-}
-
-// The versions are named v0, v1 and so on.
-pub fn suite_from(designs: [Design], quirks: [Quirks] = []) -> Suite<Row> {
-  suite_of(List.filled_by(designs.size, i => {
-    built("v{i}", designs[i], quirks.get(i) else Quirks {})
-  }))
-}
-
-fn built(name: Str, design: Design, quirks: Quirks) -> Version<Row> {
-  var mappings: List<Mapping> = [name_in(design.name_columns)]
-  if design.has_phone {
-    mappings.push(Mapping { ..plain("phone"), absence: quirks.phone })
+  var row = if toy.editing == :anew { Row() } else { copy before }
+  remove(edit row, toy.drops)
+  if toy.editing != :in_place {
+    record = read(before, toy)
+    for own in toy.fields { own.store(edit row, record.get(own.field) else own.stores) }
   }
 
-  var version = toy(name, mappings, design.strangers)
-  version.read_only = quirks.read_only.among(version.fields)
-  version
-}
-
-fn name_in(name_columns: NameColumns) -> Mapping {
-  columns: List<Text> = match name_columns {
-    :old => ["name"]
-    :both => ["title", "name"]
-    :new => ["title"]
+  for own in toy.fields {
+    if own.field == change.field {
+      remove(edit row, own.columns)
+      remove(edit row, own.old_columns)
+      own.store(edit row, change.value)
+    } else if own.is_needed and own.cell_in(row) is none {
+      own.store(edit row, own.shows)
+    }
   }
 
-  Mapping { field: "name", columns }
+  toy.check_needed(row)
+  row.sort()
+  row
 }
 
-// Whether a version knows the tier, and what it reads a stored "gold" as. One that misreads "gold"
-// never sets it, but "other" is stored as "gold".
-pub type TierReading = unknown | exact | gold_as_free | gold_as_other
-
-// An update touches only its own field's columns, or writes back all that its version read, and
-// keeps or drops the other columns.
-pub type Updates = in_place | rewriting | dropping
-
-pub data Habits {
-  name_columns: NameColumns = :old,
-  tier: TierReading = :unknown,
-  updates: Updates = :in_place,
+fn can_set(record: Fields, field: Str, toy: Toy) -> Bool {
+  not toy.fields.any(
+    own => own.field == field and own.never_sets.any(value => value == record.get(field))
+  )
 }
 
-// The versions are named v1, v2 and so on. Ann's tier is "gold", and Bo's is "free".
-pub fn suite_with(habits: [Habits], take acceptable: List<AcceptableLoss>) -> Suite<Row> {
-  versions = List.filled_by(habits.size, i => with_habits("v{i + 1}", habits[i]))
-  var samples: List<Fields> = [named("Ann"), named("Bo")]
-  if habits.any(own => own.tier != :unknown) {
-    samples[0]["tier"] = "gold"
-    samples[1]["tier"] = "free"
-  }
-
-  Suite { versions, samples, acceptable }
+fn Toy.refuses_column(self, column: Str) -> Bool {
+  (@is_strict or @refuses.has(column)) and not @fields.any(own => own.columns.has(column))
 }
 
-pub fn with_habits(name: Str, habits: Habits) -> Version<Row> {
-  Version {
-    name,
-    fields: habits.mappings().map(mapping => mapping.field),
-    write: write_with(_, habits),
-    read: read_with(_, habits),
-    update: update_with(_, _, habits),
-    can_set: can_set_with(_, _, habits),
+fn Toy.check_needed(self, row: Row) {
+  for own in @fields {
+    if own.is_needed and (own.cell_in(row) else blank_cell) == blank_cell {
+      fail Refusal { reason: "no {own.field}" }
+    }
   }
 }
 
-fn Habits.mappings(self) -> List<Mapping> {
-  if @tier == :unknown { [name_in(@name_columns)] } else { [name_in(@name_columns), plain("tier")] }
-}
-
-fn write_with(fields: Fields, habits: Habits) -> Row {
-  var stored = copy fields
-  if fields.get("tier") == "other" { stored["tier"] = "gold" }
-  write_row(stored, habits.mappings())
-}
-
-fn read_with(row: Row, habits: Habits) -> Fields {
-  var fields = read_row(row, habits.mappings(), :keep)
-  if fields.get("tier") == "gold" {
-    if habits.tier == :gold_as_free { fields["tier"] = "free" }
-    if habits.tier == :gold_as_other { fields["tier"] = "other" }
+fn Kept.cell_in(self, row: Row) -> Str? {
+  for column in @columns {
+    for cell in row {
+      if cell.0 == column { return cell.1 }
+    }
   }
 
-  fields
+  none
 }
 
-fn update_with(row: Row, change: Change, habits: Habits) -> Row {
-  var fields = if habits.updates == :in_place { Fields() } else { read_with(row, habits) }
-  _ = fields.swap_remove(change.field)
-  if change.value is some(value) { fields[change.field] = value }
-  written = write_with(fields, habits)
-  if habits.updates == :dropping { return written }
-
-  targeted = habits.mappings().filter(mapping => mapping.field == change.field)
-  others = row.filter(cell => is_stranger(cell.0, targeted))
-  (written + others.filter(cell => not written.any(own => own.0 == cell.0))).sorted()
+fn Kept.store(self, edit row: Row, value: Str?) {
+  if value is none and @blanks == :left_alone { return }
+  remove(edit row, @columns)
+  if value is none and @blanks == :removed { return }
+  cell = if value == "other" { "gold" } else { value else blank_cell }
+  for column in @columns { row.push((column, cell)) }
 }
 
-fn can_set_with(record: Fields, field: Str, habits: Habits) -> Bool {
-  habits.tier == :exact or record.get(field) != "gold"
-}
+fn remove(edit row: Row, columns: [Text]) { row.retain(cell => not columns.has(cell.0)) }

@@ -1,20 +1,19 @@
 // A field that nobody has set stays that way through a backfill by a version that knows it.
 
 import mixedfleet { Fields, Hop, Stage, Step, Suite, check, check_rollout }
-import ./columns { Kept, keeping, kept, showing }
-import ./fleets { Chore, Member, Plan, fleet_of }
+import ./fleets { Chore, ColumnDesign, Plan, column_fleet }
 import ./helpers { gold_and_free, headlines, named, shown }
 import ./scripts { bringing }
 import ./search { run_rollout }
-import ./toys { Row, sets_nothing }
+import ./toys { Kept, Row, Toy, kept, name_in, sets_nothing, showing, toy }
 import ./version { migration_of }
 
 fn adding_tier(second: Kept, third: Kept) -> Suite<Row> {
   Suite {
     versions: [
-      keeping("v1", [kept("name")]),
-      keeping("v2", [kept("name"), second]),
-      keeping("v3", [kept("name"), third]),
+      toy("v1", [kept("name")]),
+      toy("v2", [kept("name"), second]),
+      toy("v3", [kept("name"), third]),
     ],
     samples: gold_and_free(),
   }
@@ -41,7 +40,7 @@ test "a field that was left out or cleared still has to stay empty" {
     == [`v3 misreads tier: expected nothing, found "free"`]
 
   // v2's updates can clear the tier, and its backfill fills that in.
-  suite.versions[1] = keeping("v2", [kept("name"), storing_free()])
+  suite.versions[1] = toy("v2", [kept("name"), storing_free()])
   expect shown(check_rollout(suite, backfilled[..2]).findings).has("""
     v2 loses tier: expected nothing, found "free"
       1. v1 writes name = "Ann"
@@ -52,12 +51,12 @@ test "a field that was left out or cleared still has to stay empty" {
 }
 
 fn renaming_with_tiers() -> Suite<Row> {
-  title = Kept { ..kept("name"), columns: ["title"] }
-  last = keeping("v3", [title, kept("tier")], :dropping("name"))
+  title = name_in(["title"])
+  last = Toy { fields: [title, kept("tier")], drops: ["name"] }.version("v3")
   Suite {
     versions: [
-      keeping("v1", [kept("name")]),
-      keeping("v2", [Kept { ..title, columns: ["name", "title"] }, kept("tier")]),
+      toy("v1", [kept("name")]),
+      toy("v2", [Kept { ..title, columns: ["name", "title"] }, kept("tier")]),
       bringing(last, "tiers", [:fill("tier", "free")]),
     ],
     samples: gold_and_free(),
@@ -136,11 +135,11 @@ fn sets_tier(suite: Suite<Row>, chain: [Step]) -> Bool {
 
 // Only an update may be held to what its reader showed just before.
 test "if nobody has set a field, no other step is blamed for its not being empty" (
-  members: [Member; 4],
+  designs: [ColumnDesign; 4],
   chores: [Chore; 2],
   plan: Plan,
 ) {
-  suite = fleet_of(members, chores, [])
+  suite = column_fleet(designs, chores, [])
   for finding in run_rollout(suite, plan.stages()).findings {
     if finding.culprit().action is :update(_) or sets_tier(suite, finding.chain) { continue }
     expect finding.problem is :lost(loss) and loss.expected is not none

@@ -1,11 +1,10 @@
 // When a version that has stopped can show that an empty field is only being misread.
 
 import mixedfleet { Fields, Stage, Suite, Version, check, check_rollout }
-import ./columns { Editing, Kept, keeping, kept }
-import ./fleets { Chore, Knowing, Member, Plan, Saving, TierValue, fleet_of }
+import ./fleets { Chore, ColumnDesign, Knowing, Plan, TierValue, column_fleet }
 import ./helpers { declarations_needed, headlines, may_misread, named, person, shown }
 import ./scripts { bringing }
-import ./toys { Row, sets_nothing }
+import ./toys { Editing, Kept, Row, kept, sets_nothing, toy }
 
 // The phone's column goes from "phone" to "mobile". From v3 on, a missing one is "unlisted".
 fn unlisting(last: Editing) -> Suite<Row> {
@@ -13,10 +12,10 @@ fn unlisting(last: Editing) -> Suite<Row> {
   mobile = Kept { ..phone, columns: ["mobile"], shows: "unlisted", never_sets: [none] }
   Suite {
     versions: [
-      keeping("v1", [kept("name"), phone]),
-      keeping("v2", [kept("name"), Kept { ..phone, columns: ["phone", "mobile"] }]),
-      keeping("v3", [kept("name"), mobile]),
-      keeping("v4", [kept("name"), mobile], last),
+      toy("v1", [kept("name"), phone]),
+      toy("v2", [kept("name"), Kept { ..phone, columns: ["phone", "mobile"] }]),
+      toy("v3", [kept("name"), mobile]),
+      toy("v4", [kept("name"), mobile], last),
     ],
     samples: [person("Ann", "phone", "555"), named("Bo")],
     acceptable: [may_misread("phone", "v3"), may_misread("phone", "v4")],
@@ -62,7 +61,7 @@ test "nor does it excuse a migration, even if its reader only comes after anothe
 
 // The bystander finds no tier in any record, and stops before the first is written.
 fn expect_bystander_changes_nothing(take suite: Suite<Row>, stages: [Stage]) {
-  bystander = keeping("v0", [Kept { ..kept("tier"), columns: ["rank"] }])
+  bystander = toy("v0", [Kept { ..kept("tier"), columns: ["rank"] }])
   suite.versions.push(Version { ..bystander, can_set: sets_nothing })
   suite.samples.push(named("Cy"))
   expect declarations_needed(suite, [Stage.run(["v0"])] + stages)
@@ -70,11 +69,11 @@ fn expect_bystander_changes_nothing(take suite: Suite<Row>, stages: [Stage]) {
 }
 
 test "a version that could never read the tier changes no verdict by having run earlier" (
-  members: [Member; 4],
+  designs: [ColumnDesign; 4],
   chores: [Chore; 2],
   plan: Plan,
 ) {
-  expect_bystander_changes_nothing(fleet_of(members, chores, []), plan.stages())
+  expect_bystander_changes_nothing(column_fleet(designs, chores, []), plan.stages())
 }
 
 test "nor does it before any update or migration that may store a default" {
@@ -83,9 +82,12 @@ test "nor does it before any update or migration that may store a default" {
     stores: each(none, some(TierValue.paid)),
   }
 
-  members = [Member { knowing: Knowing {} }, Member { knowing, saving: each(Saving.all) }]
+  designs = [
+    ColumnDesign { knowing: Knowing {} },
+    ColumnDesign { knowing, editing: each(Editing.all) },
+  ]
   chore: Chore = each(Chore.idle, Chore.fill(:tier, :free), Chore.fill(:tier, :paid))
   var stages: List<Stage> = [:run(["v1"]), :run(["v2"])]
   if each(false, true) { stages.insert(1, :migrate("m2", [])) }
-  expect_bystander_changes_nothing(fleet_of(members, [chore], []), stages)
+  expect_bystander_changes_nothing(column_fleet(designs, [chore], []), stages)
 }

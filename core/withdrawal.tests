@@ -1,15 +1,14 @@
 // Withdrawn versions, in the setup, the route and the report.
 
 import mixedfleet { AcceptableLoss, Hop, Stage, Suite, check, check_rollout }
-import ./columns { Kept, keeping, kept }
 import ./helpers { gold_and_free, may_misread, shown }
 import ./scripts { bringing }
-import ./toys { Row, narrow, renamed, suite_of, wide, withdrawing }
+import ./toys { Kept, Row, kept, narrow, renamed, suite_of, toy, wide, withdrawing }
 
 // The name's column goes from "name" to "title". Either v2 or v3 can bridge the gap.
 fn two_bridges(withdrawn: [Text]) -> Suite<Row> {
   suite = suite_of([
-    renamed("v1", ["name"], :keep),
+    renamed("v1", ["name"], :writing_back),
     renamed("v2", ["name", "title"]),
     renamed("v3", ["name", "title"]),
     renamed("v4", ["title"]),
@@ -106,7 +105,7 @@ test "a withdrawn version's own migration still runs, on the route and in the pl
 }
 
 test "a withdrawn version's loss is still in the report, as a fault or as accepted" {
-  var suite = withdrawing(suite_of([wide("v1"), narrow("v2", :drop), wide("v3")]), ["v2"])
+  var suite = withdrawing(suite_of([wide("v1"), narrow("v2", :anew), wide("v3")]), ["v2"])
   loss = """
     v2 loses phone: expected "555", found nothing
       1. v1 writes name = "Ann", phone = "555"
@@ -123,7 +122,7 @@ test "a withdrawn version's loss is still in the report, as a fault or as accept
 }
 
 test "a field that only a withdrawn version knows may stay in the samples" {
-  suite = suite_of([narrow("v1", :drop), wide("v2"), narrow("v3", :drop)])
+  suite = suite_of([narrow("v1", :anew), wide("v2"), narrow("v3", :anew)])
   expect check(withdrawing(suite, ["v2"])).route == some([Hop { from: "v1", to: "v3" }])
 }
 
@@ -149,7 +148,7 @@ test "they're listed by age, and not by name" {
 
 // v2 is withdrawn, and its migration removes the phone.
 fn wiping() -> Suite<Row> {
-  var suite = suite_of(["v1", "v2", "v3"].map(name => keeping(name, [kept("name"), kept("phone")])))
+  var suite = suite_of(["v1", "v2", "v3"].map(name => toy(name, [kept("name"), kept("phone")])))
   suite.versions[1] = bringing(suite.versions[1], "wipe", [:drop("phone")])
   withdrawing(suite, ["v2"])
 }
@@ -187,9 +186,9 @@ test "a value that only a withdrawn version would set counts as one of a field's
   never_gold = [kept("name"), Kept { ..kept("tier"), never_sets: ["gold"] }]
   var suite = Suite {
     versions: [
-      keeping("v1", never_gold),
-      keeping("v2", [kept("name"), kept("tier")]),
-      keeping("v3", never_gold),
+      toy("v1", never_gold),
+      toy("v2", [kept("name"), kept("tier")]),
+      toy("v3", never_gold),
     ],
     samples: gold_and_free(),
   }
