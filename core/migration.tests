@@ -1,10 +1,11 @@
 // Migrations in plans of the user's own.
 
 import mixedfleet { AcceptableLoss, Fields, Finding, Refusal, Stage, check_rollout }
-import ./fleets { TierDesign, tier_fleet }
 import ./helpers { headlines, may_lose, may_misread, shown }
 import ./scripts { Edit, adding_tiers, bringing, renaming }
-import ./toys { Row, kept, name_in, narrow, renamed, suite_of, toy, wide }
+import ./toys {
+  Row, fleet_of, kept, name_in, narrow, renamed, suite_of, tiered, toy, untiered, wide,
+}
 
 const gradual: List<Stage> = [:run(["v1", "v2"]), :migrate("titles", ["v2"]), :run(["v2", "v3"])]
 const offline: List<Stage> = [:run(["v1"]), :migrate("titles", []), :run(["v3"])]
@@ -166,7 +167,7 @@ test "a migration isn't blamed for putting a misreading right, but is for destro
 
 test "a migration isn't blamed for a value that an update had already lost" {
   script: List<Edit> = [each(Edit.drop("other"), Edit.fill("tier", "free"))]
-  var suite = tier_fleet([TierDesign { editing: :anew }, TierDesign { tier: :exact }], [])
+  var suite = fleet_of([untiered(:anew), tiered()])
   suite.versions[1] = bringing(suite.versions[1], "tiers", script)
   is_accepted = each(true, false)
   if is_accepted { suite.acceptable.push(may_lose("tier", "v1")) }
@@ -248,13 +249,9 @@ test "a backfill doesn't hide a migration's loss, but may mend it" {
 
 test "a loss that only a stopped version would have seen excuses nothing after a migration" {
   // v2's updates drop the name's old column. That's accepted, but it's only a loss while v1 runs.
-  designs = [
-    TierDesign { name_columns: :old, tier: :exact },
-    TierDesign { name_columns: :new, tier: :exact, editing: :anew },
-    TierDesign { name_columns: :old, tier: :exact },
-  ]
+  fleet = [tiered(), tiered(:exact, :anew).with_name_in(["title"]), tiered()]
 
-  var suite = tier_fleet(designs, [may_lose("name", "v2")])
+  var suite = fleet_of(fleet, [may_lose("name", "v2")])
   for edit version in suite.versions {
     version.write = toy("", [name_in(["title", "name"]), kept("tier")]).write
     version.read_only = ["name"]

@@ -6,13 +6,15 @@ import mixedfleet {
 }
 import ./fleets { Odds, TierDesign, TierReading, odd_tier_fleet, tier_fleet }
 import ./helpers { headlines, may_lose, may_misread, named, shown }
-import ./toys { Editing, Row, Toy, blank_cell, kept, name_in, refuse_write }
+import ./toys {
+  Editing, GoldReading, Kept, Row, Toy, blank_cell, fleet_of, kept, name_in, refuse_write, showing,
+  tiered, untiered, with_clearing,
+}
 
-const renaming: List<TierDesign> = [
-  TierDesign { name_columns: :old },
-  TierDesign { name_columns: :both },
-  TierDesign { name_columns: :new },
-]
+// The name's column goes from "name" to "title". v2 writes both, and prefers to read the new one.
+fn renaming(usual: Toy = untiered()) -> List<Toy> {
+  [usual, usual.with_name_in(["title", "name"]), usual.with_name_in(["title"])]
+}
 
 const destroyed_edit = """
   v2 loses name: expected "Bo", found "Ann"
@@ -23,7 +25,7 @@ const destroyed_edit = """
   """
 
 test "there's no route through a backfill that destroys an edit" {
-  report = check(tier_fleet(renaming, [may_misread("name", "v2")]))
+  report = check(fleet_of(renaming(), [may_misread("name", "v2")]))
   expect report.route is none
   expect report.table.is_safe_together("v1", "v2") and report.table.is_safe_together("v2", "v3")
   expect shown(report.findings).has(destroyed_edit)
@@ -31,7 +33,7 @@ test "there's no route through a backfill that destroys an edit" {
 
 test "a backfill's loss that's accepted in storing opens the route, and is listed" {
   by: Str? = each(some("v2"), none)
-  report = check(tier_fleet(renaming, [may_misread("name", "v2"), may_lose("name", by)]))
+  report = check(fleet_of(renaming(), [may_misread("name", "v2"), may_lose("name", by)]))
   expect report.route
     == some([Hop { from: "v1", to: "v2" }, Hop { from: "v2", to: "v3", needs_backfill: true }])
   expect headlines(report.accepted).has(`v2 misreads name: expected "Bo", found "Ann"`)
@@ -41,18 +43,18 @@ test "a backfill's loss that's accepted in storing opens the route, and is liste
 const ends_in_backfill: List<Stage> = [:run(["v1", "v2"]), :backfill("v2")]
 
 test "a plan that ends with the backfill fails, whatever another version may lose" {
-  var suite = tier_fleet(renaming[..2], [may_misread("name", "v2")])
+  var suite = fleet_of(renaming()[..2], [may_misread("name", "v2")])
   if each(false, true) { suite.acceptable.push(may_lose("name", "v1")) }
   expect shown(check_rollout(suite, ends_in_backfill).findings) == [destroyed_edit]
 }
 
 test "a misreading that wasn't accepted doesn't hide the backfill's loss" {
-  expect headlines(check_rollout(tier_fleet(renaming[..2], []), ends_in_backfill).findings)
+  expect headlines(check_rollout(fleet_of(renaming()[..2]), ends_in_backfill).findings)
     == [`v2 misreads name: expected "Bo", found "Ann"`, `v2 loses name: expected "Bo", found "Ann"`]
 }
 
-fn tiers(tiers: [TierReading], take acceptable: List<AcceptableLoss>) -> Suite<Row> {
-  tier_fleet(tiers.map(tier => TierDesign { tier }), acceptable)
+fn tiers(readings: [GoldReading], take acceptable: List<AcceptableLoss>) -> Suite<Row> {
+  fleet_of(readings.map(gold => tiered(gold)), acceptable)
 }
 
 fn backfilled_by(version: Str) -> List<Stage> {
@@ -105,11 +107,11 @@ test "of two backfills that misread a value, only one that destroys it is blamed
 
 // v2 and v3 misread "gold" but pass it on. v4 reads it, once the name's old column has gone.
 fn relay() -> Suite<Row> {
-  var suite = tier_fleet(
+  var suite = fleet_of(
     [
-      TierDesign { name_columns: :old, tier: :exact, editing: :anew },
-      TierDesign { name_columns: :both, tier: :gold_as_other },
-      TierDesign { name_columns: :new, tier: :gold_as_other },
+      tiered(:exact, :anew),
+      tiered(:gold_as_other).with_name_in(["title", "name"]),
+      tiered(:gold_as_other).with_name_in(["title"]),
     ],
     [may_misread("tier")],
   )
@@ -138,7 +140,7 @@ test "a route is found even if the version that clears its backfill starts a hop
 
 test "a backfill isn't blamed for a value that an update had already lost" {
   is_accepted = each(true, false)
-  var suite = tier_fleet([TierDesign { editing: :anew }, TierDesign { tier: :exact }], [])
+  var suite = fleet_of([untiered(:anew), tiered()])
   if is_accepted { suite.acceptable.push(may_lose("tier", "v1")) }
   outcome = check_rollout(suite, ends_in_backfill)
   expect outcome.passed() == is_accepted
@@ -150,7 +152,7 @@ fn is_gold(record: Fields, _field: Str) -> Bool { record.get("tier") == "gold" }
 fn has_no_tier(record: Fields, _field: Str) -> Bool { not record.has("tier") }
 
 test "a backfill that leaves a field out owes the right value, and not a misread one" {
-  suite = tiers([:gold_as_free, :exact, :unknown], [may_misread("tier")])
+  suite = fleet_of([tiered(:gold_as_free), tiered(), untiered()], [may_misread("tier")])
   gold_only = Version { ..suite.versions[1], can_set: is_gold }
   reader = Version { ..suite.versions[0], can_set: has_no_tier, read_only: ["name", "tier"] }
   stages: List<Stage> = [:run(["v1", "v2"]), :backfill("v3"), :run(["v2"])]
@@ -167,10 +169,7 @@ test "a backfill that leaves a field out owes the right value, and not a misread
 
 test "an update can't store what it misread, even once no version that runs could tell" {
   stages: List<Stage> = [:run(["v1"]), each(Stage.run(["v2"]), Stage.backfill("v2"))]
-  designs = [
-    TierDesign { tier: :exact },
-    TierDesign { tier: :gold_as_free, editing: :writing_back },
-  ]
+  fleet = [tiered(), tiered(:gold_as_free, :writing_back)]
   loss = """
     v2 loses tier: expected "gold", found "free"
       1. v1 writes name = "Ann", tier = "gold"
@@ -178,19 +177,15 @@ test "an update can't store what it misread, even once no version that runs coul
       3. v2 reads it
     """
 
-  expect shown(check_rollout(tier_fleet(designs, [may_misread("tier")]), stages).findings).has(loss)
-  outcome = check_rollout(tier_fleet(designs, [may_misread("tier"), may_lose("tier")]), stages)
+  expect shown(check_rollout(fleet_of(fleet, [may_misread("tier")]), stages).findings).has(loss)
+  outcome = check_rollout(fleet_of(fleet, [may_misread("tier"), may_lose("tier")]), stages)
   expect outcome.passed() and shown(outcome.accepted).has(loss)
 }
 
 test "a route may end in versions that misread a value, but not in one whose updates destroy it" {
   editing = each(Editing.in_place, Editing.writing_back)
-  designs = [
-    TierDesign { tier: :exact },
-    TierDesign { tier: :gold_as_free },
-    TierDesign { tier: :gold_as_free, editing },
-  ]
-  report = check(tier_fleet(designs, [may_misread("tier")]))
+  fleet = [tiered(), tiered(:gold_as_free), tiered(:gold_as_free, editing)]
+  report = check(fleet_of(fleet, [may_misread("tier")]))
   expect report.table.is_safe_together("v1", "v2") and report.table.is_safe_together("v2", "v3")
   expect (report.route is none) == (editing == :writing_back)
 }
@@ -221,12 +216,14 @@ test "whatever may be misread, no step of a plan that passes wipes out a stored 
   }
 }
 
+// v1 misreads "gold", v2 shows it for a missing tier, and v3 doesn't know the tier.
+fn gold_by_default(take acceptable: List<AcceptableLoss>) -> Suite<Row> {
+  golden = Toy { fields: [kept("name"), Kept { ..showing("tier", "gold"), blanks: :stored }] }
+  with_clearing(fleet_of([tiered(:gold_as_free), golden, untiered()], acceptable))
+}
+
 test "an accepted misreading doesn't excuse a backfill whose loss another version's default hides" {
-  suite = odd_tier_fleet(
-    [TierDesign { tier: :gold_as_free }, TierDesign { tier: :exact }, TierDesign {}],
-    [(2, :defaults_to_gold)],
-    [may_misread("tier")],
-  )
+  suite = gold_by_default([may_misread("tier")])
 
   outcome = check_rollout(suite, [:run(["v2", "v1"]), :backfill("v3"), :run(["v1", "v2"])])
   expect headlines(outcome.findings).has(`v3 loses tier: expected "gold", found nothing`)
@@ -241,24 +238,16 @@ test "a backfill isn't cleared by a version that a refused backfill keeps the re
 }
 
 test "a backfill isn't cleared by a default that shows once the field has been dropped" {
-  suite = odd_tier_fleet(
-    [TierDesign { tier: :gold_as_free }, TierDesign { tier: :exact }, TierDesign {}],
-    [(2, :defaults_to_gold)],
-    [may_misread("tier"), may_lose("tier", "v3")],
-  )
+  suite = gold_by_default([may_misread("tier"), may_lose("tier", "v3")])
 
   outcome = check_rollout(suite, [:run(["v2"]), :backfill("v1"), :backfill("v3"), :run(["v2"])])
   expect headlines(outcome.findings) == [`v1 loses tier: expected "gold", found "free"`]
 }
 
 test "an update that's skipped because its version misread the old value is a loss in storing" {
-  suite = odd_tier_fleet(
-    [TierDesign { tier: :gold_as_free }, TierDesign { tier: :exact }],
-    [(1, :skips_unchanged)],
-    [may_misread("tier", each(none, some("v1")))],
-  )
-
-  report = check(suite)
+  skipping = Toy { ..tiered(:gold_as_free), skips_unchanged: true }
+  suite = fleet_of([skipping, tiered()], [may_misread("tier", each(none, some("v1")))])
+  report = check(with_clearing(suite))
   expect not report.table.is_safe_together("v1", "v2") and report.route is none
   expect shown(report.findings) == [
     """
@@ -296,8 +285,7 @@ test "whatever may be misread, each update of a pair that's safe together reache
 
 test "an update that lets a version read the right value again loses nothing" {
   // v3 finds no name in v1's records, until an update by v2 has filled in the new column.
-  designs = renaming.map(own => TierDesign { ..own, tier: :exact, editing: :writing_back })
-  suite = tier_fleet(designs, [may_misread("name", "v3")])
+  suite = fleet_of(renaming(tiered(:exact, :writing_back)), [may_misread("name", "v3")])
   outcome = check_rollout(suite, [:run(["v1"]), :run(["v2", "v3"])])
   expect headlines(outcome.findings) == []
   expect headlines(outcome.accepted) == [`v3 misreads name: expected "Ann", found nothing`]

@@ -1,7 +1,6 @@
 import ./acceptance { AcceptableLoss }
-import ./fleets { TierDesign, tier_fleet }
 import ./search { run_rollout }
-import ./toys { Row, narrow, renamed, strict, suite_of, wide }
+import ./toys { Row, fleet_of, narrow, renamed, strict, suite_of, untiered, wide }
 import ./version { Version }
 
 fn point_in(take versions: List<Version<Row>>, stages: [Stage]) -> RollbackPoint? {
@@ -35,8 +34,8 @@ test "a backfill that drops a retired field is the point" {
 }
 
 test "a backfill that stores what its version misread is the point" {
-  suite = tier_fleet(
-    [TierDesign { name_columns: :old }, TierDesign { name_columns: :both }],
+  suite = fleet_of(
+    [untiered(), untiered().with_name_in(["title", "name"])],
     [AcceptableLoss { field: "name", during: :reading }],
   )
 

@@ -1,10 +1,9 @@
 // Small migrations for the tests, and the fleets that bring them.
 
 import ./acceptance { AcceptableLoss }
-import ./fleets { TierDesign, tier_fleet }
 import ./helpers { named }
 import ./suite { Suite }
-import ./toys { Row, renamed, suite_of }
+import ./toys { Row, fleet_of, renamed, suite_of, tiered, untiered }
 import ./version { Migration, Refusal, Version }
 
 // One line of a script. Those with two columns go from the first to the second.
@@ -61,7 +60,7 @@ pub fn renaming(titles: Edit, take acceptable: List<AcceptableLoss> = []) -> Sui
 
 // v2 adds a tier, which its migration fills in. Ann's is "gold", and Bo has none.
 pub fn adding_tiers() -> Suite<Row> {
-  var suite = tier_fleet([TierDesign {}, TierDesign { tier: :exact }], [])
+  var suite = fleet_of([untiered(), tiered()])
   suite.versions[1] = bringing(suite.versions[1], "tiers", [:fill("tier", "free")])
   suite.samples[1] = named("Bo")
   suite

@@ -126,6 +126,19 @@ pub fn wide(name: Str, absence: Absence = :left_out) -> Version<Row> {
   toy(name, [kept("name"), phone(absence)], :writing_back)
 }
 
+// These two are for `fleet_of`. The first knows only the name, and the second the tier too.
+pub fn untiered(editing: Editing = :in_place) -> Toy { Toy { fields: [kept("name")], editing } }
+
+pub fn tiered(gold: GoldReading = :exact, editing: Editing = :in_place) -> Toy {
+  Toy { fields: [kept("name"), tier_read(gold)], editing }
+}
+
+// The same toy, with its name in these columns.
+pub fn Toy.with_name_in(take self, take columns: List<Text>) -> Toy {
+  @fields[0] = name_in(columns)
+  self
+}
+
 // Each of these can take the place of one of a version's functions.
 pub fn sets_nothing(_record: Fields, _field: Str) -> Bool { false }
 pub fn write_nothing(_fields: Fields) -> Row { [] }
