@@ -4,11 +4,13 @@
 
 import ./acceptance { AcceptableLoss, Access }
 import ./chain { Action, Finding, Step }
+import ./declarations { Excused, Field, Withheld, all_but, anyone_may, migrations_may_lose }
 import ./fleets {
-  Chore, ColumnDesign, Knowing, Odds, Plan, TierDesign, TierReading, column_fleet, odd_tier_fleet,
+  Chore, ColumnDesign, Knowing, Odds, TierDesign, TierReading, column_fleet, odd_tier_fleet,
   tier_fleet,
 }
 import ./helpers { named }
+import ./rollouts { LongerRollout, MigratingRollout, MixedRollout, OneOfThree }
 import ./schedule { Stage }
 import ./scripts { Script, with_scripts }
 import ./search { run_rollout }
@@ -709,68 +711,35 @@ fn expect_agreement(suite: Suite<Row>, stages: [Stage]) {
 
 fn shown(finding: read Finding?) -> Text? { finding.map(own => "{own}") }
 
-pub type Pick = Int where 1 <= it <= 3
-type Move = together(Pick, Pick) | backfill(Pick)
-type Moves = List<Move> where 2 <= it.size <= 4
-pub type Field = name | tier
-
-fn stage_of(move: Move) -> Stage {
-  match move {
-    :together(a, b) => :run(["v{a}", "v{b}"])
-    :backfill(a) => :backfill("v{a}")
-  }
-}
-
-fn anyone_may(during: Access) -> List<AcceptableLoss> {
-  ["name", "tier"].map(field => AcceptableLoss { field, during })
-}
-
 test "with every loss accepted, those that are listed are the model's" (
   designs: [TierDesign; 3],
-  moves: Moves,
+  rollout: LongerRollout,
 ) {
   suite = tier_fleet(designs, anyone_may(:reading) + anyone_may(:storing))
   for max_updates in [1, 2] {
-    expect_agreement(Suite { ..suite, max_updates }, moves.map(stage_of))
+    expect_agreement(Suite { ..suite, max_updates }, rollout.stages())
   }
 }
 
 test "with every misreading accepted, a rollout passes just if its losses in storing are too" (
   designs: [TierDesign; 3],
-  moves: Moves,
-  may_lose: [(Field, Pick); 2],
+  rollout: LongerRollout,
+  may_lose: [(Field, OneOfThree); 2],
 ) {
   declared = may_lose.map(((field, by)) => AcceptableLoss { field: "{field}", by: "v{by}" })
   suite = tier_fleet(designs, anyone_may(:reading) + declared)
   for max_updates in [1, 2] {
-    expect_agreement(Suite { ..suite, max_updates }, moves.map(stage_of))
+    expect_agreement(Suite { ..suite, max_updates }, rollout.stages())
   }
-}
-
-// Each of the twelve declarations that name a version is made, but for these few.
-pub type Withheld = List<(Field, Pick, Access)> where it.size <= 4
-
-pub fn all_but(withheld: Withheld) -> List<AcceptableLoss> {
-  var declared = List<AcceptableLoss>()
-  for field in Field.all {
-    for by in 1..=3 {
-      for during in Access.all {
-        if withheld.has((field, by, during)) { continue }
-        declared.push(AcceptableLoss { field: "{field}", by: "v{by}", during })
-      }
-    }
-  }
-
-  declared
 }
 
 test "the two agree on defaults, read-only fields, cleared fields and refusals too" (
   designs: [TierDesign; 3],
-  moves: Moves,
+  rollout: LongerRollout,
   odds: Odds,
   withheld: Withheld,
 ) {
-  expect_agreement(odd_tier_fleet(designs, odds, all_but(withheld)), moves.map(stage_of))
+  expect_agreement(odd_tier_fleet(designs, odds, all_but(withheld)), rollout.stages())
 }
 
 type Missing = left_out | blank | free | gold
@@ -778,7 +747,7 @@ type Missing = left_out | blank | free | gold
 // The names are all kept alike, and every version has its own way with the tier.
 test "the two agree on fleets that differ only in the tier" (
   tiers: [(TierReading, Missing, Editing); 3],
-  moves: Moves,
+  rollout: LongerRollout,
   withheld: Withheld,
 ) {
   var odds: Odds = []
@@ -792,7 +761,7 @@ test "the two agree on fleets that differ only in the tier" (
   }
 
   designs = tiers.map(((tier, _, editing)) => TierDesign { tier, editing })
-  expect_agreement(odd_tier_fleet(designs, odds, all_but(withheld)), moves.map(stage_of))
+  expect_agreement(odd_tier_fleet(designs, odds, all_but(withheld)), rollout.stages())
 }
 
 test "a default is still owed after an update that stored it was accepted as a loss" {
@@ -829,11 +798,11 @@ fn last_set(chain: [Step], field: Str) -> Change? {
 // This asks neither model, but only the finding's own chain.
 test "whatever may be misread, no finding's reader gets the value that was last set" (
   designs: [TierDesign; 3],
-  moves: Moves,
+  rollout: LongerRollout,
   odds: Odds,
 ) {
   suite = odd_tier_fleet(designs, odds, anyone_may(:reading))
-  unharmed = run_rollout(suite, moves.map(stage_of)).findings.first_where(finding => {
+  unharmed = run_rollout(suite, rollout.stages()).findings.first_where(finding => {
     :lost(loss) = finding.problem else return false
     last_set(finding.chain, loss.field) == Change { field: loss.field, value: loss.found }
   })
@@ -841,32 +810,10 @@ test "whatever may be misread, no finding's reader gets the value that was last 
   expect shown(unharmed) == none
 }
 
-type Bringer = Int where 2 <= it <= 3
-type Beside = List<Pick> where it.size <= 2
-data Migrating { bringer: Bringer, beside: Beside, then: Move? }
-type Migratings = List<Migrating> where 1 <= it.size <= 2
-data Rollout { first: Move, between: Migratings, last: Move }
-
-fn Rollout.stages(self) -> List<Stage> {
-  var stages: List<Stage> = [stage_of(@first)]
-  for own in @between {
-    stages.push(:migrate("m{own.bringer}", own.beside.map(pick => "v{pick}")))
-    if own.then is some(move) { stages.push(stage_of(move)) }
-  }
-
-  stages + [stage_of(@last)]
-}
-
-pub type Excused = List<(Field, Bringer)> where it.size <= 4
-
-pub fn migrations_may_lose(excused: Excused) -> List<AcceptableLoss> {
-  excused.map(((field, by)) => AcceptableLoss { field: "{field}", by: "m{by}" })
-}
-
 test "the two agree on plans with migrations" (
   designs: [TierDesign; 3],
   scripts: [Script; 2],
-  rollout: Rollout,
+  rollout: MigratingRollout,
   odds: Odds,
   withheld: Withheld,
   excused: Excused,
@@ -882,8 +829,8 @@ test "the two agree on plans with migrations" (
 test "the two agree on two updates around one migration" (
   designs: [TierDesign; 3],
   script: Script,
-  picks: [Pick; 3],
-  beside: Pick?,
+  picks: [OneOfThree; 3],
+  beside: OneOfThree?,
   withheld: Withheld,
   excused: Excused,
 ) {
@@ -919,11 +866,11 @@ test "a backfill that drops what a migration filled in loses it for a later vers
 test "the two agree on fleets that keep the tier in either of two columns" (
   designs: [ColumnDesign; 4],
   chores: [Chore; 2],
-  plan: Plan,
+  rollout: MixedRollout,
 ) {
   var suite = column_fleet(designs, chores, anyone_may(:reading) + anyone_may(:storing))
   if each(false, true) { suite.samples.push(named("Cy")) }
-  expect_agreement(suite, plan.stages())
+  expect_agreement(suite, rollout.stages())
 }
 
 test "a default that shows once a backfill has erased a filled value isn't owed in turn" {

@@ -1,10 +1,11 @@
 // What a migration fills in, for a version that's yet to start.
 
 import mixedfleet { Change, Fields, Hop, Stage, Suite, Version, check, check_rollout }
-import ./fleets { Chore, ColumnDesign, Knowing, Plan, TierValue, column_fleet }
+import ./fleets { Chore, ColumnDesign, Knowing, TierValue, column_fleet }
 import ./helpers {
   declarations_needed, gold_and_free, headlines, may_lose, may_misread, named, person, shown,
 }
+import ./rollouts { MixedRollout }
 import ./scripts { Edit, bringing }
 import ./toys { Editing, Kept, Row, kept, name_in, showing, toy }
 
@@ -280,9 +281,9 @@ fn expect_fills_kept(suite: Suite<Row>, stages: [Stage]) {
 test "any step that takes a filled value from a later version is blamed" (
   designs: [ColumnDesign; 4],
   chores: [Chore; 2],
-  plan: Plan,
+  rollout: MixedRollout,
 ) {
-  expect_fills_kept(column_fleet(designs, chores, []), plan.stages())
+  expect_fills_kept(column_fleet(designs, chores, []), rollout.stages())
 }
 
 test "so it is for each two migrations, with any stage between them and the first to know the tier" {

@@ -12,7 +12,7 @@
 
 import ./acceptance { AcceptableLoss }
 import ./helpers { gold_and_free }
-import ./schedule { Stage }
+import ./rollouts { OneOfThree }
 import ./scripts { Edit, bringing }
 import ./suite { Suite }
 import ./toys {
@@ -109,8 +109,6 @@ pub type Oddity =
   | writes_no_tier
   | skips_unchanged
 
-pub type OneOfThree = Int where 1 <= it <= 3
-
 // Each oddity comes with the number of its version.
 pub type Odds = List<(OneOfThree, Oddity)> where it.size <= 4
 
@@ -196,26 +194,4 @@ fn Chore.script(self) -> List<Edit> {
     :move_to_level => [:move("tier", "level")]
     :add_ten(column) => [:add_ten("{column}")]
   }
-}
-
-type Pick = Int where 1 <= it <= 4
-type Bringer = Int where 2 <= it <= 3
-type Beside = List<Pick> where it.size <= 2
-type Move = together(Pick, Pick) | backfill(Pick) | migrate(Bringer, Beside)
-type Moves = List<Move> where 1 <= it.size <= 3
-
-// A plan for four versions and two migrations.
-pub data Plan { first: (Pick, Pick), moves: Moves, last: Pick }
-
-pub fn Plan.stages(self) -> List<Stage> {
-  var stages: List<Stage> = [:run(["v{@first.0}", "v{@first.1}"])]
-  for move in @moves {
-    stages.push(match move {
-      :together(a, b) => :run(["v{a}", "v{b}"])
-      :backfill(a) => :backfill("v{a}")
-      :migrate(by, beside) => :migrate("m{by}", beside.map(pick => "v{pick}"))
-    })
-  }
-
-  stages + [:run(["v{@last}"])]
 }

@@ -3,6 +3,7 @@
 
 import ./chain { Finding, Step }
 import ./fleets { PhoneDesign, Quirks, ReadOnly, phone_fleet }
+import ./rollouts { MigratingRollout, PlainRollout }
 import ./schedule { Stage }
 import ./scripts { OtherEdit, Script, with_scripts }
 import ./search { run_rollout }
@@ -270,30 +271,19 @@ fn expect_agreement(suite: Suite<Row>, stages: [Stage]) {
   for finding in outcome.findings { expect_real(suite, finding) }
 }
 
-type Pick = Int where 1 <= it <= 3
-type Move = together(Pick, Pick) | backfill(Pick)
-type Moves = List<Move> where 1 <= it.size <= 4
-
-fn stage_of(move: Move) -> Stage {
-  match move {
-    :together(a, b) => :run(["v{a}", "v{b}"])
-    :backfill(a) => :backfill("v{a}")
-  }
-}
-
 test "a rollout passes just if the model's does, and its findings replay" (
   designs: [PhoneDesign; 3],
-  moves: Moves,
+  rollout: PlainRollout,
 ) {
-  expect_agreement(phone_fleet(designs), moves.map(stage_of))
+  expect_agreement(phone_fleet(designs), rollout.stages())
 }
 
 test "the same goes for versions with defaults and read-only fields" (
   designs: [PhoneDesign; 3],
   quirks: [Quirks; 3],
-  moves: Moves,
+  rollout: PlainRollout,
 ) {
-  expect_agreement(phone_fleet(designs, quirks), moves.map(stage_of))
+  expect_agreement(phone_fleet(designs, quirks), rollout.stages())
 }
 
 // Drawn fleets mostly fail for some other reason, so this tries each mix that differs in no more.
@@ -327,27 +317,14 @@ test "a finding replays even if its reader would refuse the record between two b
   for finding in findings { expect_real(suite, finding) }
 }
 
-type Bringer = Int where 2 <= it <= 3
-type Beside = List<Pick> where it.size <= 2
-data Migrating { bringer: Bringer, beside: Beside, then: Move? }
-type Migratings = List<Migrating> where 1 <= it.size <= 2
-
 test "the same goes for a plan with migrations" (
   designs: [PhoneDesign; 3],
   quirks: [Quirks; 3],
   scripts: [Script; 2],
-  ends: [Move; 2],
-  between: Migratings,
+  rollout: MigratingRollout,
 ) {
-  var stages: List<Stage> = [stage_of(ends[0])]
-  for own in between {
-    stages.push(:migrate("m{own.bringer}", own.beside.map(pick => "v{pick}")))
-    if own.then is some(move) { stages.push(stage_of(move)) }
-  }
-
-  stages.push(stage_of(ends[1]))
   suite = if each(false, true) { phone_fleet(designs, quirks) } else { phone_fleet(designs) }
-  expect_agreement(with_scripts(suite, scripts, "phone"), stages)
+  expect_agreement(with_scripts(suite, scripts, "phone"), rollout.stages())
 }
 
 test "the same goes for each migration of the phone, with each way to treat a missing one" {

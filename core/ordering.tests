@@ -1,10 +1,11 @@
 // A plan's verdict doesn't depend on the order in which a stage's versions are named.
 
 import mixedfleet { Fields, Stage, Suite, Version, check_rollout }
-import ./fleets { Chore, ColumnDesign, Knowing, Plan, TierValue, column_fleet }
+import ./fleets { Chore, ColumnDesign, Knowing, TierValue, column_fleet }
 import ./helpers {
   declarations_needed, gold_and_free, headlines, may_lose, may_misread, named, person, shown,
 }
+import ./rollouts { MixedRollout }
 import ./scripts { bringing }
 import ./search { run_rollout }
 import ./toys { Editing, Kept, Row, kept, sets_nothing, showing, toy }
@@ -122,11 +123,11 @@ fn expect_same_in_reverse(suite: Suite<Row>, stages: [Stage]) {
 test "a plan needs the same declarations, in whatever order its versions are named" (
   designs: [ColumnDesign; 4],
   chores: [Chore; 2],
-  plan: Plan,
+  rollout: MixedRollout,
 ) {
   var suite = Suite { ..column_fleet(designs, chores, []), max_updates: 2 }
   if each(false, true) { suite.samples.push(named("Cy")) }
-  expect_same_in_reverse(suite, plan.stages())
+  expect_same_in_reverse(suite, rollout.stages())
 }
 
 fn any_design() -> ColumnDesign {

@@ -2,14 +2,14 @@
 // out here, and not taken from the code that plans them.
 
 import ./acceptance { AcceptableLoss }
-import ./blame_model {
-  Excused, Field, Pick, Withheld, all_but, has_only_declared_losses, migrations_may_lose,
-}
+import ./blame_model { has_only_declared_losses }
+import ./declarations { Excused, Field, Withheld, all_but, migrations_may_lose }
 import ./fleets {
   NameColumns, Odds, PhoneDesign, Quirks, TierDesign, odd_tier_fleet, phone_fleet, tier_fleet,
 }
 import ./model { model_passes }
 import ./report { Report, report_on }
+import ./rollouts { OneOfThree }
 import ./route { Hop }
 import ./schedule { Stage }
 import ./scripts { NameEdit, Script, with_scripts }
@@ -149,7 +149,7 @@ fn expect_as_if_absent(unmarked: Suite<Row>, withdrawn: [Text]) {
 
 test "the route and the rollback point are those of the suite without its withdrawn versions" (
   designs: [PhoneDesign; 5],
-  withdrawn: [Pick; 2],
+  withdrawn: [OneOfThree; 2],
 ) {
   expect_as_if_absent(phone_fleet(designs), withdrawn.map(pick => "v{pick + 1}"))
 }

@@ -1,8 +1,9 @@
 // A field that nobody has set stays that way through a backfill by a version that knows it.
 
 import mixedfleet { Fields, Hop, Stage, Step, Suite, check, check_rollout }
-import ./fleets { Chore, ColumnDesign, Plan, column_fleet }
+import ./fleets { Chore, ColumnDesign, column_fleet }
 import ./helpers { gold_and_free, headlines, named, shown }
+import ./rollouts { MixedRollout }
 import ./scripts { bringing }
 import ./search { run_rollout }
 import ./toys { Kept, Row, Toy, kept, name_in, sets_nothing, showing, toy }
@@ -137,10 +138,10 @@ fn sets_tier(suite: Suite<Row>, chain: [Step]) -> Bool {
 test "if nobody has set a field, no other step is blamed for its not being empty" (
   designs: [ColumnDesign; 4],
   chores: [Chore; 2],
-  plan: Plan,
+  rollout: MixedRollout,
 ) {
   suite = column_fleet(designs, chores, [])
-  for finding in run_rollout(suite, plan.stages()).findings {
+  for finding in run_rollout(suite, rollout.stages()).findings {
     if finding.culprit().action is :update(_) or sets_tier(suite, finding.chain) { continue }
     expect finding.problem is :lost(loss) and loss.expected is not none
   }

@@ -1,8 +1,9 @@
 // When a version that has stopped can show that an empty field is only being misread.
 
 import mixedfleet { Fields, Stage, Suite, Version, check, check_rollout }
-import ./fleets { Chore, ColumnDesign, Knowing, Plan, TierValue, column_fleet }
+import ./fleets { Chore, ColumnDesign, Knowing, TierValue, column_fleet }
 import ./helpers { declarations_needed, headlines, may_misread, named, person, shown }
+import ./rollouts { MixedRollout }
 import ./scripts { bringing }
 import ./toys { Editing, Kept, Row, kept, sets_nothing, toy }
 
@@ -71,9 +72,9 @@ fn expect_bystander_changes_nothing(take suite: Suite<Row>, stages: [Stage]) {
 test "a version that could never read the tier changes no verdict by having run earlier" (
   designs: [ColumnDesign; 4],
   chores: [Chore; 2],
-  plan: Plan,
+  rollout: MixedRollout,
 ) {
-  expect_bystander_changes_nothing(column_fleet(designs, chores, []), plan.stages())
+  expect_bystander_changes_nothing(column_fleet(designs, chores, []), rollout.stages())
 }
 
 test "nor does it before any update or migration that may store a default" {
