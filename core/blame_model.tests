@@ -711,7 +711,7 @@ fn expect_agreement(suite: Suite<Row>, stages: [Stage]) {
 
 fn shown(finding: read Finding?) -> Text? { finding.map(own => "{own}") }
 
-test "with every loss accepted, those that are listed are the model's" (
+test "with every loss accepted, those that are listed are the second model's" (
   designs: [TierDesign; 3],
   rollout: LongerRollout,
 ) {
@@ -733,7 +733,7 @@ test "with every misreading accepted, a rollout passes just if its losses in sto
   }
 }
 
-test "the two agree on defaults, read-only fields, cleared fields and refusals too" (
+test "the second model agrees on defaults, read-only fields, cleared fields and refusals too" (
   designs: [TierDesign; 3],
   rollout: LongerRollout,
   odds: Odds,
@@ -745,7 +745,7 @@ test "the two agree on defaults, read-only fields, cleared fields and refusals t
 type Missing = left_out | blank | free | gold
 
 // The names are all kept alike, and every version has its own way with the tier.
-test "the two agree on fleets that differ only in the tier" (
+test "the second model agrees on fleets that differ only in the tier" (
   tiers: [(TierReading, Missing, Editing); 3],
   rollout: LongerRollout,
   withheld: Withheld,
@@ -810,7 +810,7 @@ test "whatever may be misread, no finding's reader gets the value that was last 
   expect shown(unharmed) == none
 }
 
-test "the two agree on plans with migrations" (
+test "the second model agrees on plans with migrations" (
   designs: [TierDesign; 3],
   scripts: [Script; 2],
   rollout: MigratingRollout,
@@ -826,7 +826,7 @@ test "the two agree on plans with migrations" (
 }
 
 // The model is too slow for two updates on a longer plan.
-test "the two agree on two updates around one migration" (
+test "the second model agrees on two updates around one migration" (
   designs: [TierDesign; 3],
   script: Script,
   picks: [OneOfThree; 3],
@@ -863,7 +863,7 @@ test "a backfill that drops what a migration filled in loses it for a later vers
   expect_agreement(suite, [:run(["v2"]), :migrate("m2", ["v1"]), :backfill("v2"), :run(["v3"])])
 }
 
-test "the two agree on fleets that keep the tier in either of two columns" (
+test "the second model agrees on fleets that keep the tier in either of two columns" (
   designs: [ColumnDesign; 4],
   chores: [Chore; 2],
   rollout: MixedRollout,

@@ -40,7 +40,7 @@ test "a backfill can't erase what a migration filled in" {
     """)
 }
 
-test "each version that erases it has to be declared" {
+test "each version that erases a filled value has to be declared" {
   var suite = early_tiers(:anew)
   (excused, other) = each(("v1", "v2"), ("v2", "v1"))
   suite.acceptable = [may_misread("tier"), may_lose("tier", excused)]
@@ -51,7 +51,7 @@ test "each version that erases it has to be declared" {
   expect check_rollout(suite, backfilled).passed()
 }
 
-test "it may be erased if no version that knows it runs later, or if it's that version's default" {
+test "a filled value may be erased if no later version knows it, or if it's their default" {
   var suite = early_tiers(:anew)
   expect check_rollout(suite, backfilled[..3]).passed()
 
@@ -79,7 +79,7 @@ test "a restart can't pay a credit again" {
     """)
 }
 
-test "there's a route if that's accepted, or if it only pays where there's no credit" {
+test "there's a route if a restart's second credit is accepted, or is never paid" {
   suite = each(
     Suite { ..crediting(:add_ten("credit")), acceptable: [may_lose("credit", "credits")] },
     crediting(:fill("credit", "10")),
@@ -113,7 +113,7 @@ test "a restart can't wipe what the first run moved to a new field" {
   ]
 }
 
-test "a restart may fill the field in afresh after an update" {
+test "a restart may fill a field in afresh after an update" {
   report = check(crediting(:copy_over("name", "credit")))
   expect report.route is not none and report.findings.is_empty()
 }
@@ -132,7 +132,7 @@ test "a restart is blamed even if the credit can only be read after another migr
     == [`credits loses credit: expected "10", found "20"`]
 }
 
-test "another migration may give the field a new value, but can't erase it" {
+test "another migration may replace a filled value, but can't erase it" {
   credit = each(kept("credit"), showing("credit", "0"))
   expect after_credits(:fill("credit", "10"), :copy_over("name", "credit"), credit).is_empty()
 
@@ -151,7 +151,7 @@ fn needing_titles(first: Editing, tier: Kept) -> Suite<Row> {
   suite
 }
 
-test "it can't be erased while its reader still refuses the record" {
+test "a filled value can't be erased while its reader still refuses the record" {
   tier = each(kept("tier"), showing("tier", "paid"))
   found = if tier.shows is none { "nothing" } else { `"paid"` }
   expect headlines(check_rollout(needing_titles(:in_place, tier), backfilled).findings)
@@ -177,7 +177,7 @@ fn read_tier_or_title(row: Row) -> Fields {
   fields
 }
 
-test "nor is one that comes from a field which the migration put right" {
+test "a default that comes from a field which a migration put right isn't a filled value" {
   var suite = needing_titles(:in_place, kept("tier"))
   both = name_in(["name", "title"])
   suite.versions[1] = toy("v2", [both, Kept { ..kept("tier"), stores: "free" }])
@@ -186,7 +186,7 @@ test "nor is one that comes from a field which the migration put right" {
   expect shown(check_rollout(suite, stages).findings).is_empty()
 }
 
-test "a backfill can't store its own misreading of it, even if its reader needed it filled" {
+test "a backfill can't store its misreading of a filled value, even if the reader needs one" {
   var suite = early_tiers(:in_place)
   misreader = toy("v2", [kept("name"), Kept { ..kept("tier"), never_sets: ["free"] }])
   suite.versions[1] = Version {
@@ -286,7 +286,7 @@ test "any step that takes a filled value from a later version is blamed" (
   expect_fills_kept(column_fleet(designs, chores, []), rollout.stages())
 }
 
-test "so it is for each two migrations, with any stage between them and the first to know the tier" {
+test "a step that takes a filled value is blamed, for each two migrations and a stage near them" {
   knowing = Knowing { shows: each(none, some(TierValue.paid)) }
   designs = [
     ColumnDesign {},

@@ -271,14 +271,14 @@ fn expect_agreement(suite: Suite<Row>, stages: [Stage]) {
   for finding in outcome.findings { expect_real(suite, finding) }
 }
 
-test "a rollout passes just if the model's does, and its findings replay" (
+test "a rollout passes just if the first model's does, and its findings replay" (
   designs: [PhoneDesign; 3],
   rollout: PlainRollout,
 ) {
   expect_agreement(phone_fleet(designs), rollout.stages())
 }
 
-test "the same goes for versions with defaults and read-only fields" (
+test "the first model agrees on versions with defaults and read-only fields" (
   designs: [PhoneDesign; 3],
   quirks: [Quirks; 3],
   rollout: PlainRollout,
@@ -287,7 +287,7 @@ test "the same goes for versions with defaults and read-only fields" (
 }
 
 // Drawn fleets mostly fail for some other reason, so this tries each mix that differs in no more.
-test "the same goes for every mix of three ways to treat a missing phone" {
+test "the first model agrees on every mix of three ways to treat a missing phone" {
   var designs = List<PhoneDesign>(), quirks = List<Quirks>()
   read_only = each(ReadOnly.the_name, ReadOnly.everything)
   for _ in 0..3 {
@@ -317,7 +317,7 @@ test "a finding replays even if its reader would refuse the record between two b
   for finding in findings { expect_real(suite, finding) }
 }
 
-test "the same goes for a plan with migrations" (
+test "the first model agrees on plans with migrations" (
   designs: [PhoneDesign; 3],
   quirks: [Quirks; 3],
   scripts: [Script; 2],
@@ -327,7 +327,7 @@ test "the same goes for a plan with migrations" (
   expect_agreement(with_scripts(suite, scripts, "phone"), rollout.stages())
 }
 
-test "the same goes for each migration of the phone, with each way to treat a missing one" {
+test "the first model agrees on each migration of the phone, however a missing one is treated" {
   var designs = List<PhoneDesign>(), quirks = List<Quirks>()
   for _ in 0..3 {
     has_phone = each(false, true)

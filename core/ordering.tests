@@ -135,7 +135,7 @@ fn any_design() -> ColumnDesign {
   ColumnDesign { knowing: each(none, some(knowing)), editing: each(Editing.in_place, Editing.anew) }
 }
 
-test "so it does for each pair that runs while a version that has seen the record is away" {
+test "a pair needs the same declarations in either order, while an earlier reader is away" {
   away = ColumnDesign { knowing: Knowing { shows: :free } }
   suite =
     column_fleet([ColumnDesign {}, away, any_design(), any_design()], [:fill(:tier, :paid)], [])

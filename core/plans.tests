@@ -82,7 +82,7 @@ test "the table, the route and the rollback point are the first model's" (
 }
 
 // Few drawn fleets have a route that needs a backfill, and many of these do.
-test "so they are for each fleet that renames a column over three versions" {
+test "the report is the first model's for each fleet that renames a column over three versions" {
   designs = NameColumns.all.map(name_columns => {
     usual = PhoneDesign { name_columns, has_phone: each(false, true) }
     each(usual, PhoneDesign { ..usual, editing: :anew }, PhoneDesign { ..usual, is_strict: true })
@@ -92,7 +92,7 @@ test "so they are for each fleet that renames a column over three versions" {
   expect_right_report(suite, stages => model_passes(suite, stages))
 }
 
-test "with some losses accepted, they're the second model's" (
+test "with some losses accepted, the report is the second model's" (
   designs: [TierDesign; 3],
   odds: Odds,
   withheld: Withheld,
@@ -101,7 +101,7 @@ test "with some losses accepted, they're the second model's" (
   expect_right_report(suite, stages => has_only_declared_losses(suite, stages))
 }
 
-test "so they are for fleets with migrations" (
+test "the report is the second model's for fleets with migrations" (
   designs: [TierDesign; 3],
   scripts: [Script; 2],
   withheld: Withheld,
@@ -112,7 +112,7 @@ test "so they are for fleets with migrations" (
   expect_right_report(suite, stages => has_only_declared_losses(suite, stages))
 }
 
-test "they're the first model's for each two migrations of a renamed column" {
+test "the report is the first model's for each two migrations of a renamed column" {
   editing = each(Editing.writing_back, Editing.anew)
   designs = NameColumns.all.map(name_columns => PhoneDesign { name_columns, editing })
   scripts = [Script { name: each(NameEdit.all) }, Script { name: each(NameEdit.all) }]
@@ -120,7 +120,7 @@ test "they're the first model's for each two migrations of a renamed column" {
   expect_right_report(suite, stages => model_passes(suite, stages))
 }
 
-test "they're the second model's with versions withdrawn, whose migrations still run" (
+test "the report is the second model's with versions withdrawn, whose migrations still run" (
   designs: [TierDesign; 4],
   scripts: [Script; 2],
   is_withdrawn: [Bool; 2],
@@ -154,7 +154,7 @@ test "the route and the rollback point are those of the suite without its withdr
   expect_as_if_absent(phone_fleet(designs), withdrawn.map(pick => "v{pick + 1}"))
 }
 
-test "so they are with misreadings accepted, and migrations on each side of the gap" (
+test "a withdrawn version is as good as absent, with misreadings and migrations around it" (
   designs: [TierDesign; 4],
   scripts: [Script; 3],
 ) {
@@ -257,7 +257,7 @@ test "no route destroys a value, whatever may be misread and whichever other fie
   expect_route_keeps(odd_tier_fleet(designs, odds, []), field, other)
 }
 
-test "nor does a route with migrations" (
+test "no route with migrations destroys a value, whatever may be misread" (
   designs: [TierDesign; 3],
   scripts: [Script; 2],
   odds: Odds,

@@ -203,7 +203,7 @@ fn drop_phone(row: Row, change: Change) -> Row {
   wide("").update(row, change).filter(cell => cell.0 != "phone" or change.field == "phone")
 }
 
-test "so it does if every version knows the field, and none reveals its default" {
+test "dropping a field shows up even if every version knows it, and none reveals its default" {
   keeper = any_phone_keeper(each(:nothing, :the_other))
   dropper = Version { ..keeper, name: "v1", update: drop_phone }
   suite = Suite { versions: [dropper, keeper], samples: with_any_phones(), max_updates: each(1, 2) }

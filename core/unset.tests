@@ -24,13 +24,13 @@ fn storing_free() -> Kept { Kept { ..kept("tier"), stores: "free" } }
 
 const backfilled: List<Stage> = [:run(["v1", "v2"]), :backfill("v2"), :run(["v2", "v3"])]
 
-test "a backfill may fill it in" {
+test "a backfill may fill in a field that was never set" {
   report = check(adding_tier(storing_free(), Kept { ..kept("tier"), is_required: true }))
   expect report.route
     == some([Hop { from: "v1", to: "v2" }, Hop { from: "v2", to: "v3", needs_backfill: true }])
 }
 
-test "a later version may show its default for it" {
+test "after a backfill, a later version may show its default for a field that was never set" {
   expect check_rollout(adding_tier(kept("tier"), showing("tier", "free")), backfilled).passed()
 }
 
@@ -64,7 +64,7 @@ fn renaming_with_tiers() -> Suite<Row> {
   }
 }
 
-test "a migration may fill it in after a backfill, unless a writer left it out" {
+test "a migration may fill in a field after a backfill, unless a writer left it out" {
   var suite = renaming_with_tiers()
   expect "{check(suite)}".contains("""
     Upgrade route:
@@ -85,7 +85,7 @@ test "a migration may fill it in after a backfill, unless a writer left it out" 
     """)
 }
 
-test "a backfill that fills it in has to keep a default that a later version has shown" {
+test "a backfill that fills in a field has to keep a default that a later version has shown" {
   suite = adding_tier(storing_free(), showing("tier", "paid"))
   expect headlines(
     check_rollout(suite, [:run(["v1", "v3"]), :backfill("v2"), :run(["v3"])]).findings

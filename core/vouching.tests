@@ -42,7 +42,7 @@ test "a version that finds no phone in any new record doesn't excuse storing a m
   expect check_rollout(unlisting(:in_place), upgrade).passed()
 }
 
-test "nor does it for having run beside that version at first" {
+test "a stopped version doesn't excuse a stored misreading by having run beside its version" {
   var suite = unlisting(:writing_back)
   suite.acceptable = [may_misread("phone")]
   stages: List<Stage> = [:run(["v2"]), :run(["v1", "v4"]), :run(["v4"])]
@@ -50,7 +50,7 @@ test "nor does it for having run beside that version at first" {
     == [`v4 loses phone: expected nothing, found "unlisted"`]
 }
 
-test "nor does it excuse a migration, even if its reader only comes after another" {
+test "a stopped version doesn't excuse a migration, even if its reader comes after another" {
   var suite = unlisting(:in_place)
   suite.versions[2] = bringing(suite.versions[2], "unlist", [:fill("mobile", "unlisted")])
   suite.versions[3] = bringing(suite.versions[3], "idle", [])
@@ -77,7 +77,7 @@ test "a version that could never read the tier changes no verdict by having run 
   expect_bystander_changes_nothing(column_fleet(designs, chores, []), rollout.stages())
 }
 
-test "nor does it before any update or migration that may store a default" {
+test "a version that could never read the tier excuses no step that may store a default" {
   knowing = Knowing {
     shows: each(none, some(TierValue.free)),
     stores: each(none, some(TierValue.paid)),

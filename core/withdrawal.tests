@@ -28,7 +28,7 @@ test "withdrawing the first or the last version is a mistake in the setup" {
   expect check(withdrawing(suite_of([wide("v1")]), ["v1"])) fails :first_version_withdrawn("v1")
 }
 
-test "the mistake's message names the version" {
+test "the message for a withdrawn first or last version names it" {
   messages = ["v1", "v4"].map(name => "{check(two_bridges([name]))}" catch e { "{e}" })
   expect messages
     == ["the first version, v1, can't be withdrawn", "the last version, v4, can't be withdrawn"]
@@ -141,7 +141,7 @@ test "the report lists the withdrawn versions just after the table, if there are
     """)
 }
 
-test "they're listed by age, and not by name" {
+test "withdrawn versions are listed by age, and not by name" {
   suite = suite_of(["v8", "v9", "v10", "v11"].map(name => wide(name)))
   expect check(withdrawing(suite, ["v10", "v9"])).withdrawn == ["v9", "v10"]
 }
