@@ -3,13 +3,14 @@
 
 import ./chain { Finding, Step }
 import ./fleets { PhoneDesign, Quirks, ReadOnly, phone_fleet }
+import ./helpers { headlines, may_lose, shown }
 import ./rollouts { MigratingRollout, PlainRollout }
 import ./schedule { Stage }
-import ./scripts { OtherEdit, Script, with_scripts }
+import ./scripts { OtherEdit, Script, bringing, with_scripts }
 import ./search { run_rollout }
 import ./suite { Suite }
 import ./survival { Change, Fields, Loss }
-import ./toys { Absence, Row }
+import ./toys { Absence, Row, Toy, fleet_of, kept, phone, untiered }
 import ./version { Version }
 
 // The last value that each field was set to.
@@ -235,7 +236,7 @@ fn expect_real(suite: Suite<Row>, finding: Finding) {
 
 // The field was never set, and the step that's named changed what its reader shows.
 fn expect_lost_default(suite: Suite<Row>, finding: Finding, loss: Loss) {
-  reader = version_named(suite, finding.chain[finding.chain.size - 1].version)
+  reader = reader_of(suite, finding)
   before = replay(suite, finding.chain[..finding.step - 1])
   after = replay(suite, finding.chain[..finding.step])
   expect finding.step > 1
@@ -247,18 +248,60 @@ fn expect_lost_default(suite: Suite<Row>, finding: Finding, loss: Loss) {
   is_restored = is_only_backfilled and earlier.any(step => step.action is :migrate)
   expect not before.truth.has(loss.field) or is_restored
 
+  owed = Change { field: loss.field, value: loss.expected }
+  was = reading_of(reader, before.row, loss.field)
+  now = reading_of(reader, after.row, loss.field)
+
   // What a migration filled in may be erased before its reader can make anything of the record.
   is_erased = earlier.any(step => step.action is :migrate)
     and before.row.any(cell => cell.1 == loss.expected)
     and not after.row.any(cell => cell.1 == loss.expected)
-  if is_erased { return }
 
-  // A change can only be seen since the last record that the reader didn't refuse.
-  seen = List
-    .filled_by(earlier.size, at => replay(suite, earlier[..=at]).row)
-    .filter_map(row => some(reader.read(row)) catch _ { none })
-  expect seen.last()?.get(loss.field) == loss.expected
-  expect reader.read(after.row).get(loss.field) != loss.expected
+  // After the step the reader shows something else. But it may refuse an erased value's record, and
+  // its default may stand in for what a backfill erased, until a later step fills the field.
+  may_be_masked =
+    is_erased and finding.culprit().action is :backfill and finding.step < finding.chain.size - 1
+  expect now != owed or may_be_masked
+  expect now is not none or is_erased
+
+  // Before the step it showed the value, unless it refused the record or needed a later migration.
+  expect was == owed
+    or (is_erased and (was is none or shows_once_migrated(suite, finding, before, owed)))
+    or (was is none and may_be_blamed_late(suite, finding, owed))
+}
+
+// What a version reads in a field, or none if it refuses the row.
+fn reading_of(version: Version<Row>, row: Row, field: Str) -> Change? {
+  view = version.read(row) catch _ { return none }
+  Change { field, value: view.get(field) }
+}
+
+// Whether a finding's reader would have come to show the value in this record, by way of the
+// migrations after the step that's named. It may not need them all.
+fn shows_once_migrated(suite: Suite<Row>, finding: Finding, record: Record, owed: Change) -> Bool {
+  var records: List<Record> = [record]
+  for step in finding.chain[finding.step..].filter(step => step.action is :migrate) {
+    records.append(records.map(own => own.after(version_named(suite, step.version), :migrate)))
+  }
+
+  records.any(own => reading_of(reader_of(suite, finding), own.row, owed.field) == owed)
+}
+
+// This excuses a known limit, which README.md describes. A default isn't watched while its reader
+// would refuse the record, so the step that makes the record readable again is blamed, though an
+// earlier one may have changed the default. All that can be asked is that the reader showed it in
+// the last record that it could read.
+fn may_be_blamed_late(suite: Suite<Row>, finding: Finding, owed: Change) -> Bool {
+  for done in reverse 1..finding.step {
+    row = replay(suite, finding.chain[..done]).row
+    if reading_of(reader_of(suite, finding), row, owed.field) is some(seen) { return seen == owed }
+  }
+
+  false
+}
+
+fn reader_of(suite: Suite<Row>, finding: Finding) -> Version<Row> {
+  version_named(suite, finding.chain[finding.chain.size - 1].version)
 }
 
 fn knows_and_sees_wrong(suite: Suite<Row>, steps: [Step], reader: Str, field: Str) -> Bool {
@@ -378,7 +421,31 @@ test "an update that erases a filled value is named, though it makes the reader 
   ])
 }
 
-test "a lost default replays though its reader refused the record just before that step" {
+test "a backfill that erases a value is named, though a default hides that until a migration" {
+  both = PhoneDesign { name_columns: :both, has_phone: true }
+  designs = [
+    PhoneDesign { ..both, has_phone: false, editing: :anew },
+    PhoneDesign { ..both, editing: :anew },
+    PhoneDesign { ..both, is_strict: true },
+  ]
+
+  quirks = [
+    Quirks {},
+    Quirks { phone: :shows_555, read_only: :the_name },
+    Quirks { phone: :shows_555 },
+  ]
+  suite =
+    with_scripts(phone_fleet(designs, quirks), [Script { name: :hide, other: :fill_free }], "phone")
+  expect_agreement(Suite { ..suite, max_updates: 1 }, [
+    :run(["v1", "v3"]),
+    :migrate("m2", []),
+    :backfill("v1"),
+    :migrate("m2", ["v3"]),
+    :run(["v2", "v1"]),
+  ])
+}
+
+test "known limit: a restart is blamed for a default that changed while its reader refused the row" {
   designs = [
     PhoneDesign { name_columns: :old, has_phone: false },
     PhoneDesign { name_columns: :old, has_phone: true, is_strict: true },
@@ -388,5 +455,66 @@ test "a lost default replays though its reader refused the record just before th
     phone_fleet(designs, [Quirks {}, Quirks { phone: :shows_unlisted, read_only: :the_other }])
   scripts = [Script { name: :move_or_clear, other: :fill_gold }]
   stages: List<Stage> = [:run(["v2", "v1"]), :migrate("m2", []), :run(["v2", "v1"])]
-  expect_agreement(with_scripts(suite, scripts, "phone"), stages)
+  migrating = with_scripts(suite, scripts, "phone")
+  expect_agreement(migrating, stages)
+
+  // The first run stores "gold", and a title that v2 refuses. The second only clears the title.
+  expect shown(run_rollout(migrating, stages).findings).has("""
+    m2 loses phone: expected "unlisted", found "gold"
+      1. v1 writes name = "Ann"
+      2. m2 migrates it
+      3. m2 migrates it  <- here
+      4. v2 reads it
+    """)
+}
+
+test "known limit: declaring the loss for the step that's wrongly blamed lets a plan pass" {
+  picky = Toy { fields: [kept("name"), phone(:shows_unlisted)], is_strict: true }
+  var suite = fleet_of([untiered(), picky, picky])
+  suite.versions[1] =
+    bringing(suite.versions[1], "guilty", [:fill("phone", "000"), :fill("mark", "1")])
+  suite.versions[2] = bringing(suite.versions[2], "innocent", [:drop("mark")])
+  stages: List<Stage> = [
+    :run(["v1", "v2"]),
+    :migrate("guilty", []),
+    :migrate("innocent", []),
+    :run(["v2"]),
+  ]
+  expect_agreement(suite, stages)
+  expect headlines(run_rollout(suite, stages).findings)
+    == [`innocent loses phone: expected "unlisted", found "000"`]
+
+  suite.acceptable.push(may_lose("phone", "innocent"))
+  expect run_rollout(suite, stages).passed()
+}
+
+// A long run of the test of plans with migrations draws this fleet, and rightly fails to replay it.
+test "known limit: a backfill is blamed for a field that was filled while its reader refused the row" {
+  both = PhoneDesign { name_columns: :both }
+  suite = phone_fleet([PhoneDesign { has_phone: true, is_strict: true }, both, both])
+  scripts = [
+    Script { name: :move_or_clear, other: :fill_gold },
+    Script { name: :move_or_clear, other: :drop },
+  ]
+
+  stages: List<Stage> = [
+    :run(["v1"]),
+    :migrate("m3", []),
+    :backfill("v2"),
+    :migrate("m2", []),
+    :run(["v1"]),
+  ]
+
+  // The phone is still empty after the backfill. It's m2 that stores "gold".
+  expect shown(run_rollout(with_scripts(suite, scripts, "phone"), stages).findings).has("""
+    v2 loses phone: expected nothing, found "gold"
+      1. v1 writes name = "Bo"
+      2. m3 migrates it
+      3. m3 migrates it
+      4. v2 rewrites it in a backfill  <- here
+      5. v2 sets name to "Ann"
+      6. m2 migrates it
+      7. m2 migrates it
+      8. v1 reads it
+    """)
 }
