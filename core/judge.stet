@@ -250,19 +250,9 @@ pub fn Judge.backfill<Stored: Key + Owned + Copy>(
     }
   }
 
-  prove if @schedule.can_come_next(turn.version, turn.phase) {
-    every right in owed.destroyed {
-      version.fields.has(right.field) and not shows(version, transition.after, right)
-    }
-  }
-
   already_failed = copy account.failed
   @reporter.compare_views(transition, edit account, turn.version, :store(owed.targets, owed.intact))
   @reporter.report_destroyed(transition, edit account, owed.destroyed)
-  prove if @schedule.can_come_next(turn.version, turn.phase) {
-    every right in owed.destroyed { @reporter.answers_for(right.field, version.name) }
-  }
-
   @reporter.report_due(transition, edit account, already_failed)
   true
 }

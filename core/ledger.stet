@@ -4,7 +4,7 @@
 import ./debt { Debt, Fault, lost_at_among, take_lost }
 import ./survival { Change, Fields, Loss }
 import ./transition { Transition }
-import ./version { Version, Views, shows, view_of }
+import ./version { Version, Views, view_of }
 
 // A field that has been set.
 pub data Entry {
@@ -114,10 +114,6 @@ pub fn Ledger.note_spoiled<Stored: Key + Owned>(edit self, transition: Transitio
 
   if transition.after == transition.before { return }
   readers = transition.schedule.versions_from(transition.phase)
-  prove every reader in 0..transition.versions.size {
-    if transition.schedule.can_come_next(reader, transition.phase) { readers.has(reader) }
-  }
-
   for at, reader in readers {
     invariant every done in readers[..at] { @has_noted(transition, done) }
 
@@ -238,10 +234,6 @@ pub fn Ledger.other_faults<Stored: Owned>(
 
   var faults = List<Fault>()
   for reader, view in transition.views {
-    invariant every done, seen in transition.views {
-      _rest.has(done) or @is_covered(transition.versions, done, seen, faults)
-    }
-
     known = transition.versions[reader].fields
     faults.append(@faults_of(reader, known, view, left_out, transition.next_read()))
   }

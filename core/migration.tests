@@ -1,6 +1,6 @@
 // Migrations in plans of the user's own.
 
-import mixedfleet { AcceptableLoss, Fields, Finding, Refusal, Stage, check_rollout }
+import mixedfleet { Fields, Finding, Refusal, Stage, check_rollout }
 import ./helpers { headlines, may_lose, may_misread, shown }
 import ./scripts { Edit, adding_tiers, bringing, renaming }
 import ./toys {

@@ -1,8 +1,7 @@
 // What becomes of a value when a version misreads it, and then stores what it read.
 
 import mixedfleet {
-  AcceptableLoss, Change, Fields, Finding, Hop, Refusal, Stage, Suite, Version, check,
-  check_rollout,
+  AcceptableLoss, Change, Fields, Hop, Stage, Suite, Version, check, check_rollout,
 }
 import ./fleets { Odds, TierDesign, TierReading, odd_tier_fleet, tier_fleet }
 import ./helpers { headlines, may_lose, may_misread, named, shown }

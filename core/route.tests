@@ -7,7 +7,7 @@ import ./toys {
   Row, kept, name_in, narrow, renamed, suite_of, toy, wide, withdrawing, write_nothing,
   write_with_phone,
 }
-import ./version { Refusal, Version }
+import ./version { Version }
 
 fn plan_for(suite: Suite<Row>) -> Plan {
   plan_route(

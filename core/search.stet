@@ -8,7 +8,7 @@ import ./reporter { found_only }
 import ./schedule { Schedule, Stage, Turn }
 import ./suite { Suite, migration_names, sample_changes, version_names }
 import ./trail { State, Trail }
-import ./version { Views, possible_changes, writable_samples }
+import ./version { Views, are_views_of, possible_changes, writable_samples }
 
 type Search<Stored: Key + Owned> {
   judge: Judge<Stored>,
@@ -16,7 +16,13 @@ type Search<Stored: Key + Owned> {
   waiting: Deque<Trail<Stored>> = Deque(),
   seen: Set<State<Stored>> = Set(),
 }
-  claim every trail in @waiting { @judge.can_extend(trail) }
+  // A field is only passed over, or misread undeclared, if the search has already failed.
+  claim @judge.reporter.has_failed()
+    or every trail in @waiting { trail.state.account.is_excused(@judge.suite.acceptable) }
+
+  claim every trail in @waiting {
+    are_views_of(@judge.suite.versions, trail.state.record, trail.views)
+  }
 
   // A search that has failed never passes again.
   claim every method {

@@ -6,7 +6,6 @@ import ./search { run_rollout }
 import ./toys {
   Absence, Kept, Row, Toy, kept, narrow, refuse_write, sets_nothing, showing, suite_of, toy, wide,
 }
-import ./version { Refusal }
 
 test "updates use each value in the samples, and clear a field that one leaves out" {
   suite = Suite {

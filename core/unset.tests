@@ -1,6 +1,6 @@
 // A field that nobody has set stays that way through a backfill by a version that knows it.
 
-import mixedfleet { Fields, Hop, Stage, Step, Suite, check, check_rollout }
+import mixedfleet { Hop, Stage, Step, Suite, check, check_rollout }
 import ./fleets { Chore, ColumnDesign, column_fleet }
 import ./helpers { gold_and_free, headlines, named, shown }
 import ./rollouts { MixedRollout }

@@ -1,6 +1,6 @@
 // When a version that has stopped can show that an empty field is only being misread.
 
-import mixedfleet { Fields, Stage, Suite, Version, check, check_rollout }
+import mixedfleet { Stage, Suite, Version, check, check_rollout }
 import ./fleets { Chore, ColumnDesign, Knowing, TierValue, column_fleet }
 import ./helpers { declarations_needed, headlines, may_misread, named, person, shown }
 import ./rollouts { MixedRollout }
