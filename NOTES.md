@@ -114,3 +114,4 @@ includes moving it, or making its last good reader refuse the record.
 - A rollback is held to the same rules as an upgrade. So one that drops a newer version's field is unsafe
   unless that loss was accepted, and so is one from a stage that itself loses data. A migration's stage
   can be the rollback point.
+- If both the first and the last version are withdrawn, the setup's message names the first.
